@@ -1,0 +1,42 @@
+// Model numbers, serial numbers and kit numbers that are known in full.
+
+// A digit or a letter, numbered in the order that serial numbers run: 0 to 9, and then A to Z.
+pub type Symbol = Int where 0 <= it <= last_symbol
+
+pub const last_symbol = 35
+
+const alphabet = "0123456789ABCDEFGHIJKLMNOPQRSTUVWXYZ"
+
+pub fn symbol_of(byte: u8) -> Symbol? { Symbol.of(Int(try byte.to_digit(36))) }
+
+pub fn spell(symbols: [Symbol]) -> Text {
+  symbols.map(symbol => "{Char(alphabet[symbol])}").join("")
+}
+
+// Labels and notices punctuate the same number in different ways, so these never count.
+pub fn is_separator(byte: u8) -> Bool { byte is ' ' | '-' | '.' | '/' }
+
+// Two codes are the same if their symbols are. The text is kept to show it as it was written.
+pub type Code { written: Text, pub readonly symbols: List<Symbol> }
+
+pub Code is Shown {
+  fn text(self) -> Text { @written }
+}
+
+pub Code is FromText {
+  misfit = "must be written in full, in the letters A to Z and digits"
+
+  fn read(text: Str) -> Code? {
+    var symbols = List<Symbol>()
+    for byte in text.bytes {
+      if not is_separator(byte) { symbols.push(try symbol_of(byte)) }
+    }
+
+    if symbols.is_empty() { none } else { Code { written: text, symbols } }
+  }
+}
+
+expect Code.read("cr-01.z")?.symbols == Code.read("CR 01Z")?.symbols
+expect Code.read("cr-01.z") is some(code) and spell(code.symbols) == "CR01Z"
+expect Code.read("007")?.symbols != Code.read("7")?.symbols
+expect Code.read(each("", " - ", "CR?", "CR*", "É1")) is none

@@ -1,0 +1,124 @@
+// What a volunteer could make out on a worn label.
+//
+//   A 7     a character that was read
+//   ?       one character that can't be read
+//   [38]    one of these characters, or of a run of them, as in [0-9]
+//   *       a missing piece of any length, which may have held nothing
+import ./code { Symbol, is_separator, last_symbol, symbol_of }
+import ./shape { Slot }
+
+pub type Choices = List<Symbol> where it.size > 0
+
+pub type Mark =
+  | one_of(Choices)
+  // A `?` inside a label. It may hide a separator, so CR?100 could be CR-100, which is CR100.
+  | smudge
+  | gap
+
+// `columns` says where each mark is in the written text.
+pub type Reading { written: Text, pub readonly marks: List<Mark>, columns: List<Size> }
+
+pub Reading is Shown {
+  fn text(self) -> Text { @written }
+}
+
+pub Reading is FromText {
+  misfit = "must be letters and digits, with ?, * or [38] for what can't be read"
+
+  fn read(text: Str) -> Reading? { parse(text.trim()) }
+}
+
+// The reading of a label that's missing, or that nobody has looked at.
+pub fn Reading.unread() -> Reading { Reading { written: "*", marks: [:gap], columns: [0] } }
+
+fn parse(text: Str) -> Reading? {
+  if text.is_empty() or has_stray_punctuation(text) { return none }
+
+  var marks = List<Mark>(), columns = List<Size>(), at: Size = 0
+  while at < text.size {
+    column = at
+    at += 1
+    if is_separator(text[column]) { continue }
+
+    mark: Mark = match text[column] {
+      '*' => :gap
+      '?' if column == 0 or at == text.size => :one_of(every_symbol())
+      '?' => :smudge
+      '[' => {
+        size = try text.bytes[at..].find(']')
+        at += size + 1
+        :one_of(try parse_choices(text.bytes[column + 1..at - 1]))
+      }
+      else => :one_of([try symbol_of(text[column])])
+    }
+
+    marks.push(mark)
+    columns.push(column)
+  }
+
+  Reading { written: text, marks, columns }
+}
+
+// People write 12..56 or 1234- for a label with a piece missing. Skipping that punctuation would
+// make the label look complete, and could take it out of a recall.
+fn has_stray_punctuation(text: Str) -> Bool {
+  var is_after_mark = false
+  for byte in text.bytes {
+    if byte == ' ' { continue }
+    if is_separator(byte) and not is_after_mark { return true }
+    is_after_mark = not is_separator(byte)
+  }
+
+  not is_after_mark
+}
+
+fn parse_choices(text: [u8]) -> Choices? {
+  var choices = List<Symbol>(), rest = text
+  while not rest.is_empty() {
+    is_run = rest.size >= 3 and rest[1] == '-'
+    low = try symbol_of(rest[0])
+    high = if is_run { try symbol_of(rest[2]) } else { low }
+    if high < low { return none }
+    for symbol in low..=high { choices.push_unique(symbol) }
+    rest = rest[if is_run { 3 } else { 1 }..]
+  }
+
+  Choices.of(choices)
+}
+
+fn every_symbol() -> Choices { List.filled_by(last_symbol + 1, symbol => Symbol(symbol)) }
+
+fn Mark.symbol(self) -> Symbol? {
+  if self is :one_of([symbol]) { symbol } else { none }
+}
+
+pub fn Mark.is_worn(self) -> Bool { @symbol() is none }
+
+// Returns the label's symbols if all of them were read.
+pub fn Reading.whole(self) -> List<Symbol>? {
+  var symbols = List<Symbol>()
+  for mark in @marks { symbols.push(try mark.symbol()) }
+  symbols
+}
+
+// Whether some way of filling in the label gives a code of this shape.
+pub fn Reading.could_be(self, shape: [Slot]) -> Bool {
+  // fits[at] says whether the marks that are done could be the slots from `at` on.
+  var fits = List.filled_by(shape.size + 1, at => at == shape.size)
+  for mark in reverse @marks { fits = fits_with(mark, shape, fits) }
+  fits[0]
+}
+
+// Given where in the shape the marks after this one can start, returns where this one can.
+fn fits_with(mark: Mark, shape: [Slot], rest: [Bool]) -> List<Bool> {
+  require rest.size == shape.size + 1
+
+  List.filled_by(rest.size, at => match mark {
+    :one_of(choices) =>
+      at < shape.size and rest[at + 1] and choices.any(symbol => shape[at].has(symbol))
+    :smudge => rest[at] or (at < shape.size and rest[at + 1])
+    :gap => rest[at..].has(true)
+  })
+}
+
+pub fn Reading.could_spell(self, symbols: [Symbol]) -> Bool { @could_be(shape.exactly(symbols)) }

@@ -1,0 +1,48 @@
+import ./helpers { code_of, reading_of }
+
+fn could_spell(label: Str, text: Str) -> Bool {
+  reading_of(label).could_spell(code_of(text).symbols)
+}
+
+test "a label that was read in full is only itself" {
+  expect could_spell("cr-100", "CR 100")
+  expect not could_spell("CR100", each("CR10", "CR1000", "CR101", "0CR100"))
+}
+
+test "a ? is one character" {
+  expect could_spell("CR1?0", each("CR100", "CR1Z0"))
+  expect not could_spell("CR1?0", each("CR1000", "CR101"))
+  expect not could_spell(each("?100", "100?"), "100")
+}
+
+test "a ? inside a label may hide a dash" { expect could_spell("CR?100", "CR-100") }
+
+test "brackets give the choices for one character" {
+  expect could_spell("[38]0[a-c7]", each("30A", "80C", "807"))
+  expect not could_spell("[38]0[a-c7]", each("50A", "30D", "380A"))
+}
+
+test "a * is a piece of any length" {
+  expect could_spell("*12*", each("12", "0012", "1200", "11122"))
+  expect not could_spell("*12*", each("21", "102"))
+  expect could_spell("1*1", "11") and not could_spell("1*1", "1")
+}
+
+test "other ways of writing a missing piece are refused, and not skipped" {
+  expect Reading.read(each("12..56", "12--56", "12. .56", "12_456", "1234-", "-3456")) is none
+  expect Reading.read("CR - 100") is not none
+}
+
+test "a malformed reading is refused" {
+  expect Reading.read(each("", " ", "#123", "É", "1[", "1[]", "[9-0]", "[3?]", "[3-]", "3]"))
+    is none
+}
+
+test "only a label with nothing worn is whole" {
+  expect reading_of("K-[1]2").whole() == code_of("K12").symbols
+  expect reading_of(each("K?2", "K1?", "K[12]", "K12*")).whole() is none
+}
+
+test "any text is read or refused" (text: Text) {
+  if Reading.read(text) is some(label) { expect label.columns.size == label.marks.size > 0 }
+}

@@ -1,0 +1,16 @@
+// Sets of codes that have one length, and a run of allowed symbols at each position. A model
+// number is one shape, and so is a day's date code. A serial range is a few of them.
+import ./code { Symbol, last_symbol }
+
+// Includes both ends.
+pub data Slot { low: Symbol, high: Symbol }
+
+pub type Shape = List<Slot>
+
+pub const any_symbol = Slot { low: 0, high: last_symbol }
+
+pub fn only(symbol: Symbol) -> Slot { Slot { low: symbol, high: symbol } }
+
+pub fn Slot.has(self, symbol: Symbol) -> Bool { @low <= symbol <= @high }
+
+pub fn exactly(symbols: [Symbol]) -> Shape { symbols.map(symbol => only(symbol)) }
