@@ -5,7 +5,7 @@
 //   [38]    one of these characters, or of a run of them, as in [0-9]
 //   *       a missing piece of any length, which may have held nothing
 import ./code { Symbol, is_separator, last_symbol, symbol_of }
-import ./shape { Slot }
+import ./shape { Slot, only }
 
 pub type Choices = List<Symbol> where it.size > 0
 
@@ -122,3 +122,25 @@ fn fits_with(mark: Mark, shape: [Slot], rest: [Bool]) -> List<Bool> {
 }
 
 pub fn Reading.could_spell(self, symbols: [Symbol]) -> Bool { @could_be(shape.exactly(symbols)) }
+
+// Returns the first code of this shape that the label could be, in the order that serials run.
+pub fn Reading.lowest(self, shape: [Slot]) -> List<Symbol>? { @extreme(shape, :lowest) }
+
+pub fn Reading.highest(self, shape: [Slot]) -> List<Symbol>? { @extreme(shape, :highest) }
+
+type End = lowest | highest
+
+// Settles one slot at a time, by moving in from one end for as long as nothing fits there.
+fn Reading.extreme(self, shape: [Slot], end: End) -> List<Symbol>? {
+  if not @could_be(shape) { return none }
+
+  var narrowed = copy shape
+  for at, slot in shape {
+    for step in 0..=slot.high - slot.low {
+      narrowed[at] = only(if end is :lowest { slot.low + step } else { slot.high - step })
+      if @could_be(narrowed) { break }
+    }
+  }
+
+  narrowed.map(slot => slot.low)
+}
