@@ -1,7 +1,13 @@
 // Short ways to write the values that tests need.
+import time { Date }
 import ./code { Code }
+import ./period { Period }
 import ./reading { Reading }
 
 pub fn code_of(text: Str) -> Code { Code.read(text) else panic("not a code: {text}") }
 
 pub fn reading_of(text: Str) -> Reading { Reading.read(text) else panic("not a reading: {text}") }
+
+pub fn day_of(text: Str) -> Date { Date.parse(text) else panic("not a date: {text}") }
+
+pub fn period_of(text: Str) -> Period { Period.read(text) else panic("not a period: {text}") }

@@ -1,0 +1,100 @@
+// How a maker turns a day into a date code, as in `P?<YY><WW>`. Codes are never decoded. Each day
+// is encoded and compared with the label, so worn and ambiguous codes need no special handling.
+import time { Date }
+import ./code { Code, Symbol, is_separator, symbol_of }
+import ./shape { Shape, Slot, any_symbol, only }
+
+type Unit = year | month | day | week | day_of_year
+
+type Letters = List<Symbol> where it.size > 0
+
+type Field =
+  | fixed(Slot)
+  // The last `width` digits of the number.
+  | digits(unit: Unit, width: Size)
+  // `first` is the number that the first letter stands for. The letters repeat in both directions.
+  | lettered(unit: Unit, first: time.Year, letters: Letters)
+
+pub type Pattern { written: Text, fields: List<Field> }
+
+pub Pattern is Shown {
+  fn text(self) -> Text { @written }
+}
+
+pub Pattern is FromText {
+  misfit = "must be a date code pattern with a year in it, such as <YY><WW>"
+
+  fn read(text: Str) -> Pattern? {
+    var fields = List<Field>(), rest = text.bytes
+    while rest.first() is some(byte) {
+      rest = rest[1..]
+      if byte == '<' {
+        (name, after) = rest.cut('>')
+        fields.push(try parse_field(try name.utf8()))
+        rest = try after
+      } else if byte == '?' {
+        fields.push(:fixed(any_symbol))
+      } else if not is_separator(byte) {
+        fields.push(:fixed(only(try symbol_of(byte))))
+      }
+    }
+
+    // This catches YYWW without its brackets, which would be four fixed letters.
+    if not uses_unit(fields, :year) { return none }
+    Pattern { written: text, fields }
+  }
+}
+
+fn parse_field(name: Str) -> Field? {
+  match name {
+    "Y" | "YY" | "YYYY" => :digits(:year, name.size)
+    "MM" => :digits(:month, 2)
+    "DD" => :digits(:day, 2)
+    "WW" => :digits(:week, 2)
+    "DDD" => :digits(:day_of_year, 3)
+    else => parse_letters(name)
+  }
+}
+
+// Reads M:ABCDEFGHJKLM, with a letter for each month, or Y2010:ABCDE, in which A is 2010.
+fn parse_letters(name: Str) -> Field? {
+  (unit, listed) = name.cut(':')
+  letters = try Letters.of((try Code.read(try listed)).symbols)
+  if unit == "M" and letters.size == 12 { return :lettered(:month, 1, letters) }
+
+  first_day = try Date.parse("{try unit.strip_prefix("Y")}-01-01")
+  :lettered(:year, first_day.year, letters)
+}
+
+fn uses_unit(fields: [Field], wanted: Unit) -> Bool {
+  fields.any(field => field is :digits(unit, _) | :lettered(unit, _, _) and unit == wanted)
+}
+
+fn Pattern.number(self, unit: Unit, day: Date) -> Int {
+  match unit {
+    // The days around New Year may be in a week of the other year.
+    :year => if uses_unit(@fields, :week) { day.iso_week().0 } else { day.year }
+    :month => day.month
+    :day => day.day
+    :week => day.iso_week().1
+    :day_of_year => day.day_of_year()
+  }
+}
+
+// Returns the codes that could be printed on that day.
+pub fn Pattern.encode(self, day: Date) -> Shape {
+  var slots = List<Slot>()
+  for field in @fields {
+    match field {
+      :fixed(slot) => slots.push(slot)
+      :digits(unit, width) => {
+        number = @number(unit, day)
+        for place in reverse 0..width { slots.push(only((number / 10.pow(place)).floor_mod(10))) }
+      }
+      :lettered(unit, first, letters) =>
+        slots.push(only(letters[(@number(unit, day) - first).floor_mod(letters.size)]))
+    }
+  }
+
+  slots
+}
