@@ -1,5 +1,6 @@
 // Short ways to write the values that tests need.
 import time { Date }
+import ./book { Name }
 import ./code { Code }
 import ./period { Period }
 import ./reading { Reading }
@@ -11,3 +12,5 @@ pub fn reading_of(text: Str) -> Reading { Reading.read(text) else panic("not a r
 pub fn day_of(text: Str) -> Date { Date.parse(text) else panic("not a date: {text}") }
 
 pub fn period_of(text: Str) -> Period { Period.read(text) else panic("not a period: {text}") }
+
+pub fn name_of(text: Str) -> Name { Name.read(text) else panic("not a name: {text}") }

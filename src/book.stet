@@ -1,0 +1,140 @@
+// The group's book: its age limits, and each maker's date codes and recall notices.
+import json { Json }
+import time { Date }
+import unicode
+import ./code { Code }
+import ./date_code { Pattern }
+import ./period { Period }
+import ./reading { Reading }
+import ./serials { SerialRange }
+
+// The name of a maker or of a kind of equipment. Names are the same if their keys are.
+pub type Name { written: Text, pub readonly key: Text }
+
+pub Name is Shown {
+  fn text(self) -> Text { @written }
+}
+
+pub Name is FromText {
+  misfit = "can't be blank"
+
+  fn read(text: Str) -> Name? {
+    key = unicode.name_key(text)
+    if key.is_empty() { none } else { Name { written: text, key } }
+  }
+}
+
+pub type Years = Int where it >= 0
+
+pub data Kind { name: Name, max_age_years: Years? }
+
+// An empty list would recall nothing, where its writer probably meant everything.
+pub type Models = List<Code> where it.size > 0, "can't be empty: leave it out for every model"
+
+pub type Ranges = List<SerialRange>
+  where it.size > 0, "can't be empty: leave it out for every serial"
+
+pub type Lots = List<Lot>
+  where it.size > 0, "can't be empty: write [\{}] for all of a maker's items"
+
+// Some of the items that a notice recalls. An item has to meet every condition that's given.
+pub data Lot { kind: Name?, models: Models?, serials: Ranges?, made: Period = period.always }
+
+// Any one of `kits` resolves the notice.
+pub data Notice { id: Text, hazard: Text, lots: Lots, kits: List<Code> = [] }
+
+pub data DateCode { pattern: Pattern, used: Period = period.always }
+
+pub data Maker {
+  name: Name,
+  since: time.Year,  // The maker made nothing before this year.
+  date_codes: List<DateCode> = [],
+  notices: List<Notice> = [],
+}
+
+pub data Entries { kinds: List<Kind>, makers: List<Maker> }
+
+pub Entries is Json
+
+// Entries that agree with each other.
+pub type Book { pub readonly kinds: List<Kind>, pub readonly makers: List<Maker> }
+
+pub type BookError =
+  | repeated_kind(Name)
+  | repeated_maker(Name)
+  | unlisted_kind(notice: Text, kind: Name)
+  | before_maker(notice: Text, maker: Name)
+
+pub BookError is Shown {
+  fn text(self) -> Text {
+    match self {
+      :repeated_kind(name) => "the kind {name} is listed twice"
+      :repeated_maker(name) => "the maker {name} is listed twice"
+      :unlisted_kind(notice, kind) => "notice {notice} names the kind {kind}, which isn't listed"
+      :before_maker(notice, maker) => "notice {notice} has a date before {maker}'s first year"
+    }
+  }
+}
+
+// Refuses the mistakes that would hide an age limit or a recall.
+pub fn Book.new(take entries: Entries) -> Book {
+  Entries { kinds, makers } = take entries
+  if repeated(kinds.map(kind => kind.name)) is some(name) { fail BookError.repeated_kind(name) }
+  if repeated(makers.map(maker => maker.name)) is some(name) { fail BookError.repeated_maker(name) }
+
+  book = Book { kinds, makers }
+  for maker in book.makers {
+    for notice in maker.notices { book.check_notice(maker, notice) }
+  }
+
+  book
+}
+
+// A misspelled field is an error, since skipping it could drop a limit or a notice.
+pub fn Book.from_json(source: [u8]) -> Book { Book.new(json.decode_strict<Entries>(source)) }
+
+fn repeated(names: [Name]) -> Name? {
+  var seen = Set<Text>()
+  for name in names {
+    if not seen.add(name.key) { return name }
+  }
+
+  none
+}
+
+fn Book.check_notice(self, maker: Maker, notice: Notice) {
+  for lot in notice.lots {
+    if lot.kind is some(kind) and @kind(kind) is none {
+      fail BookError.unlisted_kind(notice.id, kind)
+    }
+
+    first_named = if lot.made.first == period.always.first { lot.made.last } else { lot.made.first }
+    if first_named.year < maker.since { fail BookError.before_maker(notice.id, maker.name) }
+  }
+}
+
+pub fn Book.kind(self, name: Name) -> read Kind? {
+  @kinds.first_where(kind => kind.name.key == name.key)
+}
+
+pub fn Book.maker(self, name: Name) -> read Maker? {
+  @makers.first_where(maker => maker.name.key == name.key)
+}
+
+// An item is within its limit up to and including its anniversary.
+pub fn Kind.is_too_old(self, made: Date, today: Date) -> Bool {
+  limit = @max_age_years else return false
+  years = today.year - made.year
+  years > limit or (years == limit and (today.month, today.day) > (made.month, made.day))
+}
+
+pub fn Maker.days_until(self, today: Date) -> List<Date> {
+  Date { year: @since, month: 1, day: 1 }.through(today)
+}
+
+// Whether the maker could have printed this date code on that day. Where the book has no pattern
+// for a day, any code could have been printed, or an old item might pass for a new one.
+pub fn Maker.could_print(self, label: Reading, day: Date) -> Bool {
+  @date_codes.all(code => not code.used.has(day))
+    or @date_codes.any(code => code.used.has(day) and label.could_be(code.pattern.encode(day)))
+}
