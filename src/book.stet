@@ -54,6 +54,7 @@ pub data Maker {
 
 pub data Entries { kinds: List<Kind>, makers: List<Maker> }
 
+pub Lot is Json
 pub Entries is Json
 
 // Entries that agree with each other.
@@ -137,4 +138,20 @@ pub fn Maker.days_until(self, today: Date) -> List<Date> {
 pub fn Maker.could_print(self, label: Reading, day: Date) -> Bool {
   @date_codes.all(code => not code.used.has(day))
     or @date_codes.any(code => code.used.has(day) and label.could_be(code.pattern.encode(day)))
+}
+
+pub fn Lot.listed_models(self) -> [Code] {
+  if @models is some(models) { models } else { [] }
+}
+
+pub fn Lot.listed_serials(self) -> [SerialRange] {
+  if @serials is some(ranges) { ranges } else { [] }
+}
+
+pub fn Lot.may_have_model(self, label: Reading) -> Bool {
+  @models is none or @listed_models().any(model => label.could_spell(model.symbols))
+}
+
+pub fn Lot.may_have_serial(self, label: Reading) -> Bool {
+  @serials is none or @listed_serials().any(range => range.could_have(label))
 }

@@ -1,7 +1,9 @@
 // Short ways to write the values that tests need.
+import json
 import time { Date }
 import ./book { Name }
 import ./code { Code }
+import ./item { Item }
 import ./period { Period }
 import ./reading { Reading }
 
@@ -14,3 +16,9 @@ pub fn day_of(text: Str) -> Date { Date.parse(text) else panic("not a date: {tex
 pub fn period_of(text: Str) -> Period { Period.read(text) else panic("not a period: {text}") }
 
 pub fn name_of(text: Str) -> Name { Name.read(text) else panic("not a name: {text}") }
+
+// Makes a crib with these JSON fields.
+pub fn crib(fields: Str) -> Item {
+  comma = if fields.is_empty() { "" } else { ", " }
+  json.decode_strict<Item>(`{"id": "1", "kind": "crib"` + comma + fields + "}")
+}

@@ -1,0 +1,31 @@
+// A donated item, as a volunteer enters it.
+import json { Json }
+import time { Date }
+import ./book { Maker, Name }
+import ./period { Period }
+import ./reading { Reading }
+
+// A marking that's left out could be anything, except that no kit is assumed to be fitted.
+pub data Item {
+  id: Text,
+  kind: Name,
+  maker: Name? = none,
+  model: Reading = Reading.unread(),
+  serial: Reading = Reading.unread(),
+  date_code: Reading = Reading.unread(),
+  made: Period = period.always,  // What a printed date, a date wheel or a receipt shows.
+  kits: List<Reading> = [],
+}
+
+pub Item is Json
+
+// The days on which an item could have been made, in order. If its dates fit no day, something was
+// misread, so `has_conflict` is set and every day of the maker's is kept.
+pub data Dating { days: List<Date>, has_conflict: Bool }
+
+pub fn Item.dating(self, maker: Maker, today: Date) -> Dating {
+  all_days = maker.days_until(today)
+  days = all_days.filter(day => @made.has(day) and maker.could_print(@date_code, day))
+  if days.is_empty() { return Dating { days: all_days, has_conflict: true } }
+  Dating { days, has_conflict: false }
+}

@@ -1,0 +1,36 @@
+// Which notices an item could be under, and which of them its repair kits resolve.
+import time { Date }
+import ./book { Lot, Notice }
+import ./code { Code }
+import ./item { Item }
+import ./period { Period }
+import ./serials { Span }
+
+// Whether some way of filling in the item's labels, on one of these days, puts it in the lot.
+pub fn may_be_in(item: Item, days: [Date], lot: Lot) -> Bool {
+  (lot.kind is not some(kind) or kind.key == item.kind.key)
+    and lot.may_have_model(item.model)
+    and lot.may_have_serial(item.serial)
+    and days.any(day => lot.made.has(day))
+}
+
+// Returns the kit that resolves the notice. A kit counts only if its number was read in full.
+pub fn fitted_kit(item: Item, notice: Notice) -> Code? {
+  notice.kits.first_where(kit => item.kits.any(label => label.whole() == kit.symbols))
+}
+
+// The part of a lot that an item could be in. A list is empty if the lot doesn't go by that
+// marking.
+pub data Overlap { models: List<Code>, serials: List<Span>, made: List<Period> }
+
+pub fn overlap(item: Item, days: [Date], lot: Lot) -> Overlap {
+  Overlap {
+    models: lot.listed_models().filter(model => item.model.could_spell(model.symbols)),
+    serials: lot.listed_serials().filter_map(range => range.span_of(item.serial)),
+    made: if lot.made == period.always {
+      []
+    } else {
+      period.runs(days.filter(day => lot.made.has(day)))
+    },
+  }
+}
