@@ -2,7 +2,7 @@
 import json { Json }
 import time { Date }
 import unicode
-import ./code { Code }
+import ./code { Code, Symbol }
 import ./date_code { Pattern }
 import ./period { Period }
 import ./reading { Reading }
@@ -154,4 +154,12 @@ pub fn Lot.may_have_model(self, label: Reading) -> Bool {
 
 pub fn Lot.may_have_serial(self, label: Reading) -> Bool {
   @serials is none or @listed_serials().any(range => range.could_have(label))
+}
+
+pub fn Lot.has_model(self, symbols: [Symbol]) -> Bool {
+  @models is none or @listed_models().any(model => model.symbols == symbols)
+}
+
+pub fn Lot.has_serial(self, symbols: [Symbol]) -> Bool {
+  @serials is none or @listed_serials().any(range => range.has(symbols))
 }

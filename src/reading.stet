@@ -144,3 +144,13 @@ fn Reading.extreme(self, shape: [Slot], end: End) -> List<Symbol>? {
 
   narrowed.map(slot => slot.low)
 }
+
+pub fn Reading.has_gap(self) -> Bool { @marks.has(:gap) }
+
+// Returns the reading that takes each `?` for a letter or a digit, and never for a separator.
+pub fn Reading.at_face_value(self) -> Reading {
+  Reading {
+    ..self,
+    marks: @marks.map(mark => if mark is :smudge { Mark.one_of(every_symbol()) } else { mark }),
+  }
+}

@@ -65,3 +65,31 @@ fn add_branch(edit shapes: List<Shape>, stem: [Symbol], at: Size, low: Int, high
     }
   }))
 }
+
+// Returns a few codes that the label could be, which stand for all the rest: any other code that
+// it could be is in just the same ranges as one of these. Membership changes only where a range
+// starts or has just ended, so it's enough to take the first code from each such place on.
+pub fn samples(worn: Reading, ranges: [SerialRange]) -> Set<List<Symbol>> {
+  // If a `?` could be a dash here, hardly any worn label would be sure to be in a range.
+  label = worn.at_face_value()
+
+  // With a gap, a label could be too long for every range.
+  longest = ranges.map(range => range.to.symbols.size).max() else 0
+  size = label.marks.size + if label.has_gap() { longest + 1 } else { 0 }
+  first = label.lowest(List.filled(size, any_symbol)) else panic("each mark can fill a slot")
+
+  var found = Set.of([first])
+  for range in ranges {
+    top = List.filled(range.to.symbols.size, Symbol(last_symbol))
+    from_start = shapes_between(range.from.symbols, top)
+    from_end = shapes_between(range.to.symbols, top)
+    if lowest_in(label, from_start) is some(sample) { _ = found.add(sample) }
+    if lowest_in(label, from_end[1..]) is some(sample) { _ = found.add(sample) }
+  }
+
+  found
+}
+
+fn lowest_in(label: Reading, shapes: [Shape]) -> List<Symbol>? {
+  label.lowest(try shapes.first_where(shape => label.could_be(shape)))
+}
