@@ -1,7 +1,7 @@
 // Short ways to write the values that tests need.
 import json
 import time { Date }
-import ./book { Name }
+import ./book { Book, Name }
 import ./code { Code }
 import ./item { Item }
 import ./period { Period }
@@ -22,3 +22,7 @@ pub fn crib(fields: Str) -> Item {
   comma = if fields.is_empty() { "" } else { ", " }
   json.decode_strict<Item>(`{"id": "1", "kind": "crib"` + comma + fields + "}")
 }
+
+const example_json: [u8] = embed "../example/book.json"
+
+pub fn example_book() -> Book { Book.from_json(example_json) }

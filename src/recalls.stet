@@ -14,9 +14,22 @@ pub fn may_be_in(item: Item, days: [Date], lot: Lot) -> Bool {
     and days.any(day => lot.made.has(day))
 }
 
+pub fn possible_lots(item: Item, days: [Date], notice: Notice) -> List<Lot> {
+  notice.lots.filter(lot => may_be_in(item, days, lot))
+}
+
 // Returns the kit that resolves the notice. A kit counts only if its number was read in full.
 pub fn fitted_kit(item: Item, notice: Notice) -> Code? {
   notice.kits.first_where(kit => item.kits.any(label => label.whole() == kit.symbols))
+}
+
+// Whether one of the item's kits, worn or not, could be one that the notice names.
+pub fn may_be_repaired(item: Item, notice: Notice) -> Bool {
+  notice.kits.any(kit => item.kits.any(label => label.could_spell(kit.symbols)))
+}
+
+pub fn may_be_unresolved(item: Item, days: [Date], notice: Notice) -> Bool {
+  fitted_kit(item, notice) is none and notice.lots.any(lot => may_be_in(item, days, lot))
 }
 
 // The part of a lot that an item could be in. A list is empty if the lot doesn't go by that

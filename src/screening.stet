@@ -1,0 +1,113 @@
+// Screens an item against the book. This is the library's main call.
+import time { Date }
+import ./book { Book, Kind, Lot, Maker, Name, Notice, Years }
+import ./code { Code }
+import ./coverage
+import ./item { Dating, Item }
+import ./period { Period }
+import ./recalls { Overlap }
+
+pub type Verdict = accepted | refused | held
+
+pub type Age = within_limit | may_be_over(Years) | over(Years)
+
+pub type Standing = applies | may_apply | resolved(kit: Code)
+
+// A notice that the item is or could be under.
+pub data Finding {
+  maker: Name,
+  id: Text,
+  hazard: Text,
+  kits: List<Code>,
+  standing: Standing,
+  overlaps: List<Overlap>,
+}
+
+pub data Report {
+  verdict: Verdict,
+  made: List<Period>,  // This is empty if the maker isn't known, or the item's dates fit no day.
+  age: Age,
+  findings: List<Finding>,
+}
+
+pub data UnlistedKind { kind: Name }
+
+pub fn screen(book: Book, item: Item, today: Date) -> Report {
+  kind = book.kind(item.kind) else fail UnlistedKind { kind: item.kind }
+  if item.maker is some(name) and book.maker(name) is some(maker) {
+    screen_with_maker(maker, kind, item, today)
+  } else {
+    screen_without_maker(book.makers, kind, item, today)
+  }
+}
+
+fn screen_with_maker(maker: Maker, kind: Kind, item: Item, today: Date) -> Report {
+  dating = item.dating(maker, today)
+  Report {
+    verdict: decide(maker, kind, item, dating, today),
+    made: if dating.has_conflict { [] } else { period.runs(dating.days) },
+    age: age_of(kind, dating.days, today),
+    findings: maker.notices.filter_map(notice => finding_for(maker, notice, item, dating.days)),
+  }
+}
+
+fn decide(maker: Maker, kind: Kind, item: Item, dating: Dating, today: Date) -> Verdict {
+  days = dating.days
+  unresolved = maker.notices.filter(notice => recalls.may_be_unresolved(item, days, notice))
+  young_days = days.filter(day => not kind.is_too_old(day, today))
+  if not dating.has_conflict and unresolved.is_empty() and young_days.size == days.size {
+    return :accepted
+  }
+
+  if not days.is_empty() and is_surely_recalled(item, young_days, unresolved) { return :refused }
+  :held
+}
+
+// Whether the item is under one of these notices, with no kit for it, whatever its labels hide.
+fn is_surely_recalled(item: Item, days: [Date], notices: [Notice]) -> Bool {
+  unrepaired = notices.filter(notice => not recalls.may_be_repaired(item, notice))
+  lots = unrepaired.flat_map(notice => recalls.possible_lots(item, days, notice))
+  coverage.is_covered(item, days, lots)
+}
+
+// The item may be from a maker that the book doesn't have, so only its age can settle anything.
+fn screen_without_maker(makers: [Maker], kind: Kind, item: Item, today: Date) -> Report {
+  var findings = List<Finding>()
+  for maker in makers {
+    days = item.dating(maker, today).days
+    findings.append(maker.notices.filter_map(notice => finding_for(maker, notice, item, days)))
+  }
+
+  for edit finding in findings {
+    if finding.standing is :applies { finding.standing = :may_apply }
+  }
+
+  age = age_of(kind, [item.made.first, item.made.last], today)
+  Report { verdict: if age is :over(_) { :refused } else { :held }, made: [], age, findings }
+}
+
+fn age_of(kind: Kind, days: [Date], today: Date) -> Age {
+  limit = kind.max_age_years else return :within_limit
+  too_old = days.count(day => kind.is_too_old(day, today))
+  if too_old == 0 { return :within_limit }
+  if too_old == days.size { :over(limit) } else { :may_be_over(limit) }
+}
+
+fn finding_for(maker: Maker, notice: Notice, item: Item, days: [Date]) -> Finding? {
+  lots = recalls.possible_lots(item, days, notice)
+  if lots.is_empty() { return none }
+
+  Finding {
+    maker: maker.name,
+    id: notice.id,
+    hazard: notice.hazard,
+    kits: notice.kits,
+    standing: standing_of(notice, item, days),
+    overlaps: lots.map(lot => recalls.overlap(item, days, lot)),
+  }
+}
+
+fn standing_of(notice: Notice, item: Item, days: [Date]) -> Standing {
+  if recalls.fitted_kit(item, notice) is some(kit) { return :resolved(kit) }
+  if is_surely_recalled(item, days, [notice]) { :applies } else { :may_apply }
+}

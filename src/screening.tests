@@ -1,0 +1,90 @@
+import ./helpers { code_of, crib, day_of, example_book, name_of, period_of }
+
+const today = Date { year: 2027, month: 1, day: 8 }
+
+fn report_on(fields: Str) -> Report { screen(example_book(), crib(fields), today) }
+
+fn nidovia(model: Str, serial: Str, date_code: Str, kits: [Str] = []) -> Report {
+  kit_list = kits.map(kit => "\"{kit}\"").join(", ")
+  report_on(
+    "\"maker\": \"Nidovia\", \"model\": \"{model}\", \"serial\": \"{serial}\", "
+      + "\"date_code\": \"{date_code}\", \"kits\": [{kit_list}]"
+  )
+}
+
+fn standings(report: Report) -> List<Standing> { report.findings.map(finding => finding.standing) }
+
+test "both ends of a recalled range are refused, and their neighbors are accepted" {
+  expect nidovia("CR-100", each("004500", "004999"), "2110").verdict is :refused
+  expect nidovia("CR-100", each("004499", "005000", "4500"), "2110").verdict is :accepted
+}
+
+test "an item is held while its worn characters could put it in a recall" {
+  report = nidovia(each("CR-100", "CR?100", "*0"), each("004?00", "*500", "*"), "2110")
+  expect report.verdict is :held and standings(report) == [:may_apply]
+}
+
+test "wear that can't matter settles nothing either way" {
+  expect nidovia("CR-1?0", "007???", "21??").verdict is :accepted
+  expect nidovia("*", "007*", "21*").verdict is :accepted
+  expect nidovia("CR-1[01]0", "0046??", "*").verdict is :refused
+}
+
+test "a kit clears only the notice that names it" {
+  one_kit = nidovia("CR-110", "004600", "2220", ["K-12"])
+  expect one_kit.verdict is :refused
+  expect standings(one_kit) == [:resolved(code_of("K-12")), :applies]
+  expect nidovia("CR-110", "004600", "2220", ["K-31", "k12"]).verdict is :accepted
+  expect nidovia("CR-100", "004600", "2220", ["K-31"]).verdict is :refused
+}
+
+test "a worn kit label holds an item only if it could be the right kit" {
+  expect nidovia("CR-100", "004600", "2110", [each("K-1?", "*")]).verdict is :held
+  expect nidovia("CR-100", "004600", "2110", ["K-3?"]).verdict is :refused
+}
+
+test "an item is refused if it's too old, and held if it may be" {
+  old_one = nidovia("CR-200", "*", "1[0-5]??")
+  expect old_one.verdict is :refused and old_one.age == :over(10)
+  unsure = nidovia("CR-200", "*", each("1?10", "1701", "*"))
+  expect unsure.verdict is :held and unsure.age == :may_be_over(10)
+  expect nidovia("CR-200", "*", "1702").verdict is :accepted
+}
+
+test "an item is refused if it's either too old or recalled" {
+  report = nidovia("CR-110", "000001", "[12]220")
+  expect report.verdict is :refused and standings(report) == [:may_apply]
+  expect report.made
+    == [period_of("2012-05-14 to 2012-05-20"), period_of("2022-05-16 to 2022-05-22")]
+}
+
+test "a date from elsewhere tells two decades apart" {
+  fields = `"maker": "Wrenwalk", "date_code": "XC1"`
+  expect report_on(fields).verdict is :held
+  expect report_on(fields + `, "made": "from 2020"`).verdict is :accepted
+  expect report_on(fields + `, "made": "until 2019"`).verdict is :refused
+}
+
+test "dates that fit no day hold an item, unless it's recalled on every day" {
+  report = nidovia("CR-200", "*", each("2160", "2710", "211"))
+  expect report.verdict is :held and report.made.is_empty()
+  expect report_on(`"maker": "Nidovia", "model": "X", "made": "2030"`).verdict is :held
+  expect nidovia("CR-100", "004600", "2160").verdict is :refused
+}
+
+test "an item from before its maker began is held" {
+  expect screen(example_book(), crib(`"maker": "Nidovia"`), day_of("2004-01-01")).verdict is :held
+}
+
+test "an item is held until its maker is known, and shows the recalls that it could be under" {
+  maker = each("", `"maker": "Nidova", `)
+  report = report_on(maker + `"model": "CR100", "serial": "004600", "made": "2021"`)
+  expect report.verdict is :held and standings(report) == [:may_apply]
+  expect report_on(maker + `"model": "X", "made": "2021"`).verdict is :held
+  expect report_on(maker + `"made": "2015"`).verdict is :refused
+}
+
+test "a kind that the group hasn't listed can't be screened" {
+  item = Item { id: "1", kind: name_of("cot") }
+  expect screen(example_book(), item, today) fails UnlistedKind { .. }
+}
