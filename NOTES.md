@@ -10,4 +10,4 @@
 3. A serial range includes both of its ends, and keeps its leading zeros.
 4. A repair kit clears only the notices that name it.
 5. An item is refused only if it's recalled or too old however its labels are filled in.
-6. A held item always comes with a marking to look for next, and never with one that's already been read.
+6. A held item always comes with something to look for next, and nobody is sent to a character that was already read.

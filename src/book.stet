@@ -133,10 +133,14 @@ pub fn Maker.days_until(self, today: Date) -> List<Date> {
   Date { year: @since, month: 1, day: 1 }.through(today)
 }
 
+pub fn Maker.has_pattern_for(self, day: Date) -> Bool {
+  @date_codes.any(code => code.used.has(day))
+}
+
 // Whether the maker could have printed this date code on that day. Where the book has no pattern
 // for a day, any code could have been printed, or an old item might pass for a new one.
 pub fn Maker.could_print(self, label: Reading, day: Date) -> Bool {
-  @date_codes.all(code => not code.used.has(day))
+  not @has_pattern_for(day)
     or @date_codes.any(code => code.used.has(day) and label.could_be(code.pattern.encode(day)))
 }
 

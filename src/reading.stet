@@ -154,3 +154,20 @@ pub fn Reading.at_face_value(self) -> Reading {
     marks: @marks.map(mark => if mark is :smudge { Mark.one_of(every_symbol()) } else { mark }),
   }
 }
+
+// Returns where in the written label to look. That's the first worn character that could settle
+// something by itself, or else the first missing piece, or else the first worn character.
+pub fn Reading.telling_column(self, settles: fn(Reading) -> Bool) -> Size? {
+  for at, mark in @marks {
+    if mark is :gap or not mark.is_worn() { continue }
+
+    choices = if mark is :one_of(listed) { copy listed } else { every_symbol() }
+    for symbol in choices {
+      var filled = copy self
+      filled.marks[at] = :one_of([symbol])
+      if settles(filled) { return @columns[at] }
+    }
+  }
+
+  @columns[try (@marks.find(:gap) else @marks.find_where(mark => mark.is_worn()))]
+}

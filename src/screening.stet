@@ -4,10 +4,11 @@ import ./book { Book, Kind, Lot, Maker, Name, Notice, Years }
 import ./code { Code }
 import ./coverage
 import ./item { Dating, Item }
+import ./next_look { Look }
 import ./period { Period }
 import ./recalls { Overlap }
 
-pub type Verdict = accepted | refused | held
+pub type Verdict = accepted | refused | held(next: Look)
 
 pub type Age = within_limit | may_be_over(Years) | over(Years)
 
@@ -60,7 +61,8 @@ fn decide(maker: Maker, kind: Kind, item: Item, dating: Dating, today: Date) -> 
   }
 
   if not days.is_empty() and is_surely_recalled(item, young_days, unresolved) { return :refused }
-  :held
+  if dating.has_conflict { return :held(:conflicting_dates) }
+  :held(next_look.choose(maker, item, days, young_days, unresolved))
 }
 
 // Whether the item is under one of these notices, with no kit for it, whatever its labels hide.
@@ -83,7 +85,8 @@ fn screen_without_maker(makers: [Maker], kind: Kind, item: Item, today: Date) ->
   }
 
   age = age_of(kind, [item.made.first, item.made.last], today)
-  Report { verdict: if age is :over(_) { :refused } else { :held }, made: [], age, findings }
+  verdict: Verdict = if age is :over(_) { :refused } else { :held(:maker_name) }
+  Report { verdict, made: [], age, findings }
 }
 
 fn age_of(kind: Kind, days: [Date], today: Date) -> Age {

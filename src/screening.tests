@@ -21,7 +21,7 @@ test "both ends of a recalled range are refused, and their neighbors are accepte
 
 test "an item is held while its worn characters could put it in a recall" {
   report = nidovia(each("CR-100", "CR?100", "*0"), each("004?00", "*500", "*"), "2110")
-  expect report.verdict is :held and standings(report) == [:may_apply]
+  expect report.verdict is :held(_) and standings(report) == [:may_apply]
 }
 
 test "wear that can't matter settles nothing either way" {
@@ -39,7 +39,7 @@ test "a kit clears only the notice that names it" {
 }
 
 test "a worn kit label holds an item only if it could be the right kit" {
-  expect nidovia("CR-100", "004600", "2110", [each("K-1?", "*")]).verdict is :held
+  expect nidovia("CR-100", "004600", "2110", [each("K-1?", "*")]).verdict is :held(_)
   expect nidovia("CR-100", "004600", "2110", ["K-3?"]).verdict is :refused
 }
 
@@ -47,7 +47,7 @@ test "an item is refused if it's too old, and held if it may be" {
   old_one = nidovia("CR-200", "*", "1[0-5]??")
   expect old_one.verdict is :refused and old_one.age == :over(10)
   unsure = nidovia("CR-200", "*", each("1?10", "1701", "*"))
-  expect unsure.verdict is :held and unsure.age == :may_be_over(10)
+  expect unsure.verdict is :held(_) and unsure.age == :may_be_over(10)
   expect nidovia("CR-200", "*", "1702").verdict is :accepted
 }
 
@@ -60,31 +60,69 @@ test "an item is refused if it's either too old or recalled" {
 
 test "a date from elsewhere tells two decades apart" {
   fields = `"maker": "Wrenwalk", "date_code": "XC1"`
-  expect report_on(fields).verdict is :held
+  expect report_on(fields).verdict is :held(_)
   expect report_on(fields + `, "made": "from 2020"`).verdict is :accepted
   expect report_on(fields + `, "made": "until 2019"`).verdict is :refused
 }
 
 test "dates that fit no day hold an item, unless it's recalled on every day" {
   report = nidovia("CR-200", "*", each("2160", "2710", "211"))
-  expect report.verdict is :held and report.made.is_empty()
-  expect report_on(`"maker": "Nidovia", "model": "X", "made": "2030"`).verdict is :held
+  expect report.verdict == :held(:conflicting_dates) and report.made.is_empty()
+  expect report_on(`"maker": "Nidovia", "model": "X", "made": "2030"`).verdict is :held(_)
   expect nidovia("CR-100", "004600", "2160").verdict is :refused
 }
 
 test "an item from before its maker began is held" {
-  expect screen(example_book(), crib(`"maker": "Nidovia"`), day_of("2004-01-01")).verdict is :held
+  expect screen(example_book(), crib(`"maker": "Nidovia"`), day_of("2004-01-01")).verdict
+    is :held(_)
 }
 
 test "an item is held until its maker is known, and shows the recalls that it could be under" {
   maker = each("", `"maker": "Nidova", `)
   report = report_on(maker + `"model": "CR100", "serial": "004600", "made": "2021"`)
-  expect report.verdict is :held and standings(report) == [:may_apply]
-  expect report_on(maker + `"model": "X", "made": "2021"`).verdict is :held
+  expect report.verdict is :held(_) and standings(report) == [:may_apply]
+  expect report_on(maker + `"model": "X", "made": "2021"`).verdict == :held(:maker_name)
   expect report_on(maker + `"made": "2015"`).verdict is :refused
 }
 
 test "a kind that the group hasn't listed can't be screened" {
   item = Item { id: "1", kind: name_of("cot") }
   expect screen(example_book(), item, today) fails UnlistedKind { .. }
+}
+
+// Shows the marking that's asked for, with a > before the character to look at.
+fn next_of(report: Report) -> Text {
+  :held(look) = report.verdict else panic("it isn't held")
+  :worn(spot) = look else return "{look}"
+  label = "{spot.label}"
+  "{spot.marking.name} {label[..spot.column]}>{label[spot.column..]}"
+}
+
+test "the next look is at a marking that matters" {
+  expect next_of(nidovia("CR-?00", "004600", "21??")) == "model CR->?00"
+  expect next_of(nidovia("CR-100", "*", "21??")) == "serial >*"
+  expect next_of(nidovia("CR-1[01]0", "004?00", "21??")) == "serial 004>?00"
+  expect next_of(nidovia("CR-200", "00????", "?110")) == "date_code >?110"
+  expect next_of(nidovia("CR-100", "0046??", "2110", ["X?", "K-?2"])) == "kit K->?2"
+}
+
+test "the next look is at a character that matters" {
+  expect next_of(nidovia("CR-100", "004[67][0-9]0*", "2110")) == "serial 004[67][0-9]0>*"
+  expect next_of(report_on(`"maker": "Wrenwalk", "date_code": "???", "made": "from 2010"`))
+    == "date_code ??>?"
+}
+
+test "the marking that could rule out the most comes first" {
+  expect next_of(nidovia("CR-1?0", "004?00", "22??")) == "model CR-1>?0"
+  expect next_of(nidovia("CR-110", "004?00", "*")) == "date_code >*"
+}
+
+test "a date code isn't asked for when it has no more to tell" {
+  expect next_of(nidovia("CR-200", "*", "1701")) == "full_date"
+  expect next_of(report_on(`"maker": "Wrenwalk", "date_code": "??1"`)) == "full_date"
+
+  bare = Book.from_json(
+    `{"kinds": [{"name": "crib", "max_age_years": 5}], "makers": [{"name": "M", "since": 2000}]}`
+  )
+  expect screen(bare, crib(`"maker": "M"`), today).verdict == :held(:full_date)
 }
