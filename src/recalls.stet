@@ -8,10 +8,13 @@ import ./serials { Span }
 
 // Whether some way of filling in the item's labels, on one of these days, puts it in the lot.
 pub fn may_be_in(item: Item, days: [Date], lot: Lot) -> Bool {
+  labels_may_fit(item, lot) and days.any(day => lot.made.has(day))
+}
+
+pub fn labels_may_fit(item: Item, lot: Lot) -> Bool {
   (lot.kind is not some(kind) or kind.key == item.kind.key)
     and lot.may_have_model(item.model)
     and lot.may_have_serial(item.serial)
-    and days.any(day => lot.made.has(day))
 }
 
 pub fn possible_lots(item: Item, days: [Date], notice: Notice) -> List<Lot> {

@@ -76,6 +76,11 @@ fn is_surely_recalled(item: Item, days: [Date], notices: [Notice]) -> Bool {
 fn screen_without_maker(makers: [Maker], kind: Kind, item: Item, today: Date) -> Report {
   var findings = List<Finding>()
   for maker in makers {
+    // Dating is the slow part, and most makers have no notice that fits the other labels.
+    if not maker.notices.any(notice => notice.lots.any(lot => recalls.labels_may_fit(item, lot))) {
+      continue
+    }
+
     days = item.dating(maker, today).days
     findings.append(maker.notices.filter_map(notice => finding_for(maker, notice, item, days)))
   }

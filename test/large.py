@@ -1,0 +1,52 @@
+#!/usr/bin/env python3
+# Screens 300 donations against far more notices than a group would enter: 50 makers with 40
+# notices each. Every verdict is known from how its item was made up.
+import json
+import os
+import re
+import subprocess
+
+
+def notice(m, n):
+    serials = [{"from": f"{n:04}{k}00000", "to": f"{n:04}{k}49999"} for k in range(3)]
+    lot = {"models": [f"M{m}-{n % 10}00"], "serials": serials, "made": "from 2020"}
+    return {"id": f"N{n}", "hazard": "falls", "lots": [lot], "kits": [f"K{n}"]}
+
+
+makers = [
+    {
+        "name": f"Maker {m}",
+        "since": 1950,
+        "date_codes": [{"pattern": "?<YY><DDD>"}],
+        "notices": [notice(m, n) for n in range(40)],
+    }
+    for m in range(50)
+]
+
+items, expected = [], []
+for i in range(300):
+    m, n = i % 50, i % 40
+    item = {"id": f"i{i}", "kind": "crib", "maker": f"Maker {m}", "model": f"M{m}{n % 10}00"}
+    item |= {"serial": f"{n:04}112???", "date_code": "?22[0-2]??"}
+    verdict, changes = [
+        ("REFUSED", {}),
+        ("ACCEPTED", {"kits": [f"K{n}"]}),
+        ("ACCEPTED", {"serial": f"{n:04}15????"}),
+        ("HELD", {"serial": f"{n:04}1?2???"}),
+        ("HELD", {"model": "*", "serial": "*1*?*", "date_code": "*"}),
+        ("HELD", {"maker": None}),
+    ][i % 6]
+    items.append(item | changes)
+    expected.append(verdict)
+
+with open("book.json", "w") as file:
+    json.dump({"kinds": [{"name": "crib", "max_age_years": 10}], "makers": makers}, file)
+
+run = subprocess.run(
+    [os.environ["PROGRAM"], "book.json", "-", "--today", "2027-01-08"],
+    input=json.dumps(items),
+    capture_output=True,
+    text=True,
+)
+assert run.returncode == 1, run.stderr
+assert re.findall(r"^i\d+: (\w+)$", run.stdout, re.MULTILINE) == expected
