@@ -5,7 +5,7 @@
 //   [38]    one of these characters, or of a run of them, as in [0-9]
 //   *       a missing piece of any length, which may have held nothing
 import ./code { Symbol, is_separator, last_symbol, symbol_of }
-import ./shape { Slot, only }
+import ./shape { Slot, holds, only }
 
 pub type Choices = List<Symbol> where it.size > 0
 
@@ -30,6 +30,24 @@ pub Reading is FromText {
 
 // The reading of a label that's missing, or that nobody has looked at.
 pub fn Reading.unread() -> Reading { Reading { written: "*", marks: [:gap], columns: [0] } }
+
+// What a reading means: the label could really be these symbols.
+pub spec fn Reading.allows(self, symbols: [Symbol]) -> Bool { stand_for(@marks, 0, symbols, 0) }
+
+// Whether the marks from `done` on can stand for the symbols from `at` on.
+spec fn stand_for(marks: [Mark], done: Int, symbols: [Symbol], at: Int) -> Bool {
+  decreases marks.size - done
+
+  if done < 0 or at < 0 or at > symbols.size { return false }
+  if done >= marks.size { return at == symbols.size }
+  match marks[done] {
+    :one_of(choices) =>
+      at < symbols.size and choices.has(symbols[at]) and stand_for(marks, done + 1, symbols, at + 1)
+    :smudge =>
+      stand_for(marks, done + 1, symbols, at) or stand_for(marks, done + 1, symbols, at + 1)
+    :gap => any end in at..=symbols.size { stand_for(marks, done + 1, symbols, end) }
+  }
+}
 
 fn parse(text: Str) -> Reading? {
   if text.is_empty() or has_stray_punctuation(text) { return none }
@@ -96,16 +114,46 @@ pub fn Mark.is_worn(self) -> Bool { @symbol() is none }
 
 // Returns the label's symbols if all of them were read.
 pub fn Reading.whole(self) -> List<Symbol>? {
-  var symbols = List<Symbol>()
-  for mark in @marks { symbols.push(try mark.symbol()) }
-  symbols
+  claim if result is some(known) {
+    every symbols: List<Symbol> {
+      if @allows(symbols) { symbols == known }
+    }
+  }
+
+  var found = List<Symbol>()
+  for done, mark in @marks {
+    invariant found.size == done
+    invariant every symbols: List<Symbol> {
+      if @allows(symbols) {
+        stand_for(@marks, done, symbols, done) and symbols[..done] == found
+      }
+    }
+
+    found.push(try mark.symbol())
+  }
+
+  found
 }
 
 // Whether some way of filling in the label gives a code of this shape.
 pub fn Reading.could_be(self, shape: [Slot]) -> Bool {
+  claim every symbols: List<Symbol> {
+    if @allows(symbols) and holds(shape, symbols) { result }
+  }
+
   // fits[at] says whether the marks that are done could be the slots from `at` on.
   var fits = List.filled_by(shape.size + 1, at => at == shape.size)
-  for mark in reverse @marks { fits = fits_with(mark, shape, fits) }
+  for done, mark in reverse @marks {
+    invariant fits.size == shape.size + 1
+    invariant every symbols: List<Symbol> {
+      every at in 0..=shape.size {
+        if holds(shape, symbols) and stand_for(@marks, done, symbols, at) { fits[at] }
+      }
+    }
+
+    fits = fits_with(mark, shape, fits)
+  }
+
   fits[0]
 }
 
@@ -121,7 +169,11 @@ fn fits_with(mark: Mark, shape: [Slot], rest: [Bool]) -> List<Bool> {
   })
 }
 
-pub fn Reading.could_spell(self, symbols: [Symbol]) -> Bool { @could_be(shape.exactly(symbols)) }
+pub fn Reading.could_spell(self, symbols: [Symbol]) -> Bool {
+  claim if @allows(symbols) { result }
+
+  @could_be(shape.exactly(symbols))
+}
 
 // Returns the first code of this shape that the label could be, in the order that serials run.
 pub fn Reading.lowest(self, shape: [Slot]) -> List<Symbol>? { @extreme(shape, :lowest) }

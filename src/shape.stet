@@ -13,4 +13,13 @@ pub fn only(symbol: Symbol) -> Slot { Slot { low: symbol, high: symbol } }
 
 pub fn Slot.has(self, symbol: Symbol) -> Bool { @low <= symbol <= @high }
 
-pub fn exactly(symbols: [Symbol]) -> Shape { symbols.map(symbol => only(symbol)) }
+pub spec fn holds(slots: [Slot], symbols: [Symbol]) -> Bool {
+  slots.size == symbols.size
+    and every at in 0..slots.size { slots[at].low <= symbols[at] <= slots[at].high }
+}
+
+pub fn exactly(symbols: [Symbol]) -> Shape {
+  claim holds(result, symbols)
+
+  symbols.map(symbol => only(symbol))
+}
