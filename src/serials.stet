@@ -3,7 +3,7 @@
 import json { Json }
 import ./code { Code, Symbol, last_symbol }
 import ./reading { Reading }
-import ./shape { Shape, Slot, any_symbol, exactly }
+import ./shape { Shape, Slot, any_symbol, exactly, holds }
 
 // Includes both ends.
 pub data SerialRange { from: Code, to: Code }
@@ -20,7 +20,30 @@ pub fn SerialRange.has(self, serial: [Symbol]) -> Bool {
   serial.size == @from.symbols.size and @from.symbols <= serial <= @to.symbols
 }
 
+// What a range means: the serial has as many characters as the ends, and is neither before the
+// first nor after the last.
+pub spec fn SerialRange.includes(self, serial: [Symbol]) -> Bool {
+  is_between(@from.symbols, serial, @to.symbols)
+}
+
+spec fn is_between(low: [Symbol], serial: [Symbol], high: [Symbol]) -> Bool {
+  low.size == serial.size == high.size
+    and not is_before(serial, low)
+    and not is_before(high, serial)
+}
+
+spec fn is_before(a: [Symbol], b: [Symbol]) -> Bool {
+  any at in 0..min(a.size, b.size) {
+    a[at] < b[at] and every same in 0..at { a[same] == b[same] }
+  }
+}
+
 pub fn SerialRange.could_have(self, label: Reading) -> Bool {
+  claim if label.allows(@from.symbols) or label.allows(@to.symbols) { result }
+  claim every serial: List<Symbol> {
+    if label.allows(serial) and @includes(serial) { result }
+  }
+
   shapes_between(@from.symbols, @to.symbols).any(shape => label.could_be(shape))
 }
 
@@ -36,23 +59,98 @@ pub fn SerialRange.span_of(self, label: Reading) -> Span? {
 // 0[2-3]??, 04[0-1]? and 0420.
 fn shapes_between(low: [Symbol], high: [Symbol]) -> List<Shape> {
   require low.size == high.size
+  claim is_in(result, low) and is_in(result, high)
+  claim every serial: List<Symbol> {
+    if is_between(low, serial, high) { is_in(result, serial) }
+  }
 
   var shapes: List<Shape> = [exactly(low)], fork: Size = 0
   while fork < low.size and low[fork] == high[fork] { fork += 1 }
-  if fork == low.size { return shapes }
+  if fork == low.size {
+    prove every serial: List<Symbol> {
+      if is_between(low, serial, high) { serial == low }
+    } by {
+      _ = first_difference(serial, low)
+    }
+
+    return shapes
+  }
 
   for at in reverse fork + 1..low.size {
+    invariant is_in(shapes, low)
+    invariant every serial: List<Symbol> {
+      every done in at..low.size {
+        if branches(serial, low, done, low[done] + 1, last_symbol) { is_in(shapes, serial) }
+      }
+    }
+
     add_branch(edit shapes, low, at, low[at] + 1, last_symbol)
   }
 
   add_branch(edit shapes, low, fork, low[fork] + 1, high[fork] - 1)
-  for at in fork + 1..high.size { add_branch(edit shapes, high, at, 0, high[at] - 1) }
+  spec lower = shapes
+  for at in fork + 1..high.size {
+    invariant every serial: List<Symbol> {
+      if is_in(lower, serial) { is_in(shapes, serial) }
+    }
+
+    invariant every serial: List<Symbol> {
+      every done in fork + 1..at {
+        if branches(serial, high, done, 0, high[done] - 1) { is_in(shapes, serial) }
+      }
+    }
+
+    add_branch(edit shapes, high, at, 0, high[at] - 1)
+  }
+
   shapes.push(exactly(high))
+  prove every serial: List<Symbol> {
+    if is_between(low, serial, high) { is_in(shapes, serial) }
+  } by {
+    is_an_end_or_a_branch(low, serial, high, fork)
+  }
+
   shapes
+}
+
+spec fn is_in(shapes: [Shape], serial: [Symbol]) -> Bool {
+  any found in shapes { holds(found, serial) }
+}
+
+spec fn branches(serial: [Symbol], stem: [Symbol], at: Int, low: Int, high: Int) -> Bool {
+  0 <= at < serial.size == stem.size
+    and low <= serial[at] <= high
+    and every same in 0..at { serial[same] == stem[same] }
+}
+
+spec fn first_difference(a: [Symbol], b: [Symbol]) -> Int {
+  claim 0 <= result <= min(a.size, b.size)
+  claim every same in 0..result { a[same] == b[same] }
+  claim result == min(a.size, b.size) or a[result] != b[result]
+
+  range_list(0, min(a.size, b.size)).find_where(at => a[at] != b[at]) else min(a.size, b.size)
+}
+
+proof fn is_an_end_or_a_branch(low: [Symbol], serial: [Symbol], high: [Symbol], fork: Int) {
+  require is_between(low, serial, high)
+  require 0 <= fork < low.size, low[fork] != high[fork]
+  require every same in 0..fork { low[same] == high[same] }
+
+  spec up = first_difference(serial, low)
+  spec down = first_difference(serial, high)
+  claim serial == low
+    or serial == high
+    or (fork < up < low.size and branches(serial, low, up, low[up] + 1, last_symbol))
+    or branches(serial, low, fork, low[fork] + 1, high[fork] - 1)
+    or (fork < down < low.size and branches(serial, high, down, 0, high[down] - 1))
 }
 
 // Adds the serials that follow `stem` up to position `at`, and have `low` to `high` there.
 fn add_branch(edit shapes: List<Shape>, stem: [Symbol], at: Size, low: Int, high: Int) {
+  claim every serial: List<Symbol> {
+    if is_in(old shapes, serial) or branches(serial, stem, at, low, high) { is_in(shapes, serial) }
+  }
+
   if low > high { return }
 
   shapes.push(List.filled_by(stem.size, position => {
