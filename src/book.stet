@@ -5,6 +5,7 @@ import unicode
 import ./code { Code, Symbol }
 import ./date_code { Pattern }
 import ./period { Period }
+import ./promises
 import ./reading { Reading }
 import ./serials { SerialRange }
 
@@ -59,6 +60,12 @@ pub Entries is Json
 
 // Entries that agree with each other.
 pub type Book { pub readonly kinds: List<Kind>, pub readonly makers: List<Maker> }
+  claim every at in 0..@kinds.size {
+    every other in 0..at { @kinds[other].name.key != @kinds[at].name.key }
+  }
+  claim every at in 0..@makers.size {
+    every other in 0..at { @makers[other].name.key != @makers[at].name.key }
+  }
 
 pub type BookError =
   | repeated_kind(Name)
@@ -95,6 +102,12 @@ pub fn Book.new(take entries: Entries) -> Book {
 pub fn Book.from_json(source: [u8]) -> Book { Book.new(json.decode_strict<Entries>(source)) }
 
 fn repeated(names: [Name]) -> Name? {
+  claim if result is none {
+    every at in 0..names.size {
+      every other in 0..at { names[other].key != names[at].key }
+    }
+  }
+
   var seen = Set<Text>()
   for name in names {
     if not seen.add(name.key) { return name }
@@ -124,12 +137,18 @@ pub fn Book.maker(self, name: Name) -> read Maker? {
 
 // An item is within its limit up to and including its anniversary.
 pub fn Kind.is_too_old(self, made: Date, today: Date) -> Bool {
+  claim result == promises.is_past_limit(made, self, today)
+
   limit = @max_age_years else return false
   years = today.year - made.year
   years > limit or (years == limit and (today.month, today.day) > (made.month, made.day))
 }
 
 pub fn Maker.days_until(self, today: Date) -> List<Date> {
+  claim every day: Date {
+    if @since <= day.year and day.day_number() <= today.day_number() { result.has(day) }
+  }
+
   Date { year: @since, month: 1, day: 1 }.through(today)
 }
 
@@ -140,6 +159,10 @@ pub fn Maker.has_pattern_for(self, day: Date) -> Bool {
 // Whether the maker could have printed this date code on that day. Where the book has no pattern
 // for a day, any code could have been printed, or an old item might pass for a new one.
 pub fn Maker.could_print(self, label: Reading, day: Date) -> Bool {
+  claim every printed: List<Symbol> {
+    if label.allows(printed) and promises.is_code_for(printed, day, self) { result }
+  }
+
   not @has_pattern_for(day)
     or @date_codes.any(code => code.used.has(day) and label.could_be(code.pattern.encode(day)))
 }

@@ -3,6 +3,7 @@ import json { Json }
 import time { Date }
 import ./book { Maker, Name }
 import ./period { Period }
+import ./promises
 import ./reading { Reading }
 
 // A marking that's left out could be anything, except that no kit is assumed to be fitted.
@@ -24,6 +25,10 @@ pub Item is Json
 pub data Dating { days: List<Date>, has_conflict: Bool }
 
 pub fn Item.dating(self, maker: Maker, today: Date) -> Dating {
+  claim every truth: promises.Truth {
+    if promises.could_be_true(truth, self, maker, today) { result.days.has(truth.made) }
+  }
+
   all_days = maker.days_until(today)
   days = all_days.filter(day => @made.has(day) and maker.could_print(@date_code, day))
   if days.is_empty() { return Dating { days: all_days, has_conflict: true } }

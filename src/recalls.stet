@@ -4,10 +4,19 @@ import ./book { Lot, Notice }
 import ./code { Code }
 import ./item { Item }
 import ./period { Period }
+import ./promises { Truth }
 import ./serials { Span }
 
 // Whether some way of filling in the item's labels, on one of these days, puts it in the lot.
 pub fn may_be_in(item: Item, days: [Date], lot: Lot) -> Bool {
+  claim every truth: Truth {
+    if item.model.allows(truth.model)
+        and item.serial.allows(truth.serial)
+        and days.has(truth.made) {
+      if promises.is_in_lot(truth, item, lot) { result }
+    }
+  }
+
   labels_may_fit(item, lot) and days.any(day => lot.made.has(day))
 }
 
@@ -23,7 +32,17 @@ pub fn possible_lots(item: Item, days: [Date], notice: Notice) -> List<Lot> {
 
 // Returns the kit that resolves the notice. A kit counts only if its number was read in full.
 pub fn fitted_kit(item: Item, notice: Notice) -> Code? {
-  notice.kits.first_where(kit => item.kits.any(label => label.whole() == kit.symbols))
+  claim if result is some(kit) { notice.kits.has(kit) and has_kit(item, kit) }
+
+  notice.kits.first_where(kit => has_kit(item, kit))
+}
+
+fn has_kit(item: Item, kit: Code) -> Bool {
+  claim every truth: Truth {
+    if result and promises.fits_labels(truth, item) { truth.kits.has(kit.symbols) }
+  }
+
+  item.kits.any(label => label.whole() is some(symbols) and symbols == kit.symbols)
 }
 
 // Whether one of the item's kits, worn or not, could be one that the notice names.
@@ -32,6 +51,12 @@ pub fn may_be_repaired(item: Item, notice: Notice) -> Bool {
 }
 
 pub fn may_be_unresolved(item: Item, days: [Date], notice: Notice) -> Bool {
+  claim every truth: Truth {
+    if promises.fits_labels(truth, item) and days.has(truth.made) {
+      if promises.is_unresolved(truth, item, notice) { result }
+    }
+  }
+
   fitted_kit(item, notice) is none and notice.lots.any(lot => may_be_in(item, days, lot))
 }
 

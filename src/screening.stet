@@ -6,6 +6,7 @@ import ./coverage
 import ./item { Dating, Item }
 import ./next_look { Look }
 import ./period { Period }
+import ./promises
 import ./recalls { Overlap }
 
 pub type Verdict = accepted | refused | held(next: Look)
@@ -34,6 +35,20 @@ pub data Report {
 pub data UnlistedKind { kind: Name }
 
 pub fn screen(book: Book, item: Item, today: Date) -> Report {
+  // An accepted item's maker and kind are in the book, and it's safe by all that's said of them.
+  claim if succeeds and result.verdict is :accepted {
+    item.maker is some(name)
+      and (any maker in book.makers { maker.name.key == name.key })
+      and (any kind in book.kinds { kind.name.key == item.kind.key })
+      and every maker in book.makers {
+        every kind in book.kinds {
+          if maker.name.key == name.key and kind.name.key == item.kind.key {
+            promises.is_safe(item, maker, kind, today)
+          }
+        }
+      }
+  }
+
   kind = book.kind(item.kind) else fail UnlistedKind { kind: item.kind }
   if item.maker is some(name) and book.maker(name) is some(maker) {
     screen_with_maker(maker, kind, item, today)
@@ -43,6 +58,8 @@ pub fn screen(book: Book, item: Item, today: Date) -> Report {
 }
 
 fn screen_with_maker(maker: Maker, kind: Kind, item: Item, today: Date) -> Report {
+  claim if result.verdict is :accepted { promises.is_safe(item, maker, kind, today) }
+
   dating = item.dating(maker, today)
   Report {
     verdict: decide(maker, kind, item, dating, today),
@@ -53,6 +70,13 @@ fn screen_with_maker(maker: Maker, kind: Kind, item: Item, today: Date) -> Repor
 }
 
 fn decide(maker: Maker, kind: Kind, item: Item, dating: Dating, today: Date) -> Verdict {
+  claim every truth: promises.Truth {
+    if result is :accepted and promises.fits_labels(truth, item) and dating.days.has(truth.made) {
+      not promises.is_past_limit(truth.made, kind, today)
+        and every notice in maker.notices { not promises.is_unresolved(truth, item, notice) }
+    }
+  }
+
   days = dating.days
   unresolved = maker.notices.filter(notice => recalls.may_be_unresolved(item, days, notice))
   young_days = days.filter(day => not kind.is_too_old(day, today))
@@ -102,6 +126,8 @@ fn age_of(kind: Kind, days: [Date], today: Date) -> Age {
 }
 
 fn finding_for(maker: Maker, notice: Notice, item: Item, days: [Date]) -> Finding? {
+  claim if result is some(found) and found.standing is :resolved(kit) { notice.kits.has(kit) }
+
   lots = recalls.possible_lots(item, days, notice)
   if lots.is_empty() { return none }
 

@@ -1,0 +1,77 @@
+// The words that screening's claims are made in. They describe the real item behind a volunteer's
+// entry, and are kept apart from the code that they judge.
+import time { Date }
+import ./book { Kind, Lot, Maker, Notice }
+import ./code { Symbol }
+import ./item { Item }
+import ./period { Period }
+import ./shape
+
+// What an item's labels said when they were new, and when it was made.
+pub spec data Truth {
+  model: List<Symbol>,
+  serial: List<Symbol>,
+  date_code: List<Symbol>,
+  kits: List<List<Symbol>>,
+  made: Date,
+}
+
+pub spec fn could_be_true(truth: Truth, item: Item, maker: Maker, today: Date) -> Bool {
+  fits_labels(truth, item)
+    and maker.since <= truth.made.year
+    and truth.made.day_number() <= today.day_number()
+    and is_during(truth.made, item.made)
+    and is_code_for(truth.date_code, truth.made, maker)
+}
+
+pub spec fn fits_labels(truth: Truth, item: Item) -> Bool {
+  item.model.allows(truth.model)
+    and item.serial.allows(truth.serial)
+    and item.date_code.allows(truth.date_code)
+    and every label in item.kits {
+      any kit in truth.kits { label.allows(kit) }
+    }
+}
+
+pub spec fn is_code_for(printed: [Symbol], day: Date, maker: Maker) -> Bool {
+  (every code in maker.date_codes { not is_during(day, code.used) })
+    or any code in maker.date_codes {
+      is_during(day, code.used) and shape.holds(code.pattern.encode(day), printed)
+    }
+}
+
+spec fn is_during(day: Date, during: Period) -> Bool {
+  during.first.day_number() <= day.day_number() <= during.last.day_number()
+}
+
+pub spec fn is_in_lot(truth: Truth, item: Item, lot: Lot) -> Bool {
+  (if lot.kind is some(kind) { kind.key == item.kind.key })
+    and (if lot.models is some(models) {
+      any model in models { model.symbols == truth.model }
+    })
+    and (if lot.serials is some(ranges) {
+      any range in ranges { range.includes(truth.serial) }
+    })
+    and is_during(truth.made, lot.made)
+}
+
+pub spec fn is_unresolved(truth: Truth, item: Item, notice: Notice) -> Bool {
+  (any lot in notice.lots { is_in_lot(truth, item, lot) })
+    and every kit in notice.kits { not truth.kits.has(kit.symbols) }
+}
+
+pub spec fn is_past_limit(made: Date, kind: Kind, today: Date) -> Bool {
+  kind.max_age_years is some(limit) and as_number(today) > as_number(made) + limit * 1_00_00
+}
+
+spec fn as_number(day: Date) -> Int { day.year * 1_00_00 + day.month * 1_00 + day.day }
+
+// However its labels are filled in, the item is under no unresolved recall and isn't too old.
+pub spec fn is_safe(item: Item, maker: Maker, kind: Kind, today: Date) -> Bool {
+  every truth: Truth {
+    if could_be_true(truth, item, maker, today) {
+      not is_past_limit(truth.made, kind, today)
+        and every notice in maker.notices { not is_unresolved(truth, item, notice) }
+    }
+  }
+}
