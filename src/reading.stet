@@ -144,7 +144,6 @@ pub fn Reading.could_be(self, shape: [Slot]) -> Bool {
   // fits[at] says whether the marks that are done could be the slots from `at` on.
   var fits = List.filled_by(shape.size + 1, at => at == shape.size)
   for done, mark in reverse @marks {
-    invariant fits.size == shape.size + 1
     invariant every symbols: List<Symbol> {
       every at in 0..=shape.size {
         if holds(shape, symbols) and stand_for(@marks, done, symbols, at) { fits[at] }

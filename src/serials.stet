@@ -77,7 +77,6 @@ fn shapes_between(low: [Symbol], high: [Symbol]) -> List<Shape> {
   }
 
   for at in reverse fork + 1..low.size {
-    invariant is_in(shapes, low)
     invariant every serial: List<Symbol> {
       every done in at..low.size {
         if branches(serial, low, done, low[done] + 1, last_symbol) { is_in(shapes, serial) }
@@ -88,12 +87,7 @@ fn shapes_between(low: [Symbol], high: [Symbol]) -> List<Shape> {
   }
 
   add_branch(edit shapes, low, fork, low[fork] + 1, high[fork] - 1)
-  spec lower = shapes
   for at in fork + 1..high.size {
-    invariant every serial: List<Symbol> {
-      if is_in(lower, serial) { is_in(shapes, serial) }
-    }
-
     invariant every serial: List<Symbol> {
       every done in fork + 1..at {
         if branches(serial, high, done, 0, high[done] - 1) { is_in(shapes, serial) }
