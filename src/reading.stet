@@ -196,7 +196,14 @@ fn Reading.extreme(self, shape: [Slot], end: End) -> List<Symbol>? {
   narrowed.map(slot => slot.low)
 }
 
-pub fn Reading.has_gap(self) -> Bool { @marks.has(:gap) }
+// Returns the first code that the label could be, if each gap hides this many characters.
+pub fn Reading.first_filling(self, gap_size: Size) -> List<Symbol> {
+  @marks.flat_map(mark => match mark {
+    :one_of(choices) => List.filled(1, choices.min() else panic("there's always a choice"))
+    :smudge => List.filled(1, Symbol(0))
+    :gap => List.filled(gap_size, Symbol(0))
+  })
+}
 
 // Returns the reading that takes each `?` for a letter or a digit, and never for a separator.
 pub fn Reading.at_face_value(self) -> Reading {

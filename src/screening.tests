@@ -72,6 +72,10 @@ test "dates that fit no day hold an item, unless it's recalled on every day" {
   expect nidovia("CR-100", "004600", "2160").verdict is :refused
 }
 
+test "a very long label is screened in good time" {
+  expect nidovia("Z?".repeat(5000), "9*".repeat(5000), "1210").verdict is :refused
+}
+
 test "an item from before its maker began is held" {
   expect screen(example_book(), crib(`"maker": "Nidovia"`), day_of("2004-01-01")).verdict
     is :held(_)

@@ -167,10 +167,7 @@ pub fn samples(worn: Reading, ranges: [SerialRange]) -> Set<List<Symbol>> {
 
   // With a gap, a label could be too long for every range.
   longest = ranges.map(range => range.to.symbols.size).max() else 0
-  size = label.marks.size + if label.has_gap() { longest + 1 } else { 0 }
-  first = label.lowest(List.filled(size, any_symbol)) else panic("each mark can fill a slot")
-
-  var found = Set.of([first])
+  var found = Set.of([label.first_filling(gap_size: longest + 1)])
   for range in ranges {
     top = List.filled(range.to.symbols.size, Symbol(last_symbol))
     from_start = shapes_between(range.from.symbols, top)
