@@ -137,7 +137,7 @@ fn SmallNotice.json(self) -> Text {
   "\{\"id\": \"N\", \"hazard\": \"\", \"lots\": [{lots}], \"kits\": [{kits}]}"
 }
 
-fn real_verdict(notices: [SmallNotice], item: SmallItem) -> screening.Verdict {
+fn real_verdict(notices: [SmallNotice], item: SmallItem, serial: Str) -> screening.Verdict {
   book = Book.from_json(
     `{"kinds": [{"name": "crib", "max_age_years": 10}], "makers": [{"name": "M", "since": 2012, `
       + `"date_codes": [{"pattern": "<YY>"}], "notices": [`
@@ -146,7 +146,7 @@ fn real_verdict(notices: [SmallNotice], item: SmallItem) -> screening.Verdict {
   )
   kits = item.kits.filter_map(label => label.map(kit => "\"{kit.text}\"")).join(", ")
   entered = crib(
-    "\"maker\": \"M\", \"model\": \"{item.model.text()}\", \"serial\": \"{item.serial.text()}\", "
+    "\"maker\": \"M\", \"model\": \"{item.model.text()}\", \"serial\": \"{serial}\", "
       + "\"date_code\": \"{item.year.text}\", \"kits\": [{kits}]"
   )
   screening.screen(book, entered, today).verdict
@@ -155,7 +155,7 @@ fn real_verdict(notices: [SmallNotice], item: SmallItem) -> screening.Verdict {
 test "every verdict is the model's" (drawn: [SmallNotice?; 4], item: SmallItem) {
   set_time_limit(120s)
   notices = drawn.filter_map(notice => notice)
-  verdict = real_verdict(notices, item)
+  verdict = real_verdict(notices, item, item.serial.text())
   expected = model_verdict(notices, item)
   match verdict {
     :accepted => expect expected == "accepted"
@@ -169,4 +169,18 @@ test "every verdict is the model's" (drawn: [SmallNotice?; 4], item: SmallItem) 
       }
     }
   }
+}
+
+// No range here is three characters long, so the ? matters only as a dash.
+test "a ? between two characters is as unsafe as a dash" (
+  drawn: [SmallNotice?; 4],
+  item: SmallItem,
+) {
+  set_time_limit(120s)
+  second = item.serial.second else return
+  if item.serial.pieces().has(:gap) { return }
+
+  notices = drawn.filter_map(notice => notice)
+  verdict = real_verdict(notices, item, "{item.serial.first.text}?{second.text}")
+  expect (verdict is :accepted) == (model_verdict(notices, item) == "accepted")
 }
