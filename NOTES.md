@@ -3,11 +3,30 @@
 ## Open questions
 - **Is serial 150 inside the range 000100 to 000199?** The spec says that ranges keep their leading zeros, so it isn't. A volunteer who drops the zeros, or misses that the start of a label has gone, can therefore get an item accepted. `*150` is held.
 - **Should an item be held when its maker isn't in the book?** It is, even if no notice could match it. A misspelled maker would otherwise escape every recall.
+- **How do makers count weeks?** `<WW>` is the ISO week, and the year beside it is that week's year. For a maker who counts another way, dates can be up to a week out, so widen its notices' periods.
 
 ## Rules that must always hold
 1. An item is never accepted while its unreadable characters could put it inside an unresolved recall.
 2. An item is never accepted while it could be older than the group's limit for its kind.
 3. A serial range includes both of its ends, and keeps its leading zeros.
 4. A repair kit clears only the notices that name it.
-5. An item is refused only if it's recalled or too old however its labels are filled in.
+5. An item is refused only if it's recalled or too old whichever letters and digits its labels hide.
 6. A held item always comes with something to look for next, and nobody is sent to a character that was already read.
+
+## Other rules
+- Serials run 0 to 9 and then A to Z, character by character. A range's ends must be the same length.
+- A `?` may be a letter, so `01??` is held against 0100 to 0199, and `01[0-9][0-9]` is refused.
+- A `?` inside a label may also hide a dash or a space, so `CR?100` could be CR-100. That can stop an item from being accepted, but not from being refused on its model or serial.
+- Characters are taken as typed: O isn't 0. Write `[O0]` when unsure.
+- Labels use only A to Z and digits. `12..56`, `12_456` and `1234-` are errors, since they may mean that a piece is missing.
+- Any one of a notice's kits resolves it, but only once its number is read in full. A worn kit number that could be one of them stops that notice from refusing the item.
+- Several notices, or a notice and the age limit, can refuse an item together when none would alone.
+- An item is within its age limit through its anniversary. One made on February 29 is over it on March 1.
+- No item was made after today, or before its maker's first year.
+- A date code can't rule out days for which the book has no pattern.
+- An item whose date code and `made` fit no day is held, unless it would be refused on every day of its maker's.
+- Without a listed maker, an item is held, or refused if `made` shows that it's too old. Its report lists every maker's notices that could fit.
+- The next marking is the one that could rule out the most lots, counting the age limit as one. Ties go to model, serial, date code and kit, in that order. When the date code has no more to tell, a full date is asked for.
+- Names of makers and kinds ignore case, and can't be listed twice.
+- An unlisted kind, an unknown field, or a notice dated before its maker's first year is an error, and then nothing is screened.
+- A report lists up to four possible periods, and sums up any more.
