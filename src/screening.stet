@@ -49,6 +49,15 @@ pub fn screen(book: Book, item: Item, today: Date) -> Report {
       }
   }
 
+  // A notice is shown as resolved only by a kit that it names.
+  claim if succeeds {
+    every finding in result.findings {
+      any maker in book.makers {
+        any notice in maker.notices { is_fairly_credited(finding, notice) }
+      }
+    }
+  }
+
   kind = book.kind(item.kind) else fail UnlistedKind { kind: item.kind }
   if item.maker is some(name) and book.maker(name) is some(maker) {
     screen_with_maker(maker, kind, item, today)
@@ -59,6 +68,9 @@ pub fn screen(book: Book, item: Item, today: Date) -> Report {
 
 fn screen_with_maker(maker: Maker, kind: Kind, item: Item, today: Date) -> Report {
   claim if result.verdict is :accepted { promises.is_safe(item, maker, kind, today) }
+  claim every finding in result.findings {
+    any notice in maker.notices { is_fairly_credited(finding, notice) }
+  }
 
   dating = item.dating(maker, today)
   Report {
@@ -98,19 +110,38 @@ fn is_surely_recalled(item: Item, days: [Date], notices: [Notice]) -> Bool {
 
 // The item may be from a maker that the book doesn't have, so only its age can settle anything.
 fn screen_without_maker(makers: [Maker], kind: Kind, item: Item, today: Date) -> Report {
+  claim result.verdict is not :accepted
+  claim every finding in result.findings {
+    any maker in makers {
+      any notice in maker.notices { is_fairly_credited(finding, notice) }
+    }
+  }
+
   var findings = List<Finding>()
   for maker in makers {
+    invariant every finding in findings {
+      any listed in makers {
+        any notice in listed.notices { is_fairly_credited(finding, notice) }
+      }
+    }
+
     // Dating is the slow part, and most makers have no notice that fits the other labels.
     if not maker.notices.any(notice => notice.lots.any(lot => recalls.labels_may_fit(item, lot))) {
       continue
     }
 
     days = item.dating(maker, today).days
-    findings.append(maker.notices.filter_map(notice => finding_for(maker, notice, item, days)))
-  }
+    for notice in maker.notices {
+      invariant every found in findings {
+        any listed in makers {
+          any other in listed.notices { is_fairly_credited(found, other) }
+        }
+      }
 
-  for edit finding in findings {
-    if finding.standing is :applies { finding.standing = :may_apply }
+      var finding = finding_for(maker, notice, item, days) else continue
+      if finding.standing is :applies { finding.standing = :may_apply }
+      findings.push(finding)
+    }
   }
 
   age = age_of(kind, [item.made.first, item.made.last], today)
@@ -125,8 +156,12 @@ fn age_of(kind: Kind, days: [Date], today: Date) -> Age {
   if too_old == days.size { :over(limit) } else { :may_be_over(limit) }
 }
 
+spec fn is_fairly_credited(finding: Finding, notice: Notice) -> Bool {
+  finding.id == notice.id and if finding.standing is :resolved(kit) { notice.kits.has(kit) }
+}
+
 fn finding_for(maker: Maker, notice: Notice, item: Item, days: [Date]) -> Finding? {
-  claim if result is some(found) and found.standing is :resolved(kit) { notice.kits.has(kit) }
+  claim if result is some(found) { is_fairly_credited(found, notice) }
 
   lots = recalls.possible_lots(item, days, notice)
   if lots.is_empty() { return none }
