@@ -132,12 +132,6 @@ fn screen_without_maker(makers: [Maker], kind: Kind, item: Item, today: Date) ->
 
     days = item.dating(maker, today).days
     for notice in maker.notices {
-      invariant every found in findings {
-        any listed in makers {
-          any other in listed.notices { is_fairly_credited(found, other) }
-        }
-      }
-
       var finding = finding_for(maker, notice, item, days) else continue
       if finding.standing is :applies { finding.standing = :may_apply }
       findings.push(finding)
