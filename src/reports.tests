@@ -1,0 +1,211 @@
+// Compares whole reports with a model that follows README.md and NOTES.md, by trying every day and
+// every way of filling in the labels. model.tests does that for verdicts, in a denser world.
+import json
+import time { Date }
+import ./book { Book }
+import ./cases { Case, DrawnLot, DrawnMaker, DrawnNotice, Label, is_within, longest_number }
+import ./item { Item }
+import ./period { Period }
+import ./screening { Age, Report }
+
+// Whether the label could be this text, in which a ? is any character.
+fn could_be(label: Label, text: Str, at: Size = 0) -> Bool {
+  piece = label.get(at) else return text.is_empty()
+  if may_be_nothing(label, at) and could_be(label, text, at + 1) { return true }
+  if text.is_empty() { return false }
+  if piece == "*" { return could_be(label, text[1..], at) }
+  (piece == "?" or text[0] == '?' or piece.has(text[0])) and could_be(label, text[1..], at + 1)
+}
+
+fn may_be_nothing(label: Label, at: Size) -> Bool {
+  label[at] == "*" or (label[at] == "?" and 0 < at < label.size - 1)
+}
+
+// The book's numbers use only 0, 1 and 2, so 3 and Z stand for all the characters between them.
+const characters: List<Text> = ["0", "1", "2", "3", "Z"]
+
+fn choices(piece: Str) -> List<Text> {
+  if piece == "?" or piece == "*" { return characters }
+  Set.of(piece.trim_prefix("[").trim_suffix("]").char_list()).map(letter => "{letter}")
+}
+
+fn is_worn(piece: Str) -> Bool { choices(piece).size > 1 }
+
+// What a text can become once a gap has been filled in.
+fn lengthened(text: Str) -> List<Text> {
+  if text.size >= longest_number { return [text, text + "Z"] }
+  var texts = characters.flat_map(next => lengthened(text + next))
+  texts.push(text)
+  texts
+}
+
+fn fillings(label: Label, with_dashes: Bool) -> List<Text> {
+  var texts: List<Text> = [""]
+  for at, piece in label {
+    var longer = Set.of(texts.flat_map(text => {
+      if piece == "*" { lengthened(text) } else { choices(piece).map(choice => text + choice) }
+    }))
+
+    if with_dashes and may_be_nothing(label, at) { longer.extend(texts) }
+    texts = longer.keys()
+  }
+
+  texts
+}
+
+// All that an item could be.
+data Possible { kind: Text, models: List<Text>, serials: List<Text>, days: List<Date> }
+
+fn possible(case: Case, days: [Date], with_dashes: Bool) -> Possible {
+  Possible {
+    kind: case.item.kind.name,
+    models: fillings(case.item.model, with_dashes),
+    serials: fillings(case.item.serial, with_dashes),
+    days,
+  }
+}
+
+fn has_kind(lot: DrawnLot, kind: Str) -> Bool {
+  lot.kind is not some(name) or name.lower_ascii() == kind
+}
+
+fn has_model(lot: DrawnLot, model: Text) -> Bool { lot.models.is_empty() or lot.models.has(model) }
+
+fn is_in_range(range: (Text, Text), serial: Text) -> Bool {
+  serial.size == range.0.size and range.0 <= serial <= range.1
+}
+
+fn has_serial(lot: DrawnLot, serial: Text) -> Bool {
+  lot.ranges.is_empty() or lot.ranges.any(range => is_in_range(range, serial))
+}
+
+fn Possible.may_be_in(self, lot: DrawnLot) -> Bool {
+  has_kind(lot, @kind)
+    and @models.any(model => has_model(lot, model))
+    and @serials.any(serial => has_serial(lot, serial))
+    and @days.any(day => is_within(lot.made, day))
+}
+
+// Two models, serials or days that are in the same lots needn't both be tried.
+fn Possible.is_always_in(self, lots: [DrawnLot]) -> Bool {
+  places = List.filled_by(lots.size, at => at).filter(at => has_kind(lots[at], @kind))
+  by_model = Set.of(@models.map(model => places.filter(at => has_model(lots[at], model))))
+  by_serial = Set.of(@serials.map(serial => places.filter(at => has_serial(lots[at], serial))))
+  by_day = Set.of(@days.map(day => places.filter(at => is_within(lots[at].made, day))))
+  by_model.all(a => by_serial.all(b => by_day.all(c => a.any(at => b.has(at) and c.has(at)))))
+}
+
+fn codes_on(maker: DrawnMaker, day: Date) -> List<Text> {
+  maker.codes.filter_map(code => if is_within(code.used, day) {
+    code.format.code_on(day)
+  } else {
+    none
+  })
+}
+
+// Returns the days on which the maker could have made the item, and whether its dates conflict.
+fn dating(case: Case, maker: DrawnMaker) -> (List<Date>, Bool) {
+  all_days = Date { year: maker.since, month: 1, day: 1 }.through(case.today)
+  days = all_days.filter(day => is_within(case.item.made, day)).filter(day => {
+    codes = codes_on(maker, day)
+    codes.is_empty() or codes.any(code => could_be(case.item.date_code, code))
+  })
+
+  if days.is_empty() { (all_days, true) } else { (days, false) }
+}
+
+fn is_too_old(case: Case, day: Date) -> Bool {
+  case.item.kind.limit is some(limit)
+    and (day.year + limit, day.month, day.day) < (case.today.year, case.today.month, case.today.day)
+}
+
+fn age(case: Case, may_be_old: Bool, must_be_old: Bool) -> Age {
+  limit = case.item.kind.limit else return :within_limit
+  if must_be_old { :over(limit) } else if may_be_old { :may_be_over(limit) } else { :within_limit }
+}
+
+fn fitted_kit(case: Case, notice: DrawnNotice) -> Text? {
+  whole = case.item.kits.filter(label => not label.any(piece => is_worn(piece)))
+  notice.kits.first_where(kit => whole.any(label => could_be(label, kit)))
+}
+
+fn may_repair(label: Label, notice: DrawnNotice) -> Bool {
+  notice.kits.any(kit => could_be(label, kit))
+}
+
+fn is_surely_recalled(case: Case, days: [Date], notices: [DrawnNotice]) -> Bool {
+  unrepaired = notices.filter(notice => not case.item.kits.any(label => may_repair(label, notice)))
+  possible(case, days, with_dashes: false).is_always_in(unrepaired.flat_map(notice => notice.lots))
+}
+
+fn days_in(periods: [Period]) -> List<Date> { periods.flat_map(run => run.first.through(run.last)) }
+
+fn check_with_maker(case: Case, maker: DrawnMaker, report: Report) {
+  (days, has_conflict) = dating(case, maker)
+  young_days = days.filter(day => not is_too_old(case, day))
+  expect days_in(report.made) == if has_conflict { [] } else { days }
+  expect report.age == age(case, young_days != days, young_days.is_empty())
+
+  item = possible(case, days, with_dashes: true)
+  open = maker.notices
+    .filter(notice => fitted_kit(case, notice) is none)
+    .map(notice => DrawnNotice { ..notice, lots: notice.lots.filter(lot => item.may_be_in(lot)) })
+  if is_surely_recalled(case, young_days, maker.notices) {
+    expect report.verdict is :refused
+  } else if has_conflict {
+    expect report.verdict == :held(:conflicting_dates)
+  } else if young_days == days and open.all(notice => notice.lots.is_empty()) {
+    expect report.verdict is :accepted
+  } else {
+    expect report.verdict is :held(:worn(_) | :full_date)
+  }
+}
+
+fn check_without_maker(case: Case, report: Report) {
+  may_be_old = case.item.made?.first is not some(first) or is_too_old(case, first)
+  must_be_old = case.item.made?.last is some(last) and is_too_old(case, last)
+  expect report.made.is_empty()
+  expect report.age == age(case, may_be_old, must_be_old)
+  expect report.verdict == if must_be_old { :refused } else { :held(:maker_name) }
+}
+
+fn checked_report(seed: u64) -> Report {
+  case = cases.draw(seed)
+  entered = json.decode_strict<Item>(case.item.json())
+  report = screening.screen(Book.from_json(case.book_json()), entered, case.today)
+  if case.makers.first_where(listed => listed.name == case.item.maker) is some(maker) {
+    check_with_maker(case, maker, report)
+  } else {
+    check_without_maker(case, report)
+  }
+
+  report
+}
+
+test "a report is the model's" (seed: u64) {
+  set_time_limit(120s)
+  _ = checked_report(seed)
+}
+
+// Names the ways in which a case came out.
+fn outcomes(report: Report) -> List<Text> {
+  verdict = match report.verdict {
+    :held(:worn(spot)) => "{spot.marking}"
+    :held(look) => "{look}"
+    else => "{report.verdict}"
+  }
+
+  [verdict, "{report.age}".cut('(').0]
+}
+
+test "the model agrees on cases that come out in every way" {
+  set_time_limit(120s)
+  var counts = Map<Text, Int>()
+  for seed in 0..1000 {
+    for outcome in outcomes(checked_report(u64(seed))) { counts.increment(outcome) }
+  }
+
+  expect counts.filter((_, count) => count >= 10).keys().sorted().join(" ")
+    == "accepted conflicting_dates date_code full_date kit maker_name may_be_over model over "
+      + "refused serial within_limit"
+}
