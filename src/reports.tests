@@ -4,9 +4,13 @@ import json
 import time { Date }
 import ./book { Book }
 import ./cases { Case, DrawnLot, DrawnMaker, DrawnNotice, Label, is_within, longest_number }
+import ./helpers { code_of, name_of }
 import ./item { Item }
+import ./next_look { Look, Marking }
 import ./period { Period }
-import ./screening { Age, Report }
+import ./recalls { Overlap }
+import ./screening { Age, Finding, Report, Standing }
+import ./serials { Span }
 
 // Whether the label could be this text, in which a ? is any character.
 fn could_be(label: Label, text: Str, at: Size = 0) -> Bool {
@@ -138,13 +142,105 @@ fn is_surely_recalled(case: Case, days: [Date], notices: [DrawnNotice]) -> Bool 
   possible(case, days, with_dashes: false).is_always_in(unrepaired.flat_map(notice => notice.lots))
 }
 
-fn days_in(periods: [Period]) -> List<Date> { periods.flat_map(run => run.first.through(run.last)) }
+fn runs(days: [Date]) -> List<Period> {
+  listed = Set.of(days.map(day => day.day_number()))
+  firsts = days.filter(day => not listed.has(day.day_number() - 1))
+  lasts = days.filter(day => not listed.has(day.day_number() + 1))
+  List.filled_by(firsts.size, at => Period { first: firsts[at], last: lasts[at] })
+}
+
+fn Possible.overlap(self, lot: DrawnLot) -> Overlap {
+  Overlap {
+    models: lot.models.filter(model => @models.has(model)).map(model => code_of(model)),
+    serials: lot.ranges.filter_map(range => {
+      inside = @serials.filter(serial => is_in_range(range, serial))
+      Span { lowest: code_of(try inside.min()).symbols, highest: code_of(try inside.max()).symbols }
+    }),
+    made: if lot.made is none { [] } else { runs(@days.filter(day => is_within(lot.made, day))) },
+  }
+}
+
+fn standing(case: Case, maker: DrawnMaker, notice: DrawnNotice, days: [Date]) -> Standing {
+  if fitted_kit(case, notice) is some(kit) { return :resolved(code_of(kit)) }
+  is_sure = maker.name == case.item.maker and is_surely_recalled(case, days, [notice])
+  if is_sure { :applies } else { :may_apply }
+}
+
+fn findings(case: Case, maker: DrawnMaker) -> List<Finding> {
+  item = possible(case, dating(case, maker).0, with_dashes: true)
+  listed = maker.notices.filter(notice => notice.lots.any(lot => item.may_be_in(lot)))
+  listed.map(notice => Finding {
+    maker: name_of(maker.name),
+    id: notice.id,
+    hazard: notice.hazard,
+    kits: notice.kits.map(kit => code_of(kit)),
+    standing: standing(case, maker, notice, item.days),
+    overlaps: notice.lots.filter(lot => item.may_be_in(lot)).map(lot => item.overlap(lot)),
+  })
+}
+
+fn most(counts: [Int]) -> Int { counts.max() else 0 }
+
+// Whether some date code, if it were read in full, would leave only `these` days or only others.
+fn code_could_tell(case: Case, maker: DrawnMaker, days: [Date], these: Set<Date>) -> Bool {
+  var sides = Map<Text, Set<Bool>>(), uncoded = Set<Bool>()
+  for day in days {
+    codes = codes_on(maker, day)
+    if codes.is_empty() { uncoded.add(these.has(day)) }
+    for code in codes.filter(code => could_be(case.item.date_code, code)) {
+      sides.get_or_insert(code, Set()).add(these.has(day))
+    }
+  }
+
+  case.item.date_code.any(piece => is_worn(piece))
+    and (uncoded.size == 1 or sides.any((_, left) => left.union(uncoded).size == 1))
+}
+
+// `open` has just the lots that the item may be in.
+fn check_look(case: Case, maker: DrawnMaker, item: Possible, open: [DrawnNotice], look: Look) {
+  lots = open.flat_map(notice => notice.lots)
+  var doubts = lots.map(lot => Set.of(item.days.filter(day => is_within(lot.made, day))))
+  doubts.push(Set.of(item.days.filter(day => is_too_old(case, day))))
+  doubts.retain(doubt => 0 < doubt.size < item.days.size)
+
+  cleared = case.item.kits.map(label => {
+    open.sum(notice => if may_repair(label, notice) { notice.lots.size } else { 0 })
+  })
+
+  ruled_out = [
+    most(item.models.map(model => lots.count(lot => not has_model(lot, model)))),
+    most(item.serials.map(serial => lots.count(lot => not has_serial(lot, serial)))),
+    most(item.days.map(day => doubts.count(doubt => not doubt.has(day)))),
+    most(cleared),
+  ]
+  expect most(ruled_out) > 0
+
+  best = Marking.all[ruled_out.find(most(ruled_out)) else panic("it's one of them")]
+  if best is :date_code
+      and not doubts.any(doubt => code_could_tell(case, maker, item.days, doubt)) {
+    expect look is :full_date
+    return
+  }
+
+  label = match best {
+    :model => case.item.model
+    :serial => case.item.serial
+    :date_code => case.item.date_code
+    :kit => case.item.kits[cleared.find(most(cleared)) else panic("it's one of them")]
+  }
+
+  :worn(spot) = look else panic("expected a look at the {best}, but got {look}")
+  shown = "{spot.label}".upper_ascii()
+  expect spot.marking == best and shown.replace("-", "") == label.join("")
+  expect label.any(piece => is_worn(piece) and shown[spot.column..].starts_with(piece))
+}
 
 fn check_with_maker(case: Case, maker: DrawnMaker, report: Report) {
   (days, has_conflict) = dating(case, maker)
   young_days = days.filter(day => not is_too_old(case, day))
-  expect days_in(report.made) == if has_conflict { [] } else { days }
+  expect report.made == if has_conflict { [] } else { runs(days) }
   expect report.age == age(case, young_days != days, young_days.is_empty())
+  expect report.findings == findings(case, maker)
 
   item = possible(case, days, with_dashes: true)
   open = maker.notices
@@ -157,7 +253,8 @@ fn check_with_maker(case: Case, maker: DrawnMaker, report: Report) {
   } else if young_days == days and open.all(notice => notice.lots.is_empty()) {
     expect report.verdict is :accepted
   } else {
-    expect report.verdict is :held(:worn(_) | :full_date)
+    :held(look) = report.verdict else panic("expected it to be held, but got {report.verdict}")
+    check_look(case, maker, possible(case, days, with_dashes: false), open, look)
   }
 }
 
@@ -166,6 +263,7 @@ fn check_without_maker(case: Case, report: Report) {
   must_be_old = case.item.made?.last is some(last) and is_too_old(case, last)
   expect report.made.is_empty()
   expect report.age == age(case, may_be_old, must_be_old)
+  expect report.findings == case.makers.flat_map(maker => findings(case, maker))
   expect report.verdict == if must_be_old { :refused } else { :held(:maker_name) }
 }
 
@@ -195,17 +293,17 @@ fn outcomes(report: Report) -> List<Text> {
     else => "{report.verdict}"
   }
 
-  [verdict, "{report.age}".cut('(').0]
+  report.findings.map(finding => "{finding.standing}") + [verdict, "{report.age}"]
 }
 
 test "the model agrees on cases that come out in every way" {
   set_time_limit(120s)
   var counts = Map<Text, Int>()
   for seed in 0..1000 {
-    for outcome in outcomes(checked_report(u64(seed))) { counts.increment(outcome) }
+    for outcome in outcomes(checked_report(u64(seed))) { counts.increment(outcome.cut('(').0) }
   }
 
   expect counts.filter((_, count) => count >= 10).keys().sorted().join(" ")
-    == "accepted conflicting_dates date_code full_date kit maker_name may_be_over model over "
-      + "refused serial within_limit"
+    == "accepted applies conflicting_dates date_code full_date kit maker_name may_apply "
+      + "may_be_over model over refused resolved serial within_limit"
 }
