@@ -4,6 +4,8 @@
 //   ?       one character that can't be read
 //   [38]    one of these characters, or of a run of them, as in [0-9]
 //   *       a missing piece of any length, which may have held nothing
+part proofs/reading
+
 import ./code { Symbol, is_separator, last_symbol, symbol_of }
 import ./shape { Slot, holds, only }
 
@@ -137,22 +139,18 @@ pub fn Reading.whole(self) -> List<Symbol>? {
 
 // Whether some way of filling in the label gives a code of this shape.
 pub fn Reading.could_be(self, shape: [Slot]) -> Bool {
-  claim every symbols: List<Symbol> {
-    if @allows(symbols) and holds(shape, symbols) { result }
-  }
+  claim result == any symbols: List<Symbol> { @allows(symbols) and holds(shape, symbols) }
 
   // fits[at] says whether the marks that are done could be the slots from `at` on.
   var fits = List.filled_by(shape.size + 1, at => at == shape.size)
   for done, mark in reverse @marks {
-    invariant every symbols: List<Symbol> {
-      every at in 0..=shape.size {
-        if holds(shape, symbols) and stand_for(@marks, done, symbols, at) { fits[at] }
-      }
-    }
+    invariant fits.size == shape.size + 1
+    invariant every at in 0..=shape.size { fits[at] == fit(@marks, done, shape, at) }
 
     fits = fits_with(mark, shape, fits)
   }
 
+  proof fit_is_exact(@marks, shape)
   fits[0]
 }
 
@@ -169,7 +167,7 @@ fn fits_with(mark: Mark, shape: [Slot], rest: [Bool]) -> List<Bool> {
 }
 
 pub fn Reading.could_spell(self, symbols: [Symbol]) -> Bool {
-  claim if @allows(symbols) { result }
+  claim result == @allows(symbols)
 
   @could_be(shape.exactly(symbols))
 }

@@ -3,7 +3,7 @@
 import ./code { Symbol, last_symbol }
 
 // Includes both ends.
-pub data Slot { low: Symbol, high: Symbol }
+pub data Slot { low: Symbol, high: Symbol } where low <= high
 
 pub type Shape = List<Slot>
 
@@ -20,6 +20,9 @@ pub spec fn holds(slots: [Slot], symbols: [Symbol]) -> Bool {
 
 pub fn exactly(symbols: [Symbol]) -> Shape {
   claim holds(result, symbols)
+  claim every other: List<Symbol> {
+    if holds(result, other) { other == symbols }
+  }
 
   symbols.map(symbol => only(symbol))
 }

@@ -1,0 +1,88 @@
+// Lemmas for the claims in reading.stet.
+part of reading
+
+// Whether the marks from `done` on fit the slots from `at` on.
+spec fn fit(marks: [Mark], done: Int, slots: [Slot], at: Int) -> Bool {
+  decreases marks.size - done
+
+  if done < 0 or at < 0 or at > slots.size { return false }
+  if done >= marks.size { return at == slots.size }
+  match marks[done] {
+    :one_of(choices) => at < slots.size
+      and (any symbol in choices { slots[at].low <= symbol <= slots[at].high })
+      and fit(marks, done + 1, slots, at + 1)
+    :smudge => fit(marks, done + 1, slots, at) or fit(marks, done + 1, slots, at + 1)
+    :gap => any end in at..=slots.size { fit(marks, done + 1, slots, end) }
+  }
+}
+
+proof fn fit_misses_nothing(marks: [Mark], done: Int, slots: [Slot], symbols: [Symbol]) {
+  require holds(slots, symbols)
+  decreases marks.size - done
+  claim every at in 0..=slots.size {
+    if stand_for(marks, done, symbols, at) { fit(marks, done, slots, at) }
+  }
+
+  if 0 <= done < marks.size { fit_misses_nothing(marks, done + 1, slots, symbols) }
+}
+
+proof fn earlier_symbol_is_ignored(
+  marks: [Mark],
+  done: Int,
+  symbols: [Symbol],
+  changed: Int,
+  symbol: Symbol,
+) {
+  require 0 <= changed < symbols.size
+  decreases marks.size - done
+  claim every at in changed + 1..=symbols.size {
+    if stand_for(marks, done, symbols, at) {
+      stand_for(marks, done, symbols.with_item_at(changed, symbol), at)
+    }
+  }
+
+  if 0 <= done < marks.size {
+    earlier_symbol_is_ignored(marks, done + 1, symbols, changed, symbol)
+  }
+}
+
+// A code that shows that the marks fit.
+spec fn example(marks: [Mark], done: Int, slots: [Slot], at: Int) -> List<Symbol> {
+  decreases marks.size - done
+  claim holds(slots, result)
+  claim if fit(marks, done, slots, at) { stand_for(marks, done, result, at) }
+
+  if done >= marks.size or not fit(marks, done, slots, at) { return slots.map(slot => slot.low) }
+  match marks[done] {
+    :one_of(choices) => {
+      symbol =
+        choices.first_where(choice => slots[at].low <= choice <= slots[at].high) else slots[at].low
+      rest = example(marks, done + 1, slots, at + 1)
+      earlier_symbol_is_ignored(marks, done + 1, rest, at, symbol)
+      rest.with_item_at(at, symbol)
+    }
+    :smudge =>
+      example(marks, done + 1, slots, if fit(marks, done + 1, slots, at) { at } else { at + 1 })
+    :gap => {
+      for end in at..slots.size {
+        invariant every earlier in at..end { not fit(marks, done + 1, slots, earlier) }
+        if fit(marks, done + 1, slots, end) { return example(marks, done + 1, slots, end) }
+      }
+
+      example(marks, done + 1, slots, slots.size)
+    }
+  }
+}
+
+proof fn fit_is_exact(marks: [Mark], slots: [Slot]) {
+  require slots.size <= 1 << 48
+  claim fit(marks, 0, slots, 0)
+    == any symbols: List<Symbol> { stand_for(marks, 0, symbols, 0) and holds(slots, symbols) }
+
+  _ = example(marks, 0, slots, 0)
+  prove every symbols: List<Symbol> {
+    if stand_for(marks, 0, symbols, 0) and holds(slots, symbols) { fit(marks, 0, slots, 0) }
+  } by {
+    fit_misses_nothing(marks, 0, slots, symbols)
+  }
+}
