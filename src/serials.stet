@@ -1,5 +1,7 @@
 // Ranges of serial numbers. A serial is compared character by character and never as a number, so
 // 0150 is in the range from 0100 to 0199, and 150 isn't.
+part proofs/serials
+
 import json { Json }
 import ./code { Code, Symbol, last_symbol }
 import ./reading { Reading }
@@ -17,6 +19,13 @@ pub SerialRange is Json
 pub data Span { lowest: List<Symbol>, highest: List<Symbol> }
 
 pub fn SerialRange.has(self, serial: [Symbol]) -> Bool {
+  claim result == @includes(serial) by {
+    if serial.size == @from.symbols.size {
+      order_is_by_symbol(@from.symbols, serial)
+      order_is_by_symbol(serial, @to.symbols)
+    }
+  }
+
   serial.size == @from.symbols.size and @from.symbols <= serial <= @to.symbols
 }
 
@@ -40,10 +49,12 @@ spec fn is_before(a: [Symbol], b: [Symbol]) -> Bool {
 
 pub fn SerialRange.could_have(self, label: Reading) -> Bool {
   claim if label.allows(@from.symbols) or label.allows(@to.symbols) { result }
-  claim every serial: List<Symbol> {
-    if label.allows(serial) and @includes(serial) { result }
-  }
+  claim result == any serial: List<Symbol> { label.allows(serial) and @includes(serial) }
 
+  // A serial that has lost or gained leading zeros is outside the range.
+  claim if label.whole() is some(serial) and serial.size != @from.symbols.size { not result }
+
+  proof order_is_by_symbol(@from.symbols, @to.symbols)
   shapes_between(@from.symbols, @to.symbols).any(shape => label.could_be(shape))
 }
 
@@ -59,9 +70,14 @@ pub fn SerialRange.span_of(self, label: Reading) -> Span? {
 // 0[2-3]??, 04[0-1]? and 0420.
 fn shapes_between(low: [Symbol], high: [Symbol]) -> List<Shape> {
   require low.size == high.size
+  proved require not is_before(high, low)
   claim is_in(result, low) and is_in(result, high)
   claim every serial: List<Symbol> {
     if is_between(low, serial, high) { is_in(result, serial) }
+  }
+
+  claim every serial: List<Symbol> {
+    if is_in(result, serial) { is_between(low, serial, high) }
   }
 
   var shapes: List<Shape> = [exactly(low)], fork: Size = 0
@@ -78,6 +94,10 @@ fn shapes_between(low: [Symbol], high: [Symbol]) -> List<Shape> {
 
   for at in reverse fork + 1..low.size {
     invariant every serial: List<Symbol> {
+      if is_in(shapes, serial) { is_between(low, serial, high) }
+    }
+
+    invariant every serial: List<Symbol> {
       every done in at..low.size {
         if branches(serial, low, done, low[done] + 1, last_symbol) { is_in(shapes, serial) }
       }
@@ -88,6 +108,10 @@ fn shapes_between(low: [Symbol], high: [Symbol]) -> List<Shape> {
 
   add_branch(edit shapes, low, fork, low[fork] + 1, high[fork] - 1)
   for at in fork + 1..high.size {
+    invariant every serial: List<Symbol> {
+      if is_in(shapes, serial) { is_between(low, serial, high) }
+    }
+
     invariant every serial: List<Symbol> {
       every done in fork + 1..at {
         if branches(serial, high, done, 0, high[done] - 1) { is_in(shapes, serial) }
@@ -111,38 +135,11 @@ spec fn is_in(shapes: [Shape], serial: [Symbol]) -> Bool {
   any found in shapes { holds(found, serial) }
 }
 
-spec fn branches(serial: [Symbol], stem: [Symbol], at: Int, low: Int, high: Int) -> Bool {
-  0 <= at < serial.size == stem.size
-    and low <= serial[at] <= high
-    and every same in 0..at { serial[same] == stem[same] }
-}
-
-spec fn first_difference(a: [Symbol], b: [Symbol]) -> Int {
-  claim 0 <= result <= min(a.size, b.size)
-  claim every same in 0..result { a[same] == b[same] }
-  claim result == min(a.size, b.size) or a[result] != b[result]
-
-  range_list(0, min(a.size, b.size)).find_where(at => a[at] != b[at]) else min(a.size, b.size)
-}
-
-proof fn is_an_end_or_a_branch(low: [Symbol], serial: [Symbol], high: [Symbol], fork: Int) {
-  require is_between(low, serial, high)
-  require 0 <= fork < low.size, low[fork] != high[fork]
-  require every same in 0..fork { low[same] == high[same] }
-
-  spec up = first_difference(serial, low)
-  spec down = first_difference(serial, high)
-  claim serial == low
-    or serial == high
-    or (fork < up < low.size and branches(serial, low, up, low[up] + 1, last_symbol))
-    or branches(serial, low, fork, low[fork] + 1, high[fork] - 1)
-    or (fork < down < low.size and branches(serial, high, down, 0, high[down] - 1))
-}
-
 // Adds the serials that follow `stem` up to position `at`, and have `low` to `high` there.
 fn add_branch(edit shapes: List<Shape>, stem: [Symbol], at: Size, low: Int, high: Int) {
+  require at < stem.size
   claim every serial: List<Symbol> {
-    if is_in(old shapes, serial) or branches(serial, stem, at, low, high) { is_in(shapes, serial) }
+    is_in(shapes, serial) == (is_in(old shapes, serial) or branches(serial, stem, at, low, high))
   }
 
   if low > high { return }
