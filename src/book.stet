@@ -146,7 +146,7 @@ pub fn Kind.is_too_old(self, made: Date, today: Date) -> Bool {
 
 pub fn Maker.days_until(self, today: Date) -> List<Date> {
   claim every day: Date {
-    if @since <= day.year and day.day_number() <= today.day_number() { result.has(day) }
+    result.has(day) == (@since <= day.year and day.day_number() <= today.day_number())
   }
 
   Date { year: @since, month: 1, day: 1 }.through(today)
@@ -159,10 +159,11 @@ pub fn Maker.has_pattern_for(self, day: Date) -> Bool {
 // Whether the maker could have printed this date code on that day. Where the book has no pattern
 // for a day, any code could have been printed, or an old item might pass for a new one.
 pub fn Maker.could_print(self, label: Reading, day: Date) -> Bool {
-  claim every printed: List<Symbol> {
-    if label.allows(printed) and promises.is_code_for(printed, day, self) { result }
+  claim result == any printed: List<Symbol> {
+    label.allows(printed) and promises.is_code_for(printed, day, self)
   }
 
+  prove label.allows(label.some_filling())
   not @has_pattern_for(day)
     or @date_codes.any(code => code.used.has(day) and label.could_be(code.pattern.encode(day)))
 }

@@ -1,7 +1,10 @@
 // A donated item, as a volunteer enters it.
+part proofs/item
+
 import json { Json }
 import time { Date }
 import ./book { Maker, Name }
+import ./code { Symbol }
 import ./period { Period }
 import ./promises
 import ./reading { Reading }
@@ -29,8 +32,19 @@ pub fn Item.dating(self, maker: Maker, today: Date) -> Dating {
     if promises.could_be_true(truth, self, maker, today) { result.days.has(truth.made) }
   }
 
+  claim result.has_conflict == not promises.is_consistent(self, maker, today)
+  claim result.has_conflict or not result.days.is_empty()
+
   all_days = maker.days_until(today)
   days = all_days.filter(day => @made.has(day) and maker.could_print(@date_code, day))
+  prove every truth: promises.Truth {
+    if promises.could_be_true(truth, self, maker, today) { days.has(truth.made) }
+  } by {
+    prove all_days.has(truth.made)
+    prove @made.has(truth.made) and maker.could_print(@date_code, truth.made)
+  }
+
   if days.is_empty() { return Dating { days: all_days, has_conflict: true } }
+  proof one_day_is_enough(self, maker, today, days[0])
   Dating { days, has_conflict: false }
 }

@@ -24,6 +24,11 @@ pub spec fn could_be_true(truth: Truth, item: Item, maker: Maker, today: Date) -
     and is_code_for(truth.date_code, truth.made, maker)
 }
 
+// Some real item could be behind the entry. If none could, `is_safe` would say nothing.
+pub spec fn is_consistent(item: Item, maker: Maker, today: Date) -> Bool {
+  any truth: Truth { could_be_true(truth, item, maker, today) }
+}
+
 pub spec fn fits_labels(truth: Truth, item: Item) -> Bool {
   item.model.allows(truth.model)
     and item.serial.allows(truth.serial)

@@ -35,7 +35,8 @@ pub data Report {
 pub data UnlistedKind { kind: Name }
 
 pub fn screen(book: Book, item: Item, today: Date) -> Report {
-  // An accepted item's maker and kind are in the book, and it's safe by all that's said of them.
+  // An accepted item's maker and kind are in the book, its dates fit some day, and it's safe by all
+  // that's said of them.
   claim if succeeds and result.verdict is :accepted {
     item.maker is some(name)
       and (any maker in book.makers { maker.name.key == name.key })
@@ -43,7 +44,8 @@ pub fn screen(book: Book, item: Item, today: Date) -> Report {
       and every maker in book.makers {
         every kind in book.kinds {
           if maker.name.key == name.key and kind.name.key == item.kind.key {
-            promises.is_safe(item, maker, kind, today)
+            promises.is_consistent(item, maker, today)
+              and promises.is_safe(item, maker, kind, today)
           }
         }
       }
@@ -67,7 +69,10 @@ pub fn screen(book: Book, item: Item, today: Date) -> Report {
 }
 
 fn screen_with_maker(maker: Maker, kind: Kind, item: Item, today: Date) -> Report {
-  claim if result.verdict is :accepted { promises.is_safe(item, maker, kind, today) }
+  claim if result.verdict is :accepted {
+    promises.is_consistent(item, maker, today) and promises.is_safe(item, maker, kind, today)
+  }
+
   claim every finding in result.findings {
     any notice in maker.notices { is_fairly_credited(finding, notice) }
   }
@@ -82,6 +87,7 @@ fn screen_with_maker(maker: Maker, kind: Kind, item: Item, today: Date) -> Repor
 }
 
 fn decide(maker: Maker, kind: Kind, item: Item, dating: Dating, today: Date) -> Verdict {
+  claim if dating.has_conflict { result is not :accepted }
   claim every truth: promises.Truth {
     if result is :accepted and promises.fits_labels(truth, item) and dating.days.has(truth.made) {
       not promises.is_past_limit(truth.made, kind, today)

@@ -86,3 +86,25 @@ proof fn fit_is_exact(marks: [Mark], slots: [Slot]) {
     fit_misses_nothing(marks, 0, slots, symbols)
   }
 }
+
+proof fn one_slot_each_fits(marks: [Mark], done: Int, slots: [Slot]) {
+  require 0 <= done <= marks.size == slots.size
+  require every slot in slots { slot == shape.any_symbol }
+  decreases marks.size - done
+  claim fit(marks, done, slots, done)
+
+  if done < marks.size {
+    one_slot_each_fits(marks, done + 1, slots)
+    prove if marks[done] is :one_of(choices) { slots[done].low <= choices[0] <= slots[done].high }
+  }
+}
+
+pub spec fn Reading.some_filling(self) -> List<Symbol> {
+  opaque
+
+  claim @allows(result) and result.size == @marks.size
+
+  slots = @marks.map(_ => shape.any_symbol)
+  one_slot_each_fits(@marks, 0, slots)
+  example(@marks, 0, slots, 0)
+}
