@@ -2,9 +2,10 @@
 // entry, and are kept apart from the code that they judge.
 import time { Date }
 import ./book { Kind, Lot, Maker, Notice }
-import ./code { Symbol }
+import ./code { Code, Symbol }
 import ./item { Item }
 import ./period { Period }
+import ./screening { Finding }
 import ./shape
 
 // What an item's labels said when they were new, and when it was made.
@@ -77,6 +78,52 @@ pub spec fn is_safe(item: Item, maker: Maker, kind: Kind, today: Date) -> Bool {
     if could_be_true(truth, item, maker, today) {
       not is_past_limit(truth.made, kind, today)
         and every notice in maker.notices { not is_unresolved(truth, item, notice) }
+    }
+  }
+}
+
+pub spec fn is_by(item: Item, maker: Maker) -> Bool {
+  item.maker is some(name) and name.key == maker.name.key
+}
+
+// An id alone doesn't tell notices apart.
+pub spec fn shows(finding: Finding, maker: Maker, notice: Notice) -> Bool {
+  finding.maker == maker.name
+    and finding.id == notice.id
+    and finding.hazard == notice.hazard
+    and finding.kits == notice.kits
+}
+
+// One of the item's kit labels can be nothing but this kit's number.
+pub spec fn is_fitted(kit: Code, item: Item) -> Bool {
+  any label in item.kits {
+    every symbols: List<Symbol> { label.allows(symbols) == (symbols == kit.symbols) }
+  }
+}
+
+pub spec fn is_fairly_credited(finding: Finding, notice: Notice, item: Item) -> Bool {
+  finding.standing is not :resolved(kit) or (notice.kits.has(kit) and is_fitted(kit, item))
+}
+
+pub spec fn is_fair(finding: Finding, maker: Maker, item: Item) -> Bool {
+  any notice in maker.notices {
+    shows(finding, maker, notice) and is_fairly_credited(finding, notice, item)
+  }
+}
+
+pub spec fn warns_of_every_recall(
+  findings: [Finding],
+  item: Item,
+  maker: Maker,
+  today: Date,
+) -> Bool {
+  every truth: Truth {
+    every notice in maker.notices {
+      if could_be_true(truth, item, maker, today) and is_unresolved(truth, item, notice) {
+        any finding in findings {
+          shows(finding, maker, notice) and finding.standing is not :resolved(_)
+        }
+      }
     }
   }
 }

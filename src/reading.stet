@@ -117,9 +117,7 @@ pub fn Mark.is_worn(self) -> Bool { @symbol() is none }
 // Returns the label's symbols if all of them were read.
 pub fn Reading.whole(self) -> List<Symbol>? {
   claim if result is some(known) {
-    every symbols: List<Symbol> {
-      if @allows(symbols) { symbols == known }
-    }
+    every symbols: List<Symbol> { @allows(symbols) == (symbols == known) }
   }
 
   var found = List<Symbol>()
@@ -134,6 +132,7 @@ pub fn Reading.whole(self) -> List<Symbol>? {
     found.push(try mark.symbol())
   }
 
+  prove @allows(@some_filling())
   found
 }
 

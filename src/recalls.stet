@@ -32,12 +32,13 @@ pub fn possible_lots(item: Item, days: [Date], notice: Notice) -> List<Lot> {
 
 // Returns the kit that resolves the notice. A kit counts only if its number was read in full.
 pub fn fitted_kit(item: Item, notice: Notice) -> Code? {
-  claim if result is some(kit) { notice.kits.has(kit) and has_kit(item, kit) }
+  claim if result is some(kit) { notice.kits.has(kit) and promises.is_fitted(kit, item) }
 
   notice.kits.first_where(kit => has_kit(item, kit))
 }
 
 fn has_kit(item: Item, kit: Code) -> Bool {
+  claim if result { promises.is_fitted(kit, item) }
   claim every truth: Truth {
     if result and promises.fits_labels(truth, item) { truth.kits.has(kit.symbols) }
   }

@@ -51,12 +51,25 @@ pub fn screen(book: Book, item: Item, today: Date) -> Report {
       }
   }
 
-  // A notice is shown as resolved only by a kit that it names.
+  // Each finding shows a notice of the maker that it names. It's shown as resolved only by a kit
+  // that the notice names, and that's surely fitted to the item.
   claim if succeeds {
     every finding in result.findings {
-      any maker in book.makers {
-        any notice in maker.notices { is_fairly_credited(finding, notice) }
-      }
+      any maker in book.makers { promises.is_fair(finding, maker, item) }
+    }
+  }
+
+  // If the item's maker is in the book, the findings are all that maker's.
+  claim every maker in book.makers {
+    if succeeds and promises.is_by(item, maker) {
+      every finding in result.findings { promises.is_fair(finding, maker, item) }
+    }
+  }
+
+  // Each unresolved notice of its maker's that the item could be under is shown, as unresolved.
+  claim every maker in book.makers {
+    if succeeds and promises.is_by(item, maker) {
+      promises.warns_of_every_recall(result.findings, item, maker, today)
     }
   }
 
@@ -73,9 +86,8 @@ fn screen_with_maker(maker: Maker, kind: Kind, item: Item, today: Date) -> Repor
     promises.is_consistent(item, maker, today) and promises.is_safe(item, maker, kind, today)
   }
 
-  claim every finding in result.findings {
-    any notice in maker.notices { is_fairly_credited(finding, notice) }
-  }
+  claim every finding in result.findings { promises.is_fair(finding, maker, item) }
+  claim promises.warns_of_every_recall(result.findings, item, maker, today)
 
   dating = item.dating(maker, today)
   Report {
@@ -118,17 +130,13 @@ fn is_surely_recalled(item: Item, days: [Date], notices: [Notice]) -> Bool {
 fn screen_without_maker(makers: [Maker], kind: Kind, item: Item, today: Date) -> Report {
   claim result.verdict is not :accepted
   claim every finding in result.findings {
-    any maker in makers {
-      any notice in maker.notices { is_fairly_credited(finding, notice) }
-    }
+    any maker in makers { promises.is_fair(finding, maker, item) }
   }
 
   var findings = List<Finding>()
   for maker in makers {
     invariant every finding in findings {
-      any listed in makers {
-        any notice in listed.notices { is_fairly_credited(finding, notice) }
-      }
+      any listed in makers { promises.is_fair(finding, listed, item) }
     }
 
     // Dating is the slow part, and most makers have no notice that fits the other labels.
@@ -156,12 +164,18 @@ fn age_of(kind: Kind, days: [Date], today: Date) -> Age {
   if too_old == days.size { :over(limit) } else { :may_be_over(limit) }
 }
 
-spec fn is_fairly_credited(finding: Finding, notice: Notice) -> Bool {
-  finding.id == notice.id and if finding.standing is :resolved(kit) { notice.kits.has(kit) }
-}
-
 fn finding_for(maker: Maker, notice: Notice, item: Item, days: [Date]) -> Finding? {
-  claim if result is some(found) { is_fairly_credited(found, notice) }
+  claim if result is some(found) {
+    promises.shows(found, maker, notice) and promises.is_fairly_credited(found, notice, item)
+  }
+
+  claim every truth: promises.Truth {
+    if promises.fits_labels(truth, item)
+        and days.has(truth.made)
+        and promises.is_unresolved(truth, item, notice) {
+      result is some(found) and found.standing is not :resolved(_)
+    }
+  }
 
   lots = recalls.possible_lots(item, days, notice)
   if lots.is_empty() { return none }
