@@ -13,6 +13,13 @@ pub fn spell(symbols: [Symbol]) -> Text {
   symbols.map(symbol => "{Char(alphabet[symbol])}").join("")
 }
 
+// The order of two codes of the same length: the first symbol in which they differ decides.
+pub spec fn is_before(a: [Symbol], b: [Symbol]) -> Bool {
+  any at in 0..min(a.size, b.size) {
+    a[at] < b[at] and every same in 0..at { a[same] == b[same] }
+  }
+}
+
 // Labels and notices punctuate the same number in different ways, so these never count.
 pub fn is_separator(byte: u8) -> Bool { byte is ' ' | '-' | '.' | '/' }
 

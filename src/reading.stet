@@ -6,7 +6,7 @@
 //   *       a missing piece of any length, which may have held nothing
 part proofs/reading
 
-import ./code { Symbol, is_separator, last_symbol, symbol_of }
+import ./code { Symbol, is_before, is_separator, last_symbol, symbol_of }
 import ./shape { Slot, holds, only }
 
 pub type Choices = List<Symbol> where it.size > 0
@@ -178,19 +178,80 @@ pub fn Reading.highest(self, shape: [Slot]) -> List<Symbol>? { @extreme(shape, :
 
 type End = lowest | highest
 
-// Settles one slot at a time, by moving in from one end for as long as nothing fits there.
 fn Reading.extreme(self, shape: [Slot], end: End) -> List<Symbol>? {
-  if not @could_be(shape) { return none }
-
-  var narrowed = copy shape
-  for at, slot in shape {
-    for step in 0..=slot.high - slot.low {
-      narrowed[at] = only(if end is :lowest { slot.low + step } else { slot.high - step })
-      if @could_be(narrowed) { break }
+  claim if result is some(found) { @allows(found) and holds(shape, found) }
+  claim every symbols: List<Symbol> {
+    if @allows(symbols) and holds(shape, symbols) {
+      result is some(found)
+        and not if end is :lowest { is_before(symbols, found) } else { is_before(found, symbols) }
     }
   }
 
-  narrowed.map(slot => slot.low)
+  if not @could_be(shape) { return none }
+
+  var narrowed = copy shape
+  for at in 0..shape.size {
+    invariant narrowed.size == shape.size
+    invariant every later in at..shape.size { narrowed[later] == shape[later] }
+    invariant every done in 0..at {
+      narrowed[done].low == narrowed[done].high and shape[done].has(narrowed[done].low)
+    }
+
+    invariant any symbols: List<Symbol> { @allows(symbols) and holds(narrowed, symbols) }
+    invariant every symbols: List<Symbol> {
+      every done in 0..at {
+        if @allows(symbols)
+            and holds(shape, symbols)
+            and every same in 0..done { symbols[same] == narrowed[same].low } {
+          not end.is_nearer(symbols[done], narrowed[done].low)
+        }
+      }
+    }
+
+    @settle(edit narrowed, at, end)
+  }
+
+  found = narrowed.map(slot => slot.low)
+  prove every symbols: List<Symbol> {
+    if holds(narrowed, symbols) { symbols == found }
+  }
+
+  found
+}
+
+spec fn End.is_nearer(self, a: Symbol, b: Symbol) -> Bool {
+  if self is :lowest { a < b } else { a > b }
+}
+
+// Narrows a slot to one symbol, by moving in from one end for as long as nothing fits there.
+fn Reading.settle(self, edit shape: List<Slot>, at: Size, end: End) {
+  require at < shape.size
+  proved require any symbols: List<Symbol> { @allows(symbols) and holds(shape, symbols) }
+  claim shape == (old shape).with_item_at(at, shape[at])
+  claim shape[at].low == shape[at].high and (old shape)[at].has(shape[at].low)
+  claim any symbols: List<Symbol> { @allows(symbols) and holds(shape, symbols) }
+  claim every symbols: List<Symbol> {
+    if @allows(symbols) and holds(old shape, symbols) {
+      not end.is_nearer(symbols[at], shape[at].low)
+    }
+  }
+
+  slot = shape[at]
+  for step in 0..slot.high - slot.low + 1 {
+    invariant shape.size == (old shape).size and shape == (old shape).with_item_at(at, shape[at])
+    invariant every symbols: List<Symbol> {
+      if @allows(symbols) and holds(old shape, symbols) {
+        if end is :lowest {
+          symbols[at] >= slot.low + step
+        } else {
+          symbols[at] <= slot.high - step
+        }
+      }
+    }
+
+    shape[at] = only(if end is :lowest { slot.low + step } else { slot.high - step })
+    if @could_be(shape) { return }
+  }
 }
 
 // Returns the first code that the label could be, if each gap hides this many characters.

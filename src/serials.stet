@@ -3,7 +3,7 @@
 part proofs/serials
 
 import json { Json }
-import ./code { Code, Symbol, last_symbol }
+import ./code { Code, Symbol, is_before, last_symbol }
 import ./reading { Reading }
 import ./shape { Shape, Slot, any_symbol, exactly, holds }
 
@@ -41,12 +41,6 @@ spec fn is_between(low: [Symbol], serial: [Symbol], high: [Symbol]) -> Bool {
     and not is_before(high, serial)
 }
 
-spec fn is_before(a: [Symbol], b: [Symbol]) -> Bool {
-  any at in 0..min(a.size, b.size) {
-    a[at] < b[at] and every same in 0..at { a[same] == b[same] }
-  }
-}
-
 pub fn SerialRange.could_have(self, label: Reading) -> Bool {
   claim if label.allows(@from.symbols) or label.allows(@to.symbols) { result }
   claim result == any serial: List<Symbol> { label.allows(serial) and @includes(serial) }
@@ -59,11 +53,21 @@ pub fn SerialRange.could_have(self, label: Reading) -> Bool {
 }
 
 pub fn SerialRange.span_of(self, label: Reading) -> Span? {
-  shapes = shapes_between(@from.symbols, @to.symbols).filter(shape => label.could_be(shape))
-  Span {
-    lowest: try label.lowest(try shapes.first()),
-    highest: try label.highest(try shapes.last()),
+  claim if result is some(span) {
+    label.allows(span.lowest)
+      and @includes(span.lowest)
+      and label.allows(span.highest)
+      and @includes(span.highest)
   }
+
+  claim every serial: List<Symbol> {
+    if label.allows(serial) and @includes(serial) {
+      result is some(span) and is_between(span.lowest, serial, span.highest)
+    }
+  }
+
+  shapes = shapes_between(@from.symbols, @to.symbols)
+  Span { lowest: try lowest_in(label, shapes), highest: try highest_in(label, shapes) }
 }
 
 // Splits a range into shapes, from lowest to highest. 0150 to 0420 is 0150, 015[1-Z], 01[6-Z]?,
@@ -72,6 +76,7 @@ fn shapes_between(low: [Symbol], high: [Symbol]) -> List<Shape> {
   require low.size == high.size
   proved require not is_before(high, low)
   claim is_in(result, low) and is_in(result, high)
+  claim is_rising(result)
   claim every serial: List<Symbol> {
     if is_between(low, serial, high) { is_in(result, serial) }
   }
@@ -93,6 +98,13 @@ fn shapes_between(low: [Symbol], high: [Symbol]) -> List<Shape> {
   }
 
   for at in reverse fork + 1..low.size {
+    invariant is_rising(shapes)
+    invariant every serial: List<Symbol> {
+      if is_in(shapes, serial) {
+        every same in 0..at { serial[same] == low[same] }
+      }
+    }
+
     invariant every serial: List<Symbol> {
       if is_in(shapes, serial) { is_between(low, serial, high) }
     }
@@ -108,6 +120,13 @@ fn shapes_between(low: [Symbol], high: [Symbol]) -> List<Shape> {
 
   add_branch(edit shapes, low, fork, low[fork] + 1, high[fork] - 1)
   for at in fork + 1..high.size {
+    invariant is_rising(shapes)
+    invariant every serial: List<Symbol> {
+      if is_in(shapes, serial) {
+        any done in 0..at { branches(serial, high, done, 0, high[done] - 1) }
+      }
+    }
+
     invariant every serial: List<Symbol> {
       if is_in(shapes, serial) { is_between(low, serial, high) }
     }
@@ -135,9 +154,33 @@ spec fn is_in(shapes: [Shape], serial: [Symbol]) -> Bool {
   any found in shapes { holds(found, serial) }
 }
 
+// Each shape's serials are before those of all later shapes.
+spec fn is_rising(shapes: [Shape]) -> Bool {
+  every later in 0..shapes.size {
+    every earlier in 0..later { precedes(shapes[earlier], shapes[later]) }
+  }
+}
+
+spec fn precedes(first: Shape, second: Shape) -> Bool {
+  every a: List<Symbol> {
+    every b: List<Symbol> {
+      if holds(first, a) and holds(second, b) { is_before(a, b) }
+    }
+  }
+}
+
 // Adds the serials that follow `stem` up to position `at`, and have `low` to `high` there.
 fn add_branch(edit shapes: List<Shape>, stem: [Symbol], at: Size, low: Int, high: Int) {
   require at < stem.size
+  claim if is_rising(old shapes) and every serial: List<Symbol> {
+    if is_in(old shapes, serial) {
+      branches(serial, stem, at, 0, low - 1)
+        or any done in 0..at { branches(serial, stem, done, 0, stem[done] - 1) }
+    }
+  } {
+    is_rising(shapes)
+  }
+
   claim every serial: List<Symbol> {
     is_in(shapes, serial) == (is_in(old shapes, serial) or branches(serial, stem, at, low, high))
   }
@@ -177,5 +220,25 @@ pub fn samples(worn: Reading, ranges: [SerialRange]) -> Set<List<Symbol>> {
 }
 
 fn lowest_in(label: Reading, shapes: [Shape]) -> List<Symbol>? {
+  proved require is_rising(shapes)
+  claim if result is some(found) { label.allows(found) and is_in(shapes, found) }
+  claim every serial: List<Symbol> {
+    if label.allows(serial) and is_in(shapes, serial) {
+      result is some(found) and not is_before(serial, found)
+    }
+  }
+
   label.lowest(try shapes.first_where(shape => label.could_be(shape)))
+}
+
+fn highest_in(label: Reading, shapes: [Shape]) -> List<Symbol>? {
+  proved require is_rising(shapes)
+  claim if result is some(found) { label.allows(found) and is_in(shapes, found) }
+  claim every serial: List<Symbol> {
+    if label.allows(serial) and is_in(shapes, serial) {
+      result is some(found) and not is_before(found, serial)
+    }
+  }
+
+  label.highest(try shapes.last_where(shape => label.could_be(shape)))
 }
