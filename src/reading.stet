@@ -36,6 +36,12 @@ pub fn Reading.unread() -> Reading { Reading { written: "*", marks: [:gap], colu
 // What a reading means: the label could really be these symbols.
 pub spec fn Reading.allows(self, symbols: [Symbol]) -> Bool { stand_for(@marks, 0, symbols, 0) }
 
+// The label could be these symbols, and no `?` would have to be a separator for that. A label with
+// a gap can hide any number of characters, so there all that it allows is counted.
+pub spec fn Reading.allows_at_face_value(self, symbols: [Symbol]) -> Bool {
+  @allows(symbols) and (@marks.has(:gap) or symbols.size == @marks.size)
+}
+
 // Whether the marks from `done` on can stand for the symbols from `at` on.
 spec fn stand_for(marks: [Mark], done: Int, symbols: [Symbol], at: Int) -> Bool {
   decreases marks.size - done
@@ -256,15 +262,46 @@ fn Reading.settle(self, edit shape: List<Slot>, at: Size, end: End) {
 
 // Returns the first code that the label could be, if each gap hides this many characters.
 pub fn Reading.first_filling(self, gap_size: Size) -> List<Symbol> {
-  @marks.flat_map(mark => match mark {
-    :one_of(choices) => List.filled(1, choices.min() else panic("there's always a choice"))
-    :smudge => List.filled(1, Symbol(0))
-    :gap => List.filled(gap_size, Symbol(0))
-  })
+  claim if @marks.has(:gap) { result.size >= gap_size } else { result.size == @marks.size }
+  claim every symbols: List<Symbol> {
+    if not @marks.has(:gap) and @allows_at_face_value(symbols) { not is_before(symbols, result) }
+  } by {
+    goes_mark_by_mark(@marks, 0, symbols)
+  }
+
+  claim @marks.has(:gap) or @allows(result) by {
+    if not @marks.has(:gap) { goes_mark_by_mark(@marks, 0, result) }
+  }
+
+  var filling = List<Symbol>()
+  for done, mark in @marks {
+    invariant if @marks[..done].has(:gap) { filling.size >= gap_size } else { filling.size == done }
+    invariant @marks.has(:gap) or every at in 0..done {
+      @marks[at].may_be(filling[at]) and every symbol: Symbol {
+        if @marks[at].may_be(symbol) { filling[at] <= symbol }
+      }
+    }
+
+    match mark {
+      :one_of(choices) => filling.push(choices.min() else panic("there's always a choice"))
+      :smudge => filling.push(0)
+      :gap => filling.grow_by(gap_size, 0)
+    }
+  }
+
+  filling
 }
 
 // Returns the reading that takes each `?` for a letter or a digit, and never for a separator.
 pub fn Reading.at_face_value(self) -> Reading {
+  claim result.marks.size == @marks.size and result.marks.has(:gap) == @marks.has(:gap)
+  claim every symbols: List<Symbol> {
+    if not @marks.has(:gap) and @allows_at_face_value(symbols) { result.allows(symbols) }
+  } by {
+    goes_mark_by_mark(@marks, 0, symbols)
+    goes_mark_by_mark(result.marks, 0, symbols)
+  }
+
   Reading {
     ..self,
     marks: @marks.map(mark => if mark is :smudge { Mark.one_of(every_symbol()) } else { mark }),

@@ -76,7 +76,7 @@ fn shapes_between(low: [Symbol], high: [Symbol]) -> List<Shape> {
   require low.size == high.size
   proved require not is_before(high, low)
   claim is_in(result, low) and is_in(result, high)
-  claim is_rising(result)
+  claim is_rising(result) and result.first() == exactly(low)
   claim every serial: List<Symbol> {
     if is_between(low, serial, high) { is_in(result, serial) }
   }
@@ -98,7 +98,7 @@ fn shapes_between(low: [Symbol], high: [Symbol]) -> List<Shape> {
   }
 
   for at in reverse fork + 1..low.size {
-    invariant is_rising(shapes)
+    invariant is_rising(shapes) and shapes.first() == exactly(low)
     invariant every serial: List<Symbol> {
       if is_in(shapes, serial) {
         every same in 0..at { serial[same] == low[same] }
@@ -120,7 +120,7 @@ fn shapes_between(low: [Symbol], high: [Symbol]) -> List<Shape> {
 
   add_branch(edit shapes, low, fork, low[fork] + 1, high[fork] - 1)
   for at in fork + 1..high.size {
-    invariant is_rising(shapes)
+    invariant is_rising(shapes) and shapes.first() == exactly(low)
     invariant every serial: List<Symbol> {
       if is_in(shapes, serial) {
         any done in 0..at { branches(serial, high, done, 0, high[done] - 1) }
@@ -172,6 +172,7 @@ spec fn precedes(first: Shape, second: Shape) -> Bool {
 // Adds the serials that follow `stem` up to position `at`, and have `low` to `high` there.
 fn add_branch(edit shapes: List<Shape>, stem: [Symbol], at: Size, low: Int, high: Int) {
   require at < stem.size
+  claim (old shapes).is_prefix_of(shapes)
   claim if is_rising(old shapes) and every serial: List<Symbol> {
     if is_in(old shapes, serial) {
       branches(serial, stem, at, 0, low - 1)
@@ -202,21 +203,53 @@ fn add_branch(edit shapes: List<Shape>, stem: [Symbol], at: Size, low: Int, high
 // it could be is in just the same ranges as one of these. Membership changes only where a range
 // starts or has just ended, so it's enough to take the first code from each such place on.
 pub fn samples(worn: Reading, ranges: [SerialRange]) -> Set<List<Symbol>> {
+  claim every serial: List<Symbol> {
+    if worn.allows_at_face_value(serial) {
+      any sample in result { is_in_no_more_ranges(sample, serial, ranges) }
+    }
+  } by {
+    if not worn.marks.has(:gap) { nearest_will_do(result.keys(), serial, ranges) }
+  }
+
   // If a `?` could be a dash here, hardly any worn label would be sure to be in a range.
   label = worn.at_face_value()
 
   // With a gap, a label could be too long for every range.
   longest = ranges.map(range => range.to.symbols.size).max() else 0
   var found = Set.of([label.first_filling(gap_size: longest + 1)])
-  for range in ranges {
+  spec first = label.first_filling(gap_size: longest + 1)
+  for done, range in ranges {
+    invariant found.has(first)
+    invariant every serial: List<Symbol> {
+      every at in 0..done {
+        if label.allows(serial) and ranges[at].is_passed_by(serial) {
+          any sample in found {
+            ranges[at].is_passed_by(sample) and not is_before(serial, sample)
+          }
+        }
+      }
+    }
+
     top = List.filled(range.to.symbols.size, Symbol(last_symbol))
     from_start = shapes_between(range.from.symbols, top)
     from_end = shapes_between(range.to.symbols, top)
+    proof rest_is_past_the_first(from_end, range.to.symbols)
+    prove every serial: List<Symbol> { is_in(from_end[1..], serial) == range.is_passed_by(serial) }
     if lowest_in(label, from_start) is some(sample) { _ = found.add(sample) }
     if lowest_in(label, from_end[1..]) is some(sample) { _ = found.add(sample) }
   }
 
   found
+}
+
+pub spec fn is_in_no_more_ranges(
+  sample: [Symbol],
+  serial: [Symbol],
+  ranges: [SerialRange],
+) -> Bool {
+  every range in ranges {
+    if range.includes(sample) { range.includes(serial) }
+  }
 }
 
 fn lowest_in(label: Reading, shapes: [Shape]) -> List<Symbol>? {

@@ -108,3 +108,17 @@ pub spec fn Reading.some_filling(self) -> List<Symbol> {
   one_slot_each_fits(@marks, 0, slots)
   example(@marks, 0, slots, 0)
 }
+
+spec fn Mark.may_be(self, symbol: Symbol) -> Bool {
+  self is not :one_of(choices) or choices.has(symbol)
+}
+
+proof fn goes_mark_by_mark(marks: [Mark], done: Int, symbols: [Symbol]) {
+  require not marks.has(:gap), 0 <= done <= marks.size == symbols.size
+  decreases marks.size - done
+  claim every at in 0..done { not stand_for(marks, done, symbols, at) }
+  claim stand_for(marks, done, symbols, done)
+    == every at in done..marks.size { marks[at].may_be(symbols[at]) }
+
+  if done < marks.size { goes_mark_by_mark(marks, done + 1, symbols) }
+}

@@ -37,3 +37,71 @@ proof fn order_is_by_symbol(a: [Symbol], b: [Symbol]) {
 
   _ = first_difference(a, b)
 }
+
+spec fn SerialRange.is_passed_by(self, serial: [Symbol]) -> Bool {
+  serial.size == @to.symbols.size and is_before(@to.symbols, serial)
+}
+
+proof fn rest_is_past_the_first(shapes: [Shape], low: [Symbol]) {
+  require low.size <= 1 << 48, is_rising(shapes), shapes.size > 0
+  require every serial: List<Symbol> { holds(shapes[0], serial) == (serial == low) }
+  claim is_rising(shapes[1..])
+  claim every serial: List<Symbol> {
+    is_in(shapes[1..], serial) == (is_in(shapes, serial) and is_before(low, serial))
+  }
+}
+
+spec fn is_up_to(a: [Symbol], b: [Symbol]) -> Bool { a.size == b.size and not is_before(b, a) }
+
+proof fn order_is_transitive(a: [Symbol], b: [Symbol], c: [Symbol]) {
+  claim if is_up_to(a, b) and is_up_to(b, c) { is_up_to(a, c) }
+
+  _ = first_difference(a, b)
+  _ = first_difference(b, c)
+}
+
+// The last of the samples that isn't after the serial.
+spec fn nearest(listed: [List<Symbol>], serial: [Symbol]) -> List<Symbol>? {
+  claim if result is some(best) { listed.has(best) and is_up_to(best, serial) }
+  claim every sample in listed {
+    if is_up_to(sample, serial) { result is some(best) and is_up_to(sample, best) }
+  }
+
+  last = listed.last() else return none
+  others = listed[..listed.size - 1]
+  if not is_up_to(last, serial) { return nearest(others, serial) }
+  rival = nearest(others, serial) else return last
+  if is_up_to(last, rival) { return rival }
+  prove every sample in others {
+    if is_up_to(sample, serial) { is_up_to(sample, last) }
+  } by {
+    order_is_transitive(sample, rival, last)
+  }
+
+  last
+}
+
+// If a range ended between the nearest sample and the serial, there'd be a nearer one.
+proof fn nearest_will_do(listed: [List<Symbol>], serial: [Symbol], ranges: [SerialRange]) {
+  require any sample in listed { is_up_to(sample, serial) }
+  require every range in ranges {
+    if range.is_passed_by(serial) {
+      any sample in listed { range.is_passed_by(sample) and not is_before(serial, sample) }
+    }
+  }
+
+  claim any sample in listed { is_in_no_more_ranges(sample, serial, ranges) }
+
+  if nearest(listed, serial) is some(best) {
+    prove every range in ranges {
+      if range.includes(best) { range.includes(serial) }
+    } by {
+      order_is_transitive(range.from.symbols, best, serial)
+      prove every sample in listed {
+        if is_up_to(sample, serial) { is_up_to(sample, range.to.symbols) }
+      } by {
+        order_is_transitive(sample, best, range.to.symbols)
+      }
+    }
+  }
+}
