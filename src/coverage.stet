@@ -4,25 +4,76 @@ import time { Date }
 import ./book { Lot }
 import ./code { Symbol }
 import ./item { Item }
+import ./promises { Truth }
 import ./serials { SerialRange }
 
-// The lots have to be for the item's kind.
 pub fn is_covered(item: Item, days: [Date], lots: [Lot]) -> Bool {
+  proved require every lot in lots { lot.kind is not some(kind) or kind.key == item.kind.key }
+  claim every truth: Truth {
+    if result and promises.is_at_face_value(truth, item) and days.has(truth.made) {
+      any lot in lots { promises.is_in_lot(truth, item, lot) }
+    }
+  }
+
   model_samples(item, lots).all(model => {
-    with_model = lots.filter(lot => lot.has_model(model))
-    serial_samples(item, with_model).all(serial => {
-      periods = with_model.filter_map(lot => if lot.has_serial(serial) { lot.made } else { none })
-      days.all(day => periods.any(period => period.has(day)))
-    })
+    covers_serials(item, days, lots.filter(lot => lot.has_model(model)))
+  })
+}
+
+fn covers_serials(item: Item, days: [Date], lots: [Lot]) -> Bool {
+  claim every serial: List<Symbol> {
+    every day in days {
+      if result and item.serial.allows_at_face_value(serial) {
+        any lot in lots { lot.has_serial(serial) and lot.made.has(day) }
+      }
+    }
+  }
+
+  serial_samples(item, lots).all(serial => {
+    periods = lots.filter_map(lot => if lot.has_serial(serial) { lot.made } else { none })
+    days.all(day => periods.any(period => period.has(day)))
   })
 }
 
 pub fn model_samples(item: Item, lots: [Lot]) -> Set<List<Symbol>> {
-  ranges =
-    lots.flat_map(lot => lot.listed_models().map(model => SerialRange { from: model, to: model }))
+  claim every model: List<Symbol> {
+    if item.model.allows_at_face_value(model) {
+      any sample in result {
+        every lot in lots {
+          if lot.has_model(sample) { lot.has_model(model) }
+        }
+      }
+    }
+  }
+
+  models = lots.flat_map(lot => copy lot.listed_models())
+  ranges = models.map(model => SerialRange { from: model, to: model })
+  prove every lot in lots {
+    every model in lot.listed_models() { models.has(model) }
+  }
+
+  prove every symbols: List<Symbol> {
+    every at, model in models { ranges[at].includes(symbols) == (symbols == model.symbols) }
+  }
+
   serials.samples(item.model, ranges)
 }
 
 pub fn serial_samples(item: Item, lots: [Lot]) -> Set<List<Symbol>> {
-  serials.samples(item.serial, lots.flat_map(lot => copy lot.listed_serials()))
+  claim every serial: List<Symbol> {
+    if item.serial.allows_at_face_value(serial) {
+      any sample in result {
+        every lot in lots {
+          if lot.has_serial(sample) { lot.has_serial(serial) }
+        }
+      }
+    }
+  }
+
+  ranges = lots.flat_map(lot => copy lot.listed_serials())
+  prove every lot in lots {
+    every range in lot.listed_serials() { ranges.has(range) }
+  }
+
+  serials.samples(item.serial, ranges)
 }

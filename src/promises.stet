@@ -19,10 +19,13 @@ pub spec data Truth {
 
 pub spec fn could_be_true(truth: Truth, item: Item, maker: Maker, today: Date) -> Bool {
   fits_labels(truth, item)
-    and maker.since <= truth.made.year
-    and truth.made.day_number() <= today.day_number()
+    and is_makers_day(truth.made, maker, today)
     and is_during(truth.made, item.made)
     and is_code_for(truth.date_code, truth.made, maker)
+}
+
+pub spec fn is_makers_day(day: Date, maker: Maker, today: Date) -> Bool {
+  maker.since <= day.year and day.day_number() <= today.day_number()
 }
 
 // Some real item could be behind the entry. If none could, `is_safe` would say nothing.
@@ -79,6 +82,39 @@ pub spec fn is_safe(item: Item, maker: Maker, kind: Kind, today: Date) -> Bool {
       not is_past_limit(truth.made, kind, today)
         and every notice in maker.notices { not is_unresolved(truth, item, notice) }
     }
+  }
+}
+
+// No `?` in the model or serial hides a dash, and no kit was left out of the entry.
+pub spec fn is_at_face_value(truth: Truth, item: Item) -> Bool {
+  item.model.allows_at_face_value(truth.model)
+    and item.serial.allows_at_face_value(truth.serial)
+    and max(truth.model.size, truth.serial.size) <= 1 << 48  // No list can be longer.
+    and every kit in truth.kits {
+      any label in item.kits { label.allows(kit) }
+    }
+}
+
+// What a refusal has to hold for. If the item's dates fit no day, that's any day of its maker's.
+pub spec fn is_plausible(truth: Truth, item: Item, maker: Maker, today: Date) -> Bool {
+  is_at_face_value(truth, item)
+    and is_makers_day(truth.made, maker, today)
+    and (could_be_true(truth, item, maker, today) or not is_consistent(item, maker, today))
+}
+
+// Whichever letters and digits its labels hide, the item is too old or under an unresolved recall.
+pub spec fn is_surely_unsafe(item: Item, maker: Maker, kind: Kind, today: Date) -> Bool {
+  (any day: Date { is_makers_day(day, maker, today) }) and every truth: Truth {
+    if is_plausible(truth, item, maker, today) {
+      is_past_limit(truth.made, kind, today)
+        or any notice in maker.notices { is_unresolved(truth, item, notice) }
+    }
+  }
+}
+
+pub spec fn is_surely_too_old(item: Item, kind: Kind, today: Date) -> Bool {
+  every day: Date {
+    if is_during(day, item.made) { is_past_limit(day, kind, today) }
   }
 }
 

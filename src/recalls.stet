@@ -48,6 +48,12 @@ fn has_kit(item: Item, kit: Code) -> Bool {
 
 // Whether one of the item's kits, worn or not, could be one that the notice names.
 pub fn may_be_repaired(item: Item, notice: Notice) -> Bool {
+  claim every truth: Truth {
+    every kit in notice.kits {
+      if promises.is_at_face_value(truth, item) and truth.kits.has(kit.symbols) { result }
+    }
+  }
+
   notice.kits.any(kit => item.kits.any(label => label.could_spell(kit.symbols)))
 }
 

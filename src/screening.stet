@@ -51,6 +51,15 @@ pub fn screen(book: Book, item: Item, today: Date) -> Report {
       }
   }
 
+  // A refused item is surely unsafe. Without a listed maker, only its age can show that.
+  claim every kind in book.kinds {
+    if succeeds and result.verdict is :refused and kind.name.key == item.kind.key {
+      promises.is_surely_too_old(item, kind, today) or any maker in book.makers {
+        promises.is_by(item, maker) and promises.is_surely_unsafe(item, maker, kind, today)
+      }
+    }
+  }
+
   // Each finding shows a notice of the maker that it names. It's shown as resolved only by a kit
   // that the notice names, and that's surely fitted to the item.
   claim if succeeds {
@@ -86,6 +95,7 @@ fn screen_with_maker(maker: Maker, kind: Kind, item: Item, today: Date) -> Repor
     promises.is_consistent(item, maker, today) and promises.is_safe(item, maker, kind, today)
   }
 
+  claim if result.verdict is :refused { promises.is_surely_unsafe(item, maker, kind, today) }
   claim every finding in result.findings { promises.is_fair(finding, maker, item) }
   claim promises.warns_of_every_recall(result.findings, item, maker, today)
 
@@ -107,6 +117,16 @@ fn decide(maker: Maker, kind: Kind, item: Item, dating: Dating, today: Date) -> 
     }
   }
 
+  claim if result is :refused { not dating.days.is_empty() }
+  claim every truth: promises.Truth {
+    if result is :refused
+        and promises.is_at_face_value(truth, item)
+        and dating.days.has(truth.made) {
+      promises.is_past_limit(truth.made, kind, today)
+        or any notice in maker.notices { promises.is_unresolved(truth, item, notice) }
+    }
+  }
+
   days = dating.days
   unresolved = maker.notices.filter(notice => recalls.may_be_unresolved(item, days, notice))
   young_days = days.filter(day => not kind.is_too_old(day, today))
@@ -121,14 +141,25 @@ fn decide(maker: Maker, kind: Kind, item: Item, dating: Dating, today: Date) -> 
 
 // Whether the item is under one of these notices, with no kit for it, whatever its labels hide.
 fn is_surely_recalled(item: Item, days: [Date], notices: [Notice]) -> Bool {
+  claim every truth: promises.Truth {
+    if result and promises.is_at_face_value(truth, item) and days.has(truth.made) {
+      any notice in notices { promises.is_unresolved(truth, item, notice) }
+    }
+  }
+
   unrepaired = notices.filter(notice => not recalls.may_be_repaired(item, notice))
   lots = unrepaired.flat_map(notice => recalls.possible_lots(item, days, notice))
+  prove every lot in lots {
+    any notice in unrepaired { notice.lots.has(lot) }
+  }
+
   coverage.is_covered(item, days, lots)
 }
 
 // The item may be from a maker that the book doesn't have, so only its age can settle anything.
 fn screen_without_maker(makers: [Maker], kind: Kind, item: Item, today: Date) -> Report {
   claim result.verdict is not :accepted
+  claim if result.verdict is :refused { promises.is_surely_too_old(item, kind, today) }
   claim every finding in result.findings {
     any maker in makers { promises.is_fair(finding, maker, item) }
   }

@@ -102,7 +102,7 @@ proof fn one_slot_each_fits(marks: [Mark], done: Int, slots: [Slot]) {
 pub spec fn Reading.some_filling(self) -> List<Symbol> {
   opaque
 
-  claim @allows(result) and result.size == @marks.size
+  claim @allows_at_face_value(result) and result.size == @marks.size
 
   slots = @marks.map(_ => shape.any_symbol)
   one_slot_each_fits(@marks, 0, slots)
