@@ -1,4 +1,5 @@
 // Model numbers, serial numbers and kit numbers that are known in full.
+import ./notation
 
 // A digit or a letter, numbered in the order that serial numbers run: 0 to 9, and then A to Z.
 pub type Symbol = Int where 0 <= it <= last_symbol
@@ -25,6 +26,7 @@ pub fn is_separator(byte: u8) -> Bool { byte is ' ' | '-' | '.' | '/' }
 
 // Two codes are the same if their symbols are. The text is kept to show it as it was written.
 pub type Code { written: Text, pub readonly symbols: List<Symbol> }
+  claim @symbols == notation.symbols_in(@written)
 
 pub Code is Shown {
   fn text(self) -> Text { @written }
@@ -34,8 +36,15 @@ pub Code is FromText {
   misfit = "must be written in full, in the letters A to Z and digits"
 
   fn read(text: Str) -> Code? {
+    claim if result is some(code) { code.written == text }
+    claim (result is not none)
+      == (notation.symbols_in(text).size > 0
+        and every byte in text.bytes { notation.is_character(byte) or notation.is_skipped(byte) })
+
     var symbols = List<Symbol>()
-    for byte in text.bytes {
+    for at, byte in text.bytes {
+      invariant symbols == notation.symbols_in(text.bytes[..at])
+
       if not is_separator(byte) { symbols.push(try symbol_of(byte)) }
     }
 

@@ -7,6 +7,7 @@
 part proofs/reading
 
 import ./code { Symbol, is_before, is_separator, last_symbol, symbol_of }
+import ./notation
 import ./shape { Slot, holds, only }
 
 pub type Choices = List<Symbol> where it.size > 0
@@ -27,11 +28,26 @@ pub Reading is Shown {
 pub Reading is FromText {
   misfit = "must be letters and digits, with ?, * or [38] for what can't be read"
 
-  fn read(text: Str) -> Reading? { parse(text.trim()) }
+  fn read(text: Str) -> Reading? {
+    // A reading allows just the codes that its text does.
+    claim if result is some(label) {
+      label.written == text.trim() and every symbols: List<Symbol> {
+        label.allows(symbols) == notation.label_allows(text.trim(), 0, symbols, 0)
+      }
+    }
+
+    parse(text.trim())
+  }
 }
 
 // The reading of a label that's missing, or that nobody has looked at.
-pub fn Reading.unread() -> Reading { Reading { written: "*", marks: [:gap], columns: [0] } }
+pub fn Reading.unread() -> Reading {
+  claim every symbols: List<Symbol> { result.allows(symbols) } by {
+    prove stand_for(result.marks, 1, symbols, symbols.size)
+  }
+
+  Reading { written: "*", marks: [:gap], columns: [0] }
+}
 
 // What a reading means: the label could really be these symbols.
 pub spec fn Reading.allows(self, symbols: [Symbol]) -> Bool { stand_for(@marks, 0, symbols, 0) }
@@ -58,10 +74,23 @@ spec fn stand_for(marks: [Mark], done: Int, symbols: [Symbol], at: Int) -> Bool 
 }
 
 fn parse(text: Str) -> Reading? {
+  claim if result is some(label) { label.written == text }
+  claim every symbols: List<Symbol> {
+    if result is some(label) {
+      label.allows(symbols) == notation.label_allows(text, 0, symbols, 0)
+    }
+  } by {
+    if result is some(label) {
+      marks_mean_their_text(text, label.marks, label.columns, 0, 0, symbols)
+    }
+  }
+
   if text.is_empty() or has_stray_punctuation(text) { return none }
 
   var marks = List<Mark>(), columns = List<Size>(), at: Size = 0
   while at < text.size {
+    invariant at <= text.size and is_parsed_up_to(text, marks, columns, at)
+
     column = at
     at += 1
     if is_separator(text[column]) { continue }
@@ -99,20 +128,54 @@ fn has_stray_punctuation(text: Str) -> Bool {
 }
 
 fn parse_choices(text: [u8]) -> Choices? {
+  claim if result is some(listed) {
+    listed.all_distinct(choice => choice)
+      and every symbol: Symbol { listed.has(symbol) == notation.lists(text, symbol) }
+  }
+
   var choices = List<Symbol>(), rest = text
   while not rest.is_empty() {
+    spec done = text.size - rest.size
+
+    invariant done >= 0 and rest == text[done..] and (done == 0 or text[done - 1] != '-')
+    invariant choices.all_distinct(choice => choice)
+    invariant every symbol: Symbol { choices.has(symbol) == notation.lists(text[..done], symbol) }
+
     is_run = rest.size >= 3 and rest[1] == '-'
     low = try symbol_of(rest[0])
     high = if is_run { try symbol_of(rest[2]) } else { low }
     if high < low { return none }
-    for symbol in low..=high { choices.push_unique(symbol) }
+    add_run(edit choices, low, high)
     rest = rest[if is_run { 3 } else { 1 }..]
   }
 
   Choices.of(choices)
 }
 
-fn every_symbol() -> Choices { List.filled_by(last_symbol + 1, symbol => Symbol(symbol)) }
+fn add_run(edit choices: List<Symbol>, low: Symbol, high: Symbol) {
+  claim if (old choices).all_distinct(choice => choice) { choices.all_distinct(choice => choice) }
+  claim every symbol: Symbol {
+    choices.has(symbol) == ((old choices).has(symbol) or low <= symbol <= high)
+  }
+
+  for next in low..=high {
+    invariant if (old choices).all_distinct(choice => choice) {
+      choices.all_distinct(choice => choice)
+    }
+
+    invariant every symbol: Symbol {
+      choices.has(symbol) == ((old choices).has(symbol) or low <= symbol < next)
+    }
+
+    choices.push_unique(next)
+  }
+}
+
+fn every_symbol() -> Choices {
+  claim every symbol: Symbol { result.has(symbol) } by { prove result[symbol] == symbol }
+
+  List.filled_by(last_symbol + 1, symbol => Symbol(symbol))
+}
 
 fn Mark.symbol(self) -> Symbol? {
   if self is :one_of([symbol]) { symbol } else { none }

@@ -46,3 +46,23 @@ test "only a label with nothing worn is whole" {
 test "any text is read or refused" (text: Text) {
   if Reading.read(text) is some(label) { expect label.columns.size == label.marks.size > 0 }
 }
+
+table Piece | text: Str {
+  digit     | "0"
+  letter    | "z"
+  choices   | "[3a-c8]"
+  worn      | "?"
+  gap       | "*"
+}
+
+test "any pieces make a label, with at most one dash, dot or slash between them" {
+  (first, second) = (each(Piece.all).text, each(Piece.all).text)
+  expect reading_of(first + each("", " ", "-", ".", " / ") + second).marks.size == 2
+}
+
+test "any other dash, dot or slash is refused" {
+  (piece, stray) = (each(Piece.all).text, each("-", ".", "/"))
+  for text in [stray + piece, piece + stray, "{piece}-{stray}1", "1{stray} .{piece}"] {
+    expect Reading.read(text) is none
+  }
+}

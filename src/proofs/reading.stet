@@ -122,3 +122,54 @@ proof fn goes_mark_by_mark(marks: [Mark], done: Int, symbols: [Symbol]) {
 
   if done < marks.size { goes_mark_by_mark(marks, done + 1, symbols) }
 }
+
+spec fn Mark.is_written_at(self, text: [u8], column: Int) -> Bool {
+  0 <= column < text.size
+    and not notation.is_skipped(text[column])
+    and (self is :gap) == (text[column] == '*')
+    and (self is :smudge) == notation.may_hide_a_dash(text, column)
+    and every symbol: Symbol {
+      @may_be(symbol) == notation.piece_allows(text, column, symbol)
+    }
+}
+
+// Where the first `done` marks end in the text.
+spec fn end_of(text: [u8], columns: [Size], done: Int) -> Int {
+  if 0 < done <= columns.size { notation.piece_end(text, columns[done - 1]) } else { 0 }
+}
+
+spec fn is_all_skipped(text: [u8], start: Int, end: Int) -> Bool {
+  0 <= start <= end <= text.size and every at in start..end { notation.is_skipped(text[at]) }
+}
+
+// Each mark is the piece at its column, and there are only separators between them.
+spec fn is_parsed_up_to(text: [u8], marks: [Mark], columns: [Size], end: Int) -> Bool {
+  marks.size == columns.size
+    and is_all_skipped(text, end_of(text, columns, marks.size), end)
+    and every at in 0..marks.size {
+      marks[at].is_written_at(text, columns[at])
+        and is_all_skipped(text, end_of(text, columns, at), columns[at])
+    }
+}
+
+proof fn marks_mean_their_text(
+  text: [u8],
+  marks: [Mark],
+  columns: [Size],
+  done: Int,
+  column: Int,
+  symbols: [Symbol],
+) {
+  require is_parsed_up_to(text, marks, columns, text.size), 0 <= done <= marks.size
+  require is_all_skipped(text, column, if done < marks.size { columns[done] } else { text.size })
+  decreases text.size - column
+  claim every at in 0..=symbols.size + 1 {
+    stand_for(marks, done, symbols, at) == notation.label_allows(text, column, symbols, at)
+  }
+
+  if done < marks.size and column == columns[done] {
+    marks_mean_their_text(text, marks, columns, done + 1, end_of(text, columns, done + 1), symbols)
+  } else if column < text.size {
+    marks_mean_their_text(text, marks, columns, done, column + 1, symbols)
+  }
+}
