@@ -1,5 +1,6 @@
 // What the things that people type mean, as README.md describes them. The readers are proved
 // against these definitions, which use none of their code.
+import time { Date }
 import ./code { Symbol }
 
 // `digit_of` is from std. It gives 0 to 9 for a digit, and 10 to 35 for a letter of either case.
@@ -65,4 +66,30 @@ pub spec fn lists(text: [u8], symbol: Symbol) -> Bool {
 
 pub spec fn may_hide_a_dash(text: [u8], column: Int) -> Bool {
   0 < column < text.size - 1 and text[column] == '?'
+}
+
+pub spec fn period_has(text: [u8], day: Date) -> Bool {
+  match text.word_list() {
+    [unit] => compare(day, unit) == 0
+    [word, unit] =>
+      (word == "from" and compare(day, unit) >= 0) or (word == "until" and compare(day, unit) <= 0)
+    [start, word, end] => word == "to" and compare(day, start) >= 0 and compare(day, end) <= 0
+    else => false
+  }
+}
+
+// This is below 0 for a day before the year, month or day that's written, and 0 for one in it.
+pub spec fn compare(day: Date, unit: [u8]) -> Int {
+  if day.year != year_at(unit, 0) or unit.size == "YYYY".size { return day.year - year_at(unit, 0) }
+  if day.month != pair_at(unit, 5) or unit.size == "YYYY-MM".size {
+    return day.month - pair_at(unit, 5)
+  }
+
+  day.day - pair_at(unit, 8)
+}
+
+pub spec fn year_at(text: [u8], at: Int) -> Int { pair_at(text, at) * 100 + pair_at(text, at + 2) }
+
+pub spec fn pair_at(text: [u8], at: Int) -> Int {
+  if 0 <= at < text.size - 1 { digit_of(text[at]) * 10 + digit_of(text[at + 1]) } else { 0 }
 }

@@ -1,6 +1,7 @@
 // Stretches of days, written as 2021, 2021-03, 2021-03-15, "2019 to 2021-03", "from 2019" or
 // "until 2021".
 import time { Date }
+import ./notation
 
 // Includes both ends.
 pub data Period { first: Date, last: Date } where first.day_number() <= last.day_number()
@@ -18,6 +19,11 @@ pub Period is FromText {
   misfit = "must be a period, such as 2021, 2021-03, 2019 to 2021-03-15, from 2019 or until 2021"
 
   fn read(text: Str) -> Period? {
+    // A period has just the days that its text does.
+    claim if result is some(period) {
+      every day: Date { period.has(day) == notation.period_has(text, day) }
+    }
+
     match text.words().list() {
       [unit] => read_unit(unit)
       ["from", unit] => between((try read_unit(unit)).first, latest)
@@ -34,6 +40,13 @@ fn between(first: Date, last: Date) -> Period? {
 
 // Reads one year, month or day.
 fn read_unit(text: Str) -> Period? {
+  claim every day: Date {
+    if result is some(unit) {
+      (day.day_number() < unit.first.day_number()) == (notation.compare(day, text) < 0)
+        and (day.day_number() > unit.last.day_number()) == (notation.compare(day, text) > 0)
+    }
+  }
+
   if Date.parse(text) is some(day) { return between(day, day) }
   if time.YearMonth.parse(text) is some(month) {
     return between(month.first_day(), month.last_day())
