@@ -1,21 +1,27 @@
 // How a maker turns a day into a date code, as in `P?<YY><WW>`. Codes are never decoded. Each day
 // is encoded and compared with the label, so worn and ambiguous codes need no special handling.
+part proofs/date_code
+
 import time { Date }
 import ./code { Code, Symbol, is_separator, symbol_of }
+import ./notation
 import ./shape { Shape, Slot, any_symbol, only }
 
 type Unit = year | month | day | week | day_of_year
+
+type Width = Int where 1 <= it <= 4
 
 type Letters = List<Symbol> where it.size > 0
 
 type Field =
   | fixed(Slot)
   // The last `width` digits of the number.
-  | digits(unit: Unit, width: Size)
+  | digits(unit: Unit, width: Width)
   // `first` is the number that the first letter stands for. The letters repeat in both directions.
   | lettered(unit: Unit, first: time.Year, letters: Letters)
 
-pub type Pattern { written: Text, fields: List<Field> }
+pub type Pattern { pub readonly written: Text, fields: List<Field> }
+  claim are_written_as(@fields, notation.fields_in(@written))
 
 pub Pattern is Shown {
   fn text(self) -> Text { @written }
@@ -25,8 +31,15 @@ pub Pattern is FromText {
   misfit = "must be a date code pattern with a year in it, such as <YY><WW>"
 
   fn read(text: Str) -> Pattern? {
+    claim if result is some(pattern) { pattern.written == text }
+
     var fields = List<Field>(), rest = text.bytes
     while rest.first() is some(byte) {
+      spec texts = notation.fields_in(text)
+
+      invariant fields.size <= texts.size and texts[fields.size..] == notation.fields_in(rest)
+      invariant are_written_as(fields, texts[..fields.size])
+
       rest = rest[1..]
       if byte == '<' {
         (name, after) = rest.cut('>')
@@ -46,6 +59,8 @@ pub Pattern is FromText {
 }
 
 fn parse_field(name: Str) -> Field? {
+  claim if result is some(field) { field.is_named(name) }
+
   match name {
     "Y" | "YY" | "YYYY" => :digits(:year, name.size)
     "MM" => :digits(:month, 2)
@@ -58,6 +73,8 @@ fn parse_field(name: Str) -> Field? {
 
 // Reads M:ABCDEFGHJKLM, with a letter for each month, or Y2010:ABCDE, in which A is 2010.
 fn parse_letters(name: Str) -> Field? {
+  claim if result is some(field) { field.is_named(name) }
+
   (unit, listed) = name.cut(':')
   letters = try Letters.of((try Code.read(try listed)).symbols)
   if unit == "M" and letters.size == 12 { return :lettered(:month, 1, letters) }
@@ -71,6 +88,9 @@ fn uses_unit(fields: [Field], wanted: Unit) -> Bool {
 }
 
 fn Pattern.number(self, unit: Unit, day: Date) -> Int {
+  claim result == unit.value(notation.year_for(@written, day), day)
+
+  proof calendar_agrees(day)
   match unit {
     // The days around New Year may be in a week of the other year.
     :year => if uses_unit(@fields, :week) { day.iso_week().0 } else { day.year }
@@ -83,18 +103,32 @@ fn Pattern.number(self, unit: Unit, day: Date) -> Int {
 
 // Returns the codes that could be printed on that day.
 pub fn Pattern.encode(self, day: Date) -> Shape {
+  claim result == notation.code_on(@written, day)
+  claim never panics
+
+  spec year = notation.year_for(@written, day)
+  spec texts = notation.fields_in(@written)
   var slots = List<Slot>()
-  for field in @fields {
+  for done, field in @fields {
+    invariant slots == texts[..done].flat_map(text => notation.field_on(text, year, day))
+
+    spec before = slots
     match field {
       :fixed(slot) => slots.push(slot)
-      :digits(unit, width) => {
-        number = @number(unit, day)
-        for place in reverse 0..width { slots.push(only((number / 10.pow(place)).floor_mod(10))) }
-      }
+      :digits(unit, width) => add_digits(edit slots, @number(unit, day), width)
       :lettered(unit, first, letters) =>
         slots.push(only(letters[(@number(unit, day) - first).floor_mod(letters.size)]))
     }
+
+    prove slots == before + field.slots(year, day)
+    proof field_means_its_text(field, texts[done], year, day)
   }
 
   slots
+}
+
+fn add_digits(edit slots: List<Slot>, number: Int, width: Width) {
+  claim slots == old slots + notation.last_digits(number, width).map(digit => only(digit))
+
+  for place in reverse 0..width { slots.push(only((number / 10.pow(place)).floor_mod(10))) }
 }

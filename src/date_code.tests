@@ -34,6 +34,26 @@ test "year letters repeat, before their first year too" {
   expect encoded("<Y2010:ABC>", each("2009-06-01", "2012-06-01")) == "C"
 }
 
+// The claims find a week by its Thursday. This counts Mondays, from the week that has January 4.
+test "every field agrees with counting the days of two centuries" {
+  fields = "<YYYY><YY><Y><MM><DD><DDD><M:ABCDEFGHJKLM><Y2010:PQRST>"
+  var week_year = 1898, week = 52, day_of_year = 1
+  for count, day in day_of("1899-01-02").through(day_of("2101-12-31")) {
+    day_of_year = if (day.month, day.day) == (1, 1) { 1 } else { day_of_year + 1 }
+    if count % 7 == 0 {
+      week = if (day.month, day.day) is (12, 29..=31) | (1, 1..=4) { 1 } else { week + 1 }
+      if week == 1 { week_year += 1 }
+    }
+
+    text = "{day}"
+    digits = [text[..4], text[2..4], text[3..4], text[5..7], text[8..]].join("")
+    letters = "{Char("ABCDEFGHJKLM"[day.month - 1])}{Char("PQRST"[day.year % 5])}"
+    expect encoded(fields, text) == digits + day_of_year.zero_pad(3) + letters
+    expect encoded("<WW><YYYY><Y2010:PQRST>", text)
+      == "{week.zero_pad(2)}{week_year}{Char("PQRST"[week_year % 5])}"
+  }
+}
+
 test "a malformed pattern, or one without a year, is refused" {
   expect Pattern.read(each("", "YYWW", "<WW>", "<YYY>", "<YY", "<YY>*", "<YY><M:ABC>")) is none
   expect Pattern.read(each("<Y10:ABC>", "<Y2010:>", "<YY>é")) is none

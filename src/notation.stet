@@ -2,6 +2,7 @@
 // against these definitions, which use none of their code.
 import time { Date }
 import ./code { Symbol }
+import ./shape { Slot }
 
 // `digit_of` is from std. It gives 0 to 9 for a digit, and 10 to 35 for a letter of either case.
 pub spec fn is_character(byte: u8) -> Bool { digit_of(byte) < 36 }
@@ -92,4 +93,81 @@ pub spec fn year_at(text: [u8], at: Int) -> Int { pair_at(text, at) * 100 + pair
 
 pub spec fn pair_at(text: [u8], at: Int) -> Int {
   if 0 <= at < text.size - 1 { digit_of(text[at]) * 10 + digit_of(text[at + 1]) } else { 0 }
+}
+
+// The codes that a pattern's text gives for a day.
+pub spec fn code_on(pattern: [u8], day: Date) -> List<Slot> {
+  opaque
+
+  fields_in(pattern).flat_map(field => field_on(field, year_for(pattern, day), day))
+}
+
+// A field is one byte, or all from a < to the next >.
+pub spec fn fields_in(pattern: [u8]) -> List<List<u8>> {
+  decreases pattern.size
+
+  first = pattern.first() else return []
+  if is_skipped(first) { return fields_in(pattern[1..]) }
+  size = if first == '<' and pattern[1..].find('>') is some(inside) { inside + 2 } else { 1 }
+  [pattern[..size]] + fields_in(pattern[size..])
+}
+
+pub spec fn year_for(pattern: [u8], day: Date) -> Int {
+  if fields_in(pattern).has("<WW>") { week_of(day).0 } else { day.year }
+}
+
+pub spec fn field_on(field: [u8], year: Int, day: Date) -> List<Slot> {
+  if field == "?" { return [Slot { low: 0, high: 35 }] }
+  symbols = if field.size < 2 {
+    symbols_in(field)
+  } else {
+    named(field[1..field.size - 1], year, day)
+  }
+
+  symbols.map(symbol => Slot { low: symbol, high: symbol })
+}
+
+pub spec fn named(name: [u8], year: Int, day: Date) -> List<Symbol> {
+  if name == "Y" { return last_digits(year, 1) }
+  if name == "YY" { return last_digits(year, 2) }
+  if name == "YYYY" { return last_digits(year, 4) }
+  if name == "MM" { return last_digits(day.month, 2) }
+  if name == "DD" { return last_digits(day.day, 2) }
+  if name == "WW" { return last_digits(week_of(day).1, 2) }
+  if name == "DDD" { return last_digits(place_in_year(day), 3) }
+  if name.starts_with("M:") { return letter(name["M:".size..], day.month - 1) }
+  if name.size < "Y2010:".size { return [] }
+  letter(name["Y2010:".size..], year - year_at(name, 1))
+}
+
+pub spec fn last_digits(number: Int, count: Int) -> List<Symbol> {
+  if count <= 0 {
+    []
+  } else {
+    last_digits(number / 10, count - 1) + [Symbol(number.floor_mod(10))]
+  }
+}
+
+// The letter that's this many steps after the first, going around.
+pub spec fn letter(letters: [u8], steps: Int) -> List<Symbol> {
+  symbols = symbols_in(letters)
+  if symbols.is_empty() { [] } else { [symbols[steps.floor_mod(symbols.size)]] }
+}
+
+pub spec fn place_in_year(day: Date) -> Int {
+  day.day_number() - Date { year: day.year, month: 1, day: 1 }.day_number() + 1
+}
+
+// An ISO week runs from Monday to Sunday. Week n of a year is the one with its nth Thursday.
+pub spec fn week_of(day: Date) -> (Int, Int) {
+  thursday = place_in_year(day) - day.weekday() + 4
+  if thursday < 1 {
+    return (day.year - 1, (thursday + year_length(day.year - 1) + 6) / 7)
+  }
+
+  if thursday > year_length(day.year) { (day.year + 1, 1) } else { (day.year, (thursday + 6) / 7) }
+}
+
+spec fn year_length(year: Int) -> Int {
+  if year % 4 == 0 and (year % 100 != 0 or year % 400 == 0) { 366 } else { 365 }
 }

@@ -4,6 +4,7 @@ import time { Date }
 import ./book { Kind, Lot, Maker, Notice }
 import ./code { Code, Symbol }
 import ./item { Item }
+import ./notation
 import ./period { Period }
 import ./screening { Finding }
 import ./shape
@@ -45,7 +46,8 @@ pub spec fn fits_labels(truth: Truth, item: Item) -> Bool {
 pub spec fn is_code_for(printed: [Symbol], day: Date, maker: Maker) -> Bool {
   (every code in maker.date_codes { not is_during(day, code.used) })
     or any code in maker.date_codes {
-      is_during(day, code.used) and shape.holds(code.pattern.encode(day), printed)
+      is_during(day, code.used)
+        and shape.holds(notation.code_on(code.pattern.written, day), printed)
     }
 }
 
