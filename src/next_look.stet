@@ -4,6 +4,7 @@ import time { Date }
 import ./book { Lot, Maker, Notice }
 import ./coverage
 import ./item { Item }
+import ./promises
 import ./reading { Reading }
 import ./recalls
 import ./shape { Shape }
@@ -22,6 +23,8 @@ pub type Look =
 
 // The item has to be in doubt, which means that it can be neither accepted nor refused.
 pub fn choose(maker: Maker, item: Item, days: [Date], young_days: [Date], open: [Notice]) -> Look {
+  claim result is :worn(_) | :full_date and promises.points_at_wear(result, item)
+
   lots = open.flat_map(notice => recalls.possible_lots(item, days, notice))
 
   // For each doubt, the days on which it stands.

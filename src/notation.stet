@@ -69,6 +69,15 @@ pub spec fn may_hide_a_dash(text: [u8], column: Int) -> Bool {
   0 < column < text.size - 1 and text[column] == '?'
 }
 
+// The piece that starts at this column could be either of two characters, so it wasn't read.
+pub spec fn is_unread_at(text: [u8], column: Int) -> Bool {
+  any a: Symbol {
+    any b: Symbol {
+      a != b and piece_allows(text, column, a) and piece_allows(text, column, b)
+    }
+  }
+}
+
 pub spec fn period_has(text: [u8], day: Date) -> Bool {
   match text.word_list() {
     [unit] => compare(day, unit) == 0

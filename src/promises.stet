@@ -4,6 +4,7 @@ import time { Date }
 import ./book { Kind, Lot, Maker, Notice }
 import ./code { Code, Symbol }
 import ./item { Item }
+import ./next_look { Look }
 import ./notation
 import ./period { Period }
 import ./screening { Finding }
@@ -163,5 +164,16 @@ pub spec fn warns_of_every_recall(
         }
       }
     }
+  }
+}
+
+// A volunteer is sent to the label that's named, and to a part of it that wasn't read.
+pub spec fn points_at_wear(look: Look, item: Item) -> Bool {
+  :worn(spot) = look else return true
+  notation.is_unread_at(spot.label.written, spot.column) and match spot.marking {
+    :model => spot.label == item.model
+    :serial => spot.label == item.serial
+    :date_code => spot.label == item.date_code
+    :kit => item.kits.has(spot.label)
   }
 }

@@ -19,7 +19,11 @@ pub type Mark =
   | gap
 
 // `columns` says where each mark is in the written text.
-pub type Reading { written: Text, pub readonly marks: List<Mark>, columns: List<Size> }
+pub type Reading { pub readonly written: Text, pub readonly marks: List<Mark>, columns: List<Size> }
+  claim @columns.size == @marks.size
+  claim every at, mark in @marks {
+    if mark.is_worn() { notation.is_unread_at(@written, @columns[at]) }
+  }
 
 pub Reading is Shown {
   fn text(self) -> Text { @written }
@@ -46,6 +50,7 @@ pub fn Reading.unread() -> Reading {
     prove stand_for(result.marks, 1, symbols, symbols.size)
   }
 
+  proof worn_mark_is_unread(:gap, "*", 0)
   Reading { written: "*", marks: [:gap], columns: [0] }
 }
 
@@ -90,6 +95,9 @@ fn parse(text: Str) -> Reading? {
   var marks = List<Mark>(), columns = List<Size>(), at: Size = 0
   while at < text.size {
     invariant at <= text.size and is_parsed_up_to(text, marks, columns, at)
+    invariant every done, earlier in marks {
+      if earlier.is_worn() { notation.is_unread_at(text, columns[done]) }
+    }
 
     column = at
     at += 1
@@ -107,6 +115,7 @@ fn parse(text: Str) -> Reading? {
       else => :one_of([try symbol_of(text[column])])
     }
 
+    proof worn_mark_is_unread(mark, text, column)
     marks.push(mark)
     columns.push(column)
   }
@@ -374,6 +383,9 @@ pub fn Reading.at_face_value(self) -> Reading {
 // Returns where in the written label to look. That's the first worn character that could settle
 // something by itself, or else the first missing piece, or else the first worn character.
 pub fn Reading.telling_column(self, settles: fn(Reading) -> Bool) -> Size? {
+  claim if result is some(column) { notation.is_unread_at(@written, column) }
+  claim if @marks.any(mark => mark.is_worn()) { result is not none }
+
   for at, mark in @marks {
     if mark is :gap or not mark.is_worn() { continue }
 

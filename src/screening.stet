@@ -60,6 +60,17 @@ pub fn screen(book: Book, item: Item, today: Date) -> Report {
     }
   }
 
+  // Nobody is sent to a character that was read, to a name that's listed, or to dates that agree.
+  claim if succeeds and result.verdict is :held(look) {
+    promises.points_at_wear(look, item)
+      and (look is :maker_name) == (every maker in book.makers { not promises.is_by(item, maker) })
+      and every maker in book.makers {
+        if promises.is_by(item, maker) {
+          (look is :conflicting_dates) != promises.is_consistent(item, maker, today)
+        }
+      }
+  }
+
   // Each finding shows a notice of the maker that it names. It's shown as resolved only by a kit
   // that the notice names, and that's surely fitted to the item.
   claim if succeeds {
@@ -96,6 +107,12 @@ fn screen_with_maker(maker: Maker, kind: Kind, item: Item, today: Date) -> Repor
   }
 
   claim if result.verdict is :refused { promises.is_surely_unsafe(item, maker, kind, today) }
+  claim if result.verdict is :held(look) {
+    promises.points_at_wear(look, item)
+      and look is not :maker_name
+      and (look is :conflicting_dates) != promises.is_consistent(item, maker, today)
+  }
+
   claim every finding in result.findings { promises.is_fair(finding, maker, item) }
   claim promises.warns_of_every_recall(result.findings, item, maker, today)
 
@@ -125,6 +142,12 @@ fn decide(maker: Maker, kind: Kind, item: Item, dating: Dating, today: Date) -> 
       promises.is_past_limit(truth.made, kind, today)
         or any notice in maker.notices { promises.is_unresolved(truth, item, notice) }
     }
+  }
+
+  claim if result is :held(look) {
+    promises.points_at_wear(look, item)
+      and look is not :maker_name
+      and (look is :conflicting_dates) == dating.has_conflict
   }
 
   days = dating.days
@@ -158,7 +181,7 @@ fn is_surely_recalled(item: Item, days: [Date], notices: [Notice]) -> Bool {
 
 // The item may be from a maker that the book doesn't have, so only its age can settle anything.
 fn screen_without_maker(makers: [Maker], kind: Kind, item: Item, today: Date) -> Report {
-  claim result.verdict is not :accepted
+  claim result.verdict is :refused | :held(:maker_name)
   claim if result.verdict is :refused { promises.is_surely_too_old(item, kind, today) }
   claim every finding in result.findings {
     any maker in makers { promises.is_fair(finding, maker, item) }

@@ -173,3 +173,17 @@ proof fn marks_mean_their_text(
     marks_mean_their_text(text, marks, columns, done, column + 1, symbols)
   }
 }
+
+proof fn worn_mark_is_unread(mark: Mark, text: [u8], column: Int) {
+  require mark.is_written_at(text, column)
+  require mark is not :one_of(listed) or listed.all_distinct(choice => choice)
+  claim if mark is not :one_of([_]) { notation.is_unread_at(text, column) }
+
+  if mark is :one_of([a, b, ..]) {
+    prove a != b
+      and notation.piece_allows(text, column, a)
+      and notation.piece_allows(text, column, b)
+  } else if mark is not :one_of(_) {
+    prove notation.piece_allows(text, column, 0) and notation.piece_allows(text, column, 1)
+  }
+}
