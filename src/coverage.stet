@@ -15,9 +15,22 @@ pub fn is_covered(item: Item, days: [Date], lots: [Lot]) -> Bool {
     }
   }
 
+  claim if days.is_empty() { result }
+  claim result or every lot in lots { may_be_outside(item, days, lot) }
+
   model_samples(item, lots).all(model => {
     covers_serials(item, days, lots.filter(lot => lot.has_model(model)))
   })
+}
+
+pub spec fn may_be_outside(item: Item, days: [Date], lot: Lot) -> Bool {
+  (any model: List<Symbol> {
+    item.model.allows_at_face_value(model) and not lot.has_model(model)
+  })
+    or (any serial: List<Symbol> {
+      item.serial.allows_at_face_value(serial) and not lot.has_serial(serial)
+    })
+    or any day in days { not lot.made.has(day) }
 }
 
 fn covers_serials(item: Item, days: [Date], lots: [Lot]) -> Bool {
@@ -28,6 +41,9 @@ fn covers_serials(item: Item, days: [Date], lots: [Lot]) -> Bool {
       }
     }
   }
+
+  claim if days.is_empty() { result }
+  claim result or every lot in lots { may_be_outside(item, days, lot) }
 
   serial_samples(item, lots).all(serial => {
     periods = lots.filter_map(lot => if lot.has_serial(serial) { lot.made } else { none })

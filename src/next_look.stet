@@ -8,6 +8,7 @@ import ./promises
 import ./reading { Reading }
 import ./recalls
 import ./shape { Shape }
+import ./code
 
 // A tie goes to the earliest.
 pub type Marking = model | serial | date_code | kit
@@ -21,31 +22,60 @@ pub type Look =
   | conflicting_dates  // The date code and any other date fit no day.
   | full_date          // The date code has no more to tell.
 
-// The item has to be in doubt, which means that it can be neither accepted nor refused.
 pub fn choose(maker: Maker, item: Item, days: [Date], young_days: [Date], open: [Notice]) -> Look {
+  proved require every notice in open { recalls.may_be_unresolved(item, days, notice) }
+  proved require is_in_doubt(item, days, young_days, open)
   claim result is :worn(_) | :full_date and promises.points_at_wear(result, item)
+  claim never panics
 
-  lots = open.flat_map(notice => recalls.possible_lots(item, days, notice))
-
-  // For each doubt, the days on which it stands.
-  var doubts = lots.map(lot => Set.of(days.filter(day => lot.made.has(day))))
-  doubts.push(Set.of(days).difference(Set.of(young_days)))
-  doubts.retain(doubt => 0 < doubt.size < days.size)
-
+  lots = recalls.possible_lots_of(item, days, open)
+  doubts = date_doubts(days, young_days, lots)
   kit = best_kit(item, days, open)
   scores = [
-    most(
-      coverage.model_samples(item, lots).map(model => lots.count(lot => not lot.has_model(model)))
-    ),
-    most(
-      coverage.serial_samples(item, lots)
-        .map(serial => lots.count(lot => not lot.has_serial(serial)))
-    ),
-    most(days.map(day => doubts.count(doubt => not doubt.has(day)))),
+    model_score(item, lots),
+    serial_score(item, lots),
+    date_score(days, doubts),
     kit?.lots_cleared else 0,
   ]
 
-  match Marking.all.min_by(marking => -scores[Int(marking)]) else panic("there are four") {
+  prove if not open.is_empty() { not lots.is_empty() } by {
+    prove recalls.may_be_unresolved(item, days, open[0])
+  }
+
+  prove if scores[2] == 0 { doubts.is_empty() } by {
+    if not doubts.is_empty() {
+      prove any day in days { not doubts[0].has(day) }
+    }
+  }
+
+  prove if scores[2] == 0 {
+    every lot in lots {
+      every day in days { lot.made.has(day) }
+    }
+  }
+
+  prove if scores[0] == 0 and scores[1] == 0 and scores[2] == 0 {
+    every lot in lots { not coverage.may_be_outside(item, days, lot) }
+  }
+
+  prove every notice in open {
+    if may_escape(item, days, notice) {
+      scores[0] > 0 or scores[1] > 0 or scores[2] > 0 or scores[3] > 0
+    }
+  } by {
+    prove any lot in notice.lots { recalls.may_be_in(item, days, lot) and lots.has(lot) }
+    prove scores[3] > 0 or any lot in lots { coverage.may_be_outside(item, days, lot) }
+  }
+
+  prove scores[2] > 0 or any notice in open { may_escape(item, days, notice) }
+
+  // Some marking could rule something out, and only a worn one can.
+  prove scores[0] > 0 or scores[1] > 0 or scores[2] > 0 or scores[3] > 0
+
+  best = Marking.all.min_by(marking => -scores[Int(marking)]) else panic("there are four")
+  prove every at in 0..4 { scores[Int(Marking.all[at])] <= scores[Int(best)] }
+  prove scores[Int(best)] > 0
+  match best {
     :model => look_at(:model, item.model, label => lots.any(lot => not lot.may_have_model(label)))
     :serial =>
       look_at(:serial, item.serial, label => lots.any(lot => not lot.may_have_serial(label)))
@@ -54,26 +84,132 @@ pub fn choose(maker: Maker, item: Item, days: [Date], young_days: [Date], open: 
   }
 }
 
+// The item's age is unsettled, or there's a notice that may or may not apply.
+spec fn is_in_doubt(item: Item, days: [Date], young_days: [Date], open: [Notice]) -> Bool {
+  ((any day in days { young_days.has(day) }) and any day in days { not young_days.has(day) })
+    or any notice in open { may_escape(item, days, notice) }
+}
+
+// The item may have the notice's kit, or isn't sure to be in any one of its lots.
+pub spec fn may_escape(item: Item, days: [Date], notice: Notice) -> Bool {
+  recalls.may_be_repaired(item, notice) or every lot in notice.lots {
+    if recalls.may_be_in(item, days, lot) { coverage.may_be_outside(item, days, lot) }
+  }
+}
+
+fn model_score(item: Item, lots: [Lot]) -> Size {
+  proved require every lot in lots { lot.may_have_model(item.model) }
+  claim if item.model.whole() is not none { result == 0 }
+  claim every model: List<code.Symbol> {
+    if result == 0 and item.model.allows_at_face_value(model) {
+      lots.all(lot => lot.has_model(model))
+    }
+  }
+
+  most(coverage.model_samples(item, lots).map(model => lots.count(lot => not lot.has_model(model))))
+}
+
+fn serial_score(item: Item, lots: [Lot]) -> Size {
+  proved require every lot in lots { lot.may_have_serial(item.serial) }
+  claim if item.serial.whole() is not none { result == 0 }
+  claim every serial: List<code.Symbol> {
+    if result == 0 and item.serial.allows_at_face_value(serial) {
+      lots.all(lot => lot.has_serial(serial))
+    }
+  }
+
+  prove if item.serial.whole() is some(known) {
+    every lot in lots { lot.has_serial(known) }
+  }
+
+  samples = coverage.serial_samples(item, lots)
+  most(samples.map(serial => lots.count(lot => not lot.has_serial(serial))))
+}
+
+// For each doubt that a date could rule out, returns the days on which it stands.
+fn date_doubts(days: [Date], young_days: [Date], lots: [Lot]) -> List<Set<Date>> {
+  claim every doubt in result {
+    any day in days { not doubt.has(day) }
+  }
+
+  claim every a in days {
+    every b in days {
+      if result.is_empty() {
+        young_days.has(a) == young_days.has(b)
+          and every lot in lots { lot.made.has(a) == lot.made.has(b) }
+      }
+    }
+  }
+
+  var doubts = lots.filter_map(lot => doubt_on(days, day => lot.made.has(day)))
+  young = Set.of(young_days)
+  if doubt_on(days, day => not young.has(day)) is some(old_days) { doubts.push(old_days) }
+  doubts
+}
+
+// Returns the days on which something stands, unless that's all or none of them.
+fn doubt_on(days: [Date], stands: pure fn(Date) -> Bool) -> Set<Date>? {
+  claim if result is some(doubt) {
+    any day in days { not doubt.has(day) }
+  }
+
+  claim if result is none {
+    (every day in days { stands(day) }) or every day in days { not stands(day) }
+  }
+
+  standing = days.filter(day => stands(day))
+  prove if standing.size < days.size {
+    any day in days { not stands(day) }
+  }
+
+  prove every day in standing { stands(day) }
+  if 0 < standing.size < days.size { Set.of(standing) } else { none }
+}
+
+fn date_score(days: [Date], doubts: [Set<Date>]) -> Size {
+  claim (result > 0) == any doubt in doubts {
+    any day in days { not doubt.has(day) }
+  }
+
+  most(days.map(day => doubts.count(doubt => not doubt.has(day))))
+}
+
 fn most(counts: [Int]) -> Int { counts.max() else 0 }
 
 fn look_at(marking: Marking, label: Reading, settles: fn(Reading) -> Bool) -> Look {
+  proved require label.whole() is none
+  claim never panics
+
   column = label.telling_column(settles) else panic("a marking that's in doubt is worn")
   :worn(Spot { marking, label, column })
 }
 
-data KitLead { label: Reading, lots_cleared: Int }
+data KitLead { label: Reading, lots_cleared: Size }
 
 // Finds the kit label that could clear the most lots. It's worn, or their notices wouldn't be open.
 fn best_kit(item: Item, days: [Date], open: [Notice]) -> KitLead? {
-  leads = item.kits.map(label => {
-    named = open.filter(notice => notice.kits.any(kit => label.could_spell(kit.symbols)))
-    KitLead {
-      label,
-      lots_cleared: named.sum(notice => recalls.possible_lots(item, days, notice).size),
-    }
-  })
+  proved require every notice in open { recalls.may_be_unresolved(item, days, notice) }
+  claim if result is some(lead) {
+    item.kits.has(lead.label) and (lead.lots_cleared == 0 or lead.label.whole() is none)
+  }
 
+  claim if any notice in open { recalls.may_be_repaired(item, notice) } {
+    result is some(lead) and lead.lots_cleared > 0
+  }
+
+  leads =
+    item.kits.map(label => KitLead { label, lots_cleared: kit_score(item, label, days, open) })
   leads.min_by(lead => -lead.lots_cleared)
+}
+
+fn kit_score(item: Item, label: Reading, days: [Date], open: [Notice]) -> Size {
+  proved require every notice in open { recalls.may_be_unresolved(item, days, notice) }
+  claim (result > 0) == any notice in open {
+    any kit in notice.kits { label.allows(kit.symbols) }
+  }
+
+  named = open.filter(notice => notice.kits.any(kit => label.could_spell(kit.symbols)))
+  recalls.possible_lots_of(item, days, named).size
 }
 
 fn look_at_date(maker: Maker, label: Reading, days: [Date], doubts: [Set<Date>]) -> Look {

@@ -22,7 +22,7 @@ pub type Mark =
 pub type Reading { pub readonly written: Text, pub readonly marks: List<Mark>, columns: List<Size> }
   claim @columns.size == @marks.size
   claim every at, mark in @marks {
-    if mark.is_worn() { notation.is_unread_at(@written, @columns[at]) }
+    if mark is not :one_of([_]) { notation.is_unread_at(@written, @columns[at]) }
   }
 
 pub Reading is Shown {
@@ -194,6 +194,7 @@ pub fn Mark.is_worn(self) -> Bool { @symbol() is none }
 
 // Returns the label's symbols if all of them were read.
 pub fn Reading.whole(self) -> List<Symbol>? {
+  claim (result is none) == @marks.any(mark => mark.is_worn())
   claim if result is some(known) {
     every symbols: List<Symbol> { @allows(symbols) == (symbols == known) }
   }
@@ -341,13 +342,17 @@ pub fn Reading.first_filling(self, gap_size: Size) -> List<Symbol> {
     goes_mark_by_mark(@marks, 0, symbols)
   }
 
-  claim @marks.has(:gap) or @allows(result) by {
-    if not @marks.has(:gap) { goes_mark_by_mark(@marks, 0, result) }
-  }
+  claim @allows(result)
 
   var filling = List<Symbol>()
   for done, mark in @marks {
     invariant if @marks[..done].has(:gap) { filling.size >= gap_size } else { filling.size == done }
+    invariant every symbols: List<Symbol> {
+      if filling.is_prefix_of(symbols) and stand_for(@marks, done, symbols, filling.size) {
+        @allows(symbols)
+      }
+    }
+
     invariant @marks.has(:gap) or every at in 0..done {
       @marks[at].may_be(filling[at]) and every symbol: Symbol {
         if @marks[at].may_be(symbol) { filling[at] <= symbol }
@@ -366,6 +371,12 @@ pub fn Reading.first_filling(self, gap_size: Size) -> List<Symbol> {
 
 // Returns the reading that takes each `?` for a letter or a digit, and never for a separator.
 pub fn Reading.at_face_value(self) -> Reading {
+  claim every symbols: List<Symbol> {
+    if result.allows(symbols) { @allows_at_face_value(symbols) }
+  } by {
+    face_value_allows_less(@marks, result.marks, 0, symbols)
+  }
+
   claim result.marks.size == @marks.size and result.marks.has(:gap) == @marks.has(:gap)
   claim every symbols: List<Symbol> {
     if not @marks.has(:gap) and @allows_at_face_value(symbols) { result.allows(symbols) }

@@ -30,6 +30,20 @@ pub fn possible_lots(item: Item, days: [Date], notice: Notice) -> List<Lot> {
   notice.lots.filter(lot => may_be_in(item, days, lot))
 }
 
+pub fn possible_lots_of(item: Item, days: [Date], notices: [Notice]) -> List<Lot> {
+  claim every lot in result {
+    may_be_in(item, days, lot) and any notice in notices { notice.lots.has(lot) }
+  }
+
+  claim every notice in notices {
+    every lot in notice.lots {
+      if may_be_in(item, days, lot) { result.has(lot) }
+    }
+  }
+
+  notices.flat_map(notice => possible_lots(item, days, notice))
+}
+
 // Returns the kit that resolves the notice. A kit counts only if its number was read in full.
 pub fn fitted_kit(item: Item, notice: Notice) -> Code? {
   claim if result is some(kit) { notice.kits.has(kit) and promises.is_fitted(kit, item) }

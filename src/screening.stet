@@ -93,6 +93,11 @@ pub fn screen(book: Book, item: Item, today: Date) -> Report {
     }
   }
 
+  // Every item of a listed kind gets a report, so a held one always has something to look for.
+  claim never panics
+  claim terminates
+  claim fails == every kind in book.kinds { kind.name.key != item.kind.key }
+
   kind = book.kind(item.kind) else fail UnlistedKind { kind: item.kind }
   if item.maker is some(name) and book.maker(name) is some(maker) {
     screen_with_maker(maker, kind, item, today)
@@ -159,6 +164,8 @@ fn decide(maker: Maker, kind: Kind, item: Item, dating: Dating, today: Date) -> 
 
   if not days.is_empty() and is_surely_recalled(item, young_days, unresolved) { return :refused }
   if dating.has_conflict { return :held(:conflicting_dates) }
+  prove young_days.size > 0 and days.has(young_days[0])
+  prove young_days == days or any day in days { not young_days.has(day) }
   :held(next_look.choose(maker, item, days, young_days, unresolved))
 }
 
@@ -170,13 +177,11 @@ fn is_surely_recalled(item: Item, days: [Date], notices: [Notice]) -> Bool {
     }
   }
 
-  unrepaired = notices.filter(notice => not recalls.may_be_repaired(item, notice))
-  lots = unrepaired.flat_map(notice => recalls.possible_lots(item, days, notice))
-  prove every lot in lots {
-    any notice in unrepaired { notice.lots.has(lot) }
-  }
+  claim result or every notice in notices { next_look.may_escape(item, days, notice) }
+  claim if days.is_empty() { result }
 
-  coverage.is_covered(item, days, lots)
+  unrepaired = notices.filter(notice => not recalls.may_be_repaired(item, notice))
+  coverage.is_covered(item, days, recalls.possible_lots_of(item, days, unrepaired))
 }
 
 // The item may be from a maker that the book doesn't have, so only its age can settle anything.

@@ -203,6 +203,7 @@ fn add_branch(edit shapes: List<Shape>, stem: [Symbol], at: Size, low: Int, high
 // it could be is in just the same ranges as one of these. Membership changes only where a range
 // starts or has just ended, so it's enough to take the first code from each such place on.
 pub fn samples(worn: Reading, ranges: [SerialRange]) -> Set<List<Symbol>> {
+  claim every sample in result { worn.allows_at_face_value(sample) }
   claim every serial: List<Symbol> {
     if worn.allows_at_face_value(serial) {
       any sample in result { is_in_no_more_ranges(sample, serial, ranges) }
@@ -220,6 +221,7 @@ pub fn samples(worn: Reading, ranges: [SerialRange]) -> Set<List<Symbol>> {
   spec first = label.first_filling(gap_size: longest + 1)
   for done, range in ranges {
     invariant found.has(first)
+    invariant every sample in found { label.allows(sample) }
     invariant every serial: List<Symbol> {
       every at in 0..done {
         if label.allows(serial) and ranges[at].is_passed_by(serial) {

@@ -12,6 +12,8 @@ import ./serials { Span }
 const most_periods_listed = 4
 
 pub fn describe(item: Item, report: Report) -> Text {
+  claim never panics
+
   var lines: List<Text> = ["{item.id}: {headline(report)}"]
   if not report.made.is_empty() { lines.push("  Made: {list_periods(report.made)}") }
   match report.age {

@@ -187,3 +187,20 @@ proof fn worn_mark_is_unread(mark: Mark, text: [u8], column: Int) {
     prove notation.piece_allows(text, column, 0) and notation.piece_allows(text, column, 1)
   }
 }
+
+proof fn face_value_allows_less(marks: [Mark], plain: [Mark], done: Int, symbols: [Symbol]) {
+  require 0 <= done <= marks.size == plain.size
+  require every at, mark in marks {
+    if mark is :smudge { plain[at] is :one_of(_) } else { plain[at] == mark }
+  }
+
+  decreases marks.size - done
+  claim every at in 0..=symbols.size {
+    if stand_for(plain, done, symbols, at) {
+      stand_for(marks, done, symbols, at)
+        and (marks.has(:gap) or symbols.size - at == marks.size - done)
+    }
+  }
+
+  if done < marks.size { face_value_allows_less(marks, plain, done + 1, symbols) }
+}
