@@ -31,6 +31,14 @@ test "it exits with 0 when everything is accepted" with scenarios {
   })
 }
 
+test "it exits with 1 if any one item is held or refused" with scenarios {
+  with_tool(() => {
+    fine = `{"id": "a", "kind": "carrier", "maker": "Wrenwalk", "serial": "W0421"}`
+    other = fine.replace("W0421", each("W042?", "W0420"))
+    expect run_on(each("[{other}, {fine}]", "[{fine}, {other}]")).exit_code == 1
+  })
+}
+
 test "each thing to look for has its words" with scenarios {
   with_tool(() => {
     expect next_line(`"maker": "Nidova"`)
@@ -75,6 +83,15 @@ test "a serial written as a number is refused, since its zeros are gone" with sc
   with_tool(() => {
     result = run_on(`[{"id": "a", "kind": "crib", "serial": 4612}]`)
     expect result.exit_code == 2 and result.stderr.contains("[0].serial")
+  })
+}
+
+test "an item's field can't be misspelled or given twice" with scenarios {
+  with_tool(() => {
+    for field in ["serials", "serial"] {
+      result = run_on(`[{"id": "a", "kind": "crib", "serial": "004612", "` + field + `": "1"}]`)
+      expect result.exit_code == 2 and result.stdout == "" and result.stderr.contains(field)
+    }
   })
 }
 

@@ -11,6 +11,7 @@ import ./period { Period }
 import ./recalls { Overlap }
 import ./screening { Age, Finding, Report, Standing }
 import ./serials { Span }
+import ./wording
 
 // Whether the label could be this text, in which a ? is any character.
 fn could_be(label: Label, text: Str, at: Size = 0) -> Bool {
@@ -267,6 +268,29 @@ fn check_without_maker(case: Case, report: Report) {
   expect report.verdict == if must_be_old { :refused } else { :held(:maker_name) }
 }
 
+// The claims stop at the Report, but a volunteer acts on what's printed.
+fn check_printed(report: Report, lines: [Str]) {
+  expect lines[0] == "1: {"{report.verdict}".cut('(').0.upper_ascii()}"
+  expect lines.filter_map(line => if line.contains(" notice ") { "{line}" } else { none })
+    == report.findings.map(finding => {
+      notice = "{finding.maker} notice {finding.id}"
+      match finding.standing {
+        :applies => "  Recalled by {notice}: {finding.hazard}"
+        :may_apply => "  May be recalled by {notice}: {finding.hazard}"
+        :resolved(kit) => "  Kit {kit} resolves {notice}"
+      }
+    })
+
+  expect lines.any(line => line.starts_with("  Over the ")) == (report.age is :over(_))
+  expect lines.any(line => line.starts_with("  May be over ")) == (report.age is :may_be_over(_))
+  expect lines.any(line => line.starts_with("  Next: ")) == (report.verdict is :held(_))
+
+  if report.verdict is :held(:worn(spot)) and "{spot.label}" != "*" {
+    caret = lines[lines.size - 1].find('^') else panic("nothing is pointed at")
+    expect lines[lines.size - 2][caret..] == "{spot.label}"[spot.column..]
+  }
+}
+
 fn checked_report(seed: u64) -> Report {
   case = cases.draw(seed)
   entered = json.decode_strict<Item>(case.item.json())
@@ -277,6 +301,7 @@ fn checked_report(seed: u64) -> Report {
     check_without_maker(case, report)
   }
 
+  check_printed(report, wording.describe(entered, report).lines())
   report
 }
 
