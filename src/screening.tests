@@ -130,3 +130,14 @@ test "a date code isn't asked for when it has no more to tell" {
   )
   expect screen(bare, crib(`"maker": "M"`), today).verdict == :held(:full_date)
 }
+
+test "a date code isn't asked for because of a pattern that was no longer used" {
+  changed = Book.from_json(
+    `{"kinds": [{"name": "crib"}], "makers": [{"name": "M", "since": 2015, "date_codes": [`
+      + `{"pattern": "<YY><MM>", "used": "until 2019"}, {"pattern": "<YY>", "used": "from 2020"}], `
+      + `"notices": [{"id": "N", "hazard": "", "lots": [{"made": "2018-03 to 2021-03"}]}]}]}`
+  )
+  expect next_of(screen(changed, crib(`"maker": "M", "date_code": "18*"`), today))
+    == "date_code 18>*"
+  expect next_of(screen(changed, crib(`"maker": "M", "date_code": "21*"`), today)) == "full_date"
+}
