@@ -42,9 +42,7 @@ pub Code is FromText {
         and every byte in text.bytes { notation.is_character(byte) or notation.is_skipped(byte) })
 
     var symbols = List<Symbol>()
-    for at, byte in text.bytes {
-      invariant symbols == notation.symbols_in(text.bytes[..at])
-
+    for byte in text.bytes {
       if not is_separator(byte) { symbols.push(try symbol_of(byte)) }
     }
 

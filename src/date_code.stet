@@ -90,7 +90,6 @@ fn uses_unit(fields: [Field], wanted: Unit) -> Bool {
 fn Pattern.number(self, unit: Unit, day: Date) -> Int {
   claim result == unit.value(notation.year_for(@written, day), day)
 
-  proof calendar_agrees(day)
   match unit {
     // The days around New Year may be in a week of the other year.
     :year => if uses_unit(@fields, :week) { day.iso_week().0 } else { day.year }
@@ -112,7 +111,6 @@ pub fn Pattern.encode(self, day: Date) -> Shape {
   for done, field in @fields {
     invariant slots == texts[..done].flat_map(text => notation.field_on(text, year, day))
 
-    spec before = slots
     match field {
       :fixed(slot) => slots.push(slot)
       :digits(unit, width) => add_digits(edit slots, @number(unit, day), width)
@@ -120,7 +118,6 @@ pub fn Pattern.encode(self, day: Date) -> Shape {
         slots.push(only(letters[(@number(unit, day) - first).floor_mod(letters.size)]))
     }
 
-    prove slots == before + field.slots(year, day)
     proof field_means_its_text(field, texts[done], year, day)
   }
 

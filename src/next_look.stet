@@ -38,44 +38,18 @@ pub fn choose(maker: Maker, item: Item, days: [Date], young_days: [Date], open: 
     kit?.lots_cleared else 0,
   ]
 
-  prove if not open.is_empty() { not lots.is_empty() } by {
-    prove recalls.may_be_unresolved(item, days, open[0])
-  }
-
-  prove if scores[2] == 0 { doubts.is_empty() } by {
-    if not doubts.is_empty() {
-      prove any day in days { not doubts[0].has(day) }
-    }
-  }
-
-  prove if scores[2] == 0 {
-    every lot in lots {
-      every day in days { lot.made.has(day) }
-    }
-  }
-
-  prove if scores[0] == 0 and scores[1] == 0 and scores[2] == 0 {
-    every lot in lots { not coverage.may_be_outside(item, days, lot) }
-  }
+  prove if scores[2] == 0 { doubts.is_empty() }
 
   prove every notice in open {
     if may_escape(item, days, notice) {
       scores[0] > 0 or scores[1] > 0 or scores[2] > 0 or scores[3] > 0
     }
-  } by {
-    prove any lot in notice.lots { recalls.may_be_in(item, days, lot) and lots.has(lot) }
-    prove scores[3] > 0 or any lot in lots { coverage.may_be_outside(item, days, lot) }
   }
-
-  prove scores[2] > 0 or any notice in open { may_escape(item, days, notice) }
 
   // Some marking could rule something out, and only a worn one can.
   prove scores[0] > 0 or scores[1] > 0 or scores[2] > 0 or scores[3] > 0
 
-  best = Marking.all.min_by(marking => -scores[Int(marking)]) else panic("there are four")
-  prove every at in 0..4 { scores[Int(Marking.all[at])] <= scores[Int(best)] }
-  prove scores[Int(best)] > 0
-  match best {
+  match Marking.all.min_by(marking => -scores[Int(marking)]) else panic("there are four") {
     :model => look_at(:model, item.model, label => lots.any(lot => not lot.may_have_model(label)))
     :serial =>
       look_at(:serial, item.serial, label => lots.any(lot => not lot.may_have_serial(label)))
@@ -162,7 +136,6 @@ fn doubt_on(days: [Date], stands: pure fn(Date) -> Bool) -> Set<Date>? {
     any day in days { not stands(day) }
   }
 
-  prove every day in standing { stands(day) }
   if 0 < standing.size < days.size { Set.of(standing) } else { none }
 }
 

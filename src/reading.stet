@@ -46,11 +46,8 @@ pub Reading is FromText {
 
 // The reading of a label that's missing, or that nobody has looked at.
 pub fn Reading.unread() -> Reading {
-  claim every symbols: List<Symbol> { result.allows(symbols) } by {
-    prove stand_for(result.marks, 1, symbols, symbols.size)
-  }
+  claim every symbols: List<Symbol> { result.allows(symbols) }
 
-  proof worn_mark_is_unread(:gap, "*", 0)
   Reading { written: "*", marks: [:gap], columns: [0] }
 }
 
@@ -94,10 +91,8 @@ fn parse(text: Str) -> Reading? {
 
   var marks = List<Mark>(), columns = List<Size>(), at: Size = 0
   while at < text.size {
-    invariant at <= text.size and is_parsed_up_to(text, marks, columns, at)
-    invariant every done, earlier in marks {
-      if earlier.is_worn() { notation.is_unread_at(text, columns[done]) }
-    }
+    // This ties each mark to its piece of the text.
+    invariant is_parsed_up_to(text, marks, columns, at)
 
     column = at
     at += 1
@@ -147,7 +142,6 @@ fn parse_choices(text: [u8]) -> Choices? {
     spec done = text.size - rest.size
 
     invariant done >= 0 and rest == text[done..] and (done == 0 or text[done - 1] != '-')
-    invariant choices.all_distinct(choice => choice)
     invariant every symbol: Symbol { choices.has(symbol) == notation.lists(text[..done], symbol) }
 
     is_run = rest.size >= 3 and rest[1] == '-'
@@ -167,21 +161,11 @@ fn add_run(edit choices: List<Symbol>, low: Symbol, high: Symbol) {
     choices.has(symbol) == ((old choices).has(symbol) or low <= symbol <= high)
   }
 
-  for next in low..=high {
-    invariant if (old choices).all_distinct(choice => choice) {
-      choices.all_distinct(choice => choice)
-    }
-
-    invariant every symbol: Symbol {
-      choices.has(symbol) == ((old choices).has(symbol) or low <= symbol < next)
-    }
-
-    choices.push_unique(next)
-  }
+  for next in low..=high { choices.push_unique(next) }
 }
 
 fn every_symbol() -> Choices {
-  claim every symbol: Symbol { result.has(symbol) } by { prove result[symbol] == symbol }
+  claim every symbol: Symbol { result.has(symbol) }
 
   List.filled_by(last_symbol + 1, symbol => Symbol(symbol))
 }
@@ -222,7 +206,6 @@ pub fn Reading.could_be(self, shape: [Slot]) -> Bool {
   // fits[at] says whether the marks that are done could be the slots from `at` on.
   var fits = List.filled_by(shape.size + 1, at => at == shape.size)
   for done, mark in reverse @marks {
-    invariant fits.size == shape.size + 1
     invariant every at in 0..=shape.size { fits[at] == fit(@marks, done, shape, at) }
 
     fits = fits_with(mark, shape, fits)
@@ -270,13 +253,11 @@ fn Reading.extreme(self, shape: [Slot], end: End) -> List<Symbol>? {
 
   var narrowed = copy shape
   for at in 0..shape.size {
-    invariant narrowed.size == shape.size
     invariant every later in at..shape.size { narrowed[later] == shape[later] }
     invariant every done in 0..at {
       narrowed[done].low == narrowed[done].high and shape[done].has(narrowed[done].low)
     }
 
-    invariant any symbols: List<Symbol> { @allows(symbols) and holds(narrowed, symbols) }
     invariant every symbols: List<Symbol> {
       every done in 0..at {
         if @allows(symbols)
@@ -290,12 +271,7 @@ fn Reading.extreme(self, shape: [Slot], end: End) -> List<Symbol>? {
     @settle(edit narrowed, at, end)
   }
 
-  found = narrowed.map(slot => slot.low)
-  prove every symbols: List<Symbol> {
-    if holds(narrowed, symbols) { symbols == found }
-  }
-
-  found
+  narrowed.map(slot => slot.low)
 }
 
 spec fn End.is_nearer(self, a: Symbol, b: Symbol) -> Bool {
@@ -317,7 +293,6 @@ fn Reading.settle(self, edit shape: List<Slot>, at: Size, end: End) {
 
   slot = shape[at]
   for step in 0..slot.high - slot.low + 1 {
-    invariant shape.size == (old shape).size and shape == (old shape).with_item_at(at, shape[at])
     invariant every symbols: List<Symbol> {
       if @allows(symbols) and holds(old shape, symbols) {
         if end is :lowest {

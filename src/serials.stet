@@ -19,12 +19,7 @@ pub SerialRange is Json
 pub data Span { lowest: List<Symbol>, highest: List<Symbol> }
 
 pub fn SerialRange.has(self, serial: [Symbol]) -> Bool {
-  claim result == @includes(serial) by {
-    if serial.size == @from.symbols.size {
-      order_is_by_symbol(@from.symbols, serial)
-      order_is_by_symbol(serial, @to.symbols)
-    }
-  }
+  claim result == @includes(serial)
 
   serial.size == @from.symbols.size and @from.symbols <= serial <= @to.symbols
 }
@@ -48,7 +43,6 @@ pub fn SerialRange.could_have(self, label: Reading) -> Bool {
   // A serial that has lost or gained leading zeros is outside the range.
   claim if label.whole() is some(serial) and serial.size != @from.symbols.size { not result }
 
-  proof order_is_by_symbol(@from.symbols, @to.symbols)
   shapes_between(@from.symbols, @to.symbols).any(shape => label.could_be(shape))
 }
 
@@ -98,7 +92,6 @@ fn shapes_between(low: [Symbol], high: [Symbol]) -> List<Shape> {
   }
 
   for at in reverse fork + 1..low.size {
-    invariant is_rising(shapes) and shapes.first() == exactly(low)
     invariant every serial: List<Symbol> {
       if is_in(shapes, serial) {
         every same in 0..at { serial[same] == low[same] }

@@ -57,8 +57,3 @@ proof fn field_means_its_text(field: Field, text: [u8], year: Int, day: Date) {
   require field.is_written_as(text)
   claim field.slots(year, day) == notation.field_on(text, year, day)
 }
-
-proof fn calendar_agrees(day: Date) {
-  claim day.day_of_year() == notation.place_in_year(day)
-  claim day.iso_week() == notation.week_of(day)
-}

@@ -93,10 +93,7 @@ proof fn one_slot_each_fits(marks: [Mark], done: Int, slots: [Slot]) {
   decreases marks.size - done
   claim fit(marks, done, slots, done)
 
-  if done < marks.size {
-    one_slot_each_fits(marks, done + 1, slots)
-    prove if marks[done] is :one_of(choices) { slots[done].low <= choices[0] <= slots[done].high }
-  }
+  if done < marks.size { one_slot_each_fits(marks, done + 1, slots) }
 }
 
 pub spec fn Reading.some_filling(self) -> List<Symbol> {
@@ -183,8 +180,6 @@ proof fn worn_mark_is_unread(mark: Mark, text: [u8], column: Int) {
     prove a != b
       and notation.piece_allows(text, column, a)
       and notation.piece_allows(text, column, b)
-  } else if mark is not :one_of(_) {
-    prove notation.piece_allows(text, column, 0) and notation.piece_allows(text, column, 1)
   }
 }
 

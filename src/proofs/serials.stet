@@ -29,15 +29,6 @@ proof fn is_an_end_or_a_branch(low: [Symbol], serial: [Symbol], high: [Symbol], 
     or (fork < down < low.size and branches(serial, high, down, 0, high[down] - 1))
 }
 
-// The code compares serials with `<`, and the claims spell that order out.
-proof fn order_is_by_symbol(a: [Symbol], b: [Symbol]) {
-  require a.size == b.size
-  claim (a < b) == is_before(a, b)
-  claim (a <= b) == not is_before(b, a)
-
-  _ = first_difference(a, b)
-}
-
 spec fn SerialRange.is_passed_by(self, serial: [Symbol]) -> Bool {
   serial.size == @to.symbols.size and is_before(@to.symbols, serial)
 }
@@ -99,8 +90,6 @@ proof fn nearest_will_do(listed: [List<Symbol>], serial: [Symbol], ranges: [Seri
       order_is_transitive(range.from.symbols, best, serial)
       prove every sample in listed {
         if is_up_to(sample, serial) { is_up_to(sample, range.to.symbols) }
-      } by {
-        order_is_transitive(sample, best, range.to.symbols)
       }
     }
   }
