@@ -13,6 +13,10 @@ pub fn is_covered(item: Item, days: [Date], lots: [Lot]) -> Bool {
     if result and promises.is_at_face_value(truth, item) and days.has(truth.made) {
       any lot in lots { promises.is_in_lot(truth, item, lot) }
     }
+  } by {
+    prove any lot in lots {
+      lot.has_model(truth.model) and lot.has_serial(truth.serial) and lot.made.has(truth.made)
+    }
   }
 
   claim if days.is_empty() { result }

@@ -55,6 +55,12 @@ fn has_kit(item: Item, kit: Code) -> Bool {
   claim if result { promises.is_fitted(kit, item) }
   claim every truth: Truth {
     if result and promises.fits_labels(truth, item) { truth.kits.has(kit.symbols) }
+  } by {
+    prove every label in item.kits {
+      every fitted in truth.kits {
+        if label.whole() is some(known) and label.allows(fitted) { fitted == known }
+      }
+    }
   }
 
   item.kits.any(label => label.whole() is some(symbols) and symbols == kit.symbols)
