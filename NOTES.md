@@ -4,6 +4,7 @@
 - **Is serial 150 inside the range 000100 to 000199?** The spec says that ranges keep their leading zeros, so it isn't. A volunteer who drops the zeros, or misses that the start of a label has gone, can therefore get an item accepted. `*150` is held.
 - **Should an item be held when its maker isn't in the book?** It is, even if no notice could match it. A misspelled maker would otherwise escape every recall.
 - **How do makers count weeks?** `<WW>` is the ISO week, and the year beside it is that week's year. For a maker who counts another way, dates can be up to a week out, so widen its notices' periods.
+- **Should `CR-1..` or `CR-100/CR-110` be an error as a model in the book?** Neither is. A book's numbers skip all punctuation, so these are the models CR1 and CR100CR110, and a notice that's entered that way misses the items that it was meant for.
 
 ## Rules that must always hold
 1. An item is never accepted while its unreadable characters could put it inside an unresolved recall.

@@ -62,12 +62,25 @@ pub fn may_pass_on(book_json: Str, item_json: Str, today: Date) -> Bool {
 A `Report` also has the possible dates, the item's age, and each notice that it could be under, with the models, serials and dates that remain. `wording.describe` puts it into words.
 
 ## What's proved, and what's tested
-These are proved for every book and item, in the terms of src/promises.stet:
-- An accepted item is under none of its maker's unresolved notices, and isn't past its age limit, however its unreadable characters are filled in. That takes the book and the entry to be right.
-- No serial in a range is overlooked, and that includes both ends.
-- A notice is reported as resolved only by a kit that it names.
+These are proved for every book and item, in the terms of src/promises.stet. They take the book and the entry to be right.
+- An accepted item is under none of its maker's unresolved notices, and isn't past its age limit, however its unreadable characters are filled in. Its maker is in the book, and its dates fit at least one day.
+- A refused item is too old or under an unresolved notice, whichever letters and digits its labels hide. That leaves out a `?` that hides a dash in the model or serial, and a kit that wasn't entered.
+- A notice is reported as resolved only by a kit that the same notice names, and whose number was read in full on the item.
+- If an item's maker is in the book, its report has only that maker's notices, and has each unresolved one that the item could be under.
+- A held item comes with something to look for. If that's part of a label, it's a part of that label that wasn't read. The maker's name is asked for only if it's missing or unlisted, and dates are questioned only if they fit no day.
+- Every item of a listed kind gets a report. Neither screening it nor putting the report into words can panic, as long as memory lasts.
+- A label matches a serial range exactly when it could be one of the range's serials. Both ends are among those, and a serial without its leading zeros isn't.
+
+These are proved of what people type, in the terms of src/notation.stet:
+- A label, number or period that's read without an error means just what this page says.
+- A pattern gives each day the code that the table above says, including ISO weeks.
 
 These are only tested:
-- Reading the files, labels and periods, turning a day into a date code, and the printed report. The proofs start from what was read, and rely on those date codes.
-- That a safe item is accepted, that only a surely unsafe one is refused, and that a serial without its leading zeros is outside a range. Verdicts and ranges are compared with models that try every way of filling in small labels.
-- The models, serials and dates that a report lists, and the choice of what to look for next.
+- Reading the JSON files, with their defaults, and matching the names of makers and kinds. The proofs start from the text of each field.
+- That well-formed labels, periods and patterns are read, and that malformed ones such as `12..56`, and most mistakes in the book, are errors.
+- That a safe item is accepted and a surely unsafe one is refused, where the proofs would let either be held, and that a fitted kit is always credited.
+- That a report lists no needless notice, whether it says "Recalled" or "May be recalled", the age and the models, serials and dates that it gives, and which notices it lists when the maker is unknown.
+- That the next thing to look for is the most useful one, and when a full date is asked for.
+- The printed report, and the exit code.
+
+src/reports.tests compares whole reports with a model that tries every day and every way of filling in the labels. Its books have two makers and two kinds and use every field, with models and serials of up to four characters.
