@@ -6,6 +6,7 @@ import ./item { Item }
 import ./period { Period }
 import ./promises { Truth }
 import ./serials { Span }
+import ./reading
 
 // Whether some way of filling in the item's labels, on one of these days, puts it in the lot.
 pub fn may_be_in(item: Item, days: [Date], lot: Lot) -> Bool {
@@ -58,8 +59,10 @@ fn has_kit(item: Item, kit: Code) -> Bool {
   } by {
     prove every label in item.kits {
       every fitted in truth.kits {
-        if label.whole() is some(known) and label.allows(fitted) { fitted == known }
+        if label.whole() is not none and label.allows(fitted) { fitted.size == label.marks.size }
       }
+    } by {
+      if label.whole() is not none { reading.whole_label_has_one_length(label, truth.kits) }
     }
   }
 

@@ -199,3 +199,12 @@ proof fn face_value_allows_less(marks: [Mark], plain: [Mark], done: Int, symbols
 
   if done < marks.size { face_value_allows_less(marks, plain, done + 1, symbols) }
 }
+
+pub proof fn whole_label_has_one_length(label: Reading, codes: [List<Symbol>]) {
+  require every mark in label.marks { mark is :one_of(_) }
+  claim every symbols in codes {
+    if label.allows(symbols) { symbols.size == label.marks.size }
+  } by {
+    face_value_allows_less(label.marks, label.marks, 0, symbols)
+  }
+}
