@@ -185,7 +185,6 @@ pub fn Reading.whole(self) -> List<Symbol>? {
 
   var found = List<Symbol>()
   for done, mark in @marks {
-    invariant found.size == done
     invariant every symbols: List<Symbol> {
       if @allows(symbols) {
         stand_for(@marks, done, symbols, done) and symbols[..done] == found

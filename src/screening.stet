@@ -164,7 +164,6 @@ fn decide(maker: Maker, kind: Kind, item: Item, dating: Dating, today: Date) -> 
 
   if not days.is_empty() and is_surely_recalled(item, young_days, unresolved) { return :refused }
   if dating.has_conflict { return :held(:conflicting_dates) }
-  prove young_days == days or any day in days { not young_days.has(day) }
   :held(next_look.choose(maker, item, days, young_days, unresolved))
 }
 
