@@ -38,6 +38,19 @@ test "a notice that could never match is refused" {
   expect book_with_lot(each("\{}", `{"made": "2010"}`, `{"made": "until 2010"}`)).makers.size == 1
 }
 
+test "dots or a dash can't stand for the rest of a number or a pattern" {
+  expect book_with_lot(
+    each(
+      `{"models": ["CR-1.."]}`,
+      `{"models": ["CR-"]}`,
+      `{"serials": [{"from": "0045..", "to": "0049.."}]}`,
+    )
+  ) fails json.Error { .. }
+  expect book_with(
+    `{"name": "Nid", "since": 2010, "date_codes": [{"pattern": "..<YY>"}]}`
+  ) fails json.Error { .. }
+}
+
 test "a misspelled field is refused" {
   expect book_with(`{"name": "Nid", "since": 2010, "notice": []}`) fails json.Error { .. }
 }
