@@ -27,6 +27,7 @@ pub fn is_separator(byte: u8) -> Bool { byte is ' ' | '-' | '.' | '/' }
 // Two codes are the same if their symbols are. The text is kept to show it as it was written.
 pub type Code { written: Text, pub readonly symbols: List<Symbol> }
   claim @symbols == notation.symbols_in(@written)
+  claim notation.is_well_punctuated(@written)
 
 pub Code is Shown {
   fn text(self) -> Text { @written }

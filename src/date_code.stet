@@ -22,6 +22,7 @@ type Field =
 
 pub type Pattern { pub readonly written: Text, fields: List<Field> }
   claim are_written_as(@fields, notation.fields_in(@written))
+  claim notation.is_well_punctuated(@written)
 
 pub Pattern is Shown {
   fn text(self) -> Text { @written }

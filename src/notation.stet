@@ -11,6 +11,28 @@ pub spec fn is_punctuation(byte: u8) -> Bool { byte is '-' | '.' | '/' }
 
 pub spec fn is_skipped(byte: u8) -> Bool { byte == ' ' or is_punctuation(byte) }
 
+// Each dash, dot or slash joins two things. Any other, as in 12..56 or 1234-, may stand for
+// characters that were left out.
+pub spec fn is_well_punctuated(text: [u8]) -> Bool {
+  every at in 0..text.size {
+    if is_punctuation(text[at]) { follows_something(text, at) and precedes_something(text, at) }
+  }
+}
+
+pub spec fn follows_something(text: [u8], at: Int) -> Bool {
+  any before in 0..min(at, text.size) {
+    not is_skipped(text[before]) and is_all_spaces(text, before + 1, at)
+  }
+}
+
+pub spec fn precedes_something(text: [u8], at: Int) -> Bool {
+  any after in max(at + 1, 0)..text.size { not is_skipped(text[after]) }
+}
+
+spec fn is_all_spaces(text: [u8], start: Int, end: Int) -> Bool {
+  every at in max(start, 0)..min(end, text.size) { text[at] == ' ' }
+}
+
 // A number that's written in full is all of its letters and digits, including any leading zeros.
 pub spec fn symbols_in(text: [u8]) -> List<Symbol> {
   last = text.last() else return []

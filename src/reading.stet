@@ -20,6 +20,7 @@ pub type Mark =
 
 // `columns` says where each mark is in the written text.
 pub type Reading { pub readonly written: Text, pub readonly marks: List<Mark>, columns: List<Size> }
+  claim notation.is_well_punctuated(@written)
   claim @columns.size == @marks.size
   claim every at, mark in @marks {
     if mark is not :one_of([_]) { notation.is_unread_at(@written, @columns[at]) }
