@@ -4,7 +4,7 @@
 - **Is serial 150 inside the range 000100 to 000199?** The spec says that ranges keep their leading zeros, so it isn't. A volunteer who drops the zeros, or misses that the start of a label has gone, can therefore get an item accepted. `*150` is held.
 - **Should an item be held when its maker isn't in the book?** It is, even if no notice could match it. A misspelled maker would otherwise escape every recall.
 - **How do makers count weeks?** `<WW>` is the ISO week, and the year beside it is that week's year. For a maker who counts another way, dates can be up to a week out, so widen its notices' periods.
-- **Should `CR-1..` or `CR-100/CR-110` be an error as a model in the book?** Neither is. A book's numbers skip all punctuation, so these are the models CR1 and CR100CR110, and a notice that's entered that way misses the items that it was meant for.
+- **Should a notice be able to name a family of models?** It can't, so each has to be listed. `CR-1XX`, `CR-100/CR-110` and `CR-100 or CR-110` could each be one real model number, and are read as one, so a notice that's entered that way misses the items that it was meant for. A notice for CR-100 also misses CR-100W.
 
 ## Rules that must always hold
 1. An item is never accepted while its unreadable characters could put it inside an unresolved recall.
@@ -19,7 +19,7 @@
 - A `?` may be a letter, so `01??` is held against 0100 to 0199, and `01[0-9][0-9]` is refused.
 - A `?` inside a label may also hide a dash or a space, so `CR?100` could be CR-100. That can stop an item from being accepted, but not from being refused on its model or serial.
 - Characters are taken as typed: O isn't 0. Write `[O0]` when unsure.
-- Labels use only A to Z and digits. `12..56`, `12_456` and `1234-` are errors, since they may mean that a piece is missing.
+- Labels, and the book's numbers and patterns, use only A to Z and digits. `12..56`, `12_456` and `1234-` are errors, since they may mean that a piece is missing.
 - Any one of a notice's kits resolves it, but only once its number is read in full. A worn kit number that could be one of them stops that notice from refusing the item.
 - Several notices, or a notice and the age limit, can refuse an item together when none would alone.
 - An item is within its age limit through its anniversary. One made on February 29 is over it on March 1.

@@ -73,11 +73,12 @@ These are proved for every book and item, in the terms of src/promises.stet. The
 
 These are proved of what people type, in the terms of src/notation.stet:
 - A label, number or period that's read without an error means just what this page says.
+- A dash, dot or slash is skipped only where it joins two things, so `12..56` and `CR-` are errors, in an item or in the book.
 - A pattern gives each day the code that the table above says, including ISO weeks.
 
 These are only tested:
 - Reading the JSON files, with their defaults, and matching the names of makers and kinds. The proofs start from the text of each field.
-- That well-formed labels, periods and patterns are read, and that malformed ones such as `12..56`, and most mistakes in the book, are errors.
+- That well-formed labels, periods and patterns are read, and that other malformed ones, and most mistakes in the book, are errors.
 - That a safe item is accepted and a surely unsafe one is refused, where the proofs would let either be held, and that a fitted kit is always credited.
 - That a report lists no needless notice, whether it says "Recalled" or "May be recalled", the age and the models, serials and dates that it gives, and which notices it lists when the maker is unknown.
 - That the next thing to look for is the most useful one, and when a full date is asked for.

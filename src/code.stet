@@ -24,6 +24,27 @@ pub spec fn is_before(a: [Symbol], b: [Symbol]) -> Bool {
 // Labels and notices punctuate the same number in different ways, so these never count.
 pub fn is_separator(byte: u8) -> Bool { byte is ' ' | '-' | '.' | '/' }
 
+// People write 12..56 or 1234- for a number with a piece missing. Skipping that punctuation would
+// make the number look complete, and could take an item out of a recall.
+pub fn has_stray_punctuation(text: Str) -> Bool {
+  claim result
+    == (text.bytes.all(byte => notation.is_skipped(byte)) or not notation.is_well_punctuated(text))
+
+  var is_after_mark = false
+  for at, byte in text.bytes {
+    invariant is_after_mark == notation.follows_something(text, at)
+    invariant every done in 0..at {
+      if notation.is_punctuation(text[done]) { notation.follows_something(text, done) }
+    }
+
+    if byte == ' ' { continue }
+    if is_separator(byte) and not is_after_mark { return true }
+    is_after_mark = not is_separator(byte)
+  }
+
+  not is_after_mark
+}
+
 // Two codes are the same if their symbols are. The text is kept to show it as it was written.
 pub type Code { written: Text, pub readonly symbols: List<Symbol> }
   claim @symbols == notation.symbols_in(@written)
@@ -34,13 +55,16 @@ pub Code is Shown {
 }
 
 pub Code is FromText {
-  misfit = "must be written in full, in the letters A to Z and digits"
+  misfit = "must be written in full, in the letters A to Z and digits, with no stray punctuation"
 
   fn read(text: Str) -> Code? {
     claim if result is some(code) { code.written == text }
     claim (result is not none)
       == (notation.symbols_in(text).size > 0
+        and notation.is_well_punctuated(text)
         and every byte in text.bytes { notation.is_character(byte) or notation.is_skipped(byte) })
+
+    if has_stray_punctuation(text) { return none }
 
     var symbols = List<Symbol>()
     for byte in text.bytes {

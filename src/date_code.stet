@@ -3,7 +3,7 @@
 part proofs/date_code
 
 import time { Date }
-import ./code { Code, Symbol, is_separator, symbol_of }
+import ./code { Code, Symbol, has_stray_punctuation, is_separator, symbol_of }
 import ./notation
 import ./shape { Shape, Slot, any_symbol, only }
 
@@ -33,6 +33,8 @@ pub Pattern is FromText {
 
   fn read(text: Str) -> Pattern? {
     claim if result is some(pattern) { pattern.written == text }
+
+    if has_stray_punctuation(text) { return none }
 
     var fields = List<Field>(), rest = text.bytes
     while rest.first() is some(byte) {

@@ -6,7 +6,7 @@
 //   *       a missing piece of any length, which may have held nothing
 part proofs/reading
 
-import ./code { Symbol, is_before, is_separator, last_symbol, symbol_of }
+import ./code { Symbol, has_stray_punctuation, is_before, is_separator, last_symbol, symbol_of }
 import ./notation
 import ./shape { Slot, holds, only }
 
@@ -117,19 +117,6 @@ fn parse(text: Str) -> Reading? {
   }
 
   Reading { written: text, marks, columns }
-}
-
-// People write 12..56 or 1234- for a label with a piece missing. Skipping that punctuation would
-// make the label look complete, and could take it out of a recall.
-fn has_stray_punctuation(text: Str) -> Bool {
-  var is_after_mark = false
-  for byte in text.bytes {
-    if byte == ' ' { continue }
-    if is_separator(byte) and not is_after_mark { return true }
-    is_after_mark = not is_separator(byte)
-  }
-
-  not is_after_mark
 }
 
 fn parse_choices(text: [u8]) -> Choices? {
