@@ -59,6 +59,10 @@ test "a malformed pattern, or one without a year, is refused" {
   expect Pattern.read(each("<Y10:ABC>", "<Y2010:>", "<YY>é")) is none
 }
 
+test "a run of year letters isn't taken for just its ends" {
+  expect Pattern.read(each("<Y2010:A-E>", "<Y2010:A to E>", "<Y2010:A-HJ-N>")) is none
+}
+
 test "any text is read or refused" (text: Text, day: Date) {
   if Pattern.read("<YY>{text}") is some(pattern) { expect pattern.encode(day).size >= 2 }
 }
