@@ -179,10 +179,11 @@ pub spec fn last_digits(number: Int, count: Int) -> List<Symbol> {
   }
 }
 
-// The letter that's this many steps after the first, going around.
+// The letter that's this many steps after the first, going around. All that's written takes a step.
 pub spec fn letter(letters: [u8], steps: Int) -> List<Symbol> {
-  symbols = symbols_in(letters)
-  if symbols.is_empty() { [] } else { [symbols[steps.floor_mod(symbols.size)]] }
+  if letters.is_empty() { return [] }
+  byte = letters[steps.floor_mod(letters.size)]
+  if is_character(byte) { [Symbol(digit_of(byte))] } else { [] }
 }
 
 pub spec fn place_in_year(day: Date) -> Int {

@@ -23,13 +23,17 @@ spec fn Field.is_named(self, name: [u8]) -> Bool {
     :digits(:week, width) => name == "WW" and width == 2
     :digits(:day_of_year, width) => name == "DDD" and width == 3
     :lettered(:month, first, letters) =>
-      name.starts_with("M:") and first == 1 and letters == notation.symbols_in(name[2..])
+      name.starts_with("M:") and first == 1 and are_spelled(letters, name[2..])
     :lettered(:year, first, letters) => name.size >= 6
       and name[0] == 'Y'
       and first == notation.year_at(name, 1)
-      and letters == notation.symbols_in(name[6..])
+      and are_spelled(letters, name[6..])
     else => false
   }
+}
+
+spec fn are_spelled(letters: [Symbol], text: [u8]) -> Bool {
+  letters.size == text.size and every at, letter in letters { letter == digit_of(text[at]) }
 }
 
 spec fn Unit.value(self, year: Int, day: Date) -> Int {
