@@ -43,6 +43,8 @@ Case, spaces and `-`, `.` or `/` between characters don't count. `kits` lists th
 | `<Y2010:ABCDE>` | a letter for each year, where A is 2010 and then they repeat |
 | `?`, or a letter or digit | any character, or just that one |
 
+Write out every letter of a list, with nothing between them. `<Y2010:A-E>` is an error.
+
 ## As a library
 Only src/main.stet reads files or the clock. From another file in src/:
 

@@ -3,7 +3,7 @@
 part proofs/date_code
 
 import time { Date }
-import ./code { Code, Symbol, has_stray_punctuation, is_separator, symbol_of }
+import ./code { Symbol, has_stray_punctuation, is_separator, symbol_of }
 import ./notation
 import ./shape { Shape, Slot, any_symbol, only }
 
@@ -79,11 +79,20 @@ fn parse_letters(name: Str) -> Field? {
   claim if result is some(field) { field.is_named(name) }
 
   (unit, listed) = name.cut(':')
-  letters = try Letters.of((try Code.read(try listed)).symbols)
+  letters = try spelled_out(try listed)
   if unit == "M" and letters.size == 12 { return :lettered(:month, 1, letters) }
 
   first_day = try Date.parse("{try unit.strip_prefix("Y")}-01-01")
   :lettered(:year, first_day.year, letters)
+}
+
+// Nothing is skipped here, or A-E would be the two letters A and E.
+fn spelled_out(text: Str) -> Letters? {
+  claim if result is some(found) { are_spelled(found, text) }
+
+  var letters = List<Symbol>()
+  for byte in text.bytes { letters.push(try symbol_of(byte)) }
+  Letters.of(letters)
 }
 
 fn uses_unit(fields: [Field], wanted: Unit) -> Bool {
