@@ -33,6 +33,11 @@ test "other ways of writing a missing piece are refused, and not skipped" {
   expect Reading.read("CR - 100") is not none
 }
 
+test "a run of numbers isn't taken for one character" {
+  expect Reading.read("0046[10-19]") is none
+  expect could_spell("[1-37-9][0-3a][01238]", "7A8")
+}
+
 test "a malformed reading is refused" {
   expect Reading.read(each("", " ", "#123", "É", "1[", "1[]", "[9-0]", "[3?]", "[3-]", "3]"))
     is none
