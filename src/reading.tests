@@ -38,6 +38,18 @@ test "a run of numbers isn't taken for one character" {
   expect could_spell("[1-37-9][0-3a][01238]", "7A8")
 }
 
+test "a run of numbers is refused, or allows every one of them" {
+  width = each(1, 2, 3)
+  for high in 0..=120 {
+    for low in 0..=high {
+      label = Reading.read("[{low.zero_pad(width)}-{high.zero_pad(width)}]") else continue
+      for number in low..=high {
+        expect label.could_spell(code_of(number.zero_pad(width)).symbols)
+      }
+    }
+  }
+}
+
 test "a malformed reading is refused" {
   expect Reading.read(each("", " ", "#123", "É", "1[", "1[]", "[9-0]", "[3?]", "[3-]", "3]"))
     is none
