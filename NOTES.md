@@ -20,6 +20,7 @@
 - A `?` inside a label may also hide a dash or a space, so `CR?100` could be CR-100. That can stop an item from being accepted, but not from being refused on its model or serial.
 - Characters are taken as typed: O isn't 0. Write `[O0]` when unsure.
 - Labels, and the book's numbers and patterns, use only A to Z and digits. `12..56`, `12_456` and `1234-` are errors, since they may mean that a piece is missing.
+- Brackets stand for one character, so `[10-19]` is an error. Write `1[0-9]`. `[0-38]` looks the same, so write `[01238]`.
 - Any one of a notice's kits resolves it, but only once its number is read in full. A worn kit number that could be one of them stops that notice from refusing the item.
 - Several notices, or a notice and the age limit, can refuse an item together when none would alone.
 - An item is within its age limit through its anniversary. One made on February 29 is over it on March 1.

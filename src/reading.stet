@@ -125,6 +125,8 @@ fn parse_choices(text: [u8]) -> Choices? {
       and every symbol: Symbol { listed.has(symbol) == notation.lists(text, symbol) }
   }
 
+  if is_run_of_numbers(text) { return none }
+
   var choices = List<Symbol>(), rest = text
   while not rest.is_empty() {
     spec done = text.size - rest.size
@@ -141,6 +143,14 @@ fn parse_choices(text: [u8]) -> Choices? {
   }
 
   Choices.of(choices)
+}
+
+// Someone who writes [10-19] means two characters, and not one of 1, 0-1 and 9.
+fn is_run_of_numbers(text: [u8]) -> Bool {
+  (low, some(high)) = text.cut('-') else return false
+  max(low.size, high.size) > 1
+    and low.all(byte => byte.is_digit())
+    and high.all(byte => byte.is_digit())
 }
 
 fn add_run(edit choices: List<Symbol>, low: Symbol, high: Symbol) {
