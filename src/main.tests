@@ -50,6 +50,17 @@ test "each thing to look for has its words" with scenarios {
   })
 }
 
+test "a receipt isn't offered as the day when an item was made" with scenarios {
+  with_tool(() => {
+    crib = `"maker": "Nidovia", "model": "CR-110", "serial": "000001"`
+    expect next_line(crib + `, "date_code": "2209"`)
+      == "  Next: find the full date when it was made, as on a molded date wheel"
+
+    // It was sold after the recalled months, but may have been made in them.
+    expect next_line(crib + `, "made": "until 2022-10-02"`) == "  Next: find the date code"
+  })
+}
+
 test "many possible dates are summed up" with scenarios {
   with_tool(() => {
     expect run_on(`[{"id": "a", "kind": "crib", "maker": "Wrenwalk", "date_code": "?C?"}]`).stdout
