@@ -26,7 +26,7 @@ Without `--today` it uses the local date, and `-` reads the items from standard 
 | `[38]`, `[0-9]` | one of these characters |
 | `*` | a missing piece of any length |
 
-Case, spaces and `-`, `.` or `/` between characters don't count. `kits` lists the repair kits that are fitted, so write `["*"]` for one whose number is gone. `made` is for a plain date from a label, a date wheel or a receipt. It's a period: `2021`, `2021-03`, `2021-03-15`, `2019 to 2021-03`, `from 2019` or `until 2021`.
+Case, spaces and `-`, `.` or `/` between characters don't count. `kits` lists the repair kits that are fitted, so write `["*"]` for one whose number is gone. `made` is for a plain date of manufacture, from a label or a date wheel. It's a period: `2021`, `2021-03`, `2021-03-15`, `2019 to 2021-03`, `from 2019` or `until 2021`. An item may be made long before it's sold, so enter a receipt's date with `until`.
 
 ## The book
 [example/book.json](example/book.json) has:

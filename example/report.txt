@@ -20,7 +20,7 @@ gray crib: REFUSED
 red stroller: HELD
   Made: 2011-03 or 2021-03
   May be over the 8-year limit
-  Next: find a full date, such as a molded date wheel or a receipt
+  Next: find the full date when it was made, as on a molded date wheel
 
 blue carrier: HELD
   May be recalled by Nidovia notice 21-104: the slats can come loose

@@ -17,7 +17,7 @@ pub data Item {
   model: Reading = Reading.unread(),
   serial: Reading = Reading.unread(),
   date_code: Reading = Reading.unread(),
-  made: Period = period.always,  // What a printed date, a date wheel or a receipt shows.
+  made: Period = period.always,  // From a printed date or a date wheel. A sale only sets its end.
   kits: List<Reading> = [],
 }
 

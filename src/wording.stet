@@ -102,6 +102,6 @@ fn look_lines(item: Item, look: Look) -> List<Text> {
     :conflicting_dates => [
       "  Next: check the date code and any other date, which fit no day of this maker's",
     ]
-    :full_date => ["  Next: find a full date, such as a molded date wheel or a receipt"]
+    :full_date => ["  Next: find the full date when it was made, as on a molded date wheel"]
   }
 }
