@@ -116,6 +116,20 @@ test "the next look is at a character that matters" {
     == "date_code ??>?"
 }
 
+test "the next look isn't at a plant's letter, even if no one character would settle anything" {
+  expect next_of(report_on(`"maker": "Wrenwalk", "date_code": "???"`)) == "date_code ??>?"
+  expect next_of(report_on(`"maker": "Wrenwalk", "date_code": "*?7"`)) == "date_code *>?7"
+  expect next_of(report_on(`"maker": "Wrenwalk", "date_code": "*A*"`)) == "date_code *A>*"
+
+  two_plants = Book.from_json(
+    `{"kinds": [{"name": "crib"}], "makers": [{"name": "M", "since": 2015, "notices": [{"id": "N", `
+      + `"hazard": "", "lots": [{"serials": [{"from": "A05", "to": "A15"}, `
+      + `{"from": "B05", "to": "B15"}]}]}]}]}`
+  )
+  expect next_of(screen(two_plants, crib(`"maker": "M", "serial": "[AB][01][0-9]"`), today))
+    == "serial [AB][01]>[0-9]"
+}
+
 test "the marking that could rule out the most comes first" {
   expect next_of(nidovia("CR-1?0", "004?00", "22??")) == "model CR-1>?0"
   expect next_of(nidovia("CR-110", "004?00", "*")) == "date_code >*"
@@ -140,4 +154,16 @@ test "a date code isn't asked for because of a pattern that was no longer used" 
   expect next_of(screen(changed, crib(`"maker": "M", "date_code": "18*"`), today))
     == "date_code 18>*"
   expect next_of(screen(changed, crib(`"maker": "M", "date_code": "21*"`), today)) == "full_date"
+}
+
+test "a date code isn't asked for if every reading of it leaves the years that have no pattern" {
+  partly_known = Book.from_json(
+    `{"kinds": [{"name": "crib"}], "makers": [{"name": "M", "since": 2015, "date_codes": [`
+      + `{"pattern": "<YY><MM>", "used": "from 2020"}], `
+      + `"notices": [{"id": "N", "hazard": "", "lots": [{"made": "2021"}]}]}]}`
+  )
+  expect next_of(screen(partly_known, crib(`"maker": "M", "date_code": "210[38]"`), today))
+    == "full_date"
+  expect next_of(screen(partly_known, crib(`"maker": "M", "date_code": "2103*"`), today))
+    == "date_code 2103>*"
 }
