@@ -23,7 +23,7 @@ fn could_be(label: Label, text: Str, at: Size = 0) -> Bool {
 }
 
 fn may_be_nothing(label: Label, at: Size) -> Bool {
-  label[at] == "*" or (label[at] == "?" and 0 < at < label.size - 1)
+  label[at] is "" | "*" or (label[at] == "?" and 0 < at < label.size - 1)
 }
 
 // The book's numbers use only 0, 1 and 2, so 3 and Z stand for all the characters between them.
@@ -182,19 +182,98 @@ fn findings(case: Case, maker: DrawnMaker) -> List<Finding> {
 
 fn most(counts: [Int]) -> Int { counts.max() else 0 }
 
-// Whether some date code, if it were read in full, would leave only `these` days or only others.
-fn code_could_tell(case: Case, maker: DrawnMaker, days: [Date], these: Set<Date>) -> Bool {
-  var sides = Map<Text, Set<Bool>>(), uncoded = Set<Bool>()
-  for day in days {
-    codes = codes_on(maker, day)
-    if codes.is_empty() { uncoded.add(these.has(day)) }
-    for code in codes.filter(code => could_be(case.item.date_code, code)) {
-      sides.get_or_insert(code, Set()).add(these.has(day))
+fn pieces_of(text: Str) -> Label { text.char_list().map(letter => "{letter}") }
+
+const alphabet = pieces_of("ZYXWVUTSRQPONMLKJIHGFEDCBA9876543210")
+
+// The label once some of its pieces are read as this text. An empty piece keeps their place.
+fn reread(label: Label, start: Size, end: Size, text: Str) -> Label {
+  if start == end { return copy label }
+  label[..start] + [""] + pieces_of(text) + label[end..]
+}
+
+fn piece_could_be(label: Label, at: Size, text: Str) -> Bool {
+  if text.is_empty() { may_be_nothing(label, at) } else { could_be([label[at]], text) }
+}
+
+fn settles_alone(label: Label, at: Size, settles: fn(Label) -> Bool) -> Bool {
+  texts = if label[at] == "*" { alphabet + ["ZZZZZZZ"] } else { copy alphabet }
+  texts.any(text => piece_could_be(label, at, text) and settles(reread(label, at, at + 1, text)))
+}
+
+// Whether reading this piece could settle something, alone or after the pieces before it, if the
+// label is really one of these texts.
+fn matters(label: Label, at: Size, texts: [Text], settles: fn(Label) -> Bool) -> Bool {
+  if settles_alone(label, at, settles) { return true }
+  for text in texts {
+    for end in 0..=text.size {
+      for start in 0..=end {
+        if could_be(label[..at] + [""], text[..start])
+            and piece_could_be(label, at, text[start..end])
+            and settles(reread(label, 0, at + 1, text[..end]))
+            and not settles(reread(label, 0, at, text[..start])) {
+          return true
+        }
+      }
     }
   }
 
-  case.item.date_code.any(piece => is_worn(piece))
-    and (uncoded.size == 1 or sides.any((_, left) => left.union(uncoded).size == 1))
+  false
+}
+
+// For some days, which of the doubts stand on each.
+type Standings = Set<List<Bool>>
+
+// The days that an item could be from, by the code that was printed on them.
+data Calendar { coded: Map<Text, Standings>, uncoded: Standings }
+
+fn calendar(label: Label, maker: DrawnMaker, days: [Date], doubts: [Set<Date>]) -> Calendar {
+  var found = Calendar { coded: Map(), uncoded: Set() }
+  for day in days {
+    standing = doubts.map(doubt => doubt.has(day))
+    codes = codes_on(maker, day)
+    if codes.is_empty() { found.uncoded.add(standing) }
+    for code in codes.filter(code => could_be(label, code)) {
+      found.coded.get_or_insert(code, Set()).add(standing)
+    }
+  }
+
+  found
+}
+
+// Whether some doubt stands on all of the days that are left, or on none.
+fn agree(left: Standings) -> Bool {
+  first = left.keys().first() else return false
+  List.filled_by(first.size, at => left.all(other => other[at] == first[at])).has(true)
+}
+
+fn Calendar.is_settled_by(self, label: Label) -> Bool {
+  var left = copy @uncoded
+  for code, standings in @coded {
+    if could_be(label, code) { left.add_all(standings) }
+  }
+
+  agree(left)
+}
+
+// The codes that would settle something if they were read in full.
+fn Calendar.telling_codes(self, label: Label) -> List<Text> {
+  @coded
+    .filter_map((code, standings) => if agree(standings.union(@uncoded)) { code } else { none })
+    .flat_map(code => if code.has('?') { alphabet.map(plant => plant + code[1..]) } else { [code] })
+    .filter(code => could_be(label, code))
+}
+
+fn Calendar.could_tell(self, label: Label) -> Bool {
+  not @telling_codes(label).is_empty()
+    or List
+      .filled_by(label.size, at => at)
+      .any(at => is_worn(label[at]) and settles_alone(label, at, read => @is_settled_by(read)))
+}
+
+fn rules_out(label: Label, lots: [DrawnLot], has: fn(DrawnLot, Text) -> Bool) -> Bool {
+  texts = fillings(label, with_dashes: true)
+  lots.any(lot => not texts.any(text => has(lot, text)))
 }
 
 // `open` has just the lots that the item may be in.
@@ -217,8 +296,8 @@ fn check_look(case: Case, maker: DrawnMaker, item: Possible, open: [DrawnNotice]
   expect most(ruled_out) > 0
 
   best = Marking.all[ruled_out.find(most(ruled_out)) else panic("it's one of them")]
-  if best is :date_code
-      and not doubts.any(doubt => code_could_tell(case, maker, item.days, doubt)) {
+  dates = calendar(case.item.date_code, maker, item.days, doubts)
+  if best is :date_code and not dates.could_tell(case.item.date_code) {
     expect look is :full_date
     return
   }
@@ -234,6 +313,17 @@ fn check_look(case: Case, maker: DrawnMaker, item: Possible, open: [DrawnNotice]
   shown = "{spot.label}".upper_ascii()
   expect spot.marking == best and shown.replace("-", "") == label.join("")
   expect label.any(piece => is_worn(piece) and shown[spot.column..].starts_with(piece))
+
+  // A kit counts only when all of its number is read, so any worn piece of it matters.
+  if best is :kit { return }
+
+  at = List.filled_by(label.size, end => label[..end].join("").size).find(spot.column)
+    else panic("it isn't where a piece starts")
+  expect match best {
+    :model => matters(label, at, item.models, read => rules_out(read, lots, has_model))
+    :serial => matters(label, at, item.serials, read => rules_out(read, lots, has_serial))
+    else => matters(label, at, dates.telling_codes(label), read => dates.is_settled_by(read))
+  }
 }
 
 fn check_with_maker(case: Case, maker: DrawnMaker, report: Report) {
