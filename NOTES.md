@@ -29,6 +29,7 @@
 - An item whose date code and `made` fit no day is held, unless it would be refused on every day of its maker's.
 - Without a listed maker, an item is held, or refused if `made` shows that it's too old. Its report lists every maker's notices that could fit.
 - The next marking is the one that could rule out the most lots, counting the age limit as one, and taking each `?` in a model or serial for a letter or digit. Ties go to model, serial, date code and kit, in that order. When the date code has no more to tell, a full date is asked for.
+- Within a label, the volunteer is sent to the first character that could settle something by itself, or else to a part that could once those before it are read.
 - Names of makers and kinds ignore case, and can't be listed twice.
 - An unlisted kind, an unknown field, or a notice dated before its maker's first year is an error, and then nothing is screened.
 - A report lists up to four possible periods, and sums up any more.

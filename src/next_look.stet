@@ -8,7 +8,7 @@ import ./promises
 import ./reading { Reading }
 import ./recalls
 import ./shape { Shape }
-import ./code
+import ./code { Symbol }
 
 // A tie goes to the earliest.
 pub type Marking = model | serial | date_code | kit
@@ -50,11 +50,13 @@ pub fn choose(maker: Maker, item: Item, days: [Date], young_days: [Date], open: 
   prove scores[0] > 0 or scores[1] > 0 or scores[2] > 0 or scores[3] > 0
 
   match Marking.all.min_by(marking => -scores[Int(marking)]) else panic("there are four") {
-    :model => look_at(:model, item.model, label => lots.any(lot => not lot.may_have_model(label)))
-    :serial =>
-      look_at(:serial, item.serial, label => lots.any(lot => not lot.may_have_serial(label)))
-    :date_code => look_at_date(maker, item.date_code, days, doubts)
-    :kit => look_at(:kit, (kit else panic("it scored")).label, _ => false)
+    :model => look_at(:model, item.model, model_column(item, lots))
+    :serial => look_at(:serial, item.serial, serial_column(item, lots))
+    :date_code => {
+      column = date_column(maker, item.date_code, days, doubts) else return :full_date
+      :worn(Spot { marking: :date_code, label: item.date_code, column })
+    }
+    :kit => look_at(:kit, (kit else panic("it scored")).label, none)
   }
 }
 
@@ -74,7 +76,7 @@ pub spec fn may_escape(item: Item, days: [Date], notice: Notice) -> Bool {
 fn model_score(item: Item, lots: [Lot]) -> Size {
   proved require every lot in lots { lot.may_have_model(item.model) }
   claim if item.model.whole() is not none { result == 0 }
-  claim every model: List<code.Symbol> {
+  claim every model: List<Symbol> {
     if result == 0 and item.model.allows_at_face_value(model) {
       lots.all(lot => lot.has_model(model))
     }
@@ -86,7 +88,7 @@ fn model_score(item: Item, lots: [Lot]) -> Size {
 fn serial_score(item: Item, lots: [Lot]) -> Size {
   proved require every lot in lots { lot.may_have_serial(item.serial) }
   claim if item.serial.whole() is not none { result == 0 }
-  claim every serial: List<code.Symbol> {
+  claim every serial: List<Symbol> {
     if result == 0 and item.serial.allows_at_face_value(serial) {
       lots.all(lot => lot.has_serial(serial))
     }
@@ -149,12 +151,43 @@ fn date_score(days: [Date], doubts: [Set<Date>]) -> Size {
 
 fn most(counts: [Int]) -> Int { counts.max() else 0 }
 
-fn look_at(marking: Marking, label: Reading, settles: fn(Reading) -> Bool) -> Look {
+// Without a `best` column, any worn part will do, as it does for a kit.
+fn look_at(marking: Marking, label: Reading, best: Size?) -> Look {
   proved require label.whole() is none
   claim never panics
 
-  column = label.telling_column(settles) else panic("a marking that's in doubt is worn")
+  column = best else label.worn_column() else panic("a marking that's in doubt is worn")
   :worn(Spot { marking, label, column })
+}
+
+fn model_column(item: Item, lots: [Lot]) -> Size? {
+  proved require any model in coverage.model_samples(item, lots) {
+    any lot in lots { not lot.has_model(model) }
+  }
+
+  samples = coverage.model_samples(item, lots).keys()
+  outside =
+    samples.first_where(model => lots.any(lot => not lot.has_model(model))) else panic("it scored")
+  number_column(item.model, outside, label => lots.any(lot => not lot.may_have_model(label)))
+}
+
+fn serial_column(item: Item, lots: [Lot]) -> Size? {
+  proved require any serial in coverage.serial_samples(item, lots) {
+    any lot in lots { not lot.has_serial(serial) }
+  }
+
+  samples = coverage.serial_samples(item, lots).keys()
+  outside = samples.first_where(serial => lots.any(lot => not lot.has_serial(serial)))
+    else panic("it scored")
+  number_column(item.serial, outside, label => lots.any(lot => not lot.may_have_serial(label)))
+}
+
+// `outside` is a number that the label could be, and that some lot doesn't have. A missing piece
+// always matters, since it could make the number too long for every lot.
+fn number_column(label: Reading, outside: [Symbol], rules_out: fn(Reading) -> Bool) -> Size? {
+  label.telling_column(rules_out)
+    else label.gap_column()
+    else label.deciding_column(outside, rules_out)
 }
 
 data KitLead { label: Reading, lots_cleared: Size }
@@ -185,26 +218,53 @@ fn kit_score(item: Item, label: Reading, days: [Date], open: [Notice]) -> Size {
   recalls.possible_lots_of(item, days, named).size
 }
 
-fn look_at_date(maker: Maker, label: Reading, days: [Date], doubts: [Set<Date>]) -> Look {
-  could_help = label.whole() is none and doubts.any(doubt => {
+// Returns where to look in a date code, unless it has no more to tell.
+fn date_column(maker: Maker, label: Reading, days: [Date], doubts: [Set<Date>]) -> Size? {
+  if label.telling_column(filled => code_settles(maker, filled, days, doubts)) is some(column) {
+    return column
+  }
+
+  for doubt in doubts {
     inside = days.filter(day => doubt.has(day))
     outside = days.filter(day => not doubt.has(day))
-    could_rule_out(maker, label, inside, outside) or could_rule_out(maker, label, outside, inside)
-  })
+    telling = code_ruling_out(maker, label, inside, outside)
+      else code_ruling_out(maker, label, outside, inside)
+      else continue
+    return label.deciding_column(telling, filled => code_settles(maker, filled, days, doubts))
+  }
 
-  if not could_help { return :full_date }
-
-  look_at(:date_code, label, filled => {
-    left = days.filter(day => maker.could_print(filled, day))
-    not left.is_empty() and doubts.any(doubt => not left.any(day => doubt.has(day)))
-  })
+  // A missing piece could make the code fit no pattern, which leaves the days that have none.
+  if settles(days.filter(day => not maker.has_pattern_for(day)), doubts) {
+    label.gap_column()
+  } else {
+    none
+  }
 }
 
-// Whether the label could be the code of one of the `others`, and of none of `days`.
-fn could_rule_out(maker: Maker, label: Reading, days: [Date], others: [Date]) -> Bool {
-  if not days.all(day => maker.has_pattern_for(day)) { return false }
-  if not others.all(day => maker.has_pattern_for(day)) { return true }
-  not codes_for(maker, label, days).has_all(codes_for(maker, label, others))
+fn code_settles(maker: Maker, label: Reading, days: [Date], doubts: [Set<Date>]) -> Bool {
+  settles(days.filter(day => maker.could_print(label, day)), doubts)
+}
+
+// Whether some doubt stands on all of the days that are left, or on none.
+fn settles(left: [Date], doubts: [Set<Date>]) -> Bool {
+  first = left.first() else return false
+  doubts.any(doubt => left.all(day => doubt.has(day) == doubt.has(first)))
+}
+
+// Returns a code that the label could be, which is that of one of the `others` and none of `days`.
+fn code_ruling_out(maker: Maker, label: Reading, days: [Date], others: [Date]) -> List<Symbol>? {
+  if not days.all(day => maker.has_pattern_for(day)) { return none }
+
+  taken = codes_for(maker, label, days)
+  for slots in codes_for(maker, label, others) {
+    if taken.has(slots) { continue }
+
+    // Two patterns may still give the same code, if one has a ? where the other doesn't.
+    symbols = try label.highest(slots)
+    if not taken.any(other => shape.has(other, symbols)) { return symbols }
+  }
+
+  none
 }
 
 fn codes_for(maker: Maker, label: Reading, days: [Date]) -> Set<Shape> {

@@ -363,11 +363,24 @@ pub fn Reading.at_face_value(self) -> Reading {
   }
 }
 
-// Returns where in the written label to look. That's the first worn character that could settle
-// something by itself, or else the first missing piece, or else the first worn character.
-pub fn Reading.telling_column(self, settles: fn(Reading) -> Bool) -> Size? {
+// Returns where in the written label the first missing piece is.
+pub fn Reading.gap_column(self) -> Size? {
+  claim if result is some(column) { notation.is_unread_at(@written, column) }
+
+  @columns[try @marks.find(:gap)]
+}
+
+// Returns where the first missing piece is, or else the first worn character.
+pub fn Reading.worn_column(self) -> Size? {
   claim if result is some(column) { notation.is_unread_at(@written, column) }
   claim if @marks.any(mark => mark.is_worn()) { result is not none }
+
+  @gap_column() else @columns[try @marks.find_where(mark => mark.is_worn())]
+}
+
+// Returns where the first worn character is that could settle something by itself.
+pub fn Reading.telling_column(self, settles: fn(Reading) -> Bool) -> Size? {
+  claim if result is some(column) { notation.is_unread_at(@written, column) }
 
   for at, mark in @marks {
     if mark is :gap or not mark.is_worn() { continue }
@@ -380,5 +393,47 @@ pub fn Reading.telling_column(self, settles: fn(Reading) -> Bool) -> Size? {
     }
   }
 
-  @columns[try (@marks.find(:gap) else @marks.find_where(mark => mark.is_worn()))]
+  none
+}
+
+// Reads the label as `code` from left to right, and returns where the worn part is at which
+// something is settled. That part matters, even if it would tell nothing by itself.
+pub fn Reading.deciding_column(self, code: [Symbol], settles: fn(Reading) -> Bool) -> Size? {
+  claim if result is some(column) { notation.is_unread_at(@written, column) }
+
+  var start: Size = 0
+  for at, mark in @marks {
+    invariant start <= code.size
+
+    for end in reverse start..code.size + 1 {
+      if not mark.could_hide(code[start..end]) { continue }
+
+      filled = @with_start(code[..end], rest: at + 1)
+      if not filled.could_spell(code) { continue }
+      if mark.is_worn() and settles(filled) { return @columns[at] }
+      start = end
+      break
+    }
+  }
+
+  none
+}
+
+fn Mark.could_hide(self, symbols: [Symbol]) -> Bool {
+  match self {
+    :one_of(choices) => symbols is [symbol] and choices.has(symbol)
+    :smudge => symbols.size <= 1
+    :gap => true
+  }
+}
+
+// Returns the label with these symbols in place of its marks before `rest`.
+fn Reading.with_start(self, symbols: [Symbol], rest: Size) -> Reading {
+  require rest <= @marks.size
+
+  Reading {
+    written: @written,
+    marks: symbols.map(symbol => Mark.one_of([symbol])) + @marks[rest..],
+    columns: List.filled(symbols.size, Size(0)) + @columns[rest..],
+  }
 }

@@ -167,3 +167,15 @@ test "a date code isn't asked for if every reading of it leaves the years that h
   expect next_of(screen(partly_known, crib(`"maker": "M", "date_code": "2103*"`), today))
     == "date_code 2103>*"
 }
+
+test "a date code is asked for if only some codes could be from either of two patterns" {
+  overlapping = Book.from_json(
+    `{"kinds": [{"name": "crib"}], "makers": [{"name": "M", "since": 2012, "date_codes": [`
+      + `{"pattern": "<MM><YY>", "used": "until 2012-06"}, `
+      + `{"pattern": "??<YY>", "used": "from 2012-07"}], `
+      + `"notices": [{"id": "N", "hazard": "", "lots": [{"made": "from 2012-07"}]}]}]}`
+  )
+  expect next_of(screen(overlapping, crib(`"maker": "M"`), today)) == "date_code >*"
+  expect next_of(screen(overlapping, crib(`"maker": "M", "date_code": "0[1-6]12"`), today))
+    == "full_date"
+}

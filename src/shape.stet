@@ -18,6 +18,15 @@ pub spec fn holds(slots: [Slot], symbols: [Symbol]) -> Bool {
     and every at in 0..slots.size { slots[at].low <= symbols[at] <= slots[at].high }
 }
 
+pub fn has(slots: [Slot], symbols: [Symbol]) -> Bool {
+  if slots.size != symbols.size { return false }
+  for at, slot in slots {
+    if not slot.has(symbols[at]) { return false }
+  }
+
+  true
+}
+
 pub fn exactly(symbols: [Symbol]) -> Shape {
   claim holds(result, symbols)
   claim every other: List<Symbol> {
