@@ -29,7 +29,7 @@ pub Pattern is Shown {
 }
 
 pub Pattern is FromText {
-  misfit = "must be a date code pattern with a year in it, such as <YY><WW>"
+  misfit = "must be a date code pattern with a year in it, such as <YY><WW> or <Y2010:ABCDE>"
 
   fn read(text: Str) -> Pattern? {
     claim if result is some(pattern) { pattern.written == text }
