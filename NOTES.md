@@ -1,10 +1,13 @@
 # Notes
 
 ## Open questions
-- **Is serial 150 inside the range 000100 to 000199?** The spec says that ranges keep their leading zeros, so it isn't. A volunteer who drops the zeros, or misses that the start of a label has gone, can therefore get an item accepted. `*150` is held.
+- **Is serial 150 inside the range 000100 to 000199?** The spec says that ranges keep their leading zeros, so it isn't. A volunteer who drops the zeros, or misses that the start of a label has gone, can therefore get an item accepted. So can one who writes `unknown`, `N/A` or `S/N 000150` as the serial. `*150` is held. The alternative is to hold an item whose serial has a length that none of a lot's ranges has.
 - **Should an item be held when its maker isn't in the book?** It is, even if no notice could match it. A misspelled maker would otherwise escape every recall.
-- **How do makers count weeks?** `<WW>` is the ISO week, and the year beside it is that week's year. For a maker who counts another way, dates can be up to a week out, so widen its notices' periods.
+- **How do makers count weeks?** `<WW>` is the ISO week, and the year beside it is that week's year. For a maker who counts another way, dates can be a week out, so widen its notices' periods. If the maker prints the calendar year, the days around New Year can be a whole year out, and escape a recall: `2401` on December 30, 2024 is read as January 2024. The alternative is a second kind of week field.
 - **Should a notice be able to name a family of models?** It can't, so each has to be listed. `CR-1XX`, `CR-100/CR-110` and `CR-100 or CR-110` could each be one real model number, and are read as one, so a notice that's entered that way misses the items that it was meant for. A notice for CR-100 also misses CR-100W.
+- **Should a date code that fits no pattern hold an item, if the book has years with no pattern?** It doesn't, since it may be a real code from those years. With `<YY><WW>` used until 2019, the misread code `1860` is dated to 2020 or later, and escapes a recall of 2018.
+- **Should an item be refused if only a `?` that hides a dash could save it?** It is: `004?61` is refused under 000000 to 009999, though it could be 004-61. Otherwise hardly any worn serial would be refused.
+- **Should two items with one id, or makers whose names differ only in spacing, be errors?** Neither is. One id can get two verdicts, and an item from `Baby Nid` misses notices that were listed under `BabyNid`.
 
 ## Rules that must always hold
 1. An item is never accepted while its unreadable characters could put it inside an unresolved recall.

@@ -18,11 +18,11 @@ That prints [example/report.txt](example/report.txt), which has entries like thi
 Without `--today` it uses the local date, and `-` reads the items from standard input. It exits with 0 if every item is accepted, 1 if any is held or refused, 2 for bad input, and 3 if output was lost. The example's makers and notices are made up. **It knows only the notices that you enter.**
 
 ## Items
-[example/items.json](example/items.json) is a list of them. Each has an `id` and a `kind`, and whatever is known of `maker`, `model`, `serial`, `date_code`, `made` and `kits`. Write a model, serial, date code or kit number like this, and leave out one that's gone altogether:
+[example/items.json](example/items.json) is a list of them. Each has an `id` and a `kind`, and whatever is known of `maker`, `model`, `serial`, `date_code`, `made` and `kits`. Write a model, serial, date code or kit number like this, and leave out one that's gone altogether, since a word such as `unknown` would be taken for the number:
 
 | Write | For |
 |-|-|
-| `?` | one character that can't be read |
+| `?` | one character that can't be read, which inside a label may be a dash |
 | `[38]`, `[0-9]` | one of these characters |
 | `*` | a missing piece of any length |
 
@@ -32,7 +32,7 @@ Case, spaces and `-`, `.` or `/` between characters don't count. `kits` lists th
 [example/book.json](example/book.json) has:
 - `kinds` of equipment, each with a `name`, and `max_age_years` if it has a limit.
 - `makers`, each with a `name`, its `date_codes` and `notices`, and `since`, the first year in which it made anything. If you aren't sure of that, give an early year.
-- A notice has an `id`, a `hazard`, the `lots` that it recalls, and the `kits` that resolve it. A lot may be limited by `kind`, `models`, `serials` and a period `made`.
+- A notice has an `id`, a `hazard`, the `lots` that it recalls, and its `kits`, any one of which resolves it. A lot may be limited by `kind`, `models`, `serials` and a period `made`.
 - A date code has a `pattern`, and the period when it was `used` if that wasn't always.
 
 | In a pattern | Means |
@@ -75,7 +75,7 @@ These are proved for every book and item, in the terms of src/promises.stet. The
 
 These are proved of what people type, in the terms of src/notation.stet:
 - A label, number or period that's read without an error means just what this page says.
-- A dash, dot or slash is skipped only where it joins two things, so `12..56` and `CR-` are errors, in an item or in the book.
+- In a label, number or pattern, a dash, dot or slash is skipped only where it joins two things, so `12..56` and `CR-` are errors.
 - A pattern gives each day the code that the table above says, including ISO weeks.
 
 These are only tested:
@@ -83,7 +83,7 @@ These are only tested:
 - That well-formed labels, periods and patterns are read, and that other malformed ones, and most mistakes in the book, are errors.
 - That a safe item is accepted and a surely unsafe one is refused, where the proofs would let either be held, and that a fitted kit is always credited.
 - That a report lists no needless notice, whether it says "Recalled" or "May be recalled", the age and the models, serials and dates that it gives, and which notices it lists when the maker is unknown.
-- That the next thing to look for is the most useful one, and when a full date is asked for.
+- That the next thing to look for is the most useful one, that the character that's pointed at could make a difference, and when a full date is asked for.
 - The printed report, and the exit code.
 
 src/reports.tests compares whole reports with a model that tries every day and every way of filling in the labels. Its books have two makers and two kinds and use every field, with models and serials of up to four characters.
