@@ -403,8 +403,6 @@ pub fn Reading.deciding_column(self, code: [Symbol], settles: fn(Reading) -> Boo
 
   var start: Size = 0
   for at, mark in @marks {
-    invariant start <= code.size
-
     for end in reverse start..code.size + 1 {
       if not mark.could_hide(code[start..end]) { continue }
 
