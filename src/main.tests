@@ -121,3 +121,66 @@ test "damaged input is screened or refused" (is_book: Bool, position: u16, byte:
     expect wording.describe(item, report).ends_with("\n")
   }
 }
+
+// Screens a Nidovia crib whose id is a.
+fn run_on_crib(
+  model: Str = "CR-100",
+  serial: Str = "004612",
+  date_code: Str = "2110",
+  kit: Str? = none,
+) -> CommandResult {
+  kits = if kit is some(number) { "\"{number}\"" } else { "" }
+  run_on(
+    `[{"id": "a", "kind": "crib", "maker": "Nidovia", `
+      + "\"model\": \"{model}\", \"serial\": \"{serial}\", \"date_code\": \"{date_code}\", "
+      + "\"kits\": [{kits}]}]"
+  )
+}
+
+const accepted_crib = CommandResult { stdout: "a: ACCEPTED\n  Made: 2021-03-08 to 2021-03-14\n" }
+
+const questioned_crib = CommandResult {
+  exit_code: 1,
+  stdout: "a: HELD\n  Made: 2021-03-08 to 2021-03-14\n  Next: check the serial number, "
+    + "which isn't in the form of 004500 to 004999 in Nidovia notice 21-104\n",
+}
+
+test "a mistyped serial is questioned as a whole" with scenarios {
+  with_tool(() => {
+    for serial in ["4612", "461?", "OO4612", "S/N 004612", "N/A", "unknown", "0050A2"] {
+      expect run_on_crib(serial: serial) == questioned_crib
+    }
+
+    for serial in ["005000", "005?00"] { expect run_on_crib(serial: serial) == accepted_crib }
+    for serial in ["004612", "0046A2"] {
+      expect run_on_crib(serial: serial).stdout.starts_with("a: REFUSED\n")
+    }
+  })
+}
+
+test "a mistyped serial matters only if nothing else settles the item" with scenarios {
+  with_tool(() => {
+    expect run_on_crib(serial: "4612", kit: "K-12") == accepted_crib
+    expect run_on_crib(model: "CR-200", serial: "4612") == accepted_crib
+    expect run_on_crib(serial: "4612", kit: "K-1?") == questioned_crib
+    expect run_on_crib(model: "CR-?00", serial: "4612") == questioned_crib
+    expect run_on_crib(serial: "4612", date_code: "1210").stdout
+      == "a: REFUSED\n  Made: 2012-03-05 to 2012-03-11\n  Over the 10-year limit\n"
+  })
+}
+
+test "a mistyped serial matters only for the kind that's recalled" with scenarios {
+  with_tool(() => {
+    carrier = `[{"id": "a", "kind": "carrier", "maker": "Wrenwalk", "serial": "X0200"}]`
+    expect run_on(carrier).exit_code == 0
+    for serial in ["00200", "W200"] {
+      expect run_on(carrier.replace("X0200", serial)).stdout
+        == "a: HELD\n  Made: 2008-01-01 to 2027-01-08\n  Next: check the serial number, "
+          + "which isn't in the form of W0150 to W0420 in Wrenwalk notice 24-230\n"
+    }
+
+    expect run_on(
+      `[{"id": "a", "kind": "stroller", "maker": "Wrenwalk", "serial": "W200", "made": "2024"}]`
+    ) == CommandResult { stdout: "a: ACCEPTED\n  Made: 2024\n" }
+  })
+}
