@@ -8,6 +8,7 @@ import ./next_look { Look }
 import ./notation
 import ./period { Period }
 import ./screening { Finding }
+import ./serials { SerialRange }
 import ./shape
 
 // What an item's labels said when they were new, and when it was made.
@@ -57,19 +58,51 @@ spec fn is_during(day: Date, during: Period) -> Bool {
 }
 
 pub spec fn is_in_lot(truth: Truth, item: Item, lot: Lot) -> Bool {
+  is_in_lot_but_for_serial(truth, item, lot)
+    and if lot.serials is some(ranges) {
+      any range in ranges { range.includes(truth.serial) }
+    }
+}
+
+pub spec fn is_in_lot_but_for_serial(truth: Truth, item: Item, lot: Lot) -> Bool {
   (if lot.kind is some(kind) { kind.key == item.kind.key })
     and (if lot.models is some(models) {
       any model in models { model.symbols == truth.model }
-    })
-    and (if lot.serials is some(ranges) {
-      any range in ranges { range.includes(truth.serial) }
     })
     and is_during(truth.made, lot.made)
 }
 
 pub spec fn is_unresolved(truth: Truth, item: Item, notice: Notice) -> Bool {
-  (any lot in notice.lots { is_in_lot(truth, item, lot) })
-    and every kit in notice.kits { not truth.kits.has(kit.symbols) }
+  (any lot in notice.lots { is_in_lot(truth, item, lot) }) and is_unrepaired(truth, notice)
+}
+
+pub spec fn is_unrepaired(truth: Truth, notice: Notice) -> Bool {
+  every kit in notice.kits { not truth.kits.has(kit.symbols) }
+}
+
+// The serial is as long as the range's ends, with a digit wherever both have a digit, and a letter
+// wherever both have a letter. The symbols below 10 are the digits.
+pub spec fn has_form_of(serial: [Symbol], range: SerialRange) -> Bool {
+  serial.size == range.from.symbols.size and every at, symbol in serial {
+    (if range.from.symbols[at] < 10 and range.to.symbols[at] < 10 { symbol < 10 })
+      and if range.from.symbols[at] >= 10 and range.to.symbols[at] >= 10 { symbol >= 10 }
+  }
+}
+
+// The lot goes by serials, and no reading of the item's has the form of any of its ranges.
+pub spec fn has_wrong_form(item: Item, lot: Lot) -> Bool {
+  lot.serials is some(ranges) and every range in ranges {
+    every serial: List<Symbol> {
+      if item.serial.allows(serial) { not has_form_of(serial, range) }
+    }
+  }
+}
+
+// Nothing but a serial of the wrong form keeps the item out of one of this notice's lots.
+pub spec fn escapes_by_form(truth: Truth, item: Item, notice: Notice) -> Bool {
+  is_unrepaired(truth, notice) and any lot in notice.lots {
+    is_in_lot_but_for_serial(truth, item, lot) and has_wrong_form(item, lot)
+  }
 }
 
 pub spec fn is_past_limit(made: Date, kind: Kind, today: Date) -> Bool {
@@ -84,6 +117,14 @@ pub spec fn is_safe(item: Item, maker: Maker, kind: Kind, today: Date) -> Bool {
     if could_be_true(truth, item, maker, today) {
       not is_past_limit(truth.made, kind, today)
         and every notice in maker.notices { not is_unresolved(truth, item, notice) }
+    }
+  }
+}
+
+pub spec fn never_escapes_by_form(item: Item, maker: Maker, today: Date) -> Bool {
+  every truth: Truth {
+    if could_be_true(truth, item, maker, today) {
+      every notice in maker.notices { not escapes_by_form(truth, item, notice) }
     }
   }
 }

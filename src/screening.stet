@@ -51,6 +51,14 @@ pub fn screen(book: Book, item: Item, today: Date) -> Report {
       }
   }
 
+  // A serial of the wrong form may be mistyped, so it's never all that keeps an accepted item out
+  // of an unresolved recall.
+  claim every maker in book.makers {
+    if succeeds and result.verdict is :accepted and promises.is_by(item, maker) {
+      promises.never_escapes_by_form(item, maker, today)
+    }
+  }
+
   // A refused item is surely unsafe. Without a listed maker, only its age can show that.
   claim every kind in book.kinds {
     if succeeds and result.verdict is :refused and kind.name.key == item.kind.key {
@@ -108,7 +116,9 @@ pub fn screen(book: Book, item: Item, today: Date) -> Report {
 
 fn screen_with_maker(maker: Maker, kind: Kind, item: Item, today: Date) -> Report {
   claim if result.verdict is :accepted {
-    promises.is_consistent(item, maker, today) and promises.is_safe(item, maker, kind, today)
+    promises.is_consistent(item, maker, today)
+      and promises.is_safe(item, maker, kind, today)
+      and promises.never_escapes_by_form(item, maker, today)
   }
 
   claim if result.verdict is :refused { promises.is_surely_unsafe(item, maker, kind, today) }
@@ -134,8 +144,10 @@ fn decide(maker: Maker, kind: Kind, item: Item, dating: Dating, today: Date) -> 
   claim if dating.has_conflict { result is not :accepted }
   claim every truth: promises.Truth {
     if result is :accepted and promises.fits_labels(truth, item) and dating.days.has(truth.made) {
-      not promises.is_past_limit(truth.made, kind, today)
-        and every notice in maker.notices { not promises.is_unresolved(truth, item, notice) }
+      not promises.is_past_limit(truth.made, kind, today) and every notice in maker.notices {
+        not promises.is_unresolved(truth, item, notice)
+          and not promises.escapes_by_form(truth, item, notice)
+      }
     }
   }
 
