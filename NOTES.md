@@ -1,7 +1,6 @@
 # Notes
 
 ## Open questions
-- **Is serial 150 inside the range 000100 to 000199?** The spec says that ranges keep their leading zeros, so it isn't. A volunteer who drops the zeros, or misses that the start of a label has gone, can therefore get an item accepted. So can one who writes `unknown`, `N/A` or `S/N 000150` as the serial. `*150` is held. The alternative is to hold an item whose serial has a length that none of a lot's ranges has.
 - **Should an item be held when its maker isn't in the book?** It is, even if no notice could match it. A misspelled maker would otherwise escape every recall.
 - **How do makers count weeks?** `<WW>` is the ISO week, and the year beside it is that week's year. For a maker who counts another way, dates can be a week out, so widen its notices' periods. If the maker prints the calendar year, the days around New Year can be a whole year out, and escape a recall: `2401` on December 30, 2024 is read as January 2024. The alternative is a second kind of week field.
 - **Should a notice be able to name a family of models?** It can't, so each has to be listed. `CR-1XX`, `CR-100/CR-110` and `CR-100 or CR-110` could each be one real model number, and are read as one, so a notice that's entered that way misses the items that it was meant for. A notice for CR-100 also misses CR-100W.
@@ -16,9 +15,12 @@
 4. A repair kit clears only the notices that name it.
 5. An item is refused only if it's recalled or too old whichever letters and digits its labels hide.
 6. A held item always comes with something to look for next, and nobody is sent to a character that was already read.
+7. An item is never accepted while only a serial of the wrong form keeps it out of an unresolved recall.
+8. The form of its serial never gets an item refused.
 
 ## Other rules
 - Serials run 0 to 9 and then A to Z, character by character. A range's ends must be the same length.
+- A serial's form is questioned only if the item would otherwise be accepted. The report names the first such lot in the book by its first range, as it's written there, and doesn't list that notice as one that may apply. A kit that was read in full ends the question, and a worn one doesn't.
 - A `?` may be a letter, so `01??` is held against 0100 to 0199, and `01[0-9][0-9]` is refused.
 - A `?` inside a label may also hide a dash or a space, so `CR?100` could be CR-100. That can stop an item from being accepted, but not from being refused on its model or serial.
 - Characters are taken as typed: O isn't 0. Write `[O0]` when unsure.

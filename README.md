@@ -28,6 +28,8 @@ Without `--today` it uses the local date, and `-` reads the items from standard 
 
 Case, spaces and `-`, `.` or `/` between characters don't count. `kits` lists the repair kits that are fitted, so write `["*"]` for one whose number is gone. `made` is for a plain date of manufacture, from a label or a date wheel. It's a period: `2021`, `2021-03`, `2021-03-15`, `2019 to 2021-03`, `from 2019` or `until 2021`. An item may be made long before it's sold, so enter a receipt's date with `until`.
 
+A serial has a range's *form* if it's as long as the range's ends, with a digit wherever both have a digit, and a letter wherever both have a letter. A worn one has the form if any reading of it does. If an item could otherwise be in an unresolved lot, and its serial has the form of none of that lot's ranges, it's held, as `4612` and `OO4612` are for 004500 to 004999. A real serial of another form stays held too, since it can't be told from a slip. A slip that keeps the form, such as 006412 for 004612, isn't noticed.
+
 ## The book
 [example/book.json](example/book.json) has:
 - `kinds` of equipment, each with a `name`, and `max_age_years` if it has a limit.
@@ -66,10 +68,11 @@ A `Report` also has the possible dates, the item's age, and each notice that it 
 ## What's proved, and what's tested
 These are proved for every book and item, in the terms of src/promises.stet. They take the book and the entry to be right.
 - An accepted item is under none of its maker's unresolved notices, and isn't past its age limit, however its unreadable characters are filled in. Its maker is in the book, and its dates fit at least one day.
+- An item isn't accepted while only a serial of the wrong form keeps it out of an unresolved notice.
 - A refused item is too old or under an unresolved notice, whichever letters and digits its labels hide. That leaves out a `?` that hides a dash in the model or serial, and a kit that wasn't entered.
 - A notice is reported as resolved only by a kit that the same notice names, and whose number was read in full on the item.
 - If an item's maker is in the book, its report has only that maker's notices, and has each unresolved one that the item could be under.
-- A held item comes with something to look for. If that's part of a label, it's a part of that label that wasn't read. The maker's name is asked for only if it's missing or unlisted, and dates are questioned only if they fit no day.
+- A held item comes with something to look for. If that's part of a label, it's a part of that label that wasn't read. The maker's name is asked for only if it's missing or unlisted, dates are questioned only if they fit no day, and a serial's form only if it's that of no range in some lot of the notice that's named.
 - Every item of a listed kind gets a report. Neither screening it nor putting the report into words can panic, as long as memory lasts.
 - A label matches a serial range exactly when it could be one of the range's serials. Both ends are among those, and a serial without its leading zeros isn't.
 
@@ -82,6 +85,7 @@ These are only tested:
 - Reading the JSON files, with their defaults, and matching the names of makers and kinds. The proofs start from the text of each field.
 - That well-formed labels, periods and patterns are read, and that other malformed ones, and most mistakes in the book, are errors.
 - That a safe item is accepted and a surely unsafe one is refused, where the proofs would let either be held, and that a fitted kit is always credited.
+- That a serial's form is questioned only where nothing else holds or clears the item, and that the first such lot is named.
 - That a report lists no needless notice, whether it says "Recalled" or "May be recalled", the age and the models, serials and dates that it gives, and which notices it lists when the maker is unknown.
 - That the next thing to look for is the most useful one, that the character that's pointed at could make a difference, and when a full date is asked for.
 - The printed report, and the exit code.

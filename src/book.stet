@@ -184,6 +184,10 @@ pub fn Lot.may_have_serial(self, label: Reading) -> Bool {
   @serials is none or @listed_serials().any(range => range.could_have(label))
 }
 
+pub fn Lot.may_have_serial_form(self, label: Reading) -> Bool {
+  @serials is none or @listed_serials().any(range => range.could_share_form(label))
+}
+
 pub fn Lot.has_model(self, symbols: [Symbol]) -> Bool {
   @models is none or @listed_models().any(model => model.symbols == symbols)
 }

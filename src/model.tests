@@ -85,10 +85,20 @@ fn Label.fillings(self) -> List<Text> {
   Set.of(texts).keys()
 }
 
-fn SmallLot.has(self, model: Str, serial: Str, year: Int) -> Bool {
+fn SmallLot.has_but_for_serial(self, model: Str, year: Int) -> Bool {
   (@model is not some(number) or number.text == model)
-    and (@range() is not some((from, to)) or (serial.size == from.size and from <= serial <= to))
     and (@from_year is not some(first) or first <= year)
+}
+
+fn SmallLot.has(self, model: Str, serial: Str, year: Int) -> Bool {
+  @has_but_for_serial(model, year)
+    and (@range() is not some((from, to)) or (serial.size == from.size and from <= serial <= to))
+}
+
+// The ends of a range are all digits here.
+fn SmallLot.has_other_form(self, serials: [Text]) -> Bool {
+  @range() is some((from, _))
+    and not serials.any(serial => serial.size == from.size and not serial.has('Z'))
 }
 
 // On the last day of 2026, a limit of ten years allows just the last day of 2016.
@@ -117,7 +127,17 @@ fn model_verdict(notices: [SmallNotice], item: SmallItem) -> Str {
     }
   }
 
-  if not may_be_bad { "accepted" } else if may_be_fine { "held" } else { "refused" }
+  if may_be_bad {
+    return if may_be_fine { "held" } else { "refused" }
+  }
+
+  unrepaired = notices.filter(notice => not labels.any(label => label.text == notice.kit?.text))
+  is_questioned = unrepaired.flat_map(notice => notice.lots()).any(lot => {
+    lot.has_other_form(serials)
+      and models.any(model => item.year.years.any(year => lot.has_but_for_serial(model, year)))
+  })
+
+  if is_questioned { "questioned" } else { "accepted" }
 }
 
 fn SmallLot.json(self) -> Text {
@@ -160,6 +180,7 @@ test "every verdict is the model's" (drawn: [SmallNotice?; 4], item: SmallItem) 
   match verdict {
     :accepted => expect expected == "accepted"
     :refused => expect expected == "refused"
+    :held(:serial_form(_)) => expect expected == "questioned"
     :held(look) => {
       expect expected == "held"
       if look is :worn(spot) {
@@ -182,5 +203,7 @@ test "a ? between two characters is as unsafe as a dash" (
 
   notices = drawn.filter_map(notice => notice)
   verdict = real_verdict(notices, item, "{item.serial.first.text}?{second.text}")
-  expect (verdict is :accepted) == (model_verdict(notices, item) == "accepted")
+  expected = model_verdict(notices, item)
+  expect (verdict is :accepted) == (expected == "accepted")
+  expect (verdict is :held(:serial_form(_))) == (expected == "questioned")
 }

@@ -1,12 +1,13 @@
 // Chooses what a volunteer should look for on a held item: the marking that could rule out the
 // most doubts. Each lot that the item may be in is a doubt, and so is its age.
 import time { Date }
-import ./book { Lot, Maker, Notice }
+import ./book { Lot, Maker, Name, Notice }
 import ./coverage
 import ./item { Item }
 import ./promises
 import ./reading { Reading }
 import ./recalls
+import ./serials { SerialRange }
 import ./shape { Shape }
 import ./code { Symbol }
 
@@ -16,11 +17,15 @@ pub type Marking = model | serial | date_code | kit
 // `column` is the position, in the label as it was written, of the part to look at first.
 pub data Spot { marking: Marking, label: Reading, column: Size }
 
+// A recalled range that an item's serial doesn't look like, with the id of its notice.
+pub data ExpectedForm { maker: Name, notice: Text, range: SerialRange }
+
 pub type Look =
   | worn(Spot)
-  | maker_name         // It's missing, or isn't in the book.
-  | conflicting_dates  // The date code and any other date fit no day.
-  | full_date          // The date code has no more to tell.
+  | serial_form(ExpectedForm)  // The serial may be mistyped, and nothing else is in doubt.
+  | maker_name                 // It's missing, or isn't in the book.
+  | conflicting_dates          // The date code and any other date fit no day.
+  | full_date                  // The date code has no more to tell.
 
 pub fn choose(maker: Maker, item: Item, days: [Date], young_days: [Date], open: [Notice]) -> Look {
   proved require every notice in open { recalls.may_be_unresolved(item, days, notice) }
@@ -58,6 +63,16 @@ pub fn choose(maker: Maker, item: Item, days: [Date], young_days: [Date], open: 
     }
     :kit => look_at(:kit, (kit else panic("it scored")).label, none)
   }
+}
+
+// Questions a serial whose form is all that keeps the item out of an unresolved recall.
+pub fn question_serial(maker: Maker, item: Item, days: [Date]) -> Look? {
+  for notice in maker.notices {
+    range = recalls.range_missed_by_form(item, days, notice) else continue
+    return :serial_form(ExpectedForm { maker: maker.name, notice: notice.id, range })
+  }
+
+  none
 }
 
 // The item's age is unsettled, or there's a notice that may or may not apply.

@@ -98,6 +98,13 @@ pub spec fn has_wrong_form(item: Item, lot: Lot) -> Bool {
   }
 }
 
+// The range is the first of one of the notice's lots, for which the serial has the wrong form.
+pub spec fn is_range_of_other_form(range: SerialRange, item: Item, notice: Notice) -> Bool {
+  any lot in notice.lots {
+    has_wrong_form(item, lot) and lot.serials is some(ranges) and ranges[0] == range
+  }
+}
+
 // Nothing but a serial of the wrong form keeps the item out of one of this notice's lots.
 pub spec fn escapes_by_form(truth: Truth, item: Item, notice: Notice) -> Bool {
   is_unrepaired(truth, notice) and any lot in notice.lots {
@@ -205,6 +212,15 @@ pub spec fn warns_of_every_recall(
         }
       }
     }
+  }
+}
+
+// A serial is questioned only for a range of the notice that's named, and only if it has the form
+// of no range in that lot.
+pub spec fn is_fairly_questioned(look: Look, item: Item, maker: Maker) -> Bool {
+  :serial_form(expected) = look else return true
+  expected.maker == maker.name and any notice in maker.notices {
+    notice.id == expected.notice and is_range_of_other_form(expected.range, item, notice)
   }
 }
 

@@ -5,7 +5,7 @@ import ./code { Code }
 import ./item { Item }
 import ./period { Period }
 import ./promises { Truth }
-import ./serials { Span }
+import ./serials { SerialRange, Span }
 import ./reading
 
 // Whether some way of filling in the item's labels, on one of these days, puts it in the lot.
@@ -22,9 +22,11 @@ pub fn may_be_in(item: Item, days: [Date], lot: Lot) -> Bool {
 }
 
 pub fn labels_may_fit(item: Item, lot: Lot) -> Bool {
-  (lot.kind is not some(kind) or kind.key == item.kind.key)
-    and lot.may_have_model(item.model)
-    and lot.may_have_serial(item.serial)
+  kind_and_model_may_fit(item, lot) and lot.may_have_serial(item.serial)
+}
+
+fn kind_and_model_may_fit(item: Item, lot: Lot) -> Bool {
+  (lot.kind is not some(kind) or kind.key == item.kind.key) and lot.may_have_model(item.model)
 }
 
 pub fn possible_lots(item: Item, days: [Date], notice: Notice) -> List<Lot> {
@@ -88,6 +90,28 @@ pub fn may_be_unresolved(item: Item, days: [Date], notice: Notice) -> Bool {
   }
 
   fitted_kit(item, notice) is none and notice.lots.any(lot => may_be_in(item, days, lot))
+}
+
+// Finds the notice's first lot that only the form of the item's serial keeps it out of, and returns
+// that lot's first range. Such a serial may be mistyped, which matters unless a kit is fitted.
+pub fn range_missed_by_form(item: Item, days: [Date], notice: Notice) -> SerialRange? {
+  claim every truth: Truth {
+    if promises.fits_labels(truth, item) and days.has(truth.made) {
+      if promises.escapes_by_form(truth, item, notice) { result is not none }
+    }
+  }
+
+  claim if result is some(range) { promises.is_range_of_other_form(range, item, notice) }
+
+  if fitted_kit(item, notice) is not none { return none }
+
+  missed = try notice.lots.first_where(lot => {
+    kind_and_model_may_fit(item, lot)
+      and not lot.may_have_serial_form(item.serial)
+      and days.any(day => lot.made.has(day))
+  })
+
+  missed.listed_serials()[0]
 }
 
 // The part of a lot that an item could be in. A list is empty if the lot doesn't go by that

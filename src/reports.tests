@@ -6,11 +6,11 @@ import ./book { Book }
 import ./cases { Case, DrawnLot, DrawnMaker, DrawnNotice, Label, is_within, longest_number }
 import ./helpers { code_of, name_of }
 import ./item { Item }
-import ./next_look { Look, Marking }
+import ./next_look { ExpectedForm, Look, Marking }
 import ./period { Period }
 import ./recalls { Overlap }
-import ./screening { Age, Finding, Report, Standing }
-import ./serials { Span }
+import ./screening { Age, Finding, Report, Standing, Verdict }
+import ./serials { SerialRange, Span }
 import ./wording
 
 // Whether the label could be this text, in which a ? is any character.
@@ -85,10 +85,18 @@ fn has_serial(lot: DrawnLot, serial: Text) -> Bool {
 }
 
 fn Possible.may_be_in(self, lot: DrawnLot) -> Bool {
+  @may_be_in_but_for_serial(lot) and @serials.any(serial => has_serial(lot, serial))
+}
+
+fn Possible.may_be_in_but_for_serial(self, lot: DrawnLot) -> Bool {
   has_kind(lot, @kind)
     and @models.any(model => has_model(lot, model))
-    and @serials.any(serial => has_serial(lot, serial))
     and @days.any(day => is_within(lot.made, day))
+}
+
+// The ends of a range are all digits here.
+fn has_form(range: (Text, Text), serial: Text) -> Bool {
+  serial.size == range.0.size and serial.bytes.all(byte => byte.is_digit())
 }
 
 // Two models, serials or days that are in the same lots needn't both be tried.
@@ -326,6 +334,25 @@ fn check_look(case: Case, maker: DrawnMaker, item: Possible, open: [DrawnNotice]
   }
 }
 
+// The verdict on an item that's young enough, and that can't be under any unresolved notice.
+fn verdict_by_form(case: Case, maker: DrawnMaker, item: Possible) -> Verdict {
+  for notice in maker.notices.filter(notice => fitted_kit(case, notice) is none) {
+    for lot in notice.lots.filter(lot => item.may_be_in_but_for_serial(lot)) {
+      (from, to) = lot.ranges.first() else continue
+      if lot.ranges.any(range => item.serials.any(serial => has_form(range, serial))) { continue }
+
+      range = SerialRange { from: code_of(from), to: code_of(to) }
+      return :held(:serial_form(ExpectedForm {
+        maker: name_of(maker.name),
+        notice: notice.id,
+        range,
+      }))
+    }
+  }
+
+  :accepted
+}
+
 fn check_with_maker(case: Case, maker: DrawnMaker, report: Report) {
   (days, has_conflict) = dating(case, maker)
   young_days = days.filter(day => not is_too_old(case, day))
@@ -342,7 +369,7 @@ fn check_with_maker(case: Case, maker: DrawnMaker, report: Report) {
   } else if has_conflict {
     expect report.verdict == :held(:conflicting_dates)
   } else if young_days == days and open.all(notice => notice.lots.is_empty()) {
-    expect report.verdict is :accepted
+    expect report.verdict == verdict_by_form(case, maker, item)
   } else {
     :held(look) = report.verdict else panic("expected it to be held, but got {report.verdict}")
     check_look(case, maker, possible(case, days, with_dashes: false), open, look)
@@ -361,7 +388,8 @@ fn check_without_maker(case: Case, report: Report) {
 // The claims stop at the Report, but a volunteer acts on what's printed.
 fn check_printed(report: Report, lines: [Str]) {
   expect lines[0] == "1: {"{report.verdict}".cut('(').0.upper_ascii()}"
-  expect lines.filter_map(line => if line.contains(" notice ") { "{line}" } else { none })
+  about_item = lines.filter(line => not line.starts_with("  Next: "))
+  expect about_item.filter_map(line => if line.contains(" notice ") { "{line}" } else { none })
     == report.findings.map(finding => {
       notice = "{finding.maker} notice {finding.id}"
       match finding.standing {
@@ -374,6 +402,9 @@ fn check_printed(report: Report, lines: [Str]) {
   expect lines.any(line => line.starts_with("  Over the ")) == (report.age is :over(_))
   expect lines.any(line => line.starts_with("  May be over ")) == (report.age is :may_be_over(_))
   expect lines.any(line => line.starts_with("  Next: ")) == (report.verdict is :held(_))
+
+  expect lines[lines.size - 1].starts_with("  Next: check the serial number, ")
+    == (report.verdict is :held(:serial_form(_)))
 
   if report.verdict is :held(:worn(spot)) and "{spot.label}" != "*" {
     caret = lines[lines.size - 1].find('^') else panic("nothing is pointed at")
@@ -420,5 +451,5 @@ test "the model agrees on cases that come out in every way" {
 
   expect counts.filter((_, count) => count >= 10).keys().sorted().join(" ")
     == "accepted applies conflicting_dates date_code full_date kit maker_name may_apply "
-      + "may_be_over model over refused resolved serial within_limit"
+      + "may_be_over model over refused resolved serial serial_form within_limit"
 }

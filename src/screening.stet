@@ -68,13 +68,15 @@ pub fn screen(book: Book, item: Item, today: Date) -> Report {
     }
   }
 
-  // Nobody is sent to a character that was read, to a name that's listed, or to dates that agree.
+  // Nobody is sent to a character that was read, to a name that's listed, to dates that agree, or
+  // to a serial of the right form.
   claim if succeeds and result.verdict is :held(look) {
     promises.points_at_wear(look, item)
       and (look is :maker_name) == (every maker in book.makers { not promises.is_by(item, maker) })
       and every maker in book.makers {
         if promises.is_by(item, maker) {
           (look is :conflicting_dates) != promises.is_consistent(item, maker, today)
+            and promises.is_fairly_questioned(look, item, maker)
         }
       }
   }
@@ -126,6 +128,7 @@ fn screen_with_maker(maker: Maker, kind: Kind, item: Item, today: Date) -> Repor
     promises.points_at_wear(look, item)
       and look is not :maker_name
       and (look is :conflicting_dates) != promises.is_consistent(item, maker, today)
+      and promises.is_fairly_questioned(look, item, maker)
   }
 
   claim every finding in result.findings { promises.is_fair(finding, maker, item) }
@@ -165,13 +168,15 @@ fn decide(maker: Maker, kind: Kind, item: Item, dating: Dating, today: Date) -> 
     promises.points_at_wear(look, item)
       and look is not :maker_name
       and (look is :conflicting_dates) == dating.has_conflict
+      and promises.is_fairly_questioned(look, item, maker)
   }
 
   days = dating.days
   unresolved = maker.notices.filter(notice => recalls.may_be_unresolved(item, days, notice))
   young_days = days.filter(day => not kind.is_too_old(day, today))
   if not dating.has_conflict and unresolved.is_empty() and young_days.size == days.size {
-    return :accepted
+    look = next_look.question_serial(maker, item, days) else return :accepted
+    return :held(look)
   }
 
   if not days.is_empty() and is_surely_recalled(item, young_days, unresolved) { return :refused }

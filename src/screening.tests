@@ -16,7 +16,29 @@ fn standings(report: Report) -> List<Standing> { report.findings.map(finding => 
 
 test "both ends of a recalled range are refused, and their neighbors are accepted" {
   expect nidovia("CR-100", each("004500", "004999"), "2110").verdict is :refused
-  expect nidovia("CR-100", each("004499", "005000", "4500"), "2110").verdict is :accepted
+  expect nidovia("CR-100", each("004499", "005000"), "2110").verdict is :accepted
+}
+
+test "a serial without its zeros is outside the range, but isn't accepted" {
+  report = nidovia("CR-100", "4500", "2110")
+  expect report.verdict is :held(:serial_form(_)) and report.findings.is_empty()
+}
+
+test "a serial is questioned for the first lot that has no range of its form, by its first range" {
+  several = Book.from_json(
+    `{"kinds": [{"name": "crib"}], "makers": [{"name": "M", "since": 2015, "notices": [`
+      + `{"id": "N1", "hazard": "", "lots": [`
+      + `{"serials": [{"from": "A-10", "to": "A-19"}, {"from": "100", "to": "199"}]}, `
+      + `{"serials": [{"from": "B10", "to": "B19"}]}]}, `
+      + `{"id": "N2", "hazard": "", "lots": [{"serials": [{"from": "C10", "to": "C19"}]}]}]}]}`
+  )
+  for (serial, named) in [("50", "N1 A-10"), ("500", "N1 B10")] {
+    report = screen(several, crib("\"maker\": \"M\", \"serial\": \"{serial}\""), today)
+    expect report.verdict is :held(:serial_form(form))
+      and "{form.notice} {form.range.from}" == named
+  }
+
+  expect screen(several, crib(`"maker": "M", "serial": "D50"`), today).verdict is :accepted
 }
 
 test "an item is held while its worn characters could put it in a recall" {

@@ -4,8 +4,9 @@ part proofs/serials
 
 import json { Json }
 import ./code { Code, Symbol, is_before, last_symbol }
+import ./promises
 import ./reading { Reading }
-import ./shape { Shape, Slot, any_symbol, exactly, holds }
+import ./shape { Shape, Slot, any_digit, any_letter, any_symbol, exactly, holds }
 
 // Includes both ends.
 pub data SerialRange { from: Code, to: Code }
@@ -44,6 +45,21 @@ pub fn SerialRange.could_have(self, label: Reading) -> Bool {
   claim if label.whole() is some(serial) and serial.size != @from.symbols.size { not result }
 
   shapes_between(@from.symbols, @to.symbols).any(shape => label.could_be(shape))
+}
+
+// Whether the label could be a serial that looks like the range's, inside the range or not.
+pub fn SerialRange.could_share_form(self, label: Reading) -> Bool {
+  claim result
+    == any serial: List<Symbol> { label.allows(serial) and promises.has_form_of(serial, self) }
+
+  label.could_be(List.filled_by(@from.symbols.size, at => {
+    shared_class(@from.symbols[at], @to.symbols[at])
+  }))
+}
+
+fn shared_class(a: Symbol, b: Symbol) -> Slot {
+  if any_digit.has(a) and any_digit.has(b) { return any_digit }
+  if any_letter.has(a) and any_letter.has(b) { any_letter } else { any_symbol }
 }
 
 pub fn SerialRange.span_of(self, label: Reading) -> Span? {

@@ -29,6 +29,12 @@ test "a worn serial narrows a range" {
   expect span_text(range, "A04[3-9]?") == "none"
 }
 
+test "a form fixes digits and letters only where both ends agree" {
+  range = range_of("A-95", "B-C0")
+  expect range.could_share_form(reading_of(each("Z00", "AZ9", "?0?", "*", "C0?0", "[0A]00")))
+  expect not range.could_share_form(reading_of(each("900", "A0A", "A0", "A000", "?0", "*A", "0*")))
+}
+
 test "serials may be longer than any machine number" {
   range = range_of("0{"9".repeat(39)}", "1{"0".repeat(39)}")
   expect range.could_have(reading_of("1*0")) and not range.could_have(reading_of("1*1"))

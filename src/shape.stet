@@ -8,6 +8,8 @@ pub data Slot { low: Symbol, high: Symbol } where low <= high
 pub type Shape = List<Slot>
 
 pub const any_symbol = Slot { low: 0, high: last_symbol }
+pub const any_digit = Slot { low: 0, high: 9 }
+pub const any_letter = Slot { low: 10, high: last_symbol }
 
 pub fn only(symbol: Symbol) -> Slot { Slot { low: symbol, high: symbol } }
 

@@ -94,6 +94,10 @@ fn look_lines(item: Item, look: Look) -> List<Text> {
       lead = "  Next: read this part of the {name}: "
       ["{lead}{spot.label}", " ".repeat(lead.size + spot.column) + "^"]
     }
+    :serial_form(expected) => [
+      "  Next: check the serial number, which isn't in the form of {expected.range.from} to "
+        + "{expected.range.to} in {expected.maker} notice {expected.notice}",
+    ]
     :maker_name => if item.maker is some(name) {
       ["  Next: check the maker's name, or add {name} to the book"]
     } else {
