@@ -201,3 +201,45 @@ test "a date code is asked for if only some codes could be from either of two pa
   expect next_of(screen(overlapping, crib(`"maker": "M", "date_code": "0[1-6]12"`), today))
     == "full_date"
 }
+
+// The book doesn't say what Nidovia has printed since 2019.
+fn report_with_old_pattern(fields: Str) -> Report {
+  until_2019 = Book.from_json(
+    `{"kinds": [{"name": "crib", "max_age_years": 10}], "makers": [{"name": "Nidovia", `
+      + `"since": 2005, "date_codes": [{"pattern": "<YY><WW>", "used": "until 2019"}], `
+      + `"notices": [{"id": "18-001", "hazard": "", "lots": [{"made": "2018"}]}]}]}`
+  )
+  labels = `"maker": "Nidovia", "model": "CR-100", "serial": "004612", `
+  screen(until_2019, crib(labels + fields), today)
+}
+
+test "a date code that fits no pattern rules out no day, and has no more to tell" {
+  // The pattern would give 2510 only in 1925 or 2025, when this maker wasn't using it.
+  misread = each("1860", "186?", "186*", "2510", "unknown")
+  report = report_with_old_pattern("\"date_code\": \"{misread}\"")
+  expect report.verdict == :held(:full_date) and report.made == [period_of("2005 to 2027-01-08")]
+  expect report.age == :may_be_over(10) and standings(report) == [:may_apply]
+}
+
+test "a date code that fits no pattern leaves the item to its other date" {
+  expect report_with_old_pattern(`"date_code": "1860", "made": "2021-03"`).verdict is :accepted
+  expect report_with_old_pattern(`"date_code": "1860", "made": "2018-03"`).verdict
+    == :held(:conflicting_dates)
+}
+
+test "a date code that fits a pattern still rules out that pattern's other days" {
+  report = report_with_old_pattern(`"date_code": "1910"`)
+  expect report.verdict is :accepted
+  expect report.made == [period_of("2019-03-04 to 2019-03-10"), period_of("2020 to 2027-01-08")]
+  expect report_with_old_pattern(`"date_code": "191?"`).verdict is :accepted
+  expect report_with_old_pattern(`"date_code": "1710", "made": "from 2018"`).verdict is :accepted
+}
+
+test "a date code that fits no pattern can't get an item refused for its age" {
+  from_2010 = Book.from_json(
+    `{"kinds": [{"name": "crib", "max_age_years": 10}], "makers": [{"name": "M", "since": 2005, `
+      + `"date_codes": [{"pattern": "<YY><WW>", "used": "from 2010"}]}]}`
+  )
+  expect screen(from_2010, crib(`"maker": "M", "date_code": "2160"`), today).verdict
+    == :held(:full_date)
+}
