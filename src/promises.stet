@@ -20,20 +20,39 @@ pub spec data Truth {
   made: Date,
 }
 
+// A date code that fits no pattern may be misread, so it rules out no day.
 pub spec fn could_be_true(truth: Truth, item: Item, maker: Maker, today: Date) -> Bool {
+  fits_but_for_code(truth, item, maker, today)
+    and (is_code_for(truth.date_code, truth.made, maker) or fits_no_pattern(item, maker, today))
+}
+
+pub spec fn fits_but_for_code(truth: Truth, item: Item, maker: Maker, today: Date) -> Bool {
   fits_labels(truth, item)
     and is_makers_day(truth.made, maker, today)
     and is_during(truth.made, item.made)
-    and is_code_for(truth.date_code, truth.made, maker)
+}
+
+// No reading of the date code is one that a pattern gave on any of the maker's days.
+pub spec fn fits_no_pattern(item: Item, maker: Maker, today: Date) -> Bool {
+  every day: Date {
+    every printed: List<Symbol> {
+      if is_makers_day(day, maker, today) and item.date_code.allows(printed) {
+        not follows_a_pattern(printed, day, maker)
+      }
+    }
+  }
 }
 
 pub spec fn is_makers_day(day: Date, maker: Maker, today: Date) -> Bool {
   maker.since <= day.year and day.day_number() <= today.day_number()
 }
 
-// Some real item could be behind the entry. If none could, `is_safe` would say nothing.
+// Some real item could be behind the entry, with the date code just as it was read. If none could,
+// `is_safe` might say nothing.
 pub spec fn is_consistent(item: Item, maker: Maker, today: Date) -> Bool {
-  any truth: Truth { could_be_true(truth, item, maker, today) }
+  any truth: Truth {
+    fits_but_for_code(truth, item, maker, today) and is_code_for(truth.date_code, truth.made, maker)
+  }
 }
 
 pub spec fn fits_labels(truth: Truth, item: Item) -> Bool {
@@ -47,10 +66,13 @@ pub spec fn fits_labels(truth: Truth, item: Item) -> Bool {
 
 pub spec fn is_code_for(printed: [Symbol], day: Date, maker: Maker) -> Bool {
   (every code in maker.date_codes { not is_during(day, code.used) })
-    or any code in maker.date_codes {
-      is_during(day, code.used)
-        and shape.holds(notation.code_on(code.pattern.written, day), printed)
-    }
+    or follows_a_pattern(printed, day, maker)
+}
+
+pub spec fn follows_a_pattern(printed: [Symbol], day: Date, maker: Maker) -> Bool {
+  any code in maker.date_codes {
+    is_during(day, code.used) and shape.holds(notation.code_on(code.pattern.written, day), printed)
+  }
 }
 
 spec fn is_during(day: Date, during: Period) -> Bool {

@@ -116,15 +116,27 @@ fn codes_on(maker: DrawnMaker, day: Date) -> List<Text> {
   })
 }
 
+fn makers_days(case: Case, maker: DrawnMaker) -> List<Date> {
+  Date { year: maker.since, month: 1, day: 1 }.through(case.today)
+}
+
+fn fits_no_pattern(case: Case, maker: DrawnMaker) -> Bool {
+  makers_days(case, maker).all(day => {
+    not codes_on(maker, day).any(code => could_be(case.item.date_code, code))
+  })
+}
+
 // Returns the days on which the maker could have made the item, and whether its dates conflict.
 fn dating(case: Case, maker: DrawnMaker) -> (List<Date>, Bool) {
-  all_days = Date { year: maker.since, month: 1, day: 1 }.through(case.today)
-  days = all_days.filter(day => is_within(case.item.made, day)).filter(day => {
+  all_days = makers_days(case, maker)
+  allowed = all_days.filter(day => is_within(case.item.made, day))
+  days = allowed.filter(day => {
     codes = codes_on(maker, day)
     codes.is_empty() or codes.any(code => could_be(case.item.date_code, code))
   })
 
-  if days.is_empty() { (all_days, true) } else { (days, false) }
+  if days.is_empty() { return (all_days, true) }
+  (if fits_no_pattern(case, maker) { allowed } else { days }, false)
 }
 
 fn is_too_old(case: Case, day: Date) -> Bool {
@@ -232,17 +244,19 @@ fn matters(label: Label, at: Size, texts: [Text], settles: fn(Label) -> Bool) ->
 // For some days, which of the doubts stand on each.
 type Standings = Set<List<Bool>>
 
-// The days that an item could be from, by the code that was printed on them.
+// The days that an item could be from, by the code that was printed on them. A code from any other
+// day of the maker's is there too, with no days.
 data Calendar { coded: Map<Text, Standings>, uncoded: Standings }
 
-fn calendar(label: Label, maker: DrawnMaker, days: [Date], doubts: [Set<Date>]) -> Calendar {
+fn calendar(case: Case, maker: DrawnMaker, days: Set<Date>, doubts: [Set<Date>]) -> Calendar {
   var found = Calendar { coded: Map(), uncoded: Set() }
-  for day in days {
-    standing = doubts.map(doubt => doubt.has(day))
+  for day in makers_days(case, maker) {
+    var standings = Set<List<Bool>>()
+    if days.has(day) { standings.add(doubts.map(doubt => doubt.has(day))) }
     codes = codes_on(maker, day)
-    if codes.is_empty() { found.uncoded.add(standing) }
-    for code in codes.filter(code => could_be(label, code)) {
-      found.coded.get_or_insert(code, Set()).add(standing)
+    if codes.is_empty() { found.uncoded.add_all(standings) }
+    for code in codes.filter(code => could_be(case.item.date_code, code)) {
+      found.coded.get_or_insert(code, Set()).add_all(standings)
     }
   }
 
@@ -256,6 +270,8 @@ fn agree(left: Standings) -> Bool {
 }
 
 fn Calendar.is_settled_by(self, label: Label) -> Bool {
+  if not @coded.any((code, _) => could_be(label, code)) { return false }
+
   var left = copy @uncoded
   for code, standings in @coded {
     if could_be(label, code) { left.add_all(standings) }
@@ -304,7 +320,7 @@ fn check_look(case: Case, maker: DrawnMaker, item: Possible, open: [DrawnNotice]
   expect most(ruled_out) > 0
 
   best = Marking.all[ruled_out.find(most(ruled_out)) else panic("it's one of them")]
-  dates = calendar(case.item.date_code, maker, item.days, doubts)
+  dates = calendar(case, maker, Set.of(item.days), doubts)
   if best is :date_code and not dates.could_tell(case.item.date_code) {
     expect look is :full_date
     return
@@ -412,23 +428,45 @@ fn check_printed(report: Report, lines: [Str]) {
   }
 }
 
+fn entered_item(case: Case) -> Item { json.decode_strict<Item>(case.item.json()) }
+
+fn report_on(case: Case) -> Report {
+  screening.screen(Book.from_json(case.book_json()), entered_item(case), case.today)
+}
+
 fn checked_report(seed: u64) -> Report {
   case = cases.draw(seed)
-  entered = json.decode_strict<Item>(case.item.json())
-  report = screening.screen(Book.from_json(case.book_json()), entered, case.today)
+  report = report_on(case)
   if case.makers.first_where(listed => listed.name == case.item.maker) is some(maker) {
     check_with_maker(case, maker, report)
   } else {
     check_without_maker(case, report)
   }
 
-  check_printed(report, wording.describe(entered, report).lines())
+  check_printed(report, wording.describe(entered_item(case), report).lines())
   report
 }
 
 test "a report is the model's" (seed: u64) {
   set_time_limit(120s)
   _ = checked_report(seed)
+}
+
+test "a date code that fits no pattern never clears an item that would be held without one" {
+  set_time_limit(120s)
+  var accepted = 0
+  for seed in 0..500 {
+    var case = cases.draw(u64(seed))
+    case.item.date_code.push("Q")
+    maker = case.makers.first_where(listed => listed.name == case.item.maker) else continue
+    if not fits_no_pattern(case, maker) or report_on(case).verdict is not :accepted { continue }
+
+    accepted += 1
+    case.item.date_code = ["*"]
+    expect report_on(case).verdict is :accepted
+  }
+
+  expect accepted >= 10
 }
 
 // Names the ways in which a case came out.
