@@ -4,7 +4,6 @@
 - **Should an item be held when its maker isn't in the book?** It is, even if no notice could match it. A misspelled maker would otherwise escape every recall.
 - **How do makers count weeks?** `<WW>` is the ISO week, and the year beside it is that week's year. For a maker who counts another way, dates can be a week out, so widen its notices' periods. If the maker prints the calendar year, the days around New Year can be a whole year out, and escape a recall: `2401` on December 30, 2024 is read as January 2024. The alternative is a second kind of week field.
 - **Should a notice be able to name a family of models?** It can't, so each has to be listed. `CR-1XX`, `CR-100/CR-110` and `CR-100 or CR-110` could each be one real model number, and are read as one, so a notice that's entered that way misses the items that it was meant for. A notice for CR-100 also misses CR-100W.
-- **Should a date code that fits no pattern hold an item, if the book has years with no pattern?** It doesn't, since it may be a real code from those years. With `<YY><WW>` used until 2019, the misread code `1860` is dated to 2020 or later, and escapes a recall of 2018.
 - **Should an item be refused if only a `?` that hides a dash could save it?** It is: `004?61` is refused under 000000 to 009999, though it could be 004-61. Otherwise hardly any worn serial would be refused.
 - **Should two items with one id, or makers whose names differ only in spacing, be errors?** Neither is. One id can get two verdicts, and an item from `Baby Nid` misses notices that were listed under `BabyNid`.
 
@@ -17,6 +16,7 @@
 6. A held item always comes with something to look for next, and nobody is sent to a character that was already read.
 7. An item is never accepted while only a serial of the wrong form keeps it out of an unresolved recall.
 8. The form of its serial never gets an item refused.
+9. A date code that fits no pattern never clears an item that would be held without a date code.
 
 ## Other rules
 - Serials run 0 to 9 and then A to Z, character by character. A range's ends must be the same length.
@@ -31,7 +31,8 @@
 - An item is within its age limit through its anniversary. One made on February 29 is over it on March 1.
 - No item was made after today, or before its maker's first year.
 - A date code can't rule out days for which the book has no pattern.
-- An item whose date code and `made` fit no day is held, unless it would be refused on every day of its maker's.
+- A date code that fits none of its maker's patterns, on any of that maker's days when they were used, rules out no day and has no more to tell. A worn code fits a pattern if any reading of it does.
+- An item's dates fit no day if `made` allows none of its maker's days, or if each that it allows has a pattern and the date code fits none. It's then held, unless it would be refused on every day of its maker's.
 - Without a listed maker, an item is held, or refused if `made` shows that it's too old. Its report lists every maker's notices that could fit.
 - The next marking is the one that could rule out the most lots, counting the age limit as one, and taking each `?` in a model or serial for a letter or digit. Ties go to model, serial, date code and kit, in that order. When the date code has no more to tell, a full date is asked for.
 - Within a label, the volunteer is sent to the first character that could settle something by itself, or else to a part that could once those before it are read.

@@ -35,7 +35,7 @@ A serial has a range's *form* if it's as long as the range's ends, with a digit 
 - `kinds` of equipment, each with a `name`, and `max_age_years` if it has a limit.
 - `makers`, each with a `name`, its `date_codes` and `notices`, and `since`, the first year in which it made anything. If you aren't sure of that, give an early year.
 - A notice has an `id`, a `hazard`, the `lots` that it recalls, and its `kits`, any one of which resolves it. A lot may be limited by `kind`, `models`, `serials` and a period `made`.
-- A date code has a `pattern`, and the period when it was `used` if that wasn't always.
+- A date code has a `pattern`, and the period when it was `used` if that wasn't always. A code that fits no pattern may be misread, so it isn't taken to be from the years that have none: it rules out no day.
 
 | In a pattern | Means |
 |-|-|
@@ -70,6 +70,7 @@ These are proved for every book and item, in the terms of src/promises.stet. The
 - An accepted item is under none of its maker's unresolved notices, and isn't past its age limit, however its unreadable characters are filled in. Its maker is in the book, and its dates fit at least one day.
 - An item isn't accepted while only a serial of the wrong form keeps it out of an unresolved notice.
 - A refused item is too old or under an unresolved notice, whichever letters and digits its labels hide. That leaves out a `?` that hides a dash in the model or serial, and a kit that wasn't entered.
+- If a date code fits no pattern, those hold for every day of the maker's that `made` allows.
 - A notice is reported as resolved only by a kit that the same notice names, and whose number was read in full on the item.
 - If an item's maker is in the book, its report has only that maker's notices, and has each unresolved one that the item could be under.
 - A held item comes with something to look for. If that's part of a label, it's a part of that label that wasn't read. The maker's name is asked for only if it's missing or unlisted, dates are questioned only if they fit no day, and a serial's form only if it's that of no range in some lot of the notice that's named.

@@ -164,8 +164,16 @@ pub fn Maker.could_print(self, label: Reading, day: Date) -> Bool {
   }
 
   prove label.allows(label.some_filling())
-  not @has_pattern_for(day)
-    or @date_codes.any(code => code.used.has(day) and label.could_be(code.pattern.encode(day)))
+  not @has_pattern_for(day) or @pattern_fits(label, day)
+}
+
+// Whether a pattern that was used on that day gives a code that the label could be.
+pub fn Maker.pattern_fits(self, label: Reading, day: Date) -> Bool {
+  claim result == any printed: List<Symbol> {
+    label.allows(printed) and promises.follows_a_pattern(printed, day, self)
+  }
+
+  @date_codes.any(code => code.used.has(day) and label.could_be(code.pattern.encode(day)))
 }
 
 pub fn Lot.listed_models(self) -> [Code] {

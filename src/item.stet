@@ -42,7 +42,10 @@ pub fn Item.dating(self, maker: Maker, today: Date) -> Dating {
   all_days = maker.days_until(today)
   days = all_days.filter(day => @made.has(day) and maker.could_print(@date_code, day))
   prove every truth: promises.Truth {
-    if promises.could_be_true(truth, self, maker, today) { days.has(truth.made) }
+    if promises.fits_but_for_code(truth, self, maker, today)
+        and promises.is_code_for(truth.date_code, truth.made, maker) {
+      days.has(truth.made)
+    }
   } by {
     prove all_days.has(truth.made)
     prove @made.has(truth.made) and maker.could_print(@date_code, truth.made)
@@ -50,5 +53,17 @@ pub fn Item.dating(self, maker: Maker, today: Date) -> Dating {
 
   if days.is_empty() { return Dating { days: all_days, has_conflict: true } }
   proof one_day_is_enough(self, maker, today, days[0])
-  Dating { days, has_conflict: false }
+
+  // A day that has a pattern was kept because the code fits it, which saves a second search.
+  fits_a_pattern = days.any(day => maker.has_pattern_for(day))
+    or all_days.any(day => maker.pattern_fits(@date_code, day))
+  prove if fits_a_pattern {
+    any day in all_days { maker.pattern_fits(@date_code, day) }
+  }
+
+  prove if fits_a_pattern { not promises.fits_no_pattern(self, maker, today) }
+  if fits_a_pattern { return Dating { days, has_conflict: false } }
+
+  // The code may be misread, so it mustn't pick out the days that have no pattern.
+  Dating { days: all_days.filter(day => @made.has(day)), has_conflict: false }
 }

@@ -27,7 +27,14 @@ pub type Look =
   | conflicting_dates          // The date code and any other date fit no day.
   | full_date                  // The date code has no more to tell.
 
-pub fn choose(maker: Maker, item: Item, days: [Date], young_days: [Date], open: [Notice]) -> Look {
+pub fn choose(
+  maker: Maker,
+  item: Item,
+  days: [Date],
+  young_days: [Date],
+  open: [Notice],
+  today: Date,
+) -> Look {
   proved require every notice in open { recalls.may_be_unresolved(item, days, notice) }
   proved require is_in_doubt(item, days, young_days, open)
   claim result is :worn(_) | :full_date and promises.points_at_wear(result, item)
@@ -58,7 +65,7 @@ pub fn choose(maker: Maker, item: Item, days: [Date], young_days: [Date], open: 
     :model => look_at(:model, item.model, model_column(item, lots))
     :serial => look_at(:serial, item.serial, serial_column(item, lots))
     :date_code => {
-      column = date_column(maker, item.date_code, days, doubts) else return :full_date
+      column = date_column(maker, item.date_code, days, doubts, today) else return :full_date
       :worn(Spot { marking: :date_code, label: item.date_code, column })
     }
     :kit => look_at(:kit, (kit else panic("it scored")).label, none)
@@ -234,30 +241,65 @@ fn kit_score(item: Item, label: Reading, days: [Date], open: [Notice]) -> Size {
 }
 
 // Returns where to look in a date code, unless it has no more to tell.
-fn date_column(maker: Maker, label: Reading, days: [Date], doubts: [Set<Date>]) -> Size? {
-  if label.telling_column(filled => code_settles(maker, filled, days, doubts)) is some(column) {
-    return column
+fn date_column(
+  maker: Maker,
+  label: Reading,
+  days: [Date],
+  doubts: [Set<Date>],
+  today: Date,
+) -> Size? {
+  if label.whole() is not none { return none }
+
+  // A real code from a day that's already ruled out leaves just the days that have no pattern. Such
+  // codes take long to list, so they're `known` only if that would settle something.
+  known = if settles(days.filter(day => not maker.has_pattern_for(day)), doubts) {
+    codes_for(maker, label, maker.days_until(today))
+  } else {
+    Set<Shape>()
   }
 
+  // If the label fits no pattern, nor does any reading of it, and trying them all would be slow.
+  if known.is_empty() and not days.any(day => maker.pattern_fits(label, day)) { return none }
+
+  column = label.telling_column(filled => code_settles(maker, filled, days, doubts, known))
+  if column is not none { return column }
+
+  telling = try telling_code(maker, label, days, doubts, known)
+  label.deciding_column(telling, filled => code_settles(maker, filled, days, doubts, known))
+}
+
+// Returns a code that the label could be, and that would settle something.
+fn telling_code(
+  maker: Maker,
+  label: Reading,
+  days: [Date],
+  doubts: [Set<Date>],
+  known: Set<Shape>,
+) -> List<Symbol>? {
   for doubt in doubts {
     inside = days.filter(day => doubt.has(day))
     outside = days.filter(day => not doubt.has(day))
-    telling = code_ruling_out(maker, label, inside, outside)
+    return code_ruling_out(maker, label, inside, outside)
       else code_ruling_out(maker, label, outside, inside)
       else continue
-    return label.deciding_column(telling, filled => code_settles(maker, filled, days, doubts))
   }
 
-  // A missing piece could make the code fit no pattern, which leaves the days that have none.
-  if settles(days.filter(day => not maker.has_pattern_for(day)), doubts) {
-    label.gap_column()
-  } else {
-    none
-  }
+  if known.is_empty() { return none }
+  code_outside(label, known, taken: codes_for(maker, label, days))
 }
 
-fn code_settles(maker: Maker, label: Reading, days: [Date], doubts: [Set<Date>]) -> Bool {
-  settles(days.filter(day => maker.could_print(label, day)), doubts)
+// A code that fits no pattern rules out nothing. So if it leaves only days that have none, it has
+// to be one of those that are `known`.
+fn code_settles(
+  maker: Maker,
+  label: Reading,
+  days: [Date],
+  doubts: [Set<Date>],
+  known: Set<Shape>,
+) -> Bool {
+  left = days.filter(day => maker.could_print(label, day))
+  settles(left, doubts)
+    and (left.any(day => maker.has_pattern_for(day)) or known.any(code => label.could_be(code)))
 }
 
 // Whether some doubt stands on all of the days that are left, or on none.
@@ -269,9 +311,11 @@ fn settles(left: [Date], doubts: [Set<Date>]) -> Bool {
 // Returns a code that the label could be, which is that of one of the `others` and none of `days`.
 fn code_ruling_out(maker: Maker, label: Reading, days: [Date], others: [Date]) -> List<Symbol>? {
   if not days.all(day => maker.has_pattern_for(day)) { return none }
+  code_outside(label, codes_for(maker, label, others), taken: codes_for(maker, label, days))
+}
 
-  taken = codes_for(maker, label, days)
-  for slots in codes_for(maker, label, others) {
+fn code_outside(label: Reading, codes: Set<Shape>, taken: Set<Shape>) -> List<Symbol>? {
+  for slots in codes {
     if taken.has(slots) { continue }
 
     // Two patterns may still give the same code, if one has a ? where the other doesn't.

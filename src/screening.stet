@@ -181,7 +181,7 @@ fn decide(maker: Maker, kind: Kind, item: Item, dating: Dating, today: Date) -> 
 
   if not days.is_empty() and is_surely_recalled(item, young_days, unresolved) { return :refused }
   if dating.has_conflict { return :held(:conflicting_dates) }
-  :held(next_look.choose(maker, item, days, young_days, unresolved))
+  :held(next_look.choose(maker, item, days, young_days, unresolved, today))
 }
 
 // Whether the item is under one of these notices, with no kit for it, whatever its labels hide.

@@ -186,8 +186,14 @@ test "a date code isn't asked for if every reading of it leaves the years that h
   )
   expect next_of(screen(partly_known, crib(`"maker": "M", "date_code": "210[38]"`), today))
     == "full_date"
+
+  // Anything in the missing piece would make the code fit no pattern, and so rule out nothing.
   expect next_of(screen(partly_known, crib(`"maker": "M", "date_code": "2103*"`), today))
-    == "date_code 2103>*"
+    == "full_date"
+
+  // 2203 would fit the pattern, and leave just the years that have none.
+  sold_in_2021 = crib(`"maker": "M", "date_code": "*03", "made": "2019 to 2021"`)
+  expect next_of(screen(partly_known, sold_in_2021, today)) == "date_code >*03"
 }
 
 test "a date code is asked for if only some codes could be from either of two patterns" {
