@@ -184,3 +184,24 @@ test "a mistyped serial matters only for the kind that's recalled" with scenario
     ) == CommandResult { stdout: "a: ACCEPTED\n  Made: 2024\n" }
   })
 }
+
+// Runs with some of the example book's text replaced.
+fn run_with_edit(before: Str, after: Str) -> CommandResult {
+  scenarios.write_file("edited", book_json.replace(before, after))
+  run_command("edited items --today 2027-01-08")
+}
+
+test "two models can't share an entry, though a label may have a slash or a space" with scenarios {
+  with_tool(() => {
+    for entry in ["CR-100/CR-110", "CR-100 or CR-110", "CR 100"] {
+      expect run_with_edit(`"CR-100"`, "\"{entry}\"") == bad_input(
+        `in the book: "makers[0].notices[0].lots[0].models[0]": can't have a slash or a space: `
+          + "list each model by itself, and write a dash for a real slash or space"
+      )
+    }
+
+    for model in ["CR 100", "cr/100"] {
+      expect run_on_crib(model).stdout.starts_with("a: REFUSED\n")
+    }
+  })
+}
