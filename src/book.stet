@@ -4,6 +4,7 @@ import time { Date }
 import unicode
 import ./code { Code, Symbol }
 import ./date_code { Pattern }
+import ./notation
 import ./period { Period }
 import ./promises
 import ./reading { Reading }
@@ -177,6 +178,9 @@ pub fn Maker.pattern_fits(self, label: Reading, day: Date) -> Bool {
 }
 
 pub fn Lot.listed_models(self) -> [Code] {
+  // No entry that a lot is matched by could be a list of several models.
+  claim every model in result { notation.is_unbroken(model.written) }
+
   if @models is some(models) { models } else { [] }
 }
 

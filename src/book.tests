@@ -51,6 +51,14 @@ test "dots or a dash can't stand for the rest of a number or a pattern" {
   ) fails json.Error { .. }
 }
 
+test "a lot's model is one number, with dashes or dots but nothing else inside it" {
+  pieces = ["", " ", "/", "-", ".", ",", "or"]
+  joint = "{pieces[each(0..7)]}{pieces[each(0..7)]}{pieces[each(0..7)]}"
+  lot = json.try_decode<Lot>("\{\"models\": [\" A1{joint}A2 \"]}")
+  if joint.replace("or", "") is "" | "-" | "." { expect lot is not none }
+  if " /,".bytes.any(byte => joint.has(byte)) { expect lot is none }
+}
+
 test "a misspelled field is refused" {
   expect book_with(`{"name": "Nid", "since": 2010, "notice": []}`) fails json.Error { .. }
 }

@@ -46,7 +46,7 @@ pub fn has_stray_punctuation(text: Str) -> Bool {
 }
 
 // Two codes are the same if their symbols are. The text is kept to show it as it was written.
-pub type Code { written: Text, pub readonly symbols: List<Symbol> }
+pub type Code { pub readonly written: Text, pub readonly symbols: List<Symbol> }
   claim @symbols == notation.symbols_in(@written)
   claim notation.is_well_punctuated(@written)
 

@@ -33,6 +33,16 @@ spec fn is_all_spaces(text: [u8], start: Int, end: Int) -> Bool {
   every at in max(start, 0)..min(end, text.size) { text[at] == ' ' }
 }
 
+// No slash or space parts two of its characters, as one would in a list of numbers.
+pub spec fn is_unbroken(text: [u8]) -> Bool {
+  every at in 0..text.size {
+    if text[at] is '/' | ' ' {
+      (every before in 0..at { not is_character(text[before]) })
+        or every after in at + 1..text.size { not is_character(text[after]) }
+    }
+  }
+}
+
 // A number that's written in full is all of its letters and digits, including any leading zeros.
 pub spec fn symbols_in(text: [u8]) -> List<Symbol> {
   last = text.last() else return []
