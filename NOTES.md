@@ -3,7 +3,6 @@
 ## Open questions
 - **Should an item be held when its maker isn't in the book?** It is, even if no notice could match it. A misspelled maker would otherwise escape every recall.
 - **How do makers count weeks?** `<WW>` is the ISO week, and the year beside it is that week's year. For a maker who counts another way, dates can be a week out, so widen its notices' periods. If the maker prints the calendar year, the days around New Year can be a whole year out, and escape a recall: `2401` on December 30, 2024 is read as January 2024. The alternative is a second kind of week field.
-- **Should a notice be able to name a family of models?** It can't, so each has to be listed. `CR-1XX`, `CR-100/CR-110` and `CR-100 or CR-110` could each be one real model number, and are read as one, so a notice that's entered that way misses the items that it was meant for. A notice for CR-100 also misses CR-100W.
 - **Should an item be refused if only a `?` that hides a dash could save it?** It is: `004?61` is refused under 000000 to 009999, though it could be 004-61. Otherwise hardly any worn serial would be refused.
 - **Should two items with one id, or makers whose names differ only in spacing, be errors?** Neither is. One id can get two verdicts, and an item from `Baby Nid` misses notices that were listed under `BabyNid`.
 
@@ -25,6 +24,7 @@
 - A `?` inside a label may also hide a dash or a space, so `CR?100` could be CR-100. That can stop an item from being accepted, but not from being refused on its model or serial.
 - Characters are taken as typed: O isn't 0. Write `[O0]` when unsure.
 - Labels, and the book's numbers and patterns, use only A to Z and digits. `12..56`, `12_456` and `1234-` are errors, since they may mean that a piece is missing.
+- Spaces before or after a lot's model don't count. Kit numbers and the ends of ranges may have slashes and spaces, as labels may.
 - Brackets stand for one character, so `[10-19]` is an error. Write `1[0-9]`. `[0-38]` looks the same, so write `[01238]`.
 - Any one of a notice's kits resolves it, but only once its number is read in full. A worn kit number that could be one of them stops that notice from refusing the item.
 - Several notices, or a notice and the age limit, can refuse an item together when none would alone.

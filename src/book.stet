@@ -30,8 +30,13 @@ pub type Years = Int where it >= 0
 
 pub data Kind { name: Name, max_age_years: Years? }
 
+// Read as one number, CR-100/CR-110 would recall neither model.
+pub type Model = Code
+  where it.is_unbroken(),
+    "can't have a slash or a space: list each model by itself, and write a dash for a real slash or space"
+
 // An empty list would recall nothing, where its writer probably meant everything.
-pub type Models = List<Code> where it.size > 0, "can't be empty: leave it out for every model"
+pub type Models = List<Model> where it.size > 0, "can't be empty: leave it out for every model"
 
 pub type Ranges = List<SerialRange>
   where it.size > 0, "can't be empty: leave it out for every serial"

@@ -75,6 +75,13 @@ pub Code is FromText {
   }
 }
 
+pub fn Code.is_unbroken(self) -> Bool {
+  claim if result { notation.is_unbroken(@written) }
+
+  inside = @written.trim()
+  not inside.has('/') and not inside.has(' ')
+}
+
 expect Code.read("cr-01.z")?.symbols == Code.read("CR 01Z")?.symbols
 expect Code.read("cr-01.z") is some(code) and spell(code.symbols) == "CR01Z"
 expect Code.read("007")?.symbols != Code.read("7")?.symbols
