@@ -205,3 +205,17 @@ test "two models can't share an entry, though a label may have a slash or a spac
     }
   })
 }
+
+test "a maker can't be listed again with other spacing" with scenarios {
+  with_tool(() => {
+    end = "\n  ]\n}"
+    for name in ["Wren Walk", "wren-walk"] {
+      expect run_with_edit(end, ", \{\"name\": \"{name}\", \"since\": 2008}{end}")
+        == bad_input("in the book: the maker Wrenwalk is listed again as {name}")
+    }
+
+    expect run_on(
+      `[{"id": "a", "kind": "carrier", "maker": "Wren Walk", "serial": "W0200"}]`
+    ).stdout.ends_with("  Next: check the maker's name, or add Wren Walk to the book\n")
+  })
+}
