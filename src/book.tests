@@ -27,6 +27,43 @@ test "a name can't be listed twice" {
   ) fails BookError.repeated_kind(_)
 }
 
+fn book_with_makers(first: Str, second: Str) -> Book {
+  book_with(
+    [first, "Elm", second].map(name => "\{\"name\": \"{name}\", \"since\": 2010}").join(",")
+  )
+}
+
+// The last three are a no-break space, a no-break hyphen and an en dash.
+table Filler | text: Str {
+  nothing    | ""
+  space      | " "
+  dash       | "-"
+  dot        | "."
+  several    | ". - "
+  hard_space | "\u{A0}"
+  hard_dash  | "\u{2011}"
+  en_dash    | "\u{2013}"
+}
+
+// What goes after each letter of a name, and whether that letter is a capital.
+type Spelling = [(Filler, Bool); 4]
+
+fn spelled(letters: [Str], spelling: Spelling) -> Text {
+  var name = ""
+  for at, (filler, is_capital) in spelling {
+    name += "{if is_capital { unicode.upper(letters[at]) } else { letters[at] }}{filler.text}"
+  }
+
+  name
+}
+
+test "two makers are listed only if their letters or digits differ" (a: Spelling, b: Spelling) {
+  first = spelled(["b", "é", "b", "2"], a)
+  expect book_with_makers(first, spelled(["b", "é", "b", "2"], b)) fails BookError(_)
+  expect book_with_makers(first, spelled(["b", "é", "b", "3"], b)).makers.size == 3
+  expect book_with_makers(first, spelled(["b", "ü", "b", "2"], b)).makers.size == 3
+}
+
 test "a notice that could never match is refused" {
   expect book_with_lot(`{"kind": "cot"}`) fails BookError.unlisted_kind(_, _)
   expect book_with_lot(
