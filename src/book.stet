@@ -26,6 +26,13 @@ pub Name is FromText {
   }
 }
 
+// The key without any of Unicode's spaces and dashes, or dots.
+fn Name.bare_key(self) -> List<Char> {
+  @key.chars.filter(letter => {
+    not letter.is_space() and letter != '.' and unicode.category(letter) is not :dash_punctuation
+  })
+}
+
 pub type Years = Int where it >= 0
 
 pub data Kind { name: Name, max_age_years: Years? }
@@ -76,6 +83,7 @@ pub type Book { pub readonly kinds: List<Kind>, pub readonly makers: List<Maker>
 pub type BookError =
   | repeated_kind(Name)
   | repeated_maker(Name)
+  | respelled_maker(first: Name, second: Name)
   | unlisted_kind(notice: Text, kind: Name)
   | before_maker(notice: Text, maker: Name)
 
@@ -84,6 +92,7 @@ pub BookError is Shown {
     match self {
       :repeated_kind(name) => "the kind {name} is listed twice"
       :repeated_maker(name) => "the maker {name} is listed twice"
+      :respelled_maker(first, second) => "the maker {first} is listed again as {second}"
       :unlisted_kind(notice, kind) => "notice {notice} names the kind {kind}, which isn't listed"
       :before_maker(notice, maker) => "notice {notice} has a date before {maker}'s first year"
     }
@@ -95,6 +104,7 @@ pub fn Book.new(take entries: Entries) -> Book {
   Entries { kinds, makers } = take entries
   if repeated(kinds.map(kind => kind.name)) is some(name) { fail BookError.repeated_kind(name) }
   if repeated(makers.map(maker => maker.name)) is some(name) { fail BookError.repeated_maker(name) }
+  check_spellings(makers)
 
   book = Book { kinds, makers }
   for maker in book.makers {
@@ -120,6 +130,16 @@ fn repeated(names: [Name]) -> Name? {
   }
 
   none
+}
+
+// An item would miss the notices that are under the other spelling of its maker's name.
+fn check_spellings(makers: [Maker]) {
+  var seen = Map<List<Char>, Name>()
+  for maker in makers {
+    key = maker.name.bare_key()
+    if seen.get(key) is some(first) { fail BookError.respelled_maker(first, maker.name) }
+    seen[key] = maker.name
+  }
 }
 
 fn Book.check_notice(self, maker: Maker, notice: Notice) {
