@@ -219,3 +219,22 @@ test "a maker can't be listed again with other spacing" with scenarios {
     ).stdout.ends_with("  Next: check the maker's name, or add Wren Walk to the book\n")
   })
 }
+
+// Screens carriers with these ids. The first is recalled, and the others aren't.
+fn run_on_ids(ids: [Str]) -> CommandResult {
+  items = List.filled_by(ids.size, at => {
+    "\{\"id\": \"{ids[at]}\", \"kind\": \"carrier\", \"maker\": \"Wrenwalk\", \"serial\": \"W042{at}\"}"
+  })
+
+  run_on("[{items.join(", ")}]")
+}
+
+test "two items can't have the same id" with scenarios {
+  with_tool(() => {
+    expect run_on_ids(["oak crib", "oak crib"])
+      == bad_input("in the items: the id oak crib is listed twice")
+
+    both = run_on_ids(["oak crib", "oak crib 2"]).stdout
+    expect both.contains("oak crib: REFUSED\n") and both.contains("oak crib 2: ACCEPTED\n")
+  })
+}
