@@ -238,3 +238,19 @@ test "two items can't have the same id" with scenarios {
     expect both.contains("oak crib: REFUSED\n") and both.contains("oak crib 2: ACCEPTED\n")
   })
 }
+
+test "each id gets just one verdict, or else nothing is screened" with scenarios {
+  with_tool(() => {
+    names = ["a", "A", "a b"]
+    ids = [names[each(0..3)], names[each(0..3)], names[each(0..3)]]
+    result = run_on_ids(ids)
+    if ids[0] != ids[1] and ids[0] != ids[2] and ids[1] != ids[2] {
+      expect ids.all(id => result.stdout.lines().count(line => line.starts_with("{id}: ")) == 1)
+    } else {
+      expect ids.any(id => {
+        ids.count(other => other == id) > 1
+          and result == bad_input("in the items: the id {id} is listed twice")
+      })
+    }
+  })
+}
