@@ -4,7 +4,6 @@
 - **Should an item be held when its maker isn't in the book?** It is, even if no notice could match it. A misspelled maker would otherwise escape every recall.
 - **How do makers count weeks?** `<WW>` is the ISO week, and the year beside it is that week's year. For a maker who counts another way, dates can be a week out, so widen its notices' periods. If the maker prints the calendar year, the days around New Year can be a whole year out, and escape a recall: `2401` on December 30, 2024 is read as January 2024. The alternative is a second kind of week field.
 - **Should an item be refused if only a `?` that hides a dash could save it?** It is: `004?61` is refused under 000000 to 009999, though it could be 004-61. Otherwise hardly any worn serial would be refused.
-- **Should two items with one id be an error?** They aren't, so one id can get two verdicts.
 
 ## Rules that must always hold
 1. An item is never accepted while its unreadable characters could put it inside an unresolved recall.
@@ -37,5 +36,6 @@
 - The next marking is the one that could rule out the most lots, counting the age limit as one, and taking each `?` in a model or serial for a letter or digit. Ties go to model, serial, date code and kit, in that order. When the date code has no more to tell, a full date is asked for.
 - Within a label, the volunteer is sent to the first character that could settle something by itself, or else to a part that could once those before it are read.
 - Names of makers and kinds ignore case, and can't be listed twice. Nor can two makers whose names differ only in case, spaces, dashes or dots, which includes no-break spaces and long dashes. An item's maker still has to be spaced and punctuated as in the book.
+- Ids are compared exactly, so `a` and `A` are two items. A repeated id is an error, and then nothing is screened.
 - An unlisted kind, an unknown field, or a notice dated before its maker's first year is an error, and then nothing is screened.
 - A report lists up to four possible periods, and sums up any more.

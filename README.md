@@ -18,7 +18,7 @@ That prints [example/report.txt](example/report.txt), which has entries like thi
 Without `--today` it uses the local date, and `-` reads the items from standard input. It exits with 0 if every item is accepted, 1 if any is held or refused, 2 for bad input, and 3 if output was lost. The example's makers and notices are made up. **It knows only the notices that you enter.**
 
 ## Items
-[example/items.json](example/items.json) is a list of them. Each has an `id` and a `kind`, and whatever is known of `maker`, `model`, `serial`, `date_code`, `made` and `kits`. Write a model, serial, date code or kit number like this, and leave out one that's gone altogether, since a word such as `unknown` would be taken for the number:
+[example/items.json](example/items.json) is a list of them. Each has an `id` that no other has, a `kind`, and whatever is known of `maker`, `model`, `serial`, `date_code`, `made` and `kits`. Write a model, serial, date code or kit number like this, and leave out one that's gone altogether, since a word such as `unknown` would be taken for the number:
 
 | Write | For |
 |-|-|
@@ -64,7 +64,7 @@ pub fn may_pass_on(book_json: Str, item_json: Str, today: Date) -> Bool {
 }
 ```
 
-A `Report` also has the possible dates, the item's age, and each notice that it could be under, with the models, serials and dates that remain. `wording.describe` puts it into words.
+A `Report` also has the possible dates, the item's age, and each notice that it could be under, with the models, serials and dates that remain. `wording.describe` puts it into words. `screen` sees one item at a time, so check a list with `item.repeated_id`.
 
 ## What's proved, and what's tested
 These are proved for every book and item, in the terms of src/promises.stet. They take the book and the entry to be right.
@@ -91,6 +91,7 @@ These are only tested:
 - That a serial's form is questioned only where nothing else holds or clears the item, and that the first such lot is named.
 - That a report lists no needless notice, whether it says "Recalled" or "May be recalled", the age and the models, serials and dates that it gives, and which notices it lists when the maker is unknown.
 - That the next thing to look for is the most useful one, that the character that's pointed at could make a difference, and when a full date is asked for.
+- That the command refuses a repeated id.
 - The printed report, and the exit code.
 
 src/reports.tests compares whole reports with a model that tries every day and every way of filling in the labels. Its books have two makers and two kinds and use every field, with models and serials of up to four characters.

@@ -23,6 +23,22 @@ pub data Item {
 
 pub Item is Json
 
+// Returns an id that two of the items have. Their verdicts couldn't be told apart.
+pub fn repeated_id(items: [Item]) -> Text? {
+  claim if result is none {
+    every at in 0..items.size {
+      every other in 0..at { items[other].id != items[at].id }
+    }
+  }
+
+  var seen = Set<Text>()
+  for item in items {
+    if not seen.add(item.id) { return item.id }
+  }
+
+  none
+}
+
 // The days on which an item could have been made, in order. If its dates fit no day, something was
 // misread, so `has_conflict` is set and every day of the maker's is kept.
 pub data Dating { days: List<Date>, has_conflict: Bool }

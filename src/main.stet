@@ -9,7 +9,7 @@ import system
 import time { Date }
 import zone
 import ./book { Book }
-import ./item { Item }
+import ./item { Item, repeated_id }
 import ./screening
 import ./wording
 
@@ -41,6 +41,10 @@ fn run(options: Options) -> Outcome {
     io.reader_or_stdin(options.items.path()).read_all()
   ) catch e {
     fail BadInput { message: "in the items: {e}" }
+  }
+
+  if repeated_id(items) is some(id) {
+    fail BadInput { message: "in the items: the id {id} is listed twice" }
   }
 
   today = options.today else local_today()

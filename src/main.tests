@@ -34,7 +34,7 @@ test "it exits with 0 when everything is accepted" with scenarios {
 test "it exits with 1 if any one item is held or refused" with scenarios {
   with_tool(() => {
     fine = `{"id": "a", "kind": "carrier", "maker": "Wrenwalk", "serial": "W0421"}`
-    other = fine.replace("W0421", each("W042?", "W0420"))
+    other = fine.replace(`"a"`, `"b"`).replace("W0421", each("W042?", "W0420"))
     expect run_on(each("[{other}, {fine}]", "[{fine}, {other}]")).exit_code == 1
   })
 }
