@@ -1,9 +1,8 @@
 # Notes
 
 ## Open questions
-- **Should an item be held when its maker isn't in the book?** It is, even if no notice could match it. A misspelled maker would otherwise escape every recall.
-- **How do makers count weeks?** `<WW>` is the ISO week, and the year beside it is that week's year. For a maker who counts another way, dates can be a week out, so widen its notices' periods. If the maker prints the calendar year, the days around New Year can be a whole year out, and escape a recall: `2401` on December 30, 2024 is read as January 2024. The alternative is a second kind of week field.
-- **Should an item be refused if only a `?` that hides a dash could save it?** It is: `004?61` is refused under 000000 to 009999, though it could be 004-61. Otherwise hardly any worn serial would be refused.
+- **Should a worn date code hold an item if only some of its readings fit no pattern?** It doesn't. With `<YY><WW>` used until 2019 and 2018 recalled, `19[16]0` is accepted like `1910`, though `1960` is held. Otherwise hardly any worn code would rule out a day.
+- **Should a date code hold an item if it fits a pattern only on days that `made` rules out?** It doesn't, where `made` allows years with no pattern. In that same book, `1710` with `made` `from 2018` is dated to 2020 or later, and accepted, though it could be a misread `1810`.
 
 ## Rules that must always hold
 1. An item is never accepted while its unreadable characters could put it inside an unresolved recall.
@@ -20,7 +19,7 @@
 - Serials run 0 to 9 and then A to Z, character by character. A range's ends must be the same length.
 - A serial's form is questioned only if the item would otherwise be accepted. The report names the first such lot in the book by its first range, as it's written there, and doesn't list that notice as one that may apply. A kit that was read in full ends the question, and a worn one doesn't.
 - A `?` may be a letter, so `01??` is held against 0100 to 0199, and `01[0-9][0-9]` is refused.
-- A `?` inside a label may also hide a dash or a space, so `CR?100` could be CR-100. That can stop an item from being accepted, but not from being refused on its model or serial.
+- A `?` inside a label may also hide a dash or a space, so `CR?100` could be CR-100. That can stop an item from being accepted, but not from being refused on its model or serial: `004?61` is refused under 000000 to 009999, though it could be 004-61.
 - Characters are taken as typed: O isn't 0. Write `[O0]` when unsure.
 - Labels, and the book's numbers and patterns, use only A to Z and digits. `12..56`, `12_456` and `1234-` are errors, since they may mean that a piece is missing.
 - Spaces before or after a lot's model don't count. Kit numbers and the ends of ranges may have slashes and spaces, as labels may.
@@ -28,11 +27,12 @@
 - Any one of a notice's kits resolves it, but only once its number is read in full. A worn kit number that could be one of them stops that notice from refusing the item.
 - Several notices, or a notice and the age limit, can refuse an item together when none would alone.
 - An item is within its age limit through its anniversary. One made on February 29 is over it on March 1.
+- Weeks are ISO weeks for every maker, and the year beside a week is that week's year.
 - No item was made after today, or before its maker's first year.
 - A date code can't rule out days for which the book has no pattern.
 - A date code that fits none of its maker's patterns, on any of that maker's days when they were used, rules out no day and has no more to tell. A worn code fits a pattern if any reading of it does.
 - An item's dates fit no day if `made` allows none of its maker's days, or if each that it allows has a pattern and the date code fits none. It's then held, unless it would be refused on every day of its maker's.
-- Without a listed maker, an item is held, or refused if `made` shows that it's too old. Its report lists every maker's notices that could fit.
+- Without a listed maker, an item is held even if no notice could match it, or refused if `made` shows that it's too old. Its report lists every maker's notices that could fit.
 - The next marking is the one that could rule out the most lots, counting the age limit as one, and taking each `?` in a model or serial for a letter or digit. Ties go to model, serial, date code and kit, in that order. When the date code has no more to tell, a full date is asked for.
 - Within a label, the volunteer is sent to the first character that could settle something by itself, or else to a part that could once those before it are read.
 - Names of makers and kinds ignore case, and can't be listed twice. Nor can two makers whose names differ only in case, spaces, dashes or dots, which includes no-break spaces and long dashes. An item's maker still has to be spaced and punctuated as in the book.

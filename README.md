@@ -48,6 +48,8 @@ A serial has a range's *form* if it's as long as the range's ends, with a digit 
 
 Write out every letter of a list, with nothing between them. `<Y2010:A-E>` is an error.
 
+Weeks are always ISO weeks, which start on Monday, and the year beside one is the year of its Thursday. For a maker who counts another way, dates can be a week out, so widen its notices' periods by a week at each end, and check by hand an item that's near its age limit. If the maker prints the calendar year, the days around New Year can be a whole year out, and escape a recall: `2401` on December 30, 2024 is read as January 2024. Check such a maker's first and last weeks by hand.
+
 ## As a library
 Only src/main.stet reads files or the clock. From another file in src/:
 
