@@ -1,5 +1,5 @@
 #!/usr/bin/env python3
-# Screens 300 donations against far more notices than a group would enter: 50 makers with 40
+# Screens 350 donations against far more notices than a group would enter: 50 makers with 40
 # notices each. Every verdict is known from how its item was made up.
 import json
 import os
@@ -35,9 +35,17 @@ for i in range(300):
         ("HELD", {"serial": f"{n:04}1?2???"}),
         ("HELD", {"model": "*", "serial": "*1*?*", "date_code": "*"}),
         ("HELD", {"maker": None}),
-    ][i % 6]
+        ("HELD", {"serial": f"{n:04}11234"}),
+    ][i % 7]
     items.append(item | changes)
     expected.append(verdict)
+
+# This maker's first years have no pattern, and each of its items has a worn code that fits none.
+early = {"name": "Early", "since": 1950, "date_codes": [{"pattern": "<YY><DDD>", "used": "from 1960"}]}
+makers.append(early)
+for i in range(300, 350):
+    items.append({"id": f"i{i}", "kind": "crib", "maker": "Early", "date_code": "X????"})
+    expected.append("HELD")
 
 with open("book.json", "w") as file:
     json.dump({"kinds": [{"name": "crib", "max_age_years": 10}], "makers": makers}, file)
