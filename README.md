@@ -73,7 +73,7 @@ These are proved for every book and item, in the terms of src/promises.stet. The
 - An accepted item is under none of its maker's unresolved notices, and isn't past its age limit, however its unreadable characters are filled in. Its maker is in the book, and its dates fit at least one day.
 - An item isn't accepted while only a serial of the wrong form keeps it out of an unresolved notice.
 - A refused item is too old or under an unresolved notice, whichever letters and digits its labels hide. That leaves out a `?` that hides a dash in the model or serial, and a kit that wasn't entered.
-- If a date code fits no pattern, those hold for every day of the maker's that `made` allows.
+- If a date code fits no pattern, the three rules above hold for every day of the maker's that `made` allows.
 - A notice is reported as resolved only by a kit that the same notice names, and whose number was read in full on the item.
 - If an item's maker is in the book, its report has only that maker's notices, and has each unresolved one that the item could be under.
 - A held item comes with something to look for. If that's part of a label, it's a part of that label that wasn't read. The maker's name is asked for only if it's missing or unlisted, dates are questioned only if they fit no day, and a serial's form only if it's that of no range in some lot of the notice that's named.
@@ -83,11 +83,11 @@ These are proved for every book and item, in the terms of src/promises.stet. The
 These are proved of what people type, in the terms of src/notation.stet:
 - A label, number or period that's read without an error means just what this page says.
 - In a label, number or pattern, a dash, dot or slash is skipped only where it joins two things, so `12..56` and `CR-` are errors.
-- A lot's model has no slash or space between its characters.
+- The check that's made on each of a lot's models lets through no slash or space between its characters.
 - A pattern gives each day the code that the table above says, including ISO weeks.
 
 These are only tested:
-- Reading the JSON files, with their defaults, and matching the names of makers and kinds. The proofs start from the text of each field.
+- Reading the JSON files, with their defaults, and matching the names of makers and kinds, including two spellings of one maker. The proofs start from the text of each field.
 - That well-formed labels, periods and patterns are read, and that other malformed ones, and most mistakes in the book, are errors.
 - That a safe item is accepted and a surely unsafe one is refused, where the proofs would let either be held, and that a fitted kit is always credited.
 - That a serial's form is questioned only where nothing else holds or clears the item, and that the first such lot is named.
