@@ -36,7 +36,7 @@ A serial has a range's *form* if it's as long as the range's ends, with a digit 
 - `makers`, each with a `name`, its `date_codes` and `notices`, and `since`, the first year in which it made anything. If you aren't sure of that, give an early year. Two names that differ only in case, spaces, dashes or dots are an error.
 - A notice has an `id`, a `hazard`, the `lots` that it recalls, and its `kits`, any one of which resolves it. A lot may be limited by `kind`, `models`, `serials` and a period `made`.
 - List each model by itself. A slash or a space inside one is an error, so write a dash for a real one. There's no way to name a family: `CR-1XX` is read as one model and misses CR-100, and a notice for CR-100 misses CR-100W.
-- A date code has a `pattern`, and the period when it was `used` if that wasn't always. A code that fits no pattern may be misread, so it isn't taken to be from the years that have none: it rules out no day.
+- A date code has a `pattern`, and the period when it was `used` if that wasn't always. A code that fits no pattern may be misread, so it isn't taken to be from the years that have none: it rules out no day. A misread code that still fits a pattern may go unnoticed.
 
 | In a pattern | Means |
 |-|-|

@@ -241,6 +241,11 @@ test "a date code that fits a pattern still rules out that pattern's other days"
   expect report_with_old_pattern(`"date_code": "1710", "made": "from 2018"`).verdict is :accepted
 }
 
+test "a worn date code fits a pattern if any reading of it does" {
+  expect report_with_old_pattern(`"date_code": "19[16]0"`).verdict is :accepted
+  expect report_with_old_pattern(`"date_code": "1960"`).verdict is :held(_)
+}
+
 test "a date code that fits no pattern can't get an item refused for its age" {
   from_2010 = Book.from_json(
     `{"kinds": [{"name": "crib", "max_age_years": 10}], "makers": [{"name": "M", "since": 2005, `
