@@ -1,4 +1,4 @@
-// The group's book: its age limits, and each maker's date codes and recall notices.
+// The group's book: its age limits, and each maker's date codes, models and recall notices.
 import json { Json }
 import time { Date }
 import unicode
@@ -59,11 +59,21 @@ pub data Notice { id: Text, hazard: Text, lots: Lots, kits: List<Code> = [] }
 
 pub data DateCode { pattern: Pattern, used: Period = period.always }
 
+// One of a maker's models. Without a `kind`, it could be of any.
+pub data ListedModel {
+  name: Model,
+  kind: Name? = none,
+  made: Period = period.always,
+  serials_like: List<Code> = [],  // Real serials, which show the forms that this model's have.
+}
+
 pub data Maker {
   name: Name,
   since: time.Year,  // The maker made nothing before this year.
   date_codes: List<DateCode> = [],
   notices: List<Notice> = [],
+  models: List<ListedModel>? = none,
+  models_complete: Bool = false,  // The maker made no model that isn't listed.
 }
 
 pub data Entries { kinds: List<Kind>, makers: List<Maker> }
@@ -86,6 +96,13 @@ pub type BookError =
   | respelled_maker(first: Name, second: Name)
   | unlisted_kind(notice: Text, kind: Name)
   | before_maker(notice: Text, maker: Name)
+  | no_models(maker: Name)
+  | repeated_model(model: Code, maker: Name)
+  | model_of_unlisted_kind(model: Code, kind: Name)
+  | model_before_maker(model: Code, maker: Name)
+  | model_outside_lot(notice: Text, model: Code)
+  | unlisted_model(notice: Text, model: Code, maker: Name)
+  | lot_without_models(notice: Text, maker: Name)
 
 pub BookError is Shown {
   fn text(self) -> Text {
@@ -95,6 +112,18 @@ pub BookError is Shown {
       :respelled_maker(first, second) => "the maker {first} is listed again as {second}"
       :unlisted_kind(notice, kind) => "notice {notice} names the kind {kind}, which isn't listed"
       :before_maker(notice, maker) => "notice {notice} has a date before {maker}'s first year"
+      :no_models(maker) =>
+        "{maker} lists no models: list some, or leave out models and models_complete"
+      :repeated_model(model, maker) => "{maker}'s model {model} is listed twice"
+      :model_of_unlisted_kind(model, kind) =>
+        "model {model} is of the kind {kind}, which isn't listed"
+      :model_before_maker(model, maker) => "model {model} has a date before {maker}'s first year"
+      :model_outside_lot(notice, model) =>
+        "notice {notice} names the model {model}, whose kind or period keeps it out of that lot"
+      :unlisted_model(notice, model, maker) =>
+        "notice {notice} names the model {model}, which isn't in {maker}'s complete list"
+      :lot_without_models(notice, maker) =>
+        "notice {notice} has a lot that no model in {maker}'s complete list could be in"
     }
   }
 }
@@ -105,9 +134,15 @@ pub fn Book.new(take entries: Entries) -> Book {
   if repeated(kinds.map(kind => kind.name)) is some(name) { fail BookError.repeated_kind(name) }
   if repeated(makers.map(maker => maker.name)) is some(name) { fail BookError.repeated_maker(name) }
   check_spellings(makers)
+  for maker in makers {
+    if repeated_model(maker.listed_models()) is some(model) {
+      fail BookError.repeated_model(model, maker.name)
+    }
+  }
 
   book = Book { kinds, makers }
   for maker in book.makers {
+    book.check_models(maker)
     for notice in maker.notices { book.check_notice(maker, notice) }
   }
 
@@ -132,6 +167,15 @@ fn repeated(names: [Name]) -> Name? {
   none
 }
 
+fn repeated_model(models: [ListedModel]) -> Code? {
+  var seen = Set<List<Symbol>>()
+  for model in models {
+    if not seen.add(model.name.symbols) { return model.name }
+  }
+
+  none
+}
+
 // An item would miss the notices that are under the other spelling of its maker's name.
 fn check_spellings(makers: [Maker]) {
   var seen = Map<List<Char>, Name>()
@@ -142,14 +186,49 @@ fn check_spellings(makers: [Maker]) {
   }
 }
 
+fn Book.check_models(self, maker: Maker) {
+  if (maker.models is not none or maker.models_complete) and maker.listed_models().is_empty() {
+    fail BookError.no_models(maker.name)
+  }
+
+  for model in maker.listed_models() {
+    if model.kind is some(kind) and @kind(kind) is none {
+      fail BookError.model_of_unlisted_kind(model.name, kind)
+    }
+
+    if maker.began_after(model.made) { fail BookError.model_before_maker(model.name, maker.name) }
+  }
+}
+
 fn Book.check_notice(self, maker: Maker, notice: Notice) {
   for lot in notice.lots {
     if lot.kind is some(kind) and @kind(kind) is none {
       fail BookError.unlisted_kind(notice.id, kind)
     }
 
-    first_named = if lot.made.first == period.always.first { lot.made.last } else { lot.made.first }
-    if first_named.year < maker.since { fail BookError.before_maker(notice.id, maker.name) }
+    if maker.began_after(lot.made) { fail BookError.before_maker(notice.id, maker.name) }
+    maker.check_models_of(lot, notice.id)
+  }
+}
+
+// Whether a date that's written in the period is before the maker's first year.
+fn Maker.began_after(self, made: Period) -> Bool {
+  first_named = if made.first == period.always.first { made.last } else { made.first }
+  first_named.year < @since
+}
+
+// A lot that the maker's list contradicts would miss the items that it's meant to recall.
+fn Maker.check_models_of(self, lot: Lot, notice: Text) {
+  for name in lot.listed_models() {
+    if @listed_models().first_where(model => model.name.symbols == name.symbols) is some(model) {
+      if not lot.could_hold(model) { fail BookError.model_outside_lot(notice, name) }
+    } else if @models_complete {
+      fail BookError.unlisted_model(notice, name, @name)
+    }
+  }
+
+  if @models_complete and not @listed_models().any(model => lot.could_hold(model)) {
+    fail BookError.lot_without_models(notice, @name)
   }
 }
 
@@ -168,6 +247,14 @@ pub fn Kind.is_too_old(self, made: Date, today: Date) -> Bool {
   limit = @max_age_years else return false
   years = today.year - made.year
   years > limit or (years == limit and (today.month, today.day) > (made.month, made.day))
+}
+
+pub fn Maker.listed_models(self) -> [ListedModel] {
+  if @models is some(models) { models } else { [] }
+}
+
+pub fn ListedModel.may_be_of(self, kind: Name) -> Bool {
+  @kind is not some(own) or own.key == kind.key
 }
 
 pub fn Maker.days_until(self, today: Date) -> List<Date> {
@@ -207,6 +294,11 @@ pub fn Lot.listed_models(self) -> [Code] {
   claim every model in result { notation.is_unbroken(model.written) }
 
   if @models is some(models) { models } else { [] }
+}
+
+// Whether the model's kind and period fit the lot's.
+fn Lot.could_hold(self, model: ListedModel) -> Bool {
+  (@kind is not some(kind) or model.may_be_of(kind)) and @made.shared_with(model.made) is not none
 }
 
 pub fn Lot.listed_serials(self) -> [SerialRange] {

@@ -96,6 +96,36 @@ test "a lot's model is one number, with dashes or dots but nothing else inside i
   if " /,".bytes.any(byte => joint.has(byte)) { expect lot is none }
 }
 
+fn book_with_list(models: Str, lot: Str = "\{}") -> Book {
+  book_with(
+    `{"name": "Nid", "since": 2010, "models_complete": true, "models": [`
+      + models
+      + `], "notices": [{"id": "N1", "hazard": "", "lots": [`
+      + lot
+      + "]}]}"
+  )
+}
+
+test "a listed model is named as in a lot, and its samples are read in full" {
+  expect book_with_list(
+    each(`{"name": "A 1"}`, `{"name": "A*"}`, `{"name": "A", "serials_like": ["12?"]}`, "\{}")
+  ) fails json.Error { .. }
+  expect book_with_list(
+    `{"name": "a.1"}, {"name": "B"}, {"name": "A-1"}`
+  ) fails BookError.repeated_model(_, _)
+  expect book_with_list(`{"name": "A", "made": "until 2009"}`) fails BookError.model_before_maker(
+    _, _,
+  )
+  expect book_with_list(`{"name": "A", "made": "until 2010", "serials_like": []}`).makers.size == 1
+}
+
+test "one day that a lot shares with a model is enough" {
+  model = `{"name": "A-1", "made": "until 2020-06-30"}`
+  named = each(`"models": ["a1"], `, `"kind": "Crib", `)
+  expect book_with_list(model, "\{{named}\"made\": \"from 2020-06-30\"}").makers.size == 1
+  expect book_with_list(model, "\{{named}\"made\": \"from 2020-07\"}") fails BookError(_)
+}
+
 test "a misspelled field is refused" {
   expect book_with(`{"name": "Nid", "since": 2010, "notice": []}`) fails json.Error { .. }
 }

@@ -26,3 +26,32 @@ pub fn crib(fields: Str) -> Item {
 const example_json: [u8] = embed "../example/book.json"
 
 pub fn example_book() -> Book { Book.from_json(example_json) }
+
+pub const nidovia_models = """
+  "models": [
+    \{"name": "CR-50", "kind": "crib", "made": "2005 to 2014"},
+    \{"name": "CR-100", "kind": "crib", "made": "2015 to 2021", "serials_like": ["N1234567"]},
+    \{"name": "CR-110", "kind": "crib", "made": "from 2021"},
+    \{"name": "CR-200", "kind": "crib", "made": "from 2019"},
+    \{"name": "ST-10", "kind": "stroller", "made": "from 2020"}
+  ]
+  """
+
+const wrenwalk_models = """
+  "models": [
+    \{"name": "Lark", "kind": "stroller", "made": "2008 to 2014"},
+    \{"name": "Lark-2", "kind": "stroller", "made": "from 2020"},
+    \{"name": "Nest", "kind": "carrier", "serials_like": ["24W00123"]}
+  ]
+  """
+
+// The example's book with a list for each maker. Those of the makers in `complete` are marked so.
+pub fn json_with_lists(complete: [Str] = ["Nidovia"]) -> Text {
+  var text = example_json.utf8_lossy()
+  for (maker, models) in [("Nidovia", nidovia_models), ("Wrenwalk", wrenwalk_models)] {
+    mark = if complete.has(maker) { `"models_complete": true, ` } else { "" }
+    text = text.replace("\"{maker}\",", "\"{maker}\", {mark}{models},")
+  }
+
+  text
+}

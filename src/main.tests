@@ -1,5 +1,6 @@
 // These tests run the real main on a simulated machine.
 import server/scenarios { CommandResult, run_command }
+import ./helpers { json_with_lists, nidovia_models }
 
 const book_json: [u8] = embed "../example/book.json"
 const items_json: [u8] = embed "../example/items.json"
@@ -251,6 +252,78 @@ test "each id gets just one verdict, or else nothing is screened" with scenarios
         ids.count(other => other == id) > 1
           and result == bad_input("in the items: the id {id} is listed twice")
       })
+    }
+  })
+}
+
+const lot_of_23_017 = `{"models": ["CR-110"], "made": "2022-03 to 2022-08"}`
+
+fn run_with_book(text: Str) -> CommandResult {
+  scenarios.write_file("edited", text)
+  run_command("edited items --today 2027-01-08")
+}
+
+fn expect_book_error(before: Str, after: Str, message: Str) {
+  expect run_with_book(json_with_lists().replace(before, after))
+    == bad_input("in the book: {message}")
+}
+
+test "a mistake in a list of models is named, and nothing is screened" with scenarios {
+  with_tool(() => {
+    expect_book_error(
+      `"from 2020"}` + "\n]",
+      `"from 2020"}, {"name": "cr100"}]`,
+      "Nidovia's model cr100 is listed twice",
+    )
+    expect_book_error(
+      `"ST-10", "kind": "stroller"`,
+      `"ST-10", "kind": "swing"`,
+      "model ST-10 is of the kind swing, which isn't listed",
+    )
+    expect_book_error(
+      "2005 to 2014",
+      "2001 to 2014",
+      "model CR-50 has a date before Nidovia's first year",
+    )
+
+    no_models = "Nidovia lists no models: list some, or leave out models and models_complete"
+    expect_book_error(nidovia_models, `"models": []`, no_models)
+    expect_book_error(`"models_complete": true, ` + nidovia_models, `"models": []`, no_models)
+    expect_book_error("{nidovia_models},", "", no_models)
+  })
+}
+
+test "a lot can't name a model that could never be in it" with scenarios {
+  with_tool(() => {
+    text = json_with_lists(complete: if each(true, false) { ["Nidovia"] } else { [] })
+    later = text.replace("from 2021", "from 2023")
+    of_other_kind = text
+      .replace(`"CR-110", "kind": "crib"`, `"CR-110", "kind": "stroller"`)
+      .replace(lot_of_23_017, `{"kind": "crib", ` + lot_of_23_017[1..])
+    expect run_with_book(each(later, of_other_kind)) == bad_input(
+      "in the book: notice 23-017 names the model CR-110, "
+        + "whose kind or period keeps it out of that lot"
+    )
+  })
+}
+
+test "a lot has to fit a listed model only if the list is complete" with scenarios {
+  with_tool(() => {
+    family = (`["CR-100", "CR-110"]`, `["CR-1XX"]`)
+    carriers = (lot_of_23_017, `{"kind": "carrier"}`)
+    expect_book_error(
+      family.0,
+      family.1,
+      "notice 21-104 names the model CR-1XX, which isn't in Nidovia's complete list",
+    )
+    expect_book_error(
+      carriers.0,
+      carriers.1,
+      "notice 23-017 has a lot that no model in Nidovia's complete list could be in",
+    )
+
+    for (before, after) in [family, carriers] {
+      expect run_with_book(json_with_lists(complete: []).replace(before, after)).exit_code == 1
     }
   })
 }

@@ -15,6 +15,11 @@ pub fn Period.has(self, day: Date) -> Bool {
   @first.day_number() <= day.day_number() <= @last.day_number()
 }
 
+// Returns the days that both periods have, unless there are none.
+pub fn Period.shared_with(self, other: Period) -> Period? {
+  between(max(@first, other.first), min(@last, other.last))
+}
+
 pub Period is FromText {
   misfit = "must be a period, such as 2021, 2021-03, 2019 to 2021-03-15, from 2019 or until 2021"
 

@@ -29,3 +29,10 @@ test "days in a row become one period" {
   days = ["2020-12-31", "2021-01-01", "2021-01-03"].map(text => day_of(text))
   expect runs(days) == [period_of("2020-12-31 to 2021-01-01"), period_of("2021-01-03")]
 }
+
+test "two periods share the days that both have" {
+  early = period_of("2019 to 2021-03-15")
+  expect early.shared_with(period_of("from 2021-03-15")) == period_of("2021-03-15")
+  expect early.shared_with(period_of("from 2021-03-16")) is none
+  expect always.shared_with(early) == early
+}
