@@ -341,6 +341,20 @@ pub fn Reading.first_filling(self, gap_size: Size) -> List<Symbol> {
   filling
 }
 
+// Returns every code that the label could be. There are 37 times as many for each `?` inside it.
+pub fn Reading.fillings(self) -> List<List<Symbol>> {
+  require not @marks.has(:gap)
+
+  var starts: List<List<Symbol>> = [[]]
+  for mark in @marks {
+    choices = if mark is :one_of(listed) { copy listed } else { every_symbol() }
+    longer = starts.flat_map(start => choices.map(symbol => start + [symbol]))
+    starts = if mark is :smudge { longer + starts } else { longer }
+  }
+
+  starts
+}
+
 // Returns the reading that takes each `?` for a letter or a digit, and never for a separator.
 pub fn Reading.at_face_value(self) -> Reading {
   claim every symbols: List<Symbol> {

@@ -60,6 +60,13 @@ test "only a label with nothing worn is whole" {
   expect reading_of(each("K?2", "K1?", "K[12]", "K12*")).whole() is none
 }
 
+test "a label's fillings include those in which a ? is a dash" {
+  expect reading_of("[AB]-[12]").fillings().map(found => code.spell(found))
+    == ["A1", "A2", "B1", "B2"]
+  worn = reading_of("A?1").fillings()
+  expect worn.size == 37 and worn.has(code_of(each("A1", "A01", "AZ1")).symbols)
+}
+
 test "any text is read or refused" (text: Text) {
   if Reading.read(text) is some(label) { expect label.columns.size == label.marks.size > 0 }
 }
