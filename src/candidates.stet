@@ -12,6 +12,9 @@ pub type Candidate =
   | listed(ListedModel)
   | unlisted(except: List<Code>)  // Every other number that the item's label could be.
 
+// What an item could be if no list counts.
+pub const any_model: List<Candidate> = [:unlisted([])]
+
 // Returns the models that are possible on some of these days, in the book's order.
 pub fn possible(item: Item, maker: Maker, days: [Date]) -> List<Candidate> {
   named = named_by(item.model, maker)
@@ -38,6 +41,28 @@ pub fn Candidate.has(self, number: [Symbol]) -> Bool {
     :listed(model) => model.name.symbols == number
     :unlisted(names) => names.all(name => name.symbols != number)
   }
+}
+
+// Whether the lot has one of this model's numbers that the label could be.
+pub fn Candidate.may_be_named(self, label: Reading, lot: Lot) -> Bool {
+  lot.models is none
+    or lot.listed_models().any(model => @has(model.symbols) and label.could_spell(model.symbols))
+}
+
+// Whether this model and the lot share one of these days.
+pub fn Candidate.is_timely(self, days: [Date], lot: Lot) -> Bool {
+  @made().shared_with(lot.made) is some(shared) and days.any(day => shared.has(day))
+}
+
+// Whether the label and the days let this model be in the lot, if its kind and serial do.
+pub fn Candidate.may_be_in(self, label: Reading, days: [Date], lot: Lot) -> Bool {
+  @may_be_named(label, lot) and @is_timely(days, lot)
+}
+
+// Returns those of the days on which any of these models was made.
+pub fn days_of(models: [Candidate], days: [Date]) -> List<Date> {
+  periods = models.map(model => model.made())
+  days.filter(day => periods.any(made => made.has(day)))
 }
 
 // Whether the label could be this model's number.

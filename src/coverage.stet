@@ -2,12 +2,13 @@
 // one has the lower half of the possible serials and another has the upper half.
 import time { Date }
 import ./book { Lot }
+import ./candidates { Candidate }
 import ./code { Symbol }
 import ./item { Item }
 import ./promises { Truth }
-import ./serials { SerialRange }
+import ./serials
 
-pub fn is_covered(item: Item, days: [Date], lots: [Lot]) -> Bool {
+pub fn is_covered(item: Item, models: [Candidate], days: [Date], lots: [Lot]) -> Bool {
   proved require every lot in lots { lot.kind is not some(kind) or kind.key == item.kind.key }
   claim every truth: Truth {
     if result and promises.is_at_face_value(truth, item) and days.has(truth.made) {
@@ -22,8 +23,11 @@ pub fn is_covered(item: Item, days: [Date], lots: [Lot]) -> Bool {
   claim if days.is_empty() { result }
   claim result or every lot in lots { may_be_outside(item, days, lot) }
 
-  model_samples(item, lots).all(model => {
-    covers_serials(item, days, lots.filter(lot => lot.has_model(model)))
+  models.all(model => {
+    own_days = candidates.days_of([model], days)
+    model.samples(item.model, lots).all(number => {
+      covers_serials(item, own_days, lots.filter(lot => lot.has_model(number)))
+    })
   })
 }
 
@@ -53,30 +57,6 @@ fn covers_serials(item: Item, days: [Date], lots: [Lot]) -> Bool {
     periods = lots.filter_map(lot => if lot.has_serial(serial) { lot.made } else { none })
     days.all(day => periods.any(period => period.has(day)))
   })
-}
-
-pub fn model_samples(item: Item, lots: [Lot]) -> Set<List<Symbol>> {
-  claim every model: List<Symbol> {
-    if item.model.allows_at_face_value(model) {
-      any sample in result {
-        every lot in lots {
-          if lot.has_model(sample) { lot.has_model(model) }
-        }
-      }
-    }
-  }
-
-  models = lots.flat_map(lot => copy lot.listed_models())
-  ranges = models.map(model => SerialRange { from: model, to: model })
-  prove every lot in lots {
-    every model in lot.listed_models() { models.has(model) }
-  }
-
-  prove every symbols: List<Symbol> {
-    every at, model in models { ranges[at].includes(symbols) == (symbols == model.symbols) }
-  }
-
-  serials.samples(item.model, ranges)
 }
 
 pub fn serial_samples(item: Item, lots: [Lot]) -> Set<List<Symbol>> {

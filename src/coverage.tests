@@ -1,9 +1,10 @@
 import json
-import ./helpers { crib, day_of }
+import ./book { ListedModel }
+import ./helpers { code_of, crib, day_of, period_of }
 
-fn covers(lots: Str, fields: Str) -> Bool {
+fn covers(lots: Str, fields: Str, models: [Candidate] = candidates.any_model) -> Bool {
   days = [day_of("2020-12-31"), day_of("2021-01-01")]
-  is_covered(crib(fields), days, json.decode_strict<List<Lot>>("[{lots}]"))
+  is_covered(crib(fields), models, days, json.decode_strict<List<Lot>>("[{lots}]"))
 }
 
 fn serial_lot(from: Str, to: Str) -> Text {
@@ -34,4 +35,13 @@ test "models and dates are covered together too" {
 
 test "a lot without conditions covers an item without labels" {
   expect covers("\{}", "") and not covers("", "")
+}
+
+test "a listed model has to be covered only on its own days" {
+  lots = `{"models": ["A1"], "made": "2020"}, {"models": ["A2"]}`
+  early = Candidate.listed(ListedModel { name: code_of("A1"), made: period_of("until 2020") })
+  others = Candidate.unlisted([code_of("A1")])
+  expect covers(lots, `"model": "A[12]"`, [early, others])
+  expect not covers(lots, `"model": "A[123]"`, [early, others])
+  expect not covers(lots, `"model": "A[12]"`)
 }

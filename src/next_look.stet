@@ -2,6 +2,7 @@
 // most doubts. Each lot that the item may be in is a doubt, and so is its age.
 import time { Date }
 import ./book { Lot, Maker, Name, Notice }
+import ./candidates { Candidate }
 import ./coverage
 import ./item { Item }
 import ./promises
@@ -30,21 +31,22 @@ pub type Look =
 pub fn choose(
   maker: Maker,
   item: Item,
+  models: [Candidate],
   days: [Date],
   young_days: [Date],
   open: [Notice],
   today: Date,
 ) -> Look {
-  proved require every notice in open { recalls.may_be_unresolved(item, days, notice) }
-  proved require is_in_doubt(item, days, young_days, open)
+  proved require every notice in open { recalls.may_be_unresolved(item, models, days, notice) }
+  proved require is_in_doubt(item, models, days, young_days, open)
   claim result is :worn(_) | :full_date and promises.points_at_wear(result, item)
   claim never panics
 
-  lots = recalls.possible_lots_of(item, days, open)
+  lots = recalls.possible_lots_of(item, models, days, open)
   doubts = date_doubts(days, young_days, lots)
-  kit = best_kit(item, days, open)
+  kit = best_kit(item, models, days, open)
   scores = [
-    model_score(item, lots),
+    model_score(item, models, lots),
     serial_score(item, lots),
     date_score(days, doubts),
     kit?.lots_cleared else 0,
@@ -53,7 +55,7 @@ pub fn choose(
   prove if scores[2] == 0 { doubts.is_empty() }
 
   prove every notice in open {
-    if may_escape(item, days, notice) {
+    if may_escape(item, models, days, notice) {
       scores[0] > 0 or scores[1] > 0 or scores[2] > 0 or scores[3] > 0
     }
   }
@@ -62,7 +64,7 @@ pub fn choose(
   prove scores[0] > 0 or scores[1] > 0 or scores[2] > 0 or scores[3] > 0
 
   match Marking.all.min_by(marking => -scores[Int(marking)]) else panic("there are four") {
-    :model => look_at(:model, item.model, model_column(item, lots))
+    :model => look_at(:model, item.model, model_column(item, models, lots))
     :serial => look_at(:serial, item.serial, serial_column(item, lots))
     :date_code => {
       column = date_column(maker, item.date_code, days, doubts, today) else return :full_date
@@ -73,9 +75,9 @@ pub fn choose(
 }
 
 // Questions a serial whose form is all that keeps the item out of an unresolved recall.
-pub fn question_serial(maker: Maker, item: Item, days: [Date]) -> Look? {
+pub fn question_serial(maker: Maker, item: Item, models: [Candidate], days: [Date]) -> Look? {
   for notice in maker.notices {
-    range = recalls.range_missed_by_form(item, days, notice) else continue
+    range = recalls.range_missed_by_form(item, models, days, notice) else continue
     return :serial_form(ExpectedForm { maker: maker.name, notice: notice.id, range })
   }
 
@@ -83,19 +85,25 @@ pub fn question_serial(maker: Maker, item: Item, days: [Date]) -> Look? {
 }
 
 // The item's age is unsettled, or there's a notice that may or may not apply.
-spec fn is_in_doubt(item: Item, days: [Date], young_days: [Date], open: [Notice]) -> Bool {
+spec fn is_in_doubt(
+  item: Item,
+  models: [Candidate],
+  days: [Date],
+  young_days: [Date],
+  open: [Notice],
+) -> Bool {
   ((any day in days { young_days.has(day) }) and any day in days { not young_days.has(day) })
-    or any notice in open { may_escape(item, days, notice) }
+    or any notice in open { may_escape(item, models, days, notice) }
 }
 
 // The item may have the notice's kit, or isn't sure to be in any one of its lots.
-pub spec fn may_escape(item: Item, days: [Date], notice: Notice) -> Bool {
+pub spec fn may_escape(item: Item, models: [Candidate], days: [Date], notice: Notice) -> Bool {
   recalls.may_be_repaired(item, notice) or every lot in notice.lots {
-    if recalls.may_be_in(item, days, lot) { coverage.may_be_outside(item, days, lot) }
+    if recalls.may_be_in(item, models, days, lot) { coverage.may_be_outside(item, days, lot) }
   }
 }
 
-fn model_score(item: Item, lots: [Lot]) -> Size {
+fn model_score(item: Item, models: [Candidate], lots: [Lot]) -> Size {
   proved require every lot in lots { lot.may_have_model(item.model) }
   claim if item.model.whole() is not none { result == 0 }
   claim every model: List<Symbol> {
@@ -104,7 +112,11 @@ fn model_score(item: Item, lots: [Lot]) -> Size {
     }
   }
 
-  most(coverage.model_samples(item, lots).map(model => lots.count(lot => not lot.has_model(model))))
+  most(model_samples(item, models, lots).map(model => lots.count(lot => not lot.has_model(model))))
+}
+
+fn model_samples(item: Item, models: [Candidate], lots: [Lot]) -> List<List<Symbol>> {
+  models.flat_map(model => model.samples(item.model, lots))
 }
 
 fn serial_score(item: Item, lots: [Lot]) -> Size {
@@ -182,12 +194,12 @@ fn look_at(marking: Marking, label: Reading, best: Size?) -> Look {
   :worn(Spot { marking, label, column })
 }
 
-fn model_column(item: Item, lots: [Lot]) -> Size? {
-  proved require any model in coverage.model_samples(item, lots) {
+fn model_column(item: Item, models: [Candidate], lots: [Lot]) -> Size? {
+  proved require any model in model_samples(item, models, lots) {
     any lot in lots { not lot.has_model(model) }
   }
 
-  samples = coverage.model_samples(item, lots).keys()
+  samples = model_samples(item, models, lots)
   outside =
     samples.first_where(model => lots.any(lot => not lot.has_model(model))) else panic("it scored")
   number_column(item.model, outside, label => lots.any(lot => not lot.may_have_model(label)))
@@ -215,8 +227,8 @@ fn number_column(label: Reading, outside: [Symbol], rules_out: fn(Reading) -> Bo
 data KitLead { label: Reading, lots_cleared: Size }
 
 // Finds the kit label that could clear the most lots. It's worn, or their notices wouldn't be open.
-fn best_kit(item: Item, days: [Date], open: [Notice]) -> KitLead? {
-  proved require every notice in open { recalls.may_be_unresolved(item, days, notice) }
+fn best_kit(item: Item, models: [Candidate], days: [Date], open: [Notice]) -> KitLead? {
+  proved require every notice in open { recalls.may_be_unresolved(item, models, days, notice) }
   claim if result is some(lead) {
     item.kits.has(lead.label) and (lead.lots_cleared == 0 or lead.label.whole() is none)
   }
@@ -225,19 +237,28 @@ fn best_kit(item: Item, days: [Date], open: [Notice]) -> KitLead? {
     result is some(lead) and lead.lots_cleared > 0
   }
 
-  leads =
-    item.kits.map(label => KitLead { label, lots_cleared: kit_score(item, label, days, open) })
+  leads = item.kits.map(label => KitLead {
+    label,
+    lots_cleared: kit_score(item, label, models, days, open),
+  })
+
   leads.min_by(lead => -lead.lots_cleared)
 }
 
-fn kit_score(item: Item, label: Reading, days: [Date], open: [Notice]) -> Size {
-  proved require every notice in open { recalls.may_be_unresolved(item, days, notice) }
+fn kit_score(
+  item: Item,
+  label: Reading,
+  models: [Candidate],
+  days: [Date],
+  open: [Notice],
+) -> Size {
+  proved require every notice in open { recalls.may_be_unresolved(item, models, days, notice) }
   claim (result > 0) == any notice in open {
     any kit in notice.kits { label.allows(kit.symbols) }
   }
 
   named = open.filter(notice => notice.kits.any(kit => label.could_spell(kit.symbols)))
-  recalls.possible_lots_of(item, days, named).size
+  recalls.possible_lots_of(item, models, days, named).size
 }
 
 // Returns where to look in a date code, unless it has no more to tell.

@@ -1,6 +1,7 @@
 // Which notices an item could be under, and which of them its repair kits resolve.
 import time { Date }
 import ./book { Lot, Notice }
+import ./candidates { Candidate }
 import ./code { Code }
 import ./item { Item }
 import ./period { Period }
@@ -8,8 +9,9 @@ import ./promises { Truth }
 import ./serials { SerialRange, Span }
 import ./reading
 
-// Whether some way of filling in the item's labels, on one of these days, puts it in the lot.
-pub fn may_be_in(item: Item, days: [Date], lot: Lot) -> Bool {
+// Whether some way of filling in the item's labels puts it in the lot, as one of these models on
+// one of these days.
+pub fn may_be_in(item: Item, models: [Candidate], days: [Date], lot: Lot) -> Bool {
   claim every truth: Truth {
     if item.model.allows(truth.model)
         and item.serial.allows(truth.serial)
@@ -18,7 +20,7 @@ pub fn may_be_in(item: Item, days: [Date], lot: Lot) -> Bool {
     }
   }
 
-  labels_may_fit(item, lot) and days.any(day => lot.made.has(day))
+  labels_may_fit(item, lot) and models.any(model => model.may_be_in(item.model, days, lot))
 }
 
 pub fn labels_may_fit(item: Item, lot: Lot) -> Bool {
@@ -29,22 +31,27 @@ fn kind_and_model_may_fit(item: Item, lot: Lot) -> Bool {
   (lot.kind is not some(kind) or kind.key == item.kind.key) and lot.may_have_model(item.model)
 }
 
-pub fn possible_lots(item: Item, days: [Date], notice: Notice) -> List<Lot> {
-  notice.lots.filter(lot => may_be_in(item, days, lot))
+pub fn possible_lots(item: Item, models: [Candidate], days: [Date], notice: Notice) -> List<Lot> {
+  notice.lots.filter(lot => may_be_in(item, models, days, lot))
 }
 
-pub fn possible_lots_of(item: Item, days: [Date], notices: [Notice]) -> List<Lot> {
+pub fn possible_lots_of(
+  item: Item,
+  models: [Candidate],
+  days: [Date],
+  notices: [Notice],
+) -> List<Lot> {
   claim every lot in result {
-    may_be_in(item, days, lot) and any notice in notices { notice.lots.has(lot) }
+    may_be_in(item, models, days, lot) and any notice in notices { notice.lots.has(lot) }
   }
 
   claim every notice in notices {
     every lot in notice.lots {
-      if may_be_in(item, days, lot) { result.has(lot) }
+      if may_be_in(item, models, days, lot) { result.has(lot) }
     }
   }
 
-  notices.flat_map(notice => possible_lots(item, days, notice))
+  notices.flat_map(notice => possible_lots(item, models, days, notice))
 }
 
 // Returns the kit that resolves the notice. A kit counts only if its number was read in full.
@@ -82,19 +89,24 @@ pub fn may_be_repaired(item: Item, notice: Notice) -> Bool {
   notice.kits.any(kit => item.kits.any(label => label.could_spell(kit.symbols)))
 }
 
-pub fn may_be_unresolved(item: Item, days: [Date], notice: Notice) -> Bool {
+pub fn may_be_unresolved(item: Item, models: [Candidate], days: [Date], notice: Notice) -> Bool {
   claim every truth: Truth {
     if promises.fits_labels(truth, item) and days.has(truth.made) {
       if promises.is_unresolved(truth, item, notice) { result }
     }
   }
 
-  fitted_kit(item, notice) is none and notice.lots.any(lot => may_be_in(item, days, lot))
+  fitted_kit(item, notice) is none and notice.lots.any(lot => may_be_in(item, models, days, lot))
 }
 
 // Finds the notice's first lot that only the form of the item's serial keeps it out of, and returns
 // that lot's first range. Such a serial may be mistyped, which matters unless a kit is fitted.
-pub fn range_missed_by_form(item: Item, days: [Date], notice: Notice) -> SerialRange? {
+pub fn range_missed_by_form(
+  item: Item,
+  models: [Candidate],
+  days: [Date],
+  notice: Notice,
+) -> SerialRange? {
   claim every truth: Truth {
     if promises.fits_labels(truth, item) and days.has(truth.made) {
       if promises.escapes_by_form(truth, item, notice) { result is not none }
@@ -108,7 +120,7 @@ pub fn range_missed_by_form(item: Item, days: [Date], notice: Notice) -> SerialR
   missed = try notice.lots.first_where(lot => {
     kind_and_model_may_fit(item, lot)
       and not lot.may_have_serial_form(item.serial)
-      and days.any(day => lot.made.has(day))
+      and models.any(model => model.may_be_in(item.model, days, lot))
   })
 
   missed.listed_serials()[0]
@@ -118,14 +130,17 @@ pub fn range_missed_by_form(item: Item, days: [Date], notice: Notice) -> SerialR
 // marking.
 pub data Overlap { models: List<Code>, serials: List<Span>, made: List<Period> }
 
-pub fn overlap(item: Item, days: [Date], lot: Lot) -> Overlap {
+pub fn overlap(item: Item, models: [Candidate], days: [Date], lot: Lot) -> Overlap {
+  inside = models.filter(model => model.may_be_in(item.model, days, lot))
   Overlap {
-    models: lot.listed_models().filter(model => item.model.could_spell(model.symbols)),
+    models: lot.listed_models().filter(name => {
+      item.model.could_spell(name.symbols) and inside.any(model => model.has(name.symbols))
+    }),
     serials: lot.listed_serials().filter_map(range => range.span_of(item.serial)),
     made: if lot.made == period.always {
       []
     } else {
-      period.runs(days.filter(day => lot.made.has(day)))
+      period.runs(candidates.days_of(inside, days.filter(day => lot.made.has(day))))
     },
   }
 }

@@ -1,6 +1,7 @@
 // Screens an item against the book. This is the library's main call.
 import time { Date }
 import ./book { Book, Kind, Lot, Maker, Name, Notice, Years }
+import ./candidates { Candidate, any_model }
 import ./code { Code }
 import ./coverage
 import ./item { Dating, Item }
@@ -136,14 +137,23 @@ fn screen_with_maker(maker: Maker, kind: Kind, item: Item, today: Date) -> Repor
 
   dating = item.dating(maker, today)
   Report {
-    verdict: decide(maker, kind, item, dating, today),
+    verdict: decide(maker, kind, item, any_model, dating, today),
     made: if dating.has_conflict { [] } else { period.runs(dating.days) },
     age: age_of(kind, dating.days, today),
-    findings: maker.notices.filter_map(notice => finding_for(maker, notice, item, dating.days)),
+    findings: maker.notices.filter_map(
+      notice => finding_for(maker, notice, item, any_model, dating.days)
+    ),
   }
 }
 
-fn decide(maker: Maker, kind: Kind, item: Item, dating: Dating, today: Date) -> Verdict {
+fn decide(
+  maker: Maker,
+  kind: Kind,
+  item: Item,
+  models: [Candidate],
+  dating: Dating,
+  today: Date,
+) -> Verdict {
   claim if dating.has_conflict { result is not :accepted }
   claim every truth: promises.Truth {
     if result is :accepted and promises.fits_labels(truth, item) and dating.days.has(truth.made) {
@@ -172,31 +182,34 @@ fn decide(maker: Maker, kind: Kind, item: Item, dating: Dating, today: Date) -> 
   }
 
   days = dating.days
-  unresolved = maker.notices.filter(notice => recalls.may_be_unresolved(item, days, notice))
+  unresolved = maker.notices.filter(notice => recalls.may_be_unresolved(item, models, days, notice))
   young_days = days.filter(day => not kind.is_too_old(day, today))
   if not dating.has_conflict and unresolved.is_empty() and young_days.size == days.size {
-    look = next_look.question_serial(maker, item, days) else return :accepted
+    look = next_look.question_serial(maker, item, models, days) else return :accepted
     return :held(look)
   }
 
-  if not days.is_empty() and is_surely_recalled(item, young_days, unresolved) { return :refused }
+  if not days.is_empty() and is_surely_recalled(item, models, young_days, unresolved) {
+    return :refused
+  }
+
   if dating.has_conflict { return :held(:conflicting_dates) }
-  :held(next_look.choose(maker, item, days, young_days, unresolved, today))
+  :held(next_look.choose(maker, item, models, days, young_days, unresolved, today))
 }
 
 // Whether the item is under one of these notices, with no kit for it, whatever its labels hide.
-fn is_surely_recalled(item: Item, days: [Date], notices: [Notice]) -> Bool {
+fn is_surely_recalled(item: Item, models: [Candidate], days: [Date], notices: [Notice]) -> Bool {
   claim every truth: promises.Truth {
     if result and promises.is_at_face_value(truth, item) and days.has(truth.made) {
       any notice in notices { promises.is_unresolved(truth, item, notice) }
     }
   }
 
-  claim result or every notice in notices { next_look.may_escape(item, days, notice) }
+  claim result or every notice in notices { next_look.may_escape(item, models, days, notice) }
   claim if days.is_empty() { result }
 
   unrepaired = notices.filter(notice => not recalls.may_be_repaired(item, notice))
-  coverage.is_covered(item, days, recalls.possible_lots_of(item, days, unrepaired))
+  coverage.is_covered(item, models, days, recalls.possible_lots_of(item, models, days, unrepaired))
 }
 
 // The item may be from a maker that the book doesn't have, so only its age can settle anything.
@@ -220,7 +233,7 @@ fn screen_without_maker(makers: [Maker], kind: Kind, item: Item, today: Date) ->
 
     days = item.dating(maker, today).days
     for notice in maker.notices {
-      var finding = finding_for(maker, notice, item, days) else continue
+      var finding = finding_for(maker, notice, item, any_model, days) else continue
       if finding.standing is :applies { finding.standing = :may_apply }
       findings.push(finding)
     }
@@ -238,7 +251,13 @@ fn age_of(kind: Kind, days: [Date], today: Date) -> Age {
   if too_old == days.size { :over(limit) } else { :may_be_over(limit) }
 }
 
-fn finding_for(maker: Maker, notice: Notice, item: Item, days: [Date]) -> Finding? {
+fn finding_for(
+  maker: Maker,
+  notice: Notice,
+  item: Item,
+  models: [Candidate],
+  days: [Date],
+) -> Finding? {
   claim if result is some(found) {
     promises.shows(found, maker, notice) and promises.is_fairly_credited(found, notice, item)
   }
@@ -251,7 +270,7 @@ fn finding_for(maker: Maker, notice: Notice, item: Item, days: [Date]) -> Findin
     }
   }
 
-  lots = recalls.possible_lots(item, days, notice)
+  lots = recalls.possible_lots(item, models, days, notice)
   if lots.is_empty() { return none }
 
   Finding {
@@ -259,12 +278,12 @@ fn finding_for(maker: Maker, notice: Notice, item: Item, days: [Date]) -> Findin
     id: notice.id,
     hazard: notice.hazard,
     kits: notice.kits,
-    standing: standing_of(notice, item, days),
-    overlaps: lots.map(lot => recalls.overlap(item, days, lot)),
+    standing: standing_of(notice, item, models, days),
+    overlaps: lots.map(lot => recalls.overlap(item, models, days, lot)),
   }
 }
 
-fn standing_of(notice: Notice, item: Item, days: [Date]) -> Standing {
+fn standing_of(notice: Notice, item: Item, models: [Candidate], days: [Date]) -> Standing {
   if recalls.fitted_kit(item, notice) is some(kit) { return :resolved(kit) }
-  if is_surely_recalled(item, days, [notice]) { :applies } else { :may_apply }
+  if is_surely_recalled(item, models, days, [notice]) { :applies } else { :may_apply }
 }
