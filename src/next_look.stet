@@ -26,6 +26,8 @@ pub type Look =
   | serial_form(ExpectedForm)  // The serial may be mistyped, and nothing else is in doubt.
   | maker_name                 // It's missing, or isn't in the book.
   | conflicting_dates          // The date code and any other date fit no day.
+  | unlisted_model(Name)       // The label could be none of this maker's listed models.
+  | conflicting_model(Name)    // Each listed model that it could be is of another kind or period.
   | full_date                  // The date code has no more to tell.
 
 pub fn choose(
@@ -82,6 +84,15 @@ pub fn question_serial(maker: Maker, item: Item, models: [Candidate], days: [Dat
   }
 
   none
+}
+
+// Questions the entry of an item that has no possible model.
+pub fn question_model(maker: Maker, item: Item) -> Look {
+  if candidates.named_by(item.model, maker).is_empty() {
+    :unlisted_model(maker.name)
+  } else {
+    :conflicting_model(maker.name)
+  }
 }
 
 // The item's age is unsettled, or there's a notice that may or may not apply.

@@ -136,12 +136,30 @@ fn screen_with_maker(maker: Maker, kind: Kind, item: Item, today: Date) -> Repor
   claim promises.warns_of_every_recall(result.findings, item, maker, today)
 
   dating = item.dating(maker, today)
+  var report = judge(maker, kind, item, any_model, dating, today)
+  if dating.has_conflict or report.verdict is :refused { return report }
+
+  if candidates.possible(item, maker, dating.days).is_empty() {
+    report.verdict = :held(next_look.question_model(maker, item))
+  }
+
+  report
+}
+
+fn judge(
+  maker: Maker,
+  kind: Kind,
+  item: Item,
+  models: [Candidate],
+  dating: Dating,
+  today: Date,
+) -> Report {
   Report {
-    verdict: decide(maker, kind, item, any_model, dating, today),
+    verdict: decide(maker, kind, item, models, dating, today),
     made: if dating.has_conflict { [] } else { period.runs(dating.days) },
     age: age_of(kind, dating.days, today),
     findings: maker.notices.filter_map(
-      notice => finding_for(maker, notice, item, any_model, dating.days)
+      notice => finding_for(maker, notice, item, models, dating.days)
     ),
   }
 }

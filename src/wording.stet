@@ -106,6 +106,12 @@ fn look_lines(item: Item, look: Look) -> List<Text> {
     :conflicting_dates => [
       "  Next: check the date code and any other date, which fit no day of this maker's",
     ]
+    :unlisted_model(maker) => [
+      "  Next: check the model number, or add it to {maker}'s models in the book",
+    ]
+    :conflicting_model(maker) => [
+      "  Next: check the model number, kind and dates, which fit none of {maker}'s models",
+    ]
     :full_date => ["  Next: find the full date when it was made, as on a molded date wheel"]
   }
 }
