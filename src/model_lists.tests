@@ -79,3 +79,117 @@ test "no list counts for an item with no listed maker" {
     date_code: each("", "2310"),
   }.keeps_its_report()
 }
+
+fn lines(texts: [Str]) -> Text { texts.join("\n") }
+
+test "a model dates an item that has no date code" {
+  bare = Entry { serial: "", date_code: "" }
+  expect Entry { ..bare, model: "cr200" }.report()
+    == "a: ACCEPTED\n  Model: CR-200\n  Made: 2019-01-01 to 2027-01-08"
+  expect Entry { ..bare, model: "CR-50" }.report()
+    == "a: REFUSED\n  Model: CR-50\n  Made: 2005 to 2014\n  Over the 10-year limit"
+  expect Entry { ..bare, serial: "005000" }.report() == lines([
+    "a: HELD",
+    "  Model: CR-100",
+    "  Made: 2015 to 2021",
+    "  May be over the 10-year limit",
+    "  Next: find the date code",
+  ])
+  expect Entry { ..bare, kind: "stroller", model: "" }.report()
+    == "a: ACCEPTED\n  Model: ST-10\n  Made: 2020-01-01 to 2027-01-08"
+}
+
+test "a partial list lets an unlisted model through" {
+  expect Entry { model: "CR-1OO" }.report(lists(complete: []))
+    == "a: ACCEPTED\n  Model: one that isn't listed\n  Made: 2021-03-08 to 2021-03-14"
+}
+
+test "a date narrows the models" {
+  late = Entry { serial: "005000", date_code: "2220" }
+  expect Entry { ..late, model: "CR-1?0" }.report().starts_with(lines([
+    "a: REFUSED",
+    "  Model: CR-110",
+    "  Made: 2022-05-16 to 2022-05-22",
+    "  Recalled by Nidovia notice 23-017: ",
+  ]))
+
+  unknown = Entry { ..late, model: "" }.report()
+  expect unknown.starts_with("a: HELD\n  Model: CR-110 or CR-200\n")
+  expect unknown.ends_with("  Next: find the model number")
+}
+
+test "a ? may hide the dash in a listed name" {
+  recalled = Entry { model: "CR?100" }.report()
+  expect recalled.starts_with("a: REFUSED\n  Model: CR-100\n")
+  expect recalled.contains("  Recalled by Nidovia notice 21-104: ")
+  expect Entry { model: "CR?100", serial: "005000" }.report()
+    == "a: ACCEPTED\n  Model: CR-100\n  Made: 2021-03-08 to 2021-03-14"
+  expect Entry { model: "CR?[12]00" }.report().ends_with("CR?[12]00\n{" ".repeat(47)}^")
+}
+
+test "each model is judged on its own days" {
+  either = Entry {
+    model: "CR-1[01]0",
+    serial: "005000",
+    date_code: "[12][26]20",
+    made: "until 2022",
+  }
+
+  expect either.report() == lines([
+    "a: REFUSED",
+    "  Model: CR-100 or CR-110",
+    "  Made: 2016-05-16 to 2016-05-22 or 2022-05-16 to 2022-05-22",
+    "  May be over the 10-year limit",
+    "  May be recalled by Nidovia notice 23-017: the mattress support can drop",
+    "    Matches model CR-110, made 2022-05-16 to 2022-05-22",
+    "    Kit K-31 would resolve it",
+  ])
+}
+
+fn stroller(model: Str) -> Entry {
+  Entry { kind: "stroller", maker: "Wrenwalk", model, serial: "", date_code: "?C1" }
+}
+
+test "a model tells two decades apart" {
+  lark_2 = "a: ACCEPTED\n  Model: Lark-2\n  Made: 2021-03"
+  expect stroller("Lark-2").report() == lark_2
+  expect stroller("Lark").report()
+    == "a: REFUSED\n  Model: Lark\n  Made: 2011-03\n  Over the 8-year limit"
+  expect stroller("Lark-?").report() == lines([
+    "a: HELD",
+    "  Model: Lark-2 or one that isn't listed",
+    "  Made: 2011-03 or 2021-03",
+    "  May be over the 8-year limit",
+    "  Next: read this part of the model number: Lark-?",
+    "                                                 ^",
+  ])
+  expect stroller("Lark-?").report(lists(complete: ["Wrenwalk"])) == lark_2
+  expect stroller("").report().starts_with("a: HELD\n")
+  expect stroller("").report().ends_with("  Next: find the model number")
+}
+
+test "the next look skips a part of the model that the list has already settled" {
+  for (model, column) in [("?R-?00", 3), ("*R-*00", 3)] {
+    expect Entry { model }.report().ends_with("{model}\n{" ".repeat(44 + column)}^")
+  }
+
+  expect stroller("*ark*").report().ends_with("*ark*\n{" ".repeat(44 + 4)}^")
+}
+
+// Makes a book in which Nidovia lists the models A1, A2 and so on, and has no notices.
+fn book_of(count: Size, is_complete: Bool) -> Book {
+  models = List.filled_by(count, at => "\{\"name\": \"A{at + 1}\"}").join(", ")
+  Book.from_json(
+    `{"kinds": [{"name": "crib"}], "makers": [{"name": "Nidovia", "since": 2005, `
+      + "\"models_complete\": {is_complete}, \"models\": [{models}]}]}"
+  )
+}
+
+test "more than four listed models are summed up" {
+  is_complete = each(true, false)
+  last = if is_complete { "" } else { " or one that isn't listed" }
+  for (count, listed) in [(4, "A1 or A2 or A3 or A4"), (5, "one of 5 listed models")] {
+    expect Entry { model: "" }.report(book_of(count, is_complete)).lines()[1]
+      == "  Model: {listed}{last}"
+  }
+}

@@ -45,10 +45,13 @@ pub fn choose(
   claim never panics
 
   lots = recalls.possible_lots_of(item, models, days, open)
-  doubts = date_doubts(days, young_days, lots)
+  young = Set.of(young_days)
+  old_days = days.filter(day => not young.has(day))
+  leads = model_leads(item, models, days, old_days, lots)
+  doubts = date_doubts(item, models, days, young, lots)
   kit = best_kit(item, models, days, open)
   scores = [
-    model_score(item, models, lots),
+    most(leads.map(lead => lead.doubts_cleared)),
     serial_score(item, lots),
     date_score(days, doubts),
     kit?.lots_cleared else 0,
@@ -66,7 +69,11 @@ pub fn choose(
   prove scores[0] > 0 or scores[1] > 0 or scores[2] > 0 or scores[3] > 0
 
   match Marking.all.min_by(marking => -scores[Int(marking)]) else panic("there are four") {
-    :model => look_at(:model, item.model, model_column(item, models, lots))
+    :model => {
+      lead = leads.first_where(lead => lead.doubts_cleared > 0) else panic("it scored")
+      column = model_column(item.model, lead.number, models, days, old_days, lots)
+      look_at(:model, item.model, column)
+    }
     :serial => look_at(:serial, item.serial, serial_column(item, lots))
     :date_code => {
       column = date_column(maker, item.date_code, days, doubts, today) else return :full_date
@@ -114,20 +121,29 @@ pub spec fn may_escape(item: Item, models: [Candidate], days: [Date], notice: No
   }
 }
 
-fn model_score(item: Item, models: [Candidate], lots: [Lot]) -> Size {
-  proved require every lot in lots { lot.may_have_model(item.model) }
-  claim if item.model.whole() is not none { result == 0 }
-  claim every model: List<Symbol> {
-    if result == 0 and item.model.allows_at_face_value(model) {
-      lots.all(lot => lot.has_model(model))
-    }
-  }
+// A number that the item's model could be, and how many doubts that would rule out.
+data ModelLead { number: List<Symbol>, doubts_cleared: Size }
 
-  most(model_samples(item, models, lots).map(model => lots.count(lot => not lot.has_model(model))))
+fn model_leads(
+  item: Item,
+  models: [Candidate],
+  days: [Date],
+  old_days: [Date],
+  lots: [Lot],
+) -> List<ModelLead> {
+  models.flat_map(model => {
+    timely = lots.filter(lot => model.is_timely(days, lot))
+    for_age = if clears_age(model, old_days) { 1 } else { 0 }
+    model.samples(item.model, lots).map(number => ModelLead {
+      number,
+      doubts_cleared: lots.size - timely.count(lot => lot.has_model(number)) + for_age,
+    })
+  })
 }
 
-fn model_samples(item: Item, models: [Candidate], lots: [Lot]) -> List<List<Symbol>> {
-  models.flat_map(model => model.samples(item.model, lots))
+// The item may be too old, but not as this model.
+fn clears_age(model: Candidate, old_days: [Date]) -> Bool {
+  not old_days.is_empty() and not old_days.any(day => model.made().has(day))
 }
 
 fn serial_score(item: Item, lots: [Lot]) -> Size {
@@ -148,7 +164,13 @@ fn serial_score(item: Item, lots: [Lot]) -> Size {
 }
 
 // For each doubt that a date could rule out, returns the days on which it stands.
-fn date_doubts(days: [Date], young_days: [Date], lots: [Lot]) -> List<Set<Date>> {
+fn date_doubts(
+  item: Item,
+  models: [Candidate],
+  days: [Date],
+  young: Set<Date>,
+  lots: [Lot],
+) -> List<Set<Date>> {
   claim every doubt in result {
     any day in days { not doubt.has(day) }
   }
@@ -156,14 +178,16 @@ fn date_doubts(days: [Date], young_days: [Date], lots: [Lot]) -> List<Set<Date>>
   claim every a in days {
     every b in days {
       if result.is_empty() {
-        young_days.has(a) == young_days.has(b)
-          and every lot in lots { lot.made.has(a) == lot.made.has(b) }
+        young.has(a) == young.has(b) and every lot in lots { lot.made.has(a) == lot.made.has(b) }
       }
     }
   }
 
-  var doubts = lots.filter_map(lot => doubt_on(days, day => lot.made.has(day)))
-  young = Set.of(young_days)
+  var doubts = lots.filter_map(lot => {
+    named = models.filter(model => model.may_be_named(item.model, lot))
+    doubt_on(days, day => lot.made.has(day) and named.any(model => model.made().has(day)))
+  })
+
   if doubt_on(days, day => not young.has(day)) is some(old_days) { doubts.push(old_days) }
   doubts
 }
@@ -205,15 +229,39 @@ fn look_at(marking: Marking, label: Reading, best: Size?) -> Look {
   :worn(Spot { marking, label, column })
 }
 
-fn model_column(item: Item, models: [Candidate], lots: [Lot]) -> Size? {
-  proved require any model in model_samples(item, models, lots) {
-    any lot in lots { not lot.has_model(model) }
-  }
+// `number` is one that the label could be, and that would rule something out.
+fn model_column(
+  label: Reading,
+  number: [Symbol],
+  models: [Candidate],
+  days: [Date],
+  old_days: [Date],
+  lots: [Lot],
+) -> Size? {
+  // A missing piece could make the number too long for any lot that names models, but only if it
+  // needn't be a listed one.
+  may_be_too_long =
+    models.any(model => model is :unlisted(_)) and lots.any(lot => lot.models is not none)
+  label.telling_column(filled => model_rules_out(filled, models, days, old_days, lots))
+    else (if may_be_too_long { label.gap_column() } else { none })
+    else label.deciding_column(
+      number,
+      filled => model_rules_out(filled, models, days, old_days, lots),
+    )
+}
 
-  samples = model_samples(item, models, lots)
-  outside =
-    samples.first_where(model => lots.any(lot => not lot.has_model(model))) else panic("it scored")
-  number_column(item.model, outside, label => lots.any(lot => not lot.may_have_model(label)))
+// Whether the label leaves some model, and some doubt stands for none that it leaves.
+fn model_rules_out(
+  label: Reading,
+  models: [Candidate],
+  days: [Date],
+  old_days: [Date],
+  lots: [Lot],
+) -> Bool {
+  left = models.filter(model => model.fits(label))
+  not left.is_empty()
+    and (left.all(model => clears_age(model, old_days))
+      or lots.any(lot => not left.any(model => model.may_be_in(label, days, lot))))
 }
 
 fn serial_column(item: Item, lots: [Lot]) -> Size? {

@@ -26,8 +26,12 @@ pub data Finding {
   overlaps: List<Overlap>,
 }
 
+// The models that an item could be. Those that are listed are in the book's order.
+pub data PossibleModels { listed: List<Code>, has_unlisted: Bool }
+
 pub data Report {
   verdict: Verdict,
+  models: PossibleModels?,  // This is none without a list, or if no model is possible.
   made: List<Period>,  // This is empty if the maker isn't known, or the item's dates fit no day.
   age: Age,
   findings: List<Finding>,
@@ -136,14 +140,30 @@ fn screen_with_maker(maker: Maker, kind: Kind, item: Item, today: Date) -> Repor
   claim promises.warns_of_every_recall(result.findings, item, maker, today)
 
   dating = item.dating(maker, today)
-  var report = judge(maker, kind, item, any_model, dating, today)
-  if dating.has_conflict or report.verdict is :refused { return report }
+  if dating.has_conflict { return judge(maker, kind, item, any_model, dating, today) }
 
-  if candidates.possible(item, maker, dating.days).is_empty() {
-    report.verdict = :held(next_look.question_model(maker, item))
+  models = candidates.possible(item, maker, dating.days)
+  if models.is_empty() {
+    // The entry or the list is wrong, so the list can neither clear the item nor refuse it.
+    var report = judge(maker, kind, item, any_model, dating, today)
+    if report.verdict is not :refused {
+      report.verdict = :held(next_look.question_model(maker, item))
+    }
+
+    return report
   }
 
+  narrowed = Dating { ..dating, days: candidates.days_of(models, dating.days) }
+  var report = judge(maker, kind, item, models, narrowed, today)
+  if maker.models is not none { report.models = sum_up(models) }
   report
+}
+
+fn sum_up(models: [Candidate]) -> PossibleModels {
+  PossibleModels {
+    listed: models.filter_map(model => if model is :listed(listed) { listed.name } else { none }),
+    has_unlisted: models.any(model => model is :unlisted(_)),
+  }
 }
 
 fn judge(
@@ -156,6 +176,7 @@ fn judge(
 ) -> Report {
   Report {
     verdict: decide(maker, kind, item, models, dating, today),
+    models: none,
     made: if dating.has_conflict { [] } else { period.runs(dating.days) },
     age: age_of(kind, dating.days, today),
     findings: maker.notices.filter_map(
@@ -259,7 +280,7 @@ fn screen_without_maker(makers: [Maker], kind: Kind, item: Item, today: Date) ->
 
   age = age_of(kind, [item.made.first, item.made.last], today)
   verdict: Verdict = if age is :over(_) { :refused } else { :held(:maker_name) }
-  Report { verdict, made: [], age, findings }
+  Report { verdict, models: none, made: [], age, findings }
 }
 
 fn age_of(kind: Kind, days: [Date], today: Date) -> Age {

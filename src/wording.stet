@@ -5,16 +5,18 @@ import ./item { Item }
 import ./next_look { Look, Marking }
 import ./period { Period }
 import ./recalls { Overlap }
-import ./screening { Finding, Report }
+import ./screening { Finding, PossibleModels, Report }
 import ./serials { Span }
 
 // A worn date code can leave hundreds of periods, which nobody would read.
 const most_periods_listed = 4
+const most_models_listed = 4
 
 pub fn describe(item: Item, report: Report) -> Text {
   claim never panics
 
   var lines: List<Text> = ["{item.id}: {headline(report)}"]
+  if report.models is some(models) { lines.push("  Model: {list_models(models)}") }
   if not report.made.is_empty() { lines.push("  Made: {list_periods(report.made)}") }
   match report.age {
     :within_limit => {}
@@ -35,6 +37,13 @@ fn headline(report: Report) -> Str {
     :refused => "REFUSED"
     :held(_) => "HELD"
   }
+}
+
+fn list_models(models: PossibleModels) -> Text {
+  var choices = models.listed.map(model => "{model}")
+  if choices.size > most_models_listed { choices = ["one of {choices.size} listed models"] }
+  if models.has_unlisted { choices.push("one that isn't listed") }
+  choices.join(" or ")
 }
 
 fn list_periods(periods: [Period]) -> Text {
