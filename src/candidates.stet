@@ -59,6 +59,12 @@ pub fn Candidate.may_be_in(self, label: Reading, days: [Date], lot: Lot) -> Bool
   @may_be_named(label, lot) and @is_timely(days, lot)
 }
 
+// Whether this model is known to have serials of a form that the label could have.
+pub fn Candidate.vouches_for(self, serial: Reading) -> Bool {
+  self is :listed(model)
+    and model.serials_like.any(sample => serials.could_look_like(serial, sample))
+}
+
 // Returns those of the days on which any of these models was made.
 pub fn days_of(models: [Candidate], days: [Date]) -> List<Date> {
   periods = models.map(model => model.made())

@@ -193,3 +193,36 @@ test "more than four listed models are summed up" {
       == "  Model: {listed}{last}"
   }
 }
+
+fn is_questioned(report: Str) -> Bool {
+  report.starts_with("a: HELD\n") and report.contains("  Next: check the serial number, ")
+}
+
+test "a serial's form isn't questioned for a model that has a sample of it" {
+  expect Entry { serial: each("N7654321", "x-000000?") }.report().starts_with("a: ACCEPTED\n")
+  expect is_questioned(Entry { serial: "N7654321", model: "CR-1[01]0" }.report())
+  expect is_questioned(Entry { serial: each("4612", "N765432", "7654321N", "07654321") }.report())
+
+  // A CR-200 has no such sample, but couldn't be in the lot.
+  expect Entry { serial: "N7654321", model: "CR-[12]00" }.report().starts_with("a: ACCEPTED\n")
+}
+
+test "a serial's form is still questioned for a model that may be unlisted" {
+  carrier = Entry {
+    kind: "carrier",
+    maker: "Wrenwalk",
+    model: "",
+    serial: "25W00456",
+    date_code: "",
+  }
+
+  expect Entry { ..carrier, model: "Nest" }.report().starts_with("a: ACCEPTED\n")
+  expect is_questioned(carrier.report())
+  expect carrier.report(lists(complete: ["Wrenwalk"])).starts_with("a: ACCEPTED\n")
+}
+
+test "a sample never takes a serial out of a range" {
+  sampled = Book.from_json(json_with_lists().replace("N1234567", "004612"))
+  expect Entry {}.report(sampled).starts_with("a: REFUSED\n")
+  expect Entry { serial: "004?12" }.report(sampled).starts_with("a: HELD\n")
+}

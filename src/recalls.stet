@@ -100,7 +100,8 @@ pub fn may_be_unresolved(item: Item, models: [Candidate], days: [Date], notice: 
 }
 
 // Finds the notice's first lot that only the form of the item's serial keeps it out of, and returns
-// that lot's first range. Such a serial may be mistyped, which matters unless a kit is fitted.
+// that lot's first range. Such a serial may be mistyped, which matters unless a kit is fitted, or
+// each model that could be in the lot has a sample of that form.
 pub fn range_missed_by_form(
   item: Item,
   models: [Candidate],
@@ -120,7 +121,9 @@ pub fn range_missed_by_form(
   missed = try notice.lots.first_where(lot => {
     kind_and_model_may_fit(item, lot)
       and not lot.may_have_serial_form(item.serial)
-      and models.any(model => model.may_be_in(item.model, days, lot))
+      and models.any(
+        model => not model.vouches_for(item.serial) and model.may_be_in(item.model, days, lot)
+      )
   })
 
   missed.listed_serials()[0]

@@ -57,6 +57,11 @@ pub fn SerialRange.could_share_form(self, label: Reading) -> Bool {
   }))
 }
 
+// Whether the label could be as long as the sample, with digits and letters in the same places.
+pub fn could_look_like(label: Reading, sample: Code) -> Bool {
+  SerialRange { from: sample, to: sample }.could_share_form(label)
+}
+
 fn shared_class(a: Symbol, b: Symbol) -> Slot {
   if any_digit.has(a) and any_digit.has(b) { return any_digit }
   if any_letter.has(a) and any_letter.has(b) { any_letter } else { any_symbol }
