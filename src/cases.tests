@@ -42,11 +42,15 @@ pub data DrawnLot { kind: Text?, models: List<Text>, ranges: List<(Text, Text)>,
 pub data DrawnNotice { id: Text, hazard: Text, lots: List<DrawnLot>, kits: List<Text> }
 pub data DrawnCode { format: Format, used: Stretch? }
 
+pub data DrawnModel { name: Text, kind: Text?, made: Stretch?, samples: List<Text> }
+
 pub data DrawnMaker {
   name: Text,
   since: time.Year,
   codes: List<DrawnCode>,
   notices: List<DrawnNotice>,
+  models: List<DrawnModel> = [],
+  is_complete: Bool = false,
 }
 
 pub data DrawnKind { name: Text, limit: Int? }
@@ -68,7 +72,32 @@ pub const longest_number = 4
 // Most of a case's numbers are near each other, and so are its days, or few would ever overlap.
 type Dice { rng: Rng, usual_number: Text, usual_day: Date }
 
-pub fn draw(seed: u64) -> Case {
+pub fn draw(seed: u64) -> Case { draw_with_dice(seed).0 }
+
+// Gives each maker a list of models that agrees with its notices, if it can find one.
+pub fn draw_with_lists(seed: u64) -> Case {
+  var drawn = draw_with_dice(seed)
+  for edit maker in drawn.0.makers {
+    for _ in 0..20 {
+      listing = drawn.1.with_list(maker)
+      if listing.is_valid() {
+        maker = listing
+        break
+      }
+    }
+  }
+
+  drawn.0
+}
+
+// Gives the first maker a list of models that may be wrong.
+pub fn draw_with_any_list(seed: u64) -> Case {
+  var drawn = draw_with_dice(seed)
+  drawn.0.makers[0] = drawn.1.with_list(drawn.0.makers[0])
+  drawn.0
+}
+
+fn draw_with_dice(seed: u64) -> (Case, Dice) {
   var rng = random.new(seed)
   size = 1 + rng.below(longest_number)
   usual_number = rng.below(3.pow(size)).to_radix(3, size)
@@ -78,7 +107,8 @@ pub fn draw(seed: u64) -> Case {
   var dice = Dice { rng, usual_number, usual_day }
   kinds: List<DrawnKind> = [dice.kind("crib"), dice.kind("pram")]
   makers: List<DrawnMaker> = [dice.maker("Ash"), dice.maker("Elm")]
-  Case { item: dice.item(kinds, makers), kinds, makers, today }
+  item = dice.item(kinds, makers)
+  (Case { item, kinds, makers, today }, dice)
 }
 
 fn after(day: Date, days: Int) -> Date { day.plus_days(days) else panic("it's near 2020") }
@@ -166,6 +196,52 @@ fn Dice.maker(edit self, name: Str) -> DrawnMaker {
   }
 }
 
+fn Dice.with_list(edit self, maker: DrawnMaker) -> DrawnMaker {
+  is_complete = @one_in(2)
+  var names = List.filled_by(@rng.below(6), _ => @number())
+  if is_complete and not @one_in(5) {
+    for notice in maker.notices { names.append(notice.lots.flat_map(lot => lot.models)) }
+  }
+
+  if not @one_in(10) { names = Set.of(names).keys() }
+  models = names.map(name => DrawnModel {
+    name,
+    kind: if @one_in(4) { @pick(["Crib", "PRAM"]) } else { none },
+    made: @stretch(),
+    samples: List.filled_by(@rng.below(3), _ => @number().replace("2", @pick(["2", "A"]))),
+  })
+
+  DrawnMaker { ..maker, models, is_complete }
+}
+
+fn could_be_in(model: DrawnModel, lot: DrawnLot) -> Bool {
+  ends =
+    [model.made?.first, model.made?.last, lot.made?.first, lot.made?.last].filter_map(day => day)
+  (model.kind is none or lot.kind is none or model.kind == lot.kind)
+    and (ends.is_empty()
+      or ends.any(day => is_within(model.made, day) and is_within(lot.made, day)))
+}
+
+// Drawn models always have listed kinds, and dates from their maker's time.
+pub fn DrawnMaker.is_valid(self) -> Bool {
+  names = Set.of(@models.map(model => model.name))
+  if names.size < @models.size or (@is_complete and names.is_empty()) { return false }
+
+  @notices.flat_map(notice => notice.lots).all(lot => {
+    @models.all(model => not lot.models.has(model.name) or could_be_in(model, lot))
+      and (not @is_complete
+        or (lot.models.all(name => names.has(name))
+          and @models.any(model => could_be_in(model, lot))))
+  })
+}
+
+pub fn Case.without_lists(self) -> Case {
+  Case {
+    ..self,
+    makers: @makers.map(maker => DrawnMaker { ..maker, models: [], is_complete: false }),
+  }
+}
+
 fn Dice.item(edit self, kinds: [DrawnKind], makers: [DrawnMaker]) -> DrawnItem {
   maker = makers[@rng.below(makers.size)]
   format = @rng.choice(maker.codes)?.format else Format.year
@@ -237,12 +313,23 @@ fn DrawnCode.json(self) -> Text {
   object([("pattern", quoted(@format.pattern)), ("used", stretch_json(@used))])
 }
 
+fn DrawnModel.json(self) -> Text {
+  object([
+    ("name", quoted(@name)),
+    ("kind", @kind.map(kind => quoted(kind))),
+    ("made", stretch_json(@made)),
+    ("serials_like", array(@samples.map(sample => quoted(sample)))),
+  ])
+}
+
 fn DrawnMaker.json(self) -> Text {
   object([
     ("name", quoted(@name)),
     ("since", "{@since}"),
     ("date_codes", array(@codes.map(code => code.json()))),
     ("notices", array(@notices.map(notice => notice.json()))),
+    ("models", array(@models.map(model => model.json()))),
+    ("models_complete", if @is_complete { "true" } else { none }),
   ])
 }
 

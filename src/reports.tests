@@ -2,14 +2,16 @@
 // every way of filling in the labels. model.tests does that for verdicts, in a denser world.
 import json
 import time { Date }
-import ./book { Book }
-import ./cases { Case, DrawnLot, DrawnMaker, DrawnNotice, Label, is_within, longest_number }
+import ./book { Book, BookError }
+import ./cases {
+  Case, DrawnItem, DrawnLot, DrawnMaker, DrawnModel, DrawnNotice, Label, is_within, longest_number,
+}
 import ./helpers { code_of, name_of }
 import ./item { Item }
 import ./next_look { ExpectedForm, Look, Marking }
 import ./period { Period }
 import ./recalls { Overlap }
-import ./screening { Age, Finding, Report, Standing, Verdict }
+import ./screening { Age, Finding, PossibleModels, Report, Standing, Verdict }
 import ./serials { SerialRange, Span }
 import ./wording
 
@@ -58,17 +60,44 @@ fn fillings(label: Label, with_dashes: Bool) -> List<Text> {
   texts
 }
 
-// All that an item could be.
-data Possible { kind: Text, models: List<Text>, serials: List<Text>, days: List<Date> }
-
-fn possible(case: Case, days: [Date], with_dashes: Bool) -> Possible {
-  Possible {
-    kind: case.item.kind.name,
-    models: fillings(case.item.model, with_dashes),
-    serials: fillings(case.item.serial, with_dashes),
-    days,
-  }
+// All that an item could be as one listed model, or as any that isn't listed.
+data Possible {
+  kind: Text,
+  listed: DrawnModel?,
+  models: List<Text>,
+  serials: List<Text>,
+  days: List<Date>,
 }
+
+// A listed model is possible through a dash, even without `with_dashes`.
+fn possible(case: Case, maker: DrawnMaker, days: [Date], with_dashes: Bool) -> List<Possible> {
+  kind = case.item.kind.name
+  serials = fillings(case.item.serial, with_dashes)
+  var ways = maker.models
+    .filter(model => could_be(case.item.model, model.name))
+    .filter(model => model.kind is not some(name) or name.lower_ascii() == kind)
+    .map(model => Possible {
+      kind,
+      listed: model,
+      models: [model.name],
+      serials,
+      days: days.filter(day => is_within(model.made, day)),
+    })
+
+  if not maker.is_complete {
+    models = fillings(case.item.model, with_dashes)
+      .filter(text => maker.models.all(model => model.name != text))
+    ways.push(Possible { kind, listed: none, models, serials, days })
+  }
+
+  ways.filter(way => not way.models.is_empty() and not way.days.is_empty())
+}
+
+fn days_of(ways: [Possible]) -> List<Date> {
+  Set.of(ways.flat_map(way => way.days)).keys().sorted()
+}
+
+fn may_be_in(ways: [Possible], lot: DrawnLot) -> Bool { ways.any(way => way.may_be_in(lot)) }
 
 fn has_kind(lot: DrawnLot, kind: Str) -> Bool {
   lot.kind is not some(name) or name.lower_ascii() == kind
@@ -158,9 +187,10 @@ fn may_repair(label: Label, notice: DrawnNotice) -> Bool {
   notice.kits.any(kit => could_be(label, kit))
 }
 
-fn is_surely_recalled(case: Case, days: [Date], notices: [DrawnNotice]) -> Bool {
+fn is_surely_recalled(case: Case, maker: DrawnMaker, days: [Date], notices: [DrawnNotice]) -> Bool {
   unrepaired = notices.filter(notice => not case.item.kits.any(label => may_repair(label, notice)))
-  possible(case, days, with_dashes: false).is_always_in(unrepaired.flat_map(notice => notice.lots))
+  lots = unrepaired.flat_map(notice => notice.lots)
+  possible(case, maker, days, with_dashes: false).all(way => way.is_always_in(lots))
 }
 
 fn runs(days: [Date]) -> List<Period> {
@@ -170,33 +200,44 @@ fn runs(days: [Date]) -> List<Period> {
   List.filled_by(firsts.size, at => Period { first: firsts[at], last: lasts[at] })
 }
 
-fn Possible.overlap(self, lot: DrawnLot) -> Overlap {
+fn overlap(ways: [Possible], lot: DrawnLot) -> Overlap {
+  inside = ways.filter(way => way.may_be_in(lot))
   Overlap {
-    models: lot.models.filter(model => @models.has(model)).map(model => code_of(model)),
+    models: lot.models
+      .filter(model => inside.any(way => way.models.has(model)))
+      .map(model => code_of(model)),
     serials: lot.ranges.filter_map(range => {
-      inside = @serials.filter(serial => is_in_range(range, serial))
-      Span { lowest: code_of(try inside.min()).symbols, highest: code_of(try inside.max()).symbols }
+      serials = inside[0].serials.filter(serial => is_in_range(range, serial))
+      Span {
+        lowest: code_of(try serials.min()).symbols,
+        highest: code_of(try serials.max()).symbols,
+      }
     }),
-    made: if lot.made is none { [] } else { runs(@days.filter(day => is_within(lot.made, day))) },
+    made: if lot.made is none { [] } else { runs(days_in(ways, lot)) },
   }
+}
+
+fn days_in(ways: [Possible], lot: DrawnLot) -> List<Date> {
+  days_of(ways.filter(way => way.may_be_in(lot))).filter(day => is_within(lot.made, day))
 }
 
 fn standing(case: Case, maker: DrawnMaker, notice: DrawnNotice, days: [Date]) -> Standing {
   if fitted_kit(case, notice) is some(kit) { return :resolved(code_of(kit)) }
-  is_sure = maker.name == case.item.maker and is_surely_recalled(case, days, [notice])
+  is_sure = maker.name == case.item.maker and is_surely_recalled(case, maker, days, [notice])
   if is_sure { :applies } else { :may_apply }
 }
 
 fn findings(case: Case, maker: DrawnMaker) -> List<Finding> {
-  item = possible(case, dating(case, maker).0, with_dashes: true)
-  listed = maker.notices.filter(notice => notice.lots.any(lot => item.may_be_in(lot)))
+  days = dating(case, maker).0
+  ways = possible(case, maker, days, with_dashes: true)
+  listed = maker.notices.filter(notice => notice.lots.any(lot => may_be_in(ways, lot)))
   listed.map(notice => Finding {
     maker: name_of(maker.name),
     id: notice.id,
     hazard: notice.hazard,
     kits: notice.kits.map(kit => code_of(kit)),
-    standing: standing(case, maker, notice, item.days),
-    overlaps: notice.lots.filter(lot => item.may_be_in(lot)).map(lot => item.overlap(lot)),
+    standing: standing(case, maker, notice, days),
+    overlaps: notice.lots.filter(lot => may_be_in(ways, lot)).map(lot => overlap(ways, lot)),
   })
 }
 
@@ -295,32 +336,57 @@ fn Calendar.could_tell(self, label: Label) -> Bool {
       .any(at => is_worn(label[at]) and settles_alone(label, at, read => @is_settled_by(read)))
 }
 
-fn rules_out(label: Label, lots: [DrawnLot], has: fn(DrawnLot, Text) -> Bool) -> Bool {
+fn serial_rules_out(label: Label, lots: [DrawnLot]) -> Bool {
   texts = fillings(label, with_dashes: true)
-  lots.any(lot => not texts.any(text => has(lot, text)))
+  lots.any(lot => not texts.any(text => has_serial(lot, text)))
 }
 
+// Whether the model's label leaves some model, and some doubt stands for none that it leaves.
+fn model_rules_out(
+  case: Case,
+  maker: DrawnMaker,
+  days: [Date],
+  lots: [DrawnLot],
+  label: Label,
+) -> Bool {
+  reread_case = Case { ..case, item: DrawnItem { ..case.item, model: label, serial: ["0"] } }
+  left = possible(reread_case, maker, days, with_dashes: true)
+  not left.is_empty()
+    and (lots.any(lot => not left.any(way => way.may_be_in_but_for_serial(lot)))
+      or (has_old_day(case, days) and not has_old_day(case, days_of(left))))
+}
+
+fn has_old_day(case: Case, days: [Date]) -> Bool { days.any(day => is_too_old(case, day)) }
+
 // `open` has just the lots that the item may be in.
-fn check_look(case: Case, maker: DrawnMaker, item: Possible, open: [DrawnNotice], look: Look) {
+fn check_look(case: Case, maker: DrawnMaker, days: [Date], open: [DrawnNotice], look: Look) {
+  ways = possible(case, maker, days, with_dashes: false)
+  with_dashes = possible(case, maker, days, with_dashes: true)
   lots = open.flat_map(notice => notice.lots)
-  var doubts = lots.map(lot => Set.of(item.days.filter(day => is_within(lot.made, day))))
-  doubts.push(Set.of(item.days.filter(day => is_too_old(case, day))))
-  doubts.retain(doubt => 0 < doubt.size < item.days.size)
+  var doubts = lots.map(lot => Set.of(days_in(with_dashes, lot)))
+  doubts.push(Set.of(days.filter(day => is_too_old(case, day))))
+  doubts.retain(doubt => 0 < doubt.size < days.size)
+
+  by_model = ways.flat_map(way => {
+    timely = lots.filter(lot => way.days.any(day => is_within(lot.made, day)))
+    for_age = if has_old_day(case, days) and not has_old_day(case, way.days) { 1 } else { 0 }
+    way.models.map(model => lots.size - timely.count(lot => has_model(lot, model)) + for_age)
+  })
 
   cleared = case.item.kits.map(label => {
     open.sum(notice => if may_repair(label, notice) { notice.lots.size } else { 0 })
   })
 
   ruled_out = [
-    most(item.models.map(model => lots.count(lot => not has_model(lot, model)))),
-    most(item.serials.map(serial => lots.count(lot => not has_serial(lot, serial)))),
-    most(item.days.map(day => doubts.count(doubt => not doubt.has(day)))),
+    most(by_model),
+    most(ways[0].serials.map(serial => lots.count(lot => not has_serial(lot, serial)))),
+    most(days.map(day => doubts.count(doubt => not doubt.has(day)))),
     most(cleared),
   ]
   expect most(ruled_out) > 0
 
   best = Marking.all[ruled_out.find(most(ruled_out)) else panic("it's one of them")]
-  dates = calendar(case, maker, Set.of(item.days), doubts)
+  dates = calendar(case, maker, Set.of(days), doubts)
   if best is :date_code and not dates.could_tell(case.item.date_code) {
     expect look is :full_date
     return
@@ -344,18 +410,30 @@ fn check_look(case: Case, maker: DrawnMaker, item: Possible, open: [DrawnNotice]
   at = List.filled_by(label.size, end => label[..end].join("").size).find(spot.column)
     else panic("it isn't where a piece starts")
   expect match best {
-    :model => matters(label, at, item.models, read => rules_out(read, lots, has_model))
-    :serial => matters(label, at, item.serials, read => rules_out(read, lots, has_serial))
+    :model => matters(label, at, ways.flat_map(way => way.models), read => {
+      model_rules_out(case, maker, days, lots, read)
+    })
+    :serial => matters(label, at, ways[0].serials, read => serial_rules_out(read, lots))
     else => matters(label, at, dates.telling_codes(label), read => dates.is_settled_by(read))
   }
 }
 
+fn form_of(serial: Str) -> List<Bool> { serial.bytes.map(byte => byte.is_digit()) }
+
+fn Possible.has_sample(self) -> Bool {
+  @listed is some(model)
+    and model.samples.any(sample => @serials.any(serial => form_of(serial) == form_of(sample)))
+}
+
 // The verdict on an item that's young enough, and that can't be under any unresolved notice.
-fn verdict_by_form(case: Case, maker: DrawnMaker, item: Possible) -> Verdict {
+fn verdict_by_form(case: Case, maker: DrawnMaker, ways: [Possible]) -> Verdict {
+  unsampled = ways.filter(way => not way.has_sample())
   for notice in maker.notices.filter(notice => fitted_kit(case, notice) is none) {
-    for lot in notice.lots.filter(lot => item.may_be_in_but_for_serial(lot)) {
+    for lot in notice.lots.filter(lot => unsampled.any(way => way.may_be_in_but_for_serial(lot))) {
       (from, to) = lot.ranges.first() else continue
-      if lot.ranges.any(range => item.serials.any(serial => has_form(range, serial))) { continue }
+      if lot.ranges.any(range => ways[0].serials.any(serial => has_form(range, serial))) {
+        continue
+      }
 
       range = SerialRange { from: code_of(from), to: code_of(to) }
       return :held(:serial_form(ExpectedForm {
@@ -370,32 +448,56 @@ fn verdict_by_form(case: Case, maker: DrawnMaker, item: Possible) -> Verdict {
 }
 
 fn check_with_maker(case: Case, maker: DrawnMaker, report: Report) {
-  (days, has_conflict) = dating(case, maker)
+  (item_days, has_conflict) = dating(case, maker)
+  ways = possible(case, maker, item_days, with_dashes: true)
+  if maker.models.is_empty() {
+    expect report.models is none
+  } else if has_conflict or ways.is_empty() {
+    return check_without_model(case, maker, has_conflict, report)
+  } else {
+    expect report.models == PossibleModels {
+      listed: ways.filter_map(way => code_of(try way.listed?.name)),
+      has_unlisted: ways.any(way => way.listed is none),
+    }
+  }
+
+  days = days_of(ways)
   young_days = days.filter(day => not is_too_old(case, day))
   expect report.made == if has_conflict { [] } else { runs(days) }
   expect report.age == age(case, young_days != days, young_days.is_empty())
   expect report.findings == findings(case, maker)
 
-  item = possible(case, days, with_dashes: true)
   open = maker.notices
     .filter(notice => fitted_kit(case, notice) is none)
-    .map(notice => DrawnNotice { ..notice, lots: notice.lots.filter(lot => item.may_be_in(lot)) })
-  if is_surely_recalled(case, young_days, maker.notices) {
+    .map(notice => DrawnNotice { ..notice, lots: notice.lots.filter(lot => may_be_in(ways, lot)) })
+  if is_surely_recalled(case, maker, young_days, maker.notices) {
     expect report.verdict is :refused
   } else if has_conflict {
     expect report.verdict == :held(:conflicting_dates)
   } else if young_days == days and open.all(notice => notice.lots.is_empty()) {
-    expect report.verdict == verdict_by_form(case, maker, item)
+    expect report.verdict == verdict_by_form(case, maker, ways)
   } else {
     :held(look) = report.verdict else panic("expected it to be held, but got {report.verdict}")
-    check_look(case, maker, possible(case, days, with_dashes: false), open, look)
+    check_look(case, maker, days, open, look)
   }
+}
+
+fn check_without_model(case: Case, maker: DrawnMaker, has_conflict: Bool, report: Report) {
+  var expected = checked_report(case.without_lists())
+  if expected.verdict is not :refused and not has_conflict {
+    is_named = maker.models.any(model => could_be(case.item.model, model.name))
+    name = name_of(maker.name)
+    expected.verdict =
+      :held(if is_named { :conflicting_model(name) } else { :unlisted_model(name) })
+  }
+
+  expect report == expected
 }
 
 fn check_without_maker(case: Case, report: Report) {
   may_be_old = case.item.made?.first is not some(first) or is_too_old(case, first)
   must_be_old = case.item.made?.last is some(last) and is_too_old(case, last)
-  expect report.made.is_empty()
+  expect report.made.is_empty() and report.models is none
   expect report.age == age(case, may_be_old, must_be_old)
   expect report.findings == case.makers.flat_map(maker => findings(case, maker))
   expect report.verdict == if must_be_old { :refused } else { :held(:maker_name) }
@@ -415,6 +517,8 @@ fn check_printed(report: Report, lines: [Str]) {
       }
     })
 
+  expect (lines.get(1) is some(second) and second.starts_with("  Model: "))
+    == (report.models is not none)
   expect lines.any(line => line.starts_with("  Over the ")) == (report.age is :over(_))
   expect lines.any(line => line.starts_with("  May be over ")) == (report.age is :may_be_over(_))
   expect lines.any(line => line.starts_with("  Next: ")) == (report.verdict is :held(_))
@@ -434,13 +538,12 @@ fn report_on(case: Case) -> Report {
   screening.screen(Book.from_json(case.book_json()), entered_item(case), case.today)
 }
 
-fn checked_report(seed: u64) -> Report {
-  case = cases.draw(seed)
+fn checked_report(case: Case) -> Report {
   report = report_on(case)
   if case.makers.first_where(listed => listed.name == case.item.maker) is some(maker) {
     check_with_maker(case, maker, report)
   } else {
-    check_without_maker(case, report)
+    check_without_maker(case.without_lists(), report)
   }
 
   check_printed(report, wording.describe(entered_item(case), report).lines())
@@ -449,14 +552,29 @@ fn checked_report(seed: u64) -> Report {
 
 test "a report is the model's" (seed: u64) {
   set_time_limit(120s)
-  _ = checked_report(seed)
+  _ = checked_report(cases.draw(seed))
+}
+
+test "a report is the model's where makers list their models" (seed: u64) {
+  set_time_limit(120s)
+  _ = checked_report(cases.draw_with_lists(seed))
+}
+
+test "a list is an error just when it breaks a rule" (seed: u64) {
+  case = cases.draw_with_any_list(seed)
+  if case.makers[0].is_valid() {
+    expect Book.from_json(case.book_json()).makers.size == 2
+  } else {
+    expect Book.from_json(case.book_json()) fails BookError(_)
+  }
 }
 
 test "a date code that fits no pattern never clears an item that would be held without one" {
   set_time_limit(120s)
+  has_lists = each(false, true)
   var accepted = 0
   for seed in 0..500 {
-    var case = cases.draw(u64(seed))
+    var case = if has_lists { cases.draw_with_lists(u64(seed)) } else { cases.draw(u64(seed)) }
     case.item.date_code.push("Q")
     maker = case.makers.first_where(listed => listed.name == case.item.maker) else continue
     if not fits_no_pattern(case, maker) or report_on(case).verdict is not :accepted { continue }
@@ -484,10 +602,30 @@ test "the model agrees on cases that come out in every way" {
   set_time_limit(120s)
   var counts = Map<Text, Int>()
   for seed in 0..1000 {
-    for outcome in outcomes(checked_report(u64(seed))) { counts.increment(outcome.cut('(').0) }
+    for outcome in outcomes(checked_report(cases.draw(u64(seed)))) {
+      counts.increment(outcome.cut('(').0)
+    }
   }
 
   expect counts.filter((_, count) => count >= 10).keys().sorted().join(" ")
     == "accepted applies conflicting_dates date_code full_date kit maker_name may_apply "
       + "may_be_over model over refused resolved serial serial_form within_limit"
+}
+
+test "the model agrees on cases with lists that come out in every way" {
+  set_time_limit(120s)
+  var counts = Map<Text, Int>()
+  for seed in 0..1000 {
+    report = checked_report(cases.draw_with_lists(u64(seed)))
+    if report.models is none
+        and report.verdict is not :held(:conflicting_model(_) | :unlisted_model(_)) {
+      continue
+    }
+
+    for outcome in outcomes(report) { counts.increment(outcome.cut('(').0) }
+  }
+
+  expect counts.filter((_, count) => count >= 5).keys().sorted().join(" ")
+    == "accepted applies conflicting_model date_code full_date kit may_apply may_be_over model "
+      + "over refused resolved serial serial_form unlisted_model within_limit"
 }
