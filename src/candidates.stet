@@ -21,7 +21,7 @@ pub fn possible(item: Item, maker: Maker, days: [Date]) -> List<Candidate> {
   var found =
     named.filter(model => model.may_be_of(item.kind)).map(model => Candidate.listed(model))
   if not maker.models_complete { found.push(:unlisted(named.map(model => model.name))) }
-  found.filter(model => model.fits(item.model) and days.any(day => model.made().has(day)))
+  found.filter(model => model.fits(item.model) and model.made().has_any(days))
 }
 
 // Returns the listed models whose names the label could be.
@@ -51,7 +51,7 @@ pub fn Candidate.may_be_named(self, label: Reading, lot: Lot) -> Bool {
 
 // Whether this model and the lot share one of these days.
 pub fn Candidate.is_timely(self, days: [Date], lot: Lot) -> Bool {
-  @made().shared_with(lot.made) is some(shared) and days.any(day => shared.has(day))
+  @made().shared_with(lot.made) is some(shared) and shared.has_any(days)
 }
 
 // Whether the label and the days let this model be in the lot, if its kind and serial do.
@@ -67,7 +67,8 @@ pub fn Candidate.vouches_for(self, serial: Reading) -> Bool {
 
 // Returns those of the days on which any of these models was made.
 pub fn days_of(models: [Candidate], days: [Date]) -> List<Date> {
-  periods = models.map(model => model.made())
+  periods = Set.of(models.map(model => model.made())).keys()
+  if periods.has(period.always) { return copy days }
   days.filter(day => periods.any(made => made.has(day)))
 }
 

@@ -143,7 +143,7 @@ fn model_leads(
 
 // The item may be too old, but not as this model.
 fn clears_age(model: Candidate, old_days: [Date]) -> Bool {
-  not old_days.is_empty() and not old_days.any(day => model.made().has(day))
+  not old_days.is_empty() and not model.made().has_any(old_days)
 }
 
 fn serial_score(item: Item, lots: [Lot]) -> Size {

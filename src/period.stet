@@ -15,6 +15,14 @@ pub fn Period.has(self, day: Date) -> Bool {
   @first.day_number() <= day.day_number() <= @last.day_number()
 }
 
+pub fn Period.has_any(self, days: [Date]) -> Bool {
+  claim result == any day in days { @has(day) }
+
+  // If the days are in order, a binary search finds one without reading decades of them.
+  at = days.partition_point(day => day.day_number() < @first.day_number())
+  (days.get(at) is some(found) and @has(found)) or days.any(day => @has(day))
+}
+
 // Returns the days that both periods have, unless there are none.
 pub fn Period.shared_with(self, other: Period) -> Period? {
   between(max(@first, other.first), min(@last, other.last))

@@ -36,3 +36,9 @@ test "two periods share the days that both have" {
   expect early.shared_with(period_of("from 2021-03-16")) is none
   expect always.shared_with(early) == early
 }
+
+test "a period finds its day among others, in any order" {
+  days = ["2020-12-31", "2021-06-01", "2022-01-01"].map(text => day_of(text))
+  expect period_of("2021").has_any([days[each(0..3)], days[each(0..3)], days[1]])
+  expect not period_of("2021").has_any([days[0], days[2]])
+}

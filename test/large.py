@@ -1,6 +1,6 @@
 #!/usr/bin/env python3
-# Screens 350 donations against far more notices than a group would enter: 50 makers with 40
-# notices each. Every verdict is known from how its item was made up.
+# Screens 366 donations against far more than a group would enter: 50 makers with 40 notices each,
+# and two with 1,000 models each. Every verdict is known from how its item was made up.
 import json
 import os
 import re
@@ -46,6 +46,38 @@ makers.append(early)
 for i in range(300, 350):
     items.append({"id": f"i{i}", "kind": "crib", "maker": "Early", "date_code": "X????"})
     expected.append("HELD")
+
+# Each model was made for five years. Those that end in 00 are the oldest, and in 99 the newest.
+models = [
+    {"name": f"A-{k:03}", "made": f"{1950 + k % 100 * 3 // 4} to {1954 + k % 100 * 3 // 4}"}
+    for k in range(1000)
+]
+lots = [
+    {"serials": [{"from": f"{n:02}00", "to": f"{n:02}49"}], "made": f"from {1985 + n}"}
+    for n in range(40)
+]
+for is_complete in [True, False]:
+    name = f"Lister {is_complete}"
+    makers.append({
+        "name": name,
+        "since": 1950,
+        "date_codes": [{"pattern": "<YY><DDD>"}],
+        "notices": [{"id": f"N{n}", "hazard": "falls", "lots": [lots[n]]} for n in range(40)],
+        "models": models,
+        "models_complete": is_complete,
+    })
+    for verdict, labels in [
+        ("HELD", {}),
+        ("HELD", {"model": "A???", "serial": "9999"}),
+        ("HELD", {"model": "*?*9*", "serial": "??00"}),
+        ("REFUSED", {"serial": "0000"}),
+        ("REFUSED", {"model": "A-[0-9]0[0-9]"}),
+        ("ACCEPTED", {"model": "A-[0-9]99", "serial": "9999"}),
+        ("ACCEPTED" if is_complete else "HELD", {"model": "*99", "serial": "9999"}),
+        ("HELD" if is_complete else "ACCEPTED", {"model": "B*", "serial": "9999", "made": "2024"}),
+    ]:
+        items.append({"id": f"i{len(items)}", "kind": "crib", "maker": name} | labels)
+        expected.append(verdict)
 
 with open("book.json", "w") as file:
     json.dump({"kinds": [{"name": "crib", "max_age_years": 10}], "makers": makers}, file)
