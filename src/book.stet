@@ -89,6 +89,7 @@ pub type Book { pub readonly kinds: List<Kind>, pub readonly makers: List<Maker>
   claim every at in 0..@makers.size {
     every other in 0..at { @makers[other].name.key != @makers[at].name.key }
   }
+  claim every maker in @makers { maker.lists_each_model_once() }
 
 pub type BookError =
   | repeated_kind(Name)
@@ -168,6 +169,8 @@ fn repeated(names: [Name]) -> Name? {
 }
 
 fn repeated_model(models: [ListedModel]) -> Code? {
+  claim if result is none { models.all_distinct(model => model.name.symbols) }
+
   var seen = Set<List<Symbol>>()
   for model in models {
     if not seen.add(model.name.symbols) { return model.name }
@@ -251,6 +254,10 @@ pub fn Kind.is_too_old(self, made: Date, today: Date) -> Bool {
 
 pub fn Maker.listed_models(self) -> [ListedModel] {
   if @models is some(models) { models } else { [] }
+}
+
+pub spec fn Maker.lists_each_model_once(self) -> Bool {
+  @listed_models().all_distinct(model => model.name.symbols)
 }
 
 pub fn ListedModel.may_be_of(self, kind: Name) -> Bool {

@@ -1,10 +1,13 @@
 // Which of its maker's models an item could be. A maker with no list is like one whose partial list
 // is empty.
+part proofs/candidates
+
 import time { Date }
 import ./book { ListedModel, Lot, Maker }
 import ./code { Code, Symbol }
 import ./item { Item }
 import ./period { Period }
+import ./promises { Truth }
 import ./reading { Reading }
 import ./serials { SerialRange }
 
@@ -17,15 +20,40 @@ pub const any_model: List<Candidate> = [:unlisted([])]
 
 // Returns the models that are possible on some of these days, in the book's order.
 pub fn possible(item: Item, maker: Maker, days: [Date]) -> List<Candidate> {
+  claim are_possible(result, item, maker, days)
+
+  from_list(item, maker).filter(model => model.fits(item.model) and model.made().has_any(days))
+}
+
+// Returns the listed models that fit the item's label and kind, and any others that the list
+// allows.
+fn from_list(item: Item, maker: Maker) -> List<Candidate> {
+  claim every model in result { model.is_from_list(item, maker) }
+  claim every model in promises.models_of(maker) {
+    if item.model.allows(model.name.symbols) and model.may_be_of(item.kind) {
+      result.has(:listed(model))
+    }
+  }
+
+  claim maker.models_complete or any model in result { model is :unlisted(_) }
+
   named = named_by(item.model, maker)
   var found =
     named.filter(model => model.may_be_of(item.kind)).map(model => Candidate.listed(model))
   if not maker.models_complete { found.push(:unlisted(named.map(model => model.name))) }
-  found.filter(model => model.fits(item.model) and model.made().has_any(days))
+  found
 }
 
 // Returns the listed models whose names the label could be.
 pub fn named_by(label: Reading, maker: Maker) -> List<ListedModel> {
+  claim every model in result {
+    promises.models_of(maker).has(model) and label.allows(model.name.symbols)
+  }
+
+  claim every model in promises.models_of(maker) {
+    if label.allows(model.name.symbols) { result.has(model) }
+  }
+
   maker.listed_models().filter(model => label.could_spell(model.name.symbols))
 }
 
@@ -36,7 +64,25 @@ pub fn Candidate.made(self) -> Period {
   }
 }
 
+pub spec fn Candidate.includes(self, number: [Symbol]) -> Bool {
+  match self {
+    :listed(model) => model.name.symbols == number
+    :unlisted(names) => every name in names { name.symbols != number }
+  }
+}
+
+// The numbers that a refusal has to hold for. A `?` is taken for a dash in an unlisted one only if
+// nothing else is left.
+pub spec fn Candidate.counts(self, label: Reading, number: [Symbol]) -> Bool {
+  label.allows(number)
+    and @includes(number)
+    and (label.allows_at_face_value(number)
+      or every other: List<Symbol> { not (label.allows_at_face_value(other) and @includes(other)) })
+}
+
 pub fn Candidate.has(self, number: [Symbol]) -> Bool {
+  claim result == @includes(number)
+
   match self {
     :listed(model) => model.name.symbols == number
     :unlisted(names) => names.all(name => name.symbols != number)
@@ -51,6 +97,8 @@ pub fn Candidate.may_be_named(self, label: Reading, lot: Lot) -> Bool {
 
 // Whether this model and the lot share one of these days.
 pub fn Candidate.is_timely(self, days: [Date], lot: Lot) -> Bool {
+  claim result == any day in days { @made().has(day) and lot.made.has(day) }
+
   @made().shared_with(lot.made) is some(shared) and shared.has_any(days)
 }
 
@@ -67,27 +115,84 @@ pub fn Candidate.vouches_for(self, serial: Reading) -> Bool {
 
 // Returns those of the days on which any of these models was made.
 pub fn days_of(models: [Candidate], days: [Date]) -> List<Date> {
+  claim every day: Date {
+    result.has(day) == (days.has(day) and any model in models { model.made().has(day) })
+  }
+
   periods = Set.of(models.map(model => model.made())).keys()
   if periods.has(period.always) { return copy days }
   days.filter(day => periods.any(made => made.has(day)))
 }
 
 // Whether the label could be this model's number.
-pub fn Candidate.fits(self, label: Reading) -> Bool { not @samples(label, []).is_empty() }
+pub fn Candidate.fits(self, label: Reading) -> Bool {
+  claim result == any number: List<Symbol> { label.allows(number) and @includes(number) }
+  claim every truth: Truth {
+    if label.allows(truth.model) and @includes(truth.model) { result }
+  } by {
+    reading.only_a_gap_hides_more(label, truth.model)
+  }
+
+  not @samples(label, []).is_empty()
+}
 
 // Returns a few of this model's numbers that the label could be, which stand for all the rest: any
 // other is in all the lots that one of these is in.
 pub fn Candidate.samples(self, label: Reading, lots: [Lot]) -> List<List<Symbol>> {
+  claim every sample in result { @counts(label, sample) }
+  claim if label.marks.has(:gap) and self is :unlisted(_) { not result.is_empty() }
+  claim every number: List<Symbol> {
+    if @counts(label, number) {
+      any sample in result {
+        every lot in lots {
+          if lot.has_model(sample) { lot.has_model(number) }
+        }
+      }
+    }
+  }
+
   match self {
     :listed(model) => if label.could_spell(model.name.symbols) { [model.name.symbols] } else { [] }
     :unlisted(names) => {
       models = lots.flat_map(lot => copy lot.listed_models()) + names
-      ranges = models.map(model => SerialRange { from: model, to: model })
-      plain = serials.samples(label, ranges).keys().filter(number => @has(number))
+      prove every lot in lots {
+        every model in lot.listed_models() { models.has(model) }
+      }
+
+      prove every name in names { models.has(name) }
+      plain = plain_samples(label, models).filter(number => @has(number))
       if not plain.is_empty() { return plain }
 
       // The list has every plain reading, so there are few, but a `?` may still hide a dash.
       label.fillings().filter(number => @has(number))
     }
   }
+}
+
+// Returns each of these models that the label could plainly be, and another number if it could be
+// one.
+fn plain_samples(label: Reading, models: [Code]) -> List<List<Symbol>> {
+  claim every sample in result { label.allows_at_face_value(sample) }
+  claim if label.marks.has(:gap) {
+    any sample in result {
+      every model in models { model.symbols != sample }
+    }
+  }
+
+  claim every number: List<Symbol> {
+    if label.allows_at_face_value(number) {
+      any sample in result {
+        every model in models {
+          if model.symbols == sample { model.symbols == number }
+        }
+      }
+    }
+  }
+
+  ranges = models.map(model => SerialRange { from: model, to: model })
+  prove every symbols: List<Symbol> {
+    every at, model in models { ranges[at].includes(symbols) == (symbols == model.symbols) }
+  }
+
+  serials.samples(label, ranges).keys()
 }

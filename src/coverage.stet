@@ -11,7 +11,24 @@ import ./serials
 pub fn is_covered(item: Item, models: [Candidate], days: [Date], lots: [Lot]) -> Bool {
   proved require every lot in lots { lot.kind is not some(kind) or kind.key == item.kind.key }
   claim every truth: Truth {
-    if result and promises.is_at_face_value(truth, item) and days.has(truth.made) {
+    if result and candidates.count_for(models, truth, item) and days.has(truth.made) {
+      any lot in lots { promises.is_in_lot(truth, item, lot) }
+    }
+  }
+
+  claim if days.is_empty() { result }
+  claim result or every lot in lots { may_be_outside(item, models, days, lot) }
+
+  models.all(model => covers_model(item, model, candidates.days_of([model], days), lots))
+}
+
+fn covers_model(item: Item, model: Candidate, days: [Date], lots: [Lot]) -> Bool {
+  proved require every lot in lots { lot.kind is not some(kind) or kind.key == item.kind.key }
+  claim every truth: Truth {
+    if result
+        and promises.is_at_face_value_but_for_model(truth, item)
+        and model.counts(item.model, truth.model)
+        and days.has(truth.made) {
       any lot in lots { promises.is_in_lot(truth, item, lot) }
     }
   } by {
@@ -21,24 +38,34 @@ pub fn is_covered(item: Item, models: [Candidate], days: [Date], lots: [Lot]) ->
   }
 
   claim if days.is_empty() { result }
-  claim result or every lot in lots { may_be_outside(item, days, lot) }
+  claim result or every lot in lots {
+    may_miss(item, days, lot) or any number: List<Symbol> {
+      model.counts(item.model, number) and not lot.has_model(number)
+    }
+  }
 
-  models.all(model => {
-    own_days = candidates.days_of([model], days)
-    model.samples(item.model, lots).all(number => {
-      covers_serials(item, own_days, lots.filter(lot => lot.has_model(number)))
-    })
+  model.samples(item.model, lots).all(number => {
+    covers_serials(item, days, lots.filter(lot => lot.has_model(number)))
   })
 }
 
-pub spec fn may_be_outside(item: Item, days: [Date], lot: Lot) -> Bool {
-  (any model: List<Symbol> {
-    item.model.allows_at_face_value(model) and not lot.has_model(model)
-  })
-    or (any serial: List<Symbol> {
-      item.serial.allows_at_face_value(serial) and not lot.has_serial(serial)
-    })
-    or any day in days { not lot.made.has(day) }
+pub spec fn may_be_outside(item: Item, models: [Candidate], days: [Date], lot: Lot) -> Bool {
+  may_lack_model(item, models, lot) or may_miss(item, days, lot)
+}
+
+pub spec fn may_lack_model(item: Item, models: [Candidate], lot: Lot) -> Bool {
+  any model in models {
+    any number: List<Symbol> {
+      model.counts(item.model, number) and not lot.has_model(number)
+    }
+  }
+}
+
+// The serial or the day may be outside the lot.
+pub spec fn may_miss(item: Item, days: [Date], lot: Lot) -> Bool {
+  (any serial: List<Symbol> {
+    item.serial.allows_at_face_value(serial) and not lot.has_serial(serial)
+  }) or any day in days { not lot.made.has(day) }
 }
 
 fn covers_serials(item: Item, days: [Date], lots: [Lot]) -> Bool {
@@ -51,7 +78,7 @@ fn covers_serials(item: Item, days: [Date], lots: [Lot]) -> Bool {
   }
 
   claim if days.is_empty() { result }
-  claim result or every lot in lots { may_be_outside(item, days, lot) }
+  claim result or every lot in lots { may_miss(item, days, lot) }
 
   serial_samples(item, lots).all(serial => {
     periods = lots.filter_map(lot => if lot.has_serial(serial) { lot.made } else { none })

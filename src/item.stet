@@ -51,6 +51,10 @@ pub fn Item.dating(self, maker: Maker, today: Date) -> Dating {
   claim result.has_conflict == not promises.is_consistent(self, maker, today)
   claim result.has_conflict or not result.days.is_empty()
   claim every day in result.days { promises.is_makers_day(day, maker, today) }
+  claim every day in result.days {
+    result.has_conflict or (@made.has(day) and promises.code_allows(day, self, maker, today))
+  }
+
   claim every day: Date {
     if result.has_conflict and promises.is_makers_day(day, maker, today) { result.days.has(day) }
   }

@@ -40,6 +40,7 @@ pub fn choose(
   today: Date,
 ) -> Look {
   proved require every notice in open { recalls.may_be_unresolved(item, models, days, notice) }
+  proved require fit_days(models, item, days)
   proved require is_in_doubt(item, models, days, young_days, open)
   claim result is :worn(_) | :full_date and promises.points_at_wear(result, item)
   claim never panics
@@ -57,7 +58,19 @@ pub fn choose(
     kit?.lots_cleared else 0,
   ]
 
+  prove every score in scores { score >= 0 }
+  prove if scores[0] == 0 {
+    every lot in lots { not coverage.may_lack_model(item, models, lot) }
+  }
+
   prove if scores[2] == 0 { doubts.is_empty() }
+  prove if scores[1] == 0 and scores[2] == 0 {
+    every lot in lots { not coverage.may_miss(item, days, lot) }
+  }
+
+  prove if scores[0] > 0 {
+    (any lead in leads { lead.doubts_cleared > 0 }) and item.model.whole() is none
+  }
 
   prove every notice in open {
     if may_escape(item, models, days, notice) {
@@ -102,6 +115,13 @@ pub fn question_model(maker: Maker, item: Item) -> Look {
   }
 }
 
+// Each day is some model's, and a model that was read in full has them all.
+pub spec fn fit_days(models: [Candidate], item: Item, days: [Date]) -> Bool {
+  candidates.agree_if_whole(models, item.model) and every day in days {
+    any model in models { model.made().has(day) }
+  }
+}
+
 // The item's age is unsettled, or there's a notice that may or may not apply.
 spec fn is_in_doubt(
   item: Item,
@@ -117,12 +137,43 @@ spec fn is_in_doubt(
 // The item may have the notice's kit, or isn't sure to be in any one of its lots.
 pub spec fn may_escape(item: Item, models: [Candidate], days: [Date], notice: Notice) -> Bool {
   recalls.may_be_repaired(item, notice) or every lot in notice.lots {
-    if recalls.may_be_in(item, models, days, lot) { coverage.may_be_outside(item, days, lot) }
+    if recalls.may_be_in(item, models, days, lot) {
+      coverage.may_be_outside(item, models, days, lot)
+    }
   }
 }
 
 // A number that the item's model could be, and how many doubts that would rule out.
 data ModelLead { number: List<Symbol>, doubts_cleared: Size }
+
+fn leads_for(
+  label: Reading,
+  model: Candidate,
+  days: [Date],
+  old_days: [Date],
+  lots: [Lot],
+) -> List<ModelLead> {
+  claim if not clears_age(model, old_days)
+      and label.whole() is some(known)
+      and every lot in lots { model.is_timely(days, lot) and lot.has_model(known) } {
+    every lead in result { lead.doubts_cleared == 0 }
+  }
+
+  claim every number: List<Symbol> {
+    every lot in lots {
+      if model.counts(label, number) and not lot.has_model(number) {
+        any lead in result { lead.doubts_cleared > 0 }
+      }
+    }
+  }
+
+  for_age = if clears_age(model, old_days) { 1 } else { 0 }
+  model.samples(label, lots).map(number => ModelLead {
+    number,
+    doubts_cleared: for_age
+      + lots.count(lot => not (lot.has_model(number) and model.is_timely(days, lot))),
+  })
+}
 
 fn model_leads(
   item: Item,
@@ -131,14 +182,20 @@ fn model_leads(
   old_days: [Date],
   lots: [Lot],
 ) -> List<ModelLead> {
-  models.flat_map(model => {
-    timely = lots.filter(lot => model.is_timely(days, lot))
-    for_age = if clears_age(model, old_days) { 1 } else { 0 }
-    model.samples(item.model, lots).map(number => ModelLead {
-      number,
-      doubts_cleared: lots.size - timely.count(lot => lot.has_model(number)) + for_age,
-    })
-  })
+  proved require fit_days(models, item, days), every day in old_days { days.has(day) }
+  proved require every lot in lots { recalls.may_be_in(item, models, days, lot) }
+  claim every lead in result { lead.doubts_cleared == 0 or item.model.whole() is none }
+  claim (any lead in result { lead.doubts_cleared > 0 })
+    or every lot in lots { not coverage.may_lack_model(item, models, lot) }
+
+  prove if item.model.whole() is some(known) {
+    every model in models {
+      not clears_age(model, old_days)
+        and every lot in lots { model.is_timely(days, lot) and lot.has_model(known) }
+    }
+  }
+
+  models.flat_map(model => leads_for(item.model, model, days, old_days, lots))
 }
 
 // The item may be too old, but not as this model.
@@ -171,6 +228,7 @@ fn date_doubts(
   young: Set<Date>,
   lots: [Lot],
 ) -> List<Set<Date>> {
+  proved require every lot in lots { recalls.may_be_in(item, models, days, lot) }
   claim every doubt in result {
     any day in days { not doubt.has(day) }
   }
@@ -178,7 +236,7 @@ fn date_doubts(
   claim every a in days {
     every b in days {
       if result.is_empty() {
-        young.has(a) == young.has(b) and every lot in lots { lot.made.has(a) == lot.made.has(b) }
+        young.has(a) == young.has(b) and every lot in lots { lot.made.has(a) }
       }
     }
   }

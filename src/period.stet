@@ -25,6 +25,10 @@ pub fn Period.has_any(self, days: [Date]) -> Bool {
 
 // Returns the days that both periods have, unless there are none.
 pub fn Period.shared_with(self, other: Period) -> Period? {
+  claim every day: Date {
+    (result is some(shared) and shared.has(day)) == (@has(day) and other.has(day))
+  }
+
   between(max(@first, other.first), min(@last, other.last))
 }
 

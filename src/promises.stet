@@ -1,7 +1,7 @@
 // The words that screening's claims are made in. They describe the real item behind a volunteer's
 // entry, and are kept apart from the code that they judge.
 import time { Date }
-import ./book { Kind, Lot, Maker, Notice }
+import ./book { Kind, ListedModel, Lot, Maker, Notice }
 import ./code { Code, Symbol }
 import ./item { Item }
 import ./next_look { Look }
@@ -43,6 +43,12 @@ pub spec fn fits_no_pattern(item: Item, maker: Maker, today: Date) -> Bool {
   }
 }
 
+pub spec fn code_allows(day: Date, item: Item, maker: Maker, today: Date) -> Bool {
+  fits_no_pattern(item, maker, today) or any printed: List<Symbol> {
+    item.date_code.allows(printed) and is_code_for(printed, day, maker)
+  }
+}
+
 pub spec fn is_makers_day(day: Date, maker: Maker, today: Date) -> Bool {
   maker.since <= day.year and day.day_number() <= today.day_number()
 }
@@ -53,6 +59,33 @@ pub spec fn is_consistent(item: Item, maker: Maker, today: Date) -> Bool {
   any truth: Truth {
     fits_but_for_code(truth, item, maker, today) and is_code_for(truth.date_code, truth.made, maker)
   }
+}
+
+pub spec fn models_of(maker: Maker) -> [ListedModel] {
+  if maker.models is some(models) { models } else { [] }
+}
+
+pub spec fn is_listed(number: [Symbol], maker: Maker) -> Bool {
+  any model in models_of(maker) { model.name.symbols == number }
+}
+
+// The item is a listed model of its kind and period, or else one that a partial list leaves out.
+// A maker with no list allows any.
+pub spec fn fits_list(truth: Truth, item: Item, maker: Maker) -> Bool {
+  (not maker.models_complete and not is_listed(truth.model, maker))
+    or any model in models_of(maker) {
+      model.name.symbols == truth.model
+        and (if model.kind is some(kind) { kind.key == item.kind.key })
+        and is_during(truth.made, model.made)
+    }
+}
+
+pub spec fn is_possible(truth: Truth, item: Item, maker: Maker, today: Date) -> Bool {
+  could_be_true(truth, item, maker, today) and fits_list(truth, item, maker)
+}
+
+pub spec fn has_possible_model(item: Item, maker: Maker, today: Date) -> Bool {
+  is_consistent(item, maker, today) and any truth: Truth { is_possible(truth, item, maker, today) }
 }
 
 pub spec fn fits_labels(truth: Truth, item: Item) -> Bool {
@@ -127,6 +160,21 @@ pub spec fn is_range_of_other_form(range: SerialRange, item: Item, notice: Notic
   }
 }
 
+// The model is listed with a sample that some reading of the item's serial is as long as, with its
+// digits and letters in the same places.
+pub spec fn has_sample(number: [Symbol], item: Item, maker: Maker) -> Bool {
+  any model in models_of(maker) {
+    model.name.symbols == number and any sample in model.serials_like {
+      any serial: List<Symbol> { item.serial.allows(serial) and looks_like(serial, sample) }
+    }
+  }
+}
+
+pub spec fn looks_like(serial: [Symbol], sample: Code) -> Bool {
+  serial.size == sample.symbols.size
+    and every at, symbol in serial { (symbol < 10) == (sample.symbols[at] < 10) }
+}
+
 // Nothing but a serial of the wrong form keeps the item out of one of this notice's lots.
 pub spec fn escapes_by_form(truth: Truth, item: Item, notice: Notice) -> Bool {
   is_unrepaired(truth, notice) and any lot in notice.lots {
@@ -140,10 +188,11 @@ pub spec fn is_past_limit(made: Date, kind: Kind, today: Date) -> Bool {
 
 spec fn as_number(day: Date) -> Int { day.year * 1_00_00 + day.month * 1_00 + day.day }
 
-// However its labels are filled in, the item is under no unresolved recall and isn't too old.
+// However its labels are filled in, as any possible model on any of that model's days, the item is
+// under no unresolved recall and isn't too old.
 pub spec fn is_safe(item: Item, maker: Maker, kind: Kind, today: Date) -> Bool {
   every truth: Truth {
-    if could_be_true(truth, item, maker, today) {
+    if is_possible(truth, item, maker, today) {
       not is_past_limit(truth.made, kind, today)
         and every notice in maker.notices { not is_unresolved(truth, item, notice) }
     }
@@ -152,7 +201,7 @@ pub spec fn is_safe(item: Item, maker: Maker, kind: Kind, today: Date) -> Bool {
 
 pub spec fn never_escapes_by_form(item: Item, maker: Maker, today: Date) -> Bool {
   every truth: Truth {
-    if could_be_true(truth, item, maker, today) {
+    if is_possible(truth, item, maker, today) and not has_sample(truth.model, item, maker) {
       every notice in maker.notices { not escapes_by_form(truth, item, notice) }
     }
   }
@@ -160,8 +209,11 @@ pub spec fn never_escapes_by_form(item: Item, maker: Maker, today: Date) -> Bool
 
 // No `?` in the model or serial hides a dash, and no kit was left out of the entry.
 pub spec fn is_at_face_value(truth: Truth, item: Item) -> Bool {
-  item.model.allows_at_face_value(truth.model)
-    and item.serial.allows_at_face_value(truth.serial)
+  item.model.allows_at_face_value(truth.model) and is_at_face_value_but_for_model(truth, item)
+}
+
+pub spec fn is_at_face_value_but_for_model(truth: Truth, item: Item) -> Bool {
+  item.serial.allows_at_face_value(truth.serial)
     and max(truth.model.size, truth.serial.size) <= 1 << 48  // No list can be longer.
     and every kit in truth.kits {
       any label in item.kits { label.allows(kit) }
@@ -182,6 +234,28 @@ pub spec fn is_surely_unsafe(item: Item, maker: Maker, kind: Kind, today: Date) 
       is_past_limit(truth.made, kind, today)
         or any notice in maker.notices { is_unresolved(truth, item, notice) }
     }
+  }
+}
+
+// The same goes for each possible model on its own days. A listed one counts even if a `?` has to
+// hide a dash for it.
+pub spec fn is_unsafe_as_every_model(item: Item, maker: Maker, kind: Kind, today: Date) -> Bool {
+  every truth: Truth {
+    if is_possible(truth, item, maker, today)
+        and is_at_face_value_but_for_model(truth, item)
+        and (is_listed(truth.model, maker) or item.model.allows_at_face_value(truth.model)) {
+      is_past_limit(truth.made, kind, today)
+        or any notice in maker.notices { is_unresolved(truth, item, notice) }
+    }
+  }
+}
+
+// The list plays no part in refusing an item that has no possible model.
+pub spec fn is_fairly_refused(item: Item, maker: Maker, kind: Kind, today: Date) -> Bool {
+  if has_possible_model(item, maker, today) {
+    is_unsafe_as_every_model(item, maker, kind, today)
+  } else {
+    is_surely_unsafe(item, maker, kind, today)
   }
 }
 
@@ -228,7 +302,9 @@ pub spec fn warns_of_every_recall(
 ) -> Bool {
   every truth: Truth {
     every notice in maker.notices {
-      if could_be_true(truth, item, maker, today) and is_unresolved(truth, item, notice) {
+      if could_be_true(truth, item, maker, today)
+          and (fits_list(truth, item, maker) or not has_possible_model(item, maker, today))
+          and is_unresolved(truth, item, notice) {
         any finding in findings {
           shows(finding, maker, notice) and finding.standing is not :resolved(_)
         }
@@ -244,6 +320,12 @@ pub spec fn is_fairly_questioned(look: Look, item: Item, maker: Maker) -> Bool {
   expected.maker == maker.name and any notice in maker.notices {
     notice.id == expected.notice and is_range_of_other_form(expected.range, item, notice)
   }
+}
+
+// The model is questioned just when the item's dates fit some day, but no model is possible.
+pub spec fn is_model_fairly_questioned(look: Look, item: Item, maker: Maker, today: Date) -> Bool {
+  (look is :unlisted_model(_) | :conflicting_model(_))
+    == (is_consistent(item, maker, today) and not has_possible_model(item, maker, today))
 }
 
 // A volunteer is sent to the label that's named, and to a part of it that wasn't read.

@@ -344,15 +344,33 @@ pub fn Reading.first_filling(self, gap_size: Size) -> List<Symbol> {
 // Returns every code that the label could be. There are 37 times as many for each `?` inside it.
 pub fn Reading.fillings(self) -> List<List<Symbol>> {
   require not @marks.has(:gap)
+  claim every symbols: List<Symbol> { result.has(symbols) == @allows(symbols) }
 
-  var starts: List<List<Symbol>> = [[]]
-  for mark in @marks {
+  var ends: List<List<Symbol>> = [[]]
+  for done, mark in reverse @marks {
+    invariant every symbols: List<Symbol> {
+      every at in 0..=symbols.size {
+        ends.has(symbols[at..]) == stand_for(@marks, done, symbols, at)
+      }
+    }
+
     choices = if mark is :one_of(listed) { copy listed } else { every_symbol() }
-    longer = starts.flat_map(start => choices.map(symbol => start + [symbol]))
-    starts = if mark is :smudge { longer + starts } else { longer }
+    longer = prefixed(choices, ends)
+    ends = if mark is :smudge { longer + ends } else { longer }
   }
 
-  starts
+  ends
+}
+
+fn prefixed(choices: [Symbol], ends: [List<Symbol>]) -> List<List<Symbol>> {
+  claim every symbols: List<Symbol> {
+    every at in 0..=symbols.size {
+      result.has(symbols[at..])
+        == (at < symbols.size and choices.has(symbols[at]) and ends.has(symbols[at + 1..]))
+    }
+  }
+
+  choices.flat_map(symbol => ends.map(end => [symbol] + end))
 }
 
 // Returns the reading that takes each `?` for a letter or a digit, and never for a separator.

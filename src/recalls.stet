@@ -15,7 +15,8 @@ pub fn may_be_in(item: Item, models: [Candidate], days: [Date], lot: Lot) -> Boo
   claim every truth: Truth {
     if item.model.allows(truth.model)
         and item.serial.allows(truth.serial)
-        and days.has(truth.made) {
+        and days.has(truth.made)
+        and candidates.include(models, truth) {
       if promises.is_in_lot(truth, item, lot) { result }
     }
   }
@@ -82,7 +83,9 @@ fn has_kit(item: Item, kit: Code) -> Bool {
 pub fn may_be_repaired(item: Item, notice: Notice) -> Bool {
   claim every truth: Truth {
     every kit in notice.kits {
-      if promises.is_at_face_value(truth, item) and truth.kits.has(kit.symbols) { result }
+      if promises.is_at_face_value_but_for_model(truth, item) and truth.kits.has(kit.symbols) {
+        result
+      }
     }
   }
 
@@ -91,7 +94,9 @@ pub fn may_be_repaired(item: Item, notice: Notice) -> Bool {
 
 pub fn may_be_unresolved(item: Item, models: [Candidate], days: [Date], notice: Notice) -> Bool {
   claim every truth: Truth {
-    if promises.fits_labels(truth, item) and days.has(truth.made) {
+    if promises.fits_labels(truth, item)
+        and days.has(truth.made)
+        and candidates.include(models, truth) {
       if promises.is_unresolved(truth, item, notice) { result }
     }
   }
@@ -109,7 +114,9 @@ pub fn range_missed_by_form(
   notice: Notice,
 ) -> SerialRange? {
   claim every truth: Truth {
-    if promises.fits_labels(truth, item) and days.has(truth.made) {
+    if promises.fits_labels(truth, item)
+        and days.has(truth.made)
+        and candidates.include_unsampled(models, truth, item) {
       if promises.escapes_by_form(truth, item, notice) { result is not none }
     }
   }

@@ -40,8 +40,8 @@ pub data Report {
 pub data UnlistedKind { kind: Name }
 
 pub fn screen(book: Book, item: Item, today: Date) -> Report {
-  // An accepted item's maker and kind are in the book, its dates fit some day, and it's safe by all
-  // that's said of them.
+  // An accepted item's maker and kind are in the book, its dates fit some day, some model is
+  // possible, and it's safe by all that's said of them.
   claim if succeeds and result.verdict is :accepted {
     item.maker is some(name)
       and (any maker in book.makers { maker.name.key == name.key })
@@ -49,7 +49,7 @@ pub fn screen(book: Book, item: Item, today: Date) -> Report {
       and every maker in book.makers {
         every kind in book.kinds {
           if maker.name.key == name.key and kind.name.key == item.kind.key {
-            promises.is_consistent(item, maker, today)
+            promises.has_possible_model(item, maker, today)
               and promises.is_safe(item, maker, kind, today)
           }
         }
@@ -57,7 +57,7 @@ pub fn screen(book: Book, item: Item, today: Date) -> Report {
   }
 
   // A serial of the wrong form may be mistyped, so it's never all that keeps an accepted item out
-  // of an unresolved recall.
+  // of an unresolved recall, unless its model has a sample of that form.
   claim every maker in book.makers {
     if succeeds and result.verdict is :accepted and promises.is_by(item, maker) {
       promises.never_escapes_by_form(item, maker, today)
@@ -68,13 +68,13 @@ pub fn screen(book: Book, item: Item, today: Date) -> Report {
   claim every kind in book.kinds {
     if succeeds and result.verdict is :refused and kind.name.key == item.kind.key {
       promises.is_surely_too_old(item, kind, today) or any maker in book.makers {
-        promises.is_by(item, maker) and promises.is_surely_unsafe(item, maker, kind, today)
+        promises.is_by(item, maker) and promises.is_fairly_refused(item, maker, kind, today)
       }
     }
   }
 
-  // Nobody is sent to a character that was read, to a name that's listed, to dates that agree, or
-  // to a serial of the right form.
+  // Nobody is sent to a character that was read, to a name that's listed, to dates that agree, to
+  // a serial of the right form, or to the list when a model is possible.
   claim if succeeds and result.verdict is :held(look) {
     promises.points_at_wear(look, item)
       and (look is :maker_name) == (every maker in book.makers { not promises.is_by(item, maker) })
@@ -82,6 +82,7 @@ pub fn screen(book: Book, item: Item, today: Date) -> Report {
         if promises.is_by(item, maker) {
           (look is :conflicting_dates) != promises.is_consistent(item, maker, today)
             and promises.is_fairly_questioned(look, item, maker)
+            and promises.is_model_fairly_questioned(look, item, maker, today)
         }
       }
   }
@@ -122,39 +123,106 @@ pub fn screen(book: Book, item: Item, today: Date) -> Report {
 }
 
 fn screen_with_maker(maker: Maker, kind: Kind, item: Item, today: Date) -> Report {
+  proved require maker.lists_each_model_once()
   claim if result.verdict is :accepted {
-    promises.is_consistent(item, maker, today)
+    promises.has_possible_model(item, maker, today)
       and promises.is_safe(item, maker, kind, today)
       and promises.never_escapes_by_form(item, maker, today)
   }
 
-  claim if result.verdict is :refused { promises.is_surely_unsafe(item, maker, kind, today) }
+  claim if result.verdict is :refused { promises.is_fairly_refused(item, maker, kind, today) }
   claim if result.verdict is :held(look) {
     promises.points_at_wear(look, item)
       and look is not :maker_name
       and (look is :conflicting_dates) != promises.is_consistent(item, maker, today)
       and promises.is_fairly_questioned(look, item, maker)
+      and promises.is_model_fairly_questioned(look, item, maker, today)
   }
 
   claim every finding in result.findings { promises.is_fair(finding, maker, item) }
   claim promises.warns_of_every_recall(result.findings, item, maker, today)
 
   dating = item.dating(maker, today)
+  prove every truth: promises.Truth {
+    if dating.days.has(truth.made) { candidates.include(any_model, truth) }
+  }
+
   if dating.has_conflict { return judge(maker, kind, item, any_model, dating, today) }
 
   models = candidates.possible(item, maker, dating.days)
-  if models.is_empty() {
-    // The entry or the list is wrong, so the list can neither clear the item nor refuse it.
-    var report = judge(maker, kind, item, any_model, dating, today)
-    if report.verdict is not :refused {
-      report.verdict = :held(next_look.question_model(maker, item))
+  prove promises.has_possible_model(item, maker, today) == not models.is_empty() by {
+    if models.first() is some(model)
+        and dating.days.first_where(day => model.made().has(day)) is some(made) {
+      candidates.one_model_is_enough(model, item, maker, today, made)
     }
-
-    return report
   }
 
-  narrowed = Dating { ..dating, days: candidates.days_of(models, dating.days) }
-  var report = judge(maker, kind, item, models, narrowed, today)
+  if not models.is_empty() {
+    return screen_as(maker, kind, item, models, dating.days, today)
+  }
+
+  // The entry or the list is wrong, so the list can neither clear the item nor refuse it.
+  var report = judge(maker, kind, item, any_model, dating, today)
+  if report.verdict is not :refused {
+    report.verdict = :held(next_look.question_model(maker, item))
+  }
+
+  report
+}
+
+// Judges each of the item's possible models on its own days.
+fn screen_as(
+  maker: Maker,
+  kind: Kind,
+  item: Item,
+  models: [Candidate],
+  days: [Date],
+  today: Date,
+) -> Report {
+  proved require candidates.are_possible(models, item, maker, days), maker.lists_each_model_once()
+  proved require every truth: promises.Truth {
+    if promises.could_be_true(truth, item, maker, today) { days.has(truth.made) }
+  }
+
+  claim if result.verdict is :accepted {
+    promises.is_safe(item, maker, kind, today)
+      and promises.never_escapes_by_form(item, maker, today)
+  }
+
+  claim if result.verdict is :refused {
+    promises.is_unsafe_as_every_model(item, maker, kind, today)
+  }
+
+  claim if result.verdict is :held(look) {
+    look is :worn(_) | :full_date | :serial_form(_)
+      and promises.points_at_wear(look, item)
+      and promises.is_fairly_questioned(look, item, maker)
+  }
+
+  claim every finding in result.findings { promises.is_fair(finding, maker, item) }
+  claim if promises.has_possible_model(item, maker, today) {
+    promises.warns_of_every_recall(result.findings, item, maker, today)
+  }
+
+  dating = Dating { days: candidates.days_of(models, days), has_conflict: false }
+  proof candidates.whole_label_is_one_model(models, item, maker, days)
+  prove every truth: promises.Truth {
+    if promises.is_possible(truth, item, maker, today) {
+      dating.days.has(truth.made)
+        and candidates.include(models, truth)
+        and (promises.has_sample(truth.model, item, maker)
+          or candidates.include_unsampled(models, truth, item))
+        and if promises.is_at_face_value_but_for_model(truth, item)
+            and (promises.is_listed(truth.model, maker)
+              or item.model.allows_at_face_value(truth.model)) {
+                candidates.count_for(models, truth, item)
+              }
+    }
+  } by {
+    candidates.nothing_possible_is_left_out(models, item, maker, days, truth)
+  }
+
+  var report = judge(maker, kind, item, models, dating, today)
   if maker.models is not none { report.models = sum_up(models) }
   report
 }
@@ -174,6 +242,8 @@ fn judge(
   dating: Dating,
   today: Date,
 ) -> Report {
+  proved require next_look.fit_days(models, item, dating.days)
+
   Report {
     verdict: decide(maker, kind, item, models, dating, today),
     models: none,
@@ -193,20 +263,31 @@ fn decide(
   dating: Dating,
   today: Date,
 ) -> Verdict {
+  proved require next_look.fit_days(models, item, dating.days)
   claim if dating.has_conflict { result is not :accepted }
   claim every truth: promises.Truth {
-    if result is :accepted and promises.fits_labels(truth, item) and dating.days.has(truth.made) {
-      not promises.is_past_limit(truth.made, kind, today) and every notice in maker.notices {
-        not promises.is_unresolved(truth, item, notice)
-          and not promises.escapes_by_form(truth, item, notice)
-      }
+    if result is :accepted
+        and promises.fits_labels(truth, item)
+        and dating.days.has(truth.made)
+        and candidates.include(models, truth) {
+      not promises.is_past_limit(truth.made, kind, today)
+        and every notice in maker.notices { not promises.is_unresolved(truth, item, notice) }
+    }
+  }
+
+  claim every truth: promises.Truth {
+    if result is :accepted
+        and promises.fits_labels(truth, item)
+        and dating.days.has(truth.made)
+        and candidates.include_unsampled(models, truth, item) {
+      every notice in maker.notices { not promises.escapes_by_form(truth, item, notice) }
     }
   }
 
   claim if result is :refused { not dating.days.is_empty() }
   claim every truth: promises.Truth {
     if result is :refused
-        and promises.is_at_face_value(truth, item)
+        and candidates.count_for(models, truth, item)
         and dating.days.has(truth.made) {
       promises.is_past_limit(truth.made, kind, today)
         or any notice in maker.notices { promises.is_unresolved(truth, item, notice) }
@@ -215,7 +296,7 @@ fn decide(
 
   claim if result is :held(look) {
     promises.points_at_wear(look, item)
-      and look is not :maker_name
+      and look is not :maker_name | :unlisted_model(_) | :conflicting_model(_)
       and (look is :conflicting_dates) == dating.has_conflict
       and promises.is_fairly_questioned(look, item, maker)
   }
@@ -239,7 +320,7 @@ fn decide(
 // Whether the item is under one of these notices, with no kit for it, whatever its labels hide.
 fn is_surely_recalled(item: Item, models: [Candidate], days: [Date], notices: [Notice]) -> Bool {
   claim every truth: promises.Truth {
-    if result and promises.is_at_face_value(truth, item) and days.has(truth.made) {
+    if result and candidates.count_for(models, truth, item) and days.has(truth.made) {
       any notice in notices { promises.is_unresolved(truth, item, notice) }
     }
   }
@@ -304,6 +385,7 @@ fn finding_for(
   claim every truth: promises.Truth {
     if promises.fits_labels(truth, item)
         and days.has(truth.made)
+        and candidates.include(models, truth)
         and promises.is_unresolved(truth, item, notice) {
       result is some(found) and found.standing is not :resolved(_)
     }

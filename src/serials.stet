@@ -59,6 +59,9 @@ pub fn SerialRange.could_share_form(self, label: Reading) -> Bool {
 
 // Whether the label could be as long as the sample, with digits and letters in the same places.
 pub fn could_look_like(label: Reading, sample: Code) -> Bool {
+  claim result
+    == any serial: List<Symbol> { label.allows(serial) and promises.looks_like(serial, sample) }
+
   SerialRange { from: sample, to: sample }.could_share_form(label)
 }
 
@@ -218,6 +221,12 @@ fn add_branch(edit shapes: List<Shape>, stem: [Symbol], at: Size, low: Int, high
 // starts or has just ended, so it's enough to take the first code from each such place on.
 pub fn samples(worn: Reading, ranges: [SerialRange]) -> Set<List<Symbol>> {
   claim every sample in result { worn.allows_at_face_value(sample) }
+  claim if worn.marks.has(:gap) {
+    any sample in result {
+      every range in ranges { not range.includes(sample) }
+    }
+  }
+
   claim every serial: List<Symbol> {
     if worn.allows_at_face_value(serial) {
       any sample in result { is_in_no_more_ranges(sample, serial, ranges) }

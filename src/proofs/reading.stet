@@ -208,3 +208,19 @@ pub proof fn whole_label_has_one_length(label: Reading, codes: [List<Symbol>]) {
     face_value_allows_less(label.marks, label.marks, 0, symbols)
   }
 }
+
+proof fn marks_limit_the_length(marks: [Mark], done: Int, symbols: [Symbol]) {
+  require not marks.has(:gap), 0 <= done <= marks.size
+  decreases marks.size - done
+  claim every at in 0..=symbols.size {
+    if stand_for(marks, done, symbols, at) { symbols.size - at <= marks.size - done }
+  }
+
+  if done < marks.size { marks_limit_the_length(marks, done + 1, symbols) }
+}
+
+pub proof fn only_a_gap_hides_more(label: Reading, symbols: [Symbol]) {
+  claim if label.allows(symbols) { label.marks.has(:gap) or symbols.size <= label.marks.size }
+
+  if not label.marks.has(:gap) { marks_limit_the_length(label.marks, 0, symbols) }
+}
