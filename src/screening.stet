@@ -329,7 +329,16 @@ fn is_surely_recalled(item: Item, models: [Candidate], days: [Date], notices: [N
   claim if days.is_empty() { result }
 
   unrepaired = notices.filter(notice => not recalls.may_be_repaired(item, notice))
-  coverage.is_covered(item, models, days, recalls.possible_lots_of(item, models, days, unrepaired))
+  lots = recalls.possible_lots_of(item, models, days, unrepaired)
+
+  // This step keeps the proof quick.
+  prove every notice in notices {
+    recalls.may_be_repaired(item, notice) or every lot in notice.lots {
+      if recalls.may_be_in(item, models, days, lot) { lots.has(lot) }
+    }
+  }
+
+  coverage.is_covered(item, models, days, lots)
 }
 
 // The item may be from a maker that the book doesn't have, so only its age can settle anything.

@@ -59,7 +59,6 @@ pub proof fn whole_label_is_one_model(models: [Candidate], item: Item, maker: Ma
   claim agree_if_whole(models, item.model)
 
   if item.model.whole() is some(known) {
-    prove every model in models { model.includes(known) }
     prove every model in models { (model is :listed(_)) == promises.is_listed(known, maker) }
   }
 }
@@ -128,9 +127,6 @@ pub proof fn one_model_is_enough(
       made,
     }
 
-    prove every at, label in item.kits { label.allows(real.kits[at]) }
     prove promises.could_be_true(real, item, maker, today)
-    prove promises.fits_list(real, item, maker)
-    prove promises.is_possible(real, item, maker, today)
   }
 }
