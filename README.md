@@ -28,7 +28,7 @@ Without `--today` it uses the local date, and `-` reads the items from standard 
 
 Case, spaces and `-`, `.` or `/` between characters don't count. `kits` lists the repair kits that are fitted, so write `["*"]` for one whose number is gone. `made` is for a plain date of manufacture, from a label or a date wheel. It's a period: `2021`, `2021-03`, `2021-03-15`, `2019 to 2021-03`, `from 2019` or `until 2021`. An item may be made long before it's sold, so enter a receipt's date with `until`.
 
-A serial has a range's *form* if it's as long as the range's ends, with a digit wherever both have a digit, and a letter wherever both have a letter. A worn one has the form if any reading of it does. If an item could otherwise be in an unresolved lot, and its serial has the form of none of that lot's ranges, it's held, as `4612` and `OO4612` are for 004500 to 004999. A real serial of another form stays held too, since it can't be told from a slip. A slip that keeps the form, such as 006412 for 004612, isn't noticed.
+A serial has a range's *form* if it's as long as the range's ends, with a digit wherever both have a digit, and a letter wherever both have a letter. A worn one has the form if any reading of it does. If an item could otherwise be in an unresolved lot, and its serial has the form of none of that lot's ranges, it's held, as `4612` and `OO4612` are for 004500 to 004999. A real serial of another form stays held too, since it can't be told from a slip, unless the book has a sample of that form for its model. A slip that keeps the form, such as 006412 for 004612, isn't noticed.
 
 ## The book
 [example/book.json](example/book.json) has:
@@ -50,6 +50,30 @@ Write out every letter of a list, with nothing between them. `<Y2010:A-E>` is an
 
 Weeks are always ISO weeks, which start on Monday, and the year beside one is the year of its Thursday. For a maker who counts another way, dates can be a week out, so widen its notices' periods by a week at each end, and check by hand an item that's near its age limit. If the maker prints the calendar year, the days around New Year can be a whole year out, and escape a recall: `2401` on December 30, 2024 is read as January 2024. Check such a maker's first and last weeks by hand.
 
+## Lists of models
+A maker may list its `models`, so that a model number can date an item, and a mistyped one is noticed:
+
+    "models_complete": true,
+    "models": [
+      {"name": "CR-50", "kind": "crib", "made": "2005 to 2014"},
+      {"name": "CR-100", "kind": "crib", "made": "2015 to 2021", "serials_like": ["N1234567"]},
+      {"name": "CR-110", "kind": "crib", "made": "from 2021"}
+    ]
+
+Each has a `name`, written as in a lot, and may have a `kind`, a period `made`, and `serials_like`, which are real serials read in full. The list is partial unless the maker has `"models_complete": true`. **A list that's wrongly marked complete can let an old item through,** since one with a worn or missing model number is taken for a listed model. So can a period that starts too late, and one that ends too early can hide a recall. If you aren't sure, leave the list partial and give a wide period.
+
+A listed model is *possible* if the item's label could be its name, even through a `?` that hides a dash, and its kind and period fit the item's kind and some of its days. With a partial list, so is any unlisted number that the label could be, on all of the item's days. Each possible model is judged on its own days, and the report names them, as in `Model: CR-100 or one that isn't listed`.
+
+If no model is possible, the entry or the list is wrong. The item is screened as if there were no list, and is held for its model number unless that refuses it or its dates fit no day.
+
+A serial's form isn't questioned for a model that has a sample of that form: the same length, with digits and letters in the same places. A serial rules out no model, and a sample never takes a serial out of a range.
+
+These are errors in the book:
+- An empty list, or a complete one that's missing.
+- A model listed twice, ignoring case, dashes and dots, or with an unlisted kind, or dated before its maker's first year.
+- A lot that names a model whose kind or period keeps it wholly out of that lot.
+- With a complete list, a lot that names an unlisted model, or that no listed model could be in.
+
 ## As a library
 Only src/main.stet reads files or the clock. From another file in src/:
 
@@ -66,17 +90,17 @@ pub fn may_pass_on(book_json: Str, item_json: Str, today: Date) -> Bool {
 }
 ```
 
-A `Report` also has the possible dates, the item's age, and each notice that it could be under, with the models, serials and dates that remain. `wording.describe` puts it into words. `screen` sees one item at a time, so check a list with `item.repeated_id`.
+A `Report` also has the possible models and dates, the item's age, and each notice that it could be under, with the models, serials and dates that remain. `wording.describe` puts it into words. `screen` sees one item at a time, so check a list with `item.repeated_id`.
 
 ## What's proved, and what's tested
-These are proved for every book and item, in the terms of src/promises.stet. They take the book and the entry to be right.
-- An accepted item is under none of its maker's unresolved notices, and isn't past its age limit, however its unreadable characters are filled in. Its maker is in the book, and its dates fit at least one day.
-- An item isn't accepted while only a serial of the wrong form keeps it out of an unresolved notice.
-- A refused item is too old or under an unresolved notice, whichever letters and digits its labels hide. That leaves out a `?` that hides a dash in the model or serial, and a kit that wasn't entered.
-- If a date code fits no pattern, the three rules above hold for every day of the maker's that `made` allows.
+These are proved for every book and item, in the terms of src/promises.stet. They take the book and the entry to be right. So where a maker has a list, an item is taken to be one of its possible models, made on one of that model's days.
+- An accepted item is under none of its maker's unresolved notices, and isn't past its age limit, however its unreadable characters are filled in. Its maker is in the book, its dates fit at least one day, and at least one model is possible.
+- An item isn't accepted while only a serial of the wrong form keeps it out of an unresolved notice, as any possible model that has no sample of that form.
+- A refused item is too old or under an unresolved notice, whichever letters and digits its labels hide. That leaves out a `?` that hides a dash in the serial or in a model that isn't listed, and a kit that wasn't entered. If no model is possible, this holds as if there were no list.
+- If a date code fits no pattern, the three rules above hold for every day of the maker's that `made` and the model allow.
 - A notice is reported as resolved only by a kit that the same notice names, and whose number was read in full on the item.
-- If an item's maker is in the book, its report has only that maker's notices, and has each unresolved one that the item could be under.
-- A held item comes with something to look for. If that's part of a label, it's a part of that label that wasn't read. The maker's name is asked for only if it's missing or unlisted, dates are questioned only if they fit no day, and a serial's form only if it's that of no range in some lot of the notice that's named.
+- If an item's maker is in the book, its report has only that maker's notices, and has each unresolved one that the item could be under. If no model is possible, that too holds as if there were no list.
+- A held item comes with something to look for. If that's part of a label, it's a part of that label that wasn't read. The maker's name is asked for only if it's missing or unlisted, dates are questioned only if they fit no day, and a serial's form only if it's that of no range in some lot of the notice that's named. It's sent to the list of models just when its dates fit some day and no model is possible.
 - Every item of a listed kind gets a report. Neither screening it nor putting the report into words can panic, as long as memory lasts.
 - A label matches a serial range exactly when it could be one of the range's serials. Both ends are among those, and a serial without its leading zeros isn't.
 
@@ -88,12 +112,13 @@ These are proved of what people type, in the terms of src/notation.stet:
 
 These are only tested:
 - Reading the JSON files, with their defaults, and matching the names of makers and kinds, including two spellings of one maker. The proofs start from the text of each field.
-- That well-formed labels, periods and patterns are read, and that other malformed ones, and most mistakes in the book, are errors.
+- That well-formed labels, periods and patterns are read, and that other malformed ones, and most mistakes in the book and its lists of models, are errors.
 - That a safe item is accepted and a surely unsafe one is refused, where the proofs would let either be held, and that a fitted kit is always credited.
-- That a serial's form is questioned only where nothing else holds or clears the item, and that the first such lot is named.
-- That a report lists no needless notice, whether it says "Recalled" or "May be recalled", the age and the models, serials and dates that it gives, and which notices it lists when the maker is unknown.
+- That a serial's form is questioned only where nothing else holds or clears the item, that a sample ends the question, and that the first such lot is named.
+- That an item with no possible model gets the very report that it would without the list, apart from being held, and which of the two questions it gets.
+- That a report lists no needless notice, whether it says "Recalled" or "May be recalled", the age and the models, serials and dates that it gives, including its "Model" line, and which notices it lists when the maker is unknown.
 - That the next thing to look for is the most useful one, that the character that's pointed at could make a difference, and when a full date is asked for.
 - That the command refuses a repeated id.
 - The printed report, and the exit code.
 
-src/reports.tests compares whole reports with a model that tries every day and every way of filling in the labels. Its books have two makers and two kinds and use every field, with models and serials of up to four characters.
+src/reports.tests compares whole reports with a model that tries every day and every way of filling in the labels. Its books have two makers and two kinds and use every field, with and without lists, and with models and serials of up to four characters.
