@@ -1,7 +1,7 @@
 # Notes
 
 ## Open questions
-None.
+- **Should a worn model hold an item if one of its readings is a recalled model of another period?** It doesn't, since that model isn't possible. With CR-100 listed until 2021, `CR-[12]00` from 2023 with a recalled serial is accepted as a CR-200, though `CR-100` read in full is refused. So a listed period that ends too early can hide a recall.
 
 ## Rules that must always hold
 Where a maker lists its models, an item is taken to be one of its possible models, made on one of that model's days. If it has none, it's taken as if there were no list.

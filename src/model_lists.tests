@@ -226,3 +226,8 @@ test "a sample never takes a serial out of a range" {
   expect Entry {}.report(sampled).starts_with("a: REFUSED\n")
   expect Entry { serial: "004?12" }.report(sampled).starts_with("a: HELD\n")
 }
+
+test "a worn label isn't taken for a recalled model of another period" {
+  expect Entry { model: "CR-[12]00", date_code: "2310" }.report()
+    == "a: ACCEPTED\n  Model: CR-200\n  Made: 2023-03-06 to 2023-03-12"
+}
