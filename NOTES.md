@@ -1,7 +1,7 @@
 # Notes
 
 ## Open questions
-- **Should a worn model hold an item if one of its readings is a recalled model of another period?** It doesn't, since that model isn't possible. With CR-100 listed until 2021, `CR-[12]00` from 2023 with a recalled serial is accepted as a CR-200, though `CR-100` read in full is refused. So a listed period that ends too early can hide a recall.
+- **Should an item be held if a listed period rules out only the recalled ones of its days?** It isn't, since that model is still possible. With CR-100 listed until 2021 and `CR-*` recalled for 2022, a `CR-100` made `from 2020` is accepted, though it's held without the list.
 
 ## Rules that must always hold
 Where a maker lists its models, an item is taken to be one of its possible models, made on one of that model's days. If it has none, it's taken as if there were no list.
@@ -18,6 +18,8 @@ Where a maker lists its models, an item is taken to be one of its possible model
 10. An item is never accepted while any possible model, listed or not, could be too old or under an unresolved recall on any of that model's days.
 11. An item with no possible model is never accepted, and is refused only if it would be without the list.
 12. A sample never takes a serial out of a range.
+13. An item is never accepted while its model label could be a listed model that only its period rules out, and as that model it could be under an unresolved recall on the item's own days. This doesn't apply if the model is left out or is only `*`.
+14. A model number that's read in full gets the same verdict under a family that has it as under a lot that names it.
 
 ## Other rules
 - Serials run 0 to 9 and then A to Z, character by character. A range's ends must be the same length.
@@ -26,6 +28,12 @@ Where a maker lists its models, an item is taken to be one of its possible model
 - A `?` may be a letter, so `01??` is held against 0100 to 0199, and `01[0-9][0-9]` is refused.
 - A `?` inside a label may also hide a dash or a space, so `CR?100` could be CR-100. That can stop an item from being accepted, but not from being refused on its model or serial: `004?61` is refused under 000000 to 009999, though it could be 004-61.
 - A listed model that's possible only through such a dash is judged like any other, so it can get an item refused or stop that. An unlisted one counts toward a refusal only if every other reading of the label is listed.
+- An item that's held by rule 13 gets the report that it would without the list. If that would refuse it, though a `?` that hides a dash leaves it a safe model, rule 5 wins and it's held.
+- Rule 13 asks only about recalls. A model that its period rules out doesn't hold an item for its age or its serial's form. The rule does apply to `**` and `?*`.
+- A family has each number that begins with its letters and digits, wherever the dashes are, so `CR-100-*` has CR-1000. One dash or dot may come before the star.
+- A worn model is refused under families if all of its readings are in them, as `CR-1?0` and `CR-1*` are under `CR-1*`. In a label that has a `*`, that includes the readings in which a `?` hides a dash.
+- A "Matches" line leaves out a family that has none of the item's possible models.
+- With a complete list, each family needs a listed model, though that one may be unable to be in the lot, so long as some listed model could be.
 - Characters are taken as typed: O isn't 0. Write `[O0]` when unsure.
 - Labels, and the book's numbers and patterns, use only A to Z and digits. `12..56`, `12_456` and `1234-` are errors, since they may mean that a piece is missing.
 - Spaces before or after a lot's model don't count. Kit numbers and the ends of ranges may have slashes and spaces, as labels may.
