@@ -60,11 +60,13 @@ A maker may list its `models`, so that a model number can date an item, and a mi
       {"name": "CR-110", "kind": "crib", "made": "from 2021"}
     ]
 
-Each has a `name`, written as in a lot, and may have a `kind`, a period `made`, and `serials_like`, which are real serials read in full. The list is partial unless the maker has `"models_complete": true`. **A list that's wrongly marked complete can let an old item through,** since one with a worn or missing model number is taken for a listed model. So can a period that starts too late, and one that ends too early can hide a recall. If you aren't sure, leave the list partial and give a wide period.
+Each has a `name`, written as in a lot, and may have a `kind`, a period `made`, and `serials_like`, which are real serials read in full. The list is partial unless the maker has `"models_complete": true`. **A list that's wrongly marked complete can let an old item through,** since one with a worn or missing model number is taken for a listed model. So can a period that starts too late, and one that's too short can still hide a recall, as below. If you aren't sure, leave the list partial and give a wide period.
 
 A listed model is *possible* if the item's label could be its name, even through a `?` that hides a dash, and its kind and period fit the item's kind and some of its days. With a partial list, so is any unlisted number that the label could be, on all of the item's days. Each possible model is judged on its own days, and the report names them, as in `Model: CR-100 or one that isn't listed`.
 
 If no model is possible, the entry or the list is wrong. The item is screened as if there were no list, and is held for its model number unless that refuses it or its dates fit no day.
+
+Periods are often guesses. So an item that would be accepted is held if its label could be a listed model that only its period rules out, and as that model it could be under an unresolved notice, going by the item's own dates. It gets the report that it would without the list. With the list above, a 2023 crib marked `CR-1[01]0` isn't cleared of a notice for CR-100. **This doesn't apply if the model is left out or is only `*`,** nor to a model whose period has some of the item's days. There a period that's too short can hide a recall.
 
 A serial's form isn't questioned for a model that has a sample of that form: the same length, with digits and letters in the same places. A serial rules out no model, and a sample never takes a serial out of a range.
 

@@ -44,6 +44,23 @@ fn from_list(item: Item, maker: Maker) -> List<Candidate> {
   found
 }
 
+// Returns the listed models that the item could be but for their periods, as if they had none.
+pub fn out_of_period(item: Item, maker: Maker, days: [Date]) -> List<Candidate> {
+  claim every model in promises.models_of(maker) {
+    if item.model.allows(model.name.symbols)
+        and model.may_be_of(item.kind)
+        and not model.made.has_any(days) {
+      any found in result {
+        found.includes(model.name.symbols) and found.made() == period.always
+      }
+    }
+  }
+
+  named_by(item.model, maker)
+    .filter(model => model.may_be_of(item.kind) and not model.made.has_any(days))
+    .map(model => Candidate.listed(ListedModel { ..model, made: period.always }))
+}
+
 // Returns the listed models whose names the label could be.
 pub fn named_by(label: Reading, maker: Maker) -> List<ListedModel> {
   claim every model in result {

@@ -90,6 +90,34 @@ pub fn draw_with_lists(seed: u64) -> Case {
   drawn.0
 }
 
+// Makes the item the first maker's, and lists that maker's recalled models for a short time each.
+// The item is dated to a day, and its label could be one of those models.
+pub fn draw_with_short_periods(seed: u64) -> Case {
+  var case = draw_with_lists(seed), dice = draw_with_dice(seed).1
+  day = dice.usual_day
+  case.item.maker = case.makers[0].name
+  case.item.date_code = ["*"]
+  case.item.made = Stretch { text: "{day}", first: day, last: day }
+  for name in case.makers[0].notices.flat_map(notice => notice.lots).flat_map(lot => lot.models) {
+    (text, first, last) = dice.unit()
+    var maker = copy case.makers[0]
+    maker.models.retain(model => model.name != name)
+    maker.models.push(DrawnModel {
+      name,
+      kind: none,
+      made: Stretch { text, first, last },
+      samples: [],
+    })
+
+    if maker.is_valid() { case.makers[0] = maker }
+
+    case.item.model = name.chars.map(digit => "{digit}")
+    case.item.model[dice.rng.below(name.size)] = dice.pick(["?", "[012]", "*"])
+  }
+
+  case
+}
+
 // Gives the first maker a list of models that may be wrong.
 pub fn draw_with_any_list(seed: u64) -> Case {
   var drawn = draw_with_dice(seed)

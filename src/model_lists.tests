@@ -18,6 +18,7 @@ data Entry {
   serial: Text = "004612",
   date_code: Text = "2110",
   made: Text = "",
+  kit: Text = "",
 }
 
 fn Entry.report(self, entered: Book = lists()) -> Text {
@@ -31,7 +32,8 @@ fn Entry.report(self, entered: Book = lists()) -> Text {
   ]
     .filter(field => not field.1.is_empty())
     .map(((name, text)) => "\"{name}\": \"{text}\"")
-  donated = json.decode_strict<Item>("\{\"id\": \"a\", {fields.join(", ")}}")
+  kits = if @kit.is_empty() { "" } else { "\"{@kit}\"" }
+  donated = json.decode_strict<Item>("\{\"id\": \"a\", {fields.join(", ")}, \"kits\": [{kits}]}")
   report = screening.screen(entered, donated, Date { year: 2027, month: 1, day: 8 })
   wording.describe(donated, report).trim_end()
 }
@@ -227,7 +229,68 @@ test "a sample never takes a serial out of a range" {
   expect Entry { serial: "004?12" }.report(sampled).starts_with("a: HELD\n")
 }
 
-test "a worn label isn't taken for a recalled model of another period" {
-  expect Entry { model: "CR-[12]00", date_code: "2310" }.report()
-    == "a: ACCEPTED\n  Model: CR-200\n  Made: 2023-03-06 to 2023-03-12"
+const late_crib = Entry { model: "CR-[12]00", date_code: "2310" }
+
+fn held_as_cr_100(label: Str, column: Size) -> Text {
+  lines([
+    "a: HELD",
+    "  Made: 2023-03-06 to 2023-03-12",
+    "  May be recalled by Nidovia notice 21-104: the slats can come loose",
+    "    Matches model CR-100, serial 004612",
+    "    Kit K-12 would resolve it",
+    "  Next: read this part of the model number: {label}",
+    " ".repeat(44 + column) + "^",
+  ])
+}
+
+test "a worn label that could be a recalled model of another period is held" {
+  expect late_crib.report(lists(complete: if each(true, false) { ["Nidovia"] } else { [] }))
+    == held_as_cr_100("CR-[12]00", 3)
+  expect Entry { ..late_crib, model: "CR-10?" }.report(lists(complete: []))
+    == held_as_cr_100("CR-10?", 5)
+  for entry in [
+    Entry { ..late_crib, kit: "K-1?" },
+    Entry { ..late_crib, serial: "" },
+    Entry { ..late_crib, model: "CR?[12]00" },
+  ] {
+    expect entry.keeps_its_report() and entry.report().starts_with("a: HELD\n")
+  }
+}
+
+test "a model of another period holds nothing unless it could be under an unresolved notice" {
+  accepted = "a: ACCEPTED\n  Model: CR-200\n  Made: 2023-03-06 to 2023-03-12"
+  expect Entry { ..late_crib, serial: each("005000", "4612") }.report() == accepted
+  expect Entry { ..late_crib, kit: "K-12" }.report() == accepted
+
+  // CR-110 began in 2021, but its recall is for months in 2022.
+  early = Entry { model: "CR-[12][01]0", serial: "005000", date_code: "2010" }
+  expect early.report().starts_with("a: ACCEPTED\n  Model: CR-100 or CR-200\n")
+}
+
+test "a model of another kind holds nothing, whatever its period" {
+  text = json_with_lists().replace(`"CR-100", "kind": "crib"`, `"CR-100", "kind": "stroller"`)
+  expect late_crib.report(Book.from_json(text)).starts_with("a: ACCEPTED\n")
+}
+
+test "a model of another period doesn't hold an item whose label is gone" {
+  only_cr_100 = Book.from_json(json_with_lists().replace(`["CR-100", "CR-110"]`, `["CR-100"]`))
+  expect Entry { ..late_crib, model: each("", "*", " * ") }.report(only_cr_100)
+    == "a: ACCEPTED\n  Model: CR-110 or CR-200\n  Made: 2023-03-06 to 2023-03-12"
+  expect Entry { ..late_crib, model: each("C*", "?*", "**") }.report(only_cr_100)
+    .starts_with("a: HELD\n")
+}
+
+test "a model of another period never gets an item refused" {
+  recalled = List.filled_by(36, at => "\"A{at.to_radix(36, 1)}1\"")
+  entered = Book.from_json(
+    `{"kinds": [{"name": "crib"}], "makers": [{"name": "Nidovia", "since": 2005, `
+      + `"models": [{"name": "A-1"}, `
+      + recalled.map(name => `{"made": "2010", "name": ` + name + "}").join(", ")
+      + `], "notices": [{"id": "N1", "hazard": "falls", "lots": [{"models": [`
+      + recalled.join(", ")
+      + "]}]}]}]}"
+  )
+  report = Entry { model: "A?1", made: "2023" }.report(entered)
+  expect report.starts_with("a: HELD\n  Made: 2023\n  May be recalled by Nidovia notice N1: ")
+  expect report.ends_with("A?1\n{" ".repeat(44 + 1)}^")
 }

@@ -207,6 +207,30 @@ pub spec fn never_escapes_by_form(item: Item, maker: Maker, today: Date) -> Bool
   }
 }
 
+// The model is of the item's kind, but its period has none of the days that the item's dates allow.
+pub spec fn is_out_of_period(model: ListedModel, item: Item, maker: Maker, today: Date) -> Bool {
+  (if model.kind is some(kind) { kind.key == item.kind.key }) and every day: Date {
+    if is_makers_day(day, maker, today)
+        and is_during(day, item.made)
+        and code_allows(day, item, maker, today) {
+      not is_during(day, model.made)
+    }
+  }
+}
+
+// As no such model could the item be under an unresolved recall, going by its own dates.
+pub spec fn never_escapes_by_period(item: Item, maker: Maker, today: Date) -> Bool {
+  every model in models_of(maker) {
+    every truth: Truth {
+      if is_out_of_period(model, item, maker, today)
+          and could_be_true(truth, item, maker, today)
+          and truth.model == model.name.symbols {
+        every notice in maker.notices { not is_unresolved(truth, item, notice) }
+      }
+    }
+  }
+}
+
 // No `?` in the model or serial hides a dash, and no kit was left out of the entry.
 pub spec fn is_at_face_value(truth: Truth, item: Item) -> Bool {
   item.model.allows_at_face_value(truth.model) and is_at_face_value_but_for_model(truth, item)

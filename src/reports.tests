@@ -447,6 +447,28 @@ fn verdict_by_form(case: Case, maker: DrawnMaker, ways: [Possible]) -> Verdict {
   :accepted
 }
 
+// The item would be accepted, but could be under an unresolved notice as a listed model that only
+// its period rules out.
+fn is_held_by_period(case: Case, maker: DrawnMaker) -> Bool {
+  (days, has_conflict) = dating(case, maker)
+  ways = possible(case, maker, days, with_dashes: true)
+  lots =
+    maker.notices.filter(notice => fitted_kit(case, notice) is none).flat_map(notice => notice.lots)
+  is_otherwise_accepted = not has_conflict
+    and not ways.is_empty()
+    and not has_old_day(case, days_of(ways))
+    and not lots.any(lot => may_be_in(ways, lot))
+    and verdict_by_form(case, maker, ways) is :accepted
+
+  ruled_out = maker.models
+    .filter(model => not days.any(day => is_within(model.made, day)))
+    .map(model => DrawnModel { ..model, made: none })
+  undated = DrawnMaker { ..maker, models: ruled_out, is_complete: true }
+  is_otherwise_accepted
+    and case.item.model != ["*"]
+    and lots.any(lot => may_be_in(possible(case, undated, days, with_dashes: true), lot))
+}
+
 fn check_with_maker(case: Case, maker: DrawnMaker, report: Report) {
   (item_days, has_conflict) = dating(case, maker)
   ways = possible(case, maker, item_days, with_dashes: true)
@@ -454,6 +476,9 @@ fn check_with_maker(case: Case, maker: DrawnMaker, report: Report) {
     expect report.models is none
   } else if has_conflict or ways.is_empty() {
     return check_without_model(case, maker, has_conflict, report)
+  } else if is_held_by_period(case, maker) {
+    expect report.verdict is :held(_) and report == checked_report(case.without_lists())
+    return
   } else {
     expect report.models == PossibleModels {
       listed: ways.filter_map(way => code_of(try way.listed?.name)),
@@ -628,4 +653,16 @@ test "the model agrees on cases with lists that come out in every way" {
   expect counts.filter((_, count) => count >= 5).keys().sorted().join(" ")
     == "accepted applies conflicting_model date_code full_date kit may_apply may_be_over model "
       + "over refused resolved serial serial_form unlisted_model within_limit"
+}
+
+test "the model agrees on cases in which a period could hide a recall" {
+  set_time_limit(120s)
+  var held = 0
+  for seed in 0..1000 {
+    case = cases.draw_with_short_periods(u64(seed))
+    _ = checked_report(case)
+    if is_held_by_period(case, case.makers[0]) { held += 1 }
+  }
+
+  expect held >= 10
 }

@@ -64,6 +64,14 @@ pub fn screen(book: Book, item: Item, today: Date) -> Report {
     }
   }
 
+  // A listed period may be a guess, so it's never all that rules out a recalled model that an
+  // accepted item's label could be, unless that label is gone.
+  claim every maker in book.makers {
+    if succeeds and result.verdict is :accepted and promises.is_by(item, maker) {
+      item.model.marks == [:gap] or promises.never_escapes_by_period(item, maker, today)
+    }
+  }
+
   // A refused item is surely unsafe. Without a listed maker, only its age can show that.
   claim every kind in book.kinds {
     if succeeds and result.verdict is :refused and kind.name.key == item.kind.key {
@@ -128,6 +136,7 @@ fn screen_with_maker(maker: Maker, kind: Kind, item: Item, today: Date) -> Repor
     promises.has_possible_model(item, maker, today)
       and promises.is_safe(item, maker, kind, today)
       and promises.never_escapes_by_form(item, maker, today)
+      and (item.model.marks == [:gap] or promises.never_escapes_by_period(item, maker, today))
   }
 
   claim if result.verdict is :refused { promises.is_fairly_refused(item, maker, kind, today) }
@@ -158,7 +167,12 @@ fn screen_with_maker(maker: Maker, kind: Kind, item: Item, today: Date) -> Repor
   }
 
   if not models.is_empty() {
-    return screen_as(maker, kind, item, models, dating.days, today)
+    listed = screen_as(maker, kind, item, models, dating.days, today)
+    if listed.verdict is :accepted and period_may_hide_recall(maker, item, dating.days) {
+      return screen_despite_periods(maker, kind, item, models, dating, today)
+    }
+
+    return listed
   }
 
   // The entry or the list is wrong, so the list can neither clear the item nor refuse it.
@@ -225,6 +239,30 @@ fn screen_as(
   var report = judge(maker, kind, item, models, dating, today)
   if maker.models is not none { report.models = sum_up(models) }
   report
+}
+
+// Periods are often guesses. But a label that's gone points to no model more than another.
+fn period_may_hide_recall(maker: Maker, item: Item, days: [Date]) -> Bool {
+  if item.model.marks == [:gap] { return false }
+
+  models = candidates.out_of_period(item, maker, days)
+  maker.notices.any(notice => recalls.may_be_unresolved(item, models, days, notice))
+}
+
+// Reports on an item as if there were no list, though it's safe as each of these models.
+fn screen_despite_periods(
+  maker: Maker,
+  kind: Kind,
+  item: Item,
+  models: [Candidate],
+  dating: Dating,
+  today: Date,
+) -> Report {
+  report = judge(maker, kind, item, any_model, dating, today)
+  if report.verdict is not :refused { return report }
+
+  // Only a `?` that hides a dash makes these models possible, but they still stop a refusal.
+  judge(maker, kind, item, models + any_model, dating, today)
 }
 
 fn sum_up(models: [Candidate]) -> PossibleModels {
