@@ -21,6 +21,10 @@ pub spec fn is_before(a: [Symbol], b: [Symbol]) -> Bool {
   }
 }
 
+pub spec fn begins_with(number: [Symbol], start: [Symbol]) -> Bool {
+  start.size <= number.size and every at in 0..start.size { number[at] == start[at] }
+}
+
 // Labels and notices punctuate the same number in different ways, so these never count.
 pub fn is_separator(byte: u8) -> Bool { byte is ' ' | '-' | '.' | '/' }
 

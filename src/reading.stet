@@ -6,7 +6,9 @@
 //   *       a missing piece of any length, which may have held nothing
 part proofs/reading
 
-import ./code { Symbol, has_stray_punctuation, is_before, is_separator, last_symbol, symbol_of }
+import ./code {
+  Symbol, begins_with, has_stray_punctuation, is_before, is_separator, last_symbol, symbol_of,
+}
 import ./notation
 import ./shape { Slot, holds, only }
 
@@ -336,6 +338,56 @@ pub fn Reading.first_filling(self, gap_size: Size) -> List<Symbol> {
       :smudge => filling.push(0)
       :gap => filling.grow_by(gap_size, 0)
     }
+  }
+
+  filling
+}
+
+// Returns a code that the label could be and that begins with `start`, if there is one.
+pub fn Reading.filling_from(self, start: [Symbol]) -> List<Symbol>? {
+  claim if result is some(found) { @allows(found) and begins_with(found, start) }
+  claim every symbols: List<Symbol> {
+    if @allows(symbols) and begins_with(symbols, start) { result is not none }
+  }
+
+  // reached[at] says whether the marks that are done could be the first `at` symbols.
+  var reached = List.filled_by(start.size + 1, at => at == 0)
+  for done, mark in @marks {
+    invariant reached.size == start.size + 1
+    invariant every symbols: List<Symbol> {
+      if begins_with(symbols, start) {
+        @allows(symbols)
+          == any at in 0..=start.size { reached[at] and stand_for(@marks, done, symbols, at) }
+      }
+    }
+
+    if not reached.has(true) { return none }
+    if reached[start.size] or mark is :gap { return @fill_after(start, rest: done) }
+
+    reached = List.filled_by(reached.size, at => {
+      (mark is :smudge and reached[at])
+        or (at > 0 and reached[at - 1] and mark.could_hide(start[at - 1..at]))
+    })
+  }
+
+  if reached[start.size] { copy start } else { none }
+}
+
+// Returns these symbols, and then one for each mark from `rest` on.
+fn Reading.fill_after(self, start: [Symbol], rest: Size) -> List<Symbol> {
+  require rest <= @marks.size
+  claim begins_with(result, start) and stand_for(@marks, rest, result, start.size)
+
+  var filling = copy start
+  for done in rest..@marks.size {
+    invariant begins_with(filling, start)
+    invariant every symbols: List<Symbol> {
+      if filling.is_prefix_of(symbols) and stand_for(@marks, done, symbols, filling.size) {
+        stand_for(@marks, rest, symbols, start.size)
+      }
+    }
+
+    filling.push(if @marks[done] is :one_of(choices) { choices[0] } else { 0 })
   }
 
   filling

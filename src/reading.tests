@@ -67,6 +67,17 @@ test "a label's fillings include those in which a ? is a dash" {
   expect worn.size == 37 and worn.has(code_of(each("A1", "A01", "AZ1")).symbols)
 }
 
+fn filled_from(label: Str, start: Str) -> Text? {
+  code.spell(try reading_of(label).filling_from(code_of(start).symbols))
+}
+
+test "a label is filled in from a beginning, if it could have that one" {
+  expect filled_from("CR-[12]00", each("C", "CR1", "CR100")) == "CR100"
+  expect filled_from("CR-[12]00", each("R", "CR3", "CR1000")) is none
+  expect filled_from("CR?100", "CR10") is not none and filled_from("CR?100", "CR20") is none
+  expect filled_from("C*9", "CR100") == "CR10009" and filled_from("C*9", "D") is none
+}
+
 test "any text is read or refused" (text: Text) {
   if Reading.read(text) is some(label) { expect label.columns.size == label.marks.size > 0 }
 }
