@@ -35,7 +35,8 @@ A serial has a range's *form* if it's as long as the range's ends, with a digit 
 - `kinds` of equipment, each with a `name`, and `max_age_years` if it has a limit.
 - `makers`, each with a `name`, its `date_codes` and `notices`, and `since`, the first year in which it made anything. If you aren't sure of that, give an early year. Two names that differ only in case, spaces, dashes or dots are an error.
 - A notice has an `id`, a `hazard`, the `lots` that it recalls, and its `kits`, any one of which resolves it. A lot may be limited by `kind`, `models`, `serials` and a period `made`.
-- List each model by itself. A slash or a space inside one is an error, so write a dash for a real one. There's no way to name a family: `CR-1XX` is read as one model and misses CR-100, and a notice for CR-100 misses CR-100W.
+- List each model by itself. A slash or a space inside one is an error, so write a dash for a real one.
+- A name that ends in `*` is a *family*, which has every model number that begins with what's before the star. So `"models": ["CR-1*", "ST-10"]` recalls CR-1, CR-100-WH, CR-1000 and ST-10. Case, dashes and dots don't count, so `CR-100-*` is `cr100*`, and has CR-1000 too. A star alone or anywhere else is an error, and so are `?` and brackets. Without the star a name is one model: `CR-1XX` misses CR-100, and `CR-100` misses CR-100-WH.
 - A date code has a `pattern`, and the period when it was `used` if that wasn't always. A code that fits no pattern may be misread, so it isn't taken to be from the years that have none: it rules out no day. A misread code that still fits a pattern may go unnoticed.
 
 | In a pattern | Means |
@@ -60,7 +61,7 @@ A maker may list its `models`, so that a model number can date an item, and a mi
       {"name": "CR-110", "kind": "crib", "made": "from 2021"}
     ]
 
-Each has a `name`, written as in a lot, and may have a `kind`, a period `made`, and `serials_like`, which are real serials read in full. The list is partial unless the maker has `"models_complete": true`. **A list that's wrongly marked complete can let an old item through,** since one with a worn or missing model number is taken for a listed model. So can a period that starts too late, and one that's too short can still hide a recall, as below. If you aren't sure, leave the list partial and give a wide period.
+Each has a `name`, written as in a lot but never as a family, and may have a `kind`, a period `made`, and `serials_like`, which are real serials read in full. The list is partial unless the maker has `"models_complete": true`. **A list that's wrongly marked complete can let an old item through,** since one with a worn or missing model number is taken for a listed model. So can a period that starts too late, and one that's too short can still hide a recall, as below. If you aren't sure, leave the list partial and give a wide period.
 
 A listed model is *possible* if the item's label could be its name, even through a `?` that hides a dash, and its kind and period fit the item's kind and some of its days. With a partial list, so is any unlisted number that the label could be, on all of the item's days. Each possible model is judged on its own days, and the report names them, as in `Model: CR-100 or one that isn't listed`.
 
@@ -73,8 +74,8 @@ A serial's form isn't questioned for a model that has a sample of that form: the
 These are errors in the book:
 - An empty list, or a complete one that's missing.
 - A model listed twice, ignoring case, dashes and dots, or with an unlisted kind, or dated before its maker's first year.
-- A lot that names a model whose kind or period keeps it wholly out of that lot.
-- With a complete list, a lot that names an unlisted model, or that no listed model could be in.
+- A lot that names a model whose kind or period keeps it wholly out of that lot. A family may have such models.
+- With a complete list, a lot that names an unlisted model or a family with no listed model, or that no listed model could be in.
 
 ## As a library
 Only src/main.stet reads files or the clock. From another file in src/:

@@ -2,8 +2,9 @@
 import json { Json }
 import time { Date }
 import unicode
-import ./code { Code, Symbol }
+import ./code { Code, Symbol, is_unbroken }
 import ./date_code { Pattern }
+import ./lot_model { LotModel }
 import ./notation
 import ./period { Period }
 import ./promises
@@ -39,11 +40,16 @@ pub data Kind { name: Name, max_age_years: Years? }
 
 // Read as one number, CR-100/CR-110 would recall neither model.
 pub type Model = Code
-  where it.is_unbroken(),
+  where is_unbroken(it.written),
+    "can't have a slash or a space: list each model by itself, and write a dash for a real slash or space"
+
+pub type ModelOrFamily = LotModel
+  where is_unbroken(it.written()),
     "can't have a slash or a space: list each model by itself, and write a dash for a real slash or space"
 
 // An empty list would recall nothing, where its writer probably meant everything.
-pub type Models = List<Model> where it.size > 0, "can't be empty: leave it out for every model"
+pub type Models = List<ModelOrFamily>
+  where it.size > 0, "can't be empty: leave it out for every model"
 
 pub type Ranges = List<SerialRange>
   where it.size > 0, "can't be empty: leave it out for every serial"
@@ -103,6 +109,7 @@ pub type BookError =
   | model_before_maker(model: Code, maker: Name)
   | model_outside_lot(notice: Text, model: Code)
   | unlisted_model(notice: Text, model: Code, maker: Name)
+  | unlisted_family(notice: Text, family: Text, maker: Name)
   | lot_without_models(notice: Text, maker: Name)
 
 pub BookError is Shown {
@@ -123,6 +130,8 @@ pub BookError is Shown {
         "notice {notice} names the model {model}, whose kind or period keeps it out of that lot"
       :unlisted_model(notice, model, maker) =>
         "notice {notice} names the model {model}, which isn't in {maker}'s complete list"
+      :unlisted_family(notice, family, maker) =>
+        "notice {notice} names the family {family}, which has no model in {maker}'s complete list"
       :lot_without_models(notice, maker) =>
         "notice {notice} has a lot that no model in {maker}'s complete list could be in"
     }
@@ -222,11 +231,17 @@ fn Maker.began_after(self, made: Period) -> Bool {
 
 // A lot that the maker's list contradicts would miss the items that it's meant to recall.
 fn Maker.check_models_of(self, lot: Lot, notice: Text) {
-  for name in lot.listed_models() {
-    if @listed_models().first_where(model => model.name.symbols == name.symbols) is some(model) {
-      if not lot.could_hold(model) { fail BookError.model_outside_lot(notice, name) }
-    } else if @models_complete {
-      fail BookError.unlisted_model(notice, name, @name)
+  for named in lot.listed_models() {
+    listed: read ListedModel? = @listed_models().first_where(model => named.has(model.name.symbols))
+    match named {
+      :single(name) => if listed is some(model) {
+        if not lot.could_hold(model) { fail BookError.model_outside_lot(notice, name) }
+      } else if @models_complete {
+        fail BookError.unlisted_model(notice, name, @name)
+      }
+      :family(family) => if @models_complete and listed is none {
+        fail BookError.unlisted_family(notice, family.written, @name)
+      }
     }
   }
 
@@ -296,16 +311,18 @@ pub fn Maker.pattern_fits(self, label: Reading, day: Date) -> Bool {
   @date_codes.any(code => code.used.has(day) and label.could_be(code.pattern.encode(day)))
 }
 
-pub fn Lot.listed_models(self) -> [Code] {
+pub fn Lot.listed_models(self) -> [LotModel] {
   // No entry that a lot is matched by could be a list of several models.
-  claim every model in result { notation.is_unbroken(model.written) }
+  claim every model in result { notation.is_unbroken(model.written()) }
 
   if @models is some(models) { models } else { [] }
 }
 
-// Whether the model's kind and period fit the lot's.
+// Whether the model's number, kind and period fit the lot's.
 fn Lot.could_hold(self, model: ListedModel) -> Bool {
-  (@kind is not some(kind) or model.may_be_of(kind)) and @made.shared_with(model.made) is not none
+  @has_model(model.name.symbols)
+    and (@kind is not some(kind) or model.may_be_of(kind))
+    and @made.shared_with(model.made) is not none
 }
 
 pub fn Lot.listed_serials(self) -> [SerialRange] {
@@ -313,7 +330,7 @@ pub fn Lot.listed_serials(self) -> [SerialRange] {
 }
 
 pub fn Lot.may_have_model(self, label: Reading) -> Bool {
-  @models is none or @listed_models().any(model => label.could_spell(model.symbols))
+  @models is none or @listed_models().any(model => model.could_have(label))
 }
 
 pub fn Lot.may_have_serial(self, label: Reading) -> Bool {
@@ -325,7 +342,7 @@ pub fn Lot.may_have_serial_form(self, label: Reading) -> Bool {
 }
 
 pub fn Lot.has_model(self, symbols: [Symbol]) -> Bool {
-  @models is none or @listed_models().any(model => model.symbols == symbols)
+  @models is none or @listed_models().any(model => model.has(symbols))
 }
 
 pub fn Lot.has_serial(self, symbols: [Symbol]) -> Bool {

@@ -70,7 +70,7 @@ test "a notice that could never match is refused" {
     each(`{"made": "2009 to 2012"}`, `{"made": "until 2009"}`)
   ) fails BookError.before_maker(_, _)
   expect book_with_lot(
-    each("", `{"models": []}`, `{"serials": []}`, `{"models": ["CR*"]}`)
+    each("", `{"models": []}`, `{"serials": []}`, `{"models": ["*"]}`)
   ) fails json.Error { .. }
   expect book_with_lot(each("\{}", `{"made": "2010"}`, `{"made": "until 2010"}`)).makers.size == 1
 }

@@ -3,9 +3,11 @@
 part proofs/candidates
 
 import time { Date }
+import ./beginnings
 import ./book { ListedModel, Lot, Maker }
 import ./code { Code, Symbol }
 import ./item { Item }
+import ./lot_model { LotModel }
 import ./period { Period }
 import ./promises { Truth }
 import ./reading { Reading }
@@ -106,10 +108,31 @@ pub fn Candidate.has(self, number: [Symbol]) -> Bool {
   }
 }
 
+// Whether the name has one of this model's numbers that the label could be.
+pub fn Candidate.may_be(self, label: Reading, name: LotModel) -> Bool {
+  claim result == any number: List<Symbol> {
+    label.allows(number) and @includes(number) and promises.is_named(number, name)
+  }
+
+  match self {
+    :listed(model) => name.has(model.name.symbols) and label.could_spell(model.name.symbols)
+    :unlisted(names) => match name {
+      :single(number) => @has(number.symbols) and label.could_spell(number.symbols)
+      :family(family) => {
+        first = label.filling_from(family.start) else return false
+        if @has(first) { return true }
+
+        listed = names.map(number => number.symbols).filter(number => name.has(number))
+        beginnings.samples(label, listed + [family.start])
+          .any(number => name.has(number) and @has(number))
+      }
+    }
+  }
+}
+
 // Whether the lot has one of this model's numbers that the label could be.
 pub fn Candidate.may_be_named(self, label: Reading, lot: Lot) -> Bool {
-  lot.models is none
-    or lot.listed_models().any(model => @has(model.symbols) and label.could_spell(model.symbols))
+  lot.models is none or lot.listed_models().any(name => @may_be(label, name))
 }
 
 // Whether this model and the lot share one of these days.
@@ -171,12 +194,13 @@ pub fn Candidate.samples(self, label: Reading, lots: [Lot]) -> List<List<Symbol>
   match self {
     :listed(model) => if label.could_spell(model.name.symbols) { [model.name.symbols] } else { [] }
     :unlisted(names) => {
-      models = lots.flat_map(lot => copy lot.listed_models()) + names
+      models =
+        lots.flat_map(lot => copy lot.listed_models()) + names.map(name => LotModel.single(name))
       prove every lot in lots {
         every model in lot.listed_models() { models.has(model) }
       }
 
-      prove every name in names { models.has(name) }
+      prove every name in names { models.has(:single(name)) }
       plain = plain_samples(label, models).filter(number => @has(number))
       if not plain.is_empty() { return plain }
 
@@ -186,9 +210,41 @@ pub fn Candidate.samples(self, label: Reading, lots: [Lot]) -> List<List<Symbol>
   }
 }
 
+// Returns a few numbers that the label could plainly be: any other has all the names that one of
+// these has.
+fn plain_samples(label: Reading, names: [LotModel]) -> List<List<Symbol>> {
+  claim every sample in result { label.allows_at_face_value(sample) }
+  claim if label.marks.has(:gap) {
+    any sample in result {
+      every name in names { name.symbols() != sample }
+    }
+  }
+
+  claim every number: List<Symbol> {
+    if label.allows_at_face_value(number) {
+      any sample in result {
+        every name in names {
+          if promises.is_named(sample, name) { promises.is_named(number, name) }
+        }
+      }
+    }
+  }
+
+  if not names.any(name => name is :family(_)) {
+    return single_samples(label, names.filter_map(name => if name is :single(number) {
+      number
+    } else {
+      none
+    }))
+  }
+
+  plain = if label.marks.has(:gap) { label } else { label.at_face_value() }
+  beginnings.samples(plain, names.map(name => copy name.symbols()))
+}
+
 // Returns each of these models that the label could plainly be, and another number if it could be
 // one.
-fn plain_samples(label: Reading, models: [Code]) -> List<List<Symbol>> {
+fn single_samples(label: Reading, models: [Code]) -> List<List<Symbol>> {
   claim every sample in result { label.allows_at_face_value(sample) }
   claim if label.marks.has(:gap) {
     any sample in result {

@@ -79,10 +79,10 @@ pub Code is FromText {
   }
 }
 
-pub fn Code.is_unbroken(self) -> Bool {
-  claim if result { notation.is_unbroken(@written) }
+pub fn is_unbroken(text: Str) -> Bool {
+  claim if result { notation.is_unbroken(text) }
 
-  inside = @written.trim()
+  inside = text.trim()
   not inside.has('/') and not inside.has(' ')
 }
 

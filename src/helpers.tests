@@ -4,10 +4,13 @@ import time { Date }
 import ./book { Book, Name }
 import ./code { Code }
 import ./item { Item }
+import ./lot_model { LotModel }
 import ./period { Period }
 import ./reading { Reading }
 
 pub fn code_of(text: Str) -> Code { Code.read(text) else panic("not a code: {text}") }
+
+pub fn lot_model_of(text: Str) -> LotModel { LotModel.read(text) else panic("not a model: {text}") }
 
 pub fn reading_of(text: Str) -> Reading { Reading.read(text) else panic("not a reading: {text}") }
 
@@ -23,7 +26,7 @@ pub fn crib(fields: Str) -> Item {
   json.decode_strict<Item>(`{"id": "1", "kind": "crib"` + comma + fields + "}")
 }
 
-const example_json: [u8] = embed "../example/book.json"
+pub const example_json: [u8] = embed "../example/book.json"
 
 pub fn example_book() -> Book { Book.from_json(example_json) }
 

@@ -327,3 +327,17 @@ test "a lot has to fit a listed model only if the list is complete" with scenari
     }
   })
 }
+
+test "a mistake in a family is explained, and nothing is screened" with scenarios {
+  with_tool(() => {
+    expect_book_error(
+      `["CR-100", "CR-110"]`,
+      `["CR-100", "CR-3*"]`,
+      "notice 21-104 names the family CR-3*, which has no model in Nidovia's complete list",
+    )
+    expect run_with_edit(`"CR-100"`, `"CR*0"`) == bad_input(
+      `in the book: "makers[0].notices[0].lots[0].models[0]": must be written in full, in the `
+        + "letters A to Z and digits, with no stray punctuation, or end in one * for a family"
+    )
+  })
+}

@@ -297,9 +297,12 @@ fn model_column(
   lots: [Lot],
 ) -> Size? {
   // A missing piece could make the number too long for any lot that names models, but only if it
-  // needn't be a listed one.
-  may_be_too_long =
-    models.any(model => model is :unlisted(_)) and lots.any(lot => lot.models is not none)
+  // needn't be a listed one. No number is too long for a family.
+  may_be_too_long = models.any(model => model is :unlisted(_)) and lots.any(lot => {
+    lot.models is some(names)
+      and not names.any(name => name is :family(_) and name.could_have(label))
+  })
+
   label.telling_column(filled => model_rules_out(filled, models, days, old_days, lots))
     else (if may_be_too_long { label.gap_column() } else { none })
     else label.deciding_column(

@@ -43,6 +43,15 @@ pub spec fn is_unbroken(text: [u8]) -> Bool {
   }
 }
 
+// As a family's name does. Only spaces may follow the star.
+pub spec fn ends_in_its_only_star(text: [u8]) -> Bool {
+  any star in 0..text.size {
+    text[star] == '*'
+      and is_all_spaces(text, star + 1, text.size)
+      and every at in 0..star { is_character(text[at]) or is_skipped(text[at]) }
+  }
+}
+
 // A number that's written in full is all of its letters and digits, including any leading zeros.
 pub spec fn symbols_in(text: [u8]) -> List<Symbol> {
   last = text.last() else return []

@@ -2,8 +2,9 @@
 // entry, and are kept apart from the code that they judge.
 import time { Date }
 import ./book { Kind, ListedModel, Lot, Maker, Notice }
-import ./code { Code, Symbol }
+import ./code { Code, Symbol, begins_with }
 import ./item { Item }
+import ./lot_model { LotModel }
 import ./next_look { Look }
 import ./notation
 import ./period { Period }
@@ -112,6 +113,14 @@ spec fn is_during(day: Date, during: Period) -> Bool {
   during.first.day_number() <= day.day_number() <= during.last.day_number()
 }
 
+// A family has every number that begins with what's before its star, including that beginning.
+pub spec fn is_named(number: [Symbol], model: LotModel) -> Bool {
+  match model {
+    :single(code) => number == code.symbols
+    :family(family) => begins_with(number, family.start)
+  }
+}
+
 pub spec fn is_in_lot(truth: Truth, item: Item, lot: Lot) -> Bool {
   is_in_lot_but_for_serial(truth, item, lot)
     and if lot.serials is some(ranges) {
@@ -122,7 +131,7 @@ pub spec fn is_in_lot(truth: Truth, item: Item, lot: Lot) -> Bool {
 pub spec fn is_in_lot_but_for_serial(truth: Truth, item: Item, lot: Lot) -> Bool {
   (if lot.kind is some(kind) { kind.key == item.kind.key })
     and (if lot.models is some(models) {
-      any model in models { model.symbols == truth.model }
+      any model in models { is_named(truth.model, model) }
     })
     and is_during(truth.made, lot.made)
 }

@@ -4,6 +4,7 @@ import ./book { Lot, Notice }
 import ./candidates { Candidate }
 import ./code { Code }
 import ./item { Item }
+import ./lot_model { LotModel }
 import ./period { Period }
 import ./promises { Truth }
 import ./serials { SerialRange, Span }
@@ -138,14 +139,12 @@ pub fn range_missed_by_form(
 
 // The part of a lot that an item could be in. A list is empty if the lot doesn't go by that
 // marking.
-pub data Overlap { models: List<Code>, serials: List<Span>, made: List<Period> }
+pub data Overlap { models: List<LotModel>, serials: List<Span>, made: List<Period> }
 
 pub fn overlap(item: Item, models: [Candidate], days: [Date], lot: Lot) -> Overlap {
   inside = models.filter(model => model.may_be_in(item.model, days, lot))
   Overlap {
-    models: lot.listed_models().filter(name => {
-      item.model.could_spell(name.symbols) and inside.any(model => model.has(name.symbols))
-    }),
+    models: lot.listed_models().filter(name => inside.any(model => model.may_be(item.model, name))),
     serials: lot.listed_serials().filter_map(range => range.span_of(item.serial)),
     made: if lot.made == period.always {
       []

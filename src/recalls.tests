@@ -1,7 +1,7 @@
 import json
 import ./book { ListedModel }
 import ./candidates { any_model }
-import ./helpers { code_of, crib, day_of, period_of }
+import ./helpers { code_of, crib, day_of, lot_model_of, period_of }
 
 fn lot_of(text: Str) -> Lot { json.decode_strict<Lot>(text) }
 
@@ -30,7 +30,7 @@ test "an overlap lists what remains possible" {
   found =
     overlap(crib(`"model": "CR1?0", "serial": "0?6[0-9]"`), any_model, days, lot_of(narrow_lot))
   expect found == Overlap {
-    models: [code_of("CR-100"), code_of("CR-110")],
+    models: [lot_model_of("CR-100"), lot_model_of("CR-110")],
     serials: [Span { lowest: code_of("0160").symbols, highest: code_of("0169").symbols }],
     made: [period_of("2021-01-01 to 2021-01-02")],
   }
@@ -42,7 +42,7 @@ test "a model is in a lot only on its own days" {
     ((name, made)) => Candidate.listed(ListedModel { name: code_of(name), made: period_of(made) })
   )
   found = overlap(crib(""), models, days, lot_of(narrow_lot))
-  expect found.models == [code_of("CR-110")] and found.made == [period_of("2021-01-02")]
+  expect found.models == [lot_model_of("CR-110")] and found.made == [period_of("2021-01-02")]
   expect may_be_in(crib(""), models, days, lot_of(narrow_lot))
   expect not may_be_in(crib(""), models, days[..2], lot_of(narrow_lot))
 }

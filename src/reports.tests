@@ -6,7 +6,7 @@ import ./book { Book, BookError }
 import ./cases {
   Case, DrawnItem, DrawnLot, DrawnMaker, DrawnModel, DrawnNotice, Label, is_within, longest_number,
 }
-import ./helpers { code_of, name_of }
+import ./helpers { code_of, lot_model_of, name_of }
 import ./item { Item }
 import ./next_look { ExpectedForm, Look, Marking }
 import ./period { Period }
@@ -205,7 +205,7 @@ fn overlap(ways: [Possible], lot: DrawnLot) -> Overlap {
   Overlap {
     models: lot.models
       .filter(model => inside.any(way => way.models.has(model)))
-      .map(model => code_of(model)),
+      .map(model => lot_model_of(model)),
     serials: lot.ranges.filter_map(range => {
       serials = inside[0].serials.filter(serial => is_in_range(range, serial))
       Span {

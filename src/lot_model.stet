@@ -1,0 +1,72 @@
+// What a lot names: one model, or a family of all those that begin alike, as in CR-1*.
+import ./code { Code, Symbol, has_stray_punctuation, is_separator, symbol_of }
+import ./notation
+import ./promises
+import ./reading { Reading }
+
+pub type LotModel = single(Code) | family(Family)
+
+pub type Family { pub readonly written: Text, pub readonly start: List<Symbol> }
+  claim @start == notation.symbols_in(@written) and @start.size > 0
+  claim notation.is_well_punctuated(@written) and notation.ends_in_its_only_star(@written)
+
+pub LotModel is Shown {
+  fn text(self) -> Text { @written() }
+}
+
+pub LotModel is FromText {
+  misfit = "must be written in full, in the letters A to Z and digits, with no stray punctuation, "
+    + "or end in one * for a family"
+
+  fn read(text: Str) -> LotModel? {
+    claim if result is some(model) { model.written() == text }
+    claim if result is some(model) { (model is :family(_)) == text.has('*') }
+
+    if text.has('*') { :family(try read_family(text)) } else { :single(try Code.read(text)) }
+  }
+}
+
+fn read_family(text: Str) -> Family? {
+  claim if result is some(family) { family.written == text }
+
+  (before, some(after)) = text.cut('*') else return none
+  if has_stray_punctuation(text) or not after.bytes.all(byte => byte == ' ') { return none }
+
+  var start = List<Symbol>()
+  for byte in before.bytes {
+    if not is_separator(byte) { start.push(try symbol_of(byte)) }
+  }
+
+  if start.is_empty() { none } else { Family { written: text, start } }
+}
+
+pub fn LotModel.written(self) -> Str {
+  match self {
+    :single(number) => number.written
+    :family(family) => family.written
+  }
+}
+
+// The model's number, or how its family's numbers begin.
+pub fn LotModel.symbols(self) -> [Symbol] {
+  match self {
+    :single(number) => number.symbols
+    :family(family) => family.start
+  }
+}
+
+pub fn LotModel.has(self, number: [Symbol]) -> Bool {
+  claim result == promises.is_named(number, self)
+
+  if self is :family(_) { number.starts_with(@symbols()) } else { number == @symbols() }
+}
+
+pub fn LotModel.could_have(self, label: Reading) -> Bool {
+  claim result
+    == any number: List<Symbol> { label.allows(number) and promises.is_named(number, self) }
+
+  match self {
+    :single(number) => label.could_spell(number.symbols)
+    :family(family) => label.filling_from(family.start) is not none
+  }
+}
