@@ -37,6 +37,11 @@ pub fn Format.code_on(self, day: Date) -> Text {
 // Each piece is a character, some choices in brackets, ? or *.
 pub type Label = List<Text>
 
+// A lot's name that ends in a star is a family.
+pub fn is_named(number: Str, name: Str) -> Bool {
+  if name.strip_suffix("*") is some(start) { number.starts_with(start) } else { number == name }
+}
+
 // An empty list of models or of ranges is left out of the book.
 pub data DrawnLot { kind: Text?, models: List<Text>, ranges: List<(Text, Text)>, made: Stretch? }
 pub data DrawnNotice { id: Text, hazard: Text, lots: List<DrawnLot>, kits: List<Text> }
@@ -70,13 +75,13 @@ pub data Case { kinds: List<DrawnKind>, makers: List<DrawnMaker>, item: DrawnIte
 pub const longest_number = 4
 
 // Most of a case's numbers are near each other, and so are its days, or few would ever overlap.
-type Dice { rng: Rng, usual_number: Text, usual_day: Date }
+type Dice { rng: Rng, usual_number: Text, usual_day: Date, has_families: Bool }
 
-pub fn draw(seed: u64) -> Case { draw_with_dice(seed).0 }
+pub fn draw(seed: u64, has_families: Bool = false) -> Case { draw_with_dice(seed, has_families).0 }
 
 // Gives each maker a list of models that agrees with its notices, if it can find one.
-pub fn draw_with_lists(seed: u64) -> Case {
-  var drawn = draw_with_dice(seed)
+pub fn draw_with_lists(seed: u64, has_families: Bool = false) -> Case {
+  var drawn = draw_with_dice(seed, has_families)
   for edit maker in drawn.0.makers {
     for _ in 0..20 {
       listing = drawn.1.with_list(maker)
@@ -92,13 +97,13 @@ pub fn draw_with_lists(seed: u64) -> Case {
 
 // Makes the item the first maker's, and lists that maker's recalled models for a short time each.
 // The item is dated to a day, and its label could be one of those models.
-pub fn draw_with_short_periods(seed: u64) -> Case {
-  var case = draw_with_lists(seed), dice = draw_with_dice(seed).1
+pub fn draw_with_short_periods(seed: u64, has_families: Bool) -> Case {
+  var case = draw_with_lists(seed, has_families), dice = draw_with_dice(seed, has_families).1
   day = dice.usual_day
   case.item.maker = case.makers[0].name
   case.item.date_code = ["*"]
   case.item.made = Stretch { text: "{day}", first: day, last: day }
-  for name in case.makers[0].notices.flat_map(notice => notice.lots).flat_map(lot => lot.models) {
+  for name in dice.recalled_models(case.makers[0]) {
     (text, first, last) = dice.unit()
     var maker = copy case.makers[0]
     maker.models.retain(model => model.name != name)
@@ -119,20 +124,20 @@ pub fn draw_with_short_periods(seed: u64) -> Case {
 }
 
 // Gives the first maker a list of models that may be wrong.
-pub fn draw_with_any_list(seed: u64) -> Case {
-  var drawn = draw_with_dice(seed)
+pub fn draw_with_any_list(seed: u64, has_families: Bool) -> Case {
+  var drawn = draw_with_dice(seed, has_families)
   drawn.0.makers[0] = drawn.1.with_list(drawn.0.makers[0])
   drawn.0
 }
 
-fn draw_with_dice(seed: u64) -> (Case, Dice) {
+fn draw_with_dice(seed: u64, has_families: Bool) -> (Case, Dice) {
   var rng = random.new(seed)
   size = 1 + rng.below(longest_number)
   usual_number = rng.below(3.pow(size)).to_radix(3, size)
   usual_day = after(Date { year: 2020, month: 1, day: 1 }, rng.below(800))
   today = after(usual_day, rng.below(800))
 
-  var dice = Dice { rng, usual_number, usual_day }
+  var dice = Dice { rng, usual_number, usual_day, has_families }
   kinds: List<DrawnKind> = [dice.kind("crib"), dice.kind("pram")]
   makers: List<DrawnMaker> = [dice.maker("Ash"), dice.maker("Elm")]
   item = dice.item(kinds, makers)
@@ -153,6 +158,24 @@ fn Dice.number(edit self) -> Text {
   }
 
   if text.size > 1 and @one_in(10) { text[1..] } else { text }
+}
+
+fn Dice.lot_model(edit self) -> Text {
+  number = @number()
+  if @has_families and not @one_in(3) {
+    number[..1 + @rng.below(number.size)] + "*"
+  } else {
+    number
+  }
+}
+
+// Returns each single model that the maker's lots name, and one of each family.
+fn Dice.recalled_models(edit self, maker: DrawnMaker) -> List<Text> {
+  maker.notices.flat_map(notice => notice.lots).flat_map(lot => lot.models).map(name => {
+    start = name.strip_suffix("*") else return name
+    rest = @number()
+    start + rest[min(start.size, rest.size)..]
+  })
 }
 
 fn Dice.range(edit self) -> (Text, Text) {
@@ -196,7 +219,7 @@ fn Dice.kind(edit self, name: Str) -> DrawnKind {
 fn Dice.lot(edit self) -> DrawnLot {
   DrawnLot {
     kind: if @one_in(3) { @pick(["Crib", "PRAM"]) } else { none },
-    models: List.filled_by(@rng.below(3), _ => @number()),
+    models: List.filled_by(@rng.below(if @has_families { 4 } else { 3 }), _ => @lot_model()),
     ranges: List.filled_by(@rng.below(3), _ => @range()),
     made: @stretch(),
   }
@@ -227,9 +250,7 @@ fn Dice.maker(edit self, name: Str) -> DrawnMaker {
 fn Dice.with_list(edit self, maker: DrawnMaker) -> DrawnMaker {
   is_complete = @one_in(2)
   var names = List.filled_by(@rng.below(6), _ => @number())
-  if is_complete and not @one_in(5) {
-    for notice in maker.notices { names.append(notice.lots.flat_map(lot => lot.models)) }
-  }
+  if is_complete and not @one_in(5) { names.append(@recalled_models(maker)) }
 
   if not @one_in(10) { names = Set.of(names).keys() }
   models = names.map(name => DrawnModel {
@@ -245,7 +266,8 @@ fn Dice.with_list(edit self, maker: DrawnMaker) -> DrawnMaker {
 fn could_be_in(model: DrawnModel, lot: DrawnLot) -> Bool {
   ends =
     [model.made?.first, model.made?.last, lot.made?.first, lot.made?.last].filter_map(day => day)
-  (model.kind is none or lot.kind is none or model.kind == lot.kind)
+  (lot.models.is_empty() or lot.models.any(name => is_named(model.name, name)))
+    and (model.kind is none or lot.kind is none or model.kind == lot.kind)
     and (ends.is_empty()
       or ends.any(day => is_within(model.made, day) and is_within(lot.made, day)))
 }
@@ -258,7 +280,7 @@ pub fn DrawnMaker.is_valid(self) -> Bool {
   @notices.flat_map(notice => notice.lots).all(lot => {
     @models.all(model => not lot.models.has(model.name) or could_be_in(model, lot))
       and (not @is_complete
-        or (lot.models.all(name => names.has(name))
+        or (lot.models.all(name => names.any(listed => is_named(listed, name)))
           and @models.any(model => could_be_in(model, lot))))
   })
 }

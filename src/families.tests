@@ -133,3 +133,37 @@ test "a family needs a listed model only if the list is complete" {
   expect with_21_104(`"CR-100", "CR-3*"`, partial_list).makers.size == 2
   expect with_23_017(`"CR-5*"`, partial_list).makers.size == 2
 }
+
+fn verdict(entered: Book, model: Str) -> Text { report(entered, model).lines()[0]["1: ".size..] }
+
+test "a worn model is refused if all of its readings are in families, and held if some are" {
+  entered = with_21_104(`"CR-1*", "CR-2*", "CR-300"`)
+  for model in ["CR-1?0", "CR-1*", "CR-1*-WH", "CR-[12]*", "CR-[123]00"] {
+    expect verdict(entered, model) == "REFUSED"
+  }
+
+  for model in ["CR-?00", "CR?100", "CR*", "*100", "*", "CR-[123]00*", "CR-[13]?0"] {
+    expect verdict(entered, model) == "HELD"
+  }
+
+  expect verdict(entered, each("CR-4*", "CR-[45]??", "?-100", "S*")) == "ACCEPTED"
+}
+
+test "families cover a character together, but not a piece that may be missing" {
+  entered = with_21_104(List.filled_by(36, at => "\"A{at.to_radix(36, 1)}*\"").join(", "))
+  expect verdict(entered, each("A?", "A?1", "A[0-Z]*", "A*1")) == "REFUSED"
+  expect verdict(entered, each("A*", "A?*")) == "HELD"
+}
+
+test "a family doesn't match an unlisted model by a number that's listed" {
+  entered = with_21_104(`"ST-1*"`, partial_list)
+  expect report(entered, "ST-[12]0") == "1: ACCEPTED\n  Model: one that isn't listed\n{made}"
+  expect verdict(entered, each("ST-[12][01]", "ST-[12]0*", "ST-[12]?0")) == "HELD"
+}
+
+test "a volunteer isn't sent to a part of the model that no family depends on" {
+  entered = with_21_104(`"A1*", "B2*"`)
+  for (model, column) in [("[AB][12]*", 4), ("?1*", 0), ("A?-*", 1), ("A*9?", 1)] {
+    expect report(entered, model).ends_with("{model}\n{" ".repeat(44 + column)}^\n")
+  }
+}

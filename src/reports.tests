@@ -4,7 +4,8 @@ import json
 import time { Date }
 import ./book { Book, BookError }
 import ./cases {
-  Case, DrawnItem, DrawnLot, DrawnMaker, DrawnModel, DrawnNotice, Label, is_within, longest_number,
+  Case, DrawnItem, DrawnLot, DrawnMaker, DrawnModel, DrawnNotice, Label, is_named, is_within,
+  longest_number,
 }
 import ./helpers { code_of, lot_model_of, name_of }
 import ./item { Item }
@@ -103,7 +104,9 @@ fn has_kind(lot: DrawnLot, kind: Str) -> Bool {
   lot.kind is not some(name) or name.lower_ascii() == kind
 }
 
-fn has_model(lot: DrawnLot, model: Text) -> Bool { lot.models.is_empty() or lot.models.has(model) }
+fn has_model(lot: DrawnLot, model: Text) -> Bool {
+  lot.models.is_empty() or lot.models.any(name => is_named(model, name))
+}
 
 fn is_in_range(range: (Text, Text), serial: Text) -> Bool {
   serial.size == range.0.size and range.0 <= serial <= range.1
@@ -204,7 +207,7 @@ fn overlap(ways: [Possible], lot: DrawnLot) -> Overlap {
   inside = ways.filter(way => way.may_be_in(lot))
   Overlap {
     models: lot.models
-      .filter(model => inside.any(way => way.models.has(model)))
+      .filter(name => inside.any(way => way.models.any(model => is_named(model, name))))
       .map(model => lot_model_of(model)),
     serials: lot.ranges.filter_map(range => {
       serials = inside[0].serials.filter(serial => is_in_range(range, serial))
@@ -510,10 +513,10 @@ fn check_with_maker(case: Case, maker: DrawnMaker, report: Report) {
 fn check_without_model(case: Case, maker: DrawnMaker, has_conflict: Bool, report: Report) {
   var expected = checked_report(case.without_lists())
   if expected.verdict is not :refused and not has_conflict {
-    is_named = maker.models.any(model => could_be(case.item.model, model.name))
+    is_listed = maker.models.any(model => could_be(case.item.model, model.name))
     name = name_of(maker.name)
     expected.verdict =
-      :held(if is_named { :conflicting_model(name) } else { :unlisted_model(name) })
+      :held(if is_listed { :conflicting_model(name) } else { :unlisted_model(name) })
   }
 
   expect report == expected
@@ -585,8 +588,50 @@ test "a report is the model's where makers list their models" (seed: u64) {
   _ = checked_report(cases.draw_with_lists(seed))
 }
 
+test "a report is the model's where lots name families" (seed: u64, has_lists: Bool) {
+  set_time_limit(120s)
+  _ = checked_report(draw_with_families(seed, has_lists))
+}
+
+fn draw_with_families(seed: u64, has_lists: Bool) -> Case {
+  if has_lists {
+    cases.draw_with_lists(seed, has_families: true)
+  } else {
+    cases.draw(seed, has_families: true)
+  }
+}
+
+test "a model that's read in full gets the same verdict under its family as by name" {
+  set_time_limit(120s)
+  has_lists = each(false, true)
+  var refused = 0
+  for seed in 0..1000 {
+    case = draw_with_families(u64(seed), has_lists)
+    if case.item.model.any(piece => piece.size > 1 or is_worn(piece)) { continue }
+
+    number = case.item.model.join("")
+    var named = copy case
+    for edit maker in named.makers {
+      for edit notice in maker.notices {
+        for edit lot in notice.lots {
+          lot.models = lot.models.map(name => if is_named(number, name) { number } else { name })
+        }
+      }
+    }
+
+    // A list may forbid a lot to name a model that's in its family.
+    if named == case or not named.makers.all(maker => maker.is_valid()) { continue }
+
+    verdict = report_on(case).verdict
+    expect verdict == report_on(named).verdict
+    if verdict is :refused { refused += 1 }
+  }
+
+  expect refused >= 10
+}
+
 test "a list is an error just when it breaks a rule" (seed: u64) {
-  case = cases.draw_with_any_list(seed)
+  case = cases.draw_with_any_list(seed, has_families: each(false, true))
   if case.makers[0].is_valid() {
     expect Book.from_json(case.book_json()).makers.size == 2
   } else {
@@ -657,9 +702,10 @@ test "the model agrees on cases with lists that come out in every way" {
 
 test "the model agrees on cases in which a period could hide a recall" {
   set_time_limit(120s)
+  has_families = each(false, true)
   var held = 0
   for seed in 0..1000 {
-    case = cases.draw_with_short_periods(u64(seed))
+    case = cases.draw_with_short_periods(u64(seed), has_families)
     _ = checked_report(case)
     if is_held_by_period(case, case.makers[0]) { held += 1 }
   }
