@@ -1,6 +1,6 @@
 #!/usr/bin/env python3
-# Screens 366 donations against far more than a group would enter: 50 makers with 40 notices each,
-# and two with 1,000 models each. Every verdict is known from how its item was made up.
+# Screens 384 donations against far more than a group would enter: 50 makers with 40 notices each,
+# and four with 1,000 models each. Every verdict is known from how its item was made up.
 import json
 import os
 import re
@@ -75,6 +75,35 @@ for is_complete in [True, False]:
         ("ACCEPTED", {"model": "A-[0-9]99", "serial": "9999"}),
         ("ACCEPTED" if is_complete else "HELD", {"model": "*99", "serial": "9999"}),
         ("HELD" if is_complete else "ACCEPTED", {"model": "B*", "serial": "9999", "made": "2024"}),
+    ]:
+        items.append({"id": f"i{len(items)}", "kind": "crib", "maker": name} | labels)
+        expected.append(verdict)
+
+# These makers recall 40 families of ten listed models each, from A-00* to A-39*.
+for is_complete in [True, False]:
+    name = f"Families {is_complete}"
+    serials = [{"from": "0000", "to": "4999"}]
+    makers.append({
+        "name": name,
+        "since": 1950,
+        "notices": [
+            {"id": f"N{n}", "hazard": "falls", "lots": [{"models": [f"A-{n:02}*"], "serials": serials}]}
+            for n in range(40)
+        ],
+        "models": models,
+        "models_complete": is_complete,
+    })
+    for verdict, labels in [
+        ("HELD", {}),
+        ("HELD", {"model": "A???", "serial": "0000"}),
+        ("HELD", {"model": "*?*9*", "serial": "?000"}),
+        ("HELD", {"model": "A-[0-9][0-9][0-9]*", "serial": "0000"}),
+        ("REFUSED", {"model": "A-[0-3][0-9]*", "serial": "0000"}),
+        ("REFUSED", {"model": "A-123-WH", "serial": "0000"}),
+        ("ACCEPTED", {"model": "A-[4-9]9?", "serial": "0000", "made": "2024"}),
+        ("ACCEPTED", {"model": "A-[09]99", "serial": "9999"}),
+        # The recalled A-090 is listed only until 2021.
+        ("HELD", {"model": "A-[09]90", "serial": "0000", "made": "2024"}),
     ]:
         items.append({"id": f"i{len(items)}", "kind": "crib", "maker": name} | labels)
         expected.append(verdict)
