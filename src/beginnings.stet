@@ -1,5 +1,7 @@
 // Tells a label's readings apart by how they begin, which is all that matters to a family of
 // models.
+part proofs/beginnings
+
 import ./code { Symbol, begins_with, last_symbol }
 import ./reading { Reading }
 
@@ -11,6 +13,17 @@ pub fn samples(label: Reading, names: [List<Symbol>]) -> List<List<Symbol>> {
   claim every number: List<Symbol> {
     if label.allows(number) {
       any sample in result { are_alike(sample, number, names) }
+    }
+  } by {
+    spec all_starts = starts_of(names)
+    spec start = last_start(number, 0, all_starts)
+    if start != number {
+      no_name_is_past_a_turn(number, start, all_starts, names)
+      prove every sample in result {
+        if turns_at(sample, start, all_starts) { are_alike(sample, number, names) }
+      } by {
+        no_name_is_past_a_turn(sample, start, all_starts, names)
+      }
     }
   }
 
@@ -26,9 +39,18 @@ pub spec fn are_alike(a: [Symbol], b: [Symbol], names: [List<Symbol>]) -> Bool {
 
 // Returns every beginning of a name, from the empty one to all of it.
 fn starts_of(names: [List<Symbol>]) -> Set<List<Symbol>> {
+  claim has_every_start(result, names)
+
   var starts = Set.of([List<Symbol>()])
-  for name in names {
-    for size in 0..name.size + 1 { _ = starts.add(name[..size]) }
+  for done, name in names {
+    invariant has_every_start(starts, names[..done])
+
+    for size in 0..name.size + 1 {
+      invariant has_every_start(starts, names[..done])
+      invariant every shorter in 0..size { starts.has(name[..shorter]) }
+
+      _ = starts.add(name[..size])
+    }
   }
 
   starts
@@ -36,10 +58,22 @@ fn starts_of(names: [List<Symbol>]) -> Set<List<Symbol>> {
 
 // Returns a reading that ends after `start`, and one that leaves all the `starts` there.
 fn samples_at(label: Reading, start: [Symbol], starts: Set<List<Symbol>>) -> List<List<Symbol>> {
+  claim every sample in result { label.allows(sample) }
+  claim if label.allows(start) { result.has(start) }
+  claim every number: List<Symbol> {
+    if label.allows(number) and turns_at(number, start, starts) {
+      any sample in result { turns_at(sample, start, starts) }
+    }
+  }
+
   var found = List<List<Symbol>>()
   if label.filling_from(start) is none { return found }
   if label.could_spell(start) { found.push(start) }
   for next in 0..last_symbol + 1 {
+    invariant every number: List<Symbol> {
+      if label.allows(number) and turns_at(number, start, starts) { number[start.size] >= next }
+    }
+
     turn = start + [Symbol(next)]
     if not starts.has(turn) and label.filling_from(turn) is some(number) { return found + [number] }
   }

@@ -330,6 +330,10 @@ pub fn Lot.listed_serials(self) -> [SerialRange] {
 }
 
 pub fn Lot.may_have_model(self, label: Reading) -> Bool {
+  claim every truth: promises.Truth {
+    if label.allows(truth.model) and promises.is_among(truth.model, self) { result }
+  }
+
   @models is none or @listed_models().any(model => model.could_have(label))
 }
 

@@ -58,6 +58,10 @@ pub fn out_of_period(item: Item, maker: Maker, days: [Date]) -> List<Candidate> 
     }
   }
 
+  claim result.is_empty() or any model in promises.models_of(maker) {
+    item.model.allows(model.name.symbols) and not model.made.has_any(days)
+  }
+
   named_by(item.model, maker)
     .filter(model => model.may_be_of(item.kind) and not model.made.has_any(days))
     .map(model => Candidate.listed(ListedModel { ..model, made: period.always }))
@@ -110,8 +114,20 @@ pub fn Candidate.has(self, number: [Symbol]) -> Bool {
 
 // Whether the name has one of this model's numbers that the label could be.
 pub fn Candidate.may_be(self, label: Reading, name: LotModel) -> Bool {
-  claim result == any number: List<Symbol> {
-    label.allows(number) and @includes(number) and promises.is_named(number, name)
+  claim every truth: Truth {
+    if label.allows(truth.model)
+        and @includes(truth.model)
+        and promises.is_named(truth.model, name) {
+      result
+    }
+  } by {
+    reading.only_a_gap_hides_more(label, truth.model)
+  }
+
+  claim if result and not label.marks.has(:gap) {
+    any number: List<Symbol> {
+      label.allows(number) and @includes(number) and promises.is_named(number, name)
+    }
   }
 
   match self {
@@ -120,7 +136,9 @@ pub fn Candidate.may_be(self, label: Reading, name: LotModel) -> Bool {
       :single(number) => @has(number.symbols) and label.could_spell(number.symbols)
       :family(family) => {
         first = label.filling_from(family.start) else return false
-        if @has(first) { return true }
+
+        // A gap leaves more numbers than any list has.
+        if label.marks.has(:gap) or @has(first) { return true }
 
         listed = names.map(number => number.symbols).filter(number => name.has(number))
         beginnings.samples(label, listed + [family.start])
@@ -132,6 +150,14 @@ pub fn Candidate.may_be(self, label: Reading, name: LotModel) -> Bool {
 
 // Whether the lot has one of this model's numbers that the label could be.
 pub fn Candidate.may_be_named(self, label: Reading, lot: Lot) -> Bool {
+  claim every truth: Truth {
+    if label.allows(truth.model)
+        and @includes(truth.model)
+        and promises.is_among(truth.model, lot) {
+      result
+    }
+  }
+
   lot.models is none or lot.listed_models().any(name => @may_be(label, name))
 }
 
@@ -216,7 +242,7 @@ fn plain_samples(label: Reading, names: [LotModel]) -> List<List<Symbol>> {
   claim every sample in result { label.allows_at_face_value(sample) }
   claim if label.marks.has(:gap) {
     any sample in result {
-      every name in names { name.symbols() != sample }
+      every name in names { name is :family(_) or name.symbols() != sample }
     }
   }
 
@@ -230,16 +256,15 @@ fn plain_samples(label: Reading, names: [LotModel]) -> List<List<Symbol>> {
     }
   }
 
-  if not names.any(name => name is :family(_)) {
-    return single_samples(label, names.filter_map(name => if name is :single(number) {
-      number
-    } else {
-      none
-    }))
-  }
+  singles = names.filter_map(name => if name is :single(number) { number } else { none })
+  found = single_samples(label, singles)
+  if names.all(name => name is :single(_)) { return found }
 
+  // With a family, it also matters how a number begins.
   plain = if label.marks.has(:gap) { label } else { label.at_face_value() }
-  beginnings.samples(plain, names.map(name => copy name.symbols()))
+  starts = names.map(name => copy name.symbols())
+  prove every name in names { starts.has(name.symbols()) }
+  found + beginnings.samples(plain, starts)
 }
 
 // Returns each of these models that the label could plainly be, and another number if it could be

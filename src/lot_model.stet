@@ -1,7 +1,7 @@
 // What a lot names: one model, or a family of all those that begin alike, as in CR-1*.
 import ./code { Code, Symbol, has_stray_punctuation, is_separator, symbol_of }
 import ./notation
-import ./promises
+import ./promises { Truth }
 import ./reading { Reading }
 
 pub type LotModel = single(Code) | family(Family)
@@ -29,12 +29,22 @@ pub LotModel is FromText {
 fn read_family(text: Str) -> Family? {
   claim if result is some(family) { family.written == text }
 
-  (before, some(after)) = text.cut('*') else return none
-  if has_stray_punctuation(text) or not after.bytes.all(byte => byte == ' ') { return none }
+  star = try text.find('*')
+  if has_stray_punctuation(text) { return none }
 
   var start = List<Symbol>()
-  for byte in before.bytes {
-    if not is_separator(byte) { start.push(try symbol_of(byte)) }
+  for at, byte in text.bytes {
+    invariant start == notation.symbols_in(text.bytes[..at])
+    invariant every done in 0..at {
+      if done < star {
+        notation.is_character(text[done]) or notation.is_skipped(text[done])
+      }
+    }
+
+    invariant every done in star + 1..at { text[done] == ' ' }
+
+    if at > star and byte != ' ' { return none }
+    if at < star and not is_separator(byte) { start.push(try symbol_of(byte)) }
   }
 
   if start.is_empty() { none } else { Family { written: text, start } }
@@ -64,6 +74,9 @@ pub fn LotModel.has(self, number: [Symbol]) -> Bool {
 pub fn LotModel.could_have(self, label: Reading) -> Bool {
   claim result
     == any number: List<Symbol> { label.allows(number) and promises.is_named(number, self) }
+  claim every truth: Truth {
+    if label.allows(truth.model) and promises.is_named(truth.model, self) { result }
+  }
 
   match self {
     :single(number) => label.could_spell(number.symbols)

@@ -121,6 +121,12 @@ pub spec fn is_named(number: [Symbol], model: LotModel) -> Bool {
   }
 }
 
+pub spec fn is_among(number: [Symbol], lot: Lot) -> Bool {
+  if lot.models is some(models) {
+    any model in models { is_named(number, model) }
+  }
+}
+
 pub spec fn is_in_lot(truth: Truth, item: Item, lot: Lot) -> Bool {
   is_in_lot_but_for_serial(truth, item, lot)
     and if lot.serials is some(ranges) {
@@ -130,9 +136,7 @@ pub spec fn is_in_lot(truth: Truth, item: Item, lot: Lot) -> Bool {
 
 pub spec fn is_in_lot_but_for_serial(truth: Truth, item: Item, lot: Lot) -> Bool {
   (if lot.kind is some(kind) { kind.key == item.kind.key })
-    and (if lot.models is some(models) {
-      any model in models { is_named(truth.model, model) }
-    })
+    and is_among(truth.model, lot)
     and is_during(truth.made, lot.made)
 }
 

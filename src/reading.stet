@@ -10,6 +10,7 @@ import ./code {
   Symbol, begins_with, has_stray_punctuation, is_before, is_separator, last_symbol, symbol_of,
 }
 import ./notation
+import ./promises { Truth }
 import ./shape { Slot, holds, only }
 
 pub type Choices = List<Symbol> where it.size > 0
@@ -350,16 +351,17 @@ pub fn Reading.filling_from(self, start: [Symbol]) -> List<Symbol>? {
     if @allows(symbols) and begins_with(symbols, start) { result is not none }
   }
 
+  // A real number may be longer than any list.
+  claim every truth: Truth {
+    if @allows(truth.model) and begins_with(truth.model, start) { result is not none }
+  }
+
   // reached[at] says whether the marks that are done could be the first `at` symbols.
   var reached = List.filled_by(start.size + 1, at => at == 0)
   for done, mark in @marks {
     invariant reached.size == start.size + 1
-    invariant every symbols: List<Symbol> {
-      if begins_with(symbols, start) {
-        @allows(symbols)
-          == any at in 0..=start.size { reached[at] and stand_for(@marks, done, symbols, at) }
-      }
-    }
+    invariant every symbols: List<Symbol> { @goes_on_from(reached, start, done, symbols) }
+    invariant every truth: Truth { @goes_on_from(reached, start, done, truth.model) }
 
     if not reached.has(true) { return none }
     if reached[start.size] or mark is :gap { return @fill_after(start, rest: done) }

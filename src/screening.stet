@@ -169,6 +169,7 @@ fn screen_with_maker(maker: Maker, kind: Kind, item: Item, today: Date) -> Repor
   if not models.is_empty() {
     listed = screen_as(maker, kind, item, models, dating.days, today)
     if listed.verdict is :accepted and period_may_hide_recall(maker, item, dating.days) {
+      proof candidates.whole_label_is_in_period(models, item, maker, dating.days)
       return screen_despite_periods(maker, kind, item, models, dating, today)
     }
 
@@ -243,6 +244,26 @@ fn screen_as(
 
 // Periods are often guesses. But a label that's gone points to no model more than another.
 fn period_may_hide_recall(maker: Maker, item: Item, days: [Date]) -> Bool {
+  claim every model in promises.models_of(maker) {
+    every truth: promises.Truth {
+      if not result
+          and item.model.marks != [:gap]
+          and model.may_be_of(item.kind)
+          and not model.made.has_any(days)
+          and promises.fits_labels(truth, item)
+          and days.has(truth.made)
+          and truth.model == model.name.symbols {
+        every notice in maker.notices { not promises.is_unresolved(truth, item, notice) }
+      }
+    }
+  }
+
+  claim if result {
+    any model in promises.models_of(maker) {
+      item.model.allows(model.name.symbols) and not model.made.has_any(days)
+    }
+  }
+
   if item.model.marks == [:gap] { return false }
 
   models = candidates.out_of_period(item, maker, days)
@@ -258,11 +279,46 @@ fn screen_despite_periods(
   dating: Dating,
   today: Date,
 ) -> Report {
+  proved require candidates.are_possible(models, item, maker, dating.days)
+  proved require item.model.whole() is none, not dating.has_conflict
+  proved require every truth: promises.Truth {
+    if promises.could_be_true(truth, item, maker, today) { dating.days.has(truth.made) }
+  }
+
+  claim if result.verdict is :accepted { promises.never_escapes_by_period(item, maker, today) }
+  claim if result.verdict is :refused {
+    promises.is_unsafe_as_every_model(item, maker, kind, today)
+  }
+
+  claim if result.verdict is :held(look) {
+    look is :worn(_) | :full_date | :serial_form(_)
+      and promises.points_at_wear(look, item)
+      and promises.is_fairly_questioned(look, item, maker)
+  }
+
+  claim every finding in result.findings { promises.is_fair(finding, maker, item) }
+  claim promises.warns_of_every_recall(result.findings, item, maker, today)
+
+  prove every truth: promises.Truth { candidates.include(any_model, truth) }
   report = judge(maker, kind, item, any_model, dating, today)
   if report.verdict is not :refused { return report }
 
   // Only a `?` that hides a dash makes these models possible, but they still stop a refusal.
-  judge(maker, kind, item, models + any_model, dating, today)
+  widened = models + any_model
+  prove widened.has(:unlisted([]))
+  prove every truth: promises.Truth { candidates.include(widened, truth) }
+  prove every truth: promises.Truth {
+    if promises.is_possible(truth, item, maker, today)
+        and promises.is_at_face_value_but_for_model(truth, item)
+        and (promises.is_listed(truth.model, maker)
+          or item.model.allows_at_face_value(truth.model)) {
+      candidates.count_for(widened, truth, item)
+    }
+  } by {
+    candidates.nothing_possible_is_left_out(models, item, maker, dating.days, truth)
+  }
+
+  judge(maker, kind, item, widened, dating, today)
 }
 
 fn sum_up(models: [Candidate]) -> PossibleModels {

@@ -63,6 +63,17 @@ pub proof fn whole_label_is_one_model(models: [Candidate], item: Item, maker: Ma
   }
 }
 
+pub proof fn whole_label_is_in_period(models: [Candidate], item: Item, maker: Maker, days: [Date]) {
+  require are_possible(models, item, maker, days), maker.lists_each_model_once(), models.size > 0
+  claim every model in promises.models_of(maker) {
+    if item.model.whole() is not none and item.model.allows(model.name.symbols) {
+      model.made.has_any(days)
+    }
+  }
+
+  if item.model.whole() is some(known) { prove models[0].includes(known) }
+}
+
 pub proof fn nothing_possible_is_left_out(
   models: [Candidate],
   item: Item,

@@ -224,3 +224,18 @@ pub proof fn only_a_gap_hides_more(label: Reading, symbols: [Symbol]) {
 
   if not label.marks.has(:gap) { marks_limit_the_length(label.marks, 0, symbols) }
 }
+
+// If the symbols begin with `start`, the label allows them just when its marks from `done` on can
+// stand for what's after some place that was reached.
+spec fn Reading.goes_on_from(
+  self,
+  reached: [Bool],
+  start: [Symbol],
+  done: Int,
+  symbols: [Symbol],
+) -> Bool {
+  if begins_with(symbols, start) {
+    @allows(symbols)
+      == any at in 0..reached.size { reached[at] and stand_for(@marks, done, symbols, at) }
+  }
+}
