@@ -99,29 +99,33 @@ A `Report` also has the possible models and dates, the item's age, and each noti
 These are proved for every book and item, in the terms of src/promises.stet. They take the book and the entry to be right. So where a maker has a list, an item is taken to be one of its possible models, made on one of that model's days.
 - An accepted item is under none of its maker's unresolved notices, and isn't past its age limit, however its unreadable characters are filled in. Its maker is in the book, its dates fit at least one day, and at least one model is possible.
 - An item isn't accepted while only a serial of the wrong form keeps it out of an unresolved notice, as any possible model that has no sample of that form.
+- An item isn't accepted while it could be under an unresolved notice, on its own days, as a listed model that only its period rules out. That leaves out an item whose model is left out or is only `*`.
 - A refused item is too old or under an unresolved notice, whichever letters and digits its labels hide. That leaves out a `?` that hides a dash in the serial or in a model that isn't listed, and a kit that wasn't entered. If no model is possible, this holds as if there were no list.
-- If a date code fits no pattern, the three rules above hold for every day of the maker's that `made` and the model allow.
+- If a date code fits no pattern, the four rules above hold for every day of the maker's that `made` and the model allow.
 - A notice is reported as resolved only by a kit that the same notice names, and whose number was read in full on the item.
 - If an item's maker is in the book, its report has only that maker's notices, and has each unresolved one that the item could be under. If no model is possible, that too holds as if there were no list.
 - A held item comes with something to look for. If that's part of a label, it's a part of that label that wasn't read. The maker's name is asked for only if it's missing or unlisted, dates are questioned only if they fit no day, and a serial's form only if it's that of no range in some lot of the notice that's named. It's sent to the list of models just when its dates fit some day and no model is possible.
 - Every item of a listed kind gets a report. Neither screening it nor putting the report into words can panic, as long as memory lasts.
+- A label matches a family exactly when it could be a number that has the family's beginning, and all these rules count such a number as named by the lot.
 - A label matches a serial range exactly when it could be one of the range's serials. Both ends are among those, and a serial without its leading zeros isn't.
 
 These are proved of what people type, in the terms of src/notation.stet:
-- A label, number or period that's read without an error means just what this page says.
-- In a label, number or pattern, a dash, dot or slash is skipped only where it joins two things, so `12..56` and `CR-` are errors.
+- A label, number, family or period that's read without an error means just what this page says.
+- In a label, number, family or pattern, a dash, dot or slash is skipped only where it joins two things, so `12..56` and `CR-` are errors.
 - The check that's made on each of a lot's models lets through no slash or space between its characters.
 - A pattern gives each day the code that the table above says, including ISO weeks.
 
 These are only tested:
 - Reading the JSON files, with their defaults, and matching the names of makers and kinds, including two spellings of one maker. The proofs start from the text of each field.
-- That well-formed labels, periods and patterns are read, and that other malformed ones, and most mistakes in the book and its lists of models, are errors.
+- That well-formed labels, families, periods and patterns are read, and that other malformed ones, and most mistakes in the book and its lists of models, are errors.
 - That a safe item is accepted and a surely unsafe one is refused, where the proofs would let either be held, and that a fitted kit is always credited.
 - That a serial's form is questioned only where nothing else holds or clears the item, that a sample ends the question, and that the first such lot is named.
 - That an item with no possible model gets the very report that it would without the list, apart from being held, and which of the two questions it gets.
+- That an item that's held for a model of another period gets the report that it would without the list, and that no other item is held that way.
+- That a model that's read in full gets the same verdict under a family as under a lot that names it.
 - That a report lists no needless notice, whether it says "Recalled" or "May be recalled", the age and the models, serials and dates that it gives, including its "Model" line, and which notices it lists when the maker is unknown.
 - That the next thing to look for is the most useful one, that the character that's pointed at could make a difference, and when a full date is asked for.
 - That the command refuses a repeated id.
 - The printed report, and the exit code.
 
-src/reports.tests compares whole reports with a model that tries every day and every way of filling in the labels. Its books have two makers and two kinds and use every field, with and without lists, and with models and serials of up to four characters.
+src/reports.tests compares whole reports with a model that tries every day and every way of filling in the labels. Its books have two makers and two kinds and use every field, with and without lists and families, and with models and serials of up to four characters.
