@@ -43,8 +43,6 @@ fn starts_of(names: [List<Symbol>]) -> Set<List<Symbol>> {
 
   var starts = Set.of([List<Symbol>()])
   for done, name in names {
-    invariant has_every_start(starts, names[..done])
-
     for size in 0..name.size + 1 {
       invariant has_every_start(starts, names[..done])
       invariant every shorter in 0..size { starts.has(name[..shorter]) }

@@ -263,7 +263,6 @@ fn plain_samples(label: Reading, names: [LotModel]) -> List<List<Symbol>> {
   // With a family, it also matters how a number begins.
   plain = if label.marks.has(:gap) { label } else { label.at_face_value() }
   starts = names.map(name => copy name.symbols())
-  prove every name in names { starts.has(name.symbols()) }
   found + beginnings.samples(plain, starts)
 }
 

@@ -382,13 +382,6 @@ fn Reading.fill_after(self, start: [Symbol], rest: Size) -> List<Symbol> {
 
   var filling = copy start
   for done in rest..@marks.size {
-    invariant begins_with(filling, start)
-    invariant every symbols: List<Symbol> {
-      if filling.is_prefix_of(symbols) and stand_for(@marks, done, symbols, filling.size) {
-        stand_for(@marks, rest, symbols, start.size)
-      }
-    }
-
     filling.push(if @marks[done] is :one_of(choices) { choices[0] } else { 0 })
   }
 

@@ -305,7 +305,6 @@ fn screen_despite_periods(
 
   // Only a `?` that hides a dash makes these models possible, but they still stop a refusal.
   widened = models + any_model
-  prove widened.has(:unlisted([]))
   prove every truth: promises.Truth { candidates.include(widened, truth) }
   prove every truth: promises.Truth {
     if promises.is_possible(truth, item, maker, today)

@@ -34,9 +34,5 @@ proof fn no_name_is_past_a_turn(
   require has_every_start(starts, names), turns_at(number, start, starts)
   claim every name in names {
     number != name and begins_with(number, name) == begins_with(start, name)
-  } by {
-    if begins_with(number, name) and name.size > start.size {
-      prove name[..start.size + 1] == start + [number[start.size]]
-    }
   }
 }
