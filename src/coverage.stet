@@ -32,6 +32,11 @@ fn covers_model(item: Item, model: Candidate, days: [Date], lots: [Lot]) -> Bool
       any lot in lots { promises.is_in_lot(truth, item, lot) }
     }
   } by {
+    // This step keeps the proof quick.
+    prove every lot in lots {
+      if lot.has_model(truth.model) { promises.is_among(truth.model, lot) }
+    }
+
     prove any lot in lots {
       lot.has_model(truth.model) and lot.has_serial(truth.serial) and lot.made.has(truth.made)
     }
