@@ -96,23 +96,35 @@ pub fn may_pass_on(book_json: Str, item_json: Str, today: Date) -> Bool {
 A `Report` also has the possible models and dates, the item's age, and each notice that it could be under, with the models, serials and dates that remain. `wording.describe` puts it into words. `screen` sees one item at a time, so check a list with `item.repeated_id`.
 
 ## What's proved, and what's tested
-These are proved for every book and item, in the terms of src/promises.stet. They take the book and the entry to be right. So where a maker has a list, an item is taken to be one of its possible models, made on one of that model's days.
-- An accepted item is under none of its maker's unresolved notices, and isn't past its age limit, however its unreadable characters are filled in. Its maker is in the book, its dates fit at least one day, and at least one model is possible.
-- An item isn't accepted while only a serial of the wrong form keeps it out of an unresolved notice, as any possible model that has no sample of that form.
-- An item isn't accepted while it could be under an unresolved notice, on its own days, as a listed model that only its period rules out. That leaves out an item whose model is left out or is only `*`.
-- A refused item is too old or under an unresolved notice, whichever letters and digits its labels hide. That leaves out a `?` that hides a dash in the serial or in a model that isn't listed, and a kit that wasn't entered. If no model is possible, this holds as if there were no list.
-- If a date code fits no pattern, the four rules above hold for every day of the maker's that `made` and the model allow.
-- A notice is reported as resolved only by a kit that the same notice names, and whose number was read in full on the item.
-- If an item's maker is in the book, its report has only that maker's notices, and has each unresolved one that the item could be under. If no model is possible, that too holds as if there were no list.
-- A held item comes with something to look for. If that's part of a label, it's a part of that label that wasn't read. The maker's name is asked for only if it's missing or unlisted, dates are questioned only if they fit no day, and a serial's form only if it's that of no range in some lot of the notice that's named. It's sent to the list of models just when its dates fit some day and no model is possible.
-- Every item of a listed kind gets a report. Neither screening it nor putting the report into words can panic, as long as memory lasts.
-- A label matches a family exactly when it could be a number that has the family's beginning, and all these rules count such a number as named by the lot.
-- A label matches a serial range exactly when it could be one of the range's serials. Both ends are among those, and a serial without its leading zeros isn't.
+The rules below are proved for every book and item, in the terms of src/promises.stet. **They take the book and the entry to be right.** So where a maker has a list, they cover only an item's possible models, each on the days that the list gives it, unless a rule says otherwise. A date code that fits no pattern is taken to rule out no day.
+
+An accepted item:
+- Is under none of its maker's unresolved notices, and isn't past its age limit, however its unreadable characters are filled in.
+- Has a maker that's in the book, dates that fit at least one day, and at least one possible model.
+- Isn't kept out of an unresolved notice only by a serial of the wrong form, unless its model has a sample of that form.
+- Couldn't be under an unresolved notice as a listed model whose period misses all of the item's days, even if that period is wrong. This doesn't apply if the model is left out or is only `*`.
+
+A refused item:
+- Is too old or under an unresolved notice, whichever letters and digits its labels hide. If no model is possible, that's so as if there were no list.
+- May still be safe if it has a kit that wasn't entered, or if a `?` hides a dash in its serial or in a model that isn't listed.
+
+A held item:
+- Comes with something to look for. If that's part of a label, it's a part that wasn't read.
+- Has its maker's name questioned only if that's missing or unlisted, and its dates only if they fit no day.
+- Has its serial's form questioned only for a notice with a lot that has no range of that form.
+- Is sent to the list of models exactly when its dates fit some day and no model is possible.
+
+For any item:
+- A notice is reported as resolved only by a kit that it names, and whose number was read in full on the item.
+- If its maker is in the book, the report has only that maker's notices. If its dates also fit some day, the report has each unresolved one that it could be under. If no model is possible, that's so as if there were no list.
+- A family has just the model numbers that have its beginning.
+- A serial range has both of its ends, and doesn't have a serial without its leading zeros.
+- If its kind is listed, it gets a report. Neither screening it nor putting the report into words can crash, as long as memory lasts.
 
 These are proved of what people type, in the terms of src/notation.stet:
 - A label, number, family or period that's read without an error means just what this page says.
 - In a label, number, family or pattern, a dash, dot or slash is skipped only where it joins two things, so `12..56` and `CR-` are errors.
-- The check that's made on each of a lot's models lets through no slash or space between its characters.
+- No model or family in a lot has a slash or a space between its letters and digits.
 - A pattern gives each day the code that the table above says, including ISO weeks.
 
 These are only tested:
@@ -123,7 +135,7 @@ These are only tested:
 - That an item with no possible model gets the very report that it would without the list, apart from being held, and which of the two questions it gets.
 - That an item that's held for a model of another period gets the report that it would without the list, and that no other item is held that way.
 - That a model that's read in full gets the same verdict under a family as under a lot that names it.
-- That a report lists no needless notice, whether it says "Recalled" or "May be recalled", the age and the models, serials and dates that it gives, including its "Model" line, and which notices it lists when the maker is unknown.
+- That a report lists no needless notice, whether it says "Recalled" or "May be recalled", the age and the models, serials and dates that it gives, including its "Model" line, and which notices it lists when the maker is unknown or the item's dates fit no day.
 - That the next thing to look for is the most useful one, that the character that's pointed at could make a difference, and when a full date is asked for.
 - That the command refuses a repeated id.
 - The printed report, and the exit code.
