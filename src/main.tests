@@ -341,3 +341,26 @@ test "a mistake in a family is explained, and nothing is screened" with scenario
     )
   })
 }
+
+// Changes the book that `run_on` uses.
+fn edit_book(before: Str, after: Str) {
+  text = scenarios.read_file("book") else panic("there's no book")
+  expect text.contains(before)
+  scenarios.write_file("book", text.replace(before, after))
+}
+
+test "the year beside a month and a week is the calendar year" with scenarios {
+  with_tool(() => {
+    edit_book("2022-03 to 2022-08", "2025-12")
+    expect run_on_crib("CR-110", "005000", "2501").stdout
+      == "a: ACCEPTED\n  Made: 2024-12-30 to 2025-01-05\n"
+
+    edit_book("<YY><WW>", "<YY><MM><WW>")
+    expect run_on_crib("CR-110", "005000", "251201").stdout
+      .starts_with("a: REFUSED\n  Made: 2025-12-29 to 2025-12-31\n")
+    expect run_on_crib("CR-110", "005000", "241201").stdout
+      == "a: ACCEPTED\n  Made: 2024-12-30 to 2024-12-31\n"
+    expect run_on_crib("CR-110", "005000", "210153").stdout
+      == "a: ACCEPTED\n  Made: 2021-01-01 to 2021-01-03\n"
+  })
+}
