@@ -54,6 +54,20 @@ test "every field agrees with counting the days of two centuries" {
   }
 }
 
+// Only the days around New Year can be in a week of another year.
+test "whatever fields a pattern has, its year goes with its month, day of the year or week" {
+  (month, day_of_year) = (each("", "<MM>", "<M:ABCDEFGHJKLM>"), each("", "<DDD>"))
+  week = each("", "<WW>")
+  fields = month + each("", "<DD>") + day_of_year + week
+  pattern = each("<YYYY><Y2000:XY>{fields}", "{fields}<YYYY><Y2000:XY>")
+  for year in 2000..2028 {
+    for day in day_of("{year}-12-25").through(day_of("{year + 1}-01-07")) {
+      meant = if month + day_of_year == "" and week != "" { day.iso_week().0 } else { day.year }
+      expect encoded(pattern, "{day}").contains("{meant}{Char("XY"[meant % 2])}")
+    }
+  }
+}
+
 test "a malformed pattern, or one without a year, is refused" {
   expect Pattern.read(each("", "YYWW", "<WW>", "<YYY>", "<YY", "<YY>*", "<YY><M:ABC>")) is none
   expect Pattern.read(each("<Y10:ABC>", "<Y2010:>", "<YY>é")) is none

@@ -162,8 +162,16 @@ pub spec fn fields_in(pattern: [u8]) -> List<List<u8>> {
   [pattern[..size]] + fields_in(pattern[size..])
 }
 
+// A month or a day of the year belongs to the calendar year, even beside a week.
 pub spec fn year_for(pattern: [u8], day: Date) -> Int {
-  if fields_in(pattern).has("<WW>") { week_of(day).0 } else { day.year }
+  fields = fields_in(pattern)
+  if any field in fields {
+    field == "<MM>" or field.starts_with("<M:") or field == "<DDD>"
+  } {
+    return day.year
+  }
+
+  if fields.has("<WW>") { week_of(day).0 } else { day.year }
 }
 
 pub spec fn field_on(field: [u8], year: Int, day: Date) -> List<Slot> {
