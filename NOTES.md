@@ -41,7 +41,7 @@ Where a maker lists its models, an item is taken to be one of its possible model
 - Any one of a notice's kits resolves it, but only once its number is read in full. A worn kit number that could be one of them stops that notice from refusing the item.
 - Several notices, or a notice and the age limit, can refuse an item together when none would alone.
 - An item is within its age limit through its anniversary. One made on February 29 is over it on March 1.
-- Weeks are ISO weeks for every maker, and the year beside a week is that week's year.
+- Weeks are ISO weeks for every maker. The year beside a week is that week's year, unless the pattern has a month or a day of the year. A day of the month doesn't change it.
 - No item was made after today, or before its maker's first year.
 - A date code can't rule out days for which the book has no pattern.
 - A date code that fits none of its maker's patterns, on any of that maker's days when they were used, rules out no day and has no more to tell. A worn code fits a pattern if any reading of it does. So with `<YY><WW>` used until 2019 and 2018 recalled, `19[16]0` is accepted like `1910`, though `1960` is held.

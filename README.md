@@ -49,7 +49,7 @@ A serial has a range's *form* if it's as long as the range's ends, with a digit 
 
 Write out every letter of a list, with nothing between them. `<Y2010:A-E>` is an error.
 
-Weeks are always ISO weeks, which start on Monday, and the year beside one is the year of its Thursday. For a maker who counts another way, dates can be a week out, so widen its notices' periods by a week at each end, and check by hand an item that's near its age limit. If the maker prints the calendar year, the days around New Year can be a whole year out, and escape a recall: `2401` on December 30, 2024 is read as January 2024. Check such a maker's first and last weeks by hand.
+Weeks are always ISO weeks, which start on Monday. The year beside one is the year of its Thursday, unless the pattern also has a month, in digits or as a letter, or a day of the year. Then it's the calendar year. For a maker who counts another way, dates can be a week out, so widen its notices' periods by a week at each end, and check by hand an item that's near its age limit. If the maker prints the calendar year in a pattern that has neither, the days around New Year can be a whole year out, and escape a recall: `2401` on December 30, 2024 is read as January 2024. Check such a maker's first and last weeks by hand.
 
 ## Lists of models
 A maker may list its `models`, so that a model number can date an item, and a mistyped one is noticed:
@@ -125,7 +125,7 @@ These are proved of what people type, in the terms of src/notation.stet:
 - A label, number, family or period that's read without an error means just what this page says.
 - In a label, number, family or pattern, a dash, dot or slash is skipped only where it joins two things, so `12..56` and `CR-` are errors.
 - No model or family in a lot has a slash or a space between its letters and digits.
-- A pattern gives each day the code that the table above says, including ISO weeks.
+- A pattern gives each day the code that the table above says, including ISO weeks and the year beside them.
 
 These are only tested:
 - Reading the JSON files, with their defaults, and matching the names of makers and kinds, including two spellings of one maker. The proofs start from the text of each field.

@@ -99,12 +99,18 @@ fn uses_unit(fields: [Field], wanted: Unit) -> Bool {
   fields.any(field => field is :digits(unit, _) | :lettered(unit, _, _) and unit == wanted)
 }
 
+// The days around New Year may be in a week of the other year, but not in a month of it.
+fn Pattern.uses_week_year(self) -> Bool {
+  uses_unit(@fields, :week)
+    and not uses_unit(@fields, :month)
+    and not uses_unit(@fields, :day_of_year)
+}
+
 fn Pattern.number(self, unit: Unit, day: Date) -> Int {
   claim result == unit.value(notation.year_for(@written, day), day)
 
   match unit {
-    // The days around New Year may be in a week of the other year.
-    :year => if uses_unit(@fields, :week) { day.iso_week().0 } else { day.year }
+    :year => if @uses_week_year() { day.iso_week().0 } else { day.year }
     :month => day.month
     :day => day.day
     :week => day.iso_week().1
