@@ -364,3 +364,25 @@ test "the year beside a month and a week is the calendar year" with scenarios {
       == "a: ACCEPTED\n  Made: 2021-01-01 to 2021-01-03\n"
   })
 }
+
+test "a lot can't begin after today" with scenarios {
+  with_tool(() => {
+    edit_book("2022-03 to 2022-08", each("2209 to 2235", "2032-03 to 2032-08", "from 2027-01-09"))
+    error = bad_input("in the book: notice 23-017 has a lot whose period begins after today")
+    expect run_on_crib("CR-110", "005000", "2220") == error
+    expect run_on("[]") == error
+  })
+}
+
+test "a lot may end after today" with scenarios {
+  with_tool(() => {
+    (made, verdict) = each(
+      ("from 2027-01-08", "ACCEPTED"),
+      ("2027", "ACCEPTED"),
+      ("until 2235", "REFUSED"),
+      ("2022-03 to 2032-08", "REFUSED"),
+    )
+    edit_book("2022-03 to 2022-08", made)
+    expect run_on_crib("CR-110", "005000", "2220").stdout.starts_with("a: {verdict}\n")
+  })
+}
