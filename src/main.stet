@@ -10,6 +10,7 @@ import time { Date }
 import zone
 import ./book { Book }
 import ./item { Item, repeated_id }
+import ./promises
 import ./screening
 import ./wording
 
@@ -33,6 +34,8 @@ fn local_today() -> Date {
 
 // Nothing is printed unless every item can be screened, so that none is overlooked.
 fn run(options: Options) -> Outcome {
+  claim before screening.screen(entered, _, day) { promises.has_no_future_lot(entered, day) }
+
   book = Book.from_json(io.read(options.book.path())) catch e {
     fail BadInput { message: "in the book: {e}" }
   }

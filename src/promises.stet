@@ -1,7 +1,7 @@
 // The words that screening's claims are made in. They describe the real item behind a volunteer's
 // entry, and are kept apart from the code that they judge.
 import time { Date }
-import ./book { Kind, ListedModel, Lot, Maker, Notice }
+import ./book { Book, Kind, ListedModel, Lot, Maker, Notice }
 import ./code { Code, Symbol, begins_with }
 import ./item { Item }
 import ./lot_model { LotModel }
@@ -52,6 +52,19 @@ pub spec fn code_allows(day: Date, item: Item, maker: Maker, today: Date) -> Boo
 
 pub spec fn is_makers_day(day: Date, maker: Maker, today: Date) -> Bool {
   maker.since <= day.year and day.day_number() <= today.day_number()
+}
+
+// Each lot has a day that has come. One that has none would recall nothing.
+pub spec fn has_no_future_lot(book: Book, today: Date) -> Bool {
+  every maker in book.makers {
+    every notice in maker.notices {
+      every lot in notice.lots {
+        any day: Date {
+          is_during(day, lot.made) and day.day_number() <= today.day_number()
+        }
+      }
+    }
+  }
 }
 
 // Some real item could be behind the entry, with the date code just as it was read. If none could,
