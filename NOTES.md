@@ -53,6 +53,6 @@ Where a maker lists its models, an item is taken to be one of its possible model
 - Within a label, the volunteer is sent to the first character that could settle something by itself, or else to a part that could once those before it are read.
 - Names of makers and kinds ignore case, and can't be listed twice. Nor can two makers whose names differ only in case, spaces, dashes or dots, which includes no-break spaces and long dashes. An item's maker still has to be spaced and punctuated as in the book.
 - Ids are compared exactly, so `a` and `A` are two items. A repeated id is an error, and then nothing is screened.
-- An unlisted kind, an unknown field, or a notice dated before its maker's first year is an error, and then nothing is screened.
+- An unlisted kind, an unknown field, a notice dated before its maker's first year, or a lot whose period begins after today is an error, and then nothing is screened. Today is the day that `--today` gives. A listed model or a pattern may begin after it.
 - A report lists up to four possible periods, and sums up any more. So it does for listed models, and `one that isn't listed` doesn't count toward the four.
 - A maker's `models` can't be empty, but a model's `serials_like` can.

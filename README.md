@@ -34,7 +34,7 @@ A serial has a range's *form* if it's as long as the range's ends, with a digit 
 [example/book.json](example/book.json) has:
 - `kinds` of equipment, each with a `name`, and `max_age_years` if it has a limit.
 - `makers`, each with a `name`, its `date_codes` and `notices`, and `since`, the first year in which it made anything. If you aren't sure of that, give an early year. Two names that differ only in case, spaces, dashes or dots are an error.
-- A notice has an `id`, a `hazard`, the `lots` that it recalls, and its `kits`, any one of which resolves it. A lot may be limited by `kind`, `models`, `serials` and a period `made`.
+- A notice has an `id`, a `hazard`, the `lots` that it recalls, and its `kits`, any one of which resolves it. A lot may be limited by `kind`, `models`, `serials` and a period `made`. That period may end after today, but it's an error if it begins after today, as when the date codes `2209 to 2235` are entered as years.
 - List each model by itself. A slash or a space inside one is an error, so write a dash for a real one.
 - A name that ends in `*` is a *family*, which has every model number that begins with what's before the star. So `"models": ["CR-1*", "ST-10"]` recalls CR-1, CR-100-WH, CR-1000 and ST-10. Case, dashes and dots don't count, so `CR-100-*` is `cr100*`, and has CR-1000 too. A star alone or anywhere else is an error, and so are `?` and brackets. Without the star a name is one model: `CR-1XX` misses CR-100, and `CR-100` misses CR-100-WH.
 - A date code has a `pattern`, and the period when it was `used` if that wasn't always. A code that fits no pattern may be misread, so it isn't taken to be from the years that have none: it rules out no day. A misread code that still fits a pattern may go unnoticed.
@@ -88,12 +88,14 @@ import ./item { Item }
 import ./screening
 
 pub fn may_pass_on(book_json: Str, item_json: Str, today: Date) -> Bool {
-  report = screening.screen(Book.from_json(book_json), json.decode_strict<Item>(item_json), today)
+  book = Book.from_json(book_json)
+  book.check_dates(today)  // This fails if a lot's period begins after today.
+  report = screening.screen(book, json.decode_strict<Item>(item_json), today)
   report.verdict is :accepted
 }
 ```
 
-A `Report` also has the possible models and dates, the item's age, and each notice that it could be under, with the models, serials and dates that remain. `wording.describe` puts it into words. `screen` sees one item at a time, so check a list with `item.repeated_id`.
+A `Report` also has the possible models and dates, the item's age, and each notice that it could be under, with the models, serials and dates that remain. `wording.describe` puts it into words. `screen` sees one item at a time, so check a list with `item.repeated_id`. Nor does it call `check_dates` for you.
 
 ## What's proved, and what's tested
 The rules below are proved for every book and item, in the terms of src/promises.stet. **They take the book and the entry to be right.** So where a maker has a list, they cover only an item's possible models, each on the days that the list gives it, unless a rule says otherwise. A date code that fits no pattern is taken to rule out no day.
@@ -120,6 +122,8 @@ For any item:
 - A family has just the model numbers that have its beginning.
 - A serial range has both of its ends, and doesn't have a serial without its leading zeros.
 - If its kind is listed, it gets a report. Neither screening it nor putting the report into words can crash, as long as memory lasts.
+
+For any book, `check_dates` fails exactly when a lot's period begins after today, and the command screens no item against such a book.
 
 These are proved of what people type, in the terms of src/notation.stet:
 - A label, number, family or period that's read without an error means just what this page says.

@@ -103,6 +103,7 @@ pub type BookError =
   | respelled_maker(first: Name, second: Name)
   | unlisted_kind(notice: Text, kind: Name)
   | before_maker(notice: Text, maker: Name)
+  | after_today(notice: Text)
   | no_models(maker: Name)
   | repeated_model(model: Code, maker: Name)
   | model_of_unlisted_kind(model: Code, kind: Name)
@@ -120,6 +121,7 @@ pub BookError is Shown {
       :respelled_maker(first, second) => "the maker {first} is listed again as {second}"
       :unlisted_kind(notice, kind) => "notice {notice} names the kind {kind}, which isn't listed"
       :before_maker(notice, maker) => "notice {notice} has a date before {maker}'s first year"
+      :after_today(notice) => "notice {notice} has a lot whose period begins after today"
       :no_models(maker) =>
         "{maker} lists no models: list some, or leave out models and models_complete"
       :repeated_model(model, maker) => "{maker}'s model {model} is listed twice"
@@ -161,6 +163,18 @@ pub fn Book.new(take entries: Entries) -> Book {
 
 // A misspelled field is an error, since skipping it could drop a limit or a notice.
 pub fn Book.from_json(source: [u8]) -> Book { Book.new(json.decode_strict<Entries>(source)) }
+
+// Refuses a lot that's dated in the future, as when a notice's date codes are entered as years.
+// A book doesn't know the day, so call this before screening.
+pub fn Book.check_dates(self, today: Date) {
+  claim succeeds == promises.has_no_future_lot(self, today)
+
+  for maker in @makers {
+    for notice in maker.notices {
+      if notice.lots.any(lot => lot.made.first > today) { fail BookError.after_today(notice.id) }
+    }
+  }
+}
 
 fn repeated(names: [Name]) -> Name? {
   claim if result is none {

@@ -75,6 +75,25 @@ test "a notice that could never match is refused" {
   expect book_with_lot(each("\{}", `{"made": "2010"}`, `{"made": "until 2010"}`)).makers.size == 1
 }
 
+test "a lot from the future is found in any notice of any maker" {
+  future = each(0..8)
+  lots = List.filled_by(8, at => if at == future { `{"made": "from 2027-01-09"}` } else { "\{}" })
+  notices = List.filled_by(4, at => {
+    "\{\"id\": \"N{at}\", \"hazard\": \"\", \"lots\": [{lots[2 * at]}, {lots[2 * at + 1]}]}"
+  })
+
+  book = book_with(
+    `{"name": "Ash", "since": 2010, "notices": [`
+      + notices[..2].join(", ")
+      + "]}, "
+      + `{"name": "Elm", "since": 2010, "notices": [`
+      + notices[2..].join(", ")
+      + "]}"
+  )
+  book.check_dates(day_of("2027-01-09"))
+  expect book.check_dates(day_of("2027-01-08")) fails BookError.after_today("N{future / 2}")
+}
+
 test "dots or a dash can't stand for the rest of a number or a pattern" {
   expect book_with_lot(
     each(

@@ -51,6 +51,7 @@ fn run(options: Options) -> Outcome {
   }
 
   today = options.today else local_today()
+  book.check_dates(today) catch e { fail BadInput { message: "in the book: {e}" } }
 
   var sections = List<Text>(), is_all_accepted = true
   for item in items {
