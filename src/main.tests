@@ -386,3 +386,53 @@ test "a lot may end after today" with scenarios {
     expect run_on_crib("CR-110", "005000", "2220").stdout.starts_with("a: {verdict}\n")
   })
 }
+
+// Renames the maker that has the notices, and the one that hasn't.
+fn name_makers(first: Str, second: Str) {
+  edit_book(`"Nidovia"`, "\"{first}\"")
+  edit_book(`"Wrenwalk"`, "\"{second}\"")
+}
+
+test "a maker can't be listed again with other case, accents or marks" with scenarios {
+  with_tool(() => {
+    (first, second) = each(
+      ("Baby's Dream", "Baby’s Dream"),
+      ("Baby's Dream", "Babys Dream"),
+      ("Nidovia", "NIDOVIA"),
+      ("Nidovia", "Nidovia®"),
+      ("Nidovia", "Nido\u{200B}via"),
+      ("Nidovia", "Nido\u{AD}via"),
+      ("Bébé", "Bebe"),
+      ("Be\u{301}be\u{301}", "Bebe"),
+      ("Bébé", "Be\u{301}be\u{301}"),
+    )
+    name_makers(first, second)
+    expect run_on("[]") == bad_input("in the book: the maker {first} is listed again as {second}")
+  })
+}
+
+test "a kind can't be listed again with another spelling" with scenarios {
+  with_tool(() => {
+    second = each("car-seat", "Car Seat")
+    edit_book(`"kinds": [`, "\"kinds\": [\{\"name\": \"car seat\"}, \{\"name\": \"{second}\"}, ")
+    expect run_on("[]") == bad_input("in the book: the kind car seat is listed again as {second}")
+  })
+}
+
+test "makers with different letters or digits can both be listed" with scenarios {
+  with_tool(() => {
+    (first, second) = each(("Nidovia", "Nidovia 2"), ("好孩子", "小龙哈彼"))
+    name_makers(first, second)
+    expect run_on("[]") == CommandResult {}
+  })
+}
+
+test "an item's maker and kind still have to be spelled as in the book" with scenarios {
+  with_tool(() => {
+    name_makers("Baby's Dream", "Wrenwalk")
+    expect next_line(`"maker": "Baby’s Dream"`)
+      == "  Next: check the maker's name, or add Baby’s Dream to the book"
+    expect run_on(`[{"id": "a", "kind": "cr-ib"}]`)
+      == bad_input("item a: the kind cr-ib isn't in the book")
+  })
+}
