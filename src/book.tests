@@ -27,41 +27,97 @@ test "a name can't be listed twice" {
   ) fails BookError.repeated_kind(_)
 }
 
-fn book_with_makers(first: Str, second: Str) -> Book {
-  book_with(
-    [first, "Elm", second].map(name => "\{\"name\": \"{name}\", \"since\": 2010}").join(",")
-  )
+// Whether a book can have both names, which is the same for makers as for kinds.
+fn can_list_both(first: Str, second: Str) -> Bool {
+  names = [first, "Elm", second].map(name => name_of(name))
+  kinds = names.map(name => Kind { name, max_age_years: none })
+  makers = names.map(name => Maker { name, since: 2010 })
+  as_kinds = is_a_book(Entries { kinds, makers: [] })
+  expect as_kinds == is_a_book(Entries { kinds: [], makers })
+  as_kinds
 }
 
-// The last three are a no-break space, a no-break hyphen and an en dash.
-table Filler | text: Str {
-  nothing    | ""
-  space      | " "
-  dash       | "-"
-  dot        | "."
-  several    | ". - "
-  hard_space | "\u{A0}"
-  hard_dash  | "\u{2011}"
-  en_dash    | "\u{2013}"
+fn is_a_book(entries: Entries) -> Bool {
+  _ = Book.new(entries) catch _ { return false }
+  true
 }
 
-// What goes after each letter of a name, and whether that letter is a capital.
-type Spelling = [(Filler, Bool); 4]
+table Filler  | text: Str {
+  nothing     | ""
+  space       | " "
+  dash        | "-"
+  dot         | "."
+  several     | ". - "
+  hard_space  | "\u{A0}"
+  hard_dash   | "\u{2011}"
+  en_dash     | "\u{2013}"
+  minus       | "\u{2212}"
+  apostrophe  | "'"
+  curly       | "\u{2019}"
+  modifier    | "\u{2BC}"
+  trade_mark  | "™"
+  heart       | "\u{2764}\u{FE0F}"
+  keycap      | "#\u{FE0F}\u{20E3}"
+  not_equal   | "=\u{338}"
+  soft_hyphen | "\u{AD}"
+  zero_width  | "\u{200B}"
+}
+
+// How a letter is typed, and what goes after it.
+data Typing { is_capital: Bool, is_accent_after: Bool, filler: Filler }
+
+type Spelling = [Typing; 4]
 
 fn spelled(letters: [Str], spelling: Spelling) -> Text {
   var name = ""
-  for at, (filler, is_capital) in spelling {
-    name += "{if is_capital { unicode.upper(letters[at]) } else { letters[at] }}{filler.text}"
+  for at, typing in spelling {
+    letter = if typing.is_capital { unicode.upper(letters[at]) } else { "{letters[at]}" }
+    name += if typing.is_accent_after { unicode.nfd(letter) } else { letter }
+    name += typing.filler.text
   }
 
   name
 }
 
-test "two makers are listed only if their letters or digits differ" (a: Spelling, b: Spelling) {
-  first = spelled(["b", "é", "b", "2"], a)
-  expect book_with_makers(first, spelled(["b", "é", "b", "2"], b)) fails BookError(_)
-  expect book_with_makers(first, spelled(["b", "é", "b", "3"], b)).makers.size == 3
-  expect book_with_makers(first, spelled(["b", "ü", "b", "2"], b)).makers.size == 3
+test "two names are listed only if their letters or digits differ" (a: Spelling, b: Spelling) {
+  first = spelled(["b", "é", "й", "2"], a)
+  for same in ["é", "e", "ê"] {
+    expect not can_list_both(first, spelled(["b", same, "й", "2"], b))
+  }
+
+  expect can_list_both(first, spelled(["b", "é", "й", "3"], b))
+  expect can_list_both(first, spelled(["b", "ü", "й", "2"], b))
+  expect can_list_both(first, spelled(["b", "é", "и", "2"], b))
+}
+
+test "any letter or digit tells two names apart, and no space, symbol or invisible character does" {
+  for number in 0..0x10_0000 {
+    character = Char.of(u32(number)) else continue
+    is_invisible = unicode.is_default_ignorable(character) or number < 0x20
+    is_apostrophe = character is '\u{2BB}' | '\u{2BC}'
+    if is_invisible
+        or is_apostrophe
+        or character.is_space()
+        or unicode.is_punctuation_or_symbol(character) {
+      expect not can_list_both("Nido", "Ni{character}do")
+    } else if unicode.is_letter(character) or unicode.is_digit(character) {
+      expect can_list_both("Nido", "Ni{character}do")
+    }
+  }
+}
+
+test "a Western European letter is the same without its accent, and no other letter is" {
+  letters = "abcdefghijklmnopqrstuvwxyzæðþœłиかα".char_list().map(letter => "{letter}")
+  for accented in "àáâãäåçèéêëìíîïñòóôõöøùúûüýÿ".chars {
+    bare = if accented == 'ø' { "o" } else { "{unicode.nfd("{accented}").first_bytes(1)}" }
+    for letter in letters {
+      expect can_list_both("{accented}", letter) == (letter != bare)
+    }
+  }
+
+  for (first, second) in [("が", "か"), ("कि", "का"), ("ก่", "ก"), ("コー", "コ"), ("č", "c")] {
+    expect can_list_both(first, second)
+  }
 }
 
 test "a notice that could never match is refused" {
