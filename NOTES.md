@@ -51,7 +51,7 @@ Where a maker lists its models, an item is taken to be one of its possible model
 - The next marking is the one that could rule out the most lots, counting the age limit as one, and taking each `?` in a model or serial for a letter or digit. Ties go to model, serial, date code and kit, in that order. When the date code has no more to tell, a full date is asked for.
 - A model also rules out the lots and the age limit that its days miss, and a date also rules out the lots that have no model possible on it. Every possible listed model counts, even through a dash. A reading that would leave no possible model settles nothing.
 - Within a label, the volunteer is sent to the first character that could settle something by itself, or else to a part that could once those before it are read.
-- Names of makers and kinds ignore case, and can't be listed twice. Nor can two makers whose names differ only in case, spaces, dashes or dots, which includes no-break spaces and long dashes. An item's maker still has to be spaced and punctuated as in the book.
+- Names of makers and kinds ignore case. An item's maker and kind have to be spaced, punctuated and accented as in the book, though it can't list two names that differ only in those ways. There the apostrophes ʼ and ʻ count as punctuation, and æ, œ, ð and þ as letters of their own.
 - Ids are compared exactly, so `a` and `A` are two items. A repeated id is an error, and then nothing is screened.
 - An unlisted kind, an unknown field, a notice dated before its maker's first year, or a lot whose period begins after today is an error, and then nothing is screened. Today is the day that `--today` gives. A listed model or a pattern may begin after it.
 - A report lists up to four possible periods, and sums up any more. So it does for listed models, and `one that isn't listed` doesn't count toward the four.

@@ -33,7 +33,8 @@ A serial has a range's *form* if it's as long as the range's ends, with a digit 
 ## The book
 [example/book.json](example/book.json) has:
 - `kinds` of equipment, each with a `name`, and `max_age_years` if it has a limit.
-- `makers`, each with a `name`, its `date_codes` and `notices`, and `since`, the first year in which it made anything. If you aren't sure of that, give an early year. Two names that differ only in case, spaces, dashes or dots are an error.
+- `makers`, each with a `name`, its `date_codes` and `notices`, and `since`, the first year in which it made anything. If you aren't sure of that, give an early year.
+- Two makers, or two kinds, can't have names that differ only in case, accents, spaces, punctuation, symbols or invisible characters. **That covers only the accents of Western European letters,** which are àáâãäå ç èéêë ìíîï ñ òóôõöø ùúûü ýÿ and their capitals. So `Bébé` and `Bebe` are an error, but `Čáp` and `Cap` aren't, and nor are letters of two scripts that look alike.
 - A notice has an `id`, a `hazard`, the `lots` that it recalls, and its `kits`, any one of which resolves it. A lot may be limited by `kind`, `models`, `serials` and a period `made`. That period may end after today, but it's an error if it begins after today, as when the date codes `2209 to 2235` are entered as years.
 - List each model by itself. A slash or a space inside one is an error, so write a dash for a real one.
 - A name that ends in `*` is a *family*, which has every model number that begins with what's before the star. So `"models": ["CR-1*", "ST-10"]` recalls CR-1, CR-100-WH, CR-1000 and ST-10. Case, dashes and dots don't count, so `CR-100-*` is `cr100*`, and has CR-1000 too. A star alone or anywhere else is an error, and so are `?` and brackets. Without the star a name is one model: `CR-1XX` misses CR-100, and `CR-100` misses CR-100-WH.
@@ -132,7 +133,7 @@ These are proved of what people type, in the terms of src/notation.stet:
 - A pattern gives each day the code that the table above says, including ISO weeks and the year beside them.
 
 These are only tested:
-- Reading the JSON files, with their defaults, and matching the names of makers and kinds, including two spellings of one maker. The proofs start from the text of each field.
+- Reading the JSON files, with their defaults, and matching the names of makers and kinds, including two spellings of one name. The proofs start from the text of each field.
 - That well-formed labels, families, periods and patterns are read, and that other malformed ones, and most mistakes in the book and its lists of models, are errors.
 - That a safe item is accepted and a surely unsafe one is refused, where the proofs would let either be held, and that a fitted kit is always credited.
 - That a serial's form is questioned only where nothing else holds or clears the item, that a sample ends the question, and that the first such lot is named.

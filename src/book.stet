@@ -10,6 +10,7 @@ import ./period { Period }
 import ./promises
 import ./reading { Reading }
 import ./serials { SerialRange }
+import ./spelling
 
 // The name of a maker or of a kind of equipment. Names are the same if their keys are.
 pub type Name { written: Text, pub readonly key: Text }
@@ -25,13 +26,6 @@ pub Name is FromText {
     key = unicode.name_key(text)
     if key.is_empty() { none } else { Name { written: text, key } }
   }
-}
-
-// The key without any of Unicode's spaces and dashes, or dots.
-fn Name.bare_key(self) -> List<Char> {
-  @key.chars.filter(letter => {
-    not letter.is_space() and letter != '.' and unicode.category(letter) is not :dash_punctuation
-  })
 }
 
 pub type Years = Int where it >= 0
@@ -98,9 +92,8 @@ pub type Book { pub readonly kinds: List<Kind>, pub readonly makers: List<Maker>
   claim every maker in @makers { maker.lists_each_model_once() }
 
 pub type BookError =
-  | repeated_kind(Name)
-  | repeated_maker(Name)
-  | respelled_maker(first: Name, second: Name)
+  | repeated_kind(first: Name, second: Name)
+  | repeated_maker(first: Name, second: Name)
   | unlisted_kind(notice: Text, kind: Name)
   | before_maker(notice: Text, maker: Name)
   | after_today(notice: Text)
@@ -116,9 +109,8 @@ pub type BookError =
 pub BookError is Shown {
   fn text(self) -> Text {
     match self {
-      :repeated_kind(name) => "the kind {name} is listed twice"
-      :repeated_maker(name) => "the maker {name} is listed twice"
-      :respelled_maker(first, second) => "the maker {first} is listed again as {second}"
+      :repeated_kind(first, second) => "the kind {describe_repeat(first, second)}"
+      :repeated_maker(first, second) => "the maker {describe_repeat(first, second)}"
       :unlisted_kind(notice, kind) => "notice {notice} names the kind {kind}, which isn't listed"
       :before_maker(notice, maker) => "notice {notice} has a date before {maker}'s first year"
       :after_today(notice) => "notice {notice} has a lot whose period begins after today"
@@ -140,12 +132,21 @@ pub BookError is Shown {
   }
 }
 
+fn describe_repeat(first: Name, second: Name) -> Text {
+  if first == second { "{first} is listed twice" } else { "{first} is listed again as {second}" }
+}
+
 // Refuses the mistakes that would hide an age limit or a recall.
 pub fn Book.new(take entries: Entries) -> Book {
   Entries { kinds, makers } = take entries
-  if repeated(kinds.map(kind => kind.name)) is some(name) { fail BookError.repeated_kind(name) }
-  if repeated(makers.map(maker => maker.name)) is some(name) { fail BookError.repeated_maker(name) }
-  check_spellings(makers)
+  if repeated(kinds.map(kind => kind.name)) is some((first, second)) {
+    fail BookError.repeated_kind(first, second)
+  }
+
+  if repeated(makers.map(maker => maker.name)) is some((first, second)) {
+    fail BookError.repeated_maker(first, second)
+  }
+
   for maker in makers {
     if repeated_model(maker.listed_models()) is some(model) {
       fail BookError.repeated_model(model, maker.name)
@@ -176,16 +177,19 @@ pub fn Book.check_dates(self, today: Date) {
   }
 }
 
-fn repeated(names: [Name]) -> Name? {
+// Finds two spellings of one name. An item would miss the notices that are under the other.
+fn repeated(names: [Name]) -> (Name, Name)? {
   claim if result is none {
     every at in 0..names.size {
       every other in 0..at { names[other].key != names[at].key }
     }
   }
 
-  var seen = Set<Text>()
+  var seen = Map<List<Char>, Name>()
   for name in names {
-    if not seen.add(name.key) { return name }
+    letters = spelling.bare_letters(name.key)
+    if seen.get(letters) is some(first) { return (first, name) }
+    seen[letters] = name
   }
 
   none
@@ -200,16 +204,6 @@ fn repeated_model(models: [ListedModel]) -> Code? {
   }
 
   none
-}
-
-// An item would miss the notices that are under the other spelling of its maker's name.
-fn check_spellings(makers: [Maker]) {
-  var seen = Map<List<Char>, Name>()
-  for maker in makers {
-    key = maker.name.bare_key()
-    if seen.get(key) is some(first) { fail BookError.respelled_maker(first, maker.name) }
-    seen[key] = maker.name
-  }
 }
 
 fn Book.check_models(self, maker: Maker) {

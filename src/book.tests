@@ -21,10 +21,10 @@ test "names are found whatever their case" {
 test "a name can't be listed twice" {
   expect book_with(
     `{"name": "Nid", "since": 2010}, {"name": "NID", "since": 2011}`
-  ) fails BookError.repeated_maker(_)
+  ) fails BookError.repeated_maker(_, _)
   expect Book.from_json(
     `{"kinds": [{"name": "crib"}, {"name": "Crib"}], "makers": []}`
-  ) fails BookError.repeated_kind(_)
+  ) fails BookError.repeated_kind(_, _)
 }
 
 // Whether a book can have both names, which is the same for makers as for kinds.

@@ -411,6 +411,13 @@ test "a maker can't be listed again with other case, accents or marks" with scen
   })
 }
 
+test "a name that's listed twice in just the same way is given once" with scenarios {
+  with_tool(() => {
+    name_makers("Nidovia", "Nidovia")
+    expect run_on("[]") == bad_input("in the book: the maker Nidovia is listed twice")
+  })
+}
+
 test "a kind can't be listed again with another spelling" with scenarios {
   with_tool(() => {
     second = each("car-seat", "Car Seat")
