@@ -443,3 +443,57 @@ test "an item's maker and kind still have to be spelled as in the book" with sce
       == bad_input("item a: the kind cr-ib isn't in the book")
   })
 }
+
+fn slip_line(notice: Str) -> Text {
+  "  Next: check the model number, which is all that rules out Nidovia notice {notice}, "
+    + "or add it to Nidovia's models in the book\n"
+}
+
+const slipped_crib = CommandResult {
+  exit_code: 1,
+  stdout: "a: HELD\n  Made: 2021-03-08 to 2021-03-14\n{slip_line("21-104")}",
+}
+
+test "a model that's all that rules out a recalled serial is questioned" with scenarios {
+  with_tool(() => {
+    for model in ["CR-1OO", "unknown", "?", "CR-100?", "CR-100/CR-110", "CR-100-WH", "CR-200"] {
+      expect run_on_crib(model) == slipped_crib
+    }
+
+    expect run_on_crib("CR-1OO", serial: "00461?") == slipped_crib
+    expect run_on_crib("CR-1OO", kit: "K-1?") == slipped_crib
+  })
+}
+
+test "a mistyped model matters only if the serial is surely recalled" with scenarios {
+  with_tool(() => {
+    for serial in ["005000", "004?12", "*"] {
+      expect run_on_crib("CR-1OO", serial) == accepted_crib
+    }
+
+    expect run_on_crib("CR-1OO", kit: "K-12") == accepted_crib
+    expect run_on_crib("CR-1OO", date_code: "1510").stdout
+      == "a: REFUSED\n  Made: 2015-03-02 to 2015-03-08\n  Over the 10-year limit\n"
+    expect run_on_crib("CR-11O", "005000", "2220").exit_code == 0
+  })
+}
+
+test "a model of nothing but ?s is questioned for the first lot that it rules out" with scenarios {
+  with_tool(() => {
+    model = each("???", "?-? ?")
+    late = "a: HELD\n  Made: 2022-05-16 to 2022-05-22\n"
+    expect run_on_crib(model, "005000", "2220").stdout == late + slip_line("23-017")
+    expect run_on_crib(model, "*", "2220").stdout == late + slip_line("21-104")
+    expect run_on_crib(model, "*", "2220", "K-12").stdout == late + slip_line("23-017")
+    expect run_on_crib(model, "*") == slipped_crib
+    expect run_on_crib(model, "005000") == accepted_crib
+    expect run_on_crib(each("[0-Z]??", "??0"), "*") == accepted_crib
+  })
+}
+
+test "a serial's form is questioned before the model" with scenarios {
+  with_tool(() => {
+    edit_book(lot_of_23_017, `{"serials": [{"from": "A1", "to": "A9"}]}`)
+    expect run_on_crib("CR-1OO").stdout.ends_with("form of A1 to A9 in Nidovia notice 23-017\n")
+  })
+}

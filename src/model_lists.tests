@@ -106,6 +106,19 @@ test "a partial list lets an unlisted model through" {
     == "a: ACCEPTED\n  Model: one that isn't listed\n  Made: 2021-03-08 to 2021-03-14"
 }
 
+const check_for_slip = "  Next: check the model number, which is all that rules out Nidovia notice "
+  + "21-104, or add it to Nidovia's models in the book"
+
+test "a recalled serial questions a model unless it may be a listed one" {
+  partial = lists(complete: [])
+  expect Entry { model: "CR-1OO" }.report(partial)
+    == "a: HELD\n  Model: one that isn't listed\n  Made: 2021-03-08 to 2021-03-14\n{check_for_slip}"
+  expect Entry { model: each("CR-200", "CR-2?0") }.report(partial).starts_with("a: ACCEPTED\n")
+
+  // These could be listed models, but of another period and another kind.
+  expect Entry { model: each("CR-[56]0", "ST-[12]0") }.report(partial).ends_with(check_for_slip)
+}
+
 test "a date narrows the models" {
   late = Entry { serial: "005000", date_code: "2220" }
   expect Entry { ..late, model: "CR-1?0" }.report().starts_with(lines([
