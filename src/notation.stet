@@ -110,6 +110,11 @@ pub spec fn may_hide_a_dash(text: [u8], column: Int) -> Bool {
   0 < column < text.size - 1 and text[column] == '?'
 }
 
+// As in ??? or ??-???, which people write for a label that they can't read at all.
+pub spec fn is_only_question_marks(text: [u8]) -> Bool {
+  every byte in text { byte == '?' or is_skipped(byte) }
+}
+
 // The piece that starts at this column could be either of two characters, so it wasn't read.
 pub spec fn is_unread_at(text: [u8], column: Int) -> Bool {
   any a: Symbol {

@@ -102,6 +102,12 @@ pub spec fn has_possible_model(item: Item, maker: Maker, today: Date) -> Bool {
   is_consistent(item, maker, today) and any truth: Truth { is_possible(truth, item, maker, today) }
 }
 
+pub spec fn has_possible_listed_model(item: Item, maker: Maker, today: Date) -> Bool {
+  any truth: Truth {
+    is_possible(truth, item, maker, today) and is_listed(truth.model, maker)
+  }
+}
+
 pub spec fn fits_labels(truth: Truth, item: Item) -> Bool {
   item.model.allows(truth.model)
     and item.serial.allows(truth.serial)
@@ -141,10 +147,19 @@ pub spec fn is_among(number: [Symbol], lot: Lot) -> Bool {
 }
 
 pub spec fn is_in_lot(truth: Truth, item: Item, lot: Lot) -> Bool {
-  is_in_lot_but_for_serial(truth, item, lot)
-    and if lot.serials is some(ranges) {
-      any range in ranges { range.includes(truth.serial) }
-    }
+  is_in_lot_but_for_serial(truth, item, lot) and is_in_ranges(truth.serial, lot)
+}
+
+pub spec fn is_in_ranges(serial: [Symbol], lot: Lot) -> Bool {
+  if lot.serials is some(ranges) {
+    any range in ranges { range.includes(serial) }
+  }
+}
+
+pub spec fn is_in_lot_but_for_model(truth: Truth, item: Item, lot: Lot) -> Bool {
+  (if lot.kind is some(kind) { kind.key == item.kind.key })
+    and is_in_ranges(truth.serial, lot)
+    and is_during(truth.made, lot.made)
 }
 
 pub spec fn is_in_lot_but_for_serial(truth: Truth, item: Item, lot: Lot) -> Bool {
@@ -208,6 +223,22 @@ pub spec fn escapes_by_form(truth: Truth, item: Item, notice: Notice) -> Bool {
   }
 }
 
+// The lot goes by serials and has the item's, whichever letters and digits that hides. Or else the
+// model says nothing but how long it is.
+pub spec fn casts_doubt_on_model(lot: Lot, item: Item) -> Bool {
+  notation.is_only_question_marks(item.model.written)
+    or (lot.serials is not none and every serial: List<Symbol> {
+      if item.serial.allows_at_face_value(serial) { is_in_ranges(serial, lot) }
+    })
+}
+
+// Nothing but a doubtful model could keep the item out of one of this notice's lots.
+pub spec fn escapes_by_model(truth: Truth, item: Item, notice: Notice) -> Bool {
+  is_unrepaired(truth, notice) and any lot in notice.lots {
+    is_in_lot_but_for_model(truth, item, lot) and casts_doubt_on_model(lot, item)
+  }
+}
+
 pub spec fn is_past_limit(made: Date, kind: Kind, today: Date) -> Bool {
   kind.max_age_years is some(limit) and as_number(today) > as_number(made) + limit * 1_00_00
 }
@@ -229,6 +260,14 @@ pub spec fn never_escapes_by_form(item: Item, maker: Maker, today: Date) -> Bool
   every truth: Truth {
     if is_possible(truth, item, maker, today) and not has_sample(truth.model, item, maker) {
       every notice in maker.notices { not escapes_by_form(truth, item, notice) }
+    }
+  }
+}
+
+pub spec fn never_escapes_by_model(item: Item, maker: Maker, today: Date) -> Bool {
+  has_possible_listed_model(item, maker, today) or every truth: Truth {
+    if could_be_true(truth, item, maker, today) {
+      every notice in maker.notices { not escapes_by_model(truth, item, notice) }
     }
   }
 }

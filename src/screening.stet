@@ -64,6 +64,14 @@ pub fn screen(book: Book, item: Item, today: Date) -> Report {
     }
   }
 
+  // A model that isn't listed may be mistyped, so it's never all that keeps an accepted item out of
+  // an unresolved lot that surely has its serial, or out of any if it's nothing but ?s.
+  claim every maker in book.makers {
+    if succeeds and result.verdict is :accepted and promises.is_by(item, maker) {
+      promises.never_escapes_by_model(item, maker, today)
+    }
+  }
+
   // A listed period may be a guess, so it's never all that rules out a recalled model that an
   // accepted item's label could be, unless that label is gone.
   claim every maker in book.makers {
@@ -136,6 +144,7 @@ fn screen_with_maker(maker: Maker, kind: Kind, item: Item, today: Date) -> Repor
     promises.has_possible_model(item, maker, today)
       and promises.is_safe(item, maker, kind, today)
       and promises.never_escapes_by_form(item, maker, today)
+      and promises.never_escapes_by_model(item, maker, today)
       and (item.model.marks == [:gap] or promises.never_escapes_by_period(item, maker, today))
   }
 
