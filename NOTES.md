@@ -20,10 +20,14 @@ Where a maker lists its models, an item is taken to be one of its possible model
 12. A sample never takes a serial out of a range.
 13. An item is never accepted while its model label could be a listed model that only its period rules out, and as that model it could be under an unresolved recall on the item's own days. This doesn't apply if the model is left out or is only `*`.
 14. A model number that's read in full gets the same verdict under a family that has it as under a lot that names it.
+15. An item with no possible listed model is never accepted while only its model keeps it out of an unresolved lot whose ranges surely have its serial.
+16. A doubt about its model never gets an item refused.
 
 ## Other rules
 - Serials run 0 to 9 and then A to Z, character by character. A range's ends must be the same length.
 - A serial's form is questioned only if the item would otherwise be accepted. The report names the first such lot in the book by its first range, as it's written there, and doesn't list that notice as one that may apply. A kit that was read in full ends the question, and a worn one doesn't.
+- A model is questioned as a slip only if no other rule holds or refuses the item. The report names the first such notice in the book, and doesn't list it as one that may apply. A kit that was read in full ends the question, and a worn one doesn't.
+- A serial is surely in a lot's ranges if they have it between them, taking each `?` for a letter or digit. `??-???` is nothing but `?`s, and `?*` and `[0-Z]` aren't.
 - A worn serial has a sample's form if any reading of it does. The form is still questioned for each other possible model that could put the item in the lot.
 - A `?` may be a letter, so `01??` is held against 0100 to 0199, and `01[0-9][0-9]` is refused.
 - A `?` inside a label may also hide a dash or a space, so `CR?100` could be CR-100. That can stop an item from being accepted, but not from being refused on its model or serial: `004?61` is refused under 000000 to 009999, though it could be 004-61.

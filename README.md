@@ -30,6 +30,12 @@ Case, spaces and `-`, `.` or `/` between characters don't count. `kits` lists th
 
 A serial has a range's *form* if it's as long as the range's ends, with a digit wherever both have a digit, and a letter wherever both have a letter. A worn one has the form if any reading of it does. If an item could otherwise be in an unresolved lot, and its serial has the form of none of that lot's ranges, it's held, as `4612` and `OO4612` are for 004500 to 004999. A real serial of another form stays held too, since it can't be told from a slip, unless the book has a sample of that form for its model. A slip that keeps the form, such as 006412 for 004612, isn't noticed.
 
+A model may be mistyped too. An item that would otherwise be accepted is held if it has no possible [listed model](#lists-of-models), it could be in an unresolved lot but for its model, and either of these is so:
+- The lot has serial ranges, and the serial is in them whichever letters and digits it hides. So `CR-1OO` is held with the serial `004612`, but not with `004?12`.
+- The model is nothing but `?`s.
+
+A real model that isn't recalled is held too, until it's listed. **Other slips in a model still go unnoticed unless its maker's list is complete,** as `CR-11O` does under a lot that goes only by model and date. Even then, a slip that gives another possible model isn't noticed.
+
 ## The book
 [example/book.json](example/book.json) has:
 - `kinds` of equipment, each with a `name`, and `max_age_years` if it has a limit.

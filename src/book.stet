@@ -349,6 +349,15 @@ pub fn Lot.may_have_serial(self, label: Reading) -> Bool {
   @serials is none or @listed_serials().any(range => range.could_have(label))
 }
 
+// Whether the lot has the serial, whichever letters and digits it hides.
+pub fn Lot.surely_has_serial(self, label: Reading) -> Bool {
+  claim result == every serial: List<Symbol> {
+    if label.allows_at_face_value(serial) { promises.is_in_ranges(serial, self) }
+  }
+
+  serials.samples(label, @listed_serials()).all(serial => @has_serial(serial))
+}
+
 pub fn Lot.may_have_serial_form(self, label: Reading) -> Bool {
   @serials is none or @listed_serials().any(range => range.could_share_form(label))
 }

@@ -40,6 +40,12 @@ fn report(
 const made = "  Made: 2021-03-08 to 2021-03-14\n"
 const accepted = "1: ACCEPTED\n{made}"
 
+// A model that's outside the lot is still questioned, since the usual serial is inside it.
+const check_for_slip = "  Next: check the model number, which is all that rules out Nidovia notice "
+  + "21-104, or add it to Nidovia's models in the book\n"
+
+const outside = "1: HELD\n{made}{check_for_slip}"
+
 fn refused(matches: Str, model_line: Str = "") -> Text {
   "1: REFUSED\n{model_line}{made}  Recalled by Nidovia notice 21-104: the slats can come loose\n"
     + "    Matches model {matches}, serial 004612\n    Kit K-12 would resolve it\n"
@@ -48,7 +54,7 @@ fn refused(matches: Str, model_line: Str = "") -> Text {
 test "a family has every number that begins with it" {
   entered = with_21_104(`"CR-1*"`)
   for model in ["CR-100-WH", "cr1", "CR-1000"] { expect report(entered, model) == refused("CR-1*") }
-  for model in ["CR-200", "XCR-100", "CR"] { expect report(entered, model) == accepted }
+  for model in ["CR-200", "XCR-100", "CR"] { expect report(entered, model) == outside }
 }
 
 test "a lot's other limits apply to a family" {
@@ -69,7 +75,7 @@ test "a lot may mix families and single models" {
   expect report(entered, "CR-1000") == refused("CR-100-*")
   expect report(entered, "CR-100") == refused("CR-100-* or CR-100")
   expect report(entered, "CR-200") == refused("CR-200")
-  expect report(entered, each("CR-200-WH", "CR-110")) == accepted
+  expect report(entered, each("CR-200-WH", "CR-110")) == outside
 }
 
 test "case, dashes, dots and outer spaces don't count in a family" {
@@ -134,7 +140,10 @@ test "a family needs a listed model only if the list is complete" {
   expect with_23_017(`"CR-5*"`, partial_list).makers.size == 2
 }
 
-fn verdict(entered: Book, model: Str) -> Text { report(entered, model).lines()[0]["1: ".size..] }
+fn verdict(entered: Book, model: Str) -> Text {
+  text = report(entered, model)
+  if text.ends_with(check_for_slip) { "OUTSIDE" } else { text.lines()[0]["1: ".size..] }
+}
 
 test "a worn model is refused if all of its readings are in families, and held if some are" {
   entered = with_21_104(`"CR-1*", "CR-2*", "CR-300"`)
@@ -146,7 +155,7 @@ test "a worn model is refused if all of its readings are in families, and held i
     expect verdict(entered, model) == "HELD"
   }
 
-  expect verdict(entered, each("CR-4*", "CR-[45]??", "?-100", "S*")) == "ACCEPTED"
+  expect verdict(entered, each("CR-4*", "CR-[45]??", "?-100", "S*")) == "OUTSIDE"
 }
 
 test "families cover a character together, but not a piece that may be missing" {
@@ -157,7 +166,8 @@ test "families cover a character together, but not a piece that may be missing" 
 
 test "a family doesn't match an unlisted model by a number that's listed" {
   entered = with_21_104(`"ST-1*"`, partial_list)
-  expect report(entered, "ST-[12]0") == "1: ACCEPTED\n  Model: one that isn't listed\n{made}"
+  expect report(entered, "ST-[12]0")
+    == "1: HELD\n  Model: one that isn't listed\n{made}{check_for_slip}"
   expect verdict(entered, each("ST-[12][01]", "ST-[12]0*", "ST-[12]?0")) == "HELD"
 }
 

@@ -137,7 +137,16 @@ fn model_verdict(notices: [SmallNotice], item: SmallItem) -> Str {
       and models.any(model => item.year.years.any(year => lot.has_but_for_serial(model, year)))
   })
 
-  if is_questioned { "questioned" } else { "accepted" }
+  if is_questioned { return "questioned" }
+
+  is_unread = item.model.pieces().all(piece => piece is :worn)
+  may_be_slip = unrepaired.flat_map(notice => notice.lots()).any(lot => {
+    any_model = SmallLot { ..lot, model: none }
+    inside = serials.count(serial => item.year.years.any(year => any_model.has("", serial, year)))
+    (is_unread and inside > 0) or (lot.ends is not none and inside == serials.size)
+  })
+
+  if may_be_slip { "slip" } else { "accepted" }
 }
 
 fn SmallLot.json(self) -> Text {
@@ -181,6 +190,7 @@ test "every verdict is the model's" (drawn: [SmallNotice?; 4], item: SmallItem) 
     :accepted => expect expected == "accepted"
     :refused => expect expected == "refused"
     :held(:serial_form(_)) => expect expected == "questioned"
+    :held(:model_slip(_)) => expect expected == "slip"
     :held(look) => {
       expect expected == "held"
       if look is :worn(spot) {

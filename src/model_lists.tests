@@ -102,7 +102,7 @@ test "a model dates an item that has no date code" {
 }
 
 test "a partial list lets an unlisted model through" {
-  expect Entry { model: "CR-1OO" }.report(lists(complete: []))
+  expect Entry { model: "CR-1OO", serial: "005000" }.report(lists(complete: []))
     == "a: ACCEPTED\n  Model: one that isn't listed\n  Made: 2021-03-08 to 2021-03-14"
 }
 

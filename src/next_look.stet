@@ -21,9 +21,13 @@ pub data Spot { marking: Marking, label: Reading, column: Size }
 // A recalled range that an item's serial doesn't look like, with the id of its notice.
 pub data ExpectedForm { maker: Name, notice: Text, range: SerialRange }
 
+// A notice that only an item's model rules out.
+pub data MissedNotice { maker: Name, notice: Text }
+
 pub type Look =
   | worn(Spot)
   | serial_form(ExpectedForm)  // The serial may be mistyped, and nothing else is in doubt.
+  | model_slip(MissedNotice)   // The model may be mistyped, and nothing else is in doubt.
   | maker_name                 // It's missing, or isn't in the book.
   | conflicting_dates          // The date code and any other date fit no day.
   | unlisted_model(Name)       // The label could be none of this maker's listed models.
@@ -104,6 +108,15 @@ pub fn question_serial(maker: Maker, item: Item, models: [Candidate], days: [Dat
   }
 
   none
+}
+
+// Questions a model that can't be a listed one, and is all that keeps the item out of a recall.
+pub fn question_slip(maker: Maker, item: Item, models: [Candidate], days: [Date]) -> Look? {
+  if models.any(model => model is :listed(_)) { return none }
+
+  missed =
+    try maker.notices.first_where(notice => recalls.may_be_missed_by_model(item, days, notice))
+  :model_slip(MissedNotice { maker: maker.name, notice: missed.id })
 }
 
 // Questions the entry of an item that has no possible model.

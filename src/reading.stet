@@ -199,6 +199,12 @@ pub fn Reading.whole(self) -> List<Symbol>? {
   found
 }
 
+pub fn Reading.is_only_question_marks(self) -> Bool {
+  claim result == notation.is_only_question_marks(@written)
+
+  @written.bytes.all(byte => byte == '?' or is_separator(byte))
+}
+
 // Whether some way of filling in the label gives a code of this shape.
 pub fn Reading.could_be(self, shape: [Slot]) -> Bool {
   claim result == any symbols: List<Symbol> { @allows(symbols) and holds(shape, symbols) }

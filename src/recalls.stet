@@ -30,7 +30,11 @@ pub fn labels_may_fit(item: Item, lot: Lot) -> Bool {
 }
 
 fn kind_and_model_may_fit(item: Item, lot: Lot) -> Bool {
-  (lot.kind is not some(kind) or kind.key == item.kind.key) and lot.may_have_model(item.model)
+  kind_fits(item, lot) and lot.may_have_model(item.model)
+}
+
+fn kind_fits(item: Item, lot: Lot) -> Bool {
+  lot.kind is not some(kind) or kind.key == item.kind.key
 }
 
 pub fn possible_lots(item: Item, models: [Candidate], days: [Date], notice: Notice) -> List<Lot> {
@@ -135,6 +139,24 @@ pub fn range_missed_by_form(
   })
 
   missed.listed_serials()[0]
+}
+
+// Whether the item could be under the notice but for its model, and that may be mistyped: a lot has
+// its serial, or the model is only `?`s, whose number is a guess.
+pub fn may_be_missed_by_model(item: Item, days: [Date], notice: Notice) -> Bool {
+  claim every truth: Truth {
+    if promises.fits_labels(truth, item) and days.has(truth.made) {
+      if promises.escapes_by_model(truth, item, notice) { result }
+    }
+  }
+
+  fitted_kit(item, notice) is none and notice.lots.any(lot => {
+    kind_fits(item, lot)
+      and lot.may_have_serial(item.serial)
+      and lot.made.has_any(days)
+      and (item.model.is_only_question_marks()
+        or (lot.serials is not none and lot.surely_has_serial(item.serial)))
+  })
 }
 
 // The part of a lot that an item could be in. A list is empty if the lot doesn't go by that

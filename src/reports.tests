@@ -9,7 +9,7 @@ import ./cases {
 }
 import ./helpers { code_of, lot_model_of, name_of }
 import ./item { Item }
-import ./next_look { ExpectedForm, Look, Marking }
+import ./next_look { ExpectedForm, Look, Marking, MissedNotice }
 import ./period { Period }
 import ./recalls { Overlap }
 import ./screening { Age, Finding, PossibleModels, Report, Standing, Verdict }
@@ -450,6 +450,25 @@ fn verdict_by_form(case: Case, maker: DrawnMaker, ways: [Possible]) -> Verdict {
   :accepted
 }
 
+// The verdict on an item that no other rule holds or refuses.
+fn verdict_by_model(case: Case, maker: DrawnMaker, ways: [Possible]) -> Verdict {
+  [way] = ways else return :accepted
+  if way.listed is not none { return :accepted }
+
+  is_unread = case.item.model.all(piece => piece == "?")
+  plain_serials = fillings(case.item.serial, with_dashes: false)
+  for notice in maker.notices.filter(notice => fitted_kit(case, notice) is none) {
+    for lot in notice.lots.filter(lot => way.may_be_in(DrawnLot { ..lot, models: [] })) {
+      is_sure = not lot.ranges.is_empty() and plain_serials.all(serial => has_serial(lot, serial))
+      if is_sure or is_unread {
+        return :held(:model_slip(MissedNotice { maker: name_of(maker.name), notice: notice.id }))
+      }
+    }
+  }
+
+  :accepted
+}
+
 // The item would be accepted, but could be under an unresolved notice as a listed model that only
 // its period rules out.
 fn is_held_by_period(case: Case, maker: DrawnMaker) -> Bool {
@@ -503,7 +522,9 @@ fn check_with_maker(case: Case, maker: DrawnMaker, report: Report) {
   } else if has_conflict {
     expect report.verdict == :held(:conflicting_dates)
   } else if young_days == days and open.all(notice => notice.lots.is_empty()) {
-    expect report.verdict == verdict_by_form(case, maker, ways)
+    by_form = verdict_by_form(case, maker, ways)
+    expect report.verdict
+      == if by_form is :accepted { verdict_by_model(case, maker, ways) } else { by_form }
   } else {
     :held(look) = report.verdict else panic("expected it to be held, but got {report.verdict}")
     check_look(case, maker, days, open, look)
@@ -553,6 +574,8 @@ fn check_printed(report: Report, lines: [Str]) {
 
   expect lines[lines.size - 1].starts_with("  Next: check the serial number, ")
     == (report.verdict is :held(:serial_form(_)))
+  expect lines[lines.size - 1].starts_with("  Next: check the model number, which is all ")
+    == (report.verdict is :held(:model_slip(_)))
 
   if report.verdict is :held(:worn(spot)) and "{spot.label}" != "*" {
     caret = lines[lines.size - 1].find('^') else panic("nothing is pointed at")
@@ -679,7 +702,7 @@ test "the model agrees on cases that come out in every way" {
 
   expect counts.filter((_, count) => count >= 10).keys().sorted().join(" ")
     == "accepted applies conflicting_dates date_code full_date kit maker_name may_apply "
-      + "may_be_over model over refused resolved serial serial_form within_limit"
+      + "may_be_over model model_slip over refused resolved serial serial_form within_limit"
 }
 
 test "the model agrees on cases with lists that come out in every way" {
@@ -697,7 +720,7 @@ test "the model agrees on cases with lists that come out in every way" {
 
   expect counts.filter((_, count) => count >= 5).keys().sorted().join(" ")
     == "accepted applies conflicting_model date_code full_date kit may_apply may_be_over model "
-      + "over refused resolved serial serial_form unlisted_model within_limit"
+      + "model_slip over refused resolved serial serial_form unlisted_model within_limit"
 }
 
 test "the model agrees on cases in which a period could hide a recall" {

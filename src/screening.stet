@@ -176,10 +176,15 @@ fn screen_with_maker(maker: Maker, kind: Kind, item: Item, today: Date) -> Repor
   }
 
   if not models.is_empty() {
-    listed = screen_as(maker, kind, item, models, dating.days, today)
-    if listed.verdict is :accepted and period_may_hide_recall(maker, item, dating.days) {
+    var listed = screen_as(maker, kind, item, models, dating.days, today)
+    if listed.verdict is not :accepted { return listed }
+    if period_may_hide_recall(maker, item, dating.days) {
       proof candidates.whole_label_is_in_period(models, item, maker, dating.days)
       return screen_despite_periods(maker, kind, item, models, dating, today)
+    }
+
+    if next_look.question_slip(maker, item, models, dating.days) is some(look) {
+      listed.verdict = :held(look)
     }
 
     return listed

@@ -107,6 +107,10 @@ fn look_lines(item: Item, look: Look) -> List<Text> {
       "  Next: check the serial number, which isn't in the form of {expected.range.from} to "
         + "{expected.range.to} in {expected.maker} notice {expected.notice}",
     ]
+    :model_slip(missed) => [
+      "  Next: check the model number, which is all that rules out {missed.maker} notice "
+        + "{missed.notice}, or add it to {missed.maker}'s models in the book",
+    ]
     :maker_name => if item.maker is some(name) {
       ["  Next: check the maker's name, or add {name} to the book"]
     } else {

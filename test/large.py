@@ -1,5 +1,5 @@
 #!/usr/bin/env python3
-# Screens 384 donations against far more than a group would enter: 50 makers with 40 notices each,
+# Screens 488 donations against far more than a group would enter: 50 makers with 40 notices each,
 # and four with 1,000 models each. Every verdict is known from how its item was made up.
 import json
 import os
@@ -40,11 +40,18 @@ for i in range(300):
     items.append(item | changes)
     expected.append(verdict)
 
+# Each of these is held only for a slip in its model, or is cleared by its serial too.
+for m in range(50):
+    item = {"kind": "crib", "maker": f"Maker {m}", "model": f"M{m}-9OO", "date_code": "?22100"}
+    for verdict, serial in [("HELD", "0039212???"), ("ACCEPTED", "00392?2???")]:
+        items.append(item | {"id": f"i{len(items)}", "serial": serial})
+        expected.append(verdict)
+
 # This maker's first years have no pattern, and each of its items has a worn code that fits none.
 early = {"name": "Early", "since": 1950, "date_codes": [{"pattern": "<YY><DDD>", "used": "from 1960"}]}
 makers.append(early)
-for i in range(300, 350):
-    items.append({"id": f"i{i}", "kind": "crib", "maker": "Early", "date_code": "X????"})
+for _ in range(50):
+    items.append({"id": f"i{len(items)}", "kind": "crib", "maker": "Early", "date_code": "X????"})
     expected.append("HELD")
 
 # Each model was made for five years. Those that end in 00 are the oldest, and in 99 the newest.
@@ -102,6 +109,8 @@ for is_complete in [True, False]:
         ("REFUSED", {"model": "A-123-WH", "serial": "0000"}),
         ("ACCEPTED", {"model": "A-[4-9]9?", "serial": "0000", "made": "2024"}),
         ("ACCEPTED", {"model": "A-[09]99", "serial": "9999"}),
+        ("HELD", {"model": "B-123", "serial": "0000", "made": "2024"}),
+        ("HELD", {"model": "??", "made": "2024"}),
         # The recalled A-090 is listed only until 2021.
         ("HELD", {"model": "A-[09]90", "serial": "0000", "made": "2024"}),
     ]:
