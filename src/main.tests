@@ -497,3 +497,16 @@ test "a serial's form is questioned before the model" with scenarios {
     expect run_on_crib("CR-1OO").stdout.ends_with("form of A1 to A9 in Nidovia notice 23-017\n")
   })
 }
+
+test "the caret is under the first character that could get an item refused" with scenarios {
+  with_tool(() => {
+    expect run_on_crib(serial: "004[69]??").stdout.ends_with(
+      "  Next: read this part of the serial number: 004[69]??\n"
+        + "                                                ^\n"
+    )
+    expect run_on_crib(kit: "K-?2*").stdout.ends_with(
+      "  Next: read this part of the repair kit's number: K-?2*\n"
+        + "                                                     ^\n"
+    )
+  })
+}

@@ -254,3 +254,43 @@ test "a date code that fits no pattern can't get an item refused for its age" {
   expect screen(from_2010, crib(`"maker": "M", "date_code": "2160"`), today).verdict
     == :held(:full_date)
 }
+
+test "the next look is at a character that could confirm a recall" {
+  expect next_of(nidovia("CR-100", "004[69]??", "2110")) == "serial 004>[69]??"
+  expect next_of(nidovia("CR-100", "004612", "2110", ["K-?2*"])) == "kit K->?2*"
+
+  three_of_four = Book.from_json(
+    `{"kinds": [{"name": "crib"}], "makers": [{"name": "M", "since": 2015, "notices": [{"id": "N", `
+      + `"hazard": "", "lots": [{"models": ["A1", "A2", "B1"]}]}]}]}`
+  )
+  expect next_of(screen(three_of_four, crib(`"maker": "M", "model": "[AB][12]"`), today))
+    == "model >[AB][12]"
+}
+
+test "the next look is at a character that could confirm a doubt by the models' periods" {
+  (limit, lot) = each((`, "max_age_years": 10`, "2010"), ("", "2011"))
+  dated = Book.from_json(
+    `{"kinds": [{"name": "crib"`
+      + limit
+      + `}], "makers": [{"name": "M", "since": 2010, `
+      + `"models_complete": true, "models": [{"name": "A1", "made": "2011"}, `
+      + `{"name": "A2", "made": "2011"}, {"name": "B1", "made": "from 2010"}, `
+      + `{"name": "B2", "made": "from 2020"}], `
+      + `"notices": [{"id": "N", "hazard": "", "lots": [{"made": "`
+      + lot
+      + `"}]}]}]}`
+  )
+  expect screen(dated, crib(`"maker": "M", "model": "A[12]"`), today).verdict is :refused
+  expect next_of(screen(dated, crib(`"maker": "M", "model": "[AB][12]"`), today))
+    == "model >[AB][12]"
+}
+
+test "the next look skips a character that only repeats what's already sure" {
+  two_lots = Book.from_json(
+    `{"kinds": [{"name": "crib"}], "makers": [{"name": "M", "since": 2015, "notices": [{"id": "N", `
+      + `"hazard": "", "lots": [{"serials": [{"from": "00", "to": "99"}], "made": "2020"}, `
+      + `{"serials": [{"from": "11", "to": "11"}, {"from": "21", "to": "21"}]}]}]}]}`
+  )
+  expect next_of(screen(two_lots, crib(`"maker": "M", "serial": "[12][12]"`), today))
+    == "serial [12]>[12]"
+}
