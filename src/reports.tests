@@ -359,6 +359,69 @@ fn model_rules_out(
       or (has_old_day(case, days) and not has_old_day(case, days_of(left))))
 }
 
+// For each doubt, whether it stands for every model that the label leaves, and on all of their
+// days.
+fn confirmed_by_model(
+  case: Case,
+  maker: DrawnMaker,
+  days: [Date],
+  lots: [DrawnLot],
+  label: Label,
+) -> List<Bool> {
+  reread_case = Case { ..case, item: DrawnItem { ..case.item, model: label, serial: ["0"] } }
+  left = possible(reread_case, maker, days, with_dashes: false)
+  var confirmed: List<Bool> = [
+    left.all(way => has_old_day(case, way.days)),
+    left.all(way => way.days.all(day => is_too_old(case, day))),
+  ]
+
+  for lot in lots {
+    is_named = left.all(way => way.models.all(model => has_model(lot, model)))
+    confirmed.push(is_named and left.all(way => way.days.any(day => is_within(lot.made, day))))
+    confirmed.push(is_named and left.all(way => way.days.all(day => is_within(lot.made, day))))
+  }
+
+  confirmed.map(is_sure => is_sure and not left.is_empty())
+}
+
+fn confirmed_by_serial(label: Label, lots: [DrawnLot]) -> List<Bool> {
+  texts = fillings(label, with_dashes: false)
+  lots.map(lot => texts.all(text => has_serial(lot, text)))
+}
+
+// Whether the kit's label resolves a notice, or no longer could.
+fn kit_settles(before: Label, label: Label, open: [DrawnNotice]) -> Bool {
+  open.any(notice => {
+    not notice.lots.is_empty()
+      and may_repair(before, notice)
+      and (not may_repair(label, notice) or not label.any(piece => is_worn(piece)))
+  })
+}
+
+// Finds the first worn character that could rule a doubt out, or confirm one, if read as one of
+// these `letters`.
+fn first_telling(
+  label: Label,
+  letters: [Text],
+  rules_out: fn(Label) -> Bool,
+  confirmed: fn(Label) -> List<Bool>,
+) -> Size? {
+  before = confirmed(label)
+  for at, piece in label {
+    if piece == "*" or not is_worn(piece) { continue }
+    for letter in if piece == "?" { copy letters } else { choices(piece) } {
+      var read = copy label
+      read[at] = letter
+      if rules_out(read) { return at }
+      for doubt, is_sure in confirmed(read) {
+        if is_sure and not before[doubt] { return at }
+      }
+    }
+  }
+
+  none
+}
+
 fn has_old_day(case: Case, days: [Date]) -> Bool { days.any(day => is_too_old(case, day)) }
 
 // `open` has just the lots that the item may be in.
@@ -406,6 +469,29 @@ fn check_look(case: Case, maker: DrawnMaker, days: [Date], open: [DrawnNotice], 
   shown = "{spot.label}".upper_ascii()
   expect spot.marking == best and shown.replace("-", "") == label.join("")
   expect label.any(piece => is_worn(piece) and shown[spot.column..].starts_with(piece))
+
+  first = match best {
+    :model => first_telling(
+      label,
+      characters,
+      read => model_rules_out(case, maker, days, lots, read),
+      read => confirmed_by_model(case, maker, days, lots, read),
+    )
+    :serial => first_telling(
+      label,
+      characters,
+      read => serial_rules_out(read, lots),
+      read => confirmed_by_serial(read, lots),
+    )
+    :date_code => first_telling(label, alphabet, read => dates.is_settled_by(read), _ => [])
+    :kit => first_telling(label, alphabet, read => kit_settles(label, read, open), _ => [])
+  }
+
+  if first is some(place) {
+    // A kit is entered with a dash between its pieces.
+    expect spot.column == label[..place].join("").size + if best is :kit { place } else { 0 }
+    return
+  }
 
   // A kit counts only when all of its number is read, so any worn piece of it matters.
   if best is :kit { return }
@@ -734,4 +820,66 @@ test "the model agrees on cases in which a period could hide a recall" {
   }
 
   expect held >= 10
+}
+
+fn Case.with_label(self, marking: Marking, label: Label) -> Case {
+  var changed = copy self
+  match marking {
+    :model => changed.item.model = label
+    :serial => changed.item.serial = label
+    :date_code => changed.item.date_code = label
+    :kit => changed.item.kits = [label]
+  }
+
+  changed
+}
+
+// Whether the item is surely in a lot that it only may have been in, or is surely too old. Without
+// its dates or its models, a report is no longer about the same doubts.
+fn is_surer(before: Report, after: Report) -> Bool {
+  if after.made.is_empty() or (before.models is none) != (after.models is none) { return false }
+
+  (before.age is :may_be_over(_) and after.age is :over(_)) or sure_lots(after) > sure_lots(before)
+}
+
+fn sure_lots(report: Report) -> Int {
+  report.findings.count(finding => finding.standing is :applies)
+}
+
+// This asks the program itself what each reading would do, and uses none of the model's rules.
+test "nobody is sent past a character that could show an item to be recalled or too old" {
+  set_time_limit(120s)
+  has_lists = each(false, true)
+  var tried = 0
+  for seed in 0..3000 {
+    var case = draw_with_families(u64(seed), has_lists)
+    case.item.kits.truncate(1)
+    for edit maker in case.makers {
+      for edit notice in maker.notices { notice.lots.truncate(1) }
+    }
+
+    report = report_on(case)
+    :held(:worn(spot)) = report.verdict else continue
+    label = match spot.marking {
+      :model => case.item.model
+      :serial => case.item.serial
+      :date_code => case.item.date_code
+      :kit => case.item.kits[0]
+    }
+
+    joint = if spot.marking is :kit { 1 } else { 0 }
+    for at, piece in label {
+      if piece == "*" or not is_worn(piece) { continue }
+      if label[..at].join("").size + at * joint >= spot.column { break }
+
+      tried += 1
+      for letter in choices(piece) {
+        var read = copy label
+        read[at] = letter
+        expect not is_surer(report, report_on(case.with_label(spot.marking, read)))
+      }
+    }
+  }
+
+  expect tried >= 20
 }
