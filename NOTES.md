@@ -22,6 +22,7 @@ Where a maker lists its models, an item is taken to be one of its possible model
 14. A model number that's read in full gets the same verdict under a family that has it as under a lot that names it.
 15. An item with no possible listed model is never accepted while only its model keeps it out of an unresolved lot whose ranges surely have its serial.
 16. A doubt about its model never gets an item refused.
+17. A volunteer is sent to the first character of a label that could settle something by itself, if it has one.
 
 ## Other rules
 - Serials run 0 to 9 and then A to Z, character by character. A range's ends must be the same length.
@@ -54,7 +55,8 @@ Where a maker lists its models, an item is taken to be one of its possible model
 - Without a listed maker, an item is held even if no notice could match it, or refused if `made` shows that it's too old. Its report lists every maker's notices that could fit, whatever their lists of models say.
 - The next marking is the one that could rule out the most lots, counting the age limit as one, and taking each `?` in a model or serial for a letter or digit. Ties go to model, serial, date code and kit, in that order. When the date code has no more to tell, a full date is asked for.
 - A model also rules out the lots and the age limit that its days miss, and a date also rules out the lots that have no model possible on it. Every possible listed model counts, even through a dash. A reading that would leave no possible model settles nothing.
-- Within a label, the volunteer is sent to the first character that could settle something by itself, or else to a part that could once those before it are read.
+- A character settles something if reading it as some letter or digit could rule out a lot or the age limit, or confirm one. It confirms one if the rest of that label could no longer rule it out, even if other labels still could. A model also confirms a lot that names it, or the age limit, if that has all of its days.
+- A `*` isn't a character. If no character could settle something by itself, the volunteer is sent to a part that could once those before it are read. In a kit's number, that's the first `*`, or else the first worn character.
 - Names of makers and kinds ignore case. An item's maker and kind have to be spaced, punctuated and accented as in the book, though it can't list two names that differ only in those ways. There the apostrophes ʼ and ʻ count as punctuation, and æ, œ, ð and þ as letters of their own.
 - Ids are compared exactly, so `a` and `A` are two items. A repeated id is an error, and then nothing is screened.
 - An unlisted kind, an unknown field, a notice dated before its maker's first year, or a lot whose period begins after today is an error, and then nothing is screened. Today is the day that `--today` gives. A listed model or a pattern may begin after it.

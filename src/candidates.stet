@@ -161,6 +161,11 @@ pub fn Candidate.may_be_named(self, label: Reading, lot: Lot) -> Bool {
   lot.models is none or lot.listed_models().any(name => @may_be(label, name))
 }
 
+// Whether the lot has each of this model's numbers that a refusal would have to hold for.
+pub fn Candidate.is_surely_named(self, label: Reading, lot: Lot) -> Bool {
+  lot.models is none or @samples(label, [lot]).all(number => lot.has_model(number))
+}
+
 // Whether this model and the lot share one of these days.
 pub fn Candidate.is_timely(self, days: [Date], lot: Lot) -> Bool {
   claim result == any day in days { @made().has(day) and lot.made.has(day) }

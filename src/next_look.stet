@@ -1,5 +1,7 @@
 // Chooses what a volunteer should look for on a held item: the marking that could rule out the
-// most doubts. Each lot that the item may be in is a doubt, and so is its age.
+// most doubts. Each lot that the item may be in is a doubt, and so is its age. Within that marking,
+// it's the first character that could settle a doubt, by ruling it out or by confirming it as far
+// as that marking goes.
 import time { Date }
 import ./book { Lot, Maker, Name, Notice }
 import ./candidates { Candidate }
@@ -96,7 +98,10 @@ pub fn choose(
       column = date_column(maker, item.date_code, days, doubts, today) else return :full_date
       :worn(Spot { marking: :date_code, label: item.date_code, column })
     }
-    :kit => look_at(:kit, (kit else panic("it scored")).label, none)
+    :kit => {
+      label = (kit else panic("it scored")).label
+      look_at(:kit, label, kit_column(label, open))
+    }
   }
 }
 
@@ -291,7 +296,7 @@ fn date_score(days: [Date], doubts: [Set<Date>]) -> Size {
 
 fn most(counts: [Int]) -> Int { counts.max() else 0 }
 
-// Without a `best` column, any worn part will do, as it does for a kit.
+// Without a `best` column, any worn part will do.
 fn look_at(marking: Marking, label: Reading, best: Size?) -> Look {
   proved require label.whole() is none
   claim never panics
@@ -316,7 +321,13 @@ fn model_column(
       and not names.any(name => name is :family(_) and name.could_have(label))
   })
 
-  label.telling_column(filled => model_rules_out(filled, models, days, old_days, lots))
+  before = extents(label, models, days, old_days, lots)
+  telling = label.telling_column(filled => {
+    model_rules_out(filled, models, days, old_days, lots)
+      or is_further(extents(filled, models, days, old_days, lots), before)
+  })
+
+  telling
     else (if may_be_too_long { label.gap_column() } else { none })
     else label.deciding_column(
       number,
@@ -338,6 +349,52 @@ fn model_rules_out(
       or lots.any(lot => not left.any(model => model.may_be_in(label, days, lot))))
 }
 
+// How far a doubt is confirmed: whether it stands for every model that's left, and if so, whether
+// on every one of their days.
+type Extent = unconfirmed | every_model | every_day
+
+// Returns the extent of each lot's doubt, and then of the age's.
+fn extents(
+  label: Reading,
+  models: [Candidate],
+  days: [Date],
+  old_days: [Date],
+  lots: [Lot],
+) -> List<Extent> {
+  left = models.filter(model => model.fits(label))
+  left_days = candidates.days_of(left, days)
+  var found = lots.map(lot => {
+    extent(
+      left_days,
+      has_every_model: left.all(
+        model => model.is_surely_named(label, lot) and model.is_timely(days, lot)
+      ),
+      stands: day => lot.made.has(day),
+    )
+  })
+
+  old = Set.of(old_days)
+  found.push(
+    extent(left_days, left.all(model => model.made().has_any(old_days)), day => old.has(day))
+  )
+  found
+}
+
+fn extent(left_days: [Date], has_every_model: Bool, stands: fn(Date) -> Bool) -> Extent {
+  if left_days.is_empty() or not has_every_model { return :unconfirmed }
+  if left_days.all(day => stands(day)) { :every_day } else { :every_model }
+}
+
+fn is_further(after: [Extent], before: [Extent]) -> Bool {
+  proved require after.size == before.size
+
+  for at, reached in after {
+    if Int(reached) > Int(before[at]) { return true }
+  }
+
+  false
+}
+
 fn serial_column(item: Item, lots: [Lot]) -> Size? {
   proved require any serial in coverage.serial_samples(item, lots) {
     any lot in lots { not lot.has_serial(serial) }
@@ -346,15 +403,19 @@ fn serial_column(item: Item, lots: [Lot]) -> Size? {
   samples = coverage.serial_samples(item, lots).keys()
   outside = samples.first_where(serial => lots.any(lot => not lot.has_serial(serial)))
     else panic("it scored")
-  number_column(item.serial, outside, label => lots.any(lot => not lot.may_have_serial(label)))
+  unsure = lots.filter(lot => not lot.surely_has_serial(item.serial))
+  telling = item.serial.telling_column(filled => {
+    serial_rules_out(filled, unsure) or unsure.any(lot => lot.surely_has_serial(filled))
+  })
+
+  // A missing piece always matters, since it could make the serial too long for every lot.
+  telling
+    else item.serial.gap_column()
+    else item.serial.deciding_column(outside, filled => serial_rules_out(filled, unsure))
 }
 
-// `outside` is a number that the label could be, and that some lot doesn't have. A missing piece
-// always matters, since it could make the number too long for every lot.
-fn number_column(label: Reading, outside: [Symbol], rules_out: fn(Reading) -> Bool) -> Size? {
-  label.telling_column(rules_out)
-    else label.gap_column()
-    else label.deciding_column(outside, rules_out)
+fn serial_rules_out(label: Reading, lots: [Lot]) -> Bool {
+  lots.any(lot => not lot.may_have_serial(label))
 }
 
 data KitLead { label: Reading, lots_cleared: Size }
@@ -390,8 +451,19 @@ fn kit_score(
     any kit in notice.kits { label.allows(kit.symbols) }
   }
 
-  named = open.filter(notice => notice.kits.any(kit => label.could_spell(kit.symbols)))
+  named = open.filter(notice => could_resolve(label, notice))
   recalls.possible_lots_of(item, models, days, named).size
+}
+
+fn could_resolve(label: Reading, notice: Notice) -> Bool {
+  notice.kits.any(kit => label.could_spell(kit.symbols))
+}
+
+// Finds a character that could show the kit to be the wrong one for a notice. Only a label's last
+// worn part could show it to be the right one, and then there's no other to choose.
+fn kit_column(label: Reading, open: [Notice]) -> Size? {
+  named = open.filter(notice => could_resolve(label, notice))
+  label.telling_column(filled => named.any(notice => not could_resolve(filled, notice)))
 }
 
 // Returns where to look in a date code, unless it has no more to tell.

@@ -851,7 +851,7 @@ test "nobody is sent past a character that could show an item to be recalled or 
   set_time_limit(120s)
   has_lists = each(false, true)
   var tried = 0
-  for seed in 0..3000 {
+  for seed in 0..6000 {
     var case = draw_with_families(u64(seed), has_lists)
     case.item.kits.truncate(1)
     for edit maker in case.makers {
