@@ -95,7 +95,8 @@ pub fn choose(
     }
     :serial => look_at(:serial, item.serial, serial_column(item, lots))
     :date_code => {
-      column = date_column(maker, item.date_code, days, doubts, today) else return :full_date
+      sure = sure_days(item, models, days, lots)
+      column = date_column(maker, item.date_code, days, doubts, sure, today) else return :full_date
       :worn(Spot { marking: :date_code, label: item.date_code, column })
     }
     :kit => {
@@ -266,6 +267,15 @@ fn date_doubts(
 
   if doubt_on(days, day => not young.has(day)) is some(old_days) { doubts.push(old_days) }
   doubts
+}
+
+// For each lot that a date could confirm by leaving only models that it names, returns those days.
+fn sure_days(item: Item, models: [Candidate], days: [Date], lots: [Lot]) -> List<Set<Date>> {
+  lots.filter_map(lot => {
+    others = models.filter(model => not model.is_surely_named(item.model, lot))
+    if others.is_empty() { return none }
+    doubt_on(days, day => lot.made.has(day) and not others.any(model => model.made().has(day)))
+  })
 }
 
 // Returns the days on which something stands, unless that's all or none of them.
@@ -472,6 +482,7 @@ fn date_column(
   label: Reading,
   days: [Date],
   doubts: [Set<Date>],
+  sure: [Set<Date>],
   today: Date,
 ) -> Size? {
   if label.whole() is not none { return none }
@@ -487,7 +498,11 @@ fn date_column(
   // If the label fits no pattern, nor does any reading of it, and trying them all would be slow.
   if known.is_empty() and not days.any(day => maker.pattern_fits(label, day)) { return none }
 
-  column = label.telling_column(filled => code_settles(maker, filled, days, doubts, known))
+  column = label.telling_column(filled => {
+    code_settles(maker, filled, days, doubts, known)
+      or sure.any(lot_days => code_leaves_only(lot_days, maker, filled, days, today))
+  })
+
   if column is not none { return column }
 
   telling = try telling_code(maker, label, days, doubts, known)
@@ -526,6 +541,18 @@ fn code_settles(
   left = days.filter(day => maker.could_print(label, day))
   settles(left, doubts)
     and (left.any(day => maker.has_pattern_for(day)) or known.any(code => label.could_be(code)))
+}
+
+fn code_leaves_only(
+  some_days: Set<Date>,
+  maker: Maker,
+  label: Reading,
+  days: [Date],
+  today: Date,
+) -> Bool {
+  days.all(day => some_days.has(day) or not maker.could_print(label, day))
+    and days.any(day => maker.could_print(label, day))
+    and maker.days_until(today).any(day => maker.pattern_fits(label, day))
 }
 
 // Whether some doubt stands on all of the days that are left, or on none.

@@ -313,15 +313,24 @@ fn agree(left: Standings) -> Bool {
   List.filled_by(first.size, at => left.all(other => other[at] == first[at])).has(true)
 }
 
-fn Calendar.is_settled_by(self, label: Label) -> Bool {
-  if not @coded.any((code, _) => could_be(label, code)) { return false }
+fn Calendar.is_settled_by(self, label: Label) -> Bool { agree(@left_by(label)) }
+
+// Whether this doubt stands on all of the days that the label leaves.
+fn Calendar.is_confirmed_by(self, label: Label, doubt: Size) -> Bool {
+  left = @left_by(label)
+  not left.is_empty() and left.all(standing => standing[doubt])
+}
+
+// A label that fits no pattern tells nothing.
+fn Calendar.left_by(self, label: Label) -> Standings {
+  if not @coded.any((code, _) => could_be(label, code)) { return Set() }
 
   var left = copy @uncoded
   for code, standings in @coded {
     if could_be(label, code) { left.add_all(standings) }
   }
 
-  agree(left)
+  left
 }
 
 // The codes that would settle something if they were read in full.
@@ -382,6 +391,12 @@ fn confirmed_by_model(
   }
 
   confirmed.map(is_sure => is_sure and not left.is_empty())
+}
+
+// The days of the lot's on which it names every model that's possible.
+fn sure_days(ways: [Possible], lot: DrawnLot) -> Set<Date> {
+  others = Set.of(days_of(ways.filter(way => not way.models.all(model => has_model(lot, model)))))
+  Set.of(days_of(ways).filter(day => is_within(lot.made, day) and not others.has(day)))
 }
 
 fn confirmed_by_serial(label: Label, lots: [DrawnLot]) -> List<Bool> {
@@ -453,22 +468,12 @@ fn check_look(case: Case, maker: DrawnMaker, days: [Date], open: [DrawnNotice], 
 
   best = Marking.all[ruled_out.find(most(ruled_out)) else panic("it's one of them")]
   dates = calendar(case, maker, Set.of(days), doubts)
-  if best is :date_code and not dates.could_tell(case.item.date_code) {
-    expect look is :full_date
-    return
-  }
-
   label = match best {
     :model => case.item.model
     :serial => case.item.serial
     :date_code => case.item.date_code
     :kit => case.item.kits[cleared.find(most(cleared)) else panic("it's one of them")]
   }
-
-  :worn(spot) = look else panic("expected a look at the {best}, but got {look}")
-  shown = "{spot.label}".upper_ascii()
-  expect spot.marking == best and shown.replace("-", "") == label.join("")
-  expect label.any(piece => is_worn(piece) and shown[spot.column..].starts_with(piece))
 
   first = match best {
     :model => first_telling(
@@ -483,9 +488,27 @@ fn check_look(case: Case, maker: DrawnMaker, days: [Date], open: [DrawnNotice], 
       read => serial_rules_out(read, lots),
       read => confirmed_by_serial(read, lots),
     )
-    :date_code => first_telling(label, alphabet, read => dates.is_settled_by(read), _ => [])
+    :date_code => {
+      sure = calendar(case, maker, Set.of(days), lots.map(lot => sure_days(ways, lot)))
+      first_telling(
+        label,
+        alphabet,
+        read => dates.is_settled_by(read),
+        read => List.filled_by(lots.size, at => sure.is_confirmed_by(read, at)),
+      )
+    }
     :kit => first_telling(label, alphabet, read => kit_settles(label, read, open), _ => [])
   }
+
+  if best is :date_code and first is none and not dates.could_tell(label) {
+    expect look is :full_date
+    return
+  }
+
+  :worn(spot) = look else panic("expected a look at the {best}, but got {look}")
+  shown = "{spot.label}".upper_ascii()
+  expect spot.marking == best and shown.replace("-", "") == label.join("")
+  expect label.any(piece => is_worn(piece) and shown[spot.column..].starts_with(piece))
 
   if first is some(place) {
     // A kit is entered with a dash between its pieces.
