@@ -1,7 +1,7 @@
 # Notes
 
 ## Open questions
-- **Should an item be held if a listed period rules out only the recalled ones of its days?** It isn't, since that model is still possible. With CR-100 listed until 2021 and `CR-*` recalled for 2022, a `CR-100` made `from 2020` is accepted, though it's held without the list.
+None.
 
 ## Rules that must always hold
 Where a maker lists its models, an item is taken to be one of its possible models, made on one of that model's days. If it has none, it's taken as if there were no list.
@@ -34,6 +34,7 @@ Where a maker lists its models, an item is taken to be one of its possible model
 - A `?` inside a label may also hide a dash or a space, so `CR?100` could be CR-100. That can stop an item from being accepted, but not from being refused on its model or serial: `004?61` is refused under 000000 to 009999, though it could be 004-61.
 - A listed model that's possible only through such a dash is judged like any other, so it can get an item refused or stop that. An unlisted one counts toward a refusal only if every other reading of the label is listed.
 - An item that's held by rule 13 gets the report that it would without the list. If that would refuse it, though a `?` that hides a dash leaves it a safe model, rule 5 wins and it's held.
+- An item isn't held where a listed period rules out only the recalled ones of its days, since dating an item is what the list is for. With CR-100 listed until 2021 and `CR-*` recalled for 2022, a `CR-100` made `from 2020` is accepted, though it's held without the list.
 - Rule 13 asks only about recalls. A model that its period rules out doesn't hold an item for its age or its serial's form. The rule does apply to `**` and `?*`.
 - A family has each number that begins with its letters and digits, wherever the dashes are, so `CR-100-*` has CR-1000. One dash or dot may come before the star.
 - A worn model is refused under families if all of its readings are in them, as `CR-1?0` and `CR-1*` are under `CR-1*`. In a label that has a `*`, that includes the readings in which a `?` hides a dash.

@@ -100,6 +100,11 @@ test "a family may have listed models that can't be in its lot" {
   expect with_23_017(`"CR-5*", "CR-110"`, complete_list).makers.size == 2
 }
 
+test "a listed period may rule out just the recalled ones of an item's days" {
+  expect report(with_23_017(`"CR-*"`, complete_list), "CR-100", "005000", "2[12]20")
+    == "1: ACCEPTED\n  Model: CR-100\n  Made: 2021-05-17 to 2021-05-23\n"
+}
+
 test "a family is a beginning and one star" {
   name = each(
     "*",
