@@ -371,6 +371,8 @@ fn extents(
   old_days: [Date],
   lots: [Lot],
 ) -> List<Extent> {
+  claim result.size == lots.size + 1
+
   left = models.filter(model => model.fits(label))
   left_days = candidates.days_of(left, days)
   var found = lots.map(lot => {
@@ -396,7 +398,7 @@ fn extent(left_days: [Date], has_every_model: Bool, stands: fn(Date) -> Bool) ->
 }
 
 fn is_further(after: [Extent], before: [Extent]) -> Bool {
-  proved require after.size == before.size
+  require after.size == before.size
 
   for at, reached in after {
     if Int(reached) > Int(before[at]) { return true }

@@ -417,6 +417,16 @@ pub spec fn is_model_fairly_questioned(look: Look, item: Item, maker: Maker, tod
     == (is_consistent(item, maker, today) and not has_possible_model(item, maker, today))
 }
 
+// A slip is suspected only where no listed model is possible, and for a notice that casts doubt.
+pub spec fn is_slip_fairly_suspected(look: Look, item: Item, maker: Maker, today: Date) -> Bool {
+  :model_slip(missed) = look else return true
+  not has_possible_listed_model(item, maker, today)
+    and missed.maker == maker.name
+    and any notice in maker.notices {
+      notice.id == missed.notice and any lot in notice.lots { casts_doubt_on_model(lot, item) }
+    }
+}
+
 // A volunteer is sent to the label that's named, and to a part of it that wasn't read.
 pub spec fn points_at_wear(look: Look, item: Item) -> Bool {
   :worn(spot) = look else return true

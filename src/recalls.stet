@@ -150,6 +150,10 @@ pub fn may_be_missed_by_model(item: Item, days: [Date], notice: Notice) -> Bool 
     }
   }
 
+  claim if result {
+    any lot in notice.lots { promises.casts_doubt_on_model(lot, item) }
+  }
+
   fitted_kit(item, notice) is none and notice.lots.any(lot => {
     kind_fits(item, lot)
       and lot.may_have_serial(item.serial)

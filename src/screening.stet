@@ -90,7 +90,8 @@ pub fn screen(book: Book, item: Item, today: Date) -> Report {
   }
 
   // Nobody is sent to a character that was read, to a name that's listed, to dates that agree, to
-  // a serial of the right form, or to the list when a model is possible.
+  // a serial of the right form, or to the list when a model is possible. Nor is a slip suspected in
+  // a model that may be a listed one.
   claim if succeeds and result.verdict is :held(look) {
     promises.points_at_wear(look, item)
       and (look is :maker_name) == (every maker in book.makers { not promises.is_by(item, maker) })
@@ -99,6 +100,7 @@ pub fn screen(book: Book, item: Item, today: Date) -> Report {
           (look is :conflicting_dates) != promises.is_consistent(item, maker, today)
             and promises.is_fairly_questioned(look, item, maker)
             and promises.is_model_fairly_questioned(look, item, maker, today)
+            and promises.is_slip_fairly_suspected(look, item, maker, today)
         }
       }
   }
@@ -155,6 +157,7 @@ fn screen_with_maker(maker: Maker, kind: Kind, item: Item, today: Date) -> Repor
       and (look is :conflicting_dates) != promises.is_consistent(item, maker, today)
       and promises.is_fairly_questioned(look, item, maker)
       and promises.is_model_fairly_questioned(look, item, maker, today)
+      and promises.is_slip_fairly_suspected(look, item, maker, today)
   }
 
   claim every finding in result.findings { promises.is_fair(finding, maker, item) }
@@ -175,15 +178,17 @@ fn screen_with_maker(maker: Maker, kind: Kind, item: Item, today: Date) -> Repor
     }
   }
 
+  proof candidates.listed_model_is_found(models, item, maker, dating.days, today)
+
   if not models.is_empty() {
     var listed = screen_as(maker, kind, item, models, dating.days, today)
-    if listed.verdict is not :accepted { return listed }
-    if period_may_hide_recall(maker, item, dating.days) {
+    if listed.verdict is :accepted and period_may_hide_recall(maker, item, dating.days) {
       proof candidates.whole_label_is_in_period(models, item, maker, dating.days)
-      return screen_despite_periods(maker, kind, item, models, dating, today)
+      listed = screen_despite_periods(maker, kind, item, models, dating, today)
     }
 
-    if next_look.question_slip(maker, item, models, dating.days) is some(look) {
+    if listed.verdict is :accepted
+        and next_look.question_slip(maker, item, models, dating.days) is some(look) {
       listed.verdict = :held(look)
     }
 
@@ -403,7 +408,7 @@ fn decide(
 
   claim if result is :held(look) {
     promises.points_at_wear(look, item)
-      and look is not :maker_name | :unlisted_model(_) | :conflicting_model(_)
+      and look is not :maker_name | :model_slip(_) | :unlisted_model(_) | :conflicting_model(_)
       and (look is :conflicting_dates) == dating.has_conflict
       and promises.is_fairly_questioned(look, item, maker)
   }

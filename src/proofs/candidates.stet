@@ -105,6 +105,33 @@ pub proof fn nothing_possible_is_left_out(
   }
 }
 
+pub proof fn listed_model_is_found(
+  models: [Candidate],
+  item: Item,
+  maker: Maker,
+  days: [Date],
+  today: Date,
+) {
+  require are_possible(models, item, maker, days)
+  require every truth: Truth {
+    if promises.could_be_true(truth, item, maker, today) { days.has(truth.made) }
+  }
+
+  require every day in days {
+    promises.is_makers_day(day, maker, today)
+      and item.made.has(day)
+      and promises.code_allows(day, item, maker, today)
+  }
+
+  claim promises.has_possible_listed_model(item, maker, today)
+    == any model in models { model is :listed(_) }
+
+  if models.first_where(model => model is :listed(_)) is some(model)
+      and days.first_where(day => model.made().has(day)) is some(made) {
+    one_model_is_enough(model, item, maker, today, made)
+  }
+}
+
 // A real item of this model could be behind the entry.
 pub proof fn one_model_is_enough(
   model: Candidate,
@@ -116,7 +143,9 @@ pub proof fn one_model_is_enough(
   require model.is_from_list(item, maker), model.fits(item.model), model.made().has(made)
   require promises.is_makers_day(made, maker, today), item.made.has(made)
   require promises.code_allows(made, item, maker, today)
-  claim any truth: Truth { promises.is_possible(truth, item, maker, today) }
+  claim any truth: Truth {
+    promises.is_possible(truth, item, maker, today) and model.includes(truth.model)
+  }
 
   prove item.date_code.allows(item.date_code.some_filling())
   prove every number: List<Symbol> {
@@ -126,7 +155,9 @@ pub proof fn one_model_is_enough(
           and item.date_code.allows(date_code)
           and (promises.is_code_for(date_code, made, maker)
             or promises.fits_no_pattern(item, maker, today)) {
-        any truth: Truth { promises.is_possible(truth, item, maker, today) }
+        any truth: Truth {
+          promises.is_possible(truth, item, maker, today) and model.includes(truth.model)
+        }
       }
     }
   } by {
