@@ -78,6 +78,11 @@ pub fn choose(
     (any lead in leads { lead.doubts_cleared > 0 }) and item.model.whole() is none
   }
 
+  // This step keeps the proof quick.
+  prove every notice in open {
+    if recalls.may_be_repaired(item, notice) { scores[3] > 0 }
+  }
+
   prove every notice in open {
     if may_escape(item, models, days, notice) {
       scores[0] > 0 or scores[1] > 0 or scores[2] > 0 or scores[3] > 0
