@@ -111,6 +111,7 @@ An accepted item:
 - Is under none of its maker's unresolved notices, and isn't past its age limit, however its unreadable characters are filled in.
 - Has a maker that's in the book, dates that fit at least one day, and at least one possible model.
 - Isn't kept out of an unresolved notice only by a serial of the wrong form, unless its model has a sample of that form.
+- Isn't kept out of an unresolved lot only by its model, if the lot's ranges have its serial whichever letters and digits that hides, or if the model is nothing but `?`s. This doesn't apply if a listed model is possible.
 - Couldn't be under an unresolved notice as a listed model whose period misses all of the item's days, even if that period is wrong. This doesn't apply if the model is left out or is only `*`.
 
 A refused item:
@@ -121,7 +122,8 @@ A held item:
 - Comes with something to look for. If that's part of a label, it's a part that wasn't read.
 - Has its maker's name questioned only if that's missing or unlisted, and its dates only if they fit no day.
 - Has its serial's form questioned only for a notice with a lot that has no range of that form.
-- Is sent to the list of models exactly when its dates fit some day and no model is possible.
+- Has its model questioned for not fitting the list exactly when its dates fit some day and no model is possible.
+- Has its model questioned as a slip only if no listed model is possible. Unless the model is nothing but `?`s, the notice that's named has a lot whose ranges surely have its serial.
 
 For any item:
 - A notice is reported as resolved only by a kit that it names, and whose number was read in full on the item.
@@ -143,11 +145,12 @@ These are only tested:
 - That well-formed labels, families, periods and patterns are read, and that other malformed ones, and most mistakes in the book and its lists of models, are errors.
 - That a safe item is accepted and a surely unsafe one is refused, where the proofs would let either be held, and that a fitted kit is always credited.
 - That a serial's form is questioned only where nothing else holds or clears the item, that a sample ends the question, and that the first such lot is named.
+- That a model is questioned as a slip only where nothing else holds or clears the item, that the first such notice is named, and that the rest of the report is unchanged.
 - That an item with no possible model gets the very report that it would without the list, apart from being held, and which of the two questions it gets.
 - That an item that's held for a model of another period gets the report that it would without the list, and that no other item is held that way.
 - That a model that's read in full gets the same verdict under a family as under a lot that names it.
 - That a report lists no needless notice, whether it says "Recalled" or "May be recalled", the age and the models, serials and dates that it gives, including its "Model" line, and which notices it lists when the maker is unknown or the item's dates fit no day.
-- That the next thing to look for is the most useful one, that the character that's pointed at could make a difference, and when a full date is asked for.
+- That the next thing to look for is the most useful one, that the character that's pointed at is the first that could rule a doubt out or confirm it, or else could make a difference, and when a full date is asked for.
 - That the command refuses a repeated id.
 - The printed report, and the exit code.
 
