@@ -467,7 +467,7 @@ test "a model that's all that rules out a recalled serial is questioned" with sc
 
 test "a mistyped model matters only if the serial is surely recalled" with scenarios {
   with_tool(() => {
-    for serial in ["005000", "004?12", "*"] {
+    for serial in ["005000", "004?12", "004?612", "*"] {
       expect run_on_crib("CR-1OO", serial) == accepted_crib
     }
 

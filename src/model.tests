@@ -104,7 +104,9 @@ fn SmallLot.has_other_form(self, serials: [Text]) -> Bool {
 // On the last day of 2026, a limit of ten years allows just the last day of 2016.
 const today = Date { year: 2026, month: 12, day: 31 }
 
-fn model_verdict(notices: [SmallNotice], item: SmallItem) -> Str {
+// With `has_smudge`, a ? is between the serial's two pieces. It may be a letter or a digit, so that
+// serial is never sure to be in a range.
+fn model_verdict(notices: [SmallNotice], item: SmallItem, has_smudge: Bool = false) -> Str {
   labels = item.kits.filter_map(label => label)
   models = item.model.fillings()
   serials = item.serial.fillings()
@@ -143,7 +145,8 @@ fn model_verdict(notices: [SmallNotice], item: SmallItem) -> Str {
   may_be_slip = unrepaired.flat_map(notice => notice.lots()).any(lot => {
     any_model = SmallLot { ..lot, model: none }
     inside = serials.count(serial => item.year.years.any(year => any_model.has("", serial, year)))
-    (is_unread and inside > 0) or (lot.ends is not none and inside == serials.size)
+    (is_unread and inside > 0)
+      or (lot.ends is not none and inside == serials.size and not has_smudge)
   })
 
   if may_be_slip { "slip" } else { "accepted" }
@@ -213,7 +216,8 @@ test "a ? between two characters is as unsafe as a dash" (
 
   notices = drawn.filter_map(notice => notice)
   verdict = real_verdict(notices, item, "{item.serial.first.text}?{second.text}")
-  expected = model_verdict(notices, item)
+  expected = model_verdict(notices, item, has_smudge: true)
   expect (verdict is :accepted) == (expected == "accepted")
   expect (verdict is :held(:serial_form(_))) == (expected == "questioned")
+  expect (verdict is :held(:model_slip(_))) == (expected == "slip")
 }
