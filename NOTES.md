@@ -56,7 +56,7 @@ Where a maker lists its models, an item is taken to be one of its possible model
 - Without a listed maker, an item is held even if no notice could match it, or refused if `made` shows that it's too old. Its report lists every maker's notices that could fit, whatever their lists of models say.
 - The next marking is the one that could rule out the most lots, counting the age limit as one, and taking each `?` in a model or serial for a letter or digit. Ties go to model, serial, date code and kit, in that order. When the date code has no more to tell, a full date is asked for.
 - A model also rules out the lots and the age limit that its days miss, and a date also rules out the lots that have no model possible on it. Every possible listed model counts, even through a dash. A reading that would leave no possible model settles nothing.
-- A character settles something if reading it as some letter or digit could rule out a lot or the age limit, or confirm one. It confirms one if the rest of that label could no longer rule it out, even if other labels still could. It also does if it leaves only models and days that the lot has, or only days that are too old.
+- A character settles something if reading it as some letter or digit could rule out a lot or the age limit, or confirm one. It confirms one that the label could have ruled out if the rest of it no longer could, even if other labels still could. It also does if it leaves only models and days that the lot has, or only days that are too old.
 - A `*` isn't a character. If no character could settle something by itself, the volunteer is sent to a part that could once those before it are read. In a kit's number, that's the first `*`, or else the first worn character.
 - Names of makers and kinds ignore case. An item's maker and kind have to be spaced, punctuated and accented as in the book, though it can't list two names that differ only in those ways. There the apostrophes ʼ and ʻ count as punctuation, and æ, œ, ð and þ as letters of their own.
 - Ids are compared exactly, so `a` and `A` are two items. A repeated id is an error, and then nothing is screened.

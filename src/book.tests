@@ -90,7 +90,7 @@ test "two names are listed only if their letters or digits differ" (a: Spelling,
   expect can_list_both(first, spelled(["b", "é", "и", "2"], b))
 }
 
-test "any letter or digit tells two names apart, and no space, symbol or invisible character does" {
+test "any letter or digit tells two names apart, and no space, symbol or unseen character does" {
   for number in 0..0x10_0000 {
     character = Char.of(u32(number)) else continue
     is_invisible = unicode.is_default_ignorable(character) or number < 0x20

@@ -550,6 +550,7 @@ fn code_settles(
     and (left.any(day => maker.has_pattern_for(day)) or known.any(code => label.could_be(code)))
 }
 
+// Whether the code rules out all but some of these days. One that fits no pattern rules out none.
 fn code_leaves_only(
   some_days: Set<Date>,
   maker: Maker,

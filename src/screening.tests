@@ -295,14 +295,15 @@ test "the next look skips a character that only repeats what's already sure" {
     == "serial [12]>[12]"
 }
 
-// Only the recalled A was still made in the 2020s. Two other notices make the date matter most.
+// Only the recalled A was still made in the 2020s. Two other lots make the date matter most.
 test "the next look is at a character of a date code that could leave only recalled models" {
   dated = Book.from_json(
     `{"kinds": [{"name": "crib"}], "makers": [{"name": "M", "since": 2010, `
       + `"date_codes": [{"pattern": "<YY>"}], "models_complete": true, `
       + `"models": [{"name": "A"}, {"name": "B", "made": "until 2019"}], "notices": [`
       + `{"id": "N1", "hazard": "", "lots": [{"models": ["A"]}]}, `
-      + `{"id": "N2", "hazard": "", "lots": [{"made": "2012 to 2021"}, {"made": "2012 to 2021"}]}]}]}`
+      + `{"id": "N2", "hazard": "", "lots": [{"made": "2012 to 2021"}, `
+      + `{"made": "2012 to 2021"}]}]}]}`
   )
   expect screen(dated, crib(`"maker": "M", "date_code": "2[123]"`), today).verdict is :refused
   expect next_of(screen(dated, crib(`"maker": "M", "date_code": "[12][123]"`), today))
