@@ -510,3 +510,111 @@ test "the caret is under the first character that could get an item refused" wit
     )
   })
 }
+
+test "a notice that needs two kits is entered once for each" with scenarios {
+  with_tool(() => {
+    notice = `"id": "21-104", "hazard": "the slats can come loose", "lots": [`
+      + `{"models": ["CR-100", "CR-110"], "serials": [{"from": "004500", "to": "004999"}]}]`
+    edit_book(`"kits": ["K-12"]`, `"kits": ["K-12"]}, {` + notice + `, "kits": ["K-13"]`)
+    expect run_on_crib(kit: `K-12", "K-13`).exit_code == 0
+    expect run_on_crib(kit: "K-12").stdout == """
+      a: REFUSED
+        Made: 2021-03-08 to 2021-03-14
+        Kit K-12 resolves Nidovia notice 21-104
+        Recalled by Nidovia notice 21-104: the slats can come loose
+          Matches model CR-100, serial 004612
+          Kit K-13 would resolve it
+
+      """
+  })
+}
+
+test "any one of a notice's kits resolves it" with scenarios {
+  with_tool(() => {
+    edit_book(`["K-12"]`, `["K-12", "K-13"]`)
+    without_kit = run_on_crib().stdout
+    expect without_kit.starts_with("a: REFUSED\n")
+    expect without_kit.ends_with("\n    Kit K-12 or K-13 would resolve it\n")
+    expect run_on_crib(kit: "K-13").stdout
+      == "{accepted_crib.stdout}  Kit K-13 resolves Nidovia notice 21-104\n"
+  })
+}
+
+test "a lot with no conditions matches anything" with scenarios {
+  with_tool(() => {
+    edit_book(lot_of_23_017, "\{}")
+    expect run_on(
+      `[{"id": "a", "kind": "crib", "maker": "Nidovia", "serial": "005000", "date_code": "2110"}]`
+    ).stdout == """
+      a: REFUSED
+        Made: 2021-03-08 to 2021-03-14
+        Recalled by Nidovia notice 23-017: the mattress support can drop
+          Matches any model, serial and date
+          Kit K-31 would resolve it
+
+      """
+  })
+}
+
+test "a worn serial is shown in each range that it could be in" with scenarios {
+  with_tool(() => {
+    edit_book(`"004999"}`, `"004999"}, {"from": "007000", "to": "007099"}`)
+    expect run_on_crib(serial: "00[47][05]12").stdout == """
+      a: HELD
+        Made: 2021-03-08 to 2021-03-14
+        May be recalled by Nidovia notice 21-104: the slats can come loose
+          Matches model CR-100, serial 004512 or 007012
+          Kit K-12 would resolve it
+        Next: read this part of the serial number: 00[47][05]12
+                                                         ^
+
+      """
+  })
+}
+
+test "a kit's number or a serial that's gone has to be found" with scenarios {
+  with_tool(() => {
+    worn_kit = run_on_crib(kit: "*").stdout
+    expect worn_kit.starts_with("a: HELD\n")
+    expect worn_kit.ends_with("\n  Next: find the repair kit's number\n")
+
+    no_serial = run_on(
+      `[{"id": "a", "kind": "crib", "maker": "Nidovia", "model": "CR-100", "date_code": "2110"}]`
+    ).stdout
+    expect no_serial.starts_with("a: HELD\n")
+    expect no_serial.contains("\n    Matches model CR-100, serial 004500 to 004999\n")
+    expect no_serial.ends_with("\n  Next: find the serial number\n")
+  })
+}
+
+test "four possible periods are listed, and five are summed up" with scenarios {
+  with_tool(() => {
+    expect run_on_crib(serial: "005000", date_code: "2[1-4]10").stdout
+      == "a: ACCEPTED\n  Made: 2021-03-08 to 2021-03-14 or 2022-03-07 to 2022-03-13 "
+        + "or 2023-03-06 to 2023-03-12 or 2024-03-04 to 2024-03-10\n"
+    expect run_on_crib(serial: "005000", date_code: "2[1-5]10").stdout
+      == "a: ACCEPTED\n  Made: one of 5 periods from 2021-03-08 to 2025-03-09\n"
+  })
+}
+
+test "a pattern or a listed model may begin after today" with scenarios {
+  with_tool(() => {
+    edit_book(
+      `{"pattern": "<YY><WW>"}]`,
+      `{"pattern": "<YY><WW>"}, {"pattern": "<YYYY><WW>", "used": "from 2028"}], `
+        + `"models": [{"name": "CR-300", "made": "from 2028"}]`,
+    )
+    expect run_on_crib(serial: "005000").stdout
+      == "a: ACCEPTED\n  Model: one that isn't listed\n  Made: 2021-03-08 to 2021-03-14\n"
+    expect run_on_crib("CR-300", "005000").stdout
+      == "a: HELD\n  Made: 2021-03-08 to 2021-03-14\n"
+        + "  Next: check the model number, kind and dates, which fit none of Nidovia's models\n"
+  })
+}
+
+test "today has to be a real day" with scenarios {
+  with_tool(() => {
+    result = run_command("book items --today 2027-02-30")
+    expect result.exit_code == 2 and result.stdout == "" and result.stderr.contains("--today")
+  })
+}

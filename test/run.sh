@@ -20,3 +20,12 @@ screen() {
 screen $((year - 5)) '0 a: ACCEPTED'
 screen $((year - 15)) '1 a: REFUSED'
 screen $((year + 5)) '1 a: HELD'
+
+# A report that can't be written mustn't look like one that was.
+example=$(dirname "$0")/../example
+"$PROGRAM" "$example/book.json" "$example/items.json" --today 2027-01-08 > /dev/full 2> errors &&
+  code=0 || code=$?
+if [ "$code" != 3 ] || ! grep -q 'output was lost' errors; then
+  echo "on a full disk, expected 3 and 'output was lost', but got $code: $(cat errors)"
+  exit 1
+fi
