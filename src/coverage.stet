@@ -1,12 +1,49 @@
 // Whether some lots cover everything that an item could be. They may do so only together, as when
 // one has the lower half of the possible serials and another has the upper half.
 import time { Date }
-import ./book { Lot }
+import ./book { Lot, Notice }
 import ./candidates { Candidate }
 import ./code { Symbol }
 import ./item { Item }
 import ./promises { Truth }
+import ./recalls
 import ./serials
+
+// Whether the item is under one of these notices, with no kit for it, whatever its labels hide.
+pub fn is_surely_recalled(
+  item: Item,
+  models: [Candidate],
+  days: [Date],
+  notices: [Notice],
+) -> Bool {
+  claim every truth: Truth {
+    if result and candidates.count_for(models, truth, item) and days.has(truth.made) {
+      any notice in notices { promises.is_unresolved(truth, item, notice) }
+    }
+  }
+
+  claim result or every notice in notices { may_escape(item, models, days, notice) }
+  claim if days.is_empty() { result }
+
+  unrepaired = notices.filter(notice => not recalls.may_be_repaired(item, notice))
+  lots = recalls.possible_lots_of(item, models, days, unrepaired)
+
+  // This step keeps the proof quick.
+  prove every notice in notices {
+    recalls.may_be_repaired(item, notice) or every lot in notice.lots {
+      if recalls.may_be_in(item, models, days, lot) { lots.has(lot) }
+    }
+  }
+
+  is_covered(item, models, days, lots)
+}
+
+// The item may have the notice's kit, or isn't sure to be in any one of its lots.
+pub spec fn may_escape(item: Item, models: [Candidate], days: [Date], notice: Notice) -> Bool {
+  recalls.may_be_repaired(item, notice) or every lot in notice.lots {
+    if recalls.may_be_in(item, models, days, lot) { may_be_outside(item, models, days, lot) }
+  }
+}
 
 pub fn is_covered(item: Item, models: [Candidate], days: [Date], lots: [Lot]) -> Bool {
   proved require every lot in lots { lot.kind is not some(kind) or kind.key == item.kind.key }

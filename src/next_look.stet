@@ -5,6 +5,7 @@
 import time { Date }
 import ./book { Lot, Maker, Name, Notice }
 import ./candidates { Candidate }
+import ./code { Symbol }
 import ./coverage
 import ./item { Item }
 import ./promises
@@ -12,7 +13,6 @@ import ./reading { Reading }
 import ./recalls
 import ./serials { SerialRange }
 import ./shape { Shape }
-import ./code { Symbol }
 
 // A tie goes to the earliest.
 pub type Marking = model | serial | date_code | kit
@@ -84,7 +84,7 @@ pub fn choose(
   }
 
   prove every notice in open {
-    if may_escape(item, models, days, notice) {
+    if coverage.may_escape(item, models, days, notice) {
       scores[0] > 0 or scores[1] > 0 or scores[2] > 0 or scores[3] > 0
     }
   }
@@ -111,34 +111,6 @@ pub fn choose(
   }
 }
 
-// Questions a serial whose form is all that keeps the item out of an unresolved recall.
-pub fn question_serial(maker: Maker, item: Item, models: [Candidate], days: [Date]) -> Look? {
-  for notice in maker.notices {
-    range = recalls.range_missed_by_form(item, models, days, notice) else continue
-    return :serial_form(ExpectedForm { maker: maker.name, notice: notice.id, range })
-  }
-
-  none
-}
-
-// Questions a model that can't be a listed one, and is all that keeps the item out of a recall.
-pub fn question_slip(maker: Maker, item: Item, models: [Candidate], days: [Date]) -> Look? {
-  if models.any(model => model is :listed(_)) { return none }
-
-  missed =
-    try maker.notices.first_where(notice => recalls.may_be_missed_by_model(item, days, notice))
-  :model_slip(MissedNotice { maker: maker.name, notice: missed.id })
-}
-
-// Questions the entry of an item that has no possible model.
-pub fn question_model(maker: Maker, item: Item) -> Look {
-  if candidates.named_by(item.model, maker).is_empty() {
-    :unlisted_model(maker.name)
-  } else {
-    :conflicting_model(maker.name)
-  }
-}
-
 // Each day is some model's, and a model that was read in full has them all.
 pub spec fn fit_days(models: [Candidate], item: Item, days: [Date]) -> Bool {
   candidates.agree_if_whole(models, item.model) and every day in days {
@@ -155,16 +127,7 @@ spec fn is_in_doubt(
   open: [Notice],
 ) -> Bool {
   ((any day in days { young_days.has(day) }) and any day in days { not young_days.has(day) })
-    or any notice in open { may_escape(item, models, days, notice) }
-}
-
-// The item may have the notice's kit, or isn't sure to be in any one of its lots.
-pub spec fn may_escape(item: Item, models: [Candidate], days: [Date], notice: Notice) -> Bool {
-  recalls.may_be_repaired(item, notice) or every lot in notice.lots {
-    if recalls.may_be_in(item, models, days, lot) {
-      coverage.may_be_outside(item, models, days, lot)
-    }
-  }
+    or any notice in open { coverage.may_escape(item, models, days, notice) }
 }
 
 // A number that the item's model could be, and how many doubts that would rule out.

@@ -1,10 +1,12 @@
-// Screens an item against the book. This is the library's main call.
+// Screens an item against the book. This is the library's main call. It builds the report, around
+// the verdict from holds.stet.
 import time { Date }
-import ./book { Book, Kind, Lot, Maker, Name, Notice, Years }
+import ./book { Book, Kind, Maker, Name, Notice, Years }
 import ./candidates { Candidate, any_model }
 import ./code { Code }
 import ./coverage
-import ./item { Dating, Item }
+import ./holds
+import ./item { Item }
 import ./next_look { Look }
 import ./period { Period }
 import ./promises
@@ -142,201 +144,21 @@ pub fn screen(book: Book, item: Item, today: Date) -> Report {
 
 fn screen_with_maker(maker: Maker, kind: Kind, item: Item, today: Date) -> Report {
   proved require maker.lists_each_model_once()
-  claim if result.verdict is :accepted {
-    promises.has_possible_model(item, maker, today)
-      and promises.is_safe(item, maker, kind, today)
-      and promises.never_escapes_by_form(item, maker, today)
-      and promises.never_escapes_by_model(item, maker, today)
-      and (item.model.marks == [:gap] or promises.never_escapes_by_period(item, maker, today))
-  }
-
-  claim if result.verdict is :refused { promises.is_fairly_refused(item, maker, kind, today) }
-  claim if result.verdict is :held(look) {
-    promises.points_at_wear(look, item)
-      and look is not :maker_name
-      and (look is :conflicting_dates) != promises.is_consistent(item, maker, today)
-      and promises.is_fairly_questioned(look, item, maker)
-      and promises.is_model_fairly_questioned(look, item, maker, today)
-      and promises.is_slip_fairly_suspected(look, item, maker, today)
-  }
-
   claim every finding in result.findings { promises.is_fair(finding, maker, item) }
   claim promises.warns_of_every_recall(result.findings, item, maker, today)
 
-  dating = item.dating(maker, today)
-  prove every truth: promises.Truth {
-    if dating.days.has(truth.made) { candidates.include(any_model, truth) }
+  ruling = holds.rule_on(maker, kind, item, today)
+  scope = ruling.scope
+  is_by_list = scope.basis is :possible_models and maker.models is not none
+  Report {
+    verdict: ruling.verdict,
+    models: if is_by_list { sum_up(scope.models) } else { none },
+    made: if scope.basis is :makers_days { [] } else { period.runs(scope.days) },
+    age: age_of(kind, scope.days, today),
+    findings: maker.notices.filter_map(
+      notice => finding_for(maker, notice, item, scope.models, scope.days)
+    ),
   }
-
-  if dating.has_conflict { return judge(maker, kind, item, any_model, dating, today) }
-
-  models = candidates.possible(item, maker, dating.days)
-  prove promises.has_possible_model(item, maker, today) == not models.is_empty() by {
-    if models.first() is some(model)
-        and dating.days.first_where(day => model.made().has(day)) is some(made) {
-      candidates.one_model_is_enough(model, item, maker, today, made)
-    }
-  }
-
-  proof candidates.listed_model_is_found(models, item, maker, dating.days, today)
-
-  if not models.is_empty() {
-    var listed = screen_as(maker, kind, item, models, dating.days, today)
-    if listed.verdict is :accepted and period_may_hide_recall(maker, item, dating.days) {
-      proof candidates.whole_label_is_in_period(models, item, maker, dating.days)
-      listed = screen_despite_periods(maker, kind, item, models, dating, today)
-    }
-
-    if listed.verdict is :accepted
-        and next_look.question_slip(maker, item, models, dating.days) is some(look) {
-      listed.verdict = :held(look)
-    }
-
-    return listed
-  }
-
-  // The entry or the list is wrong, so the list can neither clear the item nor refuse it.
-  var report = judge(maker, kind, item, any_model, dating, today)
-  if report.verdict is not :refused {
-    report.verdict = :held(next_look.question_model(maker, item))
-  }
-
-  report
-}
-
-// Judges each of the item's possible models on its own days.
-fn screen_as(
-  maker: Maker,
-  kind: Kind,
-  item: Item,
-  models: [Candidate],
-  days: [Date],
-  today: Date,
-) -> Report {
-  proved require candidates.are_possible(models, item, maker, days), maker.lists_each_model_once()
-  proved require every truth: promises.Truth {
-    if promises.could_be_true(truth, item, maker, today) { days.has(truth.made) }
-  }
-
-  claim if result.verdict is :accepted {
-    promises.is_safe(item, maker, kind, today)
-      and promises.never_escapes_by_form(item, maker, today)
-  }
-
-  claim if result.verdict is :refused {
-    promises.is_unsafe_as_every_model(item, maker, kind, today)
-  }
-
-  claim if result.verdict is :held(look) {
-    look is :worn(_) | :full_date | :serial_form(_)
-      and promises.points_at_wear(look, item)
-      and promises.is_fairly_questioned(look, item, maker)
-  }
-
-  claim every finding in result.findings { promises.is_fair(finding, maker, item) }
-  claim if promises.has_possible_model(item, maker, today) {
-    promises.warns_of_every_recall(result.findings, item, maker, today)
-  }
-
-  dating = Dating { days: candidates.days_of(models, days), has_conflict: false }
-  proof candidates.whole_label_is_one_model(models, item, maker, days)
-  prove every truth: promises.Truth {
-    if promises.is_possible(truth, item, maker, today) {
-      dating.days.has(truth.made)
-        and candidates.include(models, truth)
-        and (promises.has_sample(truth.model, item, maker)
-          or candidates.include_unsampled(models, truth, item))
-        and if promises.is_at_face_value_but_for_model(truth, item)
-            and (promises.is_listed(truth.model, maker)
-              or item.model.allows_at_face_value(truth.model)) {
-                candidates.count_for(models, truth, item)
-              }
-    }
-  } by {
-    candidates.nothing_possible_is_left_out(models, item, maker, days, truth)
-  }
-
-  var report = judge(maker, kind, item, models, dating, today)
-  if maker.models is not none { report.models = sum_up(models) }
-  report
-}
-
-// Periods are often guesses. But a label that's gone points to no model more than another.
-fn period_may_hide_recall(maker: Maker, item: Item, days: [Date]) -> Bool {
-  claim every model in promises.models_of(maker) {
-    every truth: promises.Truth {
-      if not result
-          and item.model.marks != [:gap]
-          and model.may_be_of(item.kind)
-          and not model.made.has_any(days)
-          and promises.fits_labels(truth, item)
-          and days.has(truth.made)
-          and truth.model == model.name.symbols {
-        every notice in maker.notices { not promises.is_unresolved(truth, item, notice) }
-      }
-    }
-  }
-
-  claim if result {
-    any model in promises.models_of(maker) {
-      item.model.allows(model.name.symbols) and not model.made.has_any(days)
-    }
-  }
-
-  if item.model.marks == [:gap] { return false }
-
-  models = candidates.out_of_period(item, maker, days)
-  maker.notices.any(notice => recalls.may_be_unresolved(item, models, days, notice))
-}
-
-// Reports on an item as if there were no list, though it's safe as each of these models.
-fn screen_despite_periods(
-  maker: Maker,
-  kind: Kind,
-  item: Item,
-  models: [Candidate],
-  dating: Dating,
-  today: Date,
-) -> Report {
-  proved require candidates.are_possible(models, item, maker, dating.days)
-  proved require item.model.whole() is none, not dating.has_conflict
-  proved require every truth: promises.Truth {
-    if promises.could_be_true(truth, item, maker, today) { dating.days.has(truth.made) }
-  }
-
-  claim if result.verdict is :accepted { promises.never_escapes_by_period(item, maker, today) }
-  claim if result.verdict is :refused {
-    promises.is_unsafe_as_every_model(item, maker, kind, today)
-  }
-
-  claim if result.verdict is :held(look) {
-    look is :worn(_) | :full_date | :serial_form(_)
-      and promises.points_at_wear(look, item)
-      and promises.is_fairly_questioned(look, item, maker)
-  }
-
-  claim every finding in result.findings { promises.is_fair(finding, maker, item) }
-  claim promises.warns_of_every_recall(result.findings, item, maker, today)
-
-  prove every truth: promises.Truth { candidates.include(any_model, truth) }
-  report = judge(maker, kind, item, any_model, dating, today)
-  if report.verdict is not :refused { return report }
-
-  // Only a `?` that hides a dash makes these models possible, but they still stop a refusal.
-  widened = models + any_model
-  prove every truth: promises.Truth { candidates.include(widened, truth) }
-  prove every truth: promises.Truth {
-    if promises.is_possible(truth, item, maker, today)
-        and promises.is_at_face_value_but_for_model(truth, item)
-        and (promises.is_listed(truth.model, maker)
-          or item.model.allows_at_face_value(truth.model)) {
-      candidates.count_for(widened, truth, item)
-    }
-  } by {
-    candidates.nothing_possible_is_left_out(models, item, maker, dating.days, truth)
-  }
-
-  judge(maker, kind, item, widened, dating, today)
 }
 
 fn sum_up(models: [Candidate]) -> PossibleModels {
@@ -344,113 +166,6 @@ fn sum_up(models: [Candidate]) -> PossibleModels {
     listed: models.filter_map(model => if model is :listed(listed) { listed.name } else { none }),
     has_unlisted: models.any(model => model is :unlisted(_)),
   }
-}
-
-fn judge(
-  maker: Maker,
-  kind: Kind,
-  item: Item,
-  models: [Candidate],
-  dating: Dating,
-  today: Date,
-) -> Report {
-  proved require next_look.fit_days(models, item, dating.days)
-
-  Report {
-    verdict: decide(maker, kind, item, models, dating, today),
-    models: none,
-    made: if dating.has_conflict { [] } else { period.runs(dating.days) },
-    age: age_of(kind, dating.days, today),
-    findings: maker.notices.filter_map(
-      notice => finding_for(maker, notice, item, models, dating.days)
-    ),
-  }
-}
-
-fn decide(
-  maker: Maker,
-  kind: Kind,
-  item: Item,
-  models: [Candidate],
-  dating: Dating,
-  today: Date,
-) -> Verdict {
-  proved require next_look.fit_days(models, item, dating.days)
-  claim if dating.has_conflict { result is not :accepted }
-  claim every truth: promises.Truth {
-    if result is :accepted
-        and promises.fits_labels(truth, item)
-        and dating.days.has(truth.made)
-        and candidates.include(models, truth) {
-      not promises.is_past_limit(truth.made, kind, today)
-        and every notice in maker.notices { not promises.is_unresolved(truth, item, notice) }
-    }
-  }
-
-  claim every truth: promises.Truth {
-    if result is :accepted
-        and promises.fits_labels(truth, item)
-        and dating.days.has(truth.made)
-        and candidates.include_unsampled(models, truth, item) {
-      every notice in maker.notices { not promises.escapes_by_form(truth, item, notice) }
-    }
-  }
-
-  claim if result is :refused { not dating.days.is_empty() }
-  claim every truth: promises.Truth {
-    if result is :refused
-        and candidates.count_for(models, truth, item)
-        and dating.days.has(truth.made) {
-      promises.is_past_limit(truth.made, kind, today)
-        or any notice in maker.notices { promises.is_unresolved(truth, item, notice) }
-    }
-  }
-
-  claim if result is :held(look) {
-    promises.points_at_wear(look, item)
-      and look is not :maker_name | :model_slip(_) | :unlisted_model(_) | :conflicting_model(_)
-      and (look is :conflicting_dates) == dating.has_conflict
-      and promises.is_fairly_questioned(look, item, maker)
-  }
-
-  days = dating.days
-  unresolved = maker.notices.filter(notice => recalls.may_be_unresolved(item, models, days, notice))
-  young_days = days.filter(day => not kind.is_too_old(day, today))
-  if not dating.has_conflict and unresolved.is_empty() and young_days.size == days.size {
-    look = next_look.question_serial(maker, item, models, days) else return :accepted
-    return :held(look)
-  }
-
-  if not days.is_empty() and is_surely_recalled(item, models, young_days, unresolved) {
-    return :refused
-  }
-
-  if dating.has_conflict { return :held(:conflicting_dates) }
-  :held(next_look.choose(maker, item, models, days, young_days, unresolved, today))
-}
-
-// Whether the item is under one of these notices, with no kit for it, whatever its labels hide.
-fn is_surely_recalled(item: Item, models: [Candidate], days: [Date], notices: [Notice]) -> Bool {
-  claim every truth: promises.Truth {
-    if result and candidates.count_for(models, truth, item) and days.has(truth.made) {
-      any notice in notices { promises.is_unresolved(truth, item, notice) }
-    }
-  }
-
-  claim result or every notice in notices { next_look.may_escape(item, models, days, notice) }
-  claim if days.is_empty() { result }
-
-  unrepaired = notices.filter(notice => not recalls.may_be_repaired(item, notice))
-  lots = recalls.possible_lots_of(item, models, days, unrepaired)
-
-  // This step keeps the proof quick.
-  prove every notice in notices {
-    recalls.may_be_repaired(item, notice) or every lot in notice.lots {
-      if recalls.may_be_in(item, models, days, lot) { lots.has(lot) }
-    }
-  }
-
-  coverage.is_covered(item, models, days, lots)
 }
 
 // The item may be from a maker that the book doesn't have, so only its age can settle anything.
@@ -527,5 +242,5 @@ fn finding_for(
 
 fn standing_of(notice: Notice, item: Item, models: [Candidate], days: [Date]) -> Standing {
   if recalls.fitted_kit(item, notice) is some(kit) { return :resolved(kit) }
-  if is_surely_recalled(item, models, days, [notice]) { :applies } else { :may_apply }
+  if coverage.is_surely_recalled(item, models, days, [notice]) { :applies } else { :may_apply }
 }
