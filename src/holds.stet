@@ -6,6 +6,7 @@ import time { Date }
 import ./book { Kind, Maker, Notice }
 import ./candidates { Candidate, any_model }
 import ./coverage
+import ./doubts { Doubts }
 import ./item { Item }
 import ./next_look { ExpectedForm, Look, MissedNotice }
 import ./promises { Truth }
@@ -109,7 +110,7 @@ fn refuse_or_hold(
 
 // Refuses an item that's surely recalled or too old, and holds one that may be.
 fn verdict_if_unsafe(maker: Maker, kind: Kind, item: Item, scope: Scope, today: Date) -> Verdict? {
-  proved require next_look.fit_days(scope.models, item, scope.days)
+  proved require doubts.fit_days(scope.models, item, scope.days)
   claim every truth: Truth {
     if result is none and promises.fits_labels(truth, item) and scope.has(truth) {
       not promises.is_past_limit(truth.made, kind, today)
@@ -124,10 +125,13 @@ fn verdict_if_unsafe(maker: Maker, kind: Kind, item: Item, scope: Scope, today: 
   }
 
   unresolved = unresolved_notices(maker, item, scope)
-  young_days = scope.days.filter(day => not kind.is_too_old(day, today))
-  if unresolved.is_empty() and young_days.size == scope.days.size { return none }
+  old_days = scope.days.filter(day => kind.is_too_old(day, today))
+  if unresolved.is_empty() and old_days.is_empty() { return none }
   if is_surely_unsafe(kind, item, scope, unresolved, today) { return :refused }
-  :held(next_look.choose(maker, item, scope.models, scope.days, young_days, unresolved, today))
+
+  lots = recalls.possible_lots_of(item, scope.models, scope.days, unresolved)
+  in_doubt = Doubts { models: scope.models, days: scope.days, old_days, unresolved, lots }
+  :held(next_look.choose(maker, item, in_doubt, today))
 }
 
 fn unresolved_notices(maker: Maker, item: Item, scope: Scope) -> List<Notice> {

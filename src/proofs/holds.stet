@@ -68,7 +68,7 @@ proof fn scope_is_complete(scope: Scope, item: Item, maker: Maker, days: [Date],
     scope.days.has(day) == (days.has(day) and any model in scope.models { model.made().has(day) })
   }
 
-  claim next_look.fit_days(scope.models, item, scope.days)
+  claim doubts.fit_days(scope.models, item, scope.days)
   claim every truth: Truth {
     if promises.is_possible(truth, item, maker, today) {
       scope.has(truth)
