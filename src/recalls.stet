@@ -7,8 +7,8 @@ import ./item { Item }
 import ./lot_model { LotModel }
 import ./period { Period }
 import ./promises { Truth }
+import ./reading { Reading }
 import ./serials { SerialRange, Span }
-import ./reading
 
 // Whether some way of filling in the item's labels puts it in the lot, as one of these models on
 // one of these days.
@@ -95,6 +95,11 @@ pub fn may_be_repaired(item: Item, notice: Notice) -> Bool {
   }
 
   notice.kits.any(kit => item.kits.any(label => label.could_spell(kit.symbols)))
+}
+
+// Whether this kit's label could be one that the notice names.
+pub fn could_resolve(label: Reading, notice: Notice) -> Bool {
+  notice.kits.any(kit => label.could_spell(kit.symbols))
 }
 
 pub fn may_be_unresolved(item: Item, models: [Candidate], days: [Date], notice: Notice) -> Bool {
