@@ -2,14 +2,13 @@
 import json { Json }
 import time { Date }
 import unicode
-import ./code { Code, Symbol, is_unbroken }
+import ./code { Code, Symbol }
 import ./date_code { Pattern }
-import ./lot_model { LotModel }
-import ./notation
+import ./lot_model { ModelName }
+import ./lots { Lot }
 import ./period { Period }
 import ./promises
 import ./reading { Reading }
-import ./serials { SerialRange }
 import ./spelling
 
 // The name of a maker or of a kind of equipment. Names are the same if their keys are.
@@ -32,27 +31,8 @@ pub type Years = Int where it >= 0
 
 pub data Kind { name: Name, max_age_years: Years? }
 
-// Read as one number, CR-100/CR-110 would recall neither model.
-pub type Model = Code
-  where is_unbroken(it.written),
-    "can't have a slash or a space: list each model by itself, and write a dash for a real slash or space"
-
-pub type ModelOrFamily = LotModel
-  where is_unbroken(it.written()),
-    "can't have a slash or a space: list each model by itself, and write a dash for a real slash or space"
-
-// An empty list would recall nothing, where its writer probably meant everything.
-pub type Models = List<ModelOrFamily>
-  where it.size > 0, "can't be empty: leave it out for every model"
-
-pub type Ranges = List<SerialRange>
-  where it.size > 0, "can't be empty: leave it out for every serial"
-
 pub type Lots = List<Lot>
   where it.size > 0, "can't be empty: write [\{}] for all of a maker's items"
-
-// Some of the items that a notice recalls. An item has to meet every condition that's given.
-pub data Lot { kind: Name?, models: Models?, serials: Ranges?, made: Period = period.always }
 
 // Any one of `kits` resolves the notice.
 pub data Notice { id: Text, hazard: Text, lots: Lots, kits: List<Code> = [] }
@@ -61,7 +41,7 @@ pub data DateCode { pattern: Pattern, used: Period = period.always }
 
 // One of a maker's models. Without a `kind`, it could be of any.
 pub data ListedModel {
-  name: Model,
+  name: ModelName,
   kind: Name? = none,
   made: Period = period.always,
   serials_like: List<Code> = [],  // Real serials, which show the forms that this model's have.
@@ -78,7 +58,6 @@ pub data Maker {
 
 pub data Entries { kinds: List<Kind>, makers: List<Maker> }
 
-pub Lot is Json
 pub Entries is Json
 
 // Entries that agree with each other.
@@ -317,55 +296,4 @@ pub fn Maker.pattern_fits(self, label: Reading, day: Date) -> Bool {
   }
 
   @date_codes.any(code => code.used.has(day) and label.could_be(code.pattern.encode(day)))
-}
-
-pub fn Lot.listed_models(self) -> [LotModel] {
-  // No entry that a lot is matched by could be a list of several models.
-  claim every model in result { notation.is_unbroken(model.written()) }
-
-  if @models is some(models) { models } else { [] }
-}
-
-// Whether the model's number, kind and period fit the lot's.
-fn Lot.could_hold(self, model: ListedModel) -> Bool {
-  @has_model(model.name.symbols)
-    and (@kind is not some(kind) or model.may_be_of(kind))
-    and @made.shared_with(model.made) is not none
-}
-
-pub fn Lot.listed_serials(self) -> [SerialRange] {
-  if @serials is some(ranges) { ranges } else { [] }
-}
-
-pub fn Lot.may_have_model(self, label: Reading) -> Bool {
-  claim every truth: promises.Truth {
-    if label.allows(truth.model) and promises.is_among(truth.model, self) { result }
-  }
-
-  @models is none or @listed_models().any(model => model.could_have(label))
-}
-
-pub fn Lot.may_have_serial(self, label: Reading) -> Bool {
-  @serials is none or @listed_serials().any(range => range.could_have(label))
-}
-
-// Whether the lot has the serial, whichever letters and digits it hides.
-pub fn Lot.surely_has_serial(self, label: Reading) -> Bool {
-  claim result == every serial: List<Symbol> {
-    if label.allows_at_face_value(serial) { promises.is_in_ranges(serial, self) }
-  }
-
-  serials.samples(label, @listed_serials()).all(serial => @has_serial(serial))
-}
-
-pub fn Lot.may_have_serial_form(self, label: Reading) -> Bool {
-  @serials is none or @listed_serials().any(range => range.could_share_form(label))
-}
-
-pub fn Lot.has_model(self, symbols: [Symbol]) -> Bool {
-  @models is none or @listed_models().any(model => model.has(symbols))
-}
-
-pub fn Lot.has_serial(self, symbols: [Symbol]) -> Bool {
-  @serials is none or @listed_serials().any(range => range.has(symbols))
 }

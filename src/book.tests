@@ -194,6 +194,17 @@ test "a listed model is named as in a lot, and its samples are read in full" {
   expect book_with_list(`{"name": "A", "made": "until 2010", "serials_like": []}`).makers.size == 1
 }
 
+fn error_for(models: Str, lot: Str) -> Text {
+  _ = book_with_list(models, lot) catch e { return "{e}" }
+  panic("it's a book")
+}
+
+test "a slash gets the same words in a list of models as in a lot" {
+  in_list = error_for(`{"name": "A/1"}`, "\{}").cut_text(`": `).1
+  in_lot = error_for(`{"name": "A"}`, `{"models": ["A/1"]}`).cut_text(`": `).1
+  expect in_list == in_lot and in_lot is some(words) and words.starts_with("can't have a slash")
+}
+
 test "one day that a lot shares with a model is enough" {
   model = `{"name": "A-1", "made": "until 2020-06-30"}`
   named = each(`"models": ["a1"], `, `"kind": "Crib", `)

@@ -4,10 +4,11 @@ part proofs/candidates
 
 import time { Date }
 import ./beginnings
-import ./book { ListedModel, Lot, Maker }
+import ./book { ListedModel, Maker }
 import ./code { Code, Symbol }
 import ./item { Item }
 import ./lot_model { LotModel }
+import ./lots { Lot }
 import ./period { Period }
 import ./promises { Truth }
 import ./reading { Reading }

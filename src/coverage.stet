@@ -1,10 +1,11 @@
 // Whether some lots cover everything that an item could be. They may do so only together, as when
 // one has the lower half of the possible serials and another has the upper half.
 import time { Date }
-import ./book { Lot, Notice }
+import ./book { Notice }
 import ./candidates { Candidate }
 import ./code { Symbol }
 import ./item { Item }
+import ./lots { Lot }
 import ./promises { Truth }
 import ./recalls
 import ./serials
@@ -31,7 +32,7 @@ pub fn is_surely_recalled(
   // This step keeps the proof quick.
   prove every notice in notices {
     recalls.may_be_repaired(item, notice) or every lot in notice.lots {
-      if recalls.may_be_in(item, models, days, lot) { lots.has(lot) }
+      if lot.may_have(item, models, days) { lots.has(lot) }
     }
   }
 
@@ -41,12 +42,12 @@ pub fn is_surely_recalled(
 // The item may have the notice's kit, or isn't sure to be in any one of its lots.
 pub spec fn may_escape(item: Item, models: [Candidate], days: [Date], notice: Notice) -> Bool {
   recalls.may_be_repaired(item, notice) or every lot in notice.lots {
-    if recalls.may_be_in(item, models, days, lot) { may_be_outside(item, models, days, lot) }
+    if lot.may_have(item, models, days) { may_be_outside(item, models, days, lot) }
   }
 }
 
 pub fn is_covered(item: Item, models: [Candidate], days: [Date], lots: [Lot]) -> Bool {
-  proved require every lot in lots { lot.kind is not some(kind) or kind.key == item.kind.key }
+  proved require every lot in lots { lot.has_kind(item.kind) }
   claim every truth: Truth {
     if result and candidates.count_for(models, truth, item) and days.has(truth.made) {
       any lot in lots { promises.is_in_lot(truth, item, lot) }
@@ -60,7 +61,7 @@ pub fn is_covered(item: Item, models: [Candidate], days: [Date], lots: [Lot]) ->
 }
 
 fn covers_model(item: Item, model: Candidate, days: [Date], lots: [Lot]) -> Bool {
-  proved require every lot in lots { lot.kind is not some(kind) or kind.key == item.kind.key }
+  proved require every lot in lots { lot.has_kind(item.kind) }
   claim every truth: Truth {
     if result
         and promises.is_at_face_value_but_for_model(truth, item)

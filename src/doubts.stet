@@ -1,10 +1,11 @@
 // What keeps an item from being accepted, when it can't be refused either. Each lot that it may be
 // in is a doubt, and so is its age.
 import time { Date }
-import ./book { Lot, Notice }
+import ./book { Notice }
 import ./candidates { Candidate }
 import ./coverage
 import ./item { Item }
+import ./lots { Lot }
 import ./recalls
 
 pub data Doubts {
@@ -24,10 +25,10 @@ pub fn Doubts.is_age_cleared_by(self, model: Candidate) -> Bool {
 pub spec fn Doubts.are_about(self, item: Item) -> Bool {
   fit_days(@models, item, @days)
     and (every day in @old_days { @days.has(day) })
-    and (every lot in @lots { recalls.may_be_in(item, @models, @days, lot) })
+    and (every lot in @lots { lot.may_have(item, @models, @days) })
     and every notice in @unresolved {
       recalls.may_be_unresolved(item, @models, @days, notice) and every lot in notice.lots {
-        if recalls.may_be_in(item, @models, @days, lot) { @lots.has(lot) }
+        if lot.may_have(item, @models, @days) { @lots.has(lot) }
       }
     }
 }

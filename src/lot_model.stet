@@ -1,5 +1,5 @@
 // What a lot names: one model, or a family of all those that begin alike, as in CR-1*.
-import ./code { Code, Symbol, has_stray_punctuation, is_separator, symbol_of }
+import ./code { Code, Symbol, has_stray_punctuation, is_separator, is_unbroken, symbol_of }
 import ./notation
 import ./promises { Truth }
 import ./reading { Reading }
@@ -9,6 +9,17 @@ pub type LotModel = single(Code) | family(Family)
 pub type Family { pub readonly written: Text, pub readonly start: List<Symbol> }
   claim @start == notation.symbols_in(@written) and @start.size > 0
   claim notation.is_well_punctuated(@written) and notation.ends_in_its_only_star(@written)
+
+// How the book has to write a listed model, and an entry in a lot. Read as one number,
+// CR-100/CR-110 would recall neither model. A `where` can't take its message from a constant or be
+// shared by two types, so a test in book.tests keeps these two alike.
+pub type ModelName = Code
+  where is_unbroken(it.written),
+    "can't have a slash or a space: list each model by itself, and write a dash for a real slash or space"
+
+pub type ModelOrFamily = LotModel
+  where is_unbroken(it.written()),
+    "can't have a slash or a space: list each model by itself, and write a dash for a real slash or space"
 
 pub LotModel is Shown {
   fn text(self) -> Text { @written() }

@@ -1,10 +1,11 @@
 // The words that screening's claims are made in. They describe the real item behind a volunteer's
 // entry, and are kept apart from the code that they judge.
 import time { Date }
-import ./book { Book, Kind, ListedModel, Lot, Maker, Notice }
+import ./book { Book, Kind, ListedModel, Maker, Notice }
 import ./code { Code, Symbol, begins_with }
 import ./item { Item }
 import ./lot_model { LotModel }
+import ./lots { Lot }
 import ./next_look { Look }
 import ./notation
 import ./period { Period }

@@ -1,44 +1,16 @@
 // Which notices an item could be under, and which of them its repair kits resolve.
 import time { Date }
-import ./book { Lot, Notice }
+import ./book { Notice }
 import ./candidates { Candidate }
 import ./code { Code }
 import ./item { Item }
-import ./lot_model { LotModel }
-import ./period { Period }
+import ./lots { Lot }
 import ./promises { Truth }
 import ./reading { Reading }
-import ./serials { SerialRange, Span }
-
-// Whether some way of filling in the item's labels puts it in the lot, as one of these models on
-// one of these days.
-pub fn may_be_in(item: Item, models: [Candidate], days: [Date], lot: Lot) -> Bool {
-  claim every truth: Truth {
-    if item.model.allows(truth.model)
-        and item.serial.allows(truth.serial)
-        and days.has(truth.made)
-        and candidates.include(models, truth) {
-      if promises.is_in_lot(truth, item, lot) { result }
-    }
-  }
-
-  labels_may_fit(item, lot) and models.any(model => model.may_be_in(item.model, days, lot))
-}
-
-pub fn labels_may_fit(item: Item, lot: Lot) -> Bool {
-  kind_and_model_may_fit(item, lot) and lot.may_have_serial(item.serial)
-}
-
-fn kind_and_model_may_fit(item: Item, lot: Lot) -> Bool {
-  kind_fits(item, lot) and lot.may_have_model(item.model)
-}
-
-fn kind_fits(item: Item, lot: Lot) -> Bool {
-  lot.kind is not some(kind) or kind.key == item.kind.key
-}
+import ./serials { SerialRange }
 
 pub fn possible_lots(item: Item, models: [Candidate], days: [Date], notice: Notice) -> List<Lot> {
-  notice.lots.filter(lot => may_be_in(item, models, days, lot))
+  notice.lots.filter(lot => lot.may_have(item, models, days))
 }
 
 pub fn possible_lots_of(
@@ -48,12 +20,12 @@ pub fn possible_lots_of(
   notices: [Notice],
 ) -> List<Lot> {
   claim every lot in result {
-    may_be_in(item, models, days, lot) and any notice in notices { notice.lots.has(lot) }
+    lot.may_have(item, models, days) and any notice in notices { notice.lots.has(lot) }
   }
 
   claim every notice in notices {
     every lot in notice.lots {
-      if may_be_in(item, models, days, lot) { result.has(lot) }
+      if lot.may_have(item, models, days) { result.has(lot) }
     }
   }
 
@@ -111,7 +83,7 @@ pub fn may_be_unresolved(item: Item, models: [Candidate], days: [Date], notice: 
     }
   }
 
-  fitted_kit(item, notice) is none and notice.lots.any(lot => may_be_in(item, models, days, lot))
+  fitted_kit(item, notice) is none and notice.lots.any(lot => lot.may_have(item, models, days))
 }
 
 // Finds the notice's first lot that only the form of the item's serial keeps it out of, and returns
@@ -136,7 +108,8 @@ pub fn range_missed_by_form(
   if fitted_kit(item, notice) is not none { return none }
 
   missed = try notice.lots.first_where(lot => {
-    kind_and_model_may_fit(item, lot)
+    lot.has_kind(item.kind)
+      and lot.may_have_model(item.model)
       and not lot.may_have_serial_form(item.serial)
       and models.any(
         model => not model.vouches_for(item.serial) and model.may_be_in(item.model, days, lot)
@@ -160,27 +133,10 @@ pub fn may_be_missed_by_model(item: Item, days: [Date], notice: Notice) -> Bool 
   }
 
   fitted_kit(item, notice) is none and notice.lots.any(lot => {
-    kind_fits(item, lot)
+    lot.has_kind(item.kind)
       and lot.may_have_serial(item.serial)
       and lot.made.has_any(days)
       and (item.model.is_only_question_marks()
         or (lot.serials is not none and lot.surely_has_serial(item.serial)))
   })
-}
-
-// The part of a lot that an item could be in. A list is empty if the lot doesn't go by that
-// marking.
-pub data Overlap { models: List<LotModel>, serials: List<Span>, made: List<Period> }
-
-pub fn overlap(item: Item, models: [Candidate], days: [Date], lot: Lot) -> Overlap {
-  inside = models.filter(model => model.may_be_in(item.model, days, lot))
-  Overlap {
-    models: lot.listed_models().filter(name => inside.any(model => model.may_be(item.model, name))),
-    serials: lot.listed_serials().filter_map(range => range.span_of(item.serial)),
-    made: if lot.made == period.always {
-      []
-    } else {
-      period.runs(candidates.days_of(inside, days.filter(day => lot.made.has(day))))
-    },
-  }
 }

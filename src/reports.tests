@@ -9,9 +9,9 @@ import ./cases {
 }
 import ./helpers { code_of, lot_model_of, name_of }
 import ./item { Item }
+import ./lots { Overlap }
 import ./next_look { ExpectedForm, Look, Marking, MissedNotice }
 import ./period { Period }
-import ./recalls { Overlap }
 import ./screening { Age, Finding, PossibleModels, Report, Standing, Verdict }
 import ./serials { SerialRange, Span }
 import ./wording

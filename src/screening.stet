@@ -7,10 +7,11 @@ import ./code { Code }
 import ./coverage
 import ./holds
 import ./item { Item }
+import ./lots { Overlap }
 import ./next_look { Look }
 import ./period { Period }
 import ./promises
-import ./recalls { Overlap }
+import ./recalls
 
 pub type Verdict = accepted | refused | held(next: Look)
 
@@ -183,7 +184,7 @@ fn screen_without_maker(makers: [Maker], kind: Kind, item: Item, today: Date) ->
     }
 
     // Dating is the slow part, and most makers have no notice that fits the other labels.
-    if not maker.notices.any(notice => notice.lots.any(lot => recalls.labels_may_fit(item, lot))) {
+    if not maker.notices.any(notice => notice.lots.any(lot => lot.may_have_labels(item))) {
       continue
     }
 
@@ -236,7 +237,7 @@ fn finding_for(
     hazard: notice.hazard,
     kits: notice.kits,
     standing: standing_of(notice, item, models, days),
-    overlaps: lots.map(lot => recalls.overlap(item, models, days, lot)),
+    overlaps: lots.map(lot => lot.overlap(item, models, days)),
   }
 }
 

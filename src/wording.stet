@@ -2,9 +2,9 @@
 import printf
 import ./code
 import ./item { Item }
+import ./lots { Overlap }
 import ./next_look { Look, Marking }
 import ./period { Period }
-import ./recalls { Overlap }
 import ./screening { Finding, PossibleModels, Report }
 import ./serials { Span }
 

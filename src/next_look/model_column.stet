@@ -1,9 +1,9 @@
 // Finds the part of a worn model number to read first.
 import time { Date }
-import ../book { Lot }
 import ../candidates { Candidate }
 import ../code { Symbol }
 import ../doubts { Doubts }
+import ../lots { Lot }
 import ../reading { Reading }
 
 // `number` is one that the label could be, and that would rule something out.

@@ -1,11 +1,11 @@
 // Finds the marking that could rule out the most of an item's doubts.
 import time { Date }
-import ../book { Lot }
 import ../candidates { Candidate }
 import ../code { Symbol }
 import ../coverage
 import ../doubts { Doubts }
 import ../item { Item }
+import ../lots { Lot }
 import ../next_look { Marking }
 import ../reading { Reading }
 import ../recalls
@@ -167,9 +167,7 @@ fn serial_outside(item: Item, lots: [Lot]) -> List<Symbol> {
 
 // Returns each doubt that a date could rule out.
 fn dated_doubts(item: Item, doubts: Doubts) -> List<DatedDoubt> {
-  proved require every lot in doubts.lots {
-    recalls.may_be_in(item, doubts.models, doubts.days, lot)
-  }
+  proved require every lot in doubts.lots { lot.may_have(item, doubts.models, doubts.days) }
 
   claim every doubt in result {
     any day in doubts.days { not doubt.has(day) }

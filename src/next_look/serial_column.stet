@@ -1,7 +1,7 @@
 // Finds the part of a worn serial number to read first.
-import ../book { Lot }
 import ../code { Symbol }
 import ../doubts { Doubts }
+import ../lots { Lot }
 import ../reading { Reading }
 
 // `outside` is a serial that the label could be, and that's outside some lot.
