@@ -2,13 +2,13 @@
 import json { Json }
 import time { Date }
 import unicode
+import ./age_limits { Kind }
 import ./code { Code, Symbol }
 import ./date_code { Pattern }
 import ./lot_model { ModelName }
 import ./lots { Lot }
 import ./period { Period }
 import ./promises
-import ./reading { Reading }
 import ./spelling
 
 // The name of a maker or of a kind of equipment. Names are the same if their keys are.
@@ -26,10 +26,6 @@ pub Name is FromText {
     if key.is_empty() { none } else { Name { written: text, key } }
   }
 }
-
-pub type Years = Int where it >= 0
-
-pub data Kind { name: Name, max_age_years: Years? }
 
 pub type Lots = List<Lot>
   where it.size > 0, "can't be empty: write [\{}] for all of a maker's items"
@@ -245,15 +241,6 @@ pub fn Book.maker(self, name: Name) -> read Maker? {
   @makers.first_where(maker => maker.name.key == name.key)
 }
 
-// An item is within its limit up to and including its anniversary.
-pub fn Kind.is_too_old(self, made: Date, today: Date) -> Bool {
-  claim result == promises.is_past_limit(made, self, today)
-
-  limit = @max_age_years else return false
-  years = today.year - made.year
-  years > limit or (years == limit and (today.month, today.day) > (made.month, made.day))
-}
-
 pub fn Maker.listed_models(self) -> [ListedModel] {
   if @models is some(models) { models } else { [] }
 }
@@ -264,36 +251,4 @@ pub spec fn Maker.lists_each_model_once(self) -> Bool {
 
 pub fn ListedModel.may_be_of(self, kind: Name) -> Bool {
   @kind is not some(own) or own.key == kind.key
-}
-
-pub fn Maker.days_until(self, today: Date) -> List<Date> {
-  claim every day: Date {
-    result.has(day) == (@since <= day.year and day.day_number() <= today.day_number())
-  }
-
-  Date { year: @since, month: 1, day: 1 }.through(today)
-}
-
-pub fn Maker.has_pattern_for(self, day: Date) -> Bool {
-  @date_codes.any(code => code.used.has(day))
-}
-
-// Whether the maker could have printed this date code on that day. Where the book has no pattern
-// for a day, any code could have been printed, or an old item might pass for a new one.
-pub fn Maker.could_print(self, label: Reading, day: Date) -> Bool {
-  claim result == any printed: List<Symbol> {
-    label.allows(printed) and promises.is_code_for(printed, day, self)
-  }
-
-  prove label.allows(label.some_filling())
-  not @has_pattern_for(day) or @pattern_fits(label, day)
-}
-
-// Whether a pattern that was used on that day gives a code that the label could be.
-pub fn Maker.pattern_fits(self, label: Reading, day: Date) -> Bool {
-  claim result == any printed: List<Symbol> {
-    label.allows(printed) and promises.follows_a_pattern(printed, day, self)
-  }
-
-  @date_codes.any(code => code.used.has(day) and label.could_be(code.pattern.encode(day)))
 }

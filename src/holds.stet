@@ -3,9 +3,11 @@
 part proofs/holds
 
 import time { Date }
-import ./book { Kind, Maker, Notice }
+import ./age_limits { Kind }
+import ./book { Maker, Notice }
 import ./candidates { Candidate, any_model }
 import ./coverage
+import ./dating
 import ./doubts { Doubts }
 import ./item { Item }
 import ./next_look { ExpectedForm, Look, MissedNotice }
@@ -51,24 +53,24 @@ pub fn rule_on(maker: Maker, kind: Kind, item: Item, today: Date) -> Ruling {
   claim result.scope.has_every_truth(item, maker, today)
 
   // 1. The item's dates fit no day.
-  dating = item.dating(maker, today)
-  if dating.has_conflict {
-    any_day = Scope { basis: :makers_days, models: any_model, days: dating.days }
+  dates = dating.of_item(item, maker, today)
+  if dates.has_conflict {
+    any_day = Scope { basis: :makers_days, models: any_model, days: dates.days }
     return refuse_or_hold(maker, kind, item, any_day, :conflicting_dates, today)
   }
 
   // 2. No model is possible. The entry or the list is wrong, so the list counts for nothing.
-  models = candidates.possible(item, maker, dating.days)
-  proof models_are_the_possible_ones(models, item, maker, dating.days, today)
+  models = candidates.possible(item, maker, dates.days)
+  proof models_are_the_possible_ones(models, item, maker, dates.days, today)
   if models.is_empty() {
-    no_list = Scope { basis: :items_days, models: any_model, days: dating.days }
+    no_list = Scope { basis: :items_days, models: any_model, days: dates.days }
     return refuse_or_hold(maker, kind, item, no_list, question_model(maker, item), today)
   }
 
   // 3. The item may be recalled or too old, and a marking could tell.
-  days = candidates.days_of(models, dating.days)
+  days = candidates.days_of(models, dates.days)
   scope = Scope { basis: :possible_models, models, days }
-  proof scope_is_complete(scope, item, maker, dating.days, today)
+  proof scope_is_complete(scope, item, maker, dates.days, today)
   if verdict_if_unsafe(maker, kind, item, scope, today) is some(verdict) {
     return Ruling { verdict, scope }
   }
@@ -79,7 +81,7 @@ pub fn rule_on(maker: Maker, kind: Kind, item: Item, today: Date) -> Ruling {
   }
 
   // 5. Only a listed period keeps it from being a recalled model.
-  if hold_for_period(maker, kind, item, scope.models, dating.days, today) is some(ruling) {
+  if hold_for_period(maker, kind, item, scope.models, dates.days, today) is some(ruling) {
     return ruling
   }
 

@@ -1,7 +1,8 @@
 // The words that screening's claims are made in. They describe the real item behind a volunteer's
 // entry, and are kept apart from the code that they judge.
 import time { Date }
-import ./book { Book, Kind, ListedModel, Maker, Notice }
+import ./age_limits { Kind }
+import ./book { Book, ListedModel, Maker, Notice }
 import ./code { Code, Symbol, begins_with }
 import ./item { Item }
 import ./lot_model { LotModel }

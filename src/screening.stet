@@ -1,10 +1,12 @@
 // Screens an item against the book. This is the library's main call. It builds the report, around
 // the verdict from holds.stet.
 import time { Date }
-import ./book { Book, Kind, Maker, Name, Notice, Years }
+import ./age_limits { Kind, Years }
+import ./book { Book, Maker, Name, Notice }
 import ./candidates { Candidate, any_model }
 import ./code { Code }
 import ./coverage
+import ./dating
 import ./holds
 import ./item { Item }
 import ./lots { Overlap }
@@ -188,7 +190,7 @@ fn screen_without_maker(makers: [Maker], kind: Kind, item: Item, today: Date) ->
       continue
     }
 
-    days = item.dating(maker, today).days
+    days = dating.of_item(item, maker, today).days
     for notice in maker.notices {
       var finding = finding_for(maker, notice, item, any_model, days) else continue
       if finding.standing is :applies { finding.standing = :may_apply }

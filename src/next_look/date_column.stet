@@ -2,6 +2,7 @@
 import time { Date }
 import ../book { Maker }
 import ../code { Symbol }
+import ../dating
 import ../doubts { Doubts }
 import ../item { Item }
 import ../reading { Reading }
@@ -16,14 +17,16 @@ pub fn find(maker: Maker, item: Item, doubts: Doubts, dated: [DatedDoubt], today
 
   // A real code from a day that's already ruled out leaves just the days that have no pattern. Such
   // codes take long to list, so they're `known` only if that would settle something.
-  known = if settles(days.filter(day => not maker.has_pattern_for(day)), dated) {
-    codes_for(maker, label, maker.days_until(today))
+  known = if settles(days.filter(day => not dating.has_pattern_for(maker, day)), dated) {
+    codes_for(maker, label, dating.days_until(maker, today))
   } else {
     Set<Shape>()
   }
 
   // If the label fits no pattern, nor does any reading of it, and trying them all would be slow.
-  if known.is_empty() and not days.any(day => maker.pattern_fits(label, day)) { return none }
+  if known.is_empty() and not days.any(day => dating.pattern_fits(maker, label, day)) {
+    return none
+  }
 
   sure = sure_days(item, doubts)
   column = label.telling_column(filled => {
@@ -78,9 +81,10 @@ fn code_settles(
   dated: [DatedDoubt],
   known: Set<Shape>,
 ) -> Bool {
-  left = days.filter(day => maker.could_print(label, day))
+  left = days.filter(day => dating.could_print(maker, label, day))
   settles(left, dated)
-    and (left.any(day => maker.has_pattern_for(day)) or known.any(code => label.could_be(code)))
+    and (left.any(day => dating.has_pattern_for(maker, day))
+      or known.any(code => label.could_be(code)))
 }
 
 // Whether the code rules out all but some of these days. One that fits no pattern rules out none.
@@ -91,9 +95,9 @@ fn code_leaves_only(
   days: [Date],
   today: Date,
 ) -> Bool {
-  days.all(day => some_days.has(day) or not maker.could_print(label, day))
-    and days.any(day => maker.could_print(label, day))
-    and maker.days_until(today).any(day => maker.pattern_fits(label, day))
+  days.all(day => some_days.has(day) or not dating.could_print(maker, label, day))
+    and days.any(day => dating.could_print(maker, label, day))
+    and dating.days_until(maker, today).any(day => dating.pattern_fits(maker, label, day))
 }
 
 // Whether some doubt stands on all of the days that are left, or on none.
@@ -104,7 +108,7 @@ fn settles(left: [Date], dated: [DatedDoubt]) -> Bool {
 
 // Returns a code that the label could be, which is that of one of the `others` and none of `days`.
 fn code_ruling_out(maker: Maker, label: Reading, days: [Date], others: [Date]) -> List<Symbol>? {
-  if not days.all(day => maker.has_pattern_for(day)) { return none }
+  if not days.all(day => dating.has_pattern_for(maker, day)) { return none }
   code_outside(label, codes_for(maker, label, others), taken: codes_for(maker, label, days))
 }
 

@@ -1,5 +1,5 @@
-// Lemmas for the claims in item.stet.
-part of item
+// Lemmas for the claims in dating.stet.
+part of dating
 
 // Only an item's dates can contradict each other, since every label can be filled in somehow.
 proof fn one_day_is_enough(item: Item, maker: Maker, today: Date, made: Date) {
