@@ -194,6 +194,13 @@ test "a listed model is named as in a lot, and its samples are read in full" {
   expect book_with_list(`{"name": "A", "made": "until 2010", "serials_like": []}`).makers.size == 1
 }
 
+test "a repeated model is reported before any maker's other mistakes" {
+  expect book_with(
+    `{"name": "Ash", "since": 2010, "models": []}, `
+      + `{"name": "Elm", "since": 2010, "models": [{"name": "A"}, {"name": "a"}]}`
+  ) fails BookError.repeated_model(_, _)
+}
+
 fn error_for(models: Str, lot: Str) -> Text {
   _ = book_with_list(models, lot) catch e { return "{e}" }
   panic("it's a book")
