@@ -8,27 +8,27 @@ import ./reading { Reading }
 // Returns a few numbers that the label could be, which stand for all the rest: any other begins
 // with just the same names as one of these, and is none of the names. A reading follows some name
 // for a while, and then ends or turns away from them all. It doesn't matter where it turns to.
-pub fn samples(label: Reading, names: [List<Symbol>]) -> List<List<Symbol>> {
-  claim every sample in result { label.allows(sample) }
+pub fn stand_ins(label: Reading, names: [List<Symbol>]) -> List<List<Symbol>> {
+  claim every stand_in in result { label.allows(stand_in) }
   claim every number: List<Symbol> {
     if label.allows(number) {
-      any sample in result { are_alike(sample, number, names) }
+      any stand_in in result { are_alike(stand_in, number, names) }
     }
   } by {
     spec all_starts = starts_of(names)
     spec start = last_start(number, 0, all_starts)
     if start != number {
       no_name_is_past_a_turn(number, start, all_starts, names)
-      prove every sample in result {
-        if turns_at(sample, start, all_starts) { are_alike(sample, number, names) }
+      prove every stand_in in result {
+        if turns_at(stand_in, start, all_starts) { are_alike(stand_in, number, names) }
       } by {
-        no_name_is_past_a_turn(sample, start, all_starts, names)
+        no_name_is_past_a_turn(stand_in, start, all_starts, names)
       }
     }
   }
 
   starts = starts_of(names)
-  starts.keys().flat_map(start => samples_at(label, start, starts))
+  starts.keys().flat_map(start => stand_ins_at(label, start, starts))
 }
 
 pub spec fn are_alike(a: [Symbol], b: [Symbol], names: [List<Symbol>]) -> Bool {
@@ -55,12 +55,12 @@ fn starts_of(names: [List<Symbol>]) -> Set<List<Symbol>> {
 }
 
 // Returns a reading that ends after `start`, and one that leaves all the `starts` there.
-fn samples_at(label: Reading, start: [Symbol], starts: Set<List<Symbol>>) -> List<List<Symbol>> {
-  claim every sample in result { label.allows(sample) }
+fn stand_ins_at(label: Reading, start: [Symbol], starts: Set<List<Symbol>>) -> List<List<Symbol>> {
+  claim every stand_in in result { label.allows(stand_in) }
   claim if label.allows(start) { result.has(start) }
   claim every number: List<Symbol> {
     if label.allows(number) and turns_at(number, start, starts) {
-      any sample in result { turns_at(sample, start, starts) }
+      any stand_in in result { turns_at(stand_in, start, starts) }
     }
   }
 

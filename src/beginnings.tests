@@ -1,18 +1,18 @@
 import ./helpers { code_of, reading_of }
 
-fn samples_of(label: Str, names: [Str]) -> Text {
-  found = samples(reading_of(label), names.map(name => code_of(name).symbols))
+fn stand_ins_of(label: Str, names: [Str]) -> Text {
+  found = stand_ins(reading_of(label), names.map(name => code_of(name).symbols))
   found.map(number => code.spell(number)).join(" ")
 }
 
-test "there's a sample for each place where a reading can end or leave the names" {
-  expect samples_of("A[0-3][0-3]", []) == "A00"
-  expect samples_of("A[0-3][0-3]", ["A0", "A10", "B"]) == "A20 A00 A11 A10"
-  expect samples_of("A*", ["A1"]) == "A A00 A1 A100"
+test "there's a stand-in for each place where a reading can end or leave the names" {
+  expect stand_ins_of("A[0-3][0-3]", []) == "A00"
+  expect stand_ins_of("A[0-3][0-3]", ["A0", "A10", "B"]) == "A20 A00 A11 A10"
+  expect stand_ins_of("A*", ["A1"]) == "A A00 A1 A100"
 }
 
-test "a label that's all of the names has no other sample" {
-  expect samples_of("A[01]", ["A0", "A1"]) == "A0 A1"
+test "a label that's all of the names has no other stand-in" {
+  expect stand_ins_of("A[01]", ["A0", "A1"]) == "A0 A1"
 }
 
 table Piece | text: Str {
@@ -26,9 +26,9 @@ fn traits(number: [Symbol], names: [List<Symbol>]) -> List<(Bool, Bool)> {
   names.map(name => (number.starts_with(name), number == name))
 }
 
-test "the samples are like all the readings, and no others" (pieces: [Piece; 3], drawn: [u8; 3]) {
+test "the stand-ins are like all the readings, and no others" (pieces: [Piece; 3], drawn: [u8; 3]) {
   label = reading_of(pieces.map(piece => piece.text).join(""))
   names = drawn.map(number => code_of((Int(number) % 14 + 2).to_radix(2, 1)[1..]).symbols)
-  expect Set.of(samples(label, names).map(number => traits(number, names)))
+  expect Set.of(stand_ins(label, names).map(number => traits(number, names)))
     == Set.of(label.fillings().map(number => traits(number, names)))
 }

@@ -142,7 +142,7 @@ pub fn Candidate.may_be(self, label: Reading, name: LotModel) -> Bool {
         if label.marks.has(:gap) or @has(first) { return true }
 
         listed = names.map(number => number.symbols).filter(number => name.has(number))
-        beginnings.samples(label, listed + [family.start])
+        beginnings.stand_ins(label, listed + [family.start])
           .any(number => name.has(number) and @has(number))
       }
     }
@@ -164,7 +164,7 @@ pub fn Candidate.may_be_named(self, label: Reading, lot: Lot) -> Bool {
 
 // Whether the lot has each of this model's numbers that a refusal would have to hold for.
 pub fn Candidate.is_surely_named(self, label: Reading, lot: Lot) -> Bool {
-  lot.models is none or @samples(label, [lot]).all(number => lot.has_model(number))
+  lot.models is none or @stand_ins(label, [lot]).all(number => lot.has_model(number))
 }
 
 // Whether this model and the lot share one of these days.
@@ -205,19 +205,19 @@ pub fn Candidate.fits(self, label: Reading) -> Bool {
     reading.only_a_gap_hides_more(label, truth.model)
   }
 
-  not @samples(label, []).is_empty()
+  not @stand_ins(label, []).is_empty()
 }
 
 // Returns a few of this model's numbers that the label could be, which stand for all the rest: any
 // other is in all the lots that one of these is in.
-pub fn Candidate.samples(self, label: Reading, lots: [Lot]) -> List<List<Symbol>> {
-  claim every sample in result { @counts(label, sample) }
+pub fn Candidate.stand_ins(self, label: Reading, lots: [Lot]) -> List<List<Symbol>> {
+  claim every stand_in in result { @counts(label, stand_in) }
   claim if label.marks.has(:gap) and self is :unlisted(_) { not result.is_empty() }
   claim every number: List<Symbol> {
     if @counts(label, number) {
-      any sample in result {
+      any stand_in in result {
         every lot in lots {
-          if lot.has_model(sample) { lot.has_model(number) }
+          if lot.has_model(stand_in) { lot.has_model(number) }
         }
       }
     }
@@ -233,7 +233,7 @@ pub fn Candidate.samples(self, label: Reading, lots: [Lot]) -> List<List<Symbol>
       }
 
       prove every name in names { models.has(:single(name)) }
-      plain = plain_samples(label, models).filter(number => @has(number))
+      plain = plain_stand_ins(label, models).filter(number => @has(number))
       if not plain.is_empty() { return plain }
 
       // The list has every plain reading, so there are few, but a `?` may still hide a dash.
@@ -244,49 +244,49 @@ pub fn Candidate.samples(self, label: Reading, lots: [Lot]) -> List<List<Symbol>
 
 // Returns a few numbers that the label could plainly be: any other has all the names that one of
 // these has.
-fn plain_samples(label: Reading, names: [LotModel]) -> List<List<Symbol>> {
-  claim every sample in result { label.allows_at_face_value(sample) }
+fn plain_stand_ins(label: Reading, names: [LotModel]) -> List<List<Symbol>> {
+  claim every stand_in in result { label.allows_at_face_value(stand_in) }
   claim if label.marks.has(:gap) {
-    any sample in result {
-      every name in names { name is :family(_) or name.symbols() != sample }
+    any stand_in in result {
+      every name in names { name is :family(_) or name.symbols() != stand_in }
     }
   }
 
   claim every number: List<Symbol> {
     if label.allows_at_face_value(number) {
-      any sample in result {
+      any stand_in in result {
         every name in names {
-          if promises.is_named(sample, name) { promises.is_named(number, name) }
+          if promises.is_named(stand_in, name) { promises.is_named(number, name) }
         }
       }
     }
   }
 
   singles = names.filter_map(name => if name is :single(number) { number } else { none })
-  found = single_samples(label, singles)
+  found = single_stand_ins(label, singles)
   if names.all(name => name is :single(_)) { return found }
 
   // With a family, it also matters how a number begins.
   plain = if label.marks.has(:gap) { label } else { label.at_face_value() }
   starts = names.map(name => copy name.symbols())
-  found + beginnings.samples(plain, starts)
+  found + beginnings.stand_ins(plain, starts)
 }
 
 // Returns each of these models that the label could plainly be, and another number if it could be
 // one.
-fn single_samples(label: Reading, models: [Code]) -> List<List<Symbol>> {
-  claim every sample in result { label.allows_at_face_value(sample) }
+fn single_stand_ins(label: Reading, models: [Code]) -> List<List<Symbol>> {
+  claim every stand_in in result { label.allows_at_face_value(stand_in) }
   claim if label.marks.has(:gap) {
-    any sample in result {
-      every model in models { model.symbols != sample }
+    any stand_in in result {
+      every model in models { model.symbols != stand_in }
     }
   }
 
   claim every number: List<Symbol> {
     if label.allows_at_face_value(number) {
-      any sample in result {
+      any stand_in in result {
         every model in models {
-          if model.symbols == sample { model.symbols == number }
+          if model.symbols == stand_in { model.symbols == number }
         }
       }
     }
@@ -297,5 +297,5 @@ fn single_samples(label: Reading, models: [Code]) -> List<List<Symbol>> {
     every at, model in models { ranges[at].includes(symbols) == (symbols == model.symbols) }
   }
 
-  serials.samples(label, ranges).keys()
+  serials.stand_ins(label, ranges).keys()
 }

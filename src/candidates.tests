@@ -28,7 +28,7 @@ test "a partial list leaves any number that it doesn't have, on any day" {
 
 test "a ? may hide a dash in an unlisted number, though every other reading is listed" {
   names = List.filled_by(36, at => code_of("A{at.to_radix(36, 1)}1"))
-  expect Candidate.unlisted(names).samples(reading_of("A?1"), []) == [code_of("A1").symbols]
+  expect Candidate.unlisted(names).stand_ins(reading_of("A?1"), []) == [code_of("A1").symbols]
   expect not Candidate.unlisted(names + [code_of("A-1")]).fits(reading_of("A?1"))
   expect Candidate.unlisted(names + [code_of("A-1")]).fits(reading_of("A*1"))
 }

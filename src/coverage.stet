@@ -87,7 +87,7 @@ fn covers_model(item: Item, model: Candidate, days: [Date], lots: [Lot]) -> Bool
     }
   }
 
-  model.samples(item.model, lots).all(number => {
+  model.stand_ins(item.model, lots).all(number => {
     covers_serials(item, days, lots.filter(lot => lot.has_model(number)))
   })
 }
@@ -123,18 +123,18 @@ fn covers_serials(item: Item, days: [Date], lots: [Lot]) -> Bool {
   claim if days.is_empty() { result }
   claim result or every lot in lots { may_miss(item, days, lot) }
 
-  serial_samples(item, lots).all(serial => {
+  serial_stand_ins(item, lots).all(serial => {
     periods = lots.filter_map(lot => if lot.has_serial(serial) { lot.made } else { none })
     days.all(day => periods.any(period => period.has(day)))
   })
 }
 
-pub fn serial_samples(item: Item, lots: [Lot]) -> Set<List<Symbol>> {
+pub fn serial_stand_ins(item: Item, lots: [Lot]) -> Set<List<Symbol>> {
   claim every serial: List<Symbol> {
     if item.serial.allows_at_face_value(serial) {
-      any sample in result {
+      any stand_in in result {
         every lot in lots {
-          if lot.has_serial(sample) { lot.has_serial(serial) }
+          if lot.has_serial(stand_in) { lot.has_serial(serial) }
         }
       }
     }
@@ -145,5 +145,5 @@ pub fn serial_samples(item: Item, lots: [Lot]) -> Set<List<Symbol>> {
     every range in lot.listed_serials() { ranges.has(range) }
   }
 
-  serials.samples(item.serial, ranges)
+  serials.stand_ins(item.serial, ranges)
 }

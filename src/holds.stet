@@ -45,7 +45,7 @@ pub fn rule_on(maker: Maker, kind: Kind, item: Item, today: Date) -> Ruling {
     promises.points_at_wear(look, item)
       and look is not :maker_name
       and (look is :conflicting_dates) != promises.is_consistent(item, maker, today)
-      and promises.is_fairly_questioned(look, item, maker)
+      and promises.is_serial_fairly_questioned(look, item, maker)
       and promises.is_model_fairly_questioned(look, item, maker, today)
       and promises.is_slip_fairly_suspected(look, item, maker, today)
   }
@@ -168,13 +168,13 @@ fn question_serial(maker: Maker, item: Item, scope: Scope) -> Look? {
     if result is none
         and promises.fits_labels(truth, item)
         and scope.days.has(truth.made)
-        and candidates.include_unsampled(scope.models, truth, item) {
+        and candidates.allow_without_sample(scope.models, truth, item) {
       every notice in maker.notices { not promises.escapes_by_form(truth, item, notice) }
     }
   }
 
   claim if result is some(look) {
-    look is :serial_form(_) and promises.is_fairly_questioned(look, item, maker)
+    look is :serial_form(_) and promises.is_serial_fairly_questioned(look, item, maker)
   }
 
   for notice in maker.notices {
@@ -213,13 +213,13 @@ fn hold_for_period(
 
   proof candidates.whole_label_is_in_period(models, item, maker, days)
   var scope = Scope { basis: :items_days, models: any_model, days }
-  prove every truth: Truth { candidates.include(scope.models, truth) }
+  prove every truth: Truth { candidates.allow_model_and_day(scope.models, truth) }
   verdict = try verdict_if_unsafe(maker, kind, item, scope, today)
   if verdict is not :refused { return Ruling { verdict, scope } }
 
   // Only a `?` that hides a dash makes these models possible, but they still stop a refusal.
   scope.models = models + any_model
-  prove every truth: Truth { candidates.include(scope.models, truth) }
+  prove every truth: Truth { candidates.allow_model_and_day(scope.models, truth) }
   prove every truth: Truth {
     if promises.is_possible(truth, item, maker, today)
         and promises.is_at_face_value_but_for_model(truth, item)

@@ -36,7 +36,7 @@ pub fn Lot.may_have(self, item: Item, models: [Candidate], days: [Date]) -> Bool
     if item.model.allows(truth.model)
         and item.serial.allows(truth.serial)
         and days.has(truth.made)
-        and candidates.include(models, truth) {
+        and candidates.allow_model_and_day(models, truth) {
       if promises.is_in_lot(truth, item, self) { result }
     }
   }
@@ -87,7 +87,7 @@ pub fn Lot.surely_has_serial(self, label: Reading) -> Bool {
     if label.allows_at_face_value(serial) { promises.is_in_ranges(serial, self) }
   }
 
-  serials.samples(label, @listed_serials()).all(serial => @has_serial(serial))
+  serials.stand_ins(label, @listed_serials()).all(serial => @has_serial(serial))
 }
 
 pub fn Lot.may_have_serial_form(self, label: Reading) -> Bool {

@@ -406,7 +406,7 @@ pub spec fn warns_of_every_recall(
 
 // A serial is questioned only for a range of the notice that's named, and only if it has the form
 // of no range in that lot.
-pub spec fn is_fairly_questioned(look: Look, item: Item, maker: Maker) -> Bool {
+pub spec fn is_serial_fairly_questioned(look: Look, item: Item, maker: Maker) -> Bool {
   :serial_form(expected) = look else return true
   expected.maker == maker.name and any notice in maker.notices {
     notice.id == expected.notice and is_range_of_other_form(expected.range, item, notice)

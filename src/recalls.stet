@@ -78,7 +78,7 @@ pub fn may_be_unresolved(item: Item, models: [Candidate], days: [Date], notice: 
   claim every truth: Truth {
     if promises.fits_labels(truth, item)
         and days.has(truth.made)
-        and candidates.include(models, truth) {
+        and candidates.allow_model_and_day(models, truth) {
       if promises.is_unresolved(truth, item, notice) { result }
     }
   }
@@ -98,7 +98,7 @@ pub fn range_missed_by_form(
   claim every truth: Truth {
     if promises.fits_labels(truth, item)
         and days.has(truth.made)
-        and candidates.include_unsampled(models, truth, item) {
+        and candidates.allow_without_sample(models, truth, item) {
       if promises.escapes_by_form(truth, item, notice) { result is not none }
     }
   }

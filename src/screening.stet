@@ -103,7 +103,7 @@ pub fn screen(book: Book, item: Item, today: Date) -> Report {
       and every maker in book.makers {
         if promises.is_by(item, maker) {
           (look is :conflicting_dates) != promises.is_consistent(item, maker, today)
-            and promises.is_fairly_questioned(look, item, maker)
+            and promises.is_serial_fairly_questioned(look, item, maker)
             and promises.is_model_fairly_questioned(look, item, maker, today)
             and promises.is_slip_fairly_suspected(look, item, maker, today)
         }
@@ -224,7 +224,7 @@ fn finding_for(
   claim every truth: promises.Truth {
     if promises.fits_labels(truth, item)
         and days.has(truth.made)
-        and candidates.include(models, truth)
+        and candidates.allow_model_and_day(models, truth)
         and promises.is_unresolved(truth, item, notice) {
       result is some(found) and found.standing is not :resolved(_)
     }

@@ -219,17 +219,17 @@ fn add_branch(edit shapes: List<Shape>, stem: [Symbol], at: Size, low: Int, high
 // Returns a few codes that the label could be, which stand for all the rest: any other code that
 // it could be is in just the same ranges as one of these. Membership changes only where a range
 // starts or has just ended, so it's enough to take the first code from each such place on.
-pub fn samples(worn: Reading, ranges: [SerialRange]) -> Set<List<Symbol>> {
-  claim every sample in result { worn.allows_at_face_value(sample) }
+pub fn stand_ins(worn: Reading, ranges: [SerialRange]) -> Set<List<Symbol>> {
+  claim every stand_in in result { worn.allows_at_face_value(stand_in) }
   claim if worn.marks.has(:gap) {
-    any sample in result {
-      every range in ranges { not range.includes(sample) }
+    any stand_in in result {
+      every range in ranges { not range.includes(stand_in) }
     }
   }
 
   claim every serial: List<Symbol> {
     if worn.allows_at_face_value(serial) {
-      any sample in result { is_in_no_more_ranges(sample, serial, ranges) }
+      any stand_in in result { is_in_no_more_ranges(stand_in, serial, ranges) }
     }
   } by {
     if not worn.marks.has(:gap) { nearest_will_do(result.keys(), serial, ranges) }
@@ -244,12 +244,12 @@ pub fn samples(worn: Reading, ranges: [SerialRange]) -> Set<List<Symbol>> {
   spec first = label.first_filling(gap_size: longest + 1)
   for done, range in ranges {
     invariant found.has(first)
-    invariant every sample in found { label.allows(sample) }
+    invariant every stand_in in found { label.allows(stand_in) }
     invariant every serial: List<Symbol> {
       every at in 0..done {
         if label.allows(serial) and ranges[at].is_passed_by(serial) {
-          any sample in found {
-            ranges[at].is_passed_by(sample) and not is_before(serial, sample)
+          any stand_in in found {
+            ranges[at].is_passed_by(stand_in) and not is_before(serial, stand_in)
           }
         }
       }
@@ -260,20 +260,20 @@ pub fn samples(worn: Reading, ranges: [SerialRange]) -> Set<List<Symbol>> {
     from_end = shapes_between(range.to.symbols, top)
     proof rest_is_past_the_first(from_end, range.to.symbols)
     prove every serial: List<Symbol> { is_in(from_end[1..], serial) == range.is_passed_by(serial) }
-    if lowest_in(label, from_start) is some(sample) { _ = found.add(sample) }
-    if lowest_in(label, from_end[1..]) is some(sample) { _ = found.add(sample) }
+    if lowest_in(label, from_start) is some(stand_in) { _ = found.add(stand_in) }
+    if lowest_in(label, from_end[1..]) is some(stand_in) { _ = found.add(stand_in) }
   }
 
   found
 }
 
 pub spec fn is_in_no_more_ranges(
-  sample: [Symbol],
+  stand_in: [Symbol],
   serial: [Symbol],
   ranges: [SerialRange],
 ) -> Bool {
   every range in ranges {
-    if range.includes(sample) { range.includes(serial) }
+    if range.includes(stand_in) { range.includes(serial) }
   }
 }
 

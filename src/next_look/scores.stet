@@ -132,7 +132,7 @@ fn leads_for(label: Reading, model: Candidate, doubts: Doubts) -> List<ModelLead
   }
 
   for_age = if doubts.is_age_cleared_by(model) { 1 } else { 0 }
-  model.samples(label, doubts.lots).map(number => ModelLead {
+  model.stand_ins(label, doubts.lots).map(number => ModelLead {
     number,
     doubts_cleared: for_age
       + doubts.lots.count(lot => not (lot.has_model(number) and model.is_timely(doubts.days, lot))),
@@ -152,17 +152,18 @@ fn serial_score(item: Item, lots: [Lot]) -> Size {
     every lot in lots { lot.has_serial(known) }
   }
 
-  samples = coverage.serial_samples(item, lots)
-  most(samples.map(serial => lots.count(lot => not lot.has_serial(serial))))
+  stand_ins = coverage.serial_stand_ins(item, lots)
+  most(stand_ins.map(serial => lots.count(lot => not lot.has_serial(serial))))
 }
 
 fn serial_outside(item: Item, lots: [Lot]) -> List<Symbol> {
-  proved require any serial in coverage.serial_samples(item, lots) {
+  proved require any serial in coverage.serial_stand_ins(item, lots) {
     any lot in lots { not lot.has_serial(serial) }
   }
 
-  samples = coverage.serial_samples(item, lots).keys()
-  samples.first_where(serial => lots.any(lot => not lot.has_serial(serial))) else panic("it scored")
+  stand_ins = coverage.serial_stand_ins(item, lots).keys()
+  stand_ins.first_where(serial => lots.any(lot => not lot.has_serial(serial)))
+    else panic("it scored")
 }
 
 // Returns each doubt that a date could rule out.

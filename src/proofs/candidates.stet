@@ -2,12 +2,12 @@
 part of candidates
 
 // The real item is one of these models, and was made in its period.
-pub spec fn include(models: [Candidate], truth: Truth) -> Bool {
+pub spec fn allow_model_and_day(models: [Candidate], truth: Truth) -> Bool {
   any model in models { model.includes(truth.model) and model.made().has(truth.made) }
 }
 
-// That model has no sample of the serial's form.
-pub spec fn include_unsampled(models: [Candidate], truth: Truth, item: Item) -> Bool {
+// That's so of a model that has no sample of the serial's form.
+pub spec fn allow_without_sample(models: [Candidate], truth: Truth, item: Item) -> Bool {
   any model in models {
     model.includes(truth.model)
       and model.made().has(truth.made)
@@ -49,7 +49,7 @@ pub spec fn are_possible(models: [Candidate], item: Item, maker: Maker, days: [D
       if item.model.allows(truth.model)
           and days.has(truth.made)
           and promises.fits_list(truth, item, maker) {
-        include(models, truth)
+        allow_model_and_day(models, truth)
       }
     }
 }
@@ -85,8 +85,8 @@ pub proof fn nothing_possible_is_left_out(
   require item.model.allows(truth.model),
     days.has(truth.made),
     promises.fits_list(truth, item, maker)
-  claim include(models, truth)
-  claim promises.has_sample(truth.model, item, maker) or include_unsampled(models, truth, item)
+  claim allow_model_and_day(models, truth)
+  claim promises.has_sample(truth.model, item, maker) or allow_without_sample(models, truth, item)
   claim if promises.is_at_face_value_but_for_model(truth, item)
       and (promises.is_listed(truth.model, maker) or item.model.allows_at_face_value(truth.model)) {
     count_for(models, truth, item)

@@ -3,7 +3,7 @@ part of holds
 
 // The real item is one of these models, made on one of these days that's in its period.
 pub spec fn Scope.has(self, truth: Truth) -> Bool {
-  @days.has(truth.made) and candidates.include(@models, truth)
+  @days.has(truth.made) and candidates.allow_model_and_day(@models, truth)
 }
 
 // That's so for each real item that could be behind the entry. It has to fit the list only if some
@@ -73,7 +73,7 @@ proof fn scope_is_complete(scope: Scope, item: Item, maker: Maker, days: [Date],
     if promises.is_possible(truth, item, maker, today) {
       scope.has(truth)
         and (promises.has_sample(truth.model, item, maker)
-          or candidates.include_unsampled(scope.models, truth, item))
+          or candidates.allow_without_sample(scope.models, truth, item))
         and if promises.is_at_face_value_but_for_model(truth, item)
             and (promises.is_listed(truth.model, maker)
               or item.model.allows_at_face_value(truth.model)) {

@@ -51,11 +51,11 @@ proof fn order_is_transitive(a: [Symbol], b: [Symbol], c: [Symbol]) {
   _ = first_difference(b, c)
 }
 
-// The last of the samples that isn't after the serial.
+// The last of the stand-ins that isn't after the serial.
 spec fn nearest(listed: [List<Symbol>], serial: [Symbol]) -> List<Symbol>? {
   claim if result is some(best) { listed.has(best) and is_up_to(best, serial) }
-  claim every sample in listed {
-    if is_up_to(sample, serial) { result is some(best) and is_up_to(sample, best) }
+  claim every stand_in in listed {
+    if is_up_to(stand_in, serial) { result is some(best) and is_up_to(stand_in, best) }
   }
 
   last = listed.last() else return none
@@ -63,33 +63,35 @@ spec fn nearest(listed: [List<Symbol>], serial: [Symbol]) -> List<Symbol>? {
   if not is_up_to(last, serial) { return nearest(others, serial) }
   rival = nearest(others, serial) else return last
   if is_up_to(last, rival) { return rival }
-  prove every sample in others {
-    if is_up_to(sample, serial) { is_up_to(sample, last) }
+  prove every stand_in in others {
+    if is_up_to(stand_in, serial) { is_up_to(stand_in, last) }
   } by {
-    order_is_transitive(sample, rival, last)
+    order_is_transitive(stand_in, rival, last)
   }
 
   last
 }
 
-// If a range ended between the nearest sample and the serial, there'd be a nearer one.
+// If a range ended between the nearest stand-in and the serial, there'd be a nearer one.
 proof fn nearest_will_do(listed: [List<Symbol>], serial: [Symbol], ranges: [SerialRange]) {
-  require any sample in listed { is_up_to(sample, serial) }
+  require any stand_in in listed { is_up_to(stand_in, serial) }
   require every range in ranges {
     if range.is_passed_by(serial) {
-      any sample in listed { range.is_passed_by(sample) and not is_before(serial, sample) }
+      any stand_in in listed {
+        range.is_passed_by(stand_in) and not is_before(serial, stand_in)
+      }
     }
   }
 
-  claim any sample in listed { is_in_no_more_ranges(sample, serial, ranges) }
+  claim any stand_in in listed { is_in_no_more_ranges(stand_in, serial, ranges) }
 
   if nearest(listed, serial) is some(best) {
     prove every range in ranges {
       if range.includes(best) { range.includes(serial) }
     } by {
       order_is_transitive(range.from.symbols, best, serial)
-      prove every sample in listed {
-        if is_up_to(sample, serial) { is_up_to(sample, range.to.symbols) }
+      prove every stand_in in listed {
+        if is_up_to(stand_in, serial) { is_up_to(stand_in, range.to.symbols) }
       }
     }
   }
