@@ -1,10 +1,7 @@
 // Whole reports on items under notices that name families of models.
 import json
-import time { Date }
 import ./book { Book, BookError }
-import ./helpers { crib, example_json, json_with_lists }
-import ./screening
-import ./wording
+import ./helpers { Entry, caret_lines, example_json, json_with_lists, slip_line }
 
 const no_list = example_json.utf8_lossy()
 const complete_list = json_with_lists()
@@ -18,91 +15,75 @@ fn with_23_017(models: Str, text: Str) -> Book {
   Book.from_json(text.replace(`["CR-110"]`, "[{models}]"))
 }
 
-fn report(
-  entered: Book,
-  model: Str,
-  serial: Str = "004612",
-  date_code: Str = "2110",
-  kit: Str = "",
-) -> Text {
-  kits = if kit.is_empty() { "" } else { "\"{kit}\"" }
-  donated = crib(
-    "\"maker\": \"Nidovia\", \"model\": \"{model}\", \"serial\": \"{serial}\", "
-      + "\"date_code\": \"{date_code}\", \"kits\": [{kits}]"
-  )
-  wording.describe(donated, screening.screen(entered, donated, Date {
-    year: 2027,
-    month: 1,
-    day: 8,
-  }))
-}
-
 const made = "  Made: 2021-03-08 to 2021-03-14\n"
-const accepted = "1: ACCEPTED\n{made}"
+const accepted = "a: ACCEPTED\n{made}"
 
 // A model that's outside the lot is still questioned, since the usual serial is inside it.
-const check_for_slip = "  Next: check the model number, which is all that rules out Nidovia notice "
-  + "21-104, or add it to Nidovia's models in the book\n"
-
-const outside = "1: HELD\n{made}{check_for_slip}"
+const held_for_slip = "a: HELD\n{made}{slip_line("21-104")}"
 
 fn refused(matches: Str, model_line: Str = "") -> Text {
-  "1: REFUSED\n{model_line}{made}  Recalled by Nidovia notice 21-104: the slats can come loose\n"
+  "a: REFUSED\n{model_line}{made}  Recalled by Nidovia notice 21-104: the slats can come loose\n"
     + "    Matches model {matches}, serial 004612\n    Kit K-12 would resolve it\n"
 }
 
 test "a family has every number that begins with it" {
   entered = with_21_104(`"CR-1*"`)
-  for model in ["CR-100-WH", "cr1", "CR-1000"] { expect report(entered, model) == refused("CR-1*") }
-  for model in ["CR-200", "XCR-100", "CR"] { expect report(entered, model) == outside }
+  for model in ["CR-100-WH", "cr1", "CR-1000"] {
+    expect Entry { model }.printed(entered) == refused("CR-1*")
+  }
+
+  for model in ["CR-200", "XCR-100", "CR"] {
+    expect Entry { model }.printed(entered) == held_for_slip
+  }
 }
 
 test "a lot's other limits apply to a family" {
   entered = with_21_104(`"CR-1*"`)
-  expect report(entered, "CR-100-WH", serial: "005000") == accepted
-  expect report(entered, "CR-100-WH", kit: "K-12")
+  expect Entry { model: "CR-100-WH", serial: "005000" }.printed(entered) == accepted
+  expect Entry { model: "CR-100-WH", kits: ["K-12"] }.printed(entered)
     == "{accepted}  Kit K-12 resolves Nidovia notice 21-104\n"
-  expect report(entered, "CR-100-WH", serial: "4612")
-    == "1: HELD\n{made}  Next: check the serial number, "
+  expect Entry { model: "CR-100-WH", serial: "4612" }.printed(entered)
+    == "a: HELD\n{made}  Next: check the serial number, "
       + "which isn't in the form of 004500 to 004999 in Nidovia notice 21-104\n"
 
-  later = report(entered, "CR-110", date_code: "2220", kit: "K-12")
-  expect later.starts_with("1: REFUSED\n") and later.contains("  Recalled by Nidovia notice 23-017")
+  later = Entry { model: "CR-110", date_code: "2220", kits: ["K-12"] }.printed(entered)
+  expect later.starts_with("a: REFUSED\n") and later.contains("  Recalled by Nidovia notice 23-017")
 }
 
 test "a lot may mix families and single models" {
   entered = with_21_104(`"CR-200", "CR-100-*", "CR-100"`)
-  expect report(entered, "CR-1000") == refused("CR-100-*")
-  expect report(entered, "CR-100") == refused("CR-100-* or CR-100")
-  expect report(entered, "CR-200") == refused("CR-200")
-  expect report(entered, each("CR-200-WH", "CR-110")) == outside
+  expect Entry { model: "CR-1000" }.printed(entered) == refused("CR-100-*")
+  expect Entry {}.printed(entered) == refused("CR-100-* or CR-100")
+  expect Entry { model: "CR-200" }.printed(entered) == refused("CR-200")
+  expect Entry { model: each("CR-200-WH", "CR-110") }.printed(entered) == held_for_slip
 }
 
 test "case, dashes, dots and outer spaces don't count in a family" {
   name = each("cr100*", "CR-100-*", "C.R.100.*", " CR-100* ")
-  expect report(with_21_104("\"{name}\""), "CR-100-WH") == refused(name)
+  expect Entry { model: "CR-100-WH" }.printed(with_21_104("\"{name}\"")) == refused(name)
 }
 
 test "a family has listed and unlisted models" {
   complete = with_21_104(`"CR-1*"`, complete_list)
-  expect report(complete, "CR-100") == refused("CR-1*", "  Model: CR-100\n")
-  expect report(complete, "CR-100-WH") == refused("CR-1*")
-  expect report(with_21_104(`"CR-1*"`, partial_list), "CR-100-WH")
+  expect Entry {}.printed(complete) == refused("CR-1*", "  Model: CR-100\n")
+  expect Entry { model: "CR-100-WH" }.printed(complete) == refused("CR-1*")
+  expect Entry { model: "CR-100-WH" }.printed(with_21_104(`"CR-1*"`, partial_list))
     == refused("CR-1*", "  Model: one that isn't listed\n")
 }
 
 test "a family may have listed models that can't be in its lot" {
   entered = with_23_017(`"CR-*"`, complete_list)
-  later = report(entered, "CR-200", serial: "005000", date_code: "2220")
-  expect later.starts_with("1: REFUSED\n")
+  later = Entry { model: "CR-200", serial: "005000", date_code: "2220" }.printed(entered)
+  expect later.starts_with("a: REFUSED\n")
   expect later.contains("    Matches model CR-*, made 2022-05-16 to 2022-05-22\n")
-  expect report(entered, "CR-100", serial: "005000") == "1: ACCEPTED\n  Model: CR-100\n{made}"
+  expect Entry { serial: "005000" }.printed(entered) == "a: ACCEPTED\n  Model: CR-100\n{made}"
   expect with_23_017(`"CR-5*", "CR-110"`, complete_list).makers.size == 2
 }
 
 test "a listed period may rule out just the recalled ones of an item's days" {
-  expect report(with_23_017(`"CR-*"`, complete_list), "CR-100", "005000", "2[12]20")
-    == "1: ACCEPTED\n  Model: CR-100\n  Made: 2021-05-17 to 2021-05-23\n"
+  entered = with_23_017(`"CR-*"`, complete_list)
+  expect Entry { serial: "005000", date_code: "2[12]20" }.printed(entered)
+    == "a: ACCEPTED\n  Model: CR-100\n  Made: 2021-05-17 to 2021-05-23\n"
 }
 
 test "a family is a beginning and one star" {
@@ -145,40 +126,38 @@ test "a family needs a listed model only if the list is complete" {
   expect with_23_017(`"CR-5*"`, partial_list).makers.size == 2
 }
 
-fn verdict(entered: Book, model: Str) -> Text {
-  text = report(entered, model)
-  if text.ends_with(check_for_slip) { "OUTSIDE" } else { text.lines()[0]["1: ".size..] }
-}
-
 test "a worn model is refused if all of its readings are in families, and held if some are" {
   entered = with_21_104(`"CR-1*", "CR-2*", "CR-300"`)
   for model in ["CR-1?0", "CR-1*", "CR-1*-WH", "CR-[12]*", "CR-[123]00"] {
-    expect verdict(entered, model) == "REFUSED"
+    expect Entry { model }.report(entered).verdict is :refused
   }
 
   for model in ["CR-?00", "CR?100", "CR*", "*100", "*", "CR-[123]00*", "CR-[13]?0"] {
-    expect verdict(entered, model) == "HELD"
+    expect Entry { model }.report(entered).verdict is :held(:worn(_))
   }
 
-  expect verdict(entered, each("CR-4*", "CR-[45]??", "?-100", "S*")) == "OUTSIDE"
+  expect Entry { model: each("CR-4*", "CR-[45]??", "?-100", "S*") }.printed(entered)
+    == held_for_slip
 }
 
 test "families cover a character together, but not a piece that may be missing" {
   entered = with_21_104(List.filled_by(36, at => "\"A{at.to_radix(36, 1)}*\"").join(", "))
-  expect verdict(entered, each("A?", "A?1", "A[0-Z]*", "A*1")) == "REFUSED"
-  expect verdict(entered, each("A*", "A?*")) == "HELD"
+  expect Entry { model: each("A?", "A?1", "A[0-Z]*", "A*1") }.report(entered).verdict is :refused
+  expect Entry { model: each("A*", "A?*") }.report(entered).verdict is :held(:worn(_))
 }
 
 test "a family doesn't match an unlisted model by a number that's listed" {
   entered = with_21_104(`"ST-1*"`, partial_list)
-  expect report(entered, "ST-[12]0")
-    == "1: HELD\n  Model: one that isn't listed\n{made}{check_for_slip}"
-  expect verdict(entered, each("ST-[12][01]", "ST-[12]0*", "ST-[12]?0")) == "HELD"
+  expect Entry { model: "ST-[12]0" }.printed(entered)
+    == "a: HELD\n  Model: one that isn't listed\n{made}{slip_line("21-104")}"
+  expect Entry { model: each("ST-[12][01]", "ST-[12]0*", "ST-[12]?0") }.report(entered).verdict
+    is :held(:worn(_))
 }
 
 test "a volunteer isn't sent to a part of the model that no family depends on" {
   entered = with_21_104(`"A1*", "B2*"`)
-  for (model, column) in [("[AB][12]*", 4), ("?1*", 0), ("A?-*", 1), ("A*9?", 1)] {
-    expect report(entered, model).ends_with("{model}\n{" ".repeat(44 + column)}^\n")
+  for label in ["[AB]>[12]*", ">?1*", "A>?-*", "A>*9?"] {
+    expect Entry { model: label.replace(">", "") }.printed(entered)
+      .ends_with(caret_lines("model number", label))
   }
 }

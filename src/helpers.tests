@@ -7,6 +7,10 @@ import ./item { Item }
 import ./lot_model { LotModel }
 import ./period { Period }
 import ./reading { Reading }
+import ./screening { Report }
+import ./wording
+
+pub const today = Date { year: 2027, month: 1, day: 8 }
 
 pub fn code_of(text: Str) -> Code { Code.read(text) else panic("not a code: {text}") }
 
@@ -24,6 +28,54 @@ pub fn name_of(text: Str) -> Name { Name.read(text) else panic("not a name: {tex
 pub fn crib(fields: Str) -> Item {
   comma = if fields.is_empty() { "" } else { ", " }
   json.decode_strict<Item>(`{"id": "1", "kind": "crib"` + comma + fields + "}")
+}
+
+// The usual crib, which the example's notice 21-104 recalls. An empty field is left out.
+pub data Entry {
+  kind: Text = "crib",
+  maker: Text = "Nidovia",
+  model: Text = "CR-100",
+  serial: Text = "004612",
+  date_code: Text = "2110",
+  made: Text = "",
+  kits: List<Text> = [],
+}
+
+pub fn Entry.json(self) -> Text {
+  fields = [
+    ("kind", @kind),
+    ("maker", @maker),
+    ("model", @model),
+    ("serial", @serial),
+    ("date_code", @date_code),
+    ("made", @made),
+  ]
+    .filter(field => not field.1.is_empty())
+    .map(((name, text)) => "\"{name}\": \"{text}\"")
+  kits = @kits.map(kit => "\"{kit}\"")
+  "\{\"id\": \"a\", {fields.join(", ")}, \"kits\": [{kits.join(", ")}]}"
+}
+
+fn Entry.item(self) -> Item { json.decode_strict<Item>(@json()) }
+
+pub fn Entry.report(self, entered: Book = example_book()) -> Report {
+  screening.screen(entered, @item(), today)
+}
+
+pub fn Entry.printed(self, entered: Book = example_book()) -> Text {
+  wording.describe(@item(), @report(entered))
+}
+
+pub fn slip_line(notice: Str) -> Text {
+  "  Next: check the model number, which is all that rules out Nidovia notice {notice}, "
+    + "or add it to Nidovia's models in the book\n"
+}
+
+// The two lines that point into a label. Write a > before the part that the caret is under.
+pub fn caret_lines(marking: Str, label: Str) -> Text {
+  (before, some(rest)) = label.cut('>') else panic("nothing is pointed at in {label}")
+  start = "  Next: read this part of the {marking}: {before}"
+  "{start}{rest}\n{" ".repeat(start.size)}^\n"
 }
 
 pub const example_json: [u8] = embed "../example/book.json"

@@ -1,6 +1,6 @@
 // These tests run the real main on a simulated machine.
 import server/scenarios { CommandResult, run_command }
-import ./helpers { json_with_lists, nidovia_models }
+import ./helpers { Entry, caret_lines, json_with_lists, nidovia_models, slip_line, today }
 
 const book_json: [u8] = embed "../example/book.json"
 const items_json: [u8] = embed "../example/items.json"
@@ -11,6 +11,8 @@ fn with_tool(scene: fn()) {
 }
 
 fn run_on(items: Str) -> CommandResult { run_command("book - --today 2027-01-08", input: items) }
+
+fn run_on_one(entry: Entry) -> CommandResult { run_on("[{entry.json()}]") }
 
 fn next_line(fields: Str) -> Text {
   lines = run_on(`[{"id": "a", "kind": "crib", ` + fields + "}]").stdout.lines()
@@ -115,27 +117,10 @@ test "damaged input is screened or refused" (is_book: Bool, position: u16, byte:
   entered = Book.from_json(book_bytes) catch _ { return }
   items = json.decode_strict<List<Item>>(item_bytes) catch _ { return }
   for item in items {
-    report = screening.screen(entered, item, Date { year: 2027, month: 1, day: 8 }) catch _ {
-      continue
-    }
+    report = screening.screen(entered, item, today) catch _ { continue }
 
     expect wording.describe(item, report).ends_with("\n")
   }
-}
-
-// Screens a Nidovia crib whose id is a.
-fn run_on_crib(
-  model: Str = "CR-100",
-  serial: Str = "004612",
-  date_code: Str = "2110",
-  kit: Str? = none,
-) -> CommandResult {
-  kits = if kit is some(number) { "\"{number}\"" } else { "" }
-  run_on(
-    `[{"id": "a", "kind": "crib", "maker": "Nidovia", `
-      + "\"model\": \"{model}\", \"serial\": \"{serial}\", \"date_code\": \"{date_code}\", "
-      + "\"kits\": [{kits}]}]"
-  )
 }
 
 const accepted_crib = CommandResult { stdout: "a: ACCEPTED\n  Made: 2021-03-08 to 2021-03-14\n" }
@@ -149,23 +134,23 @@ const questioned_crib = CommandResult {
 test "a mistyped serial is questioned as a whole" with scenarios {
   with_tool(() => {
     for serial in ["4612", "461?", "OO4612", "S/N 004612", "N/A", "unknown", "0050A2"] {
-      expect run_on_crib(serial: serial) == questioned_crib
+      expect run_on_one(Entry { serial }) == questioned_crib
     }
 
-    for serial in ["005000", "005?00"] { expect run_on_crib(serial: serial) == accepted_crib }
+    for serial in ["005000", "005?00"] { expect run_on_one(Entry { serial }) == accepted_crib }
     for serial in ["004612", "0046A2"] {
-      expect run_on_crib(serial: serial).stdout.starts_with("a: REFUSED\n")
+      expect run_on_one(Entry { serial }).stdout.starts_with("a: REFUSED\n")
     }
   })
 }
 
 test "a mistyped serial matters only if nothing else settles the item" with scenarios {
   with_tool(() => {
-    expect run_on_crib(serial: "4612", kit: "K-12") == accepted_crib
-    expect run_on_crib(model: "CR-200", serial: "4612") == accepted_crib
-    expect run_on_crib(serial: "4612", kit: "K-1?") == questioned_crib
-    expect run_on_crib(model: "CR-?00", serial: "4612") == questioned_crib
-    expect run_on_crib(serial: "4612", date_code: "1210").stdout
+    expect run_on_one(Entry { serial: "4612", kits: ["K-12"] }) == accepted_crib
+    expect run_on_one(Entry { model: "CR-200", serial: "4612" }) == accepted_crib
+    expect run_on_one(Entry { serial: "4612", kits: ["K-1?"] }) == questioned_crib
+    expect run_on_one(Entry { model: "CR-?00", serial: "4612" }) == questioned_crib
+    expect run_on_one(Entry { serial: "4612", date_code: "1210" }).stdout
       == "a: REFUSED\n  Made: 2012-03-05 to 2012-03-11\n  Over the 10-year limit\n"
   })
 }
@@ -202,7 +187,7 @@ test "two models can't share an entry, though a label may have a slash or a spac
     }
 
     for model in ["CR 100", "cr/100"] {
-      expect run_on_crib(model).stdout.starts_with("a: REFUSED\n")
+      expect run_on_one(Entry { model }).stdout.starts_with("a: REFUSED\n")
     }
   })
 }
@@ -352,15 +337,15 @@ fn edit_book(before: Str, after: Str) {
 test "the year beside a month and a week is the calendar year" with scenarios {
   with_tool(() => {
     edit_book("2022-03 to 2022-08", "2025-12")
-    expect run_on_crib("CR-110", "005000", "2501").stdout
+    expect run_on_one(Entry { model: "CR-110", serial: "005000", date_code: "2501" }).stdout
       == "a: ACCEPTED\n  Made: 2024-12-30 to 2025-01-05\n"
 
     edit_book("<YY><WW>", "<YY><MM><WW>")
-    expect run_on_crib("CR-110", "005000", "251201").stdout
+    expect run_on_one(Entry { model: "CR-110", serial: "005000", date_code: "251201" }).stdout
       .starts_with("a: REFUSED\n  Made: 2025-12-29 to 2025-12-31\n")
-    expect run_on_crib("CR-110", "005000", "241201").stdout
+    expect run_on_one(Entry { model: "CR-110", serial: "005000", date_code: "241201" }).stdout
       == "a: ACCEPTED\n  Made: 2024-12-30 to 2024-12-31\n"
-    expect run_on_crib("CR-110", "005000", "210153").stdout
+    expect run_on_one(Entry { model: "CR-110", serial: "005000", date_code: "210153" }).stdout
       == "a: ACCEPTED\n  Made: 2021-01-01 to 2021-01-03\n"
   })
 }
@@ -369,7 +354,7 @@ test "a lot can't begin after today" with scenarios {
   with_tool(() => {
     edit_book("2022-03 to 2022-08", each("2209 to 2235", "2032-03 to 2032-08", "from 2027-01-09"))
     error = bad_input("in the book: notice 23-017 has a lot whose period begins after today")
-    expect run_on_crib("CR-110", "005000", "2220") == error
+    expect run_on_one(Entry { model: "CR-110", serial: "005000", date_code: "2220" }) == error
     expect run_on("[]") == error
   })
 }
@@ -383,7 +368,8 @@ test "a lot may end after today" with scenarios {
       ("2022-03 to 2032-08", "REFUSED"),
     )
     edit_book("2022-03 to 2022-08", made)
-    expect run_on_crib("CR-110", "005000", "2220").stdout.starts_with("a: {verdict}\n")
+    expect run_on_one(Entry { model: "CR-110", serial: "005000", date_code: "2220" }).stdout
+      .starts_with("a: {verdict}\n")
   })
 }
 
@@ -444,11 +430,6 @@ test "an item's maker and kind still have to be spelled as in the book" with sce
   })
 }
 
-fn slip_line(notice: Str) -> Text {
-  "  Next: check the model number, which is all that rules out Nidovia notice {notice}, "
-    + "or add it to Nidovia's models in the book\n"
-}
-
 const slipped_crib = CommandResult {
   exit_code: 1,
   stdout: "a: HELD\n  Made: 2021-03-08 to 2021-03-14\n{slip_line("21-104")}",
@@ -457,24 +438,24 @@ const slipped_crib = CommandResult {
 test "a model that's all that rules out a recalled serial is questioned" with scenarios {
   with_tool(() => {
     for model in ["CR-1OO", "unknown", "?", "CR-100?", "CR-100/CR-110", "CR-100-WH", "CR-200"] {
-      expect run_on_crib(model) == slipped_crib
+      expect run_on_one(Entry { model }) == slipped_crib
     }
 
-    expect run_on_crib("CR-1OO", serial: "00461?") == slipped_crib
-    expect run_on_crib("CR-1OO", kit: "K-1?") == slipped_crib
+    expect run_on_one(Entry { model: "CR-1OO", serial: "00461?" }) == slipped_crib
+    expect run_on_one(Entry { model: "CR-1OO", kits: ["K-1?"] }) == slipped_crib
   })
 }
 
 test "a mistyped model matters only if the serial is surely recalled" with scenarios {
   with_tool(() => {
     for serial in ["005000", "004?12", "004?612", "*"] {
-      expect run_on_crib("CR-1OO", serial) == accepted_crib
+      expect run_on_one(Entry { model: "CR-1OO", serial }) == accepted_crib
     }
 
-    expect run_on_crib("CR-1OO", kit: "K-12") == accepted_crib
-    expect run_on_crib("CR-1OO", date_code: "1510").stdout
+    expect run_on_one(Entry { model: "CR-1OO", kits: ["K-12"] }) == accepted_crib
+    expect run_on_one(Entry { model: "CR-1OO", date_code: "1510" }).stdout
       == "a: REFUSED\n  Made: 2015-03-02 to 2015-03-08\n  Over the 10-year limit\n"
-    expect run_on_crib("CR-11O", "005000", "2220").exit_code == 0
+    expect run_on_one(Entry { model: "CR-11O", serial: "005000", date_code: "2220" }).exit_code == 0
   })
 }
 
@@ -482,32 +463,32 @@ test "a model of nothing but ?s is questioned for the first lot that it rules ou
   with_tool(() => {
     model = each("???", "?-? ?")
     late = "a: HELD\n  Made: 2022-05-16 to 2022-05-22\n"
-    expect run_on_crib(model, "005000", "2220").stdout == late + slip_line("23-017")
-    expect run_on_crib(model, "*", "2220").stdout == late + slip_line("21-104")
-    expect run_on_crib(model, "*", "2220", "K-12").stdout == late + slip_line("23-017")
-    expect run_on_crib(model, "*") == slipped_crib
-    expect run_on_crib(model, "005000") == accepted_crib
-    expect run_on_crib(each("[0-Z]??", "??0"), "*") == accepted_crib
+    expect run_on_one(Entry { model, serial: "005000", date_code: "2220" }).stdout
+      == late + slip_line("23-017")
+    expect run_on_one(Entry { model, serial: "*", date_code: "2220" }).stdout
+      == late + slip_line("21-104")
+    expect run_on_one(Entry { model, serial: "*", date_code: "2220", kits: ["K-12"] }).stdout
+      == late + slip_line("23-017")
+    expect run_on_one(Entry { model, serial: "*" }) == slipped_crib
+    expect run_on_one(Entry { model, serial: "005000" }) == accepted_crib
+    expect run_on_one(Entry { model: each("[0-Z]??", "??0"), serial: "*" }) == accepted_crib
   })
 }
 
 test "a serial's form is questioned before the model" with scenarios {
   with_tool(() => {
     edit_book(lot_of_23_017, `{"serials": [{"from": "A1", "to": "A9"}]}`)
-    expect run_on_crib("CR-1OO").stdout.ends_with("form of A1 to A9 in Nidovia notice 23-017\n")
+    expect run_on_one(Entry { model: "CR-1OO" }).stdout
+      .ends_with("form of A1 to A9 in Nidovia notice 23-017\n")
   })
 }
 
 test "the caret is under the first character that could get an item refused" with scenarios {
   with_tool(() => {
-    expect run_on_crib(serial: "004[69]??").stdout.ends_with(
-      "  Next: read this part of the serial number: 004[69]??\n"
-        + "                                                ^\n"
-    )
-    expect run_on_crib(kit: "K-?2*").stdout.ends_with(
-      "  Next: read this part of the repair kit's number: K-?2*\n"
-        + "                                                     ^\n"
-    )
+    expect run_on_one(Entry { serial: "004[69]??" }).stdout
+      .ends_with(caret_lines("serial number", "004>[69]??"))
+    expect run_on_one(Entry { kits: ["K-?2*"] }).stdout
+      .ends_with(caret_lines("repair kit's number", "K->?2*"))
   })
 }
 
@@ -516,8 +497,8 @@ test "a notice that needs two kits is entered once for each" with scenarios {
     notice = `"id": "21-104", "hazard": "the slats can come loose", "lots": [`
       + `{"models": ["CR-100", "CR-110"], "serials": [{"from": "004500", "to": "004999"}]}]`
     edit_book(`"kits": ["K-12"]`, `"kits": ["K-12"]}, {` + notice + `, "kits": ["K-13"]`)
-    expect run_on_crib(kit: `K-12", "K-13`).exit_code == 0
-    expect run_on_crib(kit: "K-12").stdout == """
+    expect run_on_one(Entry { kits: ["K-12", "K-13"] }).exit_code == 0
+    expect run_on_one(Entry { kits: ["K-12"] }).stdout == """
       a: REFUSED
         Made: 2021-03-08 to 2021-03-14
         Kit K-12 resolves Nidovia notice 21-104
@@ -532,10 +513,10 @@ test "a notice that needs two kits is entered once for each" with scenarios {
 test "any one of a notice's kits resolves it" with scenarios {
   with_tool(() => {
     edit_book(`["K-12"]`, `["K-12", "K-13"]`)
-    without_kit = run_on_crib().stdout
+    without_kit = run_on_one(Entry {}).stdout
     expect without_kit.starts_with("a: REFUSED\n")
     expect without_kit.ends_with("\n    Kit K-12 or K-13 would resolve it\n")
-    expect run_on_crib(kit: "K-13").stdout
+    expect run_on_one(Entry { kits: ["K-13"] }).stdout
       == "{accepted_crib.stdout}  Kit K-13 resolves Nidovia notice 21-104\n"
   })
 }
@@ -543,9 +524,7 @@ test "any one of a notice's kits resolves it" with scenarios {
 test "a lot with no conditions matches anything" with scenarios {
   with_tool(() => {
     edit_book(lot_of_23_017, "\{}")
-    expect run_on(
-      `[{"id": "a", "kind": "crib", "maker": "Nidovia", "serial": "005000", "date_code": "2110"}]`
-    ).stdout == """
+    expect run_on_one(Entry { model: "", serial: "005000" }).stdout == """
       a: REFUSED
         Made: 2021-03-08 to 2021-03-14
         Recalled by Nidovia notice 23-017: the mattress support can drop
@@ -559,7 +538,7 @@ test "a lot with no conditions matches anything" with scenarios {
 test "a worn serial is shown in each range that it could be in" with scenarios {
   with_tool(() => {
     edit_book(`"004999"}`, `"004999"}, {"from": "007000", "to": "007099"}`)
-    expect run_on_crib(serial: "00[47][05]12").stdout == """
+    expect run_on_one(Entry { serial: "00[47][05]12" }).stdout == """
       a: HELD
         Made: 2021-03-08 to 2021-03-14
         May be recalled by Nidovia notice 21-104: the slats can come loose
@@ -574,13 +553,11 @@ test "a worn serial is shown in each range that it could be in" with scenarios {
 
 test "a kit's number or a serial that's gone has to be found" with scenarios {
   with_tool(() => {
-    worn_kit = run_on_crib(kit: "*").stdout
+    worn_kit = run_on_one(Entry { kits: ["*"] }).stdout
     expect worn_kit.starts_with("a: HELD\n")
     expect worn_kit.ends_with("\n  Next: find the repair kit's number\n")
 
-    no_serial = run_on(
-      `[{"id": "a", "kind": "crib", "maker": "Nidovia", "model": "CR-100", "date_code": "2110"}]`
-    ).stdout
+    no_serial = run_on_one(Entry { serial: "" }).stdout
     expect no_serial.starts_with("a: HELD\n")
     expect no_serial.contains("\n    Matches model CR-100, serial 004500 to 004999\n")
     expect no_serial.ends_with("\n  Next: find the serial number\n")
@@ -589,10 +566,10 @@ test "a kit's number or a serial that's gone has to be found" with scenarios {
 
 test "four possible periods are listed, and five are summed up" with scenarios {
   with_tool(() => {
-    expect run_on_crib(serial: "005000", date_code: "2[1-4]10").stdout
+    expect run_on_one(Entry { serial: "005000", date_code: "2[1-4]10" }).stdout
       == "a: ACCEPTED\n  Made: 2021-03-08 to 2021-03-14 or 2022-03-07 to 2022-03-13 "
         + "or 2023-03-06 to 2023-03-12 or 2024-03-04 to 2024-03-10\n"
-    expect run_on_crib(serial: "005000", date_code: "2[1-5]10").stdout
+    expect run_on_one(Entry { serial: "005000", date_code: "2[1-5]10" }).stdout
       == "a: ACCEPTED\n  Made: one of 5 periods from 2021-03-08 to 2025-03-09\n"
   })
 }
@@ -604,9 +581,9 @@ test "a pattern or a listed model may begin after today" with scenarios {
       `{"pattern": "<YY><WW>"}, {"pattern": "<YYYY><WW>", "used": "from 2028"}], `
         + `"models": [{"name": "CR-300", "made": "from 2028"}]`,
     )
-    expect run_on_crib(serial: "005000").stdout
+    expect run_on_one(Entry { serial: "005000" }).stdout
       == "a: ACCEPTED\n  Model: one that isn't listed\n  Made: 2021-03-08 to 2021-03-14\n"
-    expect run_on_crib("CR-300", "005000").stdout
+    expect run_on_one(Entry { model: "CR-300", serial: "005000" }).stdout
       == "a: HELD\n  Made: 2021-03-08 to 2021-03-14\n"
         + "  Next: check the model number, kind and dates, which fit none of Nidovia's models\n"
   })

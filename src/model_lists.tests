@@ -1,60 +1,30 @@
 // Whole reports on items whose makers list their models.
-import json
-import time { Date }
 import ./book { Book }
-import ./helpers { example_book, json_with_lists }
-import ./item { Item }
-import ./screening
-import ./wording
+import ./helpers { Entry, caret_lines, example_book, json_with_lists, slip_line }
 
 // Makes a book in which just these makers' lists are complete.
 fn lists(complete: [Str] = ["Nidovia"]) -> Book { Book.from_json(json_with_lists(complete)) }
 
-// An empty label is left out.
-data Entry {
-  kind: Text = "crib",
-  maker: Text = "Nidovia",
-  model: Text = "CR-100",
-  serial: Text = "004612",
-  date_code: Text = "2110",
-  made: Text = "",
-  kit: Text = "",
+// Whether the lists make no difference to the item.
+fn keeps_its_report(entry: Entry) -> Bool {
+  entry.printed(lists()) == entry.printed(example_book())
 }
 
-fn Entry.report(self, entered: Book = lists()) -> Text {
-  fields = [
-    ("kind", @kind),
-    ("maker", @maker),
-    ("model", @model),
-    ("serial", @serial),
-    ("date_code", @date_code),
-    ("made", @made),
-  ]
-    .filter(field => not field.1.is_empty())
-    .map(((name, text)) => "\"{name}\": \"{text}\"")
-  kits = if @kit.is_empty() { "" } else { "\"{@kit}\"" }
-  donated = json.decode_strict<Item>("\{\"id\": \"a\", {fields.join(", ")}, \"kits\": [{kits}]}")
-  report = screening.screen(entered, donated, Date { year: 2027, month: 1, day: 8 })
-  wording.describe(donated, report).trim_end()
-}
-
-fn Entry.keeps_its_report(self) -> Bool { @report() == @report(example_book()) }
-
-const add_the_model = "  Next: check the model number, or add it to Nidovia's models in the book"
+const add_the_model = "  Next: check the model number, or add it to Nidovia's models in the book\n"
 
 const check_the_model =
-  "  Next: check the model number, kind and dates, which fit none of Nidovia's models"
+  "  Next: check the model number, kind and dates, which fit none of Nidovia's models\n"
 
 test "a model that isn't on a complete list is held" {
-  expect Entry { model: each("CR-1OO", "CR-100-WH", "unknown") }.report()
+  expect Entry { model: each("CR-1OO", "CR-100-WH", "unknown") }.printed(lists())
     == "a: HELD\n  Made: 2021-03-08 to 2021-03-14\n{add_the_model}"
-  expect Entry { model: "CR-1OO", date_code: "" }.report()
+  expect Entry { model: "CR-1OO", date_code: "" }.printed(lists())
     == "a: HELD\n  Made: 2005-01-01 to 2027-01-08\n  May be over the 10-year limit\n{add_the_model}"
 }
 
 test "a listed model of another kind or period is held, even by a partial list" {
   entry = each(Entry { model: "CR-50" }, Entry { model: "CR-200", kind: "stroller" })
-  expect entry.report(lists(complete: if each(true, false) { ["Nidovia"] } else { [] }))
+  expect entry.printed(lists(complete: if each(true, false) { ["Nidovia"] } else { [] }))
     == "a: HELD\n  Made: 2021-03-08 to 2021-03-14\n{check_the_model}"
 }
 
@@ -64,82 +34,79 @@ test "a refusal stands though no model is possible" {
     Entry { date_code: "2310" },
     Entry { date_code: "2160" },
   )
-  expect entry.keeps_its_report() and entry.report().starts_with("a: REFUSED\n")
+  expect keeps_its_report(entry) and entry.printed(lists()).starts_with("a: REFUSED\n")
 }
 
 test "dates that fit no day are questioned before the model" {
   entry = Entry { model: each("CR-200", "CR-1OO"), date_code: "2160" }
-  expect entry.keeps_its_report() and entry.report(lists(complete: [])) == entry.report()
-  expect entry.report().ends_with("which fit no day of this maker's")
+  expect keeps_its_report(entry) and entry.printed(lists(complete: [])) == entry.printed(lists())
+  expect entry.printed(lists()).ends_with("which fit no day of this maker's\n")
 }
 
 test "no list counts for an item with no listed maker" {
   maker = each("", "Nidova")
-  expect Entry {
-    maker,
-    model: each("", "CR-100", "CR-1OO"),
-    date_code: each("", "2310"),
-  }.keeps_its_report()
+  entry = Entry { maker, model: each("", "CR-100", "CR-1OO"), date_code: each("", "2310") }
+  expect keeps_its_report(entry)
 }
 
-fn lines(texts: [Str]) -> Text { texts.join("\n") }
+fn lines(texts: [Str]) -> Text { texts.join("\n") + "\n" }
 
 test "a model dates an item that has no date code" {
   bare = Entry { serial: "", date_code: "" }
-  expect Entry { ..bare, model: "cr200" }.report()
-    == "a: ACCEPTED\n  Model: CR-200\n  Made: 2019-01-01 to 2027-01-08"
-  expect Entry { ..bare, model: "CR-50" }.report()
-    == "a: REFUSED\n  Model: CR-50\n  Made: 2005 to 2014\n  Over the 10-year limit"
-  expect Entry { ..bare, serial: "005000" }.report() == lines([
+  expect Entry { ..bare, model: "cr200" }.printed(lists())
+    == "a: ACCEPTED\n  Model: CR-200\n  Made: 2019-01-01 to 2027-01-08\n"
+  expect Entry { ..bare, model: "CR-50" }.printed(lists())
+    == "a: REFUSED\n  Model: CR-50\n  Made: 2005 to 2014\n  Over the 10-year limit\n"
+  expect Entry { ..bare, serial: "005000" }.printed(lists()) == lines([
     "a: HELD",
     "  Model: CR-100",
     "  Made: 2015 to 2021",
     "  May be over the 10-year limit",
     "  Next: find the date code",
   ])
-  expect Entry { ..bare, kind: "stroller", model: "" }.report()
-    == "a: ACCEPTED\n  Model: ST-10\n  Made: 2020-01-01 to 2027-01-08"
+  expect Entry { ..bare, kind: "stroller", model: "" }.printed(lists())
+    == "a: ACCEPTED\n  Model: ST-10\n  Made: 2020-01-01 to 2027-01-08\n"
 }
 
 test "a partial list lets an unlisted model through" {
-  expect Entry { model: "CR-1OO", serial: "005000" }.report(lists(complete: []))
-    == "a: ACCEPTED\n  Model: one that isn't listed\n  Made: 2021-03-08 to 2021-03-14"
+  expect Entry { model: "CR-1OO", serial: "005000" }.printed(lists(complete: []))
+    == "a: ACCEPTED\n  Model: one that isn't listed\n  Made: 2021-03-08 to 2021-03-14\n"
 }
-
-const check_for_slip = "  Next: check the model number, which is all that rules out Nidovia notice "
-  + "21-104, or add it to Nidovia's models in the book"
 
 test "a recalled serial questions a model unless it may be a listed one" {
   partial = lists(complete: [])
-  expect Entry { model: "CR-1OO" }.report(partial)
-    == "a: HELD\n  Model: one that isn't listed\n  Made: 2021-03-08 to 2021-03-14\n{check_for_slip}"
-  expect Entry { model: each("CR-200", "CR-2?0") }.report(partial).starts_with("a: ACCEPTED\n")
+  expect Entry { model: "CR-1OO" }.printed(partial)
+    == "a: HELD\n  Model: one that isn't listed\n  Made: 2021-03-08 to 2021-03-14\n"
+      + slip_line("21-104")
+  expect Entry { model: each("CR-200", "CR-2?0") }.printed(partial).starts_with("a: ACCEPTED\n")
 
   // These could be listed models, but of another period and another kind.
-  expect Entry { model: each("CR-[56]0", "ST-[12]0") }.report(partial).ends_with(check_for_slip)
+  expect Entry { model: each("CR-[56]0", "ST-[12]0") }.printed(partial)
+    .ends_with(slip_line("21-104"))
 }
 
 test "a date narrows the models" {
   late = Entry { serial: "005000", date_code: "2220" }
-  expect Entry { ..late, model: "CR-1?0" }.report().starts_with(lines([
+  expect Entry { ..late, model: "CR-1?0" }.printed(lists()).starts_with(lines([
     "a: REFUSED",
     "  Model: CR-110",
     "  Made: 2022-05-16 to 2022-05-22",
-    "  Recalled by Nidovia notice 23-017: ",
+    "  Recalled by Nidovia notice 23-017: the mattress support can drop",
   ]))
 
-  unknown = Entry { ..late, model: "" }.report()
+  unknown = Entry { ..late, model: "" }.printed(lists())
   expect unknown.starts_with("a: HELD\n  Model: CR-110 or CR-200\n")
-  expect unknown.ends_with("  Next: find the model number")
+  expect unknown.ends_with("  Next: find the model number\n")
 }
 
 test "a ? may hide the dash in a listed name" {
-  recalled = Entry { model: "CR?100" }.report()
+  recalled = Entry { model: "CR?100" }.printed(lists())
   expect recalled.starts_with("a: REFUSED\n  Model: CR-100\n")
   expect recalled.contains("  Recalled by Nidovia notice 21-104: ")
-  expect Entry { model: "CR?100", serial: "005000" }.report()
-    == "a: ACCEPTED\n  Model: CR-100\n  Made: 2021-03-08 to 2021-03-14"
-  expect Entry { model: "CR?[12]00" }.report().ends_with("CR?[12]00\n{" ".repeat(47)}^")
+  expect Entry { model: "CR?100", serial: "005000" }.printed(lists())
+    == "a: ACCEPTED\n  Model: CR-100\n  Made: 2021-03-08 to 2021-03-14\n"
+  expect Entry { model: "CR?[12]00" }.printed(lists())
+    .ends_with(caret_lines("model number", "CR?>[12]00"))
 }
 
 test "each model is judged on its own days" {
@@ -150,7 +117,7 @@ test "each model is judged on its own days" {
     made: "until 2022",
   }
 
-  expect either.report() == lines([
+  expect either.printed(lists()) == lines([
     "a: REFUSED",
     "  Model: CR-100 or CR-110",
     "  Made: 2016-05-16 to 2016-05-22 or 2022-05-16 to 2022-05-22",
@@ -166,11 +133,11 @@ fn stroller(model: Str) -> Entry {
 }
 
 test "a model tells two decades apart" {
-  lark_2 = "a: ACCEPTED\n  Model: Lark-2\n  Made: 2021-03"
-  expect stroller("Lark-2").report() == lark_2
-  expect stroller("Lark").report()
-    == "a: REFUSED\n  Model: Lark\n  Made: 2011-03\n  Over the 8-year limit"
-  expect stroller("Lark-?").report() == lines([
+  lark_2 = "a: ACCEPTED\n  Model: Lark-2\n  Made: 2021-03\n"
+  expect stroller("Lark-2").printed(lists()) == lark_2
+  expect stroller("Lark").printed(lists())
+    == "a: REFUSED\n  Model: Lark\n  Made: 2011-03\n  Over the 8-year limit\n"
+  expect stroller("Lark-?").printed(lists()) == lines([
     "a: HELD",
     "  Model: Lark-2 or one that isn't listed",
     "  Made: 2011-03 or 2021-03",
@@ -178,17 +145,18 @@ test "a model tells two decades apart" {
     "  Next: read this part of the model number: Lark-?",
     "                                                 ^",
   ])
-  expect stroller("Lark-?").report(lists(complete: ["Wrenwalk"])) == lark_2
-  expect stroller("").report().starts_with("a: HELD\n")
-  expect stroller("").report().ends_with("  Next: find the model number")
+  expect stroller("Lark-?").printed(lists(complete: ["Wrenwalk"])) == lark_2
+  expect stroller("").printed(lists()).starts_with("a: HELD\n")
+  expect stroller("").printed(lists()).ends_with("  Next: find the model number\n")
 }
 
 test "the next look skips a part of the model that the list has already settled" {
-  for (model, column) in [("?R-?00", 3), ("*R-*00", 3)] {
-    expect Entry { model }.report().ends_with("{model}\n{" ".repeat(44 + column)}^")
+  for label in ["?R->?00", "*R->*00"] {
+    expect Entry { model: label.replace(">", "") }.printed(lists())
+      .ends_with(caret_lines("model number", label))
   }
 
-  expect stroller("*ark*").report().ends_with("*ark*\n{" ".repeat(44 + 4)}^")
+  expect stroller("*ark*").printed(lists()).ends_with(caret_lines("model number", "*ark>*"))
 }
 
 // Makes a book in which Nidovia lists the models A1, A2 and so on, and has no notices.
@@ -204,7 +172,7 @@ test "more than four listed models are summed up" {
   is_complete = each(true, false)
   last = if is_complete { "" } else { " or one that isn't listed" }
   for (count, listed) in [(4, "A1 or A2 or A3 or A4"), (5, "one of 5 listed models")] {
-    expect Entry { model: "" }.report(book_of(count, is_complete)).lines()[1]
+    expect Entry { model: "" }.printed(book_of(count, is_complete)).lines()[1]
       == "  Model: {listed}{last}"
   }
 }
@@ -214,12 +182,16 @@ fn is_questioned(report: Str) -> Bool {
 }
 
 test "a serial's form isn't questioned for a model that has a sample of it" {
-  expect Entry { serial: each("N7654321", "x-000000?") }.report().starts_with("a: ACCEPTED\n")
-  expect is_questioned(Entry { serial: "N7654321", model: "CR-1[01]0" }.report())
-  expect is_questioned(Entry { serial: each("4612", "N765432", "7654321N", "07654321") }.report())
+  expect Entry { serial: each("N7654321", "x-000000?") }.printed(lists())
+    .starts_with("a: ACCEPTED\n")
+  expect is_questioned(Entry { serial: "N7654321", model: "CR-1[01]0" }.printed(lists()))
+  expect is_questioned(
+    Entry { serial: each("4612", "N765432", "7654321N", "07654321") }.printed(lists())
+  )
 
   // A CR-200 has no such sample, but couldn't be in the lot.
-  expect Entry { serial: "N7654321", model: "CR-[12]00" }.report().starts_with("a: ACCEPTED\n")
+  expect Entry { serial: "N7654321", model: "CR-[12]00" }.printed(lists())
+    .starts_with("a: ACCEPTED\n")
 }
 
 test "a serial's form is still questioned for a model that may be unlisted" {
@@ -231,65 +203,63 @@ test "a serial's form is still questioned for a model that may be unlisted" {
     date_code: "",
   }
 
-  expect Entry { ..carrier, model: "Nest" }.report().starts_with("a: ACCEPTED\n")
-  expect is_questioned(carrier.report())
-  expect carrier.report(lists(complete: ["Wrenwalk"])).starts_with("a: ACCEPTED\n")
+  expect Entry { ..carrier, model: "Nest" }.printed(lists()).starts_with("a: ACCEPTED\n")
+  expect is_questioned(carrier.printed(lists()))
+  expect carrier.printed(lists(complete: ["Wrenwalk"])).starts_with("a: ACCEPTED\n")
 }
 
 test "a sample never takes a serial out of a range" {
   sampled = Book.from_json(json_with_lists().replace("N1234567", "004612"))
-  expect Entry {}.report(sampled).starts_with("a: REFUSED\n")
-  expect Entry { serial: "004?12" }.report(sampled).starts_with("a: HELD\n")
+  expect Entry {}.printed(sampled).starts_with("a: REFUSED\n")
+  expect Entry { serial: "004?12" }.printed(sampled).starts_with("a: HELD\n")
 }
 
 const late_crib = Entry { model: "CR-[12]00", date_code: "2310" }
 
-fn held_as_cr_100(label: Str, column: Size) -> Text {
+fn held_as_cr_100(label: Str) -> Text {
   lines([
     "a: HELD",
     "  Made: 2023-03-06 to 2023-03-12",
     "  May be recalled by Nidovia notice 21-104: the slats can come loose",
     "    Matches model CR-100, serial 004612",
     "    Kit K-12 would resolve it",
-    "  Next: read this part of the model number: {label}",
-    " ".repeat(44 + column) + "^",
-  ])
+  ]) + caret_lines("model number", label)
 }
 
 test "a worn label that could be a recalled model of another period is held" {
-  expect late_crib.report(lists(complete: if each(true, false) { ["Nidovia"] } else { [] }))
-    == held_as_cr_100("CR-[12]00", 3)
-  expect Entry { ..late_crib, model: "CR-10?" }.report(lists(complete: []))
-    == held_as_cr_100("CR-10?", 5)
+  expect late_crib.printed(lists(complete: if each(true, false) { ["Nidovia"] } else { [] }))
+    == held_as_cr_100("CR->[12]00")
+  expect Entry { ..late_crib, model: "CR-10?" }.printed(lists(complete: []))
+    == held_as_cr_100("CR-10>?")
   for entry in [
-    Entry { ..late_crib, kit: "K-1?" },
+    Entry { ..late_crib, kits: ["K-1?"] },
     Entry { ..late_crib, serial: "" },
     Entry { ..late_crib, model: "CR?[12]00" },
   ] {
-    expect entry.keeps_its_report() and entry.report().starts_with("a: HELD\n")
+    expect keeps_its_report(entry) and entry.printed(lists()).starts_with("a: HELD\n")
   }
 }
 
 test "a model of another period holds nothing unless it could be under an unresolved notice" {
-  accepted = "a: ACCEPTED\n  Model: CR-200\n  Made: 2023-03-06 to 2023-03-12"
-  expect Entry { ..late_crib, serial: each("005000", "4612") }.report() == accepted
-  expect Entry { ..late_crib, kit: "K-12" }.report() == accepted
+  accepted = "a: ACCEPTED\n  Model: CR-200\n  Made: 2023-03-06 to 2023-03-12\n"
+  expect Entry { ..late_crib, serial: each("005000", "4612") }.printed(lists()) == accepted
+  expect Entry { ..late_crib, kits: ["K-12"] }.printed(lists()) == accepted
 
   // CR-110 began in 2021, but its recall is for months in 2022.
   early = Entry { model: "CR-[12][01]0", serial: "005000", date_code: "2010" }
-  expect early.report().starts_with("a: ACCEPTED\n  Model: CR-100 or CR-200\n")
+  expect early.printed(lists()).starts_with("a: ACCEPTED\n  Model: CR-100 or CR-200\n")
 }
 
 test "a model of another kind holds nothing, whatever its period" {
   text = json_with_lists().replace(`"CR-100", "kind": "crib"`, `"CR-100", "kind": "stroller"`)
-  expect late_crib.report(Book.from_json(text)).starts_with("a: ACCEPTED\n")
+  expect late_crib.printed(Book.from_json(text)).starts_with("a: ACCEPTED\n")
 }
 
 test "a model of another period doesn't hold an item whose label is gone" {
   only_cr_100 = Book.from_json(json_with_lists().replace(`["CR-100", "CR-110"]`, `["CR-100"]`))
-  expect Entry { ..late_crib, model: each("", "*", " * ") }.report(only_cr_100)
-    == "a: ACCEPTED\n  Model: CR-110 or CR-200\n  Made: 2023-03-06 to 2023-03-12"
-  expect Entry { ..late_crib, model: each("C*", "?*", "**") }.report(only_cr_100)
+  expect Entry { ..late_crib, model: each("", "*", " * ") }.printed(only_cr_100)
+    == "a: ACCEPTED\n  Model: CR-110 or CR-200\n  Made: 2023-03-06 to 2023-03-12\n"
+  expect Entry { ..late_crib, model: each("C*", "?*", "**") }.printed(only_cr_100)
     .starts_with("a: HELD\n")
 }
 
@@ -303,7 +273,7 @@ test "a model of another period never gets an item refused" {
       + recalled.join(", ")
       + "]}]}]}]}"
   )
-  report = Entry { model: "A?1", made: "2023" }.report(entered)
+  report = Entry { model: "A?1", made: "2023" }.printed(entered)
   expect report.starts_with("a: HELD\n  Made: 2023\n  May be recalled by Nidovia notice N1: ")
-  expect report.ends_with("A?1\n{" ".repeat(44 + 1)}^")
+  expect report.ends_with(caret_lines("model number", "A>?1"))
 }

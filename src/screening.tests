@@ -1,26 +1,16 @@
-import ./helpers { code_of, crib, day_of, example_book, name_of, period_of }
-
-const today = Date { year: 2027, month: 1, day: 8 }
+import ./helpers { Entry, code_of, crib, day_of, example_book, name_of, period_of, today }
 
 fn report_on(fields: Str) -> Report { screen(example_book(), crib(fields), today) }
-
-fn nidovia(model: Str, serial: Str, date_code: Str, kits: [Str] = []) -> Report {
-  kit_list = kits.map(kit => "\"{kit}\"").join(", ")
-  report_on(
-    "\"maker\": \"Nidovia\", \"model\": \"{model}\", \"serial\": \"{serial}\", "
-      + "\"date_code\": \"{date_code}\", \"kits\": [{kit_list}]"
-  )
-}
 
 fn standings(report: Report) -> List<Standing> { report.findings.map(finding => finding.standing) }
 
 test "both ends of a recalled range are refused, and their neighbors are accepted" {
-  expect nidovia("CR-100", each("004500", "004999"), "2110").verdict is :refused
-  expect nidovia("CR-100", each("004499", "005000"), "2110").verdict is :accepted
+  expect Entry { serial: each("004500", "004999") }.report().verdict is :refused
+  expect Entry { serial: each("004499", "005000") }.report().verdict is :accepted
 }
 
 test "a serial without its zeros is outside the range, but isn't accepted" {
-  report = nidovia("CR-100", "4500", "2110")
+  report = Entry { serial: "4500" }.report()
   expect report.verdict is :held(:serial_form(_)) and report.findings.is_empty()
 }
 
@@ -42,39 +32,47 @@ test "a serial is questioned for the first lot that has no range of its form, by
 }
 
 test "an item is held while its worn characters could put it in a recall" {
-  report = nidovia(each("CR-100", "CR?100", "*0"), each("004?00", "*500", "*"), "2110")
+  report =
+    Entry { model: each("CR-100", "CR?100", "*0"), serial: each("004?00", "*500", "*") }.report()
   expect report.verdict is :held(_) and standings(report) == [:may_apply]
 }
 
 test "wear that can't matter settles nothing either way" {
-  expect nidovia("CR-1?0", "007???", "21??").verdict is :accepted
-  expect nidovia("*", "007*", "21*").verdict is :accepted
-  expect nidovia("CR-1[01]0", "0046??", "*").verdict is :refused
+  expect Entry { model: "CR-1?0", serial: "007???", date_code: "21??" }.report().verdict
+    is :accepted
+  expect Entry { model: "*", serial: "007*", date_code: "21*" }.report().verdict is :accepted
+  expect Entry { model: "CR-1[01]0", serial: "0046??", date_code: "*" }.report().verdict is :refused
 }
 
 test "a kit clears only the notice that names it" {
-  one_kit = nidovia("CR-110", "004600", "2220", ["K-12"])
+  one_kit = Entry { model: "CR-110", serial: "004600", date_code: "2220", kits: ["K-12"] }.report()
   expect one_kit.verdict is :refused
   expect standings(one_kit) == [:resolved(code_of("K-12")), :applies]
-  expect nidovia("CR-110", "004600", "2220", ["K-31", "k12"]).verdict is :accepted
-  expect nidovia("CR-100", "004600", "2220", ["K-31"]).verdict is :refused
+  expect Entry {
+    model: "CR-110",
+    serial: "004600",
+    date_code: "2220",
+    kits: ["K-31", "k12"],
+  }.report().verdict is :accepted
+
+  expect Entry { serial: "004600", date_code: "2220", kits: ["K-31"] }.report().verdict is :refused
 }
 
 test "a worn kit label holds an item only if it could be the right kit" {
-  expect nidovia("CR-100", "004600", "2110", [each("K-1?", "*")]).verdict is :held(_)
-  expect nidovia("CR-100", "004600", "2110", ["K-3?"]).verdict is :refused
+  expect Entry { serial: "004600", kits: [each("K-1?", "*")] }.report().verdict is :held(_)
+  expect Entry { serial: "004600", kits: ["K-3?"] }.report().verdict is :refused
 }
 
 test "an item is refused if it's too old, and held if it may be" {
-  old_one = nidovia("CR-200", "*", "1[0-5]??")
+  old_one = Entry { model: "CR-200", serial: "*", date_code: "1[0-5]??" }.report()
   expect old_one.verdict is :refused and old_one.age == :over(10)
-  unsure = nidovia("CR-200", "*", each("1?10", "1701", "*"))
+  unsure = Entry { model: "CR-200", serial: "*", date_code: each("1?10", "1701", "*") }.report()
   expect unsure.verdict is :held(_) and unsure.age == :may_be_over(10)
-  expect nidovia("CR-200", "*", "1702").verdict is :accepted
+  expect Entry { model: "CR-200", serial: "*", date_code: "1702" }.report().verdict is :accepted
 }
 
 test "an item is refused if it's either too old or recalled" {
-  report = nidovia("CR-110", "000001", "[12]220")
+  report = Entry { model: "CR-110", serial: "000001", date_code: "[12]220" }.report()
   expect report.verdict is :refused and standings(report) == [:may_apply]
   expect report.made
     == [period_of("2012-05-14 to 2012-05-20"), period_of("2022-05-16 to 2022-05-22")]
@@ -88,14 +86,18 @@ test "a date from elsewhere tells two decades apart" {
 }
 
 test "dates that fit no day hold an item, unless it's recalled on every day" {
-  report = nidovia("CR-200", "*", each("2160", "2710", "211"))
+  report = Entry { model: "CR-200", serial: "*", date_code: each("2160", "2710", "211") }.report()
   expect report.verdict == :held(:conflicting_dates) and report.made.is_empty()
   expect report_on(`"maker": "Nidovia", "model": "X", "made": "2030"`).verdict is :held(_)
-  expect nidovia("CR-100", "004600", "2160").verdict is :refused
+  expect Entry { serial: "004600", date_code: "2160" }.report().verdict is :refused
 }
 
 test "a very long label is screened in good time" {
-  expect nidovia("Z?".repeat(5000), "9*".repeat(5000), "1210").verdict is :refused
+  expect Entry {
+    model: "Z?".repeat(5000),
+    serial: "9*".repeat(5000),
+    date_code: "1210",
+  }.report().verdict is :refused
 }
 
 test "an item from before its maker began is held" {
@@ -125,15 +127,18 @@ fn next_of(report: Report) -> Text {
 }
 
 test "the next look is at a marking that matters" {
-  expect next_of(nidovia("CR-?00", "004600", "21??")) == "model CR->?00"
-  expect next_of(nidovia("CR-100", "*", "21??")) == "serial >*"
-  expect next_of(nidovia("CR-1[01]0", "004?00", "21??")) == "serial 004>?00"
-  expect next_of(nidovia("CR-200", "00????", "?110")) == "date_code >?110"
-  expect next_of(nidovia("CR-100", "0046??", "2110", ["X?", "K-?2"])) == "kit K->?2"
+  expect next_of(Entry { model: "CR-?00", serial: "004600", date_code: "21??" }.report())
+    == "model CR->?00"
+  expect next_of(Entry { serial: "*", date_code: "21??" }.report()) == "serial >*"
+  expect next_of(Entry { model: "CR-1[01]0", serial: "004?00", date_code: "21??" }.report())
+    == "serial 004>?00"
+  expect next_of(Entry { model: "CR-200", serial: "00????", date_code: "?110" }.report())
+    == "date_code >?110"
+  expect next_of(Entry { serial: "0046??", kits: ["X?", "K-?2"] }.report()) == "kit K->?2"
 }
 
 test "the next look is at a character that matters" {
-  expect next_of(nidovia("CR-100", "004[67][0-9]0*", "2110")) == "serial 004[67][0-9]0>*"
+  expect next_of(Entry { serial: "004[67][0-9]0*" }.report()) == "serial 004[67][0-9]0>*"
   expect next_of(report_on(`"maker": "Wrenwalk", "date_code": "???", "made": "from 2010"`))
     == "date_code ??>?"
 }
@@ -153,12 +158,14 @@ test "the next look isn't at a plant's letter, even if no one character would se
 }
 
 test "the marking that could rule out the most comes first" {
-  expect next_of(nidovia("CR-1?0", "004?00", "22??")) == "model CR-1>?0"
-  expect next_of(nidovia("CR-110", "004?00", "*")) == "date_code >*"
+  expect next_of(Entry { model: "CR-1?0", serial: "004?00", date_code: "22??" }.report())
+    == "model CR-1>?0"
+  expect next_of(Entry { model: "CR-110", serial: "004?00", date_code: "*" }.report())
+    == "date_code >*"
 }
 
 test "a date code isn't asked for when it has no more to tell" {
-  expect next_of(nidovia("CR-200", "*", "1701")) == "full_date"
+  expect next_of(Entry { model: "CR-200", serial: "*", date_code: "1701" }.report()) == "full_date"
   expect next_of(report_on(`"maker": "Wrenwalk", "date_code": "??1"`)) == "full_date"
 
   bare = Book.from_json(
@@ -256,8 +263,8 @@ test "a date code that fits no pattern can't get an item refused for its age" {
 }
 
 test "the next look is at a character that could confirm a recall" {
-  expect next_of(nidovia("CR-100", "004[69]??", "2110")) == "serial 004>[69]??"
-  expect next_of(nidovia("CR-100", "004612", "2110", ["K-?2*"])) == "kit K->?2*"
+  expect next_of(Entry { serial: "004[69]??" }.report()) == "serial 004>[69]??"
+  expect next_of(Entry { kits: ["K-?2*"] }.report()) == "kit K->?2*"
 
   three_of_four = Book.from_json(
     `{"kinds": [{"name": "crib"}], "makers": [{"name": "M", "since": 2015, "notices": [{"id": "N", `
