@@ -1,18 +1,18 @@
 // Whole reports on items under notices that name families of models.
 import json
 import ./book { Book, BookError }
-import ./helpers { Entry, caret_lines, example_json, json_with_lists, slip_line }
+import ./helpers { Entry, caret_lines, edited, example_json, json_with_lists, slip_line }
 
 const no_list = example_json.utf8_lossy()
 const complete_list = json_with_lists()
 const partial_list = json_with_lists(complete: [])
 
 fn with_21_104(models: Str, text: Str = no_list) -> Book {
-  Book.from_json(text.replace(`["CR-100", "CR-110"]`, "[{models}]"))
+  Book.from_json(edited(text, `["CR-100", "CR-110"]`, "[{models}]"))
 }
 
 fn with_23_017(models: Str, text: Str) -> Book {
-  Book.from_json(text.replace(`["CR-110"]`, "[{models}]"))
+  Book.from_json(edited(text, `["CR-110"]`, "[{models}]"))
 }
 
 const made = "  Made: 2021-03-08 to 2021-03-14\n"
@@ -110,8 +110,11 @@ test "a family is a beginning and one star" {
 }
 
 test "a maker's list can't have a family" {
-  text = each(complete_list, partial_list)
-    .replace(`{"name": "ST-10"`, `{"name": "CR-3*"}, {"name": "ST-10"`)
+  text = edited(
+    each(complete_list, partial_list),
+    `{"name": "ST-10"`,
+    `{"name": "CR-3*"}, {"name": "ST-10"`,
+  )
   expect Book.from_json(text) fails json.Error { .. }
 }
 

@@ -82,6 +82,12 @@ pub const example_json: [u8] = embed "../example/book.json"
 
 pub fn example_book() -> Book { Book.from_json(example_json) }
 
+// Replaces some of a book's text. An edit that matched nothing would leave its test pointless.
+pub fn edited(text: Str, before: Str, after: Str) -> Text {
+  if not text.contains(before) { panic("the book doesn't have {before}") }
+  text.replace(before, after)
+}
+
 pub const nidovia_models = """
   "models": [
     \{"name": "CR-50", "kind": "crib", "made": "2005 to 2014"},
@@ -105,7 +111,7 @@ pub fn json_with_lists(complete: [Str] = ["Nidovia"]) -> Text {
   var text = example_json.utf8_lossy()
   for (maker, models) in [("Nidovia", nidovia_models), ("Wrenwalk", wrenwalk_models)] {
     mark = if complete.has(maker) { `"models_complete": true, ` } else { "" }
-    text = text.replace("\"{maker}\",", "\"{maker}\", {mark}{models},")
+    text = edited(text, "\"{maker}\",", "\"{maker}\", {mark}{models},")
   }
 
   text

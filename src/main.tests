@@ -1,14 +1,25 @@
 // These tests run the real main on a simulated machine.
 import server/scenarios { CommandResult, run_command }
-import ./helpers { Entry, caret_lines, json_with_lists, nidovia_models, slip_line, today }
+import ./helpers {
+  Entry, caret_lines, edited, example_json, json_with_lists, nidovia_models, slip_line, today,
+}
 
-const book_json: [u8] = embed "../example/book.json"
 const items_json: [u8] = embed "../example/items.json"
 const expected_report: [u8] = embed "../example/report.txt"
 
-fn with_tool(scene: fn()) {
-  scenarios.run(main, autostart: false, files: [("book", book_json), ("items", items_json)], scene)
+fn with_tool(scene: fn()) { with_book(example_json, scene) }
+
+fn with_book(book: [u8], scene: fn()) {
+  scenarios.run(main, autostart: false, files: [("book", book), ("items", items_json)], scene)
 }
+
+// Changes the book for the rest of the scene.
+fn edit_book(before: Str, after: Str) {
+  text = scenarios.read_file("book") else panic("there's no book")
+  scenarios.write_file("book", edited(text, before, after))
+}
+
+fn run_on_example() -> CommandResult { run_command("book items --today 2027-01-08") }
 
 fn run_on(items: Str) -> CommandResult { run_command("book - --today 2027-01-08", input: items) }
 
@@ -21,8 +32,7 @@ fn next_line(fields: Str) -> Text {
 
 test "the example" with scenarios {
   with_tool(() => {
-    expect run_command("book items --today 2027-01-08")
-      == CommandResult { exit_code: 1, stdout: expected_report.utf8_lossy() }
+    expect run_on_example() == CommandResult { exit_code: 1, stdout: expected_report.utf8_lossy() }
   })
 }
 
@@ -110,7 +120,7 @@ test "an item's field can't be misspelled or given twice" with scenarios {
 }
 
 test "damaged input is screened or refused" (is_book: Bool, position: u16, byte: u8) {
-  var book_bytes = copy book_json, item_bytes = copy items_json
+  var book_bytes = copy example_json, item_bytes = copy items_json
   edit damaged = if is_book { book_bytes } else { item_bytes }
   damaged[Int(position) % damaged.size] = byte
 
@@ -171,38 +181,31 @@ test "a mistyped serial matters only for the kind that's recalled" with scenario
   })
 }
 
-// Runs with some of the example book's text replaced.
-fn run_with_edit(before: Str, after: Str) -> CommandResult {
-  scenarios.write_file("edited", book_json.replace(before, after))
-  run_command("edited items --today 2027-01-08")
-}
-
 test "two models can't share an entry, though a label may have a slash or a space" with scenarios {
   with_tool(() => {
-    for entry in ["CR-100/CR-110", "CR-100 or CR-110", "CR 100"] {
-      expect run_with_edit(`"CR-100"`, "\"{entry}\"") == bad_input(
-        `in the book: "makers[0].notices[0].lots[0].models[0]": can't have a slash or a space: `
-          + "list each model by itself, and write a dash for a real slash or space"
-      )
-    }
-
     for model in ["CR 100", "cr/100"] {
       expect run_on_one(Entry { model }).stdout.starts_with("a: REFUSED\n")
     }
+
+    edit_book(`"CR-100"`, each(`"CR-100/CR-110"`, `"CR-100 or CR-110"`, `"CR 100"`))
+    expect run_on_example() == bad_input(
+      `in the book: "makers[0].notices[0].lots[0].models[0]": can't have a slash or a space: `
+        + "list each model by itself, and write a dash for a real slash or space"
+    )
   })
 }
 
 test "a maker can't be listed again with other spacing" with scenarios {
   with_tool(() => {
-    end = "\n  ]\n}"
-    for name in ["Wren Walk", "wren-walk"] {
-      expect run_with_edit(end, ", \{\"name\": \"{name}\", \"since\": 2008}{end}")
-        == bad_input("in the book: the maker Wrenwalk is listed again as {name}")
-    }
-
     expect run_on(
       `[{"id": "a", "kind": "carrier", "maker": "Wren Walk", "serial": "W0200"}]`
     ).stdout.ends_with("  Next: check the maker's name, or add Wren Walk to the book\n")
+
+    end = "\n  ]\n}"
+    name = each("Wren Walk", "wren-walk")
+    edit_book(end, ", \{\"name\": \"{name}\", \"since\": 2008}{end}")
+    expect run_on_example()
+      == bad_input("in the book: the maker Wrenwalk is listed again as {name}")
   })
 }
 
@@ -243,49 +246,50 @@ test "each id gets just one verdict, or else nothing is screened" with scenarios
 
 const lot_of_23_017 = `{"models": ["CR-110"], "made": "2022-03 to 2022-08"}`
 
-fn run_with_book(text: Str) -> CommandResult {
-  scenarios.write_file("edited", text)
-  run_command("edited items --today 2027-01-08")
-}
-
-fn expect_book_error(before: Str, after: Str, message: Str) {
-  expect run_with_book(json_with_lists().replace(before, after))
-    == bad_input("in the book: {message}")
-}
-
 test "a mistake in a list of models is named, and nothing is screened" with scenarios {
-  with_tool(() => {
-    expect_book_error(
-      `"from 2020"}` + "\n]",
-      `"from 2020"}, {"name": "cr100"}]`,
-      "Nidovia's model cr100 is listed twice",
+  with_book(json_with_lists(), () => {
+    (before, after, message) = each(
+      (
+        `"from 2020"}` + "\n]",
+        `"from 2020"}, {"name": "cr100"}]`,
+        "Nidovia's model cr100 is listed twice",
+      ),
+      (
+        `"ST-10", "kind": "stroller"`,
+        `"ST-10", "kind": "swing"`,
+        "model ST-10 is of the kind swing, which isn't listed",
+      ),
+      ("2005 to 2014", "2001 to 2014", "model CR-50 has a date before Nidovia's first year"),
     )
-    expect_book_error(
-      `"ST-10", "kind": "stroller"`,
-      `"ST-10", "kind": "swing"`,
-      "model ST-10 is of the kind swing, which isn't listed",
-    )
-    expect_book_error(
-      "2005 to 2014",
-      "2001 to 2014",
-      "model CR-50 has a date before Nidovia's first year",
-    )
+    edit_book(before, after)
+    expect run_on_example() == bad_input("in the book: {message}")
+  })
+}
 
-    no_models = "Nidovia lists no models: list some, or leave out models and models_complete"
-    expect_book_error(nidovia_models, `"models": []`, no_models)
-    expect_book_error(`"models_complete": true, ` + nidovia_models, `"models": []`, no_models)
-    expect_book_error("{nidovia_models},", "", no_models)
+test "a list can't be empty, or complete but missing" with scenarios {
+  with_book(json_with_lists(), () => {
+    (before, after) = each(
+      ("{nidovia_models}", `"models": []`),
+      (`"models_complete": true, ` + nidovia_models, `"models": []`),
+      ("{nidovia_models},", ""),
+    )
+    edit_book(before, after)
+    expect run_on_example() == bad_input(
+      "in the book: Nidovia lists no models: list some, or leave out models and models_complete"
+    )
   })
 }
 
 test "a lot can't name a model that could never be in it" with scenarios {
-  with_tool(() => {
-    text = json_with_lists(complete: if each(true, false) { ["Nidovia"] } else { [] })
-    later = text.replace("from 2021", "from 2023")
-    of_other_kind = text
-      .replace(`"CR-110", "kind": "crib"`, `"CR-110", "kind": "stroller"`)
-      .replace(lot_of_23_017, `{"kind": "crib", ` + lot_of_23_017[1..])
-    expect run_with_book(each(later, of_other_kind)) == bad_input(
+  with_book(json_with_lists(complete: if each(true, false) { ["Nidovia"] } else { [] }), () => {
+    if each(true, false) {
+      edit_book("from 2021", "from 2023")
+    } else {
+      edit_book(`"CR-110", "kind": "crib"`, `"CR-110", "kind": "stroller"`)
+      edit_book(lot_of_23_017, `{"kind": "crib", ` + lot_of_23_017[1..])
+    }
+
+    expect run_on_example() == bad_input(
       "in the book: notice 23-017 names the model CR-110, "
         + "whose kind or period keeps it out of that lot"
     )
@@ -293,45 +297,45 @@ test "a lot can't name a model that could never be in it" with scenarios {
 }
 
 test "a lot has to fit a listed model only if the list is complete" with scenarios {
-  with_tool(() => {
-    family = (`["CR-100", "CR-110"]`, `["CR-1XX"]`)
-    carriers = (lot_of_23_017, `{"kind": "carrier"}`)
-    expect_book_error(
-      family.0,
-      family.1,
-      "notice 21-104 names the model CR-1XX, which isn't in Nidovia's complete list",
+  with_book(json_with_lists(), () => {
+    (before, after, message) = each(
+      (
+        `["CR-100", "CR-110"]`,
+        `["CR-1XX"]`,
+        "notice 21-104 names the model CR-1XX, which isn't in Nidovia's complete list",
+      ),
+      (
+        lot_of_23_017,
+        `{"kind": "carrier"}`,
+        "notice 23-017 has a lot that no model in Nidovia's complete list could be in",
+      ),
     )
-    expect_book_error(
-      carriers.0,
-      carriers.1,
-      "notice 23-017 has a lot that no model in Nidovia's complete list could be in",
-    )
+    edit_book(before, after)
+    expect run_on_example() == bad_input("in the book: {message}")
 
-    for (before, after) in [family, carriers] {
-      expect run_with_book(json_with_lists(complete: []).replace(before, after)).exit_code == 1
-    }
+    edit_book(`"models_complete": true, `, "")
+    expect run_on_example().exit_code == 1
   })
 }
 
-test "a mistake in a family is explained, and nothing is screened" with scenarios {
-  with_tool(() => {
-    expect_book_error(
-      `["CR-100", "CR-110"]`,
-      `["CR-100", "CR-3*"]`,
-      "notice 21-104 names the family CR-3*, which has no model in Nidovia's complete list",
+test "a family with no model in a complete list is named, and nothing is screened" with scenarios {
+  with_book(json_with_lists(), () => {
+    edit_book(`["CR-100", "CR-110"]`, `["CR-100", "CR-3*"]`)
+    expect run_on_example() == bad_input(
+      "in the book: notice 21-104 names the family CR-3*, "
+        + "which has no model in Nidovia's complete list"
     )
-    expect run_with_edit(`"CR-100"`, `"CR*0"`) == bad_input(
+  })
+}
+
+test "a misplaced star is explained, and nothing is screened" with scenarios {
+  with_tool(() => {
+    edit_book(`"CR-100"`, `"CR*0"`)
+    expect run_on_example() == bad_input(
       `in the book: "makers[0].notices[0].lots[0].models[0]": must be written in full, in the `
         + "letters A to Z and digits, with no stray punctuation, or end in one * for a family"
     )
   })
-}
-
-// Changes the book that `run_on` uses.
-fn edit_book(before: Str, after: Str) {
-  text = scenarios.read_file("book") else panic("there's no book")
-  expect text.contains(before)
-  scenarios.write_file("book", text.replace(before, after))
 }
 
 test "the year beside a month and a week is the calendar year" with scenarios {

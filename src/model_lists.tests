@@ -1,6 +1,6 @@
 // Whole reports on items whose makers list their models.
 import ./book { Book }
-import ./helpers { Entry, caret_lines, example_book, json_with_lists, slip_line }
+import ./helpers { Entry, caret_lines, edited, example_book, json_with_lists, slip_line }
 
 // Makes a book in which just these makers' lists are complete.
 fn lists(complete: [Str] = ["Nidovia"]) -> Book { Book.from_json(json_with_lists(complete)) }
@@ -209,7 +209,7 @@ test "a serial's form is still questioned for a model that may be unlisted" {
 }
 
 test "a sample never takes a serial out of a range" {
-  sampled = Book.from_json(json_with_lists().replace("N1234567", "004612"))
+  sampled = Book.from_json(edited(json_with_lists(), "N1234567", "004612"))
   expect Entry {}.printed(sampled).starts_with("a: REFUSED\n")
   expect Entry { serial: "004?12" }.printed(sampled).starts_with("a: HELD\n")
 }
@@ -251,12 +251,12 @@ test "a model of another period holds nothing unless it could be under an unreso
 }
 
 test "a model of another kind holds nothing, whatever its period" {
-  text = json_with_lists().replace(`"CR-100", "kind": "crib"`, `"CR-100", "kind": "stroller"`)
+  text = edited(json_with_lists(), `"CR-100", "kind": "crib"`, `"CR-100", "kind": "stroller"`)
   expect late_crib.printed(Book.from_json(text)).starts_with("a: ACCEPTED\n")
 }
 
 test "a model of another period doesn't hold an item whose label is gone" {
-  only_cr_100 = Book.from_json(json_with_lists().replace(`["CR-100", "CR-110"]`, `["CR-100"]`))
+  only_cr_100 = Book.from_json(edited(json_with_lists(), `["CR-100", "CR-110"]`, `["CR-100"]`))
   expect Entry { ..late_crib, model: each("", "*", " * ") }.printed(only_cr_100)
     == "a: ACCEPTED\n  Model: CR-110 or CR-200\n  Made: 2023-03-06 to 2023-03-12\n"
   expect Entry { ..late_crib, model: each("C*", "?*", "**") }.printed(only_cr_100)
