@@ -1,5 +1,6 @@
-// Compares screening with a model that fills in the labels in every way, in a world that's small
-// enough for that. Numbers here use only 0, 1 and 2, so Z stands for every other character.
+// Compares verdicts with a slow model that fills in the labels in every way, in a world that's
+// small enough for that. It shares nothing with the one in brute_force/, so that each checks the
+// other. Numbers here use only 0, 1 and 2, so Z stands for every other character.
 import time { Date }
 import ./book { Book }
 import ./helpers { crib }
