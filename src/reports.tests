@@ -1,11 +1,10 @@
 // Compares whole reports on drawn cases with the slow model in brute_force/. verdicts.tests has
 // another slow model, for verdicts alone, in a denser world.
 import ./book { Book, BookError }
-import ./brute_force/labels { choices, is_worn }
+import ./brute_force/labels { Place, choices, is_worn }
 import ./brute_force/possible { fits_no_pattern }
 import ./brute_force/report { checked_report, is_held_by_period, report_on }
-import ./cases { Case, Label, is_named }
-import ./next_look { Marking }
+import ./cases { Case, is_named }
 import ./screening { Report }
 
 test "a report is the model's" (seed: u64) {
@@ -143,18 +142,6 @@ test "the model agrees on cases in which a period could hide a recall" {
   expect held >= 10
 }
 
-fn Case.with_label(self, marking: Marking, label: Label) -> Case {
-  var changed = copy self
-  match marking {
-    :model => changed.item.model = label
-    :serial => changed.item.serial = label
-    :date_code => changed.item.date_code = label
-    :kit => changed.item.kits = [label]
-  }
-
-  changed
-}
-
 // Whether the item is surely in a lot that it only may have been in, or is surely too old. Without
 // its dates or its models, a report is no longer about the same doubts.
 fn is_surer(before: Report, after: Report) -> Bool {
@@ -181,23 +168,17 @@ test "nobody is sent past a character that could show an item to be recalled or 
 
     report = report_on(case)
     :held(:worn(spot)) = report.verdict else continue
-    label = match spot.marking {
-      :model => case.item.model
-      :serial => case.item.serial
-      :date_code => case.item.date_code
-      :kit => case.item.kits[0]
-    }
-
-    joint = if spot.marking is :kit { 1 } else { 0 }
+    place = Place { marking: spot.marking }
+    label = place.label_in(case)
     for at, piece in label {
       if piece == "*" or not is_worn(piece) { continue }
-      if label[..at].join("").size + at * joint >= spot.column { break }
+      if place.columns_in(case)[at] >= spot.column { break }
 
       tried += 1
       for letter in choices(piece) {
         var read = copy label
         read[at] = letter
-        expect not is_surer(report, report_on(case.with_label(spot.marking, read)))
+        expect not is_surer(report, report_on(place.relabel(case, read)))
       }
     }
   }

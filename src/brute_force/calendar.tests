@@ -5,11 +5,11 @@ import ./labels { alphabet, could_be, is_worn, settles_alone }
 import ./possible { codes_on, makers_days }
 
 // For some days, which of the doubts stand on each.
-type Standings = Set<List<Bool>>
+pub type Standings = Set<List<Bool>>
 
 // The days that an item could be from, by the code that was printed on them. A code from any other
 // day of the maker's is there too, with no days.
-data Calendar { coded: Map<Text, Standings>, uncoded: Standings }
+pub data Calendar { coded: Map<Text, Standings>, uncoded: Standings }
 
 pub fn calendar(case: Case, maker: DrawnMaker, days: Set<Date>, doubts: [Set<Date>]) -> Calendar {
   var found = Calendar { coded: Map(), uncoded: Set() }

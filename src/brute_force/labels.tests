@@ -1,5 +1,37 @@
-// Fills in a drawn label in every way.
-import ../cases { Label, longest_number }
+// Picks out a drawn item's labels, and fills them in in every way.
+import ../cases { Case, Label, longest_number }
+import ../next_look { Marking }
+
+// One of an item's labels. `kit` says which of its kits, if it's a kit's.
+pub data Place { marking: Marking, kit: Size = 0 }
+
+pub fn Place.label_in(self, case: Case) -> Label {
+  match @marking {
+    :model => case.item.model
+    :serial => case.item.serial
+    :date_code => case.item.date_code
+    :kit => case.item.kits[@kit]
+  }
+}
+
+pub fn Place.relabel(self, case: Case, label: Label) -> Case {
+  var changed = copy case
+  match @marking {
+    :model => changed.item.model = label
+    :serial => changed.item.serial = label
+    :date_code => changed.item.date_code = label
+    :kit => changed.item.kits[@kit] = label
+  }
+
+  changed
+}
+
+// Where each piece starts in the label as it's entered. A kit has a dash between its pieces.
+pub fn Place.columns_in(self, case: Case) -> List<Int> {
+  label = @label_in(case)
+  dashes = if @marking is :kit { 1 } else { 0 }
+  List.filled_by(label.size, at => label[..at].join("").size + at * dashes)
+}
 
 // Whether the label could be this text, in which a ? is any character.
 pub fn could_be(label: Label, text: Str, at: Size = 0) -> Bool {

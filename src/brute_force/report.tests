@@ -186,20 +186,20 @@ fn check_with_maker(case: Case, maker: DrawnMaker, report: Report) {
   expect report.age == age(case, young_days != days, young_days.is_empty())
   expect report.findings == findings(case, maker)
 
-  open = maker.notices
+  unresolved = maker.notices
     .filter(notice => fitted_kit(case, notice) is none)
     .map(notice => DrawnNotice { ..notice, lots: notice.lots.filter(lot => may_be_in(ways, lot)) })
   if is_surely_recalled(case, maker, young_days, maker.notices) {
     expect report.verdict is :refused
   } else if has_conflict {
     expect report.verdict == :held(:conflicting_dates)
-  } else if young_days == days and open.all(notice => notice.lots.is_empty()) {
+  } else if young_days == days and unresolved.all(notice => notice.lots.is_empty()) {
     by_form = verdict_by_form(case, maker, ways)
     expect report.verdict
       == if by_form is :accepted { verdict_by_model(case, maker, ways) } else { by_form }
   } else {
     :held(look) = report.verdict else panic("expected it to be held, but got {report.verdict}")
-    check_look(case, maker, days, open, look)
+    check_look(case, maker, days, unresolved, look)
   }
 }
 
