@@ -28,8 +28,9 @@ pub data Scope { basis: Basis, models: List<Candidate>, days: List<Date> }
 
 pub data Ruling { verdict: Verdict, scope: Scope }
 
-// The first hold that applies decides. An item that's surely unsafe is refused in place of any of
-// the first three, and one that gets past those is safe if the entry and the book are right.
+// The first hold that applies decides. They're numbered as in README.md, where 1 is for the maker.
+// An item that's surely unsafe is refused in place of 2, 3 or 4, and one that gets past those is
+// safe if the entry and the book are right.
 pub fn rule_on(maker: Maker, kind: Kind, item: Item, today: Date) -> Ruling {
   proved require maker.lists_each_model_once()
   claim if result.verdict is :accepted {
@@ -52,14 +53,14 @@ pub fn rule_on(maker: Maker, kind: Kind, item: Item, today: Date) -> Ruling {
 
   claim result.scope.has_every_truth(item, maker, today)
 
-  // 1. The item's dates fit no day.
+  // 2. The item's dates fit no day.
   dates = dating.of_item(item, maker, today)
   if dates.has_conflict {
     any_day = Scope { basis: :makers_days, models: any_model, days: dates.days }
     return refuse_or_hold(maker, kind, item, any_day, :conflicting_dates, today)
   }
 
-  // 2. No model is possible. The entry or the list is wrong, so the list counts for nothing.
+  // 3. No model is possible. The entry or the list is wrong, so the list counts for nothing.
   models = candidates.possible(item, maker, dates.days)
   proof models_are_the_possible_ones(models, item, maker, dates.days, today)
   if models.is_empty() {
@@ -67,7 +68,7 @@ pub fn rule_on(maker: Maker, kind: Kind, item: Item, today: Date) -> Ruling {
     return refuse_or_hold(maker, kind, item, no_list, question_model(maker, item), today)
   }
 
-  // 3. The item may be recalled or too old, and a marking could tell.
+  // 4. The item may be recalled or too old, and a marking could tell.
   days = candidates.days_of(models, dates.days)
   scope = Scope { basis: :possible_models, models, days }
   proof scope_is_complete(scope, item, maker, dates.days, today)
@@ -75,17 +76,17 @@ pub fn rule_on(maker: Maker, kind: Kind, item: Item, today: Date) -> Ruling {
     return Ruling { verdict, scope }
   }
 
-  // 4. Only the form of its serial keeps it out of a recall.
+  // 5. Only the form of its serial keeps it out of a recall.
   if question_serial(maker, item, scope) is some(look) {
     return Ruling { verdict: :held(look), scope }
   }
 
-  // 5. Only a listed period keeps it from being a recalled model.
+  // 6. Only a listed period keeps it from being a recalled model.
   if hold_for_period(maker, kind, item, scope.models, dates.days, today) is some(ruling) {
     return ruling
   }
 
-  // 6. Only its model keeps it out of a recall, and that may be a slip.
+  // 7. Only its model keeps it out of a recall, and that may be a slip.
   if question_slip(maker, item, scope) is some(look) {
     return Ruling { verdict: :held(look), scope }
   }
