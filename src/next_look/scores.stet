@@ -66,10 +66,6 @@ pub fn best_lead(item: Item, doubts: Doubts) -> Lead {
     every lot in doubts.lots { not coverage.may_miss(item, doubts.days, lot) }
   }
 
-  prove if scores.model > 0 {
-    (any lead in models { lead.doubts_cleared > 0 }) and item.model.whole() is none
-  }
-
   // This step keeps the proof quick.
   prove every notice in doubts.unresolved {
     if recalls.may_be_repaired(item, notice) { scores.kit > 0 }
